@@ -1,0 +1,78 @@
+// How a directory's hashes are divided among its partitions.
+//
+// A partition at depth d has the hashes whose lowest d bits spell its id. (Those are one contiguous
+// range, if hashes are read from the lowest bit up.) When it splits, it keeps the hashes whose next
+// bit is 0, and the rest go to a new partition, whose id is 2^d higher:
+//
+//     depth 0   0
+//     depth 1   0           1
+//     depth 2   0     2     1     3
+//     depth 3   0  4  2  6  1  5  3  7
+//
+// So an id says which split made it, and nobody has to hand ids out.
+
+// A name's hash has 64 bits, and the index inside a partition needs the upper ones for itself.
+pub const deepest = 32
+
+pub type Depth = Int where 0 <= it <= deepest
+pub type PartitionId = Int where 0 <= it < 1 << deepest
+
+pub data HashRange { id: PartitionId, depth: Depth } where id < 1 << depth
+
+// Returns the id of the partition that has this hash, if it's at this depth.
+pub fn id_at(hash: u64, depth: Depth) -> PartitionId {
+  claim result == Int(hash % (u64(1) << depth))
+
+  Int(hash & ((u64(1) << depth) - 1))
+}
+
+// Returns the range that a partition has when it's made.
+pub fn first_range(id: PartitionId) -> HashRange { HashRange { id, depth: u64(id).bit_width() } }
+
+// Returns the partition that this one was split from.
+pub fn parent_of(id: PartitionId) -> PartitionId {
+  require id > 0
+
+  id - (1 << (u64(id).bit_width() - 1))
+}
+
+pub fn HashRange.covers(self, hash: u64) -> Bool { id_at(hash, @depth) == @id }
+
+// Returns the half that a partition keeps when it splits.
+pub fn HashRange.lower_half(self) -> HashRange {
+  require @depth < deepest
+
+  HashRange { id: @id, depth: @depth + 1 }
+}
+
+// Returns the half that goes to the new partition.
+pub fn HashRange.upper_half(self) -> HashRange {
+  require @depth < deepest
+
+  HashRange { id: @id + (1 << @depth), depth: @depth + 1 }
+}
+
+// A split leaves each of a range's hashes in exactly one half, and takes in no others.
+pub proof fn halves_divide_the_range(range: HashRange, hash: u64) {
+  require range.depth < deepest
+
+  claim range.covers(hash) == (range.lower_half().covers(hash) or range.upper_half().covers(hash))
+  claim not (range.lower_half().covers(hash) and range.upper_half().covers(hash))
+}
+
+// A new partition's id is enough to tell its range and its parent, so no two splits make the same
+// id.
+pub proof fn an_id_names_its_split(range: HashRange) {
+  require range.depth < deepest
+
+  claim first_range(range.upper_half().id) == range.upper_half()
+  claim parent_of(range.upper_half().id) == range.id
+}
+
+// As its partition splits, a hash either stays or moves to an id that no shallower partition has.
+pub proof fn ids_grow_with_depth(hash: u64, shallow: Depth, deep: Depth) {
+  require shallow <= deep
+
+  claim id_at(hash, shallow) <= id_at(hash, deep)
+  claim id_at(hash, deep) == id_at(hash, shallow) or id_at(hash, deep) >= 1 << shallow
+}
