@@ -47,6 +47,10 @@ pub inline fn Index.find(self, hash: u64, matches: fn(Location) -> Bool) -> Loca
   none
 }
 
+pub fn Index.has(self, hash: u64, location: Location) -> Bool {
+  @find(hash, found => found == location) is not none
+}
+
 pub fn Index.add(edit self, hash: u64, location: Location) {
   if @size == capacity_of(@slots.size) { @grow() }
   @place(slot_for(hash, location))

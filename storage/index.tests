@@ -1,9 +1,5 @@
 import splitmix
 
-fn Index.has(self, hash: u64, location: Location) -> Bool {
-  @find(hash, found => found == location) == location
-}
-
 // These hashes share tags and starting slots, and the last ones' searches wrap around the end.
 const crowded: [u64; 6] = [0, 1, 1 << 41, 0xe0 << 56, 0xff << 56, u64.max_value()]
 
