@@ -19,7 +19,13 @@ pub type Block = List<u8>
 pub data Record { hash: u64, name: [u8], value: u64 }
 
 // `dead_bytes` counts the removals and the records that they cancel, and `live_bytes` the rest.
-pub type Table { blocks: List<Block>, index: Index, live_bytes: Int = 0, dead_bytes: Int = 0 }
+pub type Table {
+  pub readonly blocks: List<Block>,
+  index: Index,
+  live_bytes: Int = 0,
+  dead_bytes: Int = 0,
+  is_last_block_open: Bool = false,
+}
 
 // Returns a table whose index can take this many names before it grows.
 pub fn Table.new(capacity: Size = 0) -> Table { Table { blocks: [], index: Index.new(capacity) } }
@@ -36,6 +42,12 @@ pub fn Table.insert(edit self, record: Record) -> u64? {
   if @get(record.hash, record.name) is some(existing) { return existing }
   @add(record)
   none
+}
+
+// Adds a name that the table is known not to have.
+pub fn Table.add(edit self, record: Record) {
+  @index.add(record.hash, @append(record.hash, record.value, u16(record.name.size), record.name))
+  @live_bytes += header_size + record.name.size
 }
 
 // Removes a name and returns its value.
@@ -72,17 +84,43 @@ pub fn Table.reclaim_space(edit self) {
   self = compact
 }
 
+// Makes later records start a new block, and returns how many blocks can no longer change.
+pub fn Table.close_block(edit self) -> Size {
+  @is_last_block_open = false
+  @blocks.size
+}
+
+// Takes on the next blocks of the table that this one is a copy of.
+pub fn Table.replay(edit self, take blocks: List<Block>) {
+  start = @blocks.size
+  @blocks.append(blocks)
+  for number in start..@blocks.size {
+    var offset = 0
+    while offset < @blocks[number].size { offset += @replay_record(number, offset) }
+  }
+}
+
+// Applies a record to the index, and returns its size.
+inline fn Table.replay_record(edit self, number: Int, offset: Int) -> Int {
+  block = @blocks[number]
+  hash = block.load_le64(offset)
+  if is_removal(block, offset) {
+    @cancel(hash, Location(block.load_le64(offset + value_at)))
+    return header_size
+  }
+
+  record_size = header_size + read_record(block, offset).name.size
+  @index.add(hash, number * block_size + offset)
+  @live_bytes += record_size
+  record_size
+}
+
 inline fn Table.find(self, hash: u64, name: [u8]) -> Location? {
   @index.find(hash, location => @record_at(location).name == name)
 }
 
 inline fn Table.record_at(self, location: Location) -> Record {
   read_record(@blocks[location / block_size], location % block_size)
-}
-
-fn Table.add(edit self, record: Record) {
-  @index.add(record.hash, @append(record.hash, record.value, u16(record.name.size), record.name))
-  @live_bytes += header_size + record.name.size
 }
 
 fn Table.cancel(edit self, hash: u64, location: Location) {
@@ -93,10 +131,7 @@ fn Table.cancel(edit self, hash: u64, location: Location) {
 }
 
 inline fn Table.append(edit self, hash: u64, value: u64, name_size: u16, name: [u8]) -> Location {
-  if not (@blocks.last() is some(last) and last.size + header_size + name.size <= block_size) {
-    @start_block()
-  }
-
+  if not @has_room_for(header_size + name.size) { @start_block() }
   number = @blocks.size - 1
   edit block = @blocks[number]
   location = Location(number * block_size + block.size)
@@ -109,11 +144,16 @@ inline fn Table.append(edit self, hash: u64, value: u64, name_size: u16, name: [
   location
 }
 
+fn Table.has_room_for(self, record_size: Int) -> Bool {
+  @is_last_block_open and @blocks[@blocks.size - 1].size + record_size <= block_size
+}
+
 // The first block grows as it's filled, since most folders never need a whole one.
 fn Table.start_block(edit self) {
   var block = List<u8>()
   if not @blocks.is_empty() { block.reserve_exact(block_size) }
   @blocks.push(block)
+  @is_last_block_open = true
 }
 
 fn is_removal(block: [u8], offset: Int) -> Bool {

@@ -1,0 +1,143 @@
+// One range of a directory's names, and the sending side of its split.
+//
+// A split has up to two rounds, and this partition answers for all of its names until both are
+// over.
+// 1. The names in the upper half go into a table of their own, whose blocks are sent to the new
+//    partition. They can still be changed, which adds blocks to that table.
+// 2. If any were, those blocks are sent too. Now changes to the upper half have to wait, or a busy
+//    folder's split would never catch up. Lookups go on.
+// Once the receiver has confirmed every block, one step gives the upper half up.
+import ../routing/hash_range { HashRange, PartitionId }
+import ../routing/layout { Layout }
+import ./table { Block, Record, Table }
+
+pub type Partition { pub readonly range: HashRange, table: Table, split: Split? = none }
+
+// The receiver has the first `confirmed` blocks of `leaving`, and has been sent the first `sent`.
+type Split { leaving: Table, confirmed: Size = 0, sent: Size, is_frozen: Bool = false }
+
+// Blocks for a new partition, which go after the first `start` blocks of its table.
+pub data Shipment { to: PartitionId, start: Size, blocks: List<Block> }
+
+// What the receiver of a shipment sends back: how far into the table that shipment went.
+pub data Receipt { from: PartitionId, end: Size }
+
+// What a receipt did to a split.
+pub type Progress = unchanged | needs_second_round | finished
+
+pub fn Partition.new(range: HashRange) -> Partition { Partition { range, table: Table.new() } }
+
+pub fn Partition.size(self) -> Int { @table.size() + (@split?.leaving.size() else 0) }
+
+pub fn Partition.block_count(self) -> Int {
+  @table.block_count() + (@split?.leaving.block_count() else 0)
+}
+
+pub fn Partition.is_splitting(self) -> Bool { @split is not none }
+
+// Returns true if a change to this hash's name has to wait for a split to finish.
+pub fn Partition.is_frozen(self, hash: u64) -> Bool {
+  @split is some(split) and split.is_frozen and @range.upper_half().covers(hash)
+}
+
+pub fn Partition.get(self, hash: u64, name: [u8]) -> u64? { @table_for(hash).get(hash, name) }
+
+// Adds a name, unless it's there already. Then it returns the name's value and changes nothing.
+pub fn Partition.insert(edit self, record: Record) -> u64? {
+  require not @is_frozen(record.hash)
+
+  @table_for(record.hash).insert(record)
+}
+
+pub fn Partition.remove(edit self, hash: u64, name: [u8]) -> u64? {
+  require not @is_frozen(hash)
+
+  removed = @table_for(hash).remove(hash, name)
+
+  // A table that's leaving is never rewritten, since the receiver has its first blocks.
+  @table.reclaim_space()
+  removed
+}
+
+pub inline fn Partition.each(self, visit: fn(Record)) {
+  @table.each(visit)
+  if @split is some(split) { split.leaving.each(visit) }
+}
+
+inline fn Partition.table_for(self, hash: u64) -> edit Table {
+  require @range.covers(hash)
+
+  if edit @split is some(split) and @range.upper_half().covers(hash) {
+    split.leaving
+  } else {
+    @table
+  }
+}
+
+// Starts a split if one is due, and returns true if it did.
+pub fn Partition.split_if_too_large(edit self, layout: Layout) -> Bool {
+  claim result
+    == (not (old self).is_splitting()
+      and (old self).size() > layout.size_limit
+      and old @range.depth < layout.max_depth)
+  claim if result { @is_splitting() and @range == old @range } else { identical(self, old self) }
+
+  if @is_splitting() or @size() <= layout.size_limit or @range.depth >= layout.max_depth {
+    return false
+  }
+
+  @start_split()
+  true
+}
+
+fn Partition.start_split(edit self) {
+  upper_half = @range.upper_half()
+
+  // The half that stays is likely to fill up again.
+  var staying = Table.new(@size()), leaving = Table.new(@size() / 2)
+  @table.each(record => if upper_half.covers(record.hash) {
+    leaving.add(record)
+  } else {
+    staying.add(record)
+  })
+
+  @table = staying
+  sent = leaving.close_block()
+  @split = Split { leaving, sent }
+}
+
+// Returns the blocks that a split is waiting to have confirmed.
+pub fn Partition.shipment(self) -> Shipment? {
+  split = try @split
+  Shipment {
+    to: @range.upper_half().id,
+    start: split.confirmed,
+    blocks: copy split.leaving.blocks[split.confirmed..split.sent],
+  }
+}
+
+// Takes a receipt, which may be a repeat, or be from an earlier round or an earlier split.
+pub fn Partition.confirm(edit self, receipt: Receipt) -> Progress {
+  claim @range == if result == :finished { (old @range).lower_half() } else { old @range }
+
+  edit split = @split else return :unchanged
+  if receipt.from != @range.upper_half().id or receipt.end != split.sent { return :unchanged }
+  if split.leaving.block_count() > split.sent {
+    split.confirmed = split.sent
+    split.sent = split.leaving.close_block()
+    split.is_frozen = true
+    return :needs_second_round
+  }
+
+  @split = none
+  @range = @range.lower_half()
+  :finished
+}
+
+// Stores a shipment in a new partition that nobody has used yet, unless it's a repeat.
+pub fn Partition.receive(edit self, take shipment: Shipment) {
+  if shipment.start != @table.block_count() { return }
+  @table.replay(take shipment.blocks)
+}
+
+pub fn Shipment.receipt(self) -> Receipt { Receipt { from: @to, end: @start + @blocks.size } }
