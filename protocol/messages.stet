@@ -1,0 +1,24 @@
+// What clients and nodes say to each other.
+import ../routing/hash_range { PartitionId }
+import ../routing/layout { DirectoryId }
+import ../routing/split_map { SplitMap }
+import ../storage/partition { Receipt, Shipment }
+
+pub type Action = create(u64) | lookup | remove
+
+// `guess` is the partition that the client's map gives for the hash.
+pub data Request {
+  directory: DirectoryId,
+  hash: u64,
+  name: [u8],
+  action: Action,
+  guess: PartitionId,
+}
+
+// `previous` is the value that the name had before the request. `redirect` has the node's own map.
+pub type Reply = previous(u64?) | redirect(SplitMap) | frozen
+
+// One node's message to another, about a split. It may be delayed, repeated or lost.
+pub data Message { node: Size, directory: DirectoryId, body: Body }
+
+pub type Body = shipment(Shipment) | receipt(Receipt) | handed_over(PartitionId)

@@ -1,0 +1,96 @@
+// One node's share of one directory. It decides everything from what it holds itself.
+import ../routing/hash_range { PartitionId, first_range, parent_of }
+import ../routing/layout { DirectoryId, Layout, node_of }
+import ../routing/split_map { SplitMap }
+import ../storage/partition { Partition, Receipt, Shipment }
+import ../storage/table { Record }
+import ./messages { Body, Message, Reply, Request }
+
+// A partition is open once it's in `map`. Until then it's only a copy that's arriving, and nothing
+// is routed to it. `map` has every split of this node's own partitions too, so if it routes a hash
+// to one of them, that's where the hash belongs.
+pub type Share {
+  layout: Layout,
+  directory: DirectoryId,
+  home: Size,
+  map: SplitMap = SplitMap.new(),
+  partitions: Map<PartitionId, Partition> = Map(),
+}
+
+pub fn Share.new(layout: Layout, directory: DirectoryId, node: Size) -> Share {
+  var share = Share { layout, directory, home: layout.home_of(directory) }
+  if node == share.home { share.partitions[0] = Partition.new(first_range(0)) }
+  share
+}
+
+pub fn Share.answer(edit self, request: Request, edit outbox: List<Message>) -> Reply {
+  // A client can only have heard of a partition that was handed over, so its word is as good as the
+  // parent's message, which may be late or lost.
+  if not @map.knows(request.guess) { @open(request.guess, edit outbox) }
+
+  id = @map.route(request.hash)
+  edit partition = @partitions.get(id) else return :redirect(@map)
+  if request.action is not :lookup and partition.is_frozen(request.hash) { return :frozen }
+  match request.action {
+    :lookup => :previous(partition.get(request.hash, request.name))
+    :remove => :previous(partition.remove(request.hash, request.name))
+    :create(value) => {
+      previous = partition.insert(Record { hash: request.hash, name: request.name, value })
+      if partition.split_if_too_large(@layout) { @ship(id, edit outbox) }
+      :previous(previous)
+    }
+  }
+}
+
+pub fn Share.receive(edit self, take body: Body, edit outbox: List<Message>) {
+  match take body {
+    :shipment(shipment) => @store(shipment, edit outbox)
+    :receipt(receipt) => @confirm(receipt, edit outbox)
+    :handed_over(id) => if not @map.knows(id) { @open(id, edit outbox) }
+  }
+}
+
+fn Share.store(edit self, take shipment: Shipment, edit outbox: List<Message>) {
+  id = shipment.to
+  if @map.knows(id) { return }
+  outbox.push(@message_to(parent_of(id), :receipt(shipment.receipt())))
+  @partitions.get_or_insert_by(id, () => Partition.new(first_range(id))).receive(shipment)
+}
+
+fn Share.confirm(edit self, receipt: Receipt, edit outbox: List<Message>) {
+  child = receipt.from
+  parent = parent_of(child)
+  match @partition(parent).confirm(receipt) {
+    :unchanged => {}
+    :needs_second_round => @ship(parent, edit outbox)
+    :finished => {
+      // This is the moment when the names change hands. A lone node hands them to itself.
+      if @partitions.has(child) { @open(child, edit outbox) } else { @map.add(child) }
+      outbox.push(@message_to(child, :handed_over(child)))
+      @split_if_too_large(parent, edit outbox)
+    }
+  }
+}
+
+fn Share.open(edit self, id: PartitionId, edit outbox: List<Message>) {
+  @map.add(id)
+  @split_if_too_large(id, edit outbox)
+}
+
+fn Share.split_if_too_large(edit self, id: PartitionId, edit outbox: List<Message>) {
+  if @partition(id).split_if_too_large(@layout) { @ship(id, edit outbox) }
+}
+
+// Sends whatever the partition's split is waiting to have confirmed, if it's splitting.
+fn Share.ship(self, id: PartitionId, edit outbox: List<Message>) {
+  shipment = @partition(id).shipment() else return
+  outbox.push(@message_to(shipment.to, :shipment(shipment)))
+}
+
+fn Share.message_to(self, id: PartitionId, take body: Body) -> Message {
+  Message { node: node_of(id, @home, @layout.node_count), directory: @directory, body }
+}
+
+fn Share.partition(self, id: PartitionId) -> edit Partition {
+  @partitions.get(id) else panic("a node is only asked about partitions that were sent to it")
+}

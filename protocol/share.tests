@@ -1,0 +1,86 @@
+import ./messages { Action }
+
+// Two nodes' shares of one directory, and the messages between them. A number stands for a name,
+// its hash and its value.
+type Pair { shares: List<Share>, home: Size, in_flight: List<Message> = [] }
+
+// The directory is one name over its limit, so its odd names are on their way to partition 1.
+fn splitting_pair() -> Pair {
+  small = Layout { key: [0; 16], node_count: 2, size_limit: 4, max_depth: 8 }
+  var pair = Pair {
+    shares: List.filled_by(2, node => Share.new(small, 7, node)),
+    home: small.home_of(7),
+  }
+
+  for n in 1..=5 {
+    expect pair.in_flight.is_empty()
+    expect pair.ask(0, :create(u64(n)), u64(n)) is :previous(none)
+  }
+
+  pair
+}
+
+fn Pair.ask(edit self, guess: PartitionId, action: Action, n: u64) -> Reply {
+  request = Request { directory: 7, hash: n, name: "{n}", action, guess }
+  @shares[node_of(guess, @home, 2)].answer(request, edit @in_flight)
+}
+
+fn Pair.deliver(edit self, count: Int) {
+  for _ in 0..count {
+    message = @in_flight.remove(0)
+    @shares[message.node].receive(message.body, edit @in_flight)
+  }
+}
+
+test "the parent answers until the receipt arrives, and then redirects" {
+  var pair = splitting_pair()
+  pair.deliver(1)
+  expect pair.ask(0, :lookup, 3) is :previous(some(3))
+  pair.deliver(1)
+  expect pair.ask(0, :lookup, 3) is :redirect(map) and map.route(3) == 1
+  expect pair.ask(0, :lookup, 2) is :previous(some(2))
+}
+
+test "a client's request opens a partition whose handover was lost" {
+  var pair = splitting_pair()
+  pair.deliver(2)
+  pair.in_flight.clear()
+  expect pair.ask(1, :lookup, 3) is :previous(some(3))
+}
+
+test "in the second round, changes to the moving half wait and lookups don't" {
+  var pair = splitting_pair()
+  expect pair.ask(0, :create(7), 7) is :previous(none)
+  pair.deliver(2)
+  expect pair.ask(0, :create(9), 9) is :frozen and pair.ask(0, :remove, 7) is :frozen
+  expect pair.ask(0, :lookup, 7) is :previous(some(7))
+  expect pair.ask(0, :remove, 2) is :previous(some(2))
+  pair.deliver(3)
+  expect pair.in_flight.is_empty() and pair.ask(1, :lookup, 7) is :previous(some(7))
+}
+
+test "a late copy of a shipment doesn't bring back names that were removed since" {
+  var pair = splitting_pair()
+  late = pair.in_flight[0]
+  pair.deliver(3)
+  for n in [u64(1), 3, 5] { expect pair.ask(1, :remove, n) is :previous(some(_)) }
+
+  // This empties the partition's table, so that the shipment would seem to be its first.
+  for _ in 0..60 {
+    _ = pair.ask(1, :create(9), 9)
+    _ = pair.ask(1, :remove, 9)
+    if pair.shares[1 - pair.home].partition(1).block_count() == 0 { break }
+  }
+
+  expect pair.shares[1 - pair.home].partition(1).block_count() == 0
+  pair.in_flight.push(late)
+  pair.deliver(1)
+  expect pair.ask(1, :lookup, 3) is :previous(none)
+}
+
+test "a half that arrives over the limit splits again" {
+  var pair = splitting_pair()
+  for n in [u64(7), 9] { _ = pair.ask(0, :create(n), n) }
+  pair.deliver(5)
+  expect pair.in_flight is [message] and message.body is :shipment(shipment) and shipment.to == 3
+}
