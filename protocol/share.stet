@@ -13,7 +13,7 @@ pub type Share {
   layout: Layout,
   directory: DirectoryId,
   home: Size,
-  map: SplitMap = SplitMap.new(),
+  pub readonly map: SplitMap = SplitMap.new(),
   partitions: Map<PartitionId, Partition> = Map(),
 }
 
@@ -91,6 +91,6 @@ fn Share.message_to(self, id: PartitionId, take body: Body) -> Message {
   Message { node: node_of(id, @home, @layout.node_count), directory: @directory, body }
 }
 
-fn Share.partition(self, id: PartitionId) -> edit Partition {
+pub fn Share.partition(self, id: PartitionId) -> edit Partition {
   @partitions.get(id) else panic("a node is only asked about partitions that were sent to it")
 }

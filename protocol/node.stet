@@ -1,0 +1,26 @@
+// A simulated storage node, with its share of each directory that has reached it.
+import ../routing/layout { DirectoryId, Layout }
+import ./messages { Message, Reply, Request }
+import ./share { Share }
+
+pub type Node { layout: Layout, number: Size, pub readonly shares: Map<DirectoryId, Share> }
+
+pub fn Node.new(layout: Layout, number: Size) -> Node { Node { layout, number, shares: Map() } }
+
+pub fn Node.answer(edit self, request: Request, edit outbox: List<Message>) -> Reply {
+  if edit @shares.get(request.directory) is some(share) {
+    return share.answer(request, edit outbox)
+  }
+
+  // A directory takes no room until a name is created in it.
+  if request.guess == 0 and request.action is not :create(_) { return :previous(none) }
+  @share(request.directory).answer(request, edit outbox)
+}
+
+pub fn Node.receive(edit self, take message: Message, edit outbox: List<Message>) {
+  @share(message.directory).receive(take message.body, edit outbox)
+}
+
+fn Node.share(edit self, directory: DirectoryId) -> edit Share {
+  @shares.get_or_insert_by(directory, () => Share.new(@layout, directory, @number))
+}

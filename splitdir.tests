@@ -1,0 +1,87 @@
+const key = "0123456789abcdef"
+
+fn name_of(n: Int) -> Text { "photo-{n}.jpg" }
+
+// Creates the names from `start` up to `end`, each with its number as its value.
+fn Cluster.fill(edit self, edit client: Client, start: Int, end: Int) {
+  for n in start..end { @create(edit client, name_of(n), u64(n)) }
+}
+
+test "a name can be created, found and removed" {
+  var cluster = Cluster.new(key, nodes: 4)
+  var client = cluster.open(1)
+  cluster.create(edit client, "cat.png", 1001)
+  expect cluster.create(edit client, "cat.png", 2) fails :exists(1001)
+  expect cluster.lookup(edit client, "cat.png") == 1001
+  expect cluster.remove(edit client, "cat.png") == 1001
+  expect cluster.lookup(edit client, "cat.png") is none
+  expect cluster.remove(edit client, "cat.png") is none
+}
+
+test "directories don't share names, and one that's only read takes no room" {
+  var cluster = Cluster.new(key, nodes: 1)
+  var general = cluster.open(1), random = cluster.open(2)
+  cluster.create(edit general, "cat.png", 1)
+  expect cluster.lookup(edit random, "cat.png") is none
+  expect cluster.remove(edit random, "cat.png") is none
+  expect cluster.partitions(2).is_empty()
+}
+
+test "a name can be empty, or as long as fits in a block" {
+  var cluster = Cluster.new(key, nodes: 2, size_limit: 1)
+  var client = cluster.open(1)
+  longest = "x".repeat(4078)
+  cluster.create(edit client, "", 1)
+  cluster.create(edit client, longest, 2)
+  expect cluster.create(edit client, longest + "x", 3) fails :name_too_long
+  cluster.settle()
+  expect cluster.lookup(edit client, "") == 1 and cluster.lookup(edit client, longest) == 2
+  expect cluster.lookup(edit client, longest + "x") is none
+}
+
+test "a folder stays on one node until it's over the limit" {
+  var cluster = Cluster.new(key, nodes: 8, size_limit: 100)
+  var client = cluster.open(1)
+  cluster.fill(edit client, 0, 100)
+  expect cluster.create(edit client, name_of(0), 0) fails :exists(0)
+  cluster.settle()
+  expect cluster.partitions(1).size == 1 and client.redirects == 0 and client.map_size() == 0
+  expect cluster.nodes.count(each_node => not each_node.shares.is_empty()) == 1
+
+  cluster.fill(edit client, 100, 101)
+  cluster.settle()
+  expect cluster.partitions(1) is [first, second]
+    and first.node != second.node
+    and first.names + second.names == 101
+    and 35 < first.names < 66
+}
+
+test "a large folder spreads evenly, and a client that slept through it finds every name" {
+  node_count = each(1, 3, 8)
+  var cluster = Cluster.new(key, nodes: node_count, size_limit: 50)
+  var writer = cluster.open(1), sleeper = cluster.open(1)
+  cluster.fill(edit writer, 0, 4500)
+  cluster.settle()
+
+  partitions = cluster.partitions(1)
+  expect partitions.all(partition => partition.names <= 50 and not partition.is_splitting)
+  for number in 0..node_count {
+    names = partitions.sum(partition => if partition.node == number { partition.names } else { 0 })
+    expect 4000 < names * node_count < 5000
+  }
+
+  for n in 0..4500 { expect cluster.lookup(edit sleeper, name_of(n)) == u64(n) }
+
+  // A node that has redirected it once has nothing more to teach it.
+  expect sleeper.redirects <= node_count and (sleeper.redirects == 0) == (node_count == 1)
+  expect sleeper.map_size() <= 32
+}
+
+test "partitions at the greatest depth go on growing" {
+  var cluster = Cluster.new(key, nodes: 3, size_limit: 1, max_depth: 2)
+  var client = cluster.open(1)
+  cluster.fill(edit client, 0, 200)
+  cluster.settle()
+  expect cluster.partitions(1).map(partition => partition.id) == [0, 1, 2, 3]
+  for n in 0..200 { expect cluster.lookup(edit client, name_of(n)) == u64(n) }
+}
