@@ -25,6 +25,11 @@ pub type NodeCount = layout.NodeCount
 pub type SizeLimit = layout.SizeLimit
 pub type Depth = hash_range.Depth
 
+// A page of a listing has `entries`, each with a `name` and a `value`, and the `next` page's
+// cursor.
+pub type Page = messages.Page
+pub type Entry = messages.Entry
+
 // A name has to fit in one block.
 pub const max_name_size = table.max_name_size
 
@@ -101,6 +106,18 @@ pub fn Cluster.remove(edit self, edit client: Client, name: [u8]) -> u64? {
   @call(edit client, name, :remove)
 }
 
+// Returns one partition's names, in no particular order. Pass each page's `next` as the cursor,
+// until that's none. A page may be empty.
+//
+// A name that's there for the whole listing is in exactly one page, whatever splits meanwhile.
+// That's because a cursor is where a range starts, and no split takes such a boundary away.
+pub fn Cluster.list(edit self, edit client: Client, cursor: u64 = 0) -> Page {
+  match take @ask(edit client, cursor.reverse_bits(), "", :list) {
+    :page(page) => page
+    else => panic("a listing is answered with a page")
+  }
+}
+
 // Lets time pass until every split has finished.
 pub fn Cluster.settle(edit self) {
   while not @in_flight.is_empty() { @tick() }
@@ -136,12 +153,22 @@ pub fn Client.known_splits(self) -> Int { @map.partitions().size - 1 }
 // Returns how many bytes this client's bitmap takes.
 pub fn Client.map_size(self) -> Int { @map.size_in_bytes() }
 
-// Asks nodes until one answers, and returns the value that the name had.
+// Returns the value that the name had before the action.
 fn Cluster.call(edit self, edit client: Client, name: [u8], action: Action) -> u64? {
   hash = client.layout.hash(client.directory, name)
+  :previous(value) = @ask(edit client, hash, name, action) else {
+    panic("a request about a name is answered with its value")
+  }
+
+  value
+}
+
+// Follows redirects, and waits out a split's second round, until a node answers.
+fn Cluster.ask(edit self, edit client: Client, hash: u64, name: [u8], action: Action) -> Reply {
   loop {
-    match @send(client, client.request(hash, name, action)) {
-      :previous(value) => return value
+    reply = @send(client, client.request(hash, name, action))
+    match reply {
+      :previous(_) | :page(_) => return reply
       :redirect(map) => client.learn(map)
       :frozen => {}
     }

@@ -85,3 +85,32 @@ test "partitions at the greatest depth go on growing" {
   expect cluster.partitions(1).map(partition => partition.id) == [0, 1, 2, 3]
   for n in 0..200 { expect cluster.lookup(edit client, name_of(n)) == u64(n) }
 }
+
+test "an unused directory lists as one empty page" {
+  var cluster = Cluster.new(key, nodes: 4)
+  var client = cluster.open(1)
+  expect cluster.list(edit client) == Page { entries: [], next: none }
+}
+
+test "a listing has each name once, though the folder keeps splitting under it" {
+  var cluster = Cluster.new(key, nodes: 4, size_limit: 8)
+  var writer = cluster.open(1), reader = cluster.open(1)
+  cluster.fill(edit writer, 0, 200)
+  partitions_before = cluster.partitions(1).size
+
+  var listed = List<u64>(), cursor: u64? = 0, created = 200
+  while cursor is some(at) {
+    page = cluster.list(edit reader, at)
+    for entry in page.entries {
+      expect entry.name == name_of(Int(entry.value)).bytes
+      listed.push(entry.value)
+    }
+
+    cursor = page.next
+    cluster.fill(edit writer, created, created + 4)
+    created += 4
+  }
+
+  expect cluster.partitions(1).size > 2 * partitions_before
+  expect Set.of(listed).size == listed.size and listed.count(value => value < 200) == 200
+}

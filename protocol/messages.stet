@@ -4,7 +4,10 @@ import ../routing/layout { DirectoryId }
 import ../routing/split_map { SplitMap }
 import ../storage/partition { Receipt, Shipment }
 
-pub type Action = create(u64) | lookup | remove
+// `list` asks for the names of whichever partition has the request's hash.
+pub type Action = create(u64) | lookup | remove | list
+
+pub fn Action.is_change(self) -> Bool { self is :create(_) | :remove }
 
 // `guess` is the partition that the client's map gives for the hash.
 pub data Request {
@@ -16,7 +19,12 @@ pub data Request {
 }
 
 // `previous` is the value that the name had before the request. `redirect` has the node's own map.
-pub type Reply = previous(u64?) | redirect(SplitMap) | frozen
+pub type Reply = previous(u64?) | page(Page) | redirect(SplitMap) | frozen
+
+pub data Entry { name: List<u8>, value: u64 }
+
+// One partition's names, and the cursor for the next page, unless this is the last.
+pub data Page { entries: List<Entry>, next: u64? }
 
 // One node's message to another, about a split. It may be delayed, repeated or lost.
 pub data Message { node: Size, directory: DirectoryId, body: Body }

@@ -13,8 +13,11 @@ pub fn Node.answer(edit self, request: Request, edit outbox: List<Message>) -> R
   }
 
   // A directory takes no room until a name is created in it.
-  if request.guess == 0 and request.action is not :create(_) { return :previous(none) }
-  @share(request.directory).answer(request, edit outbox)
+  match request.action {
+    :create(_) => @share(request.directory).answer(request, edit outbox)
+    :lookup | :remove | :list =>
+      Share.new(@layout, request.directory, @number).answer(request, edit outbox)
+  }
 }
 
 pub fn Node.receive(edit self, take message: Message, edit outbox: List<Message>) {

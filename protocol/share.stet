@@ -4,7 +4,7 @@ import ../routing/layout { DirectoryId, Layout, node_of }
 import ../routing/split_map { SplitMap }
 import ../storage/partition { Partition, Receipt, Shipment }
 import ../storage/table { Record }
-import ./messages { Body, Message, Reply, Request }
+import ./messages { Body, Entry, Message, Page, Reply, Request }
 
 // A partition is open once it's in `map`. Until then it's only a copy that's arriving, and nothing
 // is routed to it. `map` has every split of this node's own partitions too, so if it routes a hash
@@ -30,9 +30,10 @@ pub fn Share.answer(edit self, request: Request, edit outbox: List<Message>) -> 
 
   id = @map.route(request.hash)
   edit partition = @partitions.get(id) else return :redirect(@map)
-  if request.action is not :lookup and partition.is_frozen(request.hash) { return :frozen }
+  if request.action.is_change() and partition.is_frozen(request.hash) { return :frozen }
   match request.action {
     :lookup => :previous(partition.get(request.hash, request.name))
+    :list => :page(page_of(partition))
     :remove => :previous(partition.remove(request.hash, request.name))
     :create(value) => {
       previous = partition.insert(Record { hash: request.hash, name: request.name, value })
@@ -40,6 +41,13 @@ pub fn Share.answer(edit self, request: Request, edit outbox: List<Message>) -> 
       :previous(previous)
     }
   }
+}
+
+fn page_of(partition: Partition) -> Page {
+  var entries = List<Entry>()
+  entries.reserve(partition.size())
+  partition.each(record => entries.push(Entry { name: record.name, value: record.value }))
+  Page { entries, next: partition.range.end() }
 }
 
 pub fn Share.receive(edit self, take body: Body, edit outbox: List<Message>) {

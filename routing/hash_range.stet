@@ -52,6 +52,13 @@ pub fn HashRange.upper_half(self) -> HashRange {
   HashRange { id: @id + (1 << @depth), depth: @depth + 1 }
 }
 
+// A position is a hash with its bits reversed, so a range is a run of positions. Returns the first
+// position after this range, unless it's the last.
+pub fn HashRange.end(self) -> u64? {
+  last = u64(@id).reverse_bits() | (u64.max_value() >> @depth)
+  last.checked_add(1)
+}
+
 // A split leaves each of a range's hashes in exactly one half, and takes in no others.
 pub proof fn halves_divide_the_range(range: HashRange, hash: u64) {
   require range.depth < deepest

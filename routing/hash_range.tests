@@ -15,3 +15,9 @@ test "a range has the hashes that end in its id" {
   expect range.covers(0b0001) and range.covers(0b1101)
   expect not range.covers(0b0011) and not range.covers(0b0100)
 }
+
+test "the ranges at depth 2 follow each other in the order 0, 2, 1, 3" {
+  ends = [0, 2, 1, 3].map(id => HashRange { id, depth: 2 }.end())
+  expect ends == [some(u64(1) << 62), some(u64(2) << 62), some(u64(3) << 62), none]
+  expect first_range(0).end() is none
+}
