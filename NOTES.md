@@ -8,6 +8,6 @@
 ## Rules that must always hold
 1. Every name belongs to exactly one partition, even during a split. No name is lost, doubled or brought back by one.
 2. A client reaches the right partition, however old its map is.
-3. A client is redirected only when it asked the wrong node, and each redirect teaches it something new.
+3. A client is redirected only when it guessed the wrong partition, and each redirect teaches it something new.
 4. Only a partition that exceeds the size limit splits, so a small folder stays on one node.
 5. A split moves half of a partition's range to another node, and involves no node but those two.

@@ -33,7 +33,7 @@ pub type Entry = messages.Entry
 // A name has to fit in one block.
 pub const max_name_size = table.max_name_size
 
-// Why a change was refused. It then changed nothing.
+// Why a name wasn't created.
 pub type Refusal = exists(u64) | name_too_long
 
 Refusal is Shown {
@@ -45,8 +45,23 @@ Refusal is Shown {
   }
 }
 
+// A change has to wait for a split to finish, and the network is paused. It changed nothing.
+pub data Busy {}
+
+Busy is Shown {
+  fn text(self) -> Text {
+    "the name is moving to another node, and the network is paused"
+  }
+}
+
 // The nodes, and the messages that are on their way between them.
-pub type Cluster { layout: Layout, nodes: List<Node>, in_flight: List<Message> = [] }
+pub type Cluster {
+  layout: Layout,
+  nodes: List<Node>,
+  in_flight: List<Message> = [],
+  is_paused: Bool = false,
+  is_timeout_due: Bool = false,
+}
 
 // One user's view of one directory. Use it only with the cluster that opened it.
 pub type Client {
@@ -91,19 +106,19 @@ pub fn Cluster.open(self, directory: DirectoryId) -> Client {
 }
 
 // Adds a name with a value, such as a file's id. If the name is taken, the failure has its value.
-pub fn Cluster.create(edit self, edit client: Client, name: [u8], value: u64) fails Refusal {
-  if name.size > max_name_size { fail :name_too_long }
-  if @call(edit client, name, :create(value)) is some(existing) { fail :exists(existing) }
+pub fn Cluster.create(edit self, edit client: Client, name: [u8], value: u64) fails Refusal | Busy {
+  if name.size > max_name_size { fail Refusal.name_too_long }
+  if @change(edit client, name, :create(value)) is some(existing) { fail Refusal.exists(existing) }
 }
 
 // Returns a name's value, or none if the directory doesn't have it.
 pub fn Cluster.lookup(edit self, edit client: Client, name: [u8]) -> u64? {
-  @call(edit client, name, :lookup)
+  value_in(@ask(edit client, client.hash(name), name, :lookup))
 }
 
 // Removes a name and returns its value, or returns none if the directory doesn't have it.
-pub fn Cluster.remove(edit self, edit client: Client, name: [u8]) -> u64? {
-  @call(edit client, name, :remove)
+pub fn Cluster.remove(edit self, edit client: Client, name: [u8]) -> u64? fails Busy {
+  @change(edit client, name, :remove)
 }
 
 // Returns one partition's names, in no particular order. Pass each page's `next` as the cursor,
@@ -118,9 +133,46 @@ pub fn Cluster.list(edit self, edit client: Client, cursor: u64 = 0) -> Page {
   }
 }
 
-// Lets time pass until every split has finished.
+// Lets time pass until every split has finished, even if the network is paused.
 pub fn Cluster.settle(edit self) {
-  while not @in_flight.is_empty() { @tick() }
+  while not @is_quiet() { @tick() }
+}
+
+// Holds the messages between nodes, so that splits only advance by `deliver` or `settle`. Clients
+// still reach the nodes.
+pub fn Cluster.pause_network(edit self) { @is_paused = true }
+
+pub fn Cluster.resume_network(edit self) { @is_paused = false }
+
+// Returns how many messages are in flight. The calls below pick one by its position, oldest first.
+pub fn Cluster.message_count(self) -> Size { @in_flight.size }
+
+pub fn Cluster.deliver(edit self, position: Size) {
+  require position < @message_count()
+
+  message = @in_flight.remove(position)
+  @nodes[message.node].receive(message, edit @in_flight)
+}
+
+// Puts a second copy of a message in flight.
+pub fn Cluster.duplicate(edit self, position: Size) {
+  require position < @message_count()
+
+  @in_flight.push(@in_flight[position])
+}
+
+// Drops a message. The nodes time out as soon as the network runs.
+pub fn Cluster.lose(edit self, position: Size) {
+  require position < @message_count()
+
+  @in_flight.remove(position)
+  @is_timeout_due = true
+}
+
+// Has each node repeat whatever it's waiting to have confirmed.
+pub fn Cluster.time_out(edit self) {
+  for each_node in @nodes { each_node.resend(edit @in_flight) }
+  @is_timeout_due = false
 }
 
 // Describes the partitions that answer for a directory's names right now, in the order of their
@@ -154,23 +206,25 @@ pub fn Client.known_splits(self) -> Int { @map.partitions().size - 1 }
 pub fn Client.map_size(self) -> Int { @map.size_in_bytes() }
 
 // Returns the value that the name had before the action.
-fn Cluster.call(edit self, edit client: Client, name: [u8], action: Action) -> u64? {
-  hash = client.layout.hash(client.directory, name)
-  :previous(value) = @ask(edit client, hash, name, action) else {
-    panic("a request about a name is answered with its value")
-  }
+fn Cluster.change(edit self, edit client: Client, name: [u8], action: Action) -> u64? fails Busy {
+  reply = @ask(edit client, client.hash(name), name, action)
+  if reply is :frozen { fail Busy {} }
+  value_in(reply)
+}
 
+fn value_in(reply: Reply) -> u64? {
+  :previous(value) = reply else panic("a request about a name is answered with its value")
   value
 }
 
-// Follows redirects, and waits out a split's second round, until a node answers.
+// Follows redirects until a node answers. It waits out a split's second round if the network runs.
 fn Cluster.ask(edit self, edit client: Client, hash: u64, name: [u8], action: Action) -> Reply {
   loop {
     reply = @send(client, client.request(hash, name, action))
     match reply {
       :previous(_) | :page(_) => return reply
       :redirect(map) => client.learn(map)
-      :frozen => {}
+      :frozen => if @is_paused { return reply }
     }
   }
 }
@@ -179,14 +233,19 @@ fn Cluster.ask(edit self, edit client: Client, hash: u64, name: [u8], action: Ac
 fn Cluster.send(edit self, client: Client, request: Request) -> Reply {
   require client.layout == @layout
 
-  if not @in_flight.is_empty() { @tick() }
+  if not @is_quiet() and not @is_paused { @tick() }
   @nodes[node_of(request.guess, client.home, @layout.node_count)].answer(request, edit @in_flight)
 }
 
+fn Cluster.is_quiet(self) -> Bool { @in_flight.is_empty() and not @is_timeout_due }
+
 // Delivers the messages that are in flight. Any that they lead to wait for the next tick.
 fn Cluster.tick(edit self) {
+  if @is_timeout_due { @time_out() }
   for message in take @in_flight.take() { @nodes[message.node].receive(message, edit @in_flight) }
 }
+
+fn Client.hash(self, name: [u8]) -> u64 { @layout.hash(@directory, name) }
 
 fn Client.request(self, hash: u64, name: [u8], action: Action) -> Request {
   from name

@@ -1,3 +1,5 @@
+import random
+
 const key = "0123456789abcdef"
 
 fn name_of(n: Int) -> Text { "photo-{n}.jpg" }
@@ -20,10 +22,10 @@ test "a name can be created, found and removed" {
 
 test "directories don't share names, and one that's only read takes no room" {
   var cluster = Cluster.new(key, nodes: 1)
-  var general = cluster.open(1), random = cluster.open(2)
+  var general = cluster.open(1), other = cluster.open(2)
   cluster.create(edit general, "cat.png", 1)
-  expect cluster.lookup(edit random, "cat.png") is none
-  expect cluster.remove(edit random, "cat.png") is none
+  expect cluster.lookup(edit other, "cat.png") is none
+  expect cluster.remove(edit other, "cat.png") is none
   expect cluster.partitions(2).is_empty()
 }
 
@@ -113,4 +115,67 @@ test "a listing has each name once, though the folder keeps splitting under it" 
 
   expect cluster.partitions(1).size > 2 * partitions_before
   expect Set.of(listed).size == listed.size and listed.count(value => value < 200) == 200
+}
+
+// Returns a paused cluster whose first split is in its second round, with names 0 to 19.
+fn cluster_in_second_round() -> Cluster {
+  var cluster = Cluster.new(key, nodes: 2, size_limit: 10)
+  var client = cluster.open(1)
+  cluster.pause_network()
+  cluster.fill(edit client, 0, 20)
+  cluster.deliver(0)
+  cluster.deliver(0)
+  cluster
+}
+
+test "while the network is paused, a split's second round refuses changes but not lookups" {
+  var cluster = cluster_in_second_round()
+  var client = cluster.open(1)
+  moving = try List.filled_by(20, n => client.hash(name_of(n))).find_where(hash => hash % 2 == 1)
+  expect cluster.remove(edit client, name_of(moving)) fails Busy {}
+  expect cluster.create(edit client, name_of(moving), 0) fails Busy {}
+  for n in 0..20 { expect cluster.lookup(edit client, name_of(n)) == u64(n) }
+
+  // Once it runs, the change waits instead, even for a message that has to be sent again.
+  cluster.lose(0)
+  cluster.resume_network()
+  expect cluster.remove(edit client, name_of(moving)) == u64(moving)
+}
+
+test "three clients race to create the same names during splits, and each name has one winner" (
+  seed: u32,
+) {
+  var rng = random.new(seed), cluster = Cluster.new(key, nodes: 3, size_limit: 2)
+  var clients = List.filled(3, cluster.open(1)), next = [0; 3], winners = Map<Int, u64>()
+
+  // A turn is one try, so other clients and splits get in between a redirect and its retry.
+  while next.any(n => n < 30) {
+    who = rng.below(3)
+    if next[who] == 30 { continue }
+    edit client = clients[who]
+    name = name_of(next[who])
+    hash = client.hash(name)
+    request = client.request(hash, name, :create(u64(who)))
+    match cluster.send(client, request) {
+      :previous(previous) => {
+        expect previous == winners.get(next[who])
+        if previous is none { winners[next[who]] = u64(who) }
+        next[who] += 1
+      }
+      :redirect(map) => {
+        owner = try cluster.partitions(1)
+          .first_where(info => hash % (u64(1) << info.depth) == u64(info.id))
+        expect owner.id != request.guess
+        known_before = client.known_splits()
+        client.learn(map)
+        expect client.known_splits() > known_before and client.map.route(hash) > request.guess
+      }
+      :frozen => {}
+      :page(_) => panic("nobody asked for a page")
+    }
+  }
+
+  for n in 0..30 {
+    expect cluster.lookup(edit clients[0], name_of(n)) == winners.get(n)
+  }
 }

@@ -24,6 +24,10 @@ pub fn Node.receive(edit self, take message: Message, edit outbox: List<Message>
   @share(message.directory).receive(take message.body, edit outbox)
 }
 
+pub fn Node.resend(self, edit outbox: List<Message>) {
+  for _, share in @shares { share.resend(edit outbox) }
+}
+
 fn Node.share(edit self, directory: DirectoryId) -> edit Share {
   @shares.get_or_insert_by(directory, () => Share.new(@layout, directory, @number))
 }

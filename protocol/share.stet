@@ -58,6 +58,11 @@ pub fn Share.receive(edit self, take body: Body, edit outbox: List<Message>) {
   }
 }
 
+// Repeats the shipments that haven't been confirmed.
+pub fn Share.resend(self, edit outbox: List<Message>) {
+  for id, _ in @partitions { @ship(id, edit outbox) }
+}
+
 fn Share.store(edit self, take shipment: Shipment, edit outbox: List<Message>) {
   id = shipment.to
   if @map.knows(id) { return }
