@@ -1,4 +1,4 @@
-fn map_of(ids: [PartitionId]) -> SplitMap {
+fn map_of(ids: [u16]) -> SplitMap {
   var map = SplitMap.new()
   for id in ids { map.add(id) }
   map
