@@ -12,10 +12,10 @@ pub module
 
 import ./protocol/messages { Action, Message, Reply, Request }
 import ./protocol/node { Node }
-import ./routing/hash_range
+import ./routing/hash_range { PartitionId }
 import ./routing/layout { Layout, node_of }
 import ./routing/split_map { SplitMap }
-import ./storage/table
+import ./storage/table { Table }
 
 // The caller's number for a directory, such as a channel's id.
 pub type DirectoryId = layout.DirectoryId
@@ -33,24 +33,20 @@ pub type Entry = messages.Entry
 // A name has to fit in one block.
 pub const max_name_size = table.max_name_size
 
-// Why a name wasn't created.
-pub type Refusal = exists(u64) | name_too_long
+// Calls on many names work through them in groups of this size.
+const group_size = 32
+
+// Why a change was refused. It then changed nothing. `busy` only happens while the network is
+// paused.
+pub type Refusal = exists(u64) | name_too_long | busy
 
 Refusal is Shown {
   fn text(self) -> Text {
     match self {
       :exists(_) => "the directory already has that name"
       :name_too_long => "a name can have at most {max_name_size} bytes"
+      :busy => "the name is moving to another node, and the network is paused"
     }
-  }
-}
-
-// A change has to wait for a split to finish, and the network is paused. It changed nothing.
-pub data Busy {}
-
-Busy is Shown {
-  fn text(self) -> Text {
-    "the name is moving to another node, and the network is paused"
   }
 }
 
@@ -106,9 +102,8 @@ pub fn Cluster.open(self, directory: DirectoryId) -> Client {
 }
 
 // Adds a name with a value, such as a file's id. If the name is taken, the failure has its value.
-pub fn Cluster.create(edit self, edit client: Client, name: [u8], value: u64) fails Refusal | Busy {
-  if name.size > max_name_size { fail Refusal.name_too_long }
-  if @change(edit client, name, :create(value)) is some(existing) { fail Refusal.exists(existing) }
+pub fn Cluster.create(edit self, edit client: Client, name: [u8], value: u64) fails Refusal {
+  if @try_create(edit client, client.hash(name), name, value) is some(refusal) { fail refusal }
 }
 
 // Returns a name's value, or none if the directory doesn't have it.
@@ -117,8 +112,43 @@ pub fn Cluster.lookup(edit self, edit client: Client, name: [u8]) -> u64? {
 }
 
 // Removes a name and returns its value, or returns none if the directory doesn't have it.
-pub fn Cluster.remove(edit self, edit client: Client, name: [u8]) -> u64? fails Busy {
-  @change(edit client, name, :remove)
+pub fn Cluster.remove(edit self, edit client: Client, name: [u8]) -> u64? fails Refusal {
+  reply = @ask(edit client, client.hash(name), name, :remove)
+  if reply is :frozen { fail :busy }
+  value_in(reply)
+}
+
+// Creates names in order, and returns each one's refusal, or none if it was created. In a large
+// folder it's faster than `create`, since it waits for several names' memory at once.
+pub fn Cluster.create_all(
+  edit self,
+  edit client: Client,
+  entries: [([u8], u64)],
+) -> List<Refusal?> {
+  var refusals = List<Refusal?>()
+  for group in entries.chunks(group_size) {
+    hashes = group.map(((name, _)) => client.hash(name))
+    @prefetch(client, hashes)
+    for i, (name, value) in group {
+      refusals.push(@try_create(edit client, hashes[i], name, value))
+    }
+  }
+
+  refusals
+}
+
+// Returns what `lookup` would for each name, and is faster in the same way.
+pub fn Cluster.lookup_all(edit self, edit client: Client, names: [[u8]]) -> List<u64?> {
+  var values = List<u64?>()
+  for group in names.chunks(group_size) {
+    hashes = group.map(name => client.hash(name))
+    @prefetch(client, hashes)
+    for i, name in group {
+      values.push(value_in(@ask(edit client, hashes[i], name, :lookup)))
+    }
+  }
+
+  values
 }
 
 // Returns one partition's names, in no particular order. Pass each page's `next` as the cursor,
@@ -206,10 +236,33 @@ pub fn Client.known_splits(self) -> Int { @map.partitions().size - 1 }
 pub fn Client.map_size(self) -> Int { @map.size_in_bytes() }
 
 // Returns the value that the name had before the action.
-fn Cluster.change(edit self, edit client: Client, name: [u8], action: Action) -> u64? fails Busy {
-  reply = @ask(edit client, client.hash(name), name, action)
-  if reply is :frozen { fail Busy {} }
-  value_in(reply)
+fn Cluster.try_create(
+  edit self,
+  edit client: Client,
+  hash: u64,
+  name: [u8],
+  value: u64,
+) -> Refusal? {
+  if name.size > max_name_size { return :name_too_long }
+  reply = @ask(edit client, hash, name, :create(value))
+  if reply is :frozen { return :busy }
+  value_in(reply).map(existing => Refusal.exists(existing))
+}
+
+// Has the nodes that the client is about to ask start loading what they'll need. It changes
+// nothing.
+fn Cluster.prefetch(self, client: Client, hashes: [u64]) {
+  var wanted = List<(read Table, u64)>()
+  wanted.reserve(hashes.size)
+  for hash in hashes {
+    guess = client.map.route(hash)
+    share = @nodes[client.node_of(guess)].shares.get(client.directory) else continue
+    found = share.find_table(guess, hash) else continue
+    found.prefetch_slot(hash)
+    wanted.push((found, hash))
+  }
+
+  for (found, hash) in wanted { found.prefetch_record(hash) }
 }
 
 fn value_in(reply: Reply) -> u64? {
@@ -234,7 +287,7 @@ fn Cluster.send(edit self, client: Client, request: Request) -> Reply {
   require client.layout == @layout
 
   if not @is_quiet() and not @is_paused { @tick() }
-  @nodes[node_of(request.guess, client.home, @layout.node_count)].answer(request, edit @in_flight)
+  @nodes[client.node_of(request.guess)].answer(request, edit @in_flight)
 }
 
 fn Cluster.is_quiet(self) -> Bool { @in_flight.is_empty() and not @is_timeout_due }
@@ -246,6 +299,8 @@ fn Cluster.tick(edit self) {
 }
 
 fn Client.hash(self, name: [u8]) -> u64 { @layout.hash(@directory, name) }
+
+fn Client.node_of(self, id: PartitionId) -> Size { node_of(id, @home, @layout.node_count) }
 
 fn Client.request(self, hash: u64, name: [u8], action: Action) -> Request {
   from name

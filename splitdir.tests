@@ -132,8 +132,8 @@ test "while the network is paused, a split's second round refuses changes but no
   var cluster = cluster_in_second_round()
   var client = cluster.open(1)
   moving = try List.filled_by(20, n => client.hash(name_of(n))).find_where(hash => hash % 2 == 1)
-  expect cluster.remove(edit client, name_of(moving)) fails Busy {}
-  expect cluster.create(edit client, name_of(moving), 0) fails Busy {}
+  expect cluster.remove(edit client, name_of(moving)) fails :busy
+  expect cluster.create(edit client, name_of(moving), 0) fails :busy
   for n in 0..20 { expect cluster.lookup(edit client, name_of(n)) == u64(n) }
 
   // Once it runs, the change waits instead, even for a message that has to be sent again.
@@ -178,4 +178,42 @@ test "three clients race to create the same names during splits, and each name h
   for n in 0..30 {
     expect cluster.lookup(edit clients[0], name_of(n)) == winners.get(n)
   }
+}
+
+test "calls on many names give what calls on one at a time do" (
+  numbers: List<u8>,
+  is_paused: Bool,
+) {
+  var together = Cluster.new(key, nodes: 3, size_limit: 4)
+  if is_paused { together = cluster_in_second_round() }
+  var apart = copy together, client = together.open(1), other = together.open(1)
+
+  // These span several groups, and have repeats and a name that's too long.
+  names =
+    numbers.map(n => name_of(n)) + ["x".repeat(5000)] + List.filled_by(70, n => name_of(n % 60))
+  refusals =
+    together.create_all(edit client, List.filled_by(names.size, i => (names[i].bytes, u64(i))))
+  expect refusals.size == names.size
+  for i, name in names {
+    if refusals[i] is some(refusal) {
+      apart.create(edit other, name, u64(i)) catch failure {
+        expect failure == refusal
+        continue
+      }
+
+      panic("only create_all refused {name}")
+    }
+
+    apart.create(edit other, name, u64(i))
+  }
+
+  var newcomer = together.open(1)
+  values = together.lookup_all(edit newcomer, names.map(name => name.bytes))
+  expect values == names.map(name => apart.lookup(edit other, name))
+}
+
+test "each refusal has a message" {
+  expect "{Refusal.exists(1)}" == "the directory already has that name"
+  expect "{Refusal.name_too_long}" == "a name can have at most 4078 bytes"
+  expect "{Refusal.busy}" == "the name is moving to another node, and the network is paused"
 }

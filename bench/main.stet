@@ -5,6 +5,7 @@ import splitdir { Cluster }
 
 const node_count = 8
 const small_folder_size = 10
+const batch_size = 256
 
 // Multiplying by a prime that's larger than the count visits every number once, out of order.
 const scatter = 2_654_435_761
@@ -20,6 +21,7 @@ fn main() {
   count = argument(0) else 5_000_000
   size_limit = argument(1) else 8000
   time_large_folder(count, size_limit)
+  time_batches(count, size_limit)
   time_small_folders(count)
 }
 
@@ -80,6 +82,35 @@ fn time_large_folder(count: Count, size_limit: Count) {
   Console.print(
     "{writer.redirects} redirects for the writer, and {reader.redirects} for the reader"
   )
+}
+
+fn time_batches(count: Count, size_limit: Count) {
+  var cluster = Cluster.new(Random.bytes(16), node_count, size_limit)
+  var writer = cluster.open(1), reader = cluster.open(1), batch = List.filled(batch_size, Names {})
+
+  timed("create_all", count, () => {
+    for start in 0..count by batch_size {
+      size = min(batch_size, count - start)
+      for i in 0..size { _ = batch[i].get(start + i) }
+      entries = List.filled_by(size, i => (batch[i].buffer[..], u64(start + i)))
+      if cluster.create_all(edit writer, entries).any(refusal => refusal is not none) {
+        return false
+      }
+    }
+
+    true
+  })
+
+  timed("lookup_all", count, () => {
+    for start in 0..count by batch_size {
+      numbers = List.filled_by(min(batch_size, count - start), i => (start + i) * scatter % count)
+      for i, n in numbers { _ = batch[i].get(n) }
+      values = cluster.lookup_all(edit reader, batch[..numbers.size].map(name => name.buffer[..]))
+      if values != numbers.map(n => some(u64(n))) { return false }
+    }
+
+    true
+  })
 }
 
 fn time_small_folders(count: Count) {

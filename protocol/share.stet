@@ -3,7 +3,7 @@ import ../routing/hash_range { PartitionId, first_range, parent_of }
 import ../routing/layout { DirectoryId, Layout, node_of }
 import ../routing/split_map { SplitMap }
 import ../storage/partition { Partition, Receipt, Shipment }
-import ../storage/table { Record }
+import ../storage/table { Record, Table }
 import ./messages { Body, Entry, Message, Page, Reply, Request }
 
 // A partition is open once it's in `map`. Until then it's only a copy that's arriving, and nothing
@@ -41,6 +41,11 @@ pub fn Share.answer(edit self, request: Request, edit outbox: List<Message>) -> 
       :previous(previous)
     }
   }
+}
+
+// Returns the table that a request would read, if its guess is right.
+pub fn Share.find_table(self, guess: PartitionId, hash: u64) -> read Table? {
+  (try @partitions.get(guess)).find_table(hash)
 }
 
 fn page_of(partition: Partition) -> Page {

@@ -51,6 +51,8 @@ pub fn Index.has(self, hash: u64, location: Location) -> Bool {
   @find(hash, found => found == location) is not none
 }
 
+pub fn Index.prefetch(self, hash: u64) { @slots.prefetch(@start_of(tag_of(hash))) }
+
 pub fn Index.add(edit self, hash: u64, location: Location) {
   if @size == capacity_of(@slots.size) { @grow() }
   @place(slot_for(hash, location))

@@ -64,6 +64,11 @@ pub inline fn Partition.each(self, visit: fn(Record)) {
   if @split is some(split) { split.leaving.each(visit) }
 }
 
+// Returns the table that has this hash's name, unless the hash has left this partition.
+pub fn Partition.find_table(self, hash: u64) -> read Table? {
+  if @range.covers(hash) { @table_for(hash) } else { none }
+}
+
 inline fn Partition.table_for(self, hash: u64) -> edit Table {
   require @range.covers(hash)
 

@@ -35,6 +35,18 @@ pub fn Table.block_count(self) -> Size { @blocks.size }
 
 pub fn Table.get(self, hash: u64, name: [u8]) -> u64? { @record_at(try @find(hash, name)).value }
 
+// These start loading the memory that `get` will read. The second reads what the first loads.
+pub fn Table.prefetch_slot(self, hash: u64) { @index.prefetch(hash) }
+
+pub fn Table.prefetch_record(self, hash: u64) {
+  location = @index.find(hash, _ => true) else return
+  block = @blocks[location / block_size]
+
+  // A typical record is in two cache lines.
+  block.prefetch(location % block_size)
+  block.prefetch(location % block_size + 48)
+}
+
 // Adds a name, unless it's there already. Then it returns the name's value and changes nothing.
 pub fn Table.insert(edit self, record: Record) -> u64? {
   require record.name.size <= max_name_size

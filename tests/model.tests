@@ -1,7 +1,7 @@
 // Compares a cluster with a plain Map, through the package's public calls, while its network
 // delays, reorders, repeats and loses messages. The rules of NOTES.md are checked after every step.
 import random
-import splitdir { Busy, Client, Cluster, PartitionInfo, Refusal }
+import splitdir { Client, Cluster, PartitionInfo }
 
 const name_count = 24
 const client_count = 3
@@ -44,7 +44,7 @@ fn text_of(name: Name) -> Text { "{name}" + "-".repeat(name % 4 * 400) }
 fn World.take_step(edit self, step: Step) {
   before = @cluster.partitions(1)
   clients_before = @clients
-  @apply(step) catch Busy {} { expect before.any(partition => partition.is_splitting) }
+  @apply(step) catch :busy { expect before.any(partition => partition.is_splitting) }
 
   after = @cluster.partitions(1)
   @check_names(after)
@@ -75,8 +75,8 @@ fn World.apply(edit self, step: Step) {
 
 fn World.create(edit self, who: Who, name: Str) {
   @next_value += 1
-  @cluster.create(edit @clients[who], name, @next_value) catch Refusal(refusal) {
-    expect refusal is :exists(value) and value == @model.get(name)
+  @cluster.create(edit @clients[who], name, @next_value) catch :exists(value) {
+    expect value == @model.get(name)
     return
   }
 
