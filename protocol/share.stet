@@ -14,7 +14,7 @@ pub type Share {
   directory: DirectoryId,
   home: Size,
   pub readonly map: SplitMap = SplitMap.new(),
-  partitions: Map<PartitionId, Partition> = Map(),
+  pub readonly partitions: Map<PartitionId, Partition> = Map(),
 }
 
 pub fn Share.new(layout: Layout, directory: DirectoryId, node: Size) -> Share {
@@ -24,6 +24,11 @@ pub fn Share.new(layout: Layout, directory: DirectoryId, node: Size) -> Share {
 }
 
 pub fn Share.answer(edit self, request: Request, edit outbox: List<Message>) -> Reply {
+  // A node that has the guessed partition only redirects to a different one.
+  claim if result is :redirect(map) and (old @partitions).has(request.guess) {
+    map.knows(request.guess) and map.route(request.hash) != request.guess
+  }
+
   // A client can only have heard of a partition that was handed over, so its word is as good as the
   // parent's message, which may be late or lost.
   if not @map.knows(request.guess) { @open(request.guess, edit outbox) }
