@@ -1,4 +1,4 @@
-import ./hash_range { HashRange, deepest, parent_of }
+import ./hash_range { parent_of }
 
 fn layout_with(key_byte: u8) -> Layout {
   Layout { key: [key_byte; 16], node_count: 8, size_limit: 100, max_depth: 24 }
