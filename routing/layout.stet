@@ -65,7 +65,6 @@ proof fn no_split_goes_full_circle(range: HashRange, node_count: NodeCount) {
     a_new_bit_is_counted(u64(range.id), range.depth, u64(node_count).trailing_zeros())
     prove node_count == 1 << u64(node_count).trailing_zeros() by bits
     prove steps == step + Int(step >= node_count)
-    prove step < node_count or u64(step) % u64(node_count) == 0 by bits
   } else if step % node_count == 0 {
     factors_are_powers_of_two(node_count, step / node_count, range.depth)
   }

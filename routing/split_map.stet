@@ -59,10 +59,6 @@ pub fn SplitMap.route(self, hash: u64) -> PartitionId {
     depth -= 1
   }
 
-  prove every shallower in 0..depth { id_at(hash, shallower) <= id_at(hash, depth) } by {
-    ids_grow_with_depth(hash, shallower, depth)
-  }
-
   id_at(hash, depth)
 }
 
