@@ -11,3 +11,14 @@
 3. A client is redirected only when it guessed the wrong partition, and each redirect teaches it something new.
 4. Only a partition that exceeds the size limit splits, so a small folder stays on one node.
 5. A split moves half of a partition's range to another node, and involves no node but those two.
+
+## Other rules
+- Every directory id exists and starts out empty. There's no call to make or delete a directory, and one that's been emptied keeps its partitions.
+- A name is any bytes, even none, and names are compared exactly.
+- A split halves the hash range, so it moves about half of the names, and not exactly half.
+- A partition can be over the limit while its split is under way. A split that has begun finishes even if names are removed meanwhile.
+- A cluster of one node still splits its partitions, and keeps both halves.
+- A client that guesses the wrong partition but the right node is answered, and not redirected, once that node knows that the partition is its own.
+- Only messages between nodes can be delayed or lost. Nodes don't crash, and a client's request always arrives, once.
+- If the message that ends a split is lost, the first request for the new partition opens it. One that arrived over the limit doesn't split until then.
+- A listing's cursor has to be 0 or a page's `next`. Any other number gives the whole page that it falls in.

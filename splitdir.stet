@@ -235,7 +235,6 @@ pub fn Client.known_splits(self) -> Int { @map.partitions().size - 1 }
 // Returns how many bytes this client's bitmap takes.
 pub fn Client.map_size(self) -> Int { @map.size_in_bytes() }
 
-// Returns the value that the name had before the action.
 fn Cluster.try_create(
   edit self,
   edit client: Client,
