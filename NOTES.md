@@ -20,5 +20,5 @@
 - A cluster of one node still splits its partitions, and keeps both halves.
 - A client that guesses the wrong partition but the right node is answered, and not redirected, once that node knows that the partition is its own.
 - Only messages between nodes can be delayed or lost. Nodes don't crash, and a client's request always arrives, once.
-- If the message that ends a split is lost, the first request for the new partition opens it. One that arrived over the limit doesn't split until then.
+- If the message that ends a split is lost, the new partition opens after the next timeout, or at the first request for it. One that arrived over the limit splits then.
 - A listing's cursor has to be 0 or a page's `next`. Any other number gives the whole page that it falls in.

@@ -40,7 +40,7 @@ It prints `file 7`, and then `100000 names in 16 partitions`.
 | `lookup(edit client, name)`, `remove(edit client, name)` | Return the name's value, or none. |
 | `create_all`, `lookup_all` | The same for many names, and faster in a large folder. |
 | `list(edit client, cursor)` | Returns one partition's names and the next cursor. A name that's there throughout is listed exactly once, whatever splits meanwhile. |
-| `settle()` | Lets every split finish. They also advance a step with each request. |
+| `settle()` | Lets every split that's due start and finish, so that no partition short of `max_depth` is left over the limit. Splits also advance a step with each request. |
 | `partitions(directory)` | Says where the names are. A client has `redirects`, `known_splits()` and `map_size()`. |
 | `pause_network()`, `resume_network()` | Hold and release the messages between nodes. |
 | `message_count()`, `deliver(i)`, `duplicate(i)`, `lose(i)`, `time_out()` | Step through a split by hand, with faults. |

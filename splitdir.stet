@@ -163,7 +163,7 @@ pub fn Cluster.list(edit self, edit client: Client, cursor: u64 = 0) -> Page {
   }
 }
 
-// Lets time pass until every split has finished, even if the network is paused.
+// Lets time pass until every split that's due has finished, even if the network is paused.
 pub fn Cluster.settle(edit self) {
   while not @is_quiet() { @tick() }
 }

@@ -142,6 +142,22 @@ test "while the network is paused, a split's second round refuses changes but no
   expect cluster.remove(edit client, name_of(moving)) == u64(moving)
 }
 
+test "a half that arrives over the limit splits, even if its handover is lost" {
+  var cluster = Cluster.new(key, nodes: 4, size_limit: 100)
+  var client = cluster.open(1)
+  cluster.pause_network()
+  for n in 0..20_000 { cluster.create(edit client, "shot-{n}.png", u64(n)) }
+  for _ in 0..4 { cluster.deliver(0) }
+  cluster.lose(0)
+  cluster.resume_network()
+  cluster.time_out()
+  cluster.settle()
+
+  partitions = cluster.partitions(1)
+  expect partitions.all(partition => partition.names <= 100 and not partition.is_splitting)
+  expect partitions.sum(partition => partition.names) == 20_000
+}
+
 test "three clients race to create the same names during splits, and each name has one winner" (
   seed: u32,
 ) {

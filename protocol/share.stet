@@ -68,20 +68,30 @@ pub fn Share.receive(edit self, take body: Body, edit outbox: List<Message>) {
   }
 }
 
-// Repeats the shipments that haven't been confirmed.
+// Repeats the shipments that haven't been confirmed, and the receipts that no handover has
+// followed.
 pub fn Share.resend(self, edit outbox: List<Message>) {
-  for id, _ in @partitions { @ship(id, edit outbox) }
+  for id, _ in @partitions {
+    if @map.knows(id) { @ship(id, edit outbox) } else { @acknowledge(id, edit outbox) }
+  }
 }
 
 fn Share.store(edit self, take shipment: Shipment, edit outbox: List<Message>) {
   id = shipment.to
   if @map.knows(id) { return }
-  outbox.push(@message_to(parent_of(id), :receipt(shipment.receipt())))
   @partitions.get_or_insert_by(id, () => Partition.new(first_range(id))).receive(shipment)
+  @acknowledge(id, edit outbox)
 }
 
 fn Share.confirm(edit self, receipt: Receipt, edit outbox: List<Message>) {
   child = receipt.from
+
+  // The split is over, so its handover may have been lost.
+  if @map.knows(child) {
+    outbox.push(@message_to(child, :handed_over(child)))
+    return
+  }
+
   parent = parent_of(child)
   match @partition(parent).confirm(receipt) {
     :unchanged => {}
@@ -108,6 +118,11 @@ fn Share.split_if_too_large(edit self, id: PartitionId, edit outbox: List<Messag
 fn Share.ship(self, id: PartitionId, edit outbox: List<Message>) {
   shipment = @partition(id).shipment() else return
   outbox.push(@message_to(shipment.to, :shipment(shipment)))
+}
+
+// Tells a new partition's parent how much of it has arrived.
+fn Share.acknowledge(self, id: PartitionId, edit outbox: List<Message>) {
+  outbox.push(@message_to(parent_of(id), :receipt(@partition(id).receipt())))
 }
 
 fn Share.message_to(self, id: PartitionId, take body: Body) -> Message {

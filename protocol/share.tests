@@ -48,6 +48,21 @@ test "a client's request opens a partition whose handover was lost" {
   expect pair.ask(1, :lookup, 3) is :previous(some(3))
 }
 
+test "a lost handover is asked for again, until it arrives" {
+  var pair = splitting_pair()
+  pair.deliver(2)
+  for _ in 0..2 {
+    pair.in_flight.clear()
+    for share in pair.shares { share.resend(edit pair.in_flight) }
+    pair.deliver(1)
+    expect pair.in_flight is [message] and message.body is :handed_over(1)
+  }
+
+  pair.deliver(1)
+  for share in pair.shares { share.resend(edit pair.in_flight) }
+  expect pair.in_flight.is_empty()
+}
+
 test "in the second round, changes to the moving half wait and lookups don't" {
   var pair = splitting_pair()
   expect pair.ask(0, :create(7), 7) is :previous(none)

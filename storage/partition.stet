@@ -19,7 +19,7 @@ type Split { leaving: Table, confirmed: Size = 0, sent: Size, is_frozen: Bool = 
 // Blocks for a new partition, which go after the first `start` blocks of its table.
 pub data Shipment { to: PartitionId, start: Size, blocks: List<Block> }
 
-// What the receiver of a shipment sends back: how far into the table that shipment went.
+// What the receiver of a shipment sends back: how many blocks it now has.
 pub data Receipt { from: PartitionId, end: Size }
 
 // What a receipt did to a split.
@@ -145,4 +145,4 @@ pub fn Partition.receive(edit self, take shipment: Shipment) {
   @table.replay(take shipment.blocks)
 }
 
-pub fn Shipment.receipt(self) -> Receipt { Receipt { from: @to, end: @start + @blocks.size } }
+pub fn Partition.receipt(self) -> Receipt { Receipt { from: @range.id, end: @table.block_count() } }

@@ -23,7 +23,7 @@ fn partition_of(numbers: [u64], depth: Int = 0) -> Partition {
 fn ship(edit parent: Partition, edit child: Partition) -> Progress {
   shipment = parent.shipment() else panic("it's splitting")
   child.receive(shipment)
-  parent.confirm(shipment.receipt())
+  parent.confirm(child.receipt())
 }
 
 test "a partition splits only when it's over the limit" {
@@ -64,7 +64,7 @@ test "a repeat of the first round doesn't end the second or undo it" {
   first = try parent.shipment()
   expect parent.remove(3, "3") == 3
   expect ship(edit parent, edit child) == :needs_second_round
-  expect parent.confirm(first.receipt()) == :unchanged
+  expect parent.confirm(child.receipt()) == :unchanged
   expect ship(edit parent, edit child) == :finished
   child.receive(first)
   expect child.numbers() == [1, 5]
@@ -73,9 +73,8 @@ test "a repeat of the first round doesn't end the second or undo it" {
 test "a receipt from an earlier split doesn't end a later one" {
   var parent = partition_of([0, 1, 2, 4, 6, 8]), child = Partition.new(first_range(1))
   expect parent.split_if_too_large(small)
-  receipt = (try parent.shipment()).receipt()
   expect ship(edit parent, edit child) == :finished and parent.split_if_too_large(small)
-  expect parent.confirm(receipt) == :unchanged and parent.numbers() == [0, 2, 4, 6, 8]
+  expect parent.confirm(child.receipt()) == :unchanged and parent.numbers() == [0, 2, 4, 6, 8]
 }
 
 test "a half that starts out empty still gets its later names" {
