@@ -35,7 +35,7 @@ It prints `file 7`, and then `100000 names in 16 partitions`.
 | Call | What it does |
 |-|-|
 | `Cluster.new(key, nodes, size_limit = 8000, max_depth = 24)` | Makes the nodes. The limit is in names. A partition that has been halved `max_depth` times grows instead of splitting, which keeps a bitmap to 2^`max_depth` bits. |
-| `open(directory)` | Returns a client with an empty map. Use it only with this cluster, and not with a copy. |
+| `open(directory)` | Returns a client with an empty map. It also works with a copy of the cluster, or another with the same key and settings. |
 | `create(edit client, name, value)` | Adds a name of up to 4,078 bytes, which is what fits in a block. It fails with `:exists(value)` or `:name_too_long`. |
 | `lookup(edit client, name)`, `remove(edit client, name)` | Return the name's value, or none. |
 | `create_all`, `lookup_all` | The same for many names, and faster in a large folder. |

@@ -12,7 +12,7 @@ pub module
 
 import ./protocol/messages { Action, Message, Reply, Request }
 import ./protocol/node { Node }
-import ./routing/hash_range { PartitionId }
+import ./routing/hash_range { PartitionId, parent_of }
 import ./routing/layout { Layout, node_of }
 import ./routing/split_map { SplitMap }
 import ./storage/table { Table }
@@ -59,7 +59,7 @@ pub type Cluster {
   is_timeout_due: Bool = false,
 }
 
-// One user's view of one directory. Use it only with the cluster that opened it.
+// One user's view of one directory. It works with any cluster that has the same key and settings.
 pub type Client {
   layout: Layout,
   directory: DirectoryId,
@@ -272,12 +272,25 @@ fn value_in(reply: Reply) -> u64? {
 // Follows redirects until a node answers. It waits out a split's second round if the network runs.
 fn Cluster.ask(edit self, edit client: Client, hash: u64, name: [u8], action: Action) -> Reply {
   loop {
-    reply = @send(client, client.request(hash, name, action))
+    request = client.request(hash, name, action)
+    reply = @send(client, request)
     match reply {
       :previous(_) | :page(_) => return reply
       :redirect(map) => client.learn(map)
       :frozen => if @is_paused { return reply }
+      :not_open => @fetch_handover(edit client, request.guess)
     }
+  }
+}
+
+// Has the client carry a late handover from the parent's node to the new partition's. If the parent
+// has none, the client heard of that split in another cluster, so it starts again with no map.
+fn Cluster.fetch_handover(edit self, edit client: Client, id: PartitionId) {
+  parent_share = @nodes[client.node_of(parent_of(id))].shares.get(client.directory)
+  if parent_share is some(share) and share.handover(id) is some(message) {
+    @nodes[message.node].receive(message, edit @in_flight)
+  } else {
+    client.map = SplitMap.new()
   }
 }
 

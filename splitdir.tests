@@ -158,6 +158,53 @@ test "a half that arrives over the limit splits, even if its handover is lost" {
   expect partitions.sum(partition => partition.names) == 20_000
 }
 
+test "a client's request opens a partition whose handover was lost" {
+  var cluster = cluster_in_second_round()
+  var client = cluster.open(1)
+  cluster.deliver(0)
+  cluster.deliver(0)
+  cluster.lose(0)
+  for n in 0..20 { expect cluster.lookup(edit client, name_of(n)) == u64(n) }
+  expect client.redirects == 1 and client.known_splits() == 1
+}
+
+test "a client from a copy or a twin that's further on can't open a partition early" {
+  var cluster = cluster_in_second_round()
+  var ahead = if each(true, false) { copy cluster } else { cluster_in_second_round() }
+  var stranger = ahead.open(1)
+
+  // It hears of the split that's under way here, and perhaps of ones that haven't begun.
+  ahead.resume_network()
+  ahead.fill(edit stranger, 20, each(20, 200))
+  ahead.settle()
+  for n in 0..20 { expect ahead.lookup(edit stranger, name_of(n)) == u64(n) }
+  expect stranger.known_splits() > 0
+
+  before = cluster.partitions(1)
+  for n in 0..20 {
+    var client = copy stranger
+    expect cluster.lookup(edit client, name_of(n)) == u64(n)
+    expect cluster.partitions(1) == before
+  }
+
+  cluster.settle()
+  for n in 0..20 { expect cluster.remove(edit stranger, name_of(n)) == u64(n) }
+}
+
+test "a twin's client leaves a small folder on one node, and drops its false map" {
+  var cluster = Cluster.new(key, nodes: 8, size_limit: 10)
+  var twin = copy cluster, stranger = twin.open(1)
+  twin.fill(edit stranger, 0, 200)
+  for n in 0..10 {
+    var client = copy stranger
+    cluster.create(edit client, name_of(n), u64(n))
+  }
+
+  expect cluster.nodes.count(each_node => not each_node.shares.is_empty()) == 1
+  for n in 0..10 { expect cluster.lookup(edit stranger, name_of(n)) == u64(n) }
+  expect stranger.known_splits() == 0
+}
+
 test "three clients race to create the same names during splits, and each name has one winner" (
   seed: u32,
 ) {
@@ -187,6 +234,7 @@ test "three clients race to create the same names during splits, and each name h
         expect client.known_splits() > known_before and client.map.route(hash) > request.guess
       }
       :frozen => {}
+      :not_open => panic("a handover that isn't delayed arrives before any request")
       :page(_) => panic("nobody asked for a page")
     }
   }

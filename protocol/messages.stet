@@ -19,7 +19,8 @@ pub data Request {
 }
 
 // `previous` is the value that the name had before the request. `redirect` has the node's own map.
-pub type Reply = previous(u64?) | page(Page) | redirect(SplitMap) | frozen
+// `not_open` means that the node has had no handover of the guessed partition.
+pub type Reply = previous(u64?) | page(Page) | redirect(SplitMap) | frozen | not_open
 
 pub data Entry { name: List<u8>, value: u64 }
 

@@ -12,11 +12,11 @@ pub fn Node.answer(edit self, request: Request, edit outbox: List<Message>) -> R
     return share.answer(request, edit outbox)
   }
 
-  // A directory takes no room until a name is created in it.
-  match request.action {
-    :create(_) => @share(request.directory).answer(request, edit outbox)
-    :lookup | :remove | :list =>
-      Share.new(@layout, request.directory, @number).answer(request, edit outbox)
+  // A directory takes no room until a name is created in its first partition.
+  if request.action is :create(_) and request.guess == 0 {
+    @share(request.directory).answer(request, edit outbox)
+  } else {
+    Share.new(@layout, request.directory, @number).answer(request, edit outbox)
   }
 }
 

@@ -29,9 +29,8 @@ pub fn Share.answer(edit self, request: Request, edit outbox: List<Message>) -> 
     map.knows(request.guess) and map.route(request.hash) != request.guess
   }
 
-  // A client can only have heard of a partition that was handed over, so its word is as good as the
-  // parent's message, which may be late or lost.
-  if not @map.knows(request.guess) { @open(request.guess, edit outbox) }
+  // A client's word doesn't open a partition, since its map may be from a copy of the cluster.
+  if not @map.knows(request.guess) { return :not_open }
 
   id = @map.route(request.hash)
   edit partition = @partitions.get(id) else return :redirect(@map)
@@ -76,6 +75,11 @@ pub fn Share.resend(self, edit outbox: List<Message>) {
   }
 }
 
+// Returns the message that opens a partition, if this node knows that its split is over.
+pub fn Share.handover(self, id: PartitionId) -> Message? {
+  if @map.knows(id) { @message_to(id, :handed_over(id)) } else { none }
+}
+
 fn Share.store(edit self, take shipment: Shipment, edit outbox: List<Message>) {
   id = shipment.to
   if @map.knows(id) { return }
@@ -87,8 +91,8 @@ fn Share.confirm(edit self, receipt: Receipt, edit outbox: List<Message>) {
   child = receipt.from
 
   // The split is over, so its handover may have been lost.
-  if @map.knows(child) {
-    outbox.push(@message_to(child, :handed_over(child)))
+  if @handover(child) is some(message) {
+    outbox.push(message)
     return
   }
 

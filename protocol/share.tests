@@ -41,10 +41,16 @@ test "the parent answers until the receipt arrives, and then redirects" {
   expect pair.ask(0, :lookup, 2) is :previous(some(2))
 }
 
-test "a client's request opens a partition whose handover was lost" {
+test "a partition is opened by its parent's handover, and not by a request" {
   var pair = splitting_pair()
-  pair.deliver(2)
-  pair.in_flight.clear()
+  for _ in 0..2 {
+    expect pair.ask(1, :lookup, 3) is :not_open and pair.shares[pair.home].handover(1) is none
+    pair.deliver(1)
+  }
+
+  expect pair.ask(1, :lookup, 3) is :not_open
+  pair.in_flight = [try pair.shares[pair.home].handover(1)]
+  pair.deliver(1)
   expect pair.ask(1, :lookup, 3) is :previous(some(3))
 }
 
