@@ -1,57 +1,93 @@
-// Compares a cluster with a plain Map, through the package's public calls, while its network
-// delays, reorders, repeats and loses messages. The rules of NOTES.md are checked after every step.
+// Compares a cluster with a plain Map for each directory, through the package's public calls, while
+// its network delays, reorders, repeats and loses messages. The rules of NOTES.md are checked after
+// every step.
 import random
-import splitdir { Client, Cluster, PartitionInfo }
+import splitdir { Client, Cluster, Page, PartitionInfo, Refusal }
 
 const name_count = 24
-const client_count = 3
+const directory_count = 2
+const client_count = 3 * directory_count
 const max_depth = 5
 
 type Name = Int where 0 <= it < name_count
 type Who = Int where 0 <= it < client_count
 type Small = Int where 1 <= it <= 4
+type Nodes = Int where 1 <= it <= 17
 
-// A message's number picks one of those in flight.
+// A message's number picks one of those in flight. `roll_back` returns the cluster to its saved
+// copy, and leaves the clients with maps of splits that haven't happened.
 type Step =
   | create(Who, Name)
   | lookup(Who, Name)
   | remove(Who, Name)
+  | create_all(Who, List<Name>)
+  | lookup_all(Who, List<Name>)
+  | list_page(Who)
   | forget_map(Who)
   | deliver(u8)
   | duplicate(u8)
   | lose(u8)
   | time_out
+  | pause
+  | resume
+  | settle
+  | save
+  | roll_back
+
+type Model = Map<Text, u64>
+
+// One client's listing so far. `owed` has the names that have been there since it began.
+type Listing { cursor: u64 = 0, owed: Set<Text>, seen: Set<Text> = Set() }
+
+type Saved { cluster: Cluster, models: List<Model>, is_paused: Bool }
 
 type World {
   cluster: Cluster,
   clients: List<Client>,
   size_limit: Int,
-  model: Map<Text, u64> = Map(),
+  models: List<Model> = List.filled(directory_count, Model()),
+  is_paused: Bool = true,
+  listings: Map<Who, Listing> = Map(),
+  saved: Saved? = none,
+  maps_from_elsewhere: Set<Who> = Set(),
   next_value: u64 = 0,
 }
 
-fn World.new(seed: u32, nodes: Small, size_limit: Small) -> World {
+fn World.new(seed: u32, nodes: Nodes, size_limit: Small) -> World {
   var rng = random.new(seed)
   var cluster = Cluster.new(rng.bytes(16), nodes, size_limit, max_depth)
   cluster.pause_network()
-  clients = List.filled(client_count, cluster.open(1))
+  clients = List.filled_by(client_count, who => cluster.open(directory_of(who)))
   World { cluster, clients, size_limit }
 }
+
+fn directory_of(who: Who) -> u64 { u64(who % directory_count) }
 
 // Long names fill blocks, and get them rewritten, within a few steps.
 fn text_of(name: Name) -> Text { "{name}" + "-".repeat(name % 4 * 400) }
 
 fn World.take_step(edit self, step: Step) {
-  before = @cluster.partitions(1)
+  before = List.filled_by(directory_count, directory => @cluster.partitions(u64(directory)))
   clients_before = @clients
-  @apply(step) catch :busy { expect before.any(partition => partition.is_splitting) }
+  @apply(step)
 
-  after = @cluster.partitions(1)
-  @check_names(after)
-  check_splits(before, after, @size_limit)
-  for who, client in @clients {
-    if step != :forget_map(who) { check_redirects(clients_before[who], client, before) }
+  for directory, was in before {
+    now = @cluster.partitions(u64(directory))
+    @check_names(u64(directory), now)
+    if step == :roll_back { continue }
+    check_only_large_ranges_split(was, now, @size_limit)
+
+    // Unless time passes, a step takes each split at most one stage further.
+    time_passed = step == :settle or not @is_paused
+    if not time_passed { check_splits(was, now, @size_limit) }
+    for who, client in @clients {
+      if directory_of(who) != u64(directory) or step == :forget_map(who) { continue }
+      if @maps_from_elsewhere.has(who) { continue }
+      check_redirects(clients_before[who], client, if time_passed { now } else { was })
+    }
   }
+
+  @check_splits_can_finish()
 }
 
 fn World.apply(edit self, step: Step) {
@@ -59,34 +95,142 @@ fn World.apply(edit self, step: Step) {
   match step {
     :create(who, name) => @create(who, text_of(name))
     :lookup(who, name) => {
-      expect @cluster.lookup(edit @clients[who], text_of(name)) == @model.get(text_of(name))
+      found = @cluster.lookup(edit @clients[who], text_of(name))
+      expect found == @model_of(who).get(text_of(name))
     }
-    :remove(who, name) => {
-      removed = @cluster.remove(edit @clients[who], text_of(name))
-      expect removed == @model.swap_remove(text_of(name))
+    :remove(who, name) => @remove(who, text_of(name))
+    :create_all(who, names) => @create_all(who, names.map(name => text_of(name)))
+    :lookup_all(who, names) => {
+      texts = names.map(name => text_of(name))
+      found = @cluster.lookup_all(edit @clients[who], texts.map(text => text.bytes))
+      expect found == texts.map(text => @model_of(who).get(text))
     }
-    :forget_map(who) => @clients[who] = @cluster.open(1)
+    :list_page(who) => @list_page(who)
+    :forget_map(who) => {
+      @clients[who] = @cluster.open(directory_of(who))
+      @maps_from_elsewhere.swap_remove(who)
+    }
     :deliver(pick) => if count > 0 { @cluster.deliver(Int(pick) % count) }
     :duplicate(pick) => if count > 0 { @cluster.duplicate(Int(pick) % count) }
     :lose(pick) => if count > 0 { @cluster.lose(Int(pick) % count) }
     :time_out => @cluster.time_out()
+    :pause | :resume => {
+      @is_paused = step == :pause
+      if @is_paused { @cluster.pause_network() } else { @cluster.resume_network() }
+    }
+    :settle => @settle()
+    :save => @saved = Saved { cluster: @cluster, models: @models, is_paused: @is_paused }
+    :roll_back => @roll_back()
   }
 }
 
+fn World.model_of(self, who: Who) -> edit Model { @models[Int(directory_of(who))] }
+
 fn World.create(edit self, who: Who, name: Str) {
+  var refusal: Refusal? = none
+  @cluster.create(edit @clients[who], name, @next_value) catch failure { refusal = failure }
+  @check_created(who, name, refusal)
+}
+
+fn World.create_all(edit self, who: Who, names: [Text]) {
+  entries = List.filled_by(names.size, i => (names[i].bytes, @next_value + u64(i)))
+  refusals = @cluster.create_all(edit @clients[who], entries)
+  expect refusals.size == names.size
+  for i, name in names { @check_created(who, name, refusals[i]) }
+}
+
+// Checks how a try to create a name with the next value ended, and does the same to the model.
+fn World.check_created(edit self, who: Who, name: Str, refusal: Refusal?) {
+  value = @next_value
   @next_value += 1
-  @cluster.create(edit @clients[who], name, @next_value) catch :exists(value) {
-    expect value == @model.get(name)
-    return
+  if refusal is some(:busy) { return @check_busy(who) }
+  expect refusal == @model_of(who).get(name).map(existing => Refusal.exists(existing))
+  if refusal is none { @model_of(who)[name] = value }
+}
+
+fn World.remove(edit self, who: Who, name: Str) {
+  removed = @cluster.remove(edit @clients[who], name) catch :busy { return @check_busy(who) }
+  expect removed == @model_of(who).swap_remove(name)
+  for lister, edit listing in @listings {
+    if directory_of(lister) == directory_of(who) { listing.owed.swap_remove(name) }
+  }
+}
+
+fn World.check_busy(self, who: Who) {
+  expect @is_paused
+  expect @cluster.partitions(directory_of(who)).any(partition => partition.is_splitting)
+}
+
+fn World.list_page(edit self, who: Who) {
+  model = @model_of(who)
+  var listing = @listings.swap_remove(who) else Listing.new(model)
+  if listing.check_page(@cluster.list(edit @clients[who], listing.cursor), model) {
+    @listings[who] = listing
+  }
+}
+
+fn Listing.new(model: Model) -> Listing { Listing { owed: Set.of(model.keys()) } }
+
+// Returns true if there's another page.
+fn Listing.check_page(edit self, page: Page, model: Model) -> Bool {
+  for entry in page.entries {
+    name = entry.name.utf8_lossy()
+    expect model.get(name) == entry.value and not @seen.has(name)
+    @seen.add(name)
   }
 
-  expect not @model.has(name)
-  @model[name] = @next_value
+  next = page.next else {
+    expect @seen.has_all(@owed)
+    return false
+  }
+
+  expect next > @cursor
+  @cursor = next
+  true
+}
+
+fn World.roll_back(edit self) {
+  saved = @saved.take() else return
+  (@cluster, @models, @is_paused) = (saved.cluster, saved.models, saved.is_paused)
+  @listings.clear()
+  for who in 0..client_count { @maps_from_elsewhere.add(who) }
+}
+
+// Whatever was lost, every split that's due starts and ends once the network runs.
+fn World.settle(edit self) {
+  @cluster.settle()
+  check_settled(@cluster, @size_limit)
+}
+
+// The same, on a copy. It counts the messages, so a split that never ends fails and doesn't hang.
+fn World.check_splits_can_finish(self) {
+  var cluster = copy @cluster
+  cluster.time_out()
+  for _ in 0..10_000 {
+    if cluster.message_count() == 0 { break }
+    cluster.deliver(0)
+  }
+
+  check_settled(cluster, @size_limit)
+}
+
+fn check_settled(cluster: Cluster, size_limit: Int) {
+  expect cluster.message_count() == 0
+  for directory in 0..directory_count {
+    for partition in cluster.partitions(u64(directory)) {
+      expect not partition.is_splitting and not is_due(partition, size_limit)
+    }
+  }
+}
+
+fn is_due(partition: PartitionInfo, size_limit: Int) -> Bool {
+  partition.names > size_limit and partition.depth < max_depth and not partition.is_splitting
 }
 
 // Each name is in exactly one partition, where a client with no map finds it at once.
-fn World.check_names(self, partitions: [PartitionInfo]) {
-  expect partitions.sum(partition => partition.names) == @model.size
+fn World.check_names(self, directory: u64, partitions: [PartitionInfo]) {
+  model = @models[Int(directory)]
+  expect partitions.sum(partition => partition.names) == model.size
   for hash in 0..1 << max_depth {
     owners = partitions.count(partition => hash % (1 << partition.depth) == partition.id)
     expect owners == 1 or partitions.is_empty()
@@ -94,24 +238,30 @@ fn World.check_names(self, partitions: [PartitionInfo]) {
 
   // A request can open a partition, so these go to a copy.
   var cluster = copy @cluster
-  for name, value in @model {
-    var newcomer = cluster.open(1)
+  cluster.pause_network()
+  for name, value in model {
+    var newcomer = cluster.open(directory)
     expect cluster.lookup(edit newcomer, name) == value
   }
 
-  var lister = cluster.open(1), listed = Map<Text, u64>(), cursor: u64? = 0
-  while cursor is some(at) {
-    page = cluster.list(edit lister, at)
-    for entry in page.entries {
-      name = entry.name.utf8_lossy()
-      expect not listed.has(name)
-      listed[name] = entry.value
+  var lister = cluster.open(directory), listing = Listing.new(model)
+  while listing.check_page(cluster.list(edit lister, listing.cursor), model) {}
+
+  // Every partition is open now, and an open one doesn't put off a split.
+  expect not cluster.partitions(directory).any(partition => is_due(partition, @size_limit))
+}
+
+// However many splits a step began, each was of a range with more names than the limit.
+fn check_only_large_ranges_split(before: [PartitionInfo], after: [PartitionInfo], size_limit: Int) {
+  removed = max(before.sum(was => was.names) - after.sum(now => now.names), 0)
+  for now in after {
+    was = before.first_where(partition => partition.id == now.id)
+    begun = was.map(earlier => earlier.depth + Int(earlier.is_splitting))
+    for depth in (begun else u64(now.id).bit_width())..now.depth + Int(now.is_splitting) {
+      names = after.sum(part => if part.id % (1 << depth) == now.id { part.names } else { 0 })
+      expect names + removed > size_limit
     }
-
-    cursor = page.next
   }
-
-  expect listed == @model
 }
 
 // A split starts only over the limit, and a range shrinks only when its split ends.
@@ -140,25 +290,19 @@ fn check_redirects(before: Client, after: Client, partitions: [PartitionInfo]) {
   expect after.known_splits() < max(partitions.size, 1)
 }
 
-// Whatever was lost, every split ends once the network runs.
-fn World.finish(edit self) {
-  @cluster.settle()
-  partitions = @cluster.partitions(1)
-  expect partitions.all(partition => not partition.is_splitting)
-  @check_names(partitions)
-}
-
-test "a cluster agrees with a Map" (seed: u32, nodes: Small, size_limit: Small, steps: List<Step>) {
+test "a cluster agrees with a Map" (seed: u32, nodes: Nodes, size_limit: Small, steps: List<Step>) {
+  set_time_limit(120s)
   var world = World.new(seed, nodes, size_limit)
   for step in steps { world.take_step(step) }
-  world.finish()
+  world.take_step(:settle)
 }
 
+// Most steps go to one directory, so that they meet in the same splits.
 fn random_step(edit rng: random.Rng) -> Step {
-  who = rng.below(client_count)
+  who = if rng.below(4) == 0 { rng.below(client_count) } else { rng.below(3) * directory_count }
   name = rng.below(name_count)
   pick = u8(rng.below(256))
-  match rng.below(20) {
+  match rng.below(25) {
     0..=4 => :create(who, name)
     5..=7 => :remove(who, name)
     8 => :lookup(who, name)
@@ -166,14 +310,36 @@ fn random_step(edit rng: random.Rng) -> Step {
     10 | 11 => :duplicate(pick)
     12 => :lose(pick)
     13 => :time_out
+    14..=17 => :list_page(who)
+    18 => rare_step(edit rng, who)
     else => :deliver(pick)
   }
 }
 
-// Generated lists are mostly too short for splits to pile up.
-test "it still does over a long run" (seed: u32, nodes: Small, size_limit: Small) {
+// Some batches are longer than the 32 names that a cluster takes at a time.
+fn rare_step(edit rng: random.Rng, who: Who) -> Step {
+  batch_size = if rng.below(8) == 0 { 40 } else { rng.below(5) }
+  names = List.filled_by(batch_size, _ => Name(rng.below(name_count)))
+  match rng.below(12) {
+    0 | 1 => :create_all(who, names)
+    2 | 3 => :lookup_all(who, names)
+    4 | 5 => :resume
+    6 => :settle
+    7 => :save
+    8 => :roll_back
+    else => :pause
+  }
+}
+
+// Generated lists are mostly too short for splits to pile up. They pile up most if no time passes.
+test "it still does over a long run" (seed: u32, nodes: Nodes, size_limit: Small) {
   set_time_limit(120s)
+  can_time_pass = each(false, true)
   var world = World.new(seed, nodes, size_limit), rng = random.stream(seed, 1)
-  for _ in 0..300 { world.take_step(random_step(edit rng)) }
-  world.finish()
+  for _ in 0..400 {
+    step = random_step(edit rng)
+    if can_time_pass or step is not (:resume | :settle) { world.take_step(step) }
+  }
+
+  world.take_step(:settle)
 }
