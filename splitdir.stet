@@ -286,8 +286,7 @@ fn Cluster.ask(edit self, edit client: Client, hash: u64, name: [u8], action: Ac
 // Has the client carry a late handover from the parent's node to the new partition's. If the parent
 // has none, the client heard of that split in another cluster, so it starts again with no map.
 fn Cluster.fetch_handover(edit self, edit client: Client, id: PartitionId) {
-  parent_share = @nodes[client.node_of(parent_of(id))].shares.get(client.directory)
-  if parent_share is some(share) and share.handover(id) is some(message) {
+  if @nodes[client.node_of(parent_of(id))].handover(client.directory, id) is some(message) {
     @nodes[message.node].receive(message, edit @in_flight)
   } else {
     client.map = SplitMap.new()

@@ -1,4 +1,5 @@
 // A simulated storage node, with its share of each directory that has reached it.
+import ../routing/hash_range { PartitionId }
 import ../routing/layout { DirectoryId, Layout }
 import ./messages { Message, Reply, Request }
 import ./share { Share }
@@ -26,6 +27,10 @@ pub fn Node.receive(edit self, take message: Message, edit outbox: List<Message>
 
 pub fn Node.resend(self, edit outbox: List<Message>) {
   for _, share in @shares { share.resend(edit outbox) }
+}
+
+pub fn Node.handover(self, directory: DirectoryId, id: PartitionId) -> Message? {
+  (try @shares.get(directory)).handover(id)
 }
 
 fn Node.share(edit self, directory: DirectoryId) -> edit Share {
