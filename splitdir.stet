@@ -15,6 +15,7 @@ import ./protocol/node { Node }
 import ./routing/hash_range { PartitionId, parent_of }
 import ./routing/layout { Layout, node_of }
 import ./routing/split_map { SplitMap }
+import ./storage/block
 import ./storage/table { Table }
 
 // The caller's number for a directory, such as a channel's id.
@@ -31,7 +32,7 @@ pub type Page = messages.Page
 pub type Entry = messages.Entry
 
 // A name has to fit in one block.
-pub const max_name_size = table.max_name_size
+pub const max_name_size = block.max_name_size
 
 // Calls on many names work through them in groups of this size.
 const group_size = 32

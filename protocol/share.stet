@@ -2,8 +2,9 @@
 import ../routing/hash_range { PartitionId, first_range, parent_of }
 import ../routing/layout { DirectoryId, Layout, node_of }
 import ../routing/split_map { SplitMap }
+import ../storage/block { Record }
 import ../storage/partition { Partition, Receipt, Shipment }
-import ../storage/table { Record, Table }
+import ../storage/table { Table }
 import ./messages { Body, Entry, Message, Page, Reply, Request }
 
 // A partition is open once it's in `map`. Until then it's only a copy that's arriving, and nothing

@@ -9,7 +9,8 @@
 // Once the receiver has confirmed every block, one step gives the upper half up.
 import ../routing/hash_range { HashRange, PartitionId }
 import ../routing/layout { Layout }
-import ./table { Block, Record, Table }
+import ./block { Block, Record }
+import ./table { Table }
 
 pub type Partition { pub readonly range: HashRange, table: Table, split: Split? = none }
 
@@ -96,16 +97,9 @@ pub fn Partition.split_if_too_large(edit self, layout: Layout) -> Bool {
 }
 
 fn Partition.start_split(edit self) {
-  upper_half = @range.upper_half()
-
   // The half that stays is likely to fill up again.
   var staying = Table.new(@size()), leaving = Table.new(@size() / 2)
-  @table.each(record => if upper_half.covers(record.hash) {
-    leaving.add(record)
-  } else {
-    staying.add(record)
-  })
-
+  @table.divide(@range.upper_half(), edit leaving, edit staying)
   @table = staying
   sent = leaving.close_block()
   @split = Split { leaving, sent }
@@ -117,7 +111,7 @@ pub fn Partition.shipment(self) -> Shipment? {
   Shipment {
     to: @range.upper_half().id,
     start: split.confirmed,
-    blocks: copy split.leaving.blocks[split.confirmed..split.sent],
+    blocks: copy split.leaving.log.blocks[split.confirmed..split.sent],
   }
 }
 

@@ -31,7 +31,8 @@ test "a table agrees with a Map" (steps: List<Step>) {
       expect table.get(hash_of(pick), name_of(pick)) == model.get(pick)
     }
 
-    expect table.size() == model.size and table.blocks.all(block => block.size <= block_size)
+    expect table.size() == model.size
+      and table.log.blocks.all(each_block => each_block.size() <= block_size)
   }
 
   expect table.contents() == model.map((pick, value) => (name_of(pick), value)).sorted()
