@@ -1,6 +1,6 @@
 // A table's blocks, as a log of records. Nothing is overwritten, and no record crosses the end of a
 // block.
-import ./block { Block, Item, Record, block_size, no_block_is_empty }
+import ./block { Block, Item, Name, Record, block_size, no_block_is_empty }
 import ./index { Location }
 
 pub type RecordLog { pub readonly blocks: List<Block>, is_last_block_open: Bool }
@@ -58,6 +58,15 @@ pub inline fn RecordLog.record_at(self, location: Location) -> Record {
   }
 
   @blocks[location / block_size].record_at(location % block_size)
+}
+
+pub inline fn RecordLog.is_named(self, location: Location, hash: u64, name: [u8]) -> Bool {
+  claim if item_at(@blocks, location) is some(item) {
+    result == (item.name == Name { hash, bytes: name })
+  }
+
+  record = @record_at(location)
+  record.hash == hash and record.name == name
 }
 
 pub fn RecordLog.prefetch(self, location: Location) {
