@@ -7,9 +7,12 @@
 // 2. If any were, those blocks are sent too. Now changes to the upper half have to wait, or a busy
 //    folder's split would never catch up. Lookups go on.
 // Once the receiver has confirmed every block, one step gives the upper half up.
-import ../routing/hash_range { HashRange, PartitionId }
+part proofs/partition
+
+import ../routing/hash_range { HashRange, PartitionId, deepest, halves_divide_the_range }
 import ../routing/layout { Layout }
-import ./block { Block, Record }
+import ./block { Block, Name, Record }
+import ./contents { has_no_name_twice, value_in }
 import ./table { Table }
 
 pub type Partition { pub readonly range: HashRange, table: Table, split: Split? = none }
@@ -26,7 +29,13 @@ pub data Receipt { from: PartitionId, end: Size }
 // What a receipt did to a split.
 pub type Progress = unchanged | needs_second_round | finished
 
-pub fn Partition.new(range: HashRange) -> Partition { Partition { range, table: Table.new() } }
+pub fn Partition.new(range: HashRange) -> Partition {
+  claim result.range == range, result.is_sound(), not result.is_splitting()
+  claim result.kept().is_empty(), result.size() == 0
+  claim every name: Name { result.value_of(name) is none }
+
+  Partition { range, table: Table.new() }
+}
 
 pub fn Partition.size(self) -> Int { @table.size() + (@split?.leaving.size() else 0) }
 
@@ -41,18 +50,48 @@ pub fn Partition.is_frozen(self, hash: u64) -> Bool {
   @split is some(split) and split.is_frozen and @range.upper_half().covers(hash)
 }
 
-pub fn Partition.get(self, hash: u64, name: [u8]) -> u64? { @table_for(hash).get(hash, name) }
+pub fn Partition.get(self, hash: u64, name: [u8]) -> u64? {
+  claim if @is_sound() { result == @value_of(Name { hash, bytes: name }) }
+
+  @table_for(hash).get(hash, name)
+}
 
 // Adds a name, unless it's there already. Then it returns the name's value and changes nothing.
 pub fn Partition.insert(edit self, record: Record) -> u64? {
   require not @is_frozen(record.hash)
 
+  claim if (old self).is_sound() {
+    @carries_on(old self)
+      and result == (old self).value_of(record.full_name())
+      and every name: Name {
+        @value_of(name)
+          == if name == record.full_name() and result is none {
+            some(record.value)
+          } else {
+            (old self).value_of(name)
+          }
+      }
+  }
+
+  claim @is_splitting() == (old self).is_splitting()
+
+  proof the_halves_divide(@range)
   @table_for(record.hash).insert(record)
 }
 
 pub fn Partition.remove(edit self, hash: u64, name: [u8]) -> u64? {
   require not @is_frozen(hash)
 
+  spec gone = Name { hash, bytes: name }
+  claim if (old self).is_sound() {
+    @carries_on(old self) and result == (old self).value_of(gone) and every other: Name {
+      @value_of(other) == if other == gone { none } else { (old self).value_of(other) }
+    }
+  }
+
+  claim @is_splitting() == (old self).is_splitting(), @name_count() <= (old self).name_count()
+
+  proof the_halves_divide(@range)
   removed = @table_for(hash).remove(hash, name)
 
   // A table that's leaving is never rewritten, since the receiver has its first blocks.
@@ -87,6 +126,8 @@ pub fn Partition.split_if_too_large(edit self, layout: Layout) -> Bool {
       and (old self).size() > layout.size_limit
       and old @range.depth < layout.max_depth)
   claim if result { @is_splitting() and @range == old @range } else { identical(self, old self) }
+  claim if (old self).is_sound() { @carries_on(old self) and @has_names_of(old self) }
+  claim result == (old self).is_due(layout)
 
   if @is_splitting() or @size() <= layout.size_limit or @range.depth >= layout.max_depth {
     return false
@@ -97,6 +138,12 @@ pub fn Partition.split_if_too_large(edit self, layout: Layout) -> Bool {
 }
 
 fn Partition.start_split(edit self) {
+  proved require not @is_splitting()
+  claim @is_splitting(), @range == old @range
+  claim if (old self).is_sound() { @carries_on(old self) and @has_names_of(old self) }
+
+  proof the_halves_divide(@range)
+
   // The half that stays is likely to fill up again.
   var staying = Table.new(@size()), leaving = Table.new(@size() / 2)
   @table.divide(@range.upper_half(), edit leaving, edit staying)
@@ -107,6 +154,9 @@ fn Partition.start_split(edit self) {
 
 // Returns the blocks that a split is waiting to have confirmed.
 pub fn Partition.shipment(self) -> Shipment? {
+  claim (result is not none) == @is_splitting()
+  claim if result is some(shipment) { @is_waiting_on(shipment) }
+
   split = try @split
   Shipment {
     to: @range.upper_half().id,
@@ -118,7 +168,16 @@ pub fn Partition.shipment(self) -> Shipment? {
 // Takes a receipt, which may be a repeat, or be from an earlier round or an earlier split.
 pub fn Partition.confirm(edit self, receipt: Receipt) -> Progress {
   claim @range == if result == :finished { (old @range).lower_half() } else { old @range }
+  claim (result != :unchanged) == (old self).is_confirmed_by(receipt)
+  claim if (old self).is_sound() {
+    match result {
+      :unchanged => identical(self, old self)
+      :needs_second_round => @is_second_round_of(old self) and @has_names_of(old self)
+      :finished => @is_what_remains_of(old self) and not @is_splitting()
+    }
+  }
 
+  proof the_halves_divide(@range)
   edit split = @split else return :unchanged
   if receipt.from != @range.upper_half().id or receipt.end != split.sent { return :unchanged }
   if split.leaving.block_count() > split.sent {
@@ -135,6 +194,9 @@ pub fn Partition.confirm(edit self, receipt: Receipt) -> Progress {
 
 // Stores a shipment in a new partition that nobody has used yet, unless it's a repeat.
 pub fn Partition.receive(edit self, take shipment: Shipment) {
+  claim identical(@kept(), shipment.added_to((old self).kept()))
+  claim @range == old @range, @is_splitting() == (old self).is_splitting()
+
   if shipment.start != @table.block_count() { return }
   @table.replay(take shipment.blocks)
 }
