@@ -2,12 +2,22 @@
 import ../routing/hash_range { PartitionId }
 import ../routing/layout { DirectoryId }
 import ../routing/split_map { SplitMap }
+import ../storage/block { Name }
 import ../storage/partition { Receipt, Shipment }
 
 // `list` asks for the names of whichever partition has the request's hash.
 pub type Action = create(u64) | lookup | remove | list
 
 pub fn Action.is_change(self) -> Bool { self is :create(_) | :remove }
+
+// A name's value after the action.
+pub spec fn Action.applied_to(self, previous: u64?) -> u64? {
+  match self {
+    :create(value) => previous else value
+    :remove => none
+    :lookup | :list => previous
+  }
+}
 
 // `guess` is the partition that the client's map gives for the hash.
 pub data Request {
@@ -17,6 +27,8 @@ pub data Request {
   action: Action,
   guess: PartitionId,
 }
+
+pub spec fn Request.full_name(self) -> Name { Name { hash: @hash, bytes: @name } }
 
 // `previous` is the value that the name had before the request. `redirect` has the node's own map.
 // `not_open` means that the node has had no handover of the guessed partition.

@@ -1,8 +1,11 @@
 // One node's share of one directory. It decides everything from what it holds itself.
-import ../routing/hash_range { PartitionId, first_range, parent_of }
-import ../routing/layout { DirectoryId, Layout, node_of }
+part proofs/share
+
+import ../routing/family { a_split_makes_one_child, first_depth, has_made, heir, parent_id }
+import ../routing/hash_range { PartitionId, deepest, first_range, parent_of }
+import ../routing/layout { DirectoryId, Layout, NodeCount, node_of }
 import ../routing/split_map { SplitMap }
-import ../storage/block { Record }
+import ../storage/block { Block, Name, Record }
 import ../storage/partition { Partition, Receipt, Shipment }
 import ../storage/table { Table }
 import ./messages { Body, Entry, Message, Page, Reply, Request }
@@ -11,15 +14,20 @@ import ./messages { Body, Entry, Message, Page, Reply, Request }
 // is routed to it. `map` has every split of this node's own partitions too, so if it routes a hash
 // to one of them, that's where the hash belongs.
 pub type Share {
-  layout: Layout,
-  directory: DirectoryId,
-  home: Size,
+  pub readonly layout: Layout,
+  pub readonly directory: DirectoryId,
+  pub readonly home: Size,
+  pub readonly node: ProofOnly<Size>,
   pub readonly map: SplitMap = SplitMap.new(),
   pub readonly partitions: Map<PartitionId, Partition> = Map(),
 }
 
 pub fn Share.new(layout: Layout, directory: DirectoryId, node: Size) -> Share {
-  var share = Share { layout, directory, home: layout.home_of(directory) }
+  claim result.layout == layout, result.directory == directory, result.node == node
+  claim result.home == layout.home_of(directory)
+  claim result.is_sound(), result.is_unused()
+
+  var share = Share { layout, directory, home: layout.home_of(directory), node: proof_only(node) }
   if node == share.home { share.partitions[0] = Partition.new(first_range(0)) }
   share
 }
@@ -30,10 +38,14 @@ pub fn Share.answer(edit self, request: Request, edit outbox: List<Message>) -> 
     map.knows(request.guess) and map.route(request.hash) != request.guess
   }
 
+  claim if (old self).is_sound() { @follows(old self, old outbox, outbox) }
+  claim if (old self).is_sound() { @has_answered(old self, request, result) }
+
   // A client's word doesn't open a partition, since its map may be from a copy of the cluster.
   if not @map.knows(request.guess) { return :not_open }
 
   id = @map.route(request.hash)
+  proof if @is_sound() { a_node_knows_its_own(self, request.hash) }
   edit partition = @partitions.get(id) else return :redirect(@map)
   if request.action.is_change() and partition.is_frozen(request.hash) { return :frozen }
   match request.action {
@@ -61,6 +73,10 @@ fn page_of(partition: Partition) -> Page {
 }
 
 pub fn Share.receive(edit self, take body: Body, edit outbox: List<Message>) {
+  claim if (old self).is_sound() and (old self).is_ready_for(body) {
+    @follows(old self, old outbox, outbox) and @has_received(old self, body, outbox)
+  }
+
   match take body {
     :shipment(shipment) => @store(shipment, edit outbox)
     :receipt(receipt) => @confirm(receipt, edit outbox)
@@ -71,7 +87,31 @@ pub fn Share.receive(edit self, take body: Body, edit outbox: List<Message>) {
 // Repeats the shipments that haven't been confirmed, and the receipts that no handover has
 // followed.
 pub fn Share.resend(self, edit outbox: List<Message>) {
+  claim if @is_sound() { @has_sent(old outbox, outbox) }
+  claim every child: PartitionId {
+    if @is_sound() and @is_sending(child) { @has_told(outbox, :shipment, child) }
+  }
+
+  claim every child: PartitionId {
+    if @is_sound() and @partitions.has(child) and not @map.knows(child) {
+      @has_told(outbox, :receipt, child)
+    }
+  }
+
   for id, _ in @partitions {
+    invariant if @is_sound() { @has_sent(old outbox, outbox) }
+    invariant every child: PartitionId {
+      if @is_sound() and @is_sending(child) and not _rest.has(parent_id(child)) {
+        @has_told(outbox, :shipment, child)
+      }
+    }
+
+    invariant every child: PartitionId {
+      if @is_sound() and @partitions.has(child) and not @map.knows(child) and not _rest.has(child) {
+        @has_told(outbox, :receipt, child)
+      }
+    }
+
     if @map.knows(id) { @ship(id, edit outbox) } else { @acknowledge(id, edit outbox) }
   }
 }
@@ -82,6 +122,10 @@ pub fn Share.handover(self, id: PartitionId) -> Message? {
 }
 
 fn Share.store(edit self, take shipment: Shipment, edit outbox: List<Message>) {
+  claim if (old self).is_sound() and (old self).is_ready_for(:shipment(shipment)) {
+    @follows(old self, old outbox, outbox) and @has_received(old self, :shipment(shipment), outbox)
+  }
+
   id = shipment.to
   if @map.knows(id) { return }
   @partitions.get_or_insert_by(id, () => Partition.new(first_range(id))).receive(shipment)
@@ -89,6 +133,10 @@ fn Share.store(edit self, take shipment: Shipment, edit outbox: List<Message>) {
 }
 
 fn Share.confirm(edit self, receipt: Receipt, edit outbox: List<Message>) {
+  claim if (old self).is_sound() and (old self).is_ready_for(:receipt(receipt)) {
+    @follows(old self, old outbox, outbox) and @has_received(old self, :receipt(receipt), outbox)
+  }
+
   child = receipt.from
 
   // The split is over, so its handover may have been lost.
@@ -102,26 +150,79 @@ fn Share.confirm(edit self, receipt: Receipt, edit outbox: List<Message>) {
     :unchanged => {}
     :needs_second_round => @ship(parent, edit outbox)
     :finished => {
-      // This is the moment when the names change hands. A lone node hands them to itself.
-      if @partitions.has(child) { @open(child, edit outbox) } else { @map.add(child) }
-      outbox.push(@message_to(child, :handed_over(child)))
-      @split_if_too_large(parent, edit outbox)
+      proof a_split_makes_one_child((old self).partition(parent).range)
+      spec confirmed = self
+      @hand_over(child, edit outbox)
+      proof if (old self).is_sound() and (old self).is_ready_for(:receipt(receipt)) {
+        prove confirmed.can_hand_over(child)
+        prove @has_finished(old self, child)
+        prove @is_sound()
+      }
+    }
+  }
+}
+
+// This is the moment when the names change hands. A lone node hands them to itself.
+fn Share.hand_over(edit self, child: PartitionId, edit outbox: List<Message>) {
+  spec parent = parent_id(child)
+  claim @is_same_share(old self), @has_learned(old self, child)
+  claim every id: PartitionId { id == parent or id == child or @leaves_alone(old self, id) }
+  claim (old @partitions).has(child) or @leaves_alone(old self, child)
+  claim if (old self).can_hand_over(child) {
+    @has_sent(old outbox, outbox)
+      and @has_told(outbox, :handover, child)
+      and @has_woken(old self, parent, outbox)
+      and (not (old @partitions).has(child) or @has_woken(old self, child, outbox))
+  }
+
+  if @partitions.has(child) { @open(child, edit outbox) } else { @map.add(child) }
+  spec position = outbox.size
+  outbox.push(@message_to(child, :handed_over(child)))
+  spec sent = outbox
+  @split_if_too_large(parent_of(child), edit outbox)
+  proof if (old self).can_hand_over(child) {
+    prove @has_sent(old outbox, outbox)
+    prove identical(outbox[position], sent[position])
+    if @partitions.get(parent) is some(held) and held.is_splitting() {
+      a_shipment_tells(self, parent, outbox, position + 1)
+    }
+
+    if @partitions.get(child) is some(held) and held.is_splitting() {
+      prove identical(outbox[position - 1], sent[position - 1])
+      a_shipment_tells(self, child, outbox, position - 1)
     }
   }
 }
 
 fn Share.open(edit self, id: PartitionId, edit outbox: List<Message>) {
+  claim @is_same_share(old self), @has_learned(old self, id)
+  claim every other: PartitionId { other == id or @leaves_alone(old self, other) }
+  claim @has_split_if_due(old self, id, old outbox, outbox)
+
   @map.add(id)
   @split_if_too_large(id, edit outbox)
 }
 
 fn Share.split_if_too_large(edit self, id: PartitionId, edit outbox: List<Message>) {
+  claim @is_same_share(old self), identical(@map, old @map)
+  claim every other: PartitionId { other == id or @leaves_alone(old self, other) }
+  claim @has_split_if_due(old self, id, old outbox, outbox)
+
   if @partition(id).split_if_too_large(@layout) { @ship(id, edit outbox) }
 }
 
 // Sends whatever the partition's split is waiting to have confirmed, if it's splitting.
 fn Share.ship(self, id: PartitionId, edit outbox: List<Message>) {
+  claim if @partitions.get(id) is some(held) and held.range.id == id {
+    if held.is_splitting() {
+      @has_shipped(id, old outbox, outbox)
+    } else {
+      identical(outbox, old outbox)
+    }
+  }
+
   shipment = @partition(id).shipment() else return
+  proof a_split_makes_one_child(@partition(id).range)
   outbox.push(@message_to(shipment.to, :shipment(shipment)))
 }
 

@@ -1,5 +1,6 @@
 // The bitmap of the splits that a client or a node knows of, in one directory.
 import bitset { BitSet }
+import ./family { a_guess_starts_with_its_hash, starts_with }
 import ./hash_range { Depth, PartitionId, deepest, id_at, ids_grow_with_depth }
 
 // Bit n is set if the split that made partition n is known. Splits are never undone, so a map can
@@ -37,7 +38,9 @@ pub fn SplitMap.add_all(edit self, other: SplitMap) {
 // Returns the last partition that this map knows the hash to have moved to. A hash only ever moves
 // to a higher id.
 pub fn SplitMap.route(self, hash: u64) -> PartitionId {
-  claim @knows(result)
+  claim never panics
+  claim terminates
+  claim @knows(result), starts_with(result, hash)
   claim any depth in 0..=deepest { result == id_at(hash, depth) }
   claim every depth in 0..=deepest {
     if @knows(id_at(hash, depth)) { id_at(hash, depth) <= result }
@@ -59,6 +62,7 @@ pub fn SplitMap.route(self, hash: u64) -> PartitionId {
     depth -= 1
   }
 
+  proof a_guess_starts_with_its_hash(hash, depth)
   id_at(hash, depth)
 }
 

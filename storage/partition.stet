@@ -169,12 +169,13 @@ pub fn Partition.shipment(self) -> Shipment? {
 pub fn Partition.confirm(edit self, receipt: Receipt) -> Progress {
   claim @range == if result == :finished { (old @range).lower_half() } else { old @range }
   claim (result != :unchanged) == (old self).is_confirmed_by(receipt)
-  claim if (old self).is_sound() {
-    match result {
-      :unchanged => identical(self, old self)
-      :needs_second_round => @is_second_round_of(old self) and @has_names_of(old self)
-      :finished => @is_what_remains_of(old self) and not @is_splitting()
-    }
+  claim if result == :unchanged { identical(self, old self) }
+  claim if result == :needs_second_round and (old self).is_sound() {
+    @is_second_round_of(old self) and @has_names_of(old self)
+  }
+
+  claim if result == :finished and (old self).is_sound() {
+    @is_what_remains_of(old self) and not @is_splitting()
   }
 
   proof the_halves_divide(@range)
