@@ -10,12 +10,15 @@
 
 pub module
 
+part proofs/splitdir
+
 import ./protocol/messages { Action, Message, Reply, Request }
-import ./protocol/node { Node }
-import ./routing/hash_range { PartitionId, parent_of }
+import ./protocol/node_set { NodeSet }
+import ./protocol/steps { has_applied, has_same_names }
+import ./routing/hash_range { PartitionId }
 import ./routing/layout { Layout, node_of }
 import ./routing/split_map { SplitMap }
-import ./storage/block
+import ./storage/block { Name }
 import ./storage/table { Table }
 
 // The caller's number for a directory, such as a channel's id.
@@ -53,11 +56,73 @@ Refusal is Shown {
 
 // The nodes, and the messages that are on their way between them.
 pub type Cluster {
-  layout: Layout,
-  nodes: List<Node>,
+  nodes: NodeSet,
   in_flight: List<Message> = [],
   is_paused: Bool = false,
   is_timeout_due: Bool = false,
+}
+  claim every message in @in_flight { @nodes.allows(message) }
+  // No split, and no fault of the network, changes any name.
+  claim every pub method except [create, create_all, remove] { @has_names_of(old self) }
+
+// A name's value, going by the records in the blocks of the one partition that has it.
+pub spec fn Cluster.value_of(self, directory: DirectoryId, name: [u8]) -> u64? {
+  @nodes.spread(directory).value_of(Name { hash: @nodes.layout.hash(directory, name), bytes: name })
+}
+
+// No name in any directory has been added, lost or given another value.
+pub spec fn Cluster.has_names_of(self, was: Cluster) -> Bool {
+  @nodes.layout == was.nodes.layout and @nodes.has_names_of(was.nodes)
+}
+
+spec fn Cluster.can_refuse(self, directory: DirectoryId, name: [u8], refusal: Refusal) -> Bool {
+  match refusal {
+    :exists(value) => @value_of(directory, name) == value
+    :name_too_long => name.size > 4078
+    :busy => @is_paused
+  }
+}
+
+// Each of the first entries was created or rightly refused, and nothing else has changed.
+spec fn Cluster.has_created(
+  self,
+  was: Cluster,
+  directory: DirectoryId,
+  entries: [([u8], u64)],
+  refusals: [Refusal?],
+) -> Bool {
+  refusals.size <= entries.size
+    and (every i, refusal in refusals {
+      (name, value) = entries[i]
+      if refusal is some(reason) {
+        @can_refuse(directory, name, reason)
+      } else {
+        was.value_of(directory, name) is none and @value_of(directory, name) == value
+      }
+    })
+    and every folder: DirectoryId {
+      every name: List<u8> {
+        @value_of(folder, name) == was.value_of(folder, name)
+          or (folder == directory
+            and any i in 0..refusals.size { refusals[i] is none and entries[i].0 == name })
+      }
+    }
+}
+
+// This name now has this value, and every other is as it was.
+pub spec fn Cluster.has_set(
+  self,
+  was: Cluster,
+  directory: DirectoryId,
+  name: [u8],
+  value: u64?,
+) -> Bool {
+  every folder: DirectoryId {
+    every other: List<u8> {
+      @value_of(folder, other)
+        == if folder == directory and other == name { value } else { was.value_of(folder, other) }
+    }
+  }
 }
 
 // One user's view of one directory. It works with any cluster that has the same key and settings.
@@ -68,6 +133,7 @@ pub type Client {
   map: SplitMap,
   pub readonly redirects: Int = 0,
 }
+  claim @home == @layout.home_of(@directory)
 
 // What `Cluster.partitions` says about each. It has 1 in 2^depth of the directory's hashes.
 pub data PartitionInfo {
@@ -91,30 +157,49 @@ pub fn Cluster.new(
 ) -> Cluster {
   require key.size == 16
 
+  claim every directory: DirectoryId {
+    every name: List<u8> { result.value_of(directory, name) is none }
+  }
+
   var key_array = [u8(0); 16]
   key_array.copy_from(key)
   shared = Layout { key: key_array, node_count: nodes, size_limit, max_depth }
-  Cluster { layout: shared, nodes: List.filled_by(nodes, number => Node.new(shared, number)) }
+  Cluster { nodes: NodeSet.new(shared) }
 }
 
 // Returns a client that knows of no splits. Every directory exists, and starts out empty.
 pub fn Cluster.open(self, directory: DirectoryId) -> Client {
-  Client { layout: @layout, directory, home: @layout.home_of(directory), map: SplitMap.new() }
+  shared = @nodes.layout
+  Client { layout: shared, directory, home: shared.home_of(directory), map: SplitMap.new() }
 }
 
 // Adds a name with a value, such as a file's id. If the name is taken, the failure has its value.
 pub fn Cluster.create(edit self, edit client: Client, name: [u8], value: u64) fails Refusal {
+  spec previous = (old self).value_of(old client.directory, name)
+  claim @has_set(old self, client.directory, name, if succeeds { some(value) } else { previous })
+  claim if succeeds { previous is none }
+  claim if fails :exists(existing) { previous == existing }
+  claim (fails :name_too_long) == (name.size > 4078)
+  claim if fails :busy { @is_paused }
+
   if @try_create(edit client, client.hash(name), name, value) is some(refusal) { fail refusal }
 }
 
 // Returns a name's value, or none if the directory doesn't have it.
 pub fn Cluster.lookup(edit self, edit client: Client, name: [u8]) -> u64? {
+  claim result == (old self).value_of(client.directory, name)
+
   value_in(@ask(edit client, client.hash(name), name, :lookup))
 }
 
 // Removes a name and returns its value, or returns none if the directory doesn't have it.
 pub fn Cluster.remove(edit self, edit client: Client, name: [u8]) -> u64? fails Refusal {
+  spec previous = (old self).value_of(old client.directory, name)
+  claim @has_set(old self, client.directory, name, if succeeds { none } else { previous })
+  claim if succeeds { result == previous } else { fails :busy and @is_paused }
+
   reply = @ask(edit client, client.hash(name), name, :remove)
+  proof an_answer_sets_one_name(old self, self, client.directory, name, :remove, reply)
   if reply is :frozen { fail :busy }
   value_in(reply)
 }
@@ -126,11 +211,21 @@ pub fn Cluster.create_all(
   edit client: Client,
   entries: [([u8], u64)],
 ) -> List<Refusal?> {
+  claim result.size == entries.size, @has_created(old self, client.directory, entries, result)
+
   var refusals = List<Refusal?>()
-  for group in entries.chunks(group_size) {
+  while refusals.size < entries.size {
+    invariant @has_created(old self, client.directory, entries, refusals)
+    decreases entries.size - refusals.size
+
+    start = refusals.size
+    group = entries[start..].first_items(group_size)
     hashes = group.map(((name, _)) => client.hash(name))
     @prefetch(client, hashes)
     for i, (name, value) in group {
+      invariant refusals.size == start + i,
+        @has_created(old self, client.directory, entries, refusals)
+
       refusals.push(@try_create(edit client, hashes[i], name, value))
     }
   }
@@ -140,11 +235,25 @@ pub fn Cluster.create_all(
 
 // Returns what `lookup` would for each name, and is faster in the same way.
 pub fn Cluster.lookup_all(edit self, edit client: Client, names: [[u8]]) -> List<u64?> {
+  claim result.size == names.size
+  claim every i, value in result { value == (old self).value_of(client.directory, names[i]) }
+
   var values = List<u64?>()
-  for group in names.chunks(group_size) {
+  while values.size < names.size {
+    invariant values.size <= names.size, @has_names_of(old self)
+    invariant every k, value in values { value == (old self).value_of(client.directory, names[k]) }
+    decreases names.size - values.size
+
+    start = values.size
+    group = names[start..].first_items(group_size)
     hashes = group.map(name => client.hash(name))
     @prefetch(client, hashes)
     for i, name in group {
+      invariant values.size == start + i, @has_names_of(old self)
+      invariant every k, value in values {
+        value == (old self).value_of(client.directory, names[k])
+      }
+
       values.push(value_in(@ask(edit client, hashes[i], name, :lookup)))
     }
   }
@@ -182,7 +291,7 @@ pub fn Cluster.deliver(edit self, position: Size) {
   require position < @message_count()
 
   message = @in_flight.remove(position)
-  @nodes[message.node].receive(message, edit @in_flight)
+  @nodes.receive(message, edit @in_flight)
 }
 
 // Puts a second copy of a message in flight.
@@ -202,7 +311,7 @@ pub fn Cluster.lose(edit self, position: Size) {
 
 // Has each node repeat whatever it's waiting to have confirmed.
 pub fn Cluster.time_out(edit self) {
-  for each_node in @nodes { each_node.resend(edit @in_flight) }
+  @nodes.resend(edit @in_flight)
   @is_timeout_due = false
 }
 
@@ -210,15 +319,15 @@ pub fn Cluster.time_out(edit self) {
 // ids. It looks inside all the nodes at once, as only a simulation can, so it's for reports and
 // tests.
 pub fn Cluster.partitions(self, directory: DirectoryId) -> List<PartitionInfo> {
-  home = @layout.home_of(directory)
+  home = @nodes.layout.home_of(directory)
   var splits = SplitMap.new()
-  for each_node in @nodes {
+  for each_node in @nodes.members {
     if each_node.shares.get(directory) is some(share) { splits.add_all(share.map) }
   }
 
   splits.partitions().filter_map(id => {
-    number = node_of(id, home, @layout.node_count)
-    partition = (try @nodes[number].shares.get(directory)).partition(id)
+    number = node_of(id, home, @nodes.layout.node_count)
+    partition = (try @nodes.members[number].shares.get(directory)).partition(id)
     PartitionInfo {
       id,
       depth: partition.range.depth,
@@ -243,8 +352,25 @@ fn Cluster.try_create(
   name: [u8],
   value: u64,
 ) -> Refusal? {
+  spec previous = (old self).value_of(old client.directory, name)
+  proved require hash == client.hash(name)
+  claim @has_set(
+    old self,
+    client.directory,
+    name,
+    if result is none { some(value) } else { previous },
+  )
+  claim if result is some(refusal) {
+    @can_refuse(client.directory, name, refusal)
+  } else {
+    previous is none
+  }
+
+  claim if name.size > 4078 { result is some(:name_too_long) }
+
   if name.size > max_name_size { return :name_too_long }
   reply = @ask(edit client, hash, name, :create(value))
+  proof an_answer_sets_one_name(old self, self, client.directory, name, :create(value), reply)
   if reply is :frozen { return :busy }
   value_in(reply).map(existing => Refusal.exists(existing))
 }
@@ -256,7 +382,7 @@ fn Cluster.prefetch(self, client: Client, hashes: [u64]) {
   wanted.reserve(hashes.size)
   for hash in hashes {
     guess = client.map.route(hash)
-    share = @nodes[client.node_of(guess)].shares.get(client.directory) else continue
+    share = @nodes.members[client.node_of(guess)].shares.get(client.directory) else continue
     found = share.find_table(guess, hash) else continue
     found.prefetch_slot(hash)
     wanted.push((found, hash))
@@ -272,7 +398,13 @@ fn value_in(reply: Reply) -> u64? {
 
 // Follows redirects until a node answers. It waits out a split's second round if the network runs.
 fn Cluster.ask(edit self, edit client: Client, hash: u64, name: [u8], action: Action) -> Reply {
+  claim @has_answered(old self, client.directory, Name { hash, bytes: name }, action, result)
+  claim result is :previous(_) | :page(_) or (result is :frozen and @is_paused)
+  claim client.layout == @nodes.layout
+
   loop {
+    invariant @nodes.follows(old @nodes), @has_names_of(old self)
+
     request = client.request(hash, name, action)
     reply = @send(client, request)
     match reply {
@@ -287,8 +419,11 @@ fn Cluster.ask(edit self, edit client: Client, hash: u64, name: [u8], action: Ac
 // Has the client carry a late handover from the parent's node to the new partition's. If the parent
 // has none, the client heard of that split in another cluster, so it starts again with no map.
 fn Cluster.fetch_handover(edit self, edit client: Client, id: PartitionId) {
-  if @nodes[client.node_of(parent_of(id))].handover(client.directory, id) is some(message) {
-    @nodes[message.node].receive(message, edit @in_flight)
+  proved require client.layout == @nodes.layout
+  claim @nodes.follows(old @nodes), @has_names_of(old self)
+
+  if @nodes.handover(client.directory, client.home, id) is some(message) {
+    @nodes.receive(message, edit @in_flight)
   } else {
     client.map = SplitMap.new()
   }
@@ -296,18 +431,28 @@ fn Cluster.fetch_handover(edit self, edit client: Client, id: PartitionId) {
 
 // A request takes one tick, so splits go on between calls, and between the tries of one call.
 fn Cluster.send(edit self, client: Client, request: Request) -> Reply {
-  require client.layout == @layout
+  require client.layout == @nodes.layout
+  proved require request.directory == client.directory
+  claim @has_answered(old self, request.directory, request.full_name(), request.action, result)
 
   if not @is_quiet() and not @is_paused { @tick() }
-  @nodes[client.node_of(request.guess)].answer(request, edit @in_flight)
+  @nodes.answer(client.node_of(request.guess), request, edit @in_flight)
 }
 
 fn Cluster.is_quiet(self) -> Bool { @in_flight.is_empty() and not @is_timeout_due }
 
 // Delivers the messages that are in flight. Any that they lead to wait for the next tick.
 fn Cluster.tick(edit self) {
+  claim @nodes.follows(old @nodes), @has_names_of(old self)
+
   if @is_timeout_due { @time_out() }
-  for message in take @in_flight.take() { @nodes[message.node].receive(message, edit @in_flight) }
+  spec before = @nodes
+  for message in take @in_flight.take() {
+    invariant @nodes.follows(before), @nodes.has_names_of(before)
+    invariant every sent in @in_flight { @nodes.allows(sent) }
+
+    @nodes.receive(message, edit @in_flight)
+  }
 }
 
 fn Client.hash(self, name: [u8]) -> u64 { @layout.hash(@directory, name) }

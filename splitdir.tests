@@ -48,7 +48,7 @@ test "a folder stays on one node until it's over the limit" {
   expect cluster.create(edit client, name_of(0), 0) fails :exists(0)
   cluster.settle()
   expect cluster.partitions(1).size == 1 and client.redirects == 0 and client.map_size() == 0
-  expect cluster.nodes.count(each_node => not each_node.shares.is_empty()) == 1
+  expect cluster.nodes.members.count(each_node => not each_node.shares.is_empty()) == 1
 
   cluster.fill(edit client, 100, 101)
   cluster.settle()
@@ -200,7 +200,7 @@ test "a twin's client leaves a small folder on one node, and drops its false map
     cluster.create(edit client, name_of(n), u64(n))
   }
 
-  expect cluster.nodes.count(each_node => not each_node.shares.is_empty()) == 1
+  expect cluster.nodes.members.count(each_node => not each_node.shares.is_empty()) == 1
   for n in 0..10 { expect cluster.lookup(edit stranger, name_of(n)) == u64(n) }
   expect stranger.known_splits() == 0
 }

@@ -6,9 +6,50 @@ import ./share { Share }
 
 pub type Node { layout: Layout, number: Size, pub readonly shares: Map<DirectoryId, Share> }
 
-pub fn Node.new(layout: Layout, number: Size) -> Node { Node { layout, number, shares: Map() } }
+// A node that has no share of a directory acts as if it had a new one.
+pub spec fn Node.share_of(self, directory: DirectoryId) -> Share {
+  opaque
+
+  @shares.get(directory) else Share.new(@layout, directory, @number)
+}
+
+pub spec fn Node.changes_only(self, was: Node, changed: DirectoryId) -> Bool {
+  every directory: DirectoryId {
+    directory == changed or identical(@share_of(directory), was.share_of(directory))
+  }
+}
+
+spec fn Node.is_sound(self) -> Bool {
+  every directory: DirectoryId {
+    @share_of(directory).is_sound() and @share_of(directory).directory == directory
+  }
+}
+
+pub spec fn Node.has_sent(self, before: [Message], outbox: [Message]) -> Bool {
+  before.size <= outbox.size
+    and (every i in 0..before.size { identical(outbox[i], before[i]) })
+    and every i in before.size..outbox.size { @share_of(outbox[i].directory).could_send(outbox[i]) }
+}
+
+pub fn Node.new(layout: Layout, number: Size) -> Node {
+  claim every directory: DirectoryId {
+    identical(result.share_of(directory), Share.new(layout, directory, number))
+  }
+
+  Node { layout, number, shares: Map() }
+}
 
 pub fn Node.answer(edit self, request: Request, edit outbox: List<Message>) -> Reply {
+  spec was = (old self).share_of(request.directory)
+  claim @changes_only(old self, request.directory)
+  claim if was.is_sound() {
+    @share_of(request.directory).follows(was, old outbox, outbox)
+  }
+
+  claim if was.is_sound() {
+    @share_of(request.directory).has_answered(was, request, result)
+  }
+
   if edit @shares.get(request.directory) is some(share) {
     return share.answer(request, edit outbox)
   }
@@ -22,14 +63,30 @@ pub fn Node.answer(edit self, request: Request, edit outbox: List<Message>) -> R
 }
 
 pub fn Node.receive(edit self, take message: Message, edit outbox: List<Message>) {
+  spec was = (old self).share_of(old message.directory)
+  claim @changes_only(old self, message.directory)
+  claim if was.is_sound() and was.is_ready_for(message.body) {
+    now = @share_of(message.directory)
+    now.follows(was, old outbox, outbox) and now.has_received(was, message.body, outbox)
+  }
+
   @share(message.directory).receive(take message.body, edit outbox)
 }
 
 pub fn Node.resend(self, edit outbox: List<Message>) {
-  for _, share in @shares { share.resend(edit outbox) }
+  claim if @is_sound() { @has_sent(old outbox, outbox) }
+
+  for _directory, share in @shares {
+    invariant if @is_sound() { @has_sent(old outbox, outbox) }
+
+    prove identical(share, @share_of(_directory))
+    share.resend(edit outbox)
+  }
 }
 
 pub fn Node.handover(self, directory: DirectoryId, id: PartitionId) -> Message? {
+  claim id == 0 or identical(result, @share_of(directory).handover(id))
+
   (try @shares.get(directory)).handover(id)
 }
 

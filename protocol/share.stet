@@ -40,6 +40,7 @@ pub fn Share.answer(edit self, request: Request, edit outbox: List<Message>) -> 
 
   claim if (old self).is_sound() { @follows(old self, old outbox, outbox) }
   claim if (old self).is_sound() { @has_answered(old self, request, result) }
+  claim request.action is :create(_) or identical(outbox, old outbox)
 
   // A client's word doesn't open a partition, since its map may be from a copy of the cluster.
   if not @map.knows(request.guess) { return :not_open }

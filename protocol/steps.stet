@@ -350,8 +350,7 @@ pub proof fn answering_is_safe(was: Spread, now: Spread, request: Request, reply
   require now.share_for(request.guess).has_answered(was.share_for(request.guess), request, reply)
 
   claim is_safe_step(was, now), moves_only(was, now, 0)
-  claim is_true_reply(was, request, reply),
-    is_true_reply(now, request, reply) or reply is :previous(_) | :page(_)
+  claim is_true_reply(was, request, reply), reply is :previous(_) | :page(_) or identical(now, was)
   claim has_applied(was, now, request.full_name(), request.action, reply)
 
   asked = was.share_for(request.guess)

@@ -1,0 +1,191 @@
+// All of a cluster's nodes. This only passes each request or message to the one that it's for, and
+// it's where the claims about single nodes add up to claims about whole directories.
+import ../routing/hash_range { PartitionId, parent_of }
+import ../routing/layout { DirectoryId, Layout, node_of }
+import ../storage/block { Name }
+import ./messages { Message, Reply, Request }
+import ./node { Node }
+import ./spread { Spread, an_unused_directory_is_sound, basics }
+import ./steps {
+  a_node_is_ready_for_what_is_allowed, a_node_sends_what_is_allowed, all_basics, answering_is_safe,
+  has_applied, has_same_names, is_safe_step, is_true_reply, receiving_is_safe,
+}
+
+pub type NodeSet { pub readonly layout: Layout, pub readonly members: List<Node> }
+  claim @members.size == @layout.node_count
+  claim every directory: DirectoryId { spread_of(@layout, @members, directory).is_sound() }
+
+spec fn spread_of(layout: Layout, members: [Node], directory: DirectoryId) -> Spread {
+  opaque
+
+  require members.size == layout.node_count
+  claim result.layout == layout,
+    result.directory == directory,
+    result.home == layout.home_of(directory)
+  claim every number in 0..members.size {
+    identical(result.shares[number], members[number].share_of(directory))
+  }
+
+  Spread {
+    layout,
+    directory,
+    home: layout.home_of(directory),
+    shares: members.map(member => member.share_of(directory)),
+  }
+}
+
+pub spec fn NodeSet.spread(self, directory: DirectoryId) -> Spread {
+  spread_of(@layout, @members, directory)
+}
+
+pub spec fn NodeSet.allows(self, message: Message) -> Bool {
+  @spread(message.directory).allows(message)
+}
+
+// Each directory has only taken safe steps, and the outbox has only gained harmless messages.
+pub spec fn NodeSet.follows(self, was: NodeSet) -> Bool {
+  @layout == was.layout
+    and every directory: DirectoryId { is_safe_step(was.spread(directory), @spread(directory)) }
+}
+
+pub spec fn NodeSet.has_sent(self, before: [Message], outbox: [Message]) -> Bool {
+  before.size <= outbox.size
+    and (every i in 0..before.size { identical(outbox[i], before[i]) })
+    and every i in before.size..outbox.size { @allows(outbox[i]) }
+}
+
+pub spec fn NodeSet.has_names_of(self, was: NodeSet) -> Bool {
+  every directory: DirectoryId { has_same_names(was.spread(directory), @spread(directory)) }
+}
+
+pub spec fn NodeSet.changes_only(self, was: NodeSet, changed: DirectoryId) -> Bool {
+  every directory: DirectoryId {
+    directory == changed or identical(@spread(directory), was.spread(directory))
+  }
+}
+
+pub fn NodeSet.new(layout: Layout) -> NodeSet {
+  claim result.layout == layout
+  claim every directory: DirectoryId {
+    every name: Name { result.spread(directory).value_of(name) is none }
+  }
+
+  members = List.filled_by(layout.node_count, number => Node.new(layout, number))
+  prove every directory: DirectoryId {
+    unused = spread_of(layout, members, directory)
+    unused.is_sound() and every name: Name { unused.value_of(name) is none }
+  } by {
+    an_unused_directory_is_sound(spread_of(layout, members, directory))
+  }
+
+  NodeSet { layout, members }
+}
+
+// `number` is the node of the partition that the request guesses.
+pub fn NodeSet.answer(
+  edit self,
+  number: Size,
+  request: Request,
+  edit outbox: List<Message>,
+) -> Reply {
+  spec was = (old self).spread(request.directory)
+  proved require number == was.node_for(request.guess)
+  claim @follows(old self),
+    @has_sent(old outbox, outbox),
+    @changes_only(old self, request.directory)
+  claim is_true_reply(was, request, result)
+  claim has_applied(was, @spread(request.directory), request.full_name(), request.action, result)
+  claim result is :previous(_) | :page(_) or identical(@spread(request.directory), was)
+
+  proof all_basics(was)
+  reply = @members[number].answer(request, edit outbox)
+  proof {
+    now = spread_of(@layout, @members, request.directory)
+    answering_is_safe(was, now, request, reply)
+    all_basics(now)
+    a_node_sends_what_is_allowed(now, number)
+    other_directories_are_unchanged(@layout, old @members, @members, request.directory)
+  }
+
+  reply
+}
+
+pub fn NodeSet.receive(edit self, take message: Message, edit outbox: List<Message>) {
+  spec was = (old self).spread(old message.directory)
+  proved require @allows(message)
+  claim @follows(old self), @has_sent(old outbox, outbox), @has_names_of(old self)
+
+  spec received = message
+  spec before = was
+  proof all_basics(was)
+  proof a_node_is_ready_for_what_is_allowed(was, message)
+  @members[message.node].receive(message, edit outbox)
+  proof {
+    now = spread_of(@layout, @members, received.directory)
+    receiving_is_safe(before, now, received, outbox)
+    all_basics(now)
+    a_node_sends_what_is_allowed(now, received.node)
+    other_directories_are_unchanged(@layout, old @members, @members, received.directory)
+  }
+}
+
+pub fn NodeSet.resend(self, edit outbox: List<Message>) {
+  claim @has_sent(old outbox, outbox)
+
+  for number, member in @members {
+    invariant @has_sent(old outbox, outbox)
+
+    proof a_member_is_sound(self, number)
+    member.resend(edit outbox)
+  }
+}
+
+// Asks a partition's parent for the message that opens it. `home` is the directory's first node.
+pub fn NodeSet.handover(self, directory: DirectoryId, home: Size, id: PartitionId) -> Message? {
+  proved require home == @spread(directory).home
+  claim (result is not none) == @spread(directory).is_made(id)
+  claim if result is some(message) {
+    @allows(message)
+      and message.directory == directory
+      and message.body is :handed_over(child)
+      and child == id
+  }
+
+  parent_node = node_of(parent_of(id), home, @layout.node_count)
+  proof basics(@spread(directory), id)
+  proof a_member_is_sound(self, parent_node)
+  @members[parent_node].handover(directory, id)
+}
+
+proof fn a_member_is_sound(nodes: NodeSet, number: Size) {
+  require number < nodes.members.size
+
+  claim every directory: DirectoryId {
+    nodes.spread(directory).fits(nodes.members[number].share_of(directory), number)
+  } by {
+    all_basics(nodes.spread(directory))
+  }
+
+  claim every message: Message {
+    if nodes.members[number].share_of(message.directory).could_send(message) {
+      nodes.allows(message)
+    }
+  } by {
+    a_node_sends_what_is_allowed(nodes.spread(message.directory), number)
+  }
+}
+
+proof fn other_directories_are_unchanged(
+  layout: Layout,
+  was: [Node],
+  now: [Node],
+  changed: DirectoryId,
+) {
+  require was.size == layout.node_count, now.size == was.size
+  require every number in 0..was.size { now[number].changes_only(was[number], changed) }
+
+  claim every directory: DirectoryId {
+    directory == changed
+      or identical(spread_of(layout, now, directory), spread_of(layout, was, directory))
+  }
+}
