@@ -14,6 +14,7 @@ part proofs/splitdir
 
 import ./protocol/messages { Action, Message, Reply, Request }
 import ./protocol/node_set { NodeSet }
+import ./protocol/progress { is_in_second_round, nothing_is_due_when_all_is_quiet, ticks_left }
 import ./protocol/steps { has_applied, has_same_names }
 import ./routing/hash_range { PartitionId }
 import ./routing/layout { Layout, node_of }
@@ -62,6 +63,8 @@ pub type Cluster {
   is_timeout_due: Bool = false,
 }
   claim every message in @in_flight { @nodes.allows(message) }
+  // No split is forgotten.
+  claim @is_timeout_due or @nodes.is_driven_by(@in_flight)
   // No split, and no fault of the network, changes any name.
   claim every pub method except [create, create_all, remove] { @has_names_of(old self) }
 
@@ -107,6 +110,13 @@ spec fn Cluster.has_created(
             and any i in 0..refusals.size { refusals[i] is none and entries[i].0 == name })
       }
     }
+}
+
+spec fn Cluster.is_settled(self, directory: DirectoryId, id: PartitionId) -> Bool {
+  partition = @nodes.spread(directory).partition(id) else return true
+  not partition.is_splitting()
+    and (partition.name_count() <= @nodes.layout.size_limit
+      or partition.range.depth >= @nodes.layout.max_depth)
 }
 
 // This name now has this value, and every other is as it was.
@@ -275,7 +285,16 @@ pub fn Cluster.list(edit self, edit client: Client, cursor: u64 = 0) -> Page {
 
 // Lets time pass until every split that's due has finished, even if the network is paused.
 pub fn Cluster.settle(edit self) {
+  claim every directory: DirectoryId {
+    every id: PartitionId { @is_settled(directory, id) }
+  }
+
   while not @is_quiet() { @tick() }
+  prove every directory: DirectoryId {
+    every id: PartitionId { @is_settled(directory, id) }
+  } by {
+    nothing_is_due_when_all_is_quiet(@nodes.spread(directory), id)
+  }
 }
 
 // Holds the messages between nodes, so that splits only advance by `deliver` or `settle`. Clients
@@ -444,15 +463,10 @@ fn Cluster.is_quiet(self) -> Bool { @in_flight.is_empty() and not @is_timeout_du
 // Delivers the messages that are in flight. Any that they lead to wait for the next tick.
 fn Cluster.tick(edit self) {
   claim @nodes.follows(old @nodes), @has_names_of(old self)
+  claim @nodes.shortens_every_wait(old @nodes, old @in_flight, @in_flight)
 
   if @is_timeout_due { @time_out() }
-  spec before = @nodes
-  for message in take @in_flight.take() {
-    invariant @nodes.follows(before), @nodes.has_names_of(before)
-    invariant every sent in @in_flight { @nodes.allows(sent) }
-
-    @nodes.receive(message, edit @in_flight)
-  }
+  @in_flight = @nodes.receive_all(@in_flight.take())
 }
 
 fn Client.hash(self, name: [u8]) -> u64 { @layout.hash(@directory, name) }

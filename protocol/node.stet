@@ -75,9 +75,19 @@ pub fn Node.receive(edit self, take message: Message, edit outbox: List<Message>
 
 pub fn Node.resend(self, edit outbox: List<Message>) {
   claim if @is_sound() { @has_sent(old outbox, outbox) }
+  claim every directory: DirectoryId {
+    every child: PartitionId {
+      if @is_sound() { @share_of(directory).has_resent(outbox, child) }
+    }
+  }
 
   for _directory, share in @shares {
     invariant if @is_sound() { @has_sent(old outbox, outbox) }
+    invariant every done: DirectoryId {
+      every child: PartitionId {
+        if @is_sound() and not _rest.has(done) { @share_of(done).has_resent(outbox, child) }
+      }
+    }
 
     prove identical(share, @share_of(_directory))
     share.resend(edit outbox)

@@ -5,6 +5,10 @@ import ../routing/layout { DirectoryId, Layout, node_of }
 import ../storage/block { Name }
 import ./messages { Message, Reply, Request }
 import ./node { Node }
+import ./progress {
+  is_driven, is_in_second_round, is_on_course, is_progress, new_splits_are_driven,
+  progress_stays_on_course, receiving_is_progress, resending_drives_every_split, ticks_left,
+}
 import ./spread { Spread, an_unused_directory_is_sound, basics }
 import ./steps {
   a_node_is_ready_for_what_is_allowed, a_node_sends_what_is_allowed, all_basics, answering_is_safe,
@@ -64,6 +68,32 @@ pub spec fn NodeSet.changes_only(self, was: NodeSet, changed: DirectoryId) -> Bo
   }
 }
 
+// Every split that's under way has a message among these that will take it further.
+pub spec fn NodeSet.is_driven_by(self, messages: [Message]) -> Bool {
+  every directory: DirectoryId {
+    every child: PartitionId { is_driven(@spread(directory), messages, child) }
+  }
+}
+
+// Each second round has ended, or is a tick nearer to its end.
+pub spec fn NodeSet.shortens_every_wait(
+  self,
+  was: NodeSet,
+  before: [Message],
+  in_flight: [Message],
+) -> Bool {
+  every directory: DirectoryId {
+    every child: PartitionId {
+      earlier = was.spread(directory)
+      later = @spread(directory)
+      if is_in_second_round(earlier, child) {
+        (later.is_made(child) or is_in_second_round(later, child))
+          and ticks_left(later, in_flight, child) < ticks_left(earlier, before, child)
+      }
+    }
+  }
+}
+
 pub fn NodeSet.new(layout: Layout) -> NodeSet {
   claim result.layout == layout
   claim every directory: DirectoryId {
@@ -96,12 +126,14 @@ pub fn NodeSet.answer(
   claim is_true_reply(was, request, result)
   claim has_applied(was, @spread(request.directory), request.full_name(), request.action, result)
   claim result is :previous(_) | :page(_) or identical(@spread(request.directory), was)
+  claim if (old self).is_driven_by(old outbox) { @is_driven_by(outbox) }
 
   proof all_basics(was)
   reply = @members[number].answer(request, edit outbox)
   proof {
     now = spread_of(@layout, @members, request.directory)
     answering_is_safe(was, now, request, reply)
+    new_splits_are_driven(was, now, number, 0, old outbox, outbox)
     all_basics(now)
     a_node_sends_what_is_allowed(now, number)
     other_directories_are_unchanged(@layout, old @members, @members, request.directory)
@@ -114,6 +146,12 @@ pub fn NodeSet.receive(edit self, take message: Message, edit outbox: List<Messa
   spec was = (old self).spread(old message.directory)
   proved require @allows(message)
   claim @follows(old self), @has_sent(old outbox, outbox), @has_names_of(old self)
+  claim if message.body is :handed_over(id) { @spread(message.directory).is_open(id) }
+  claim every directory: DirectoryId {
+    every child: PartitionId {
+      is_progress((old self).spread(directory), @spread(directory), message, outbox, child)
+    }
+  }
 
   spec received = message
   spec before = was
@@ -123,20 +161,87 @@ pub fn NodeSet.receive(edit self, take message: Message, edit outbox: List<Messa
   proof {
     now = spread_of(@layout, @members, received.directory)
     receiving_is_safe(before, now, received, outbox)
+    receiving_is_progress(before, now, received, old outbox, outbox)
     all_basics(now)
     a_node_sends_what_is_allowed(now, received.node)
     other_directories_are_unchanged(@layout, old @members, @members, received.directory)
   }
 }
 
+// Returns the messages that these lead to.
+pub fn NodeSet.receive_all(edit self, take arriving: List<Message>) -> List<Message> {
+  proved require @is_driven_by(arriving), every message in arriving { @allows(message) }
+  claim @follows(old self), @has_names_of(old self)
+  claim @is_driven_by(result), every message in result { @allows(message) }
+  claim @shortens_every_wait(old self, arriving, result)
+
+  var outbox = List<Message>()
+  for _done, message in take arriving {
+    invariant @follows(old self), @has_names_of(old self)
+    invariant every sent in outbox { @allows(sent) }
+    invariant every directory: DirectoryId {
+      every child: PartitionId {
+        is_on_course(
+          (old self).spread(directory),
+          @spread(directory),
+          old arriving,
+          _done,
+          outbox,
+          child,
+        )
+      }
+    }
+
+    spec before = self
+    spec sent_before = outbox
+    @receive(message, edit outbox)
+    prove every directory: DirectoryId {
+      every child: PartitionId {
+        is_on_course(
+          (old self).spread(directory),
+          @spread(directory),
+          old arriving,
+          _done + 1,
+          outbox,
+          child,
+        )
+      }
+    } by {
+      progress_stays_on_course(
+        (old self).spread(directory),
+        before.spread(directory),
+        @spread(directory),
+        old arriving,
+        _done,
+        sent_before,
+        outbox,
+        child,
+      )
+    }
+  }
+
+  outbox
+}
+
 pub fn NodeSet.resend(self, edit outbox: List<Message>) {
-  claim @has_sent(old outbox, outbox)
+  claim @has_sent(old outbox, outbox), @is_driven_by(outbox)
 
   for number, member in @members {
     invariant @has_sent(old outbox, outbox)
+    invariant every done in 0..number {
+      every directory: DirectoryId {
+        every child: PartitionId { @members[done].share_of(directory).has_resent(outbox, child) }
+      }
+    }
 
     proof a_member_is_sound(self, number)
     member.resend(edit outbox)
+  }
+
+  prove every directory: DirectoryId {
+    every child: PartitionId { is_driven(@spread(directory), outbox, child) }
+  } by {
+    resending_drives_every_split(@spread(directory), outbox, child)
   }
 }
 

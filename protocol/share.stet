@@ -89,14 +89,8 @@ pub fn Share.receive(edit self, take body: Body, edit outbox: List<Message>) {
 // followed.
 pub fn Share.resend(self, edit outbox: List<Message>) {
   claim if @is_sound() { @has_sent(old outbox, outbox) }
-  claim every child: PartitionId {
-    if @is_sound() and @is_sending(child) { @has_told(outbox, :shipment, child) }
-  }
-
-  claim every child: PartitionId {
-    if @is_sound() and @partitions.has(child) and not @map.knows(child) {
-      @has_told(outbox, :receipt, child)
-    }
+  claim if @is_sound() {
+    every child: PartitionId { @has_resent(outbox, child) }
   }
 
   for id, _ in @partitions {

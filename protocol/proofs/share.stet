@@ -120,6 +120,12 @@ pub spec fn Share.is_sending(self, child: PartitionId) -> Bool {
   @partitions.get(parent_id(child)) is some(parent) and parent.is_splitting_to(child)
 }
 
+// It has repeated its side of this split, if it's waiting for the other.
+pub spec fn Share.has_resent(self, outbox: [Message], child: PartitionId) -> Bool {
+  (not @is_sending(child) or @has_told(outbox, :shipment, child))
+    and (@map.knows(child) or not @partitions.has(child) or @has_told(outbox, :receipt, child))
+}
+
 // What's true after any step. Each split that it began has its shipment on the way.
 pub spec fn Share.follows(self, was: Share, before: [Message], outbox: [Message]) -> Bool {
   @is_sound() and @is_same_share(was) and @has_sent(before, outbox) and every child: PartitionId {
