@@ -14,8 +14,12 @@ part proofs/splitdir
 
 import ./protocol/messages { Action, Message, Reply, Request }
 import ./protocol/node_set { NodeSet }
-import ./protocol/progress { is_in_second_round, nothing_is_due_when_all_is_quiet, ticks_left }
-import ./protocol/steps { has_applied, has_same_names }
+import ./protocol/progress {
+  a_wait_is_for_the_latest_split, awaited, is_in_second_round, nothing_is_due_when_all_is_quiet,
+  ticks_left,
+}
+import ./protocol/steps { has_applied, has_same_names, is_true_reply }
+import ./routing/family { starts_with }
 import ./routing/hash_range { PartitionId }
 import ./routing/layout { Layout, node_of }
 import ./routing/split_map { SplitMap }
@@ -127,6 +131,8 @@ pub spec fn Cluster.has_set(
   name: [u8],
   value: u64?,
 ) -> Bool {
+  opaque
+
   every folder: DirectoryId {
     every other: List<u8> {
       @value_of(folder, other)
@@ -191,6 +197,7 @@ pub fn Cluster.create(edit self, edit client: Client, name: [u8], value: u64) fa
   claim if fails :exists(existing) { previous == existing }
   claim (fails :name_too_long) == (name.size > 4078)
   claim if fails :busy { @is_paused }
+  claim terminates
 
   if @try_create(edit client, client.hash(name), name, value) is some(refusal) { fail refusal }
 }
@@ -198,6 +205,7 @@ pub fn Cluster.create(edit self, edit client: Client, name: [u8], value: u64) fa
 // Returns a name's value, or none if the directory doesn't have it.
 pub fn Cluster.lookup(edit self, edit client: Client, name: [u8]) -> u64? {
   claim result == (old self).value_of(client.directory, name)
+  claim terminates
 
   value_in(@ask(edit client, client.hash(name), name, :lookup))
 }
@@ -207,6 +215,7 @@ pub fn Cluster.remove(edit self, edit client: Client, name: [u8]) -> u64? fails 
   spec previous = (old self).value_of(old client.directory, name)
   claim @has_set(old self, client.directory, name, if succeeds { none } else { previous })
   claim if succeeds { result == previous } else { fails :busy and @is_paused }
+  claim terminates
 
   reply = @ask(edit client, client.hash(name), name, :remove)
   proof an_answer_sets_one_name(old self, self, client.directory, name, :remove, reply)
@@ -222,6 +231,7 @@ pub fn Cluster.create_all(
   entries: [([u8], u64)],
 ) -> List<Refusal?> {
   claim result.size == entries.size, @has_created(old self, client.directory, entries, result)
+  claim terminates
 
   var refusals = List<Refusal?>()
   while refusals.size < entries.size {
@@ -247,6 +257,7 @@ pub fn Cluster.create_all(
 pub fn Cluster.lookup_all(edit self, edit client: Client, names: [[u8]]) -> List<u64?> {
   claim result.size == names.size
   claim every i, value in result { value == (old self).value_of(client.directory, names[i]) }
+  claim terminates
 
   var values = List<u64?>()
   while values.size < names.size {
@@ -277,6 +288,8 @@ pub fn Cluster.lookup_all(edit self, edit client: Client, names: [[u8]]) -> List
 // A name that's there for the whole listing is in exactly one page, whatever splits meanwhile.
 // That's because a cursor is where a range starts, and no split takes such a boundary away.
 pub fn Cluster.list(edit self, edit client: Client, cursor: u64 = 0) -> Page {
+  claim terminates
+
   match take @ask(edit client, cursor.reverse_bits(), "", :list) {
     :page(page) => page
     else => panic("a listing is answered with a page")
@@ -420,19 +433,68 @@ fn Cluster.ask(edit self, edit client: Client, hash: u64, name: [u8], action: Ac
   claim @has_answered(old self, client.directory, Name { hash, bytes: name }, action, result)
   claim result is :previous(_) | :page(_) or (result is :frozen and @is_paused)
   claim client.layout == @nodes.layout
+  claim terminates
 
+  spec var waiting_for: PartitionId = 0
   loop {
     invariant @nodes.follows(old @nodes), @has_names_of(old self)
+    invariant @can_wait_for(client.directory, hash, waiting_for)
 
-    request = client.request(hash, name, action)
-    reply = @send(client, request)
+    // Each try drops a false map, moves the guess on, opens it, or gets further through a wait.
+    decreases (
+      Int(not @is_true_map(client)),
+      (1 << 32) - client.map.route(hash),
+      Int(not @nodes.spread(client.directory).is_open(client.map.route(hash))),
+      (1 << 32) - waiting_for,
+      ticks_left(@nodes.spread(client.directory), @in_flight, waiting_for),
+    )
+
+    reply = @try_once(edit client, hash, name, action)
     match reply {
       :previous(_) | :page(_) => return reply
-      :redirect(map) => client.learn(map)
-      :frozen => if @is_paused { return reply }
-      :not_open => @fetch_handover(edit client, request.guess)
+      :redirect(_) | :not_open => {
+        spec waiting_for = 0
+      }
+      :frozen => {
+        if @is_paused { return reply }
+        proof a_wait_is_for_the_latest_split(@nodes.spread(client.directory), hash, waiting_for)
+        spec waiting_for = awaited(@nodes.spread(client.directory), hash)
+      }
     }
   }
+}
+
+// Sends a request to the partition that the client guesses, and has it act on what it's told.
+fn Cluster.try_once(
+  edit self,
+  edit client: Client,
+  hash: u64,
+  name: [u8],
+  action: Action,
+) -> Reply {
+  spec guess = (old client.map).route(hash)
+
+  // Only a wrong guess is redirected. The client then knows of a split that it didn't, which takes
+  // its guess nearer to the owner.
+  claim client.redirects == old client.redirects + Int(result is :redirect(_))
+  claim if result is :redirect(_) {
+    next_guess = client.map.route(hash)
+    not (old client.map).knows(next_guess)
+      and guess < next_guess <= @nodes.spread(client.directory).owner(hash)
+  }
+
+  claim @has_answered(old self, client.directory, Name { hash, bytes: name }, action, result)
+  claim @gets_further(old self, old client, client, guess, result), client.layout == @nodes.layout
+
+  request = client.request(hash, name, action)
+  reply = @send(client, request)
+  match reply {
+    :redirect(map) => client.learn(map)
+    :not_open => @fetch_handover(edit client, request.guess)
+    :previous(_) | :page(_) | :frozen => {}
+  }
+
+  reply
 }
 
 // Has the client carry a late handover from the parent's node to the new partition's. If the parent
@@ -440,6 +502,11 @@ fn Cluster.ask(edit self, edit client: Client, hash: u64, name: [u8], action: Ac
 fn Cluster.fetch_handover(edit self, edit client: Client, id: PartitionId) {
   proved require client.layout == @nodes.layout
   claim @nodes.follows(old @nodes), @has_names_of(old self)
+  claim if (old @nodes).spread(client.directory).is_made(id) {
+    @nodes.spread(client.directory).is_open(id) and identical(client, old client)
+  } else {
+    @is_true_map(client)
+  }
 
   if @nodes.handover(client.directory, client.home, id) is some(message) {
     @nodes.receive(message, edit @in_flight)
@@ -453,6 +520,11 @@ fn Cluster.send(edit self, client: Client, request: Request) -> Reply {
   require client.layout == @nodes.layout
   proved require request.directory == client.directory
   claim @has_answered(old self, request.directory, request.full_name(), request.action, result)
+  claim result is :previous(_) | :page(_)
+    or is_true_reply(@nodes.spread(request.directory), request, result)
+  claim if result is :frozen and not @is_paused {
+    @nodes.shortens_every_wait(old @nodes, old @in_flight, @in_flight)
+  }
 
   if not @is_quiet() and not @is_paused { @tick() }
   @nodes.answer(client.node_of(request.guess), request, edit @in_flight)

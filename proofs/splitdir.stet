@@ -47,3 +47,34 @@ proof fn an_answer_sets_one_name(
     if reply is :previous(_) { action.applied_to(previous) } else { previous },
   )
 }
+
+// Every split that the client knows of has happened in this cluster.
+spec fn Cluster.is_true_map(self, client: Client) -> Bool {
+  every id: PartitionId {
+    @nodes.spread(client.directory).is_made(id) or not client.map.knows(id)
+  }
+}
+
+spec fn Cluster.can_wait_for(self, directory: DirectoryId, hash: u64, child: PartitionId) -> Bool {
+  spread = @nodes.spread(directory)
+  starts_with(child, hash) and (spread.is_made(child) or is_in_second_round(spread, child))
+}
+
+spec fn Cluster.gets_further(
+  self,
+  was: Cluster,
+  before: Client,
+  client: Client,
+  guess: PartitionId,
+  reply: Reply,
+) -> Bool {
+  if was.is_true_map(before) and not @is_true_map(client) { return false }
+  match reply {
+    :not_open => not was.nodes.spread(client.directory).is_open(guess)
+      and ((identical(client, before) and @nodes.spread(client.directory).is_open(guess))
+        or (@is_true_map(client) and not was.is_true_map(before)))
+    :frozen => identical(client, before)
+      and (@is_paused or @nodes.shortens_every_wait(was.nodes, was.in_flight, @in_flight))
+    :previous(_) | :page(_) | :redirect(_) => true
+  }
+}

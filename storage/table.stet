@@ -126,8 +126,12 @@ pub fn Table.remove(edit self, hash: u64, name: [u8]) -> u64? {
 
 // Visits each name that the table has, from the oldest to the newest.
 pub inline fn Table.each(self, visit: fn(Record)) {
+  proof a_record_starts_each_block(@log.blocks, 0)
   var at = 0
   while at < @log.end() {
+    invariant at == end_of(@log.blocks) or item_at(@log.blocks, at) is not none
+    decreases end_of(@log.blocks) - at
+
     if @has_name_at(at) { visit(@log.record_at(at)) }
     at = @log.after(at)
   }
