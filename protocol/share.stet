@@ -21,6 +21,8 @@ pub type Share {
   pub readonly map: SplitMap = SplitMap.new(),
   pub readonly partitions: Map<PartitionId, Partition> = Map(),
 }
+  // Only a partition that's over the limit begins a split.
+  claim every pub method except [partition] { @splits_only_what_is_large(old self) }
 
 pub fn Share.new(layout: Layout, directory: DirectoryId, node: Size) -> Share {
   claim result.layout == layout, result.directory == directory, result.node == node
@@ -117,6 +119,7 @@ pub fn Share.handover(self, id: PartitionId) -> Message? {
 }
 
 fn Share.store(edit self, take shipment: Shipment, edit outbox: List<Message>) {
+  claim @splits_only_what_is_large(old self)
   claim if (old self).is_sound() and (old self).is_ready_for(:shipment(shipment)) {
     @follows(old self, old outbox, outbox) and @has_received(old self, :shipment(shipment), outbox)
   }
@@ -128,6 +131,7 @@ fn Share.store(edit self, take shipment: Shipment, edit outbox: List<Message>) {
 }
 
 fn Share.confirm(edit self, receipt: Receipt, edit outbox: List<Message>) {
+  claim @splits_only_what_is_large(old self)
   claim if (old self).is_sound() and (old self).is_ready_for(:receipt(receipt)) {
     @follows(old self, old outbox, outbox) and @has_received(old self, :receipt(receipt), outbox)
   }
@@ -160,6 +164,7 @@ fn Share.confirm(edit self, receipt: Receipt, edit outbox: List<Message>) {
 // This is the moment when the names change hands. A lone node hands them to itself.
 fn Share.hand_over(edit self, child: PartitionId, edit outbox: List<Message>) {
   spec parent = parent_id(child)
+  claim @splits_only_what_is_large(old self)
   claim @is_same_share(old self), @has_learned(old self, child)
   claim every id: PartitionId { id == parent or id == child or @leaves_alone(old self, id) }
   claim (old @partitions).has(child) or @leaves_alone(old self, child)
@@ -190,6 +195,7 @@ fn Share.hand_over(edit self, child: PartitionId, edit outbox: List<Message>) {
 }
 
 fn Share.open(edit self, id: PartitionId, edit outbox: List<Message>) {
+  claim @splits_only_what_is_large(old self)
   claim @is_same_share(old self), @has_learned(old self, id)
   claim every other: PartitionId { other == id or @leaves_alone(old self, other) }
   claim @has_split_if_due(old self, id, old outbox, outbox)
@@ -199,6 +205,7 @@ fn Share.open(edit self, id: PartitionId, edit outbox: List<Message>) {
 }
 
 fn Share.split_if_too_large(edit self, id: PartitionId, edit outbox: List<Message>) {
+  claim @splits_only_what_is_large(old self)
   claim @is_same_share(old self), identical(@map, old @map)
   claim every other: PartitionId { other == id or @leaves_alone(old self, other) }
   claim @has_split_if_due(old self, id, old outbox, outbox)

@@ -127,7 +127,7 @@ pub fn Partition.split_if_too_large(edit self, layout: Layout) -> Bool {
       and old @range.depth < layout.max_depth)
   claim if result { @is_splitting() and @range == old @range } else { identical(self, old self) }
   claim if (old self).is_sound() { @carries_on(old self) and @has_names_of(old self) }
-  claim result == (old self).is_due(layout)
+  claim result == (old self).is_due(layout), @name_count() == (old self).name_count()
 
   if @is_splitting() or @size() <= layout.size_limit or @range.depth >= layout.max_depth {
     return false
@@ -139,7 +139,7 @@ pub fn Partition.split_if_too_large(edit self, layout: Layout) -> Bool {
 
 fn Partition.start_split(edit self) {
   proved require not @is_splitting()
-  claim @is_splitting(), @range == old @range
+  claim @is_splitting(), @range == old @range, @name_count() == (old self).name_count()
   claim if (old self).is_sound() { @carries_on(old self) and @has_names_of(old self) }
 
   proof the_halves_divide(@range)
@@ -169,14 +169,13 @@ pub fn Partition.shipment(self) -> Shipment? {
 pub fn Partition.confirm(edit self, receipt: Receipt) -> Progress {
   claim @range == if result == :finished { (old @range).lower_half() } else { old @range }
   claim (result != :unchanged) == (old self).is_confirmed_by(receipt)
+  claim @is_splitting() == ((old self).is_splitting() and result != :finished)
   claim if result == :unchanged { identical(self, old self) }
   claim if result == :needs_second_round and (old self).is_sound() {
     @is_second_round_of(old self) and @has_names_of(old self)
   }
 
-  claim if result == :finished and (old self).is_sound() {
-    @is_what_remains_of(old self) and not @is_splitting()
-  }
+  claim if result == :finished and (old self).is_sound() { @is_what_remains_of(old self) }
 
   proof the_halves_divide(@range)
   edit split = @split else return :unchanged

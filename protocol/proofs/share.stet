@@ -126,6 +126,17 @@ pub spec fn Share.has_resent(self, outbox: [Message], child: PartitionId) -> Boo
     and (@map.knows(child) or not @partitions.has(child) or @has_told(outbox, :receipt, child))
 }
 
+spec fn Share.splits_only_what_is_large(self, was: Share) -> Bool {
+  every id: PartitionId {
+    if @partitions.get(id) is some(now) and now.is_splitting() {
+      (was.partitions.get(id) is some(earlier)
+          and earlier.is_splitting()
+          and earlier.range == now.range)
+        or (now.name_count() > @layout.size_limit and now.range.depth < @layout.max_depth)
+    }
+  }
+}
+
 // What's true after any step. Each split that it began has its shipment on the way.
 pub spec fn Share.follows(self, was: Share, before: [Message], outbox: [Message]) -> Bool {
   @is_sound() and @is_same_share(was) and @has_sent(before, outbox) and every child: PartitionId {
