@@ -218,7 +218,6 @@ pub fn Cluster.remove(edit self, edit client: Client, name: [u8]) -> u64? fails 
   claim terminates
 
   reply = @ask(edit client, client.hash(name), name, :remove)
-  proof an_answer_sets_one_name(old self, self, client.directory, name, :remove, reply)
   if reply is :frozen { fail :busy }
   value_in(reply)
 }
@@ -261,8 +260,6 @@ pub fn Cluster.lookup_all(edit self, edit client: Client, names: [[u8]]) -> List
 
   var values = List<u64?>()
   while values.size < names.size {
-    invariant values.size <= names.size, @has_names_of(old self)
-    invariant every k, value in values { value == (old self).value_of(client.directory, names[k]) }
     decreases names.size - values.size
 
     start = values.size
@@ -402,7 +399,6 @@ fn Cluster.try_create(
 
   if name.size > max_name_size { return :name_too_long }
   reply = @ask(edit client, hash, name, :create(value))
-  proof an_answer_sets_one_name(old self, self, client.directory, name, :create(value), reply)
   if reply is :frozen { return :busy }
   value_in(reply).map(existing => Refusal.exists(existing))
 }

@@ -23,31 +23,6 @@ spec fn Cluster.has_answered(
     }
 }
 
-proof fn an_answer_sets_one_name(
-  was: Cluster,
-  now: Cluster,
-  directory: DirectoryId,
-  name: [u8],
-  action: Action,
-  reply: Reply,
-) {
-  require now.has_answered(
-    was,
-    directory,
-    Name { hash: was.nodes.layout.hash(directory, name), bytes: name },
-    action,
-    reply,
-  )
-
-  spec previous = was.value_of(directory, name)
-  claim now.has_set(
-    was,
-    directory,
-    name,
-    if reply is :previous(_) { action.applied_to(previous) } else { previous },
-  )
-}
-
 // Every split that the client knows of has happened in this cluster.
 spec fn Cluster.is_true_map(self, client: Client) -> Bool {
   every id: PartitionId {

@@ -134,7 +134,6 @@ pub fn NodeSet.answer(
     now = spread_of(@layout, @members, request.directory)
     answering_is_safe(was, now, request, reply)
     new_splits_are_driven(was, now, number, 0, old outbox, outbox)
-    all_basics(now)
     a_node_sends_what_is_allowed(now, number)
     other_directories_are_unchanged(@layout, old @members, @members, request.directory)
   }
@@ -162,7 +161,6 @@ pub fn NodeSet.receive(edit self, take message: Message, edit outbox: List<Messa
     now = spread_of(@layout, @members, received.directory)
     receiving_is_safe(before, now, received, outbox)
     receiving_is_progress(before, now, received, old outbox, outbox)
-    all_basics(now)
     a_node_sends_what_is_allowed(now, received.node)
     other_directories_are_unchanged(@layout, old @members, @members, received.directory)
   }
@@ -227,7 +225,6 @@ pub fn NodeSet.resend(self, edit outbox: List<Message>) {
   claim @has_sent(old outbox, outbox), @is_driven_by(outbox)
 
   for number, member in @members {
-    invariant @has_sent(old outbox, outbox)
     invariant every done in 0..number {
       every directory: DirectoryId {
         every child: PartitionId { @members[done].share_of(directory).has_resent(outbox, child) }
@@ -258,7 +255,6 @@ pub fn NodeSet.handover(self, directory: DirectoryId, home: Size, id: PartitionI
 
   parent_node = node_of(parent_of(id), home, @layout.node_count)
   proof basics(@spread(directory), id)
-  proof a_member_is_sound(self, parent_node)
   @members[parent_node].handover(directory, id)
 }
 
@@ -267,8 +263,6 @@ proof fn a_member_is_sound(nodes: NodeSet, number: Size) {
 
   claim every directory: DirectoryId {
     nodes.spread(directory).fits(nodes.members[number].share_of(directory), number)
-  } by {
-    all_basics(nodes.spread(directory))
   }
 
   claim every message: Message {

@@ -4,7 +4,6 @@ import ../routing/family {
   parent_id, starts_with,
 }
 import ../routing/hash_range { PartitionId, deepest }
-import ../storage/block { Name }
 import ./messages { Message }
 import ./share { Share, child_in }
 import ./spread { Spread, a_name_has_one_partition, basics }
@@ -94,8 +93,6 @@ pub proof fn new_splits_are_driven(
 
   claim every child: PartitionId {
     child == moved or stage(now, child) == stage(was, child) or is_driven(now, outbox, child)
-  } by {
-    what_a_node_tells_drives(now, number, outbox, child)
   }
 }
 
@@ -128,7 +125,6 @@ proof fn its_own_split_progresses(was: Spread, now: Spread, message: Message, ou
   basics(now, child)
   what_a_node_tells_drives(now, message.node, outbox, child)
   if identical(now.shares[message.node], was.shares[message.node]) { prove identical(now, was) }
-  cases message.body
 }
 
 pub proof fn resending_drives_every_split(spread: Spread, outbox: [Message], child: PartitionId) {
@@ -138,7 +134,6 @@ pub proof fn resending_drives_every_split(spread: Spread, outbox: [Message], chi
 
   basics(spread, child)
   what_a_node_tells_drives(spread, spread.node_for(child), outbox, child)
-  what_a_node_tells_drives(spread, spread.node_for(parent_id(child)), outbox, child)
 }
 
 // With no split under way, every partition is within the limit or as deep as it can go.
@@ -149,13 +144,9 @@ pub proof fn nothing_is_due_when_all_is_quiet(spread: Spread, id: PartitionId) {
     spread.is_open(id) and not found.is_splitting() and not found.is_due(spread.layout)
   }
 
-  basics(spread, id)
-  prove is_driven(spread, [], id)
   if spread.partition(id) is some(found) and found.is_splitting() {
     child = found.range.upper_half().id
-    a_split_makes_one_child(found.range)
     basics(spread, child)
-    prove is_driven(spread, [], child)
   }
 }
 

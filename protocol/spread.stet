@@ -137,7 +137,6 @@ proof fn a_hash_has_one_owner(spread: Spread, hash: u64, id: PartitionId) {
   basics(spread, id)
   if spread.partition(id) is some(found) {
     if found.range.covers(hash) {
-      a_range_has_what_no_child_took(found.range, hash)
       none_is_later(spread, id, spread.owner(hash), hash)
     } else if starts_with(id, hash) {
       prove spread.is_made(heir(found.range, hash))

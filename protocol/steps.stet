@@ -142,10 +142,6 @@ proof fn storing_is_safe(was: Spread, now: Spread, message: Message, shipment: S
 
 pub proof fn a_made_partition_is_not_sent(spread: Spread, child: PartitionId) {
   claim not (spread.is_made(child) and spread.share_for(parent_id(child)).is_sending(child))
-
-  if spread.partition(parent_id(child)) is some(parent) and parent.is_splitting_to(child) {
-    a_split_makes_one_child(parent.range)
-  }
 }
 
 // Whether a new partition has every block that its parent has sent.
@@ -277,7 +273,6 @@ pub proof fn a_node_is_ready_for_what_is_allowed(spread: Spread, message: Messag
 
   basics(spread, child)
   basics(spread, parent_id(child))
-  a_made_partition_is_not_sent(spread, child)
   if has_caught_up(spread, child) { a_copy_is_ready(spread, child) }
 }
 
@@ -296,7 +291,6 @@ pub proof fn receiving_is_safe(was: Spread, now: Spread, message: Message, outbo
   claim is_safe_step(was, now), has_same_names(was, now), moves_only(was, now, child)
 
   a_node_is_ready_for_what_is_allowed(was, message)
-  basics(was, child)
   if identical(now.shares[message.node], was.shares[message.node]) {
     prove identical(now, was)
   } else if message.body is :shipment(shipment) {

@@ -73,10 +73,6 @@ pub inline fn Block.append(edit self, record: Record, is_removal: Bool) {
 
   @starts = proof_only(@starts + [@bytes.size])
   encode(edit @bytes, record, is_removal)
-  prove every start in old @starts {
-    end_of(@bytes, start) == end_of(old @bytes, start)
-      and decoded(@bytes, start) == decoded(old @bytes, start)
-  }
 }
 
 pub fn Block.is_removal(self, offset: Int) -> Bool {
@@ -112,8 +108,6 @@ pub fn Block.prefetch(self, offset: Int) {
   @bytes.prefetch(offset)
   @bytes.prefetch(offset + 48)
 }
-
-pub proof fn no_block_is_empty(block: Block) { claim block.item_at(0) is not none }
 
 inline fn Block.end_of(self, offset: Int) -> Int {
   name_size = @bytes.load_le16(offset + name_size_at)

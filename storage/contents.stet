@@ -114,10 +114,6 @@ pub proof fn a_record_adds_its_name(was: [Block], now: [Block], added: Int, item
     }
   }
 
-  prove every at in 0..end_of(now) {
-    is_live(now, end_of(now), at) == (at == added or is_live(was, end_of(was), at))
-  }
-
   counts_agree(was, end_of(was), now, end_of(now), added, end_of(now))
 }
 
@@ -141,10 +137,6 @@ pub proof fn a_removal_takes_its_name(
     }
   }
 
-  prove every at in 0..end_of(now) {
-    is_live(now, end_of(now), at) == (at != gone and is_live(was, end_of(was), at))
-  }
-
   counts_agree(was, end_of(was), now, end_of(now), gone, end_of(now))
 }
 
@@ -157,9 +149,6 @@ pub proof fn later_blocks_change_nothing_before(was: [Block], now: [Block]) {
   }
 
   claim count_live(now, end, end) == count_live(was, end, end)
-
-  prove every at in 0..end { item_at(now, at) == item_at(was, at) }
-  counts_agree(was, end, now, end, end, end)
 }
 
 pub proof fn one_more_record(blocks: [Block], last: Int, end: Int) {

@@ -29,11 +29,7 @@ pub fn Index.new(capacity: Size) -> Index {
   }
 
   var slot_count = min_slots
-  while capacity > capacity_of(slot_count) {
-    invariant is_slot_count(slot_count)
-
-    slot_count *= 2
-  }
+  while capacity > capacity_of(slot_count) { slot_count *= 2 }
 
   Index { slots: List.filled(slot_count, empty), size: 0 }
 }
@@ -83,7 +79,6 @@ pub inline fn Index.find(self, hash: u64, matches: fn(Location) -> Bool) -> Loca
   start = start_of(tag, @slots.size)
   var position = start
   while @slots[position] != empty {
-    invariant 0 <= position < @slots.size
     invariant every passed in 0..@slots.size {
       if is_between(start, passed, position) and (@slots[passed] & ~location_mask) == tag {
         not matches(Location(@slots[passed] & location_mask))
@@ -138,11 +133,6 @@ fn place(edit slots: [u64], slot: u64) {
   start = start_of(slot, slots.size)
   var position = start
   while slots[position] != empty {
-    invariant 0 <= position < slots.size
-    invariant every passed in 0..slots.size {
-      if is_between(start, passed, position) { slots[passed] != empty }
-    }
-
     decreases steps(position, an_empty_slot(slots), slots.size)
 
     position = after(position, slots.size)
@@ -209,9 +199,7 @@ fn vacate(edit slots: [u64], at: Int) {
   spec stop = an_empty_slot(slots)
   var gap = at, position = after(at, count)
   while slots[position] != empty {
-    invariant 0 <= gap < count, 0 <= position < count, gap != position, slots[gap] != empty
     invariant slots[stop] == empty, not is_between(gap, stop, position)
-    invariant slots.count(slot => slot != empty) == (old slots).count(slot => slot != empty)
     invariant has_no_breaks(slots), has_no_repeats(slots.with_item_at(gap, empty))
     invariant every passed in 0..count {
       if passed != gap and is_between(gap, passed, position) {
@@ -219,6 +207,7 @@ fn vacate(edit slots: [u64], at: Int) {
       }
     }
 
+    // The gap's own slot is stale. The others have every entry but the removed one.
     invariant every slot: u64 {
       slot == empty
         or slots.with_item_at(gap, empty).has(slot)

@@ -1,6 +1,6 @@
 // A table's blocks, as a log of records. Nothing is overwritten, and no record crosses the end of a
 // block.
-import ./block { Block, Item, Name, Record, block_size, no_block_is_empty }
+import ./block { Block, Item, Name, Record, block_size }
 import ./index { Location }
 
 pub type RecordLog { pub readonly blocks: List<Block>, is_last_block_open: Bool }
@@ -36,14 +36,11 @@ pub inline fn RecordLog.after(self, location: Location) -> Int {
   claim every between in location + 1..result { item_at(@blocks, between) is none }
 
   number = location / block_size
-  proof if number + 1 < @blocks.size { no_block_is_empty(@blocks[number + 1]) }
   number * block_size + @blocks[number].after(location % block_size)
 }
 
 pub proof fn a_record_starts_each_block(blocks: [Block], number: Int) {
   claim if 0 <= number < blocks.size { item_at(blocks, number * block_size) is not none }
-
-  if 0 <= number < blocks.size { no_block_is_empty(blocks[number]) }
 }
 
 pub inline fn RecordLog.is_removal(self, location: Location) -> Bool {

@@ -177,7 +177,6 @@ pub fn Partition.confirm(edit self, receipt: Receipt) -> Progress {
 
   claim if result == :finished and (old self).is_sound() { @is_what_remains_of(old self) }
 
-  proof the_halves_divide(@range)
   edit split = @split else return :unchanged
   if receipt.from != @range.upper_half().id or receipt.end != split.sent { return :unchanged }
   if split.leaving.block_count() > split.sent {

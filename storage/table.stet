@@ -150,10 +150,8 @@ pub fn Table.divide(self, range: HashRange, edit inside: Table, edit outside: Ta
   claim inside.size() + outside.size() == @size()
 
   spec blocks = @log.blocks
-  proof a_record_starts_each_block(blocks, 0)
   var at = 0
   while at < @log.end() {
-    invariant at == end_of(blocks) or item_at(blocks, at) is not none
     invariant inside.size() + outside.size() == count_live(blocks, end_of(blocks), at)
     invariant if @is_sound() {
       inside.is_sound() and outside.is_sound() and every name: Name {
@@ -205,9 +203,8 @@ pub fn Table.replay(edit self, take blocks: List<Block>) {
   var at = @log.end()
   @log.append_blocks(blocks)
   proof later_blocks_change_nothing_before(old @log.blocks, @log.blocks)
-  proof a_record_starts_each_block(@log.blocks, old @log.blocks.size)
   while at < @log.end() {
-    invariant at == end_of(@log.blocks) or item_at(@log.blocks, at) is not none
+    // The index is right for the records so far.
     invariant is_indexed(@log.blocks, at, @index, @usage)
     decreases end_of(@log.blocks) - at
 

@@ -122,8 +122,6 @@ pub proof fn a_full_copy_has_the_upper_half(parent: Partition, child: Partition)
   claim every name: Name {
     child.value_of(name) == if child.range.covers(name.hash) { parent.value_of(name) } else { none }
   }
-
-  the_halves_divide(parent.range)
 }
 
 pub proof fn names_stay_in_range(holder: Partition, name: Name) {
@@ -140,7 +138,5 @@ pub proof fn the_halves_divide(range: HashRange) {
       Int(range.covers(hash))
         == Int(range.lower_half().covers(hash)) + Int(range.upper_half().covers(hash))
     }
-  } by {
-    halves_divide_the_range(range, hash)
   }
 }
