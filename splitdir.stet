@@ -66,80 +66,12 @@ pub type Cluster {
   is_paused: Bool = false,
   is_timeout_due: Bool = false,
 }
+  // No message can do harm, however late or often it arrives.
   claim every message in @in_flight { @nodes.allows(message) }
   // No split is forgotten.
   claim @is_timeout_due or @nodes.is_driven_by(@in_flight)
   // No split, and no fault of the network, changes any name.
   claim every pub method except [create, create_all, remove] { @has_names_of(old self) }
-
-// A name's value, going by the records in the blocks of the one partition that has it.
-pub spec fn Cluster.value_of(self, directory: DirectoryId, name: [u8]) -> u64? {
-  @nodes.spread(directory).value_of(Name { hash: @nodes.layout.hash(directory, name), bytes: name })
-}
-
-// No name in any directory has been added, lost or given another value.
-pub spec fn Cluster.has_names_of(self, was: Cluster) -> Bool {
-  @nodes.layout == was.nodes.layout and @nodes.has_names_of(was.nodes)
-}
-
-spec fn Cluster.can_refuse(self, directory: DirectoryId, name: [u8], refusal: Refusal) -> Bool {
-  match refusal {
-    :exists(value) => @value_of(directory, name) == value
-    :name_too_long => name.size > 4078
-    :busy => @is_paused
-  }
-}
-
-// Each of the first entries was created or rightly refused, and nothing else has changed.
-spec fn Cluster.has_created(
-  self,
-  was: Cluster,
-  directory: DirectoryId,
-  entries: [([u8], u64)],
-  refusals: [Refusal?],
-) -> Bool {
-  refusals.size <= entries.size
-    and (every i, refusal in refusals {
-      (name, value) = entries[i]
-      if refusal is some(reason) {
-        @can_refuse(directory, name, reason)
-      } else {
-        was.value_of(directory, name) is none and @value_of(directory, name) == value
-      }
-    })
-    and every folder: DirectoryId {
-      every name: List<u8> {
-        @value_of(folder, name) == was.value_of(folder, name)
-          or (folder == directory
-            and any i in 0..refusals.size { refusals[i] is none and entries[i].0 == name })
-      }
-    }
-}
-
-spec fn Cluster.is_settled(self, directory: DirectoryId, id: PartitionId) -> Bool {
-  partition = @nodes.spread(directory).partition(id) else return true
-  not partition.is_splitting()
-    and (partition.name_count() <= @nodes.layout.size_limit
-      or partition.range.depth >= @nodes.layout.max_depth)
-}
-
-// This name now has this value, and every other is as it was.
-pub spec fn Cluster.has_set(
-  self,
-  was: Cluster,
-  directory: DirectoryId,
-  name: [u8],
-  value: u64?,
-) -> Bool {
-  opaque
-
-  every folder: DirectoryId {
-    every other: List<u8> {
-      @value_of(folder, other)
-        == if folder == directory and other == name { value } else { was.value_of(folder, other) }
-    }
-  }
-}
 
 // One user's view of one directory. It works with any cluster that has the same key and settings.
 pub type Client {
@@ -173,6 +105,8 @@ pub fn Cluster.new(
 ) -> Cluster {
   require key.size == 16
 
+  claim result.nodes.layout.key == key, result.nodes.layout.node_count == nodes
+  claim result.nodes.layout.size_limit == size_limit, result.nodes.layout.max_depth == max_depth
   claim every directory: DirectoryId {
     every name: List<u8> { result.value_of(directory, name) is none }
   }
@@ -185,6 +119,8 @@ pub fn Cluster.new(
 
 // Returns a client that knows of no splits. Every directory exists, and starts out empty.
 pub fn Cluster.open(self, directory: DirectoryId) -> Client {
+  claim result.directory == directory, result.layout == @nodes.layout, @is_true_map(result)
+
   shared = @nodes.layout
   Client { layout: shared, directory, home: shared.home_of(directory), map: SplitMap.new() }
 }
@@ -550,4 +486,75 @@ fn Client.request(self, hash: u64, name: [u8], action: Action) -> Request {
 fn Client.learn(edit self, map: SplitMap) {
   @map.add_all(map)
   @redirects += 1
+}
+
+// The rest of this file defines the words that the public claims use.
+
+// A name's value, going by the records in the blocks of the one partition that has it.
+pub spec fn Cluster.value_of(self, directory: DirectoryId, name: [u8]) -> u64? {
+  @nodes.spread(directory).value_of(Name { hash: @nodes.layout.hash(directory, name), bytes: name })
+}
+
+// No name in any directory has been added, lost or given another value.
+pub spec fn Cluster.has_names_of(self, was: Cluster) -> Bool {
+  @nodes.layout == was.nodes.layout and @nodes.has_names_of(was.nodes)
+}
+
+spec fn Cluster.can_refuse(self, directory: DirectoryId, name: [u8], refusal: Refusal) -> Bool {
+  match refusal {
+    :exists(value) => @value_of(directory, name) == value
+    :name_too_long => name.size > 4078
+    :busy => @is_paused
+  }
+}
+
+// Each of the first entries was created or rightly refused, and nothing else has changed.
+spec fn Cluster.has_created(
+  self,
+  was: Cluster,
+  directory: DirectoryId,
+  entries: [([u8], u64)],
+  refusals: [Refusal?],
+) -> Bool {
+  refusals.size <= entries.size
+    and (every i, refusal in refusals {
+      (name, value) = entries[i]
+      if refusal is some(reason) {
+        @can_refuse(directory, name, reason)
+      } else {
+        was.value_of(directory, name) is none and @value_of(directory, name) == value
+      }
+    })
+    and every folder: DirectoryId {
+      every name: List<u8> {
+        @value_of(folder, name) == was.value_of(folder, name)
+          or (folder == directory
+            and any i in 0..refusals.size { refusals[i] is none and entries[i].0 == name })
+      }
+    }
+}
+
+spec fn Cluster.is_settled(self, directory: DirectoryId, id: PartitionId) -> Bool {
+  partition = @nodes.spread(directory).partition(id) else return true
+  not partition.is_splitting()
+    and (partition.name_count() <= @nodes.layout.size_limit
+      or partition.range.depth >= @nodes.layout.max_depth)
+}
+
+// This name now has this value, and every other is as it was.
+pub spec fn Cluster.has_set(
+  self,
+  was: Cluster,
+  directory: DirectoryId,
+  name: [u8],
+  value: u64?,
+) -> Bool {
+  opaque
+
+  every folder: DirectoryId {
+    every other: List<u8> {
+      @value_of(folder, other)
+        == if folder == directory and other == name { value } else { was.value_of(folder, other) }
+    }
+  }
 }

@@ -1,5 +1,5 @@
 // The words that claims about a share use. They say what one node does at each step, and
-// ../spread.stet proves from that what all of them do together.
+// ../steps.stet proves from that what all of them do together.
 part of share
 
 pub spec fn Share.node_for(self, id: PartitionId) -> Size { placed(id, @home, @layout.node_count) }
@@ -100,7 +100,7 @@ spec fn Share.has_shipped(self, id: PartitionId, before: [Message], outbox: [Mes
     and parent_id(shipment.to) == id
 }
 
-pub type Kind = shipment | receipt | handover
+pub spec type Kind = shipment | receipt | handover
 
 pub spec fn kind_of(body: Body) -> Kind {
   match body {
