@@ -415,6 +415,11 @@ fn Cluster.try_once(
       and guess < next_guess <= @nodes.spread(client.directory).owner(hash)
   }
 
+  // It forgets nothing, unless its map is from another cluster.
+  claim every id: PartitionId {
+    if (old self).is_true_map(old client) and (old client.map).knows(id) { client.map.knows(id) }
+  }
+
   claim @has_answered(old self, client.directory, Name { hash, bytes: name }, action, result)
   claim @gets_further(old self, old client, client, guess, result), client.layout == @nodes.layout
 
