@@ -62,18 +62,42 @@ These are from bench/main.stet, with 5 million names in one folder on 8 nodes, o
 The large folder takes about 70 bytes for each 26-byte name, and a folder of ten names about 1 KB.
 
 ## What's proved
-- Halving a range leaves each of its hashes in exactly one half, and no two splits make the same partition id.
-- Unless there's only one node, the node that's worked out for a new partition isn't its parent's.
-- A map sends a hash to the last partition that it knows the hash to have moved to. Adding to a map or merging two forgets nothing and invents nothing.
-- If a node has the partition that a client guessed and still redirects, its map has a split that the client's lacked, and that moves the client's guess for that name further on (proved.stet). That the node does have that partition is only tested.
-- The function that starts a split does so exactly when the partition is over the limit, isn't splitting already and is short of `max_depth`. That nothing else starts one, and that it's called when it should be, are only tested.
+These are proved of the real code, down to the bytes in the blocks. They hold however messages are delayed, reordered, repeated or lost, and whatever a client's map says.
+
+- **Each name is in exactly one partition,** once, at every step of a split. A copy that's still arriving doesn't count as a partition until its parent gives the names up, and nothing is answered from it before then.
+- **A split keeps the names.** Only `create`, `create_all` and `remove` change any name or value, and they change just the names that they're given, in that client's directory.
+- **Any client gets the right answer.** `lookup`, `lookup_all` and `remove` return the value that the name's one partition has. A change is refused only if the name is taken or too long, or as `:busy` while the network is paused, and then no name changes.
+- **Every call that a client makes ends,** through any redirects and waits.
+- **Only a wrong guess is redirected.** The client then knows a split that it didn't, which moves its guess nearer to the name's partition. It forgets nothing, unless its map has a split that this cluster hasn't made.
+- **Only a partition that's over the limit begins a split.** One that's over it and short of `max_depth` begins at once, or as soon as its own handover arrives. When `settle` returns, no partition is splitting, and none short of `max_depth` is over the limit.
+- **A split halves a range exactly,** and its messages go only to the nodes of the two halves. Those are different nodes, unless there's only one.
+
+The proofs are about calls that return, and a panic counts as ending. That a proper call doesn't panic is only tested.
 
 ## What's only tested
-- That every name is in exactly one partition at every step of a split, and that any client finds it. tests/model.tests compares a cluster with a Map after each step, while messages are delayed, reordered, repeated and lost. Another test has three clients race for the same names.
-- The blocks and their index, against plain models, and listings during splits.
+- What a listing's pages hold, and its cursor. The proofs say only that `list` ends and changes no name.
+- That `settle` ends.
+- That `:busy` reaches a caller only for the moving half in a split's second round, and that `create_all` refuses the later of two equal names in one batch.
+- What `partitions`, `known_splits` and `map_size` report, that a small folder takes room on only one node, and that removals free their space.
 - That load spreads evenly. test/millions.stet runs three million names.
 
-A key that isn't 16 bytes, a message position that's out of range, and a client from a cluster with another key or other settings are checked at run time, and panic.
+tests/model.tests also compares a cluster of up to 17 nodes with a Map for each of two directories, after every step. Its steps include batches, single pages of a listing, message faults, pausing and resuming the network, and rolling the cluster back under its clients. Another test has three clients race for the same names.
+
+## What's checked at run time
+A key that isn't 16 bytes, a message position that's out of range, and a client from a cluster with another key or other settings each cause a panic.
 
 ## Where things are
-splitdir.stet has the public calls and the simulated network. protocol/ has a node and its messages, storage/ has a partition and its blocks, and routing/ has hash ranges, the bitmap and placement.
+splitdir.stet has the public calls and the simulated network. protocol/ has a node and its messages, storage/ has a partition and its blocks, and routing/ has hash ranges, the bitmap and placement. `stet doc FILE --code` prints a file without its proofs.
+
+The proofs build up in this order. None of these files has code that runs.
+
+| File | What it says |
+|-|-|
+| storage/contents.stet | Which names some blocks hold. A table is proved to agree with it. |
+| storage/proofs/, protocol/proofs/ | The words for what an index, a partition and one node's share do at each step |
+| routing/family.stet | How partitions descend from each other |
+| protocol/spread.stet | What's true of a directory across all the nodes, and why each name then has one partition |
+| protocol/steps.stet | That each step of a node keeps that true, and keeps the names |
+| protocol/progress.stet | That each split has a message that takes it further |
+
+The claims on `NodeSet` and `Cluster` tie those to the running code. Commit proofs/found/, where Stet keeps the proofs that took a long search.
