@@ -270,6 +270,7 @@ proof fn a_member_is_sound(nodes: NodeSet, number: Size) {
       nodes.allows(message)
     }
   } by {
+    // What a node says of itself is true of the whole directory.
     a_node_sends_what_is_allowed(nodes.spread(message.directory), number)
   }
 }

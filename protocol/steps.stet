@@ -292,6 +292,7 @@ pub proof fn receiving_is_safe(was: Spread, now: Spread, message: Message, outbo
 
   a_node_is_ready_for_what_is_allowed(was, message)
   if identical(now.shares[message.node], was.shares[message.node]) {
+    // The message changed nothing, as when it's a repeat.
     prove identical(now, was)
   } else if message.body is :shipment(shipment) {
     storing_is_safe(was, now, message, shipment)
