@@ -101,3 +101,5 @@ The proofs build up in this order. None of these files has code that runs.
 | protocol/progress.stet | That each split has a message that takes it further |
 
 The claims on `NodeSet` and `Cluster` tie those to the running code. Commit proofs/found/, where Stet keeps the proofs that took a long search.
+
+A program that imports this package proves many of its claims again, at its first `stet prove`. After you change or prune a proof, run slow/importer.sh to see that it still can.

@@ -94,6 +94,9 @@ pub fn Partition.remove(edit self, hash: u64, name: [u8]) -> u64? {
   proof the_halves_divide(@range)
   removed = @table_for(hash).remove(hash, name)
 
+  // Without this step, the proof is too long for the search of an importer's `stet prove`.
+  prove if (old self).is_sound() { @is_sound() }
+
   // A table that's leaving is never rewritten, since the receiver has its first blocks.
   @table.reclaim_space()
   removed

@@ -179,7 +179,9 @@ pub fn Table.divide(self, range: HashRange, edit inside: Table, edit outside: Ta
 // Rewrites the blocks once most of what they hold is dead, so that removals pay for the rewriting.
 pub fn Table.reclaim_space(edit self) {
   claim if (old self).is_sound() {
-    @is_sound() and every name: Name { @value_of(name) == (old self).value_of(name) }
+    @is_sound() and every name: Name {
+      value_in(@log.blocks, name) == value_in(old @log.blocks, name)
+    }
   }
 
   claim @size() <= (old self).size()
