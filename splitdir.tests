@@ -158,6 +158,18 @@ test "a half that arrives over the limit splits, even if its handover is lost" {
   expect partitions.sum(partition => partition.names) == 20_000
 }
 
+test "names that are removed while they move leave no blocks on their new node" {
+  var cluster = Cluster.new(key, nodes: each(1, 4), size_limit: 100)
+  var client = cluster.open(1)
+  cluster.pause_network()
+  cluster.fill(edit client, 0, 5000)
+  for n in 0..5000 { expect cluster.remove(edit client, name_of(n)) == u64(n) }
+  cluster.settle()
+
+  moved = cluster.partitions(1)[1]
+  expect moved.names == 0 and moved.blocks == 0
+}
+
 test "a client's request opens a partition whose handover was lost" {
   var cluster = cluster_in_second_round()
   var client = cluster.open(1)
