@@ -1,0 +1,47 @@
+// Checks that the room a directory takes depends on the names that it has, and not on how it came
+// to have them.
+import splitdir { Cluster }
+
+// With its header, each name takes an eighth of a block.
+const name_size = 494
+const names_per_block = 8
+
+// A block may be left part full by each of a split's two rounds, and by the latest name.
+const spare_blocks = 3
+
+type Nodes = Int where 1 <= it <= 4
+type Limit = Int where 1 <= it <= 100
+
+// The first two act on all the names below their number. A message's picks one of those in flight.
+type Step = create(u8) | remove(u8) | deliver(u8) | lose(u8) | settle
+
+fn name_of(n: u8) -> Text { "{n}".pad_end(name_size) }
+
+test "a settled partition has at most about twice the blocks that its names need" (
+  nodes: Nodes,
+  size_limit: Limit,
+  steps: List<Step>,
+) {
+  var cluster = Cluster.new("0123456789abcdef", nodes, size_limit, max_depth: 6)
+  var client = cluster.open(1)
+  cluster.pause_network()
+  for step in steps + [:settle] {
+    count = cluster.message_count()
+    match step {
+      :create(end) => for n in 0..end {
+        cluster.create(edit client, name_of(n), 0) catch _ {}
+      }
+      :remove(end) => for n in 0..end {
+        _ = cluster.remove(edit client, name_of(n)) catch :busy {}
+      }
+      :deliver(pick) => if count > 0 { cluster.deliver(Int(pick) % count) }
+      :lose(pick) => if count > 0 { cluster.lose(Int(pick) % count) }
+      :settle => {
+        cluster.settle()
+        for partition in cluster.partitions(1) {
+          expect partition.blocks <= 2 * partition.names / names_per_block + spare_blocks
+        }
+      }
+    }
+  }
+}
