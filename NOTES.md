@@ -19,6 +19,7 @@
 - A name is any bytes, even none, and names are compared exactly.
 - A split halves the hash range, so it moves about half of the names, and not exactly half.
 - A partition can be over the limit while its split is under way. A split that has begun finishes even if names are removed meanwhile.
+- A partition rewrites its blocks once most of what they hold has been removed. The moving half of a split only does so when it opens on its new node.
 - A cluster of one node still splits its partitions, and keeps both halves.
 - A client that guesses the wrong partition but the right node is answered, and not redirected, once that node knows that the partition is its own.
 - Only messages between nodes can be delayed or lost. Nodes don't crash, and a client's request always arrives, once.

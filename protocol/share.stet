@@ -201,6 +201,9 @@ fn Share.open(edit self, id: PartitionId, edit outbox: List<Message>) {
   claim @has_split_if_due(old self, id, old outbox, outbox)
 
   @map.add(id)
+
+  // It arrived with the records of any names that were removed on the way.
+  @partition(id).reclaim_space()
   @split_if_too_large(id, edit outbox)
 }
 

@@ -97,9 +97,16 @@ pub fn Partition.remove(edit self, hash: u64, name: [u8]) -> u64? {
   // Without this step, the proof is too long for the search of an importer's `stet prove`.
   prove if (old self).is_sound() { @is_sound() }
 
-  // A table that's leaving is never rewritten, since the receiver has its first blocks.
-  @table.reclaim_space()
+  @reclaim_space()
   removed
+}
+
+// A table that's leaving is never rewritten, since the receiver has its first blocks.
+pub fn Partition.reclaim_space(edit self) {
+  claim if (old self).is_sound() { @carries_on(old self) and @has_names_of(old self) }
+  claim @is_splitting() == (old self).is_splitting(), @name_count() <= (old self).name_count()
+
+  @table.reclaim_space()
 }
 
 pub inline fn Partition.each(self, visit: fn(Record)) {
