@@ -117,6 +117,20 @@ test "a listing has each name once, though the folder keeps splitting under it" 
   expect Set.of(listed).size == listed.size and listed.count(value => value < 200) == 200
 }
 
+test "a listing has each name once, if it goes on in a copy that has made fewer splits" {
+  var cluster = Cluster.new(key, nodes: 4, size_limit: 10)
+  var client = cluster.open(1)
+  cluster.pause_network()
+  cluster.fill(edit client, 0, 11)
+  var behind = copy cluster
+  cluster.settle()
+
+  first = cluster.list(edit client)
+  second = behind.list(edit client, try first.next)
+  listed = (first.entries + second.entries).map(entry => Int(entry.value))
+  expect listed.sorted() == List.filled_by(11, n => n) and second.next is none
+}
+
 // Returns a paused cluster whose first split is in its second round, with names 0 to 19.
 fn cluster_in_second_round() -> Cluster {
   var cluster = Cluster.new(key, nodes: 2, size_limit: 10)
