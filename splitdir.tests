@@ -131,6 +131,36 @@ test "a listing has each name once, if it goes on in a copy that has made fewer 
   expect listed.sorted() == List.filled_by(11, n => n) and second.next is none
 }
 
+// Returns the values in the pages from this cursor to the end, sorted.
+fn Cluster.values_from(edit self, start: u64) -> List<u64> {
+  var client = @open(1), values = List<u64>(), cursor = some(start)
+  while cursor is some(at) {
+    page = @list(edit client, at)
+    values.extend(page.entries.map(entry => entry.value))
+    cursor = page.next
+  }
+
+  values.sorted()
+}
+
+test "the names that follow a cursor don't depend on how far the folder has split" (
+  seed: u32,
+  deliveries: u8,
+) {
+  var rng = random.new(seed), cluster = Cluster.new(rng.bytes(16), nodes: 3, size_limit: 2)
+  var client = cluster.open(1)
+  cluster.pause_network()
+  cluster.fill(edit client, 0, 40)
+  cursor = each(rng.next(), u64(rng.below(64)) << 58, u64.max_value())
+  expected = cluster.values_from(cursor)
+
+  for _ in 0..deliveries {
+    if cluster.message_count() > 0 { cluster.deliver(rng.below(cluster.message_count())) }
+  }
+
+  expect cluster.values_from(cursor) == expected
+}
+
 // Returns a paused cluster whose first split is in its second round, with names 0 to 19.
 fn cluster_in_second_round() -> Cluster {
   var cluster = Cluster.new(key, nodes: 2, size_limit: 10)

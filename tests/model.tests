@@ -15,7 +15,7 @@ type Small = Int where 1 <= it <= 4
 type Nodes = Int where 1 <= it <= 17
 
 // A message's number picks one of those in flight. `roll_back` returns the cluster to its saved
-// copy, and leaves the clients with maps of splits that haven't happened.
+// copy, and leaves the clients with maps and cursors from splits that haven't happened.
 type Step =
   | create(Who, Name)
   | lookup(Who, Name)
@@ -192,7 +192,10 @@ fn Listing.check_page(edit self, page: Page, model: Model) -> Bool {
 fn World.roll_back(edit self) {
   saved = @saved.take() else return
   (@cluster, @models, @is_paused) = (saved.cluster, saved.models, saved.is_paused)
-  @listings.clear()
+  for who, edit listing in @listings {
+    listing.owed.retain(name => @models[Int(directory_of(who))].has(name))
+  }
+
   for who in 0..client_count { @maps_from_elsewhere.add(who) }
 }
 
@@ -246,6 +249,13 @@ fn World.check_names(self, directory: u64, partitions: [PartitionInfo]) {
 
   var lister = cluster.open(directory), listing = Listing.new(model)
   while listing.check_page(cluster.list(edit lister, listing.cursor), model) {}
+
+  // Any listing that's under way could be finished from here.
+  for who, begun in @listings {
+    if directory_of(who) != directory { continue }
+    var rest = copy begun
+    while rest.check_page(cluster.list(edit lister, rest.cursor), model) {}
+  }
 
   // Every partition is open now, and an open one doesn't put off a split.
   expect not cluster.partitions(directory).any(partition => is_due(partition, @size_limit))
