@@ -25,4 +25,4 @@
 - Only messages between nodes can be delayed or lost. Nodes don't crash, and a client's request always arrives, once.
 - If the message that ends a split is lost, the new partition opens after the next timeout, or at the first request for it. One that arrived over the limit splits then.
 - A client from a copy of the cluster, or from one with the same key and settings, gets right answers. If it guesses a partition that this cluster hasn't made, it drops its map, which doesn't count as a redirect.
-- A listing's cursor has to be 0 or a page's `next`. Any other number gives the whole page that it falls in.
+- Any number is a cursor, and means the same in every copy of the cluster. One that falls inside a partition gives the rest of it.

@@ -219,7 +219,8 @@ pub fn Cluster.lookup_all(edit self, edit client: Client, names: [[u8]]) -> List
 // until that's none. A page may be empty.
 //
 // A name that's there for the whole listing is in exactly one page, whatever splits meanwhile.
-// That's because a cursor is where a range starts, and no split takes such a boundary away.
+// That's because a name's hash fixes its position, and a page has the names from its cursor up to
+// the next.
 pub fn Cluster.list(edit self, edit client: Client, cursor: u64 = 0) -> Page {
   claim terminates
 

@@ -5,7 +5,7 @@ import ../routing/split_map { SplitMap }
 import ../storage/block { Name }
 import ../storage/partition { Receipt, Shipment }
 
-// `list` asks for the names of whichever partition has the request's hash.
+// For `list`, a request's hash is the cursor with its bits reversed.
 pub type Action = create(u64) | lookup | remove | list
 
 pub fn Action.is_change(self) -> Bool { self is :create(_) | :remove }
@@ -36,7 +36,8 @@ pub type Reply = previous(u64?) | page(Page) | redirect(SplitMap) | frozen | not
 
 pub data Entry { name: List<u8>, value: u64 }
 
-// One partition's names, and the cursor for the next page, unless this is the last.
+// One partition's names from a cursor on, and the cursor for the next page, unless this is the
+// last.
 pub data Page { entries: List<Entry>, next: u64? }
 
 // One node's message to another, about a split. It may be delayed, repeated or lost.

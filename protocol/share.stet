@@ -2,7 +2,7 @@
 part proofs/share
 
 import ../routing/family { a_split_makes_one_child, first_depth, has_made, heir, parent_id }
-import ../routing/hash_range { PartitionId, deepest, first_range, parent_of }
+import ../routing/hash_range { PartitionId, deepest, first_range, parent_of, position_of }
 import ../routing/layout { DirectoryId, Layout, NodeCount, node_of }
 import ../routing/split_map { SplitMap }
 import ../storage/block { Block, Name, Record }
@@ -53,7 +53,7 @@ pub fn Share.answer(edit self, request: Request, edit outbox: List<Message>) -> 
   if request.action.is_change() and partition.is_frozen(request.hash) { return :frozen }
   match request.action {
     :lookup => :previous(partition.get(request.hash, request.name))
-    :list => :page(page_of(partition))
+    :list => :page(page_of(partition, cursor: request.hash.reverse_bits()))
     :remove => :previous(partition.remove(request.hash, request.name))
     :create(value) => {
       previous = partition.insert(Record { hash: request.hash, name: request.name, value })
@@ -68,10 +68,14 @@ pub fn Share.find_table(self, guess: PartitionId, hash: u64) -> read Table? {
   (try @partitions.get(guess)).find_table(hash)
 }
 
-fn page_of(partition: Partition) -> Page {
+// A cursor is inside the range if it's from a copy of the cluster that has made more splits.
+fn page_of(partition: Partition, cursor: u64) -> Page {
   var entries = List<Entry>()
   entries.reserve(partition.size())
-  partition.each(record => entries.push(Entry { name: record.name, value: record.value }))
+  partition.each(record => if position_of(record.hash) >= cursor {
+    entries.push(Entry { name: record.name, value: record.value })
+  })
+
   Page { entries, next: partition.range.end() }
 }
 

@@ -52,8 +52,11 @@ pub fn HashRange.upper_half(self) -> HashRange {
   HashRange { id: @id + (1 << @depth), depth: @depth + 1 }
 }
 
-// A position is a hash with its bits reversed, so a range is a run of positions. Returns the first
-// position after this range, unless it's the last.
+// Returns where a hash comes in a listing. Its bits are reversed, so that a range is a run of
+// positions. The index's bits are left out, so that nobody can learn them by trying cursors.
+pub fn position_of(hash: u64) -> u64 { u64(id_at(hash, deepest)).reverse_bits() }
+
+// Returns the first position after this range, unless it's the last.
 pub fn HashRange.end(self) -> u64? {
   last = u64(@id).reverse_bits() | (u64.max_value() >> @depth)
   last.checked_add(1)
