@@ -70,12 +70,8 @@ pub fn Share.find_table(self, guess: PartitionId, hash: u64) -> read Table? {
 
 // A cursor is inside the range if it's from a copy of the cluster that has made more splits.
 fn page_of(partition: Partition, cursor: u64) -> Page {
-  var entries = List<Entry>()
-  entries.reserve(partition.size())
-  partition.each(record => if position_of(record.hash) >= cursor {
-    entries.push(Entry { name: record.name, value: record.value })
-  })
-
+  records = partition.records_from(cursor)
+  entries = records.map(record => Entry { name: record.name, value: record.value })
   Page { entries, next: partition.range.end() }
 }
 

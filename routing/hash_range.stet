@@ -62,6 +62,31 @@ pub fn HashRange.end(self) -> u64? {
   last.checked_add(1)
 }
 
+// From a cursor that's in a range to the range's end, every position is the range's own.
+pub proof fn a_range_is_a_run(range: HashRange, cursor: u64, hash: u64) {
+  require range.covers(cursor.reverse_bits())
+
+  claim if range.end() is some(end) { cursor < end }
+  claim if position_of(hash) >= cursor {
+    range.covers(hash) == if range.end() is some(end) { position_of(hash) < end } else { true }
+  }
+
+  prove cursor.reverse_bits().reverse_bits() == cursor by bits
+
+  low_bits_become_high_bits(u64(range.id), range.depth, cursor.reverse_bits())
+  low_bits_become_high_bits(u64(range.id), range.depth, u64(id_at(hash, deepest)))
+  prove id_at(u64(id_at(hash, deepest)), range.depth) == id_at(hash, range.depth) by bits
+}
+
+proof fn low_bits_become_high_bits(id: u64, depth: Depth, hash: u64) {
+  require id < u64(1) << depth
+
+  claim ((hash & ((u64(1) << depth) - 1)) == id)
+    == (id.reverse_bits()
+      <= hash.reverse_bits()
+      <= (id.reverse_bits() | (u64.max_value() >> depth))) by bits
+}
+
 // A split leaves each of a range's hashes in exactly one half, and takes in no others.
 pub proof fn halves_divide_the_range(range: HashRange, hash: u64) {
   require range.depth < deepest

@@ -1,6 +1,6 @@
 // Which names some blocks hold, going by their records alone. A table is proved to agree with this,
 // so two tables with the same blocks have the same names.
-import ./block { Block, Item, Name, block_size }
+import ./block { Block, Item, Name, Record, block_size }
 import ./log { item_at }
 
 pub spec fn end_of(blocks: [Block]) -> Int { blocks.size * block_size }
@@ -198,6 +198,34 @@ pub proof fn a_walk_meets_each_name_once(blocks: [Block], at: Int, next: Int) {
       } else {
         value_before(blocks, next, name) == value_before(blocks, at, name)
       }
+    }
+  }
+}
+
+// A name's value, going by a list of records.
+pub spec fn value_among(records: [Record], name: Name) -> u64? {
+  opaque
+
+  claim if result is some(value) {
+    any record in records { record.full_name() == name and record.value == value }
+  } else {
+    every record in records { record.full_name() != name }
+  }
+
+  records[try records.find_where(record => record.full_name() == name)].value
+}
+
+pub spec fn are_distinct(records: [Record]) -> Bool {
+  every i in 0..records.size {
+    every j in 0..i { records[i].full_name() != records[j].full_name() }
+  }
+}
+
+pub proof fn one_more_name(records: [Record], added: Record) {
+  claim if are_distinct(records) and value_among(records, added.full_name()) is none {
+    are_distinct(records + [added]) and every name: Name {
+      value_among(records + [added], name)
+        == if name == added.full_name() { some(added.value) } else { value_among(records, name) }
     }
   }
 }

@@ -9,10 +9,12 @@
 // Once the receiver has confirmed every block, one step gives the upper half up.
 part proofs/partition
 
-import ../routing/hash_range { HashRange, PartitionId, deepest, halves_divide_the_range }
+import ../routing/hash_range {
+  HashRange, PartitionId, deepest, halves_divide_the_range, position_of,
+}
 import ../routing/layout { Layout }
 import ./block { Block, Name, Record }
-import ./contents { has_no_name_twice, value_in }
+import ./contents { are_distinct, has_no_name_twice, value_among, value_in }
 import ./table { Table }
 
 pub type Partition { pub readonly range: HashRange, table: Table, split: Split? = none }
@@ -109,9 +111,19 @@ pub fn Partition.reclaim_space(edit self) {
   @table.reclaim_space()
 }
 
-pub inline fn Partition.each(self, visit: fn(Record)) {
-  @table.each(visit)
-  if @split is some(split) { split.leaving.each(visit) }
+// Returns the records of the names whose positions are `cursor` or later.
+pub fn Partition.records_from(self, cursor: u64) -> List<Record> {
+  claim if @is_sound() {
+    are_distinct(result) and every name: Name {
+      value_among(result, name)
+        == if position_of(name.hash) >= cursor { @value_of(name) } else { none }
+    }
+  }
+
+  proof the_halves_divide(@range)
+  var records = @table.records_from(cursor)
+  if @split is some(split) { records.append(split.leaving.records_from(cursor)) }
+  records
 }
 
 // Returns the table that has this hash's name, unless the hash has left this partition.

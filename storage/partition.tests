@@ -8,8 +8,7 @@ fn Partition.insert_number(edit self, n: u64) {
 }
 
 fn Partition.numbers(self) -> List<u64> {
-  var numbers = List<u64>()
-  @each(record => numbers.push(record.value))
+  numbers = @records_from(0).map(record => record.value)
   expect numbers.all(n => @get(n, "{n}") == n) and numbers.size == @size()
   numbers.sorted()
 }

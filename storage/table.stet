@@ -2,12 +2,13 @@
 //
 // A removal is a record too, whose value is the location of the record that it cancels. So whoever
 // is given the blocks can rebuild the table.
-import ../routing/hash_range { HashRange, first_range }
+import ../routing/hash_range { HashRange, first_range, position_of }
 import ./block { Block, Name, Record, block_size, header_size, max_name_size }
 import ./contents {
   a_record_adds_its_name, a_record_counts_once, a_removal_takes_its_name,
   a_walk_meets_each_name_once, count_live, later_blocks_change_nothing_before, one_more_record,
-  value_before, end_of, has_no_name_twice, is_at, is_live, value_in,
+  value_before, end_of, has_no_name_twice, is_at, is_live, value_in, are_distinct, one_more_name,
+  value_among,
 }
 import ./index { Index, Location, tag_of }
 import ./log { RecordLog, a_record_starts_each_block, item_at }
@@ -124,17 +125,43 @@ pub fn Table.remove(edit self, hash: u64, name: [u8]) -> u64? {
   value
 }
 
-// Visits each name that the table has, from the oldest to the newest.
-pub inline fn Table.each(self, visit: fn(Record)) {
-  proof a_record_starts_each_block(@log.blocks, 0)
-  var at = 0
-  while at < @log.end() {
-    invariant at == end_of(@log.blocks) or item_at(@log.blocks, at) is not none
-    decreases end_of(@log.blocks) - at
-
-    if @has_name_at(at) { visit(@log.record_at(at)) }
-    at = @log.after(at)
+// Returns the records of the names whose positions are `cursor` or later, the oldest first.
+pub fn Table.records_from(self, cursor: u64) -> List<Record> {
+  claim if @is_sound() {
+    are_distinct(result) and every name: Name {
+      value_among(result, name)
+        == if position_of(name.hash) >= cursor { @value_of(name) } else { none }
+    }
   }
+
+  spec blocks = @log.blocks
+  proof a_record_starts_each_block(blocks, 0)
+  var records = List<Record>(), at = 0
+  records.reserve(@size())
+  while at < @log.end() {
+    invariant at == end_of(blocks) or item_at(blocks, at) is not none
+    invariant if @is_sound() {
+      are_distinct(records) and every name: Name {
+        value_among(records, name)
+          == if position_of(name.hash) >= cursor { value_before(blocks, at, name) } else { none }
+      }
+    }
+
+    decreases end_of(blocks) - at
+
+    if @has_name_at(at) {
+      record = @log.record_at(at)
+      proof a_walk_meets_each_name_once(blocks, at, at + 1)
+      proof one_more_name(records, record)
+      if position_of(record.hash) >= cursor { records.push(record) }
+    }
+
+    next = @log.after(at)
+    proof a_walk_meets_each_name_once(blocks, at, next)
+    at = next
+  }
+
+  records
 }
 
 // Copies the names in a range to one new table, and the rest to another.

@@ -9,9 +9,7 @@ fn name_of(pick: Pick) -> List<u8> { List.filled(name_sizes[pick], u8(pick)) }
 fn hash_of(pick: Pick) -> u64 { u64(pick / 2) << 61 }
 
 fn Table.contents(self) -> List<(List<u8>, u64)> {
-  var contents = List<(List<u8>, u64)>()
-  @each(record => contents.push((copy record.name, record.value)))
-  contents.sorted()
+  @records_from(0).map(record => (copy record.name, record.value)).sorted()
 }
 
 test "a table agrees with a Map" (steps: List<Step>) {
