@@ -68,6 +68,8 @@ pub type Cluster {
 }
   // No message can do harm, however late or often it arrives.
   claim every message in @in_flight { @nodes.allows(message) }
+  // No name is stored under the wrong hash, where a listing would show it and a lookup wouldn't.
+  claim every directory: DirectoryId { @nodes.spread(directory).has_true_hashes() }
   // No split is forgotten.
   claim @is_timeout_due or @nodes.is_driven_by(@in_flight)
   // No split, and no fault of the network, changes any name.
@@ -363,6 +365,7 @@ fn value_in(reply: Reply) -> u64? {
 
 // Follows redirects until a node answers. It waits out a split's second round if the network runs.
 fn Cluster.ask(edit self, edit client: Client, hash: u64, name: [u8], action: Action) -> Reply {
+  proved require action == :list or hash == client.hash(name)
   claim @has_answered(old self, client.directory, Name { hash, bytes: name }, action, result)
   claim result is :previous(_) | :page(_) or (result is :frozen and @is_paused)
   claim client.layout == @nodes.layout
@@ -406,6 +409,7 @@ fn Cluster.try_once(
   action: Action,
 ) -> Reply {
   spec guess = (old client.map).route(hash)
+  proved require action == :list or hash == client.hash(name)
 
   // Only a wrong guess is redirected. The client then knows of a split that it didn't, which takes
   // its guess nearer to the owner.
@@ -457,6 +461,7 @@ fn Cluster.fetch_handover(edit self, edit client: Client, id: PartitionId) {
 fn Cluster.send(edit self, client: Client, request: Request) -> Reply {
   require client.layout == @nodes.layout
   proved require request.directory == client.directory
+  proved require request.action == :list or request.hash == client.hash(request.name)
   claim @has_answered(old self, request.directory, request.full_name(), request.action, result)
   claim result is :previous(_) | :page(_)
     or is_true_reply(@nodes.spread(request.directory), request, result)

@@ -113,6 +113,14 @@ pub spec fn Spread.value_of(self, name: Name) -> u64? {
   @share_for(id).value_of(id, name)
 }
 
+pub spec fn Spread.has_true_hashes(self) -> Bool {
+  opaque
+
+  every name: Name {
+    @value_of(name) is none or name.hash == @layout.hash(@directory, name.bytes)
+  }
+}
+
 // Of the partitions that have been made, exactly one has a name's hash in its range, and no other
 // has the name in its blocks.
 pub proof fn a_name_has_one_partition(spread: Spread, name: Name, id: PartitionId) {
