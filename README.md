@@ -67,6 +67,7 @@ These are proved of the real code, down to the bytes in the blocks. They hold ho
 - **Each name is in exactly one partition,** once, at every step of a split. A copy that's still arriving doesn't count as a partition until its parent gives the names up, and nothing is answered from it before then.
 - **A split keeps the names.** Only `create`, `create_all` and `remove` change any name or value, and they change just the names that they're given, in that client's directory.
 - **Any client gets the right answer.** `lookup`, `lookup_all` and `remove` return the value that the name's one partition has. A change is refused only if the name is taken or too long, or as `:busy` while the network is paused, and then no name changes.
+- **A page of a listing has just the names from its cursor up to the next,** each once, with the value that `lookup` gives. The next cursor is a later one, and a name's position depends only on its hash.
 - **Every call that a client makes ends,** through any redirects and waits.
 - **Only a wrong guess is redirected.** The client then knows a split that it didn't, which moves its guess nearer to the name's partition. It forgets nothing, unless its map has a split that this cluster hasn't made.
 - **Only a partition that's over the limit begins a split.** One that's over it and short of `max_depth` begins at once, or as soon as its own handover arrives. When `settle` returns, no partition is splitting, and none short of `max_depth` is over the limit.
@@ -75,7 +76,6 @@ These are proved of the real code, down to the bytes in the blocks. They hold ho
 The proofs are about calls that return, and a panic counts as ending. That a proper call doesn't panic is only tested.
 
 ## What's only tested
-- What a listing's pages hold, and its cursor. The proofs say only that `list` ends and changes no name.
 - That `settle` ends.
 - That `:busy` reaches a caller only for the moving half in a split's second round, and that `create_all` refuses the later of two equal names in one batch.
 - What `partitions`, `known_splits` and `map_size` report, that a small folder takes room on only one node, and that removals free their space.
@@ -87,7 +87,7 @@ tests/model.tests also compares a cluster of up to 17 nodes with a Map for each 
 A key that isn't 16 bytes, a message position that's out of range, and a client from a cluster with another key or other settings each cause a panic.
 
 ## Where things are
-splitdir.stet has the public calls and the simulated network. protocol/ has a node and its messages, storage/ has a partition and its blocks, and routing/ has hash ranges, the bitmap and placement. `stet doc FILE --code` prints a file without its proofs.
+splitdir.stet has the public calls and the simulated network. protocol/ has a node, its messages and its pages, storage/ has a partition and its blocks, and routing/ has hash ranges, the bitmap and placement. `stet doc FILE --code` prints a file without its proofs.
 
 The proofs build up in this order. None of these files has code that runs.
 
@@ -98,6 +98,7 @@ The proofs build up in this order. None of these files has code that runs.
 | routing/family.stet | How partitions descend from each other |
 | protocol/spread.stet | What's true of a directory across all the nodes, and why each name then has one partition |
 | protocol/steps.stet | That each step of a node keeps that true, and keeps the names |
+| protocol/listing.stet | That one node's page is true of the whole directory |
 | protocol/progress.stet | That each split has a message that takes it further |
 
 The claims on `NodeSet` and `Cluster` tie those to the running code. Commit proofs/found/, where Stet keeps the proofs that took a long search.

@@ -12,8 +12,10 @@ pub module
 
 part proofs/splitdir
 
+import ./protocol/listing { is_true_page }
 import ./protocol/messages { Action, Message, Reply, Request }
 import ./protocol/node_set { NodeSet }
+import ./protocol/pages { has_true_hash }
 import ./protocol/progress {
   a_wait_is_for_the_latest_split, awaited, is_in_second_round, nothing_is_due_when_all_is_quiet,
   ticks_left,
@@ -36,8 +38,8 @@ pub type Depth = hash_range.Depth
 
 // A page of a listing has `entries`, each with a `name` and a `value`, and the `next` page's
 // cursor.
-pub type Page = messages.Page
-pub type Entry = messages.Entry
+pub type Page = pages.Page
+pub type Entry = pages.Entry
 
 // A name has to fit in one block.
 pub const max_name_size = block.max_name_size
@@ -224,12 +226,19 @@ pub fn Cluster.lookup_all(edit self, edit client: Client, names: [[u8]]) -> List
 // That's because a name's hash fixes its position, and a page has the names from its cursor up to
 // the next.
 pub fn Cluster.list(edit self, edit client: Client, cursor: u64 = 0) -> Page {
+  claim result.has_no_name_twice(), if result.next is some(next) { cursor < next }
+  claim every name: List<u8> {
+    value = @value_of(client.directory, name)
+    result.value_of(name) == if result.spans(cursor, client.hash(name)) { value } else { none }
+  }
+
   claim terminates
 
-  match take @ask(edit client, cursor.reverse_bits(), "", :list) {
-    :page(page) => page
-    else => panic("a listing is answered with a page")
-  }
+  prove cursor.reverse_bits().reverse_bits() == cursor by bits
+  :page(page) = @ask(edit client, cursor.reverse_bits(), "", :list)
+    else panic("a listing is answered with a page")
+  proof a_page_has_what_lookups_find(self, client.directory, cursor, page)
+  page
 }
 
 // Lets time pass until every split that's due has finished, even if the network is paused.
@@ -367,6 +376,7 @@ fn value_in(reply: Reply) -> u64? {
 fn Cluster.ask(edit self, edit client: Client, hash: u64, name: [u8], action: Action) -> Reply {
   proved require action == :list or hash == client.hash(name)
   claim @has_answered(old self, client.directory, Name { hash, bytes: name }, action, result)
+  claim @has_listed(client.directory, hash, result)
   claim result is :previous(_) | :page(_) or (result is :frozen and @is_paused)
   claim client.layout == @nodes.layout
   claim terminates
@@ -426,6 +436,7 @@ fn Cluster.try_once(
   }
 
   claim @has_answered(old self, client.directory, Name { hash, bytes: name }, action, result)
+  claim @has_listed(client.directory, hash, result)
   claim @gets_further(old self, old client, client, guess, result), client.layout == @nodes.layout
 
   request = client.request(hash, name, action)
@@ -463,6 +474,7 @@ fn Cluster.send(edit self, client: Client, request: Request) -> Reply {
   proved require request.directory == client.directory
   proved require request.action == :list or request.hash == client.hash(request.name)
   claim @has_answered(old self, request.directory, request.full_name(), request.action, result)
+  claim @has_listed(request.directory, request.hash, result)
   claim result is :previous(_) | :page(_)
     or is_true_reply(@nodes.spread(request.directory), request, result)
   claim if result is :frozen and not @is_paused {

@@ -23,6 +23,11 @@ spec fn Cluster.has_answered(
     }
 }
 
+spec fn Cluster.has_listed(self, directory: DirectoryId, hash: u64, reply: Reply) -> Bool {
+  :page(page) = reply else return true
+  is_true_page(@nodes.spread(directory), hash.reverse_bits(), page)
+}
+
 // Every split that the client knows of has happened in this cluster.
 spec fn Cluster.is_true_map(self, client: Client) -> Bool {
   every id: PartitionId {
@@ -51,5 +56,26 @@ spec fn Cluster.gets_further(
     :frozen => identical(client, before)
       and (@is_paused or @nodes.shortens_every_wait(was.nodes, was.in_flight, @in_flight))
     :previous(_) | :page(_) | :redirect(_) => true
+  }
+}
+
+proof fn a_page_has_what_lookups_find(
+  cluster: Cluster,
+  directory: DirectoryId,
+  cursor: u64,
+  page: Page,
+) {
+  require is_true_page(cluster.nodes.spread(directory), cursor, page)
+
+  spec shared = cluster.nodes.layout
+  claim every name: List<u8> {
+    page.value_of(name)
+      == if page.spans(cursor, shared.hash(directory, name)) {
+        cluster.value_of(directory, name)
+      } else {
+        none
+      }
+  } by {
+    prove has_true_hash(Name { hash: shared.hash(directory, name), bytes: name }, shared, directory)
   }
 }

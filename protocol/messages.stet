@@ -4,8 +4,9 @@ import ../routing/layout { DirectoryId }
 import ../routing/split_map { SplitMap }
 import ../storage/block { Name }
 import ../storage/partition { Receipt, Shipment }
+import ./pages { Page }
 
-// For `list`, a request's hash is the cursor with its bits reversed.
+// `list` asks for a page from whichever partition has the request's hash.
 pub type Action = create(u64) | lookup | remove | list
 
 pub fn Action.is_change(self) -> Bool { self is :create(_) | :remove }
@@ -28,17 +29,14 @@ pub data Request {
   guess: PartitionId,
 }
 
+// A listing's request has its cursor in place of a hash, with the bits reversed.
+pub fn Request.cursor(self) -> u64 { @hash.reverse_bits() }
+
 pub spec fn Request.full_name(self) -> Name { Name { hash: @hash, bytes: @name } }
 
 // `previous` is the value that the name had before the request. `redirect` has the node's own map.
 // `not_open` means that the node has had no handover of the guessed partition.
 pub type Reply = previous(u64?) | page(Page) | redirect(SplitMap) | frozen | not_open
-
-pub data Entry { name: List<u8>, value: u64 }
-
-// One partition's names from a cursor on, and the cursor for the next page, unless this is the
-// last.
-pub data Page { entries: List<Entry>, next: u64? }
 
 // One node's message to another, about a split. It may be delayed, repeated or lost.
 pub data Message { node: Size, directory: DirectoryId, body: Body }

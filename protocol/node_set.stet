@@ -3,6 +3,7 @@
 import ../routing/hash_range { PartitionId, parent_of }
 import ../routing/layout { DirectoryId, Layout, node_of }
 import ../storage/block { Name }
+import ./listing { a_node_sends_a_true_page, is_true_page }
 import ./messages { Message, Reply, Request }
 import ./node { Node }
 import ./progress {
@@ -124,6 +125,10 @@ pub fn NodeSet.answer(
     @has_sent(old outbox, outbox),
     @changes_only(old self, request.directory)
   claim is_true_reply(was, request, result)
+  claim if result is :page(page) {
+    is_true_page(@spread(request.directory), request.cursor(), page)
+  }
+
   claim has_applied(was, @spread(request.directory), request.full_name(), request.action, result)
   claim result is :previous(_) | :page(_) or identical(@spread(request.directory), was)
   claim if (old self).is_driven_by(old outbox) { @is_driven_by(outbox) }
@@ -133,6 +138,7 @@ pub fn NodeSet.answer(
   proof {
     now = spread_of(@layout, @members, request.directory)
     answering_is_safe(was, now, request, reply)
+    if reply is :page(page) { a_node_sends_a_true_page(was, now, request, page) }
     new_splits_are_driven(was, now, number, 0, old outbox, outbox)
     a_node_sends_what_is_allowed(now, number)
     other_directories_are_unchanged(@layout, old @members, @members, request.directory)

@@ -2,13 +2,14 @@
 part proofs/share
 
 import ../routing/family { a_split_makes_one_child, first_depth, has_made, heir, parent_id }
-import ../routing/hash_range { PartitionId, deepest, first_range, parent_of, position_of }
+import ../routing/hash_range { PartitionId, deepest, first_range, parent_of }
 import ../routing/layout { DirectoryId, Layout, NodeCount, node_of }
 import ../routing/split_map { SplitMap }
 import ../storage/block { Block, Name, Record }
 import ../storage/partition { Partition, Receipt, Shipment }
 import ../storage/table { Table }
-import ./messages { Body, Entry, Message, Page, Reply, Request }
+import ./messages { Body, Message, Reply, Request }
+import ./pages { is_page_of, page_of }
 
 // A partition is open once it's in `map`. Until then it's only a copy that's arriving, and nothing
 // is routed to it. `map` has every split of this node's own partitions too, so if it routes a hash
@@ -53,7 +54,7 @@ pub fn Share.answer(edit self, request: Request, edit outbox: List<Message>) -> 
   if request.action.is_change() and partition.is_frozen(request.hash) { return :frozen }
   match request.action {
     :lookup => :previous(partition.get(request.hash, request.name))
-    :list => :page(page_of(partition, cursor: request.hash.reverse_bits()))
+    :list => :page(page_of(partition, request.cursor()))
     :remove => :previous(partition.remove(request.hash, request.name))
     :create(value) => {
       previous = partition.insert(Record { hash: request.hash, name: request.name, value })
@@ -66,13 +67,6 @@ pub fn Share.answer(edit self, request: Request, edit outbox: List<Message>) -> 
 // Returns the table that a request would read, if its guess is right.
 pub fn Share.find_table(self, guess: PartitionId, hash: u64) -> read Table? {
   (try @partitions.get(guess)).find_table(hash)
-}
-
-// A cursor is inside the range if it's from a copy of the cluster that has made more splits.
-fn page_of(partition: Partition, cursor: u64) -> Page {
-  records = partition.records_from(cursor)
-  entries = records.map(record => Entry { name: record.name, value: record.value })
-  Page { entries, next: partition.range.end() }
 }
 
 pub fn Share.receive(edit self, take body: Body, edit outbox: List<Message>) {

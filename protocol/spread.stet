@@ -9,6 +9,7 @@ import ../routing/layout { DirectoryId, Layout }
 import ../storage/block { Block, Name }
 import ../storage/partition { Partition, is_copy, names_stay_in_range }
 import ./messages { Body, Message }
+import ./pages { has_true_hash }
 import ./share { Share, addressee, child_in, placed }
 
 pub spec data Spread { layout: Layout, directory: DirectoryId, home: Size, shares: List<Share> }
@@ -117,7 +118,7 @@ pub spec fn Spread.has_true_hashes(self) -> Bool {
   opaque
 
   every name: Name {
-    @value_of(name) is none or name.hash == @layout.hash(@directory, name.bytes)
+    @value_of(name) is none or has_true_hash(name, @layout, @directory)
   }
 }
 

@@ -299,7 +299,7 @@ pub spec fn Share.has_answered(self, was: Share, request: Request, reply: Reply)
   previous = owner.value_of(request.full_name())
   @has_used(was, id)
     and (if request.action == :list {
-      reply is :page(_)
+      reply is :page(page) and is_page_of(page, owner, request.cursor(), @layout, @directory)
     } else {
       reply is :previous(value) and value == previous
     })
