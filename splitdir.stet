@@ -170,11 +170,13 @@ pub fn Cluster.create_all(
   entries: [([u8], u64)],
 ) -> List<Refusal?> {
   claim result.size == entries.size, @has_created(old self, client.directory, entries, result)
+  claim (old self).lets_the_first_win(client.directory, entries, result)
   claim terminates
 
   var refusals = List<Refusal?>()
   while refusals.size < entries.size {
     invariant @has_created(old self, client.directory, entries, refusals)
+    invariant (old self).lets_the_first_win(client.directory, entries, refusals)
     decreases entries.size - refusals.size
 
     start = refusals.size
@@ -184,6 +186,7 @@ pub fn Cluster.create_all(
     for i, (name, value) in group {
       invariant refusals.size == start + i,
         @has_created(old self, client.directory, entries, refusals)
+      invariant (old self).lets_the_first_win(client.directory, entries, refusals)
 
       refusals.push(@try_create(edit client, hashes[i], name, value))
     }
@@ -555,6 +558,24 @@ spec fn Cluster.has_created(
             and any i in 0..refusals.size { refusals[i] is none and entries[i].0 == name })
       }
     }
+}
+
+// A batch creates no name twice, and only calls one taken if it was there before that entry.
+spec fn Cluster.lets_the_first_win(
+  self,
+  directory: DirectoryId,
+  entries: [([u8], u64)],
+  refusals: [Refusal?],
+) -> Bool {
+  refusals.size <= entries.size and every i, refusal in refusals {
+    name = entries[i].0
+    is_repeat = any earlier in 0..i { refusals[earlier] is none and entries[earlier].0 == name }
+    match refusal {
+      none => not is_repeat
+      some(:exists(_)) => is_repeat or @value_of(directory, name) is not none
+      some(:name_too_long | :busy) => true
+    }
+  }
 }
 
 spec fn Cluster.is_settled(self, directory: DirectoryId, id: PartitionId) -> Bool {
