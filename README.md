@@ -66,7 +66,7 @@ These are proved of the real code, down to the bytes in the blocks. They hold ho
 
 - **Each name is in exactly one partition,** once, at every step of a split. A copy that's still arriving doesn't count as a partition until its parent gives the names up, and nothing is answered from it before then.
 - **A split keeps the names.** Only `create`, `create_all` and `remove` change any name or value, and they change just the names that they're given, in that client's directory.
-- **Any client gets the right answer.** `lookup`, `lookup_all` and `remove` return the value that the name's one partition has. A change is refused only if the name is taken or too long, or as `:busy` while the network is paused, and then no name changes. A batch creates no name twice, and calls one taken only if it was there before that entry.
+- **Any client gets the right answer.** `lookup`, `lookup_all` and `remove` return the value that the name's one partition has. A change is refused only if the name is taken or too long, or as `:busy` while the network is paused, and then no name changes. `create` and `remove` are only `:busy` for the moving half in a split's second round. A batch creates no name twice, and calls one taken only if it was there before that entry.
 - **A page of a listing has just the names from its cursor up to the next,** each once, with the value that `lookup` gives. The next cursor is a later one, and a name's position depends only on its hash.
 - **Every call that a client makes ends,** through any redirects and waits.
 - **Only a wrong guess is redirected.** The client then knows a split that it didn't, which moves its guess nearer to the name's partition. It forgets nothing, unless its map has a split that this cluster hasn't made.
@@ -77,7 +77,7 @@ The proofs are about calls that return, and a panic counts as ending. That a pro
 
 ## What's only tested
 - That `settle` ends.
-- That `:busy` reaches a caller only for the moving half in a split's second round.
+- That `create_all` gives `:busy` only for the moving half in a split's second round.
 - What `partitions`, `known_splits` and `map_size` report, that a small folder takes room on only one node, and that removals free their space.
 - That load spreads evenly. test/millions.stet runs three million names.
 

@@ -136,7 +136,10 @@ pub fn Cluster.create(edit self, edit client: Client, name: [u8], value: u64) fa
   claim if succeeds { previous is none }
   claim if fails :exists(existing) { previous == existing }
   claim (fails :name_too_long) == (name.size > 4078)
-  claim if fails :busy { @is_paused }
+  claim if fails :busy {
+    @is_paused and @is_moving(client.directory, client.hash(name))
+  }
+
   claim terminates
 
   if @try_create(edit client, client.hash(name), name, value) is some(refusal) { fail refusal }
@@ -155,6 +158,7 @@ pub fn Cluster.remove(edit self, edit client: Client, name: [u8]) -> u64? fails 
   spec previous = (old self).value_of(old client.directory, name)
   claim @has_set(old self, client.directory, name, if succeeds { none } else { previous })
   claim if succeeds { result == previous } else { fails :busy and @is_paused }
+  claim if fails { @is_moving(client.directory, client.hash(name)) }
   claim terminates
 
   reply = @ask(edit client, client.hash(name), name, :remove)
@@ -347,6 +351,7 @@ fn Cluster.try_create(
   }
 
   claim if name.size > 4078 { result is some(:name_too_long) }
+  claim if result is some(:busy) { @is_moving(client.directory, hash) }
 
   if name.size > max_name_size { return :name_too_long }
   reply = @ask(edit client, hash, name, :create(value))
@@ -381,6 +386,7 @@ fn Cluster.ask(edit self, edit client: Client, hash: u64, name: [u8], action: Ac
   claim @has_answered(old self, client.directory, Name { hash, bytes: name }, action, result)
   claim @has_listed(client.directory, hash, result)
   claim result is :previous(_) | :page(_) or (result is :frozen and @is_paused)
+  claim if result is :frozen { @is_moving(client.directory, hash) }
   claim client.layout == @nodes.layout
   claim terminates
 
@@ -440,6 +446,7 @@ fn Cluster.try_once(
 
   claim @has_answered(old self, client.directory, Name { hash, bytes: name }, action, result)
   claim @has_listed(client.directory, hash, result)
+  claim if result is :frozen { @is_moving(client.directory, hash) }
   claim @gets_further(old self, old client, client, guess, result), client.layout == @nodes.layout
 
   request = client.request(hash, name, action)
@@ -447,7 +454,10 @@ fn Cluster.try_once(
   match reply {
     :redirect(map) => client.learn(map)
     :not_open => @fetch_handover(edit client, request.guess)
-    :previous(_) | :page(_) | :frozen => {}
+    :frozen => {
+      proof a_wait_is_for_the_latest_split(@nodes.spread(client.directory), hash, 0)
+    }
+    :previous(_) | :page(_) => {}
   }
 
   reply
@@ -524,6 +534,15 @@ pub spec fn Cluster.value_of(self, directory: DirectoryId, name: [u8]) -> u64? {
 // No name in any directory has been added, lost or given another value.
 pub spec fn Cluster.has_names_of(self, was: Cluster) -> Bool {
   @nodes.layout == was.nodes.layout and @nodes.has_names_of(was.nodes)
+}
+
+// Whether this hash is in the half that some split is sending, in its second round.
+spec fn Cluster.is_moving(self, directory: DirectoryId, hash: u64) -> Bool {
+  opaque
+
+  any child: PartitionId {
+    starts_with(child, hash) and is_in_second_round(@nodes.spread(directory), child)
+  }
 }
 
 spec fn Cluster.can_refuse(self, directory: DirectoryId, name: [u8], refusal: Refusal) -> Bool {
