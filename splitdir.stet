@@ -140,6 +140,7 @@ pub fn Cluster.create(edit self, edit client: Client, name: [u8], value: u64) fa
     @is_paused and @is_moving(client.directory, client.hash(name))
   }
 
+  claim @keeps_client(old self, old client, client)
   claim terminates
 
   if @try_create(edit client, client.hash(name), name, value) is some(refusal) { fail refusal }
@@ -148,6 +149,7 @@ pub fn Cluster.create(edit self, edit client: Client, name: [u8], value: u64) fa
 // Returns a name's value, or none if the directory doesn't have it.
 pub fn Cluster.lookup(edit self, edit client: Client, name: [u8]) -> u64? {
   claim result == (old self).value_of(client.directory, name)
+  claim @keeps_client(old self, old client, client)
   claim terminates
 
   value_in(@ask(edit client, client.hash(name), name, :lookup))
@@ -159,6 +161,7 @@ pub fn Cluster.remove(edit self, edit client: Client, name: [u8]) -> u64? fails 
   claim @has_set(old self, client.directory, name, if succeeds { none } else { previous })
   claim if succeeds { result == previous } else { fails :busy and @is_paused }
   claim if fails { @is_moving(client.directory, client.hash(name)) }
+  claim @keeps_client(old self, old client, client)
   claim terminates
 
   reply = @ask(edit client, client.hash(name), name, :remove)
@@ -175,12 +178,14 @@ pub fn Cluster.create_all(
 ) -> List<Refusal?> {
   claim result.size == entries.size, @has_created(old self, client.directory, entries, result)
   claim (old self).lets_the_first_win(client.directory, entries, result)
+  claim @keeps_client(old self, old client, client)
   claim terminates
 
   var refusals = List<Refusal?>()
   while refusals.size < entries.size {
     invariant @has_created(old self, client.directory, entries, refusals)
     invariant (old self).lets_the_first_win(client.directory, entries, refusals)
+    invariant @keeps_client(old self, old client, client)
     decreases entries.size - refusals.size
 
     start = refusals.size
@@ -188,6 +193,7 @@ pub fn Cluster.create_all(
     hashes = group.map(((name, _)) => client.hash(name))
     @prefetch(client, hashes)
     for i, (name, value) in group {
+      invariant @keeps_client(old self, old client, client)
       invariant refusals.size == start + i,
         @has_created(old self, client.directory, entries, refusals)
       invariant (old self).lets_the_first_win(client.directory, entries, refusals)
@@ -203,10 +209,12 @@ pub fn Cluster.create_all(
 pub fn Cluster.lookup_all(edit self, edit client: Client, names: [[u8]]) -> List<u64?> {
   claim result.size == names.size
   claim every i, value in result { value == (old self).value_of(client.directory, names[i]) }
+  claim @keeps_client(old self, old client, client)
   claim terminates
 
   var values = List<u64?>()
   while values.size < names.size {
+    invariant @keeps_client(old self, old client, client)
     decreases names.size - values.size
 
     start = values.size
@@ -214,6 +222,7 @@ pub fn Cluster.lookup_all(edit self, edit client: Client, names: [[u8]]) -> List
     hashes = group.map(name => client.hash(name))
     @prefetch(client, hashes)
     for i, name in group {
+      invariant @keeps_client(old self, old client, client)
       invariant values.size == start + i, @has_names_of(old self)
       invariant every k, value in values {
         value == (old self).value_of(client.directory, names[k])
@@ -239,6 +248,7 @@ pub fn Cluster.list(edit self, edit client: Client, cursor: u64 = 0) -> Page {
     result.value_of(name) == if result.spans(cursor, client.hash(name)) { value } else { none }
   }
 
+  claim @keeps_client(old self, old client, client)
   claim terminates
 
   prove cursor.reverse_bits().reverse_bits() == cursor by bits
@@ -352,6 +362,7 @@ fn Cluster.try_create(
 
   claim if name.size > 4078 { result is some(:name_too_long) }
   claim if result is some(:busy) { @is_moving(client.directory, hash) }
+  claim @keeps_client(old self, old client, client)
 
   if name.size > max_name_size { return :name_too_long }
   reply = @ask(edit client, hash, name, :create(value))
@@ -388,11 +399,13 @@ fn Cluster.ask(edit self, edit client: Client, hash: u64, name: [u8], action: Ac
   claim result is :previous(_) | :page(_) or (result is :frozen and @is_paused)
   claim if result is :frozen { @is_moving(client.directory, hash) }
   claim client.layout == @nodes.layout
+  claim @keeps_client(old self, old client, client)
   claim terminates
 
   spec var waiting_for: PartitionId = 0
   loop {
     invariant @nodes.follows(old @nodes), @has_names_of(old self)
+    invariant @keeps_client(old self, old client, client)
     invariant @can_wait_for(client.directory, hash, waiting_for)
 
     // Each try drops a false map, moves the guess on, opens it, or gets further through a wait.
@@ -404,7 +417,12 @@ fn Cluster.ask(edit self, edit client: Client, hash: u64, name: [u8], action: Ac
       ticks_left(@nodes.spread(client.directory), @in_flight, waiting_for),
     )
 
+    spec before = self
+    spec asker = client
     reply = @try_once(edit client, hash, name, action)
+
+    // Without this step, the proof that the loop ends is too long for a search.
+    proof a_try_gets_nearer(before, self, asker, client, hash, reply, waiting_for)
     match reply {
       :previous(_) | :page(_) => return reply
       :redirect(_) | :not_open => {
@@ -439,11 +457,7 @@ fn Cluster.try_once(
       and guess < next_guess <= @nodes.spread(client.directory).owner(hash)
   }
 
-  // It forgets nothing, unless its map is from another cluster.
-  claim every id: PartitionId {
-    if (old self).is_true_map(old client) and (old client.map).knows(id) { client.map.knows(id) }
-  }
-
+  claim @keeps_client(old self, old client, client)
   claim @has_answered(old self, client.directory, Name { hash, bytes: name }, action, result)
   claim @has_listed(client.directory, hash, result)
   claim if result is :frozen { @is_moving(client.directory, hash) }
@@ -534,6 +548,16 @@ pub spec fn Cluster.value_of(self, directory: DirectoryId, name: [u8]) -> u64? {
 // No name in any directory has been added, lost or given another value.
 pub spec fn Cluster.has_names_of(self, was: Cluster) -> Bool {
   @nodes.layout == was.nodes.layout and @nodes.has_names_of(was.nodes)
+}
+
+// The client is for the same directory, and has forgotten no split, unless its map was false.
+spec fn Cluster.keeps_client(self, was: Cluster, before: Client, client: Client) -> Bool {
+  opaque
+
+  client.directory == before.directory
+    and (not was.is_true_map(before)
+      or (@is_true_map(client)
+        and every id: PartitionId { client.map.knows(id) or not before.map.knows(id) }))
 }
 
 // Whether this hash is in the half that some split is sending, in its second round.

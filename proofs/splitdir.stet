@@ -59,6 +59,36 @@ spec fn Cluster.gets_further(
   }
 }
 
+proof fn a_try_gets_nearer(
+  was: Cluster,
+  now: Cluster,
+  before: Client,
+  client: Client,
+  hash: u64,
+  reply: Reply,
+  child: PartitionId,
+) {
+  spec guess = before.map.route(hash)
+  spec was_open = was.nodes.spread(client.directory).is_open(guess)
+  spec is_open = now.nodes.spread(client.directory).is_open(guess)
+
+  require now.nodes.follows(was.nodes), now.gets_further(was, before, client, guess, reply)
+  require was.can_wait_for(client.directory, hash, child)
+
+  claim now.is_true_map(client) or not was.is_true_map(before), is_open or not was_open
+  claim if reply is :frozen { client.map.route(hash) == guess }
+  claim if reply is :not_open and now.is_true_map(client) == was.is_true_map(before) {
+    client.map.route(hash) == guess and is_open and not was_open
+  }
+
+  claim if reply is :frozen
+      and not now.is_paused
+      and is_in_second_round(now.nodes.spread(client.directory), child) {
+    ticks_left(now.nodes.spread(client.directory), now.in_flight, child)
+      < ticks_left(was.nodes.spread(client.directory), was.in_flight, child)
+  }
+}
+
 proof fn a_page_has_what_lookups_find(
   cluster: Cluster,
   directory: DirectoryId,
