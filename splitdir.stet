@@ -76,6 +76,9 @@ pub type Cluster {
   claim @is_timeout_due or @nodes.is_driven_by(@in_flight)
   // No split, and no fault of the network, changes any name.
   claim every pub method except [create, create_all, remove] { @has_names_of(old self) }
+  // The other claims read the settings and the pause, so only the caller may choose those.
+  claim every pub method { @nodes.layout == old @nodes.layout }
+  claim every pub method except [pause_network, resume_network] { @is_paused == old @is_paused }
 
 // One user's view of one directory. It works with any cluster that has the same key and settings.
 pub type Client {
@@ -111,6 +114,7 @@ pub fn Cluster.new(
 
   claim result.nodes.layout.key == key, result.nodes.layout.node_count == nodes
   claim result.nodes.layout.size_limit == size_limit, result.nodes.layout.max_depth == max_depth
+  claim not result.is_paused
   claim every directory: DirectoryId {
     every name: List<u8> { result.value_of(directory, name) is none }
   }
@@ -276,7 +280,11 @@ pub fn Cluster.settle(edit self) {
 // still reach the nodes.
 pub fn Cluster.pause_network(edit self) { @is_paused = true }
 
-pub fn Cluster.resume_network(edit self) { @is_paused = false }
+pub fn Cluster.resume_network(edit self) {
+  claim not @is_paused
+
+  @is_paused = false
+}
 
 // Returns how many messages are in flight. The calls below pick one by its position, oldest first.
 pub fn Cluster.message_count(self) -> Size { @in_flight.size }
