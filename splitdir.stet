@@ -381,6 +381,8 @@ fn Cluster.try_create(
 // Has the nodes that the client is about to ask start loading what they'll need. It changes
 // nothing.
 fn Cluster.prefetch(self, client: Client, hashes: [u64]) {
+  require client.layout == @nodes.layout
+
   var wanted = List<(read Table, u64)>()
   wanted.reserve(hashes.size)
   for hash in hashes {

@@ -1,4 +1,6 @@
 import random
+import sim
+import tasks
 
 const key = "0123456789abcdef"
 
@@ -330,6 +332,25 @@ test "calls on many names give what calls on one at a time do" (
   var newcomer = together.open(1)
   values = together.lookup_all(edit newcomer, names.map(name => name.bytes))
   expect values == names.map(name => apart.lookup(edit other, name))
+}
+
+test "a client from a cluster with another key or other settings is stopped" {
+  sim.allow_panics(1)
+  other = each(
+    Cluster.new("fedcba9876543210", nodes: 2),
+    Cluster.new(key, nodes: 400),
+    Cluster.new(key, nodes: 2, size_limit: 1),
+    Cluster.new(key, nodes: 2, max_depth: 1),
+  )
+  is_batch = each(false, true)
+  expect tasks.isolated(() => {
+    var cluster = Cluster.new(key, nodes: 2), stranger = other.open(1)
+    if is_batch {
+      cluster.lookup_all(edit stranger, ["cat.png".bytes])[0]
+    } else {
+      cluster.lookup(edit stranger, "cat.png")
+    }
+  }) fails tasks.StopReport { .. }
 }
 
 test "each refusal has a message" {
