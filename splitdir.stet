@@ -319,17 +319,21 @@ pub fn Cluster.time_out(edit self) {
 
 // Describes the partitions that answer for a directory's names right now, in the order of their
 // ids. It looks inside all the nodes at once, as only a simulation can, so it's for reports and
-// tests.
+// tests. A directory that has never had a name has none.
 pub fn Cluster.partitions(self, directory: DirectoryId) -> List<PartitionInfo> {
   home = @nodes.layout.home_of(directory)
+  if not @nodes.members[home].shares.has(directory) { return [] }
+
   var splits = SplitMap.new()
   for each_node in @nodes.members {
     if each_node.shares.get(directory) is some(share) { splits.add_all(share.map) }
   }
 
-  splits.partitions().filter_map(id => {
+  splits.partitions().map(id => {
     number = node_of(id, home, @nodes.layout.node_count)
-    partition = (try @nodes.members[number].shares.get(directory)).partition(id)
+    share = @nodes.members[number].shares.get(directory)
+      else panic("a split only ends once the new partition's node has its names")
+    partition = share.partition(id)
     PartitionInfo {
       id,
       depth: partition.range.depth,
