@@ -189,7 +189,6 @@ pub fn Cluster.create_all(
   while refusals.size < entries.size {
     invariant @has_created(old self, client.directory, entries, refusals)
     invariant (old self).lets_the_first_win(client.directory, entries, refusals)
-    invariant @keeps_client(old self, old client, client)
     decreases entries.size - refusals.size
 
     start = refusals.size
@@ -200,7 +199,6 @@ pub fn Cluster.create_all(
       invariant @keeps_client(old self, old client, client)
       invariant refusals.size == start + i,
         @has_created(old self, client.directory, entries, refusals)
-      invariant (old self).lets_the_first_win(client.directory, entries, refusals)
 
       refusals.push(@try_create(edit client, hashes[i], name, value))
     }
@@ -218,7 +216,6 @@ pub fn Cluster.lookup_all(edit self, edit client: Client, names: [[u8]]) -> List
 
   var values = List<u64?>()
   while values.size < names.size {
-    invariant @keeps_client(old self, old client, client)
     decreases names.size - values.size
 
     start = values.size

@@ -105,7 +105,5 @@ proof fn a_page_has_what_lookups_find(
       } else {
         none
       }
-  } by {
-    prove has_true_hash(Name { hash: shared.hash(directory, name), bytes: name }, shared, directory)
   }
 }

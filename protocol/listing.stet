@@ -32,9 +32,7 @@ proof fn the_owners_page_is_true(spread: Spread, hash: u64, page: Page) {
 
   owner = spread.owner(hash)
   found = spread.partition(owner) else return
-  basics(spread, owner)
   a_name_has_one_partition(spread, Name { hash, bytes: [] }, owner)
-  prove cursor.reverse_bits() == hash by bits
   a_range_is_a_run(found.range, cursor, hash)
   prove every name: Name {
     found.value_of(name) == if found.range.covers(name.hash) { spread.value_of(name) } else { none }
@@ -75,6 +73,4 @@ proof fn a_page_stays_true(was: Spread, now: Spread, cursor: u64, page: Page) {
   require is_true_page(was, cursor, page)
 
   claim is_true_page(now, cursor, page)
-
-  prove was.has_true_hashes() == now.has_true_hashes()
 }

@@ -139,7 +139,6 @@ pub fn Table.records_from(self, cursor: u64) -> List<Record> {
   var records = List<Record>(), at = 0
   records.reserve(@size())
   while at < @log.end() {
-    invariant at == end_of(blocks) or item_at(blocks, at) is not none
     invariant if @is_sound() {
       are_distinct(records) and every name: Name {
         value_among(records, name)
@@ -151,7 +150,6 @@ pub fn Table.records_from(self, cursor: u64) -> List<Record> {
 
     if @has_name_at(at) {
       record = @log.record_at(at)
-      proof a_walk_meets_each_name_once(blocks, at, at + 1)
       proof one_more_name(records, record)
       if position_of(record.hash) >= cursor { records.push(record) }
     }
