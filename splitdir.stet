@@ -169,6 +169,9 @@ pub fn Cluster.remove(edit self, edit client: Client, name: [u8]) -> u64? fails 
   claim terminates
 
   reply = @ask(edit client, client.hash(name), name, :remove)
+
+  // Without this step, the proof needs the longer search.
+  proof only_that_name_changed(old self, self, client.directory, name, :remove, reply)
   if reply is :frozen { fail :busy }
   value_in(reply)
 }

@@ -23,6 +23,33 @@ spec fn Cluster.has_answered(
     }
 }
 
+proof fn only_that_name_changed(
+  was: Cluster,
+  now: Cluster,
+  directory: DirectoryId,
+  name: [u8],
+  action: Action,
+  reply: Reply,
+) {
+  spec previous = was.value_of(directory, name)
+
+  require name.size <= Size.max_items()
+  require now.has_answered(
+    was,
+    directory,
+    Name { hash: was.nodes.layout.hash(directory, name), bytes: name },
+    action,
+    reply,
+  )
+
+  claim now.has_set(
+    was,
+    directory,
+    name,
+    if reply is :previous(_) { action.applied_to(previous) } else { previous },
+  )
+}
+
 spec fn Cluster.has_listed(self, directory: DirectoryId, hash: u64, reply: Reply) -> Bool {
   :page(page) = reply else return true
   is_true_page(@nodes.spread(directory), hash.reverse_bits(), page)
