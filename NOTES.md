@@ -4,6 +4,9 @@
 - **Does a partition split when it's full, or when it's over the limit?** SPEC.md says both. Here it splits once it holds more names than the limit.
 - **Is the size limit in names or in bytes?** Here it's in names.
 - **Do partitions merge when names are removed?** SPEC.md doesn't say so, and here they never do. That's also why a map from this cluster is never false, only incomplete.
+- **Do clients run where users can read them?** Each holds the secret key, which it needs to route a name. Here they're taken to be inside the service. A user who had the key could aim names at one partition.
+- **Does a map have to stay tiny at any size limit?** Here a limit of a few names lets it grow faster than the folder, up to 2^`max_depth` bits. The alternatives are a least limit, or a sparse map.
+- **May a partition stop splitting?** SPEC.md lets any full one split. Here one at `max_depth` grows instead, to bound the map.
 
 ## Rules that must always hold
 1. Every name belongs to exactly one partition, even during a split. No name is lost, doubled or brought back by one.
@@ -13,6 +16,7 @@
 5. A split moves half of a partition's range to another node, and involves no node but those two.
 6. A split that's due starts and finishes once the network runs, whatever messages were lost.
 7. A new partition opens only on its parent's word, and never on a client's.
+8. A name that's there throughout a listing is in exactly one of its pages.
 
 ## Other rules
 - Every directory id exists and starts out empty. There's no call to make or delete a directory, and one that's been emptied keeps its partitions.

@@ -35,7 +35,7 @@ It prints `file 7`, and then `100000 names in 16 partitions`.
 | Call | What it does |
 |-|-|
 | `Cluster.new(key, nodes, size_limit = 8000, max_depth = 24)` | Makes the nodes. The limit is in names. A partition that has been halved `max_depth` times grows instead of splitting, which keeps a bitmap to 2^`max_depth` bits. |
-| `open(directory)` | Returns a client with an empty map. It also works with a copy of the cluster, or another with the same key and settings. |
+| `open(directory)` | Returns a client with an empty map. It and its cursors also work with a copy of the cluster, or another with the same key and settings. It holds the secret key. |
 | `create(edit client, name, value)` | Adds a name of up to 4,078 bytes, which is what fits in a block. It fails with `:exists(value)` or `:name_too_long`. |
 | `lookup(edit client, name)`, `remove(edit client, name)` | Return the name's value, or none. |
 | `create_all`, `lookup_all` | The same for many names, and faster in a large folder. |
@@ -57,9 +57,11 @@ These are from bench/main.stet, with 5 million names in one folder on 8 nodes, o
 | `create`, splits included | 370 ns, or 250 ns by `create_all` |
 | `lookup` | 570 ns, or 120 ns by `lookup_all` |
 | `remove` | 650 ns |
-| `list` | 18 ns |
+| `list` | 22 ns |
 
 The large folder takes about 70 bytes for each 26-byte name, and a folder of ten names about 1 KB.
+
+A map has a bit for every id up to the deepest split's, so it's only small while partitions fill evenly. With a size limit of just a few names they don't: at a limit of 1, 50,000 names make a map of 2 MB, or 66 MB if `max_depth` is 32.
 
 ## What's proved
 These are proved of the real code, down to the bytes in the blocks. They hold however messages are delayed, reordered, repeated or lost, and whatever a client's map says.
@@ -81,7 +83,7 @@ The proofs are about calls that return, and a panic counts as ending. That a pro
 - What `partitions`, `known_splits` and `map_size` report, that a small folder takes room on only one node, and that removals free their space.
 - That load spreads evenly. test/millions.stet runs three million names.
 
-tests/model.tests also compares a cluster of up to 17 nodes with a Map for each of two directories, after every step. Its steps include batches, single pages of a listing, message faults, pausing and resuming the network, and rolling the cluster back under its clients. Another test has three clients race for the same names.
+tests/model.tests also compares a cluster of up to 17 nodes with a Map for each of two directories, after every step. Its steps include batches, single pages of a listing, message faults, pausing and resuming the network, and rolling the cluster back under its clients and their listings. Another test has three clients race for the same names, and tests/space.tests checks that a settled partition has at most about twice the blocks that its names need.
 
 ## What's checked at run time
 A key that isn't 16 bytes, a message position that's out of range, and a client from a cluster with another key or other settings each cause a panic.

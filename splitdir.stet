@@ -15,7 +15,7 @@ part proofs/splitdir
 import ./protocol/listing { is_true_page }
 import ./protocol/messages { Action, Message, Reply, Request }
 import ./protocol/node_set { NodeSet }
-import ./protocol/pages { has_true_hash }
+import ./protocol/pages
 import ./protocol/progress {
   a_wait_is_for_the_latest_split, awaited, is_in_second_round, nothing_is_due_when_all_is_quiet,
   ticks_left,
