@@ -1,32 +1,30 @@
 # Notes
 
 ## Open questions
-- **Does a partition split when it's full, or when it's over the limit?** SPEC.md says both. Here it splits once it holds more names than the limit.
-- **Is the size limit in names or in bytes?** Here it's in names.
-- **Do partitions merge when names are removed?** SPEC.md doesn't say so, and here they never do. That's also why a map from this cluster is never false, only incomplete.
-- **Do clients run where users can read them?** Each holds the secret key, which it needs to route a name. Here they're taken to be inside the service. A user who had the key could aim names at one partition.
-- **Does a map have to stay tiny at any size limit?** Here a limit of a few names lets it grow faster than the folder, up to 2^`max_depth` bits. The alternatives are a least limit, or a sparse map.
-- **May a partition stop splitting?** SPEC.md lets any full one split. Here one at `max_depth` grows instead, to bound the map.
+- **May a folder that's first used after an addition start on an old node?** Here every folder starts on the node that it would have had in the cluster as it was made, and begins any move at its first name. That way old and new clients can't start it in two places. The old node keeps a forwarding address for good, and redirects each new client of that folder once.
 
 ## Rules that must always hold
-1. Every name belongs to exactly one partition, even during a split. No name is lost, doubled or brought back by one.
-2. A client reaches the right partition, however old its map is.
-3. A client is redirected only when it guessed the wrong partition, and each redirect teaches it something new.
-4. Only a partition that exceeds the size limit splits, so a small folder stays on one node.
-5. A split moves half of a partition's range to another node, and involves no node but those two.
-6. A split that's due starts and finishes once the network runs, whatever messages were lost.
-7. A new partition opens only on its parent's word, and never on a client's.
+1. Every name belongs to exactly one partition, and exactly one node answers for it, at every step of a split or a move. No split or addition loses, doubles, changes or brings back a name, whatever happens to messages.
+2. A client gets the right answer, however old its map is, and however many additions it has missed.
+3. A client is redirected only when it guessed the wrong partition or the wrong node, and each redirect teaches it a split or a move.
+4. Only a partition that exceeds the size limit splits, so a small folder stays whole, and adding nodes splits nothing.
+5. A split sends half of a partition's range to another node, and involves no node but those two.
+6. A split or a move that's due starts and finishes once the network runs, whatever messages were lost.
+7. A partition opens on a node only on the word of the node that sent it, and never on a client's.
 8. A name that's there throughout a listing is in exactly one of its pages.
+9. An addition moves no partition between two nodes that were both there before it, and a move changes no range.
 
 ## Other rules
-- Every directory id exists and starts out empty. There's no call to make or delete a directory, and one that's been emptied keeps its partitions.
+- Every directory id exists and starts out empty. There's no call to make or delete a directory, and one that's been emptied keeps its partitions, which never merge.
 - A name is any bytes, even none, and names are compared exactly.
 - A split halves the hash range, so it moves about half of the names, and not exactly half.
-- A partition can be over the limit while its split is under way. A split that has begun finishes even if names are removed meanwhile.
-- A partition rewrites its blocks once most of what they hold has been removed. The moving half of a split only does so when it opens on its new node.
+- A partition can be over the limit while its split or its move is under way. Either one finishes once it has begun, even if names are removed meanwhile.
+- A partition that's due both to move and to split moves first.
+- A split or a move that's under way when nodes are added keeps its destination. The partition then moves on if it has to, straight to its latest node.
+- A partition rewrites its blocks once most of what they hold has been removed. Names that are being sent are only rewritten when they open on their new node, and after a move they always are.
 - A cluster of one node still splits its partitions, and keeps both halves.
 - A client that guesses the wrong partition but the right node is answered, and not redirected, once that node knows that the partition is its own.
-- Only messages between nodes can be delayed or lost. Nodes don't crash, and a client's request always arrives, once.
-- If the message that ends a split is lost, the new partition opens after the next timeout, or at the first request for it. One that arrived over the limit splits then.
-- A client from a copy of the cluster, or from one with the same key and settings, gets right answers. If it guesses a partition that this cluster hasn't made, it drops its map, which doesn't count as a redirect.
+- Only messages between nodes can be delayed or lost. Nodes don't crash and aren't removed, and a client's request always arrives, once.
+- If the message that ends a split or a move is lost, the partition opens after the next timeout, or at the first request for it. If it's due to move or to split, it begins then. The reports count it on its new node from when the old one gave it up.
+- A client from a copy of the cluster, or from one that was made with the same key and settings, gets right answers. If it guesses a partition that this cluster hasn't made, or a node that has never had it here, it drops its map, which doesn't count as a redirect.
 - Any number is a cursor, and means the same in every copy of the cluster. One that falls inside a partition gives the rest of it.
