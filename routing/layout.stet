@@ -1,5 +1,5 @@
 // What all of a cluster's nodes and clients agree on from the start. With it, each of them can work
-// out a name's hash and a partition's node by itself.
+// out a name's hash by itself, and a partition's node until nodes are added.
 import siphash
 import ./hash_range { Depth, HashRange, PartitionId, deepest }
 
@@ -9,7 +9,11 @@ pub type DirectoryId = u64
 pub type NodeCount = Size where it >= 1
 pub type SizeLimit = Int where it >= 1
 
+// `node_count` is how many nodes the cluster was made with.
 pub data Layout { key: [u8; 16], node_count: NodeCount, size_limit: SizeLimit, max_depth: Depth }
+
+// A partition on a node.
+pub data Place { id: PartitionId, node: Size }
 
 // The hash is keyed because users choose the names, and could otherwise aim them at one partition.
 pub fn Layout.hash(self, directory: DirectoryId, name: [u8]) -> u64 {
