@@ -4,6 +4,7 @@ part proofs/share
 import ../routing/family { a_split_makes_one_child, first_depth, has_made, heir, parent_id }
 import ../routing/hash_range { PartitionId, deepest, first_range, parent_of }
 import ../routing/layout { DirectoryId, Layout, NodeCount, node_of }
+import ../routing/roster { placed }
 import ../routing/split_map { SplitMap }
 import ../storage/block { Block, Name, Record }
 import ../storage/partition { Partition, Receipt, Shipment }

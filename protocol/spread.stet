@@ -6,11 +6,12 @@ import ../routing/family {
 }
 import ../routing/hash_range { Depth, PartitionId, deepest, id_at, ids_grow_with_depth }
 import ../routing/layout { DirectoryId, Layout }
+import ../routing/roster { placed }
 import ../storage/block { Block, Name }
 import ../storage/partition { Partition, is_copy, names_stay_in_range }
 import ./messages { Body, Message }
 import ./pages { has_true_hash }
-import ./share { Share, addressee, child_in, placed }
+import ./share { Share, addressee, child_in }
 
 pub spec data Spread { layout: Layout, directory: DirectoryId, home: Size, shares: List<Share> }
   where shares.size == layout.node_count

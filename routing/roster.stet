@@ -90,12 +90,15 @@ fn scramble(bits: u64) -> u64 {
 
 // The node that a partition belongs on in a cluster that has never grown.
 pub spec fn first_node(shared: Layout, directory: DirectoryId, id: PartitionId) -> Size {
+  placed(id, shared.home_of(directory), shared.node_count)
+}
+
+pub spec fn placed(id: PartitionId, home: Size, node_count: NodeCount) -> Size {
   opaque
 
-  claim result == node_of(id, shared.home_of(directory), shared.node_count)
-  claim result < shared.node_count, id > 0 or result == shared.home_of(directory)
+  claim result == node_of(id, home, node_count), result < node_count
 
-  node_of(id, shared.home_of(directory), shared.node_count)
+  node_of(id, home, node_count)
 }
 
 // The node that it belongs on now.

@@ -67,6 +67,10 @@ pub fn SplitMap.route(self, hash: u64) -> PartitionId {
 }
 
 // Returns the ids of the partitions that it knows, in order.
-pub fn SplitMap.partitions(self) -> List<Size> { [Size(0)] + @splits.list() }
+pub fn SplitMap.partitions(self) -> List<Size> {
+  claim every id: PartitionId { result.has(id) or not @knows(id) }
+
+  [Size(0)] + @splits.list()
+}
 
 pub fn SplitMap.size_in_bytes(self) -> Int { @splits.key().size * 8 }

@@ -4,14 +4,6 @@ part of share
 
 pub spec fn Share.node_for(self, id: PartitionId) -> Size { placed(id, @home, @layout.node_count) }
 
-pub spec fn placed(id: PartitionId, home: Size, node_count: NodeCount) -> Size {
-  opaque
-
-  claim result == node_of(id, home, node_count), result < node_count
-
-  node_of(id, home, node_count)
-}
-
 pub spec fn Share.is_same_share(self, other: Share) -> Bool {
   @layout == other.layout
     and @directory == other.directory

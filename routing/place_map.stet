@@ -1,0 +1,127 @@
+// What a client or a node knows of one directory: which splits have happened, and the last node
+// that each partition is known to have reached.
+//
+// A partition only ever moves to a higher node. So of two reports the higher is the later, and a
+// map needs no history of additions.
+import ./family { starts_with }
+import ./hash_range { PartitionId }
+import ./layout { DirectoryId, Layout, NodeCount, Place, node_of }
+import ./node_table { NodeTable }
+import ./roster { first_node, placed }
+import ./split_map { SplitMap }
+
+// `moves` has only the partitions that aren't where the cluster's first `node_count` nodes would
+// have them, so it's empty in a cluster that has never grown.
+pub type PlaceMap {
+  home: Size,
+  node_count: NodeCount,
+  pub readonly splits: SplitMap = SplitMap.new(),
+  moves: NodeTable = NodeTable.new(),
+}
+  claim every id: PartitionId {
+    @moves.number_of(id) <= if @splits.knows(id) { Size.largest() } else { 0 }
+  }
+
+pub fn PlaceMap.new(shared: Layout, directory: DirectoryId) -> PlaceMap {
+  claim result.is_for(shared, directory)
+  claim every id: PartitionId {
+    result.last_node(id) == if id == 0 { first_node(shared, directory, 0) } else { -1 }
+  }
+
+  PlaceMap { home: shared.home_of(directory), node_count: shared.node_count }
+}
+
+// Returns the last place that this map knows a hash to have reached.
+pub fn PlaceMap.route(self, hash: u64) -> Place {
+  claim result == @guess(hash)
+
+  @place_of(@splits.route(hash))
+}
+
+pub fn PlaceMap.place_of(self, id: PartitionId) -> Place {
+  claim result.id == id, not @splits.knows(id) or result.node == @last_node(id)
+
+  Place { id, node: max(node_of(id, @home, @node_count), @moves.get(id)) }
+}
+
+pub fn PlaceMap.add(edit self, place: Place) {
+  claim @has_origin_of(old self)
+  claim if place.node >= @first_node(place.id) { @has_gained(old self, place) }
+
+  if place.id > 0 { @splits.add(place.id) }
+  if place.node > node_of(place.id, @home, @node_count) { @moves.raise(place.id, place.node) }
+}
+
+pub fn PlaceMap.add_all(edit self, other: PlaceMap) {
+  claim @has_origin_of(old self)
+  claim every id: PartitionId {
+    if @has_origin_of(other) {
+      @last_node(id) == max((old self).last_node(id), other.last_node(id))
+    }
+  }
+
+  @splits.add_all(other.splits)
+  if other.moves.is_empty() { return }
+  ids = other.splits.partitions()
+  for _done, id in ids {
+    invariant every each: PartitionId {
+      was = (old @moves).number_of(each)
+      was <= @moves.number_of(each) <= max(was, other.moves.number_of(each))
+    }
+
+    invariant every each: PartitionId {
+      if ids[.._done].has(each) { @moves.number_of(each) >= other.moves.number_of(each) }
+    }
+
+    @moves.raise(id, other.moves.get(id))
+  }
+}
+
+// Returns the last known place of each partition that it knows, in the order of their ids.
+pub fn PlaceMap.places(self) -> List<Place> { @splits.partitions().map(id => @place_of(id)) }
+
+pub fn PlaceMap.size_in_bytes(self) -> Int { @splits.size_in_bytes() + @moves.size_in_bytes() }
+
+// The rest of this file is for proofs.
+
+// The last node that a partition is known to have reached, or -1 if its split isn't known.
+pub spec fn PlaceMap.last_node(self, id: PartitionId) -> Int {
+  opaque
+
+  claim if @splits.knows(id) { @first_node(id) <= result <= Size.largest() } else { result == -1 }
+
+  if @splits.knows(id) { max(@first_node(id), @moves.number_of(id)) } else { -1 }
+}
+
+// The partition is known to have reached this node, or a later one.
+pub spec fn PlaceMap.has_heard_of(self, place: Place) -> Bool { @last_node(place.id) >= place.node }
+
+pub spec fn PlaceMap.guess(self, hash: u64) -> Place {
+  opaque
+
+  claim result.id == @splits.route(hash), result.node == @last_node(result.id)
+  claim starts_with(result.id, hash)
+  claim every id: PartitionId {
+    if @last_node(id) >= 0 and starts_with(id, hash) { id <= result.id }
+  }
+
+  Place { id: @splits.route(hash), node: @last_node(@splits.route(hash)) }
+}
+
+// It has heard of this place, and of nothing else that's new.
+pub spec fn PlaceMap.has_gained(self, was: PlaceMap, place: Place) -> Bool {
+  every id: PartitionId {
+    @last_node(id)
+      == if id == place.id { max(was.last_node(id), place.node) } else { was.last_node(id) }
+  }
+}
+
+pub spec fn PlaceMap.first_node(self, id: PartitionId) -> Size { placed(id, @home, @node_count) }
+
+pub spec fn PlaceMap.is_for(self, shared: Layout, directory: DirectoryId) -> Bool {
+  @home == shared.home_of(directory) and @node_count == shared.node_count
+}
+
+pub spec fn PlaceMap.has_origin_of(self, other: PlaceMap) -> Bool {
+  @home == other.home and @node_count == other.node_count
+}
