@@ -17,14 +17,13 @@ import ./protocol/messages { Action, Message, Reply, Request }
 import ./protocol/node_set { NodeSet }
 import ./protocol/pages
 import ./protocol/progress {
-  a_wait_is_for_the_latest_split, awaited, is_in_second_round, nothing_is_due_when_all_is_quiet,
-  ticks_left,
+  a_wait_is_for_the_latest_transfer, awaited, could_await, holds_up, is_in_second_round,
+  nothing_is_due_when_all_is_quiet, ticks_left,
 }
 import ./protocol/steps { has_applied, has_same_names, is_true_reply }
-import ./routing/family { starts_with }
 import ./routing/hash_range { PartitionId }
-import ./routing/layout { Layout, node_of }
-import ./routing/split_map { SplitMap }
+import ./routing/layout { Layout, Place }
+import ./routing/place_map { PlaceMap }
 import ./storage/block { Name }
 import ./storage/table { Table }
 
@@ -77,18 +76,17 @@ pub type Cluster {
   // No split, and no fault of the network, changes any name.
   claim every pub method except [create, create_all, remove] { @has_names_of(old self) }
   // The other claims read the settings and the pause, so only the caller may choose those.
-  claim every pub method { @nodes.layout == old @nodes.layout }
+  claim every pub method { @nodes.roster.layout == old @nodes.roster.layout }
   claim every pub method except [pause_network, resume_network] { @is_paused == old @is_paused }
 
 // One user's view of one directory. It works with any cluster that has the same key and settings.
 pub type Client {
   layout: Layout,
   directory: DirectoryId,
-  home: Size,
-  map: SplitMap,
+  map: PlaceMap,
   pub readonly redirects: Int = 0,
 }
-  claim @home == @layout.home_of(@directory)
+  claim @map.is_for(@layout, @directory)
 
 // What `Cluster.partitions` says about each. It has 1 in 2^depth of the directory's hashes.
 pub data PartitionInfo {
@@ -112,8 +110,9 @@ pub fn Cluster.new(
 ) -> Cluster {
   require key.size == 16
 
-  claim result.nodes.layout.key == key, result.nodes.layout.node_count == nodes
-  claim result.nodes.layout.size_limit == size_limit, result.nodes.layout.max_depth == max_depth
+  claim result.nodes.roster.layout.key == key, result.nodes.roster.layout.node_count == nodes
+  claim result.nodes.roster.layout.size_limit == size_limit,
+    result.nodes.roster.layout.max_depth == max_depth
   claim not result.is_paused
   claim every directory: DirectoryId {
     every name: List<u8> { result.value_of(directory, name) is none }
@@ -127,10 +126,10 @@ pub fn Cluster.new(
 
 // Returns a client that knows of no splits. Every directory exists, and starts out empty.
 pub fn Cluster.open(self, directory: DirectoryId) -> Client {
-  claim result.directory == directory, result.layout == @nodes.layout, @is_true_map(result)
+  claim result.directory == directory, result.layout == @nodes.roster.layout, @is_true_map(result)
 
-  shared = @nodes.layout
-  Client { layout: shared, directory, home: shared.home_of(directory), map: SplitMap.new() }
+  shared = @nodes.roster.layout
+  Client { layout: shared, directory, map: PlaceMap.new(shared, directory) }
 }
 
 // Adds a name with a value, such as a file's id. If the name is taken, the failure has its value.
@@ -321,23 +320,22 @@ pub fn Cluster.time_out(edit self) {
 // ids. It looks inside all the nodes at once, as only a simulation can, so it's for reports and
 // tests. A directory that has never had a name has none.
 pub fn Cluster.partitions(self, directory: DirectoryId) -> List<PartitionInfo> {
-  home = @nodes.layout.home_of(directory)
+  home = @nodes.roster.layout.home_of(directory)
   if not @nodes.members[home].shares.has(directory) { return [] }
 
-  var splits = SplitMap.new()
+  var map = PlaceMap.new(@nodes.roster.layout, directory)
   for each_node in @nodes.members {
-    if each_node.shares.get(directory) is some(share) { splits.add_all(share.map) }
+    if each_node.shares.get(directory) is some(share) { map.add_all(share.map) }
   }
 
-  splits.partitions().map(id => {
-    number = node_of(id, home, @nodes.layout.node_count)
-    share = @nodes.members[number].shares.get(directory)
-      else panic("a split only ends once the new partition's node has its names")
-    partition = share.partition(id)
+  map.places().map(place => {
+    share = @nodes.members[place.node].shares.get(directory)
+      else panic("a transfer only ends once its target has the names")
+    partition = share.partition(place.id)
     PartitionInfo {
-      id,
+      id: place.id,
       depth: partition.range.depth,
-      node: number,
+      node: place.node,
       names: partition.size(),
       blocks: partition.block_count(),
       is_splitting: partition.is_splitting(),
@@ -346,7 +344,7 @@ pub fn Cluster.partitions(self, directory: DirectoryId) -> List<PartitionInfo> {
 }
 
 // Returns how many splits this client has heard of.
-pub fn Client.known_splits(self) -> Int { @map.partitions().size - 1 }
+pub fn Client.known_splits(self) -> Int { @map.splits.partitions().size - 1 }
 
 // Returns how many bytes this client's bitmap takes.
 pub fn Client.map_size(self) -> Int { @map.size_in_bytes() }
@@ -385,14 +383,15 @@ fn Cluster.try_create(
 // Has the nodes that the client is about to ask start loading what they'll need. It changes
 // nothing.
 fn Cluster.prefetch(self, client: Client, hashes: [u64]) {
-  require client.layout == @nodes.layout
+  require client.layout == @nodes.roster.layout
 
   var wanted = List<(read Table, u64)>()
   wanted.reserve(hashes.size)
   for hash in hashes {
     guess = client.map.route(hash)
-    share = @nodes.members[client.node_of(guess)].shares.get(client.directory) else continue
-    found = share.find_table(guess, hash) else continue
+    member = @nodes.members.get(guess.node) else continue
+    share = member.shares.get(client.directory) else continue
+    found = share.find_table(guess.id, hash) else continue
     found.prefetch_slot(hash)
     wanted.push((found, hash))
   }
@@ -412,22 +411,25 @@ fn Cluster.ask(edit self, edit client: Client, hash: u64, name: [u8], action: Ac
   claim @has_listed(client.directory, hash, result)
   claim result is :previous(_) | :page(_) or (result is :frozen and @is_paused)
   claim if result is :frozen { @is_moving(client.directory, hash) }
-  claim client.layout == @nodes.layout
+  claim client.layout == @nodes.roster.layout
   claim @keeps_client(old self, old client, client)
   claim terminates
 
-  spec var waiting_for: PartitionId = 0
+  spec nowhere = Place { id: 0, node: 0 }
+  spec var waiting_for = nowhere
   loop {
     invariant @nodes.follows(old @nodes), @has_names_of(old self)
     invariant @keeps_client(old self, old client, client)
-    invariant @can_wait_for(client.directory, hash, waiting_for)
+    invariant could_await(@nodes.spread(client.directory), hash, waiting_for)
 
     // Each try drops a false map, moves the guess on, opens it, or gets further through a wait.
     decreases (
       Int(not @is_true_map(client)),
-      (1 << 32) - client.map.route(hash),
-      Int(not @nodes.spread(client.directory).is_open(client.map.route(hash))),
-      (1 << 32) - waiting_for,
+      (1 << 32) - client.map.guess(hash).id,
+      Size.largest() - client.map.guess(hash).node,
+      Int(not @nodes.spread(client.directory).is_past_arrival(client.map.guess(hash))),
+      (1 << 32) - waiting_for.id,
+      Size.largest() - waiting_for.node,
       ticks_left(@nodes.spread(client.directory), @in_flight, waiting_for),
     )
 
@@ -440,11 +442,11 @@ fn Cluster.ask(edit self, edit client: Client, hash: u64, name: [u8], action: Ac
     match reply {
       :previous(_) | :page(_) => return reply
       :redirect(_) | :not_open => {
-        spec waiting_for = 0
+        spec waiting_for = nowhere
       }
       :frozen => {
         if @is_paused { return reply }
-        proof a_wait_is_for_the_latest_split(@nodes.spread(client.directory), hash, waiting_for)
+        proof a_wait_is_for_the_latest_transfer(@nodes.spread(client.directory), hash, waiting_for)
         spec waiting_for = awaited(@nodes.spread(client.directory), hash)
       }
     }
@@ -459,23 +461,26 @@ fn Cluster.try_once(
   name: [u8],
   action: Action,
 ) -> Reply {
-  spec guess = (old client.map).route(hash)
+  spec guess = (old client.map).guess(hash)
   proved require action == :list or hash == client.hash(name)
 
-  // Only a wrong guess is redirected. The client then knows of a split that it didn't, which takes
+  // Only a wrong guess is redirected. The client then knows of a place that it didn't, which takes
   // its guess nearer to the owner.
   claim client.redirects == old client.redirects + Int(result is :redirect(_))
   claim if result is :redirect(_) {
-    next_guess = client.map.route(hash)
-    not (old client.map).knows(next_guess)
-      and guess < next_guess <= @nodes.spread(client.directory).owner(hash)
+    spread = @nodes.spread(client.directory)
+    next_guess = client.map.guess(hash)
+    not (old client.map).has_heard_of(next_guess)
+      and guess.is_before(next_guess)
+      and not spread.place_of(spread.owner(hash)).is_before(next_guess)
   }
 
   claim @keeps_client(old self, old client, client)
   claim @has_answered(old self, client.directory, Name { hash, bytes: name }, action, result)
   claim @has_listed(client.directory, hash, result)
   claim if result is :frozen { @is_moving(client.directory, hash) }
-  claim @gets_further(old self, old client, client, guess, result), client.layout == @nodes.layout
+  claim @gets_further(old self, old client, client, guess, result),
+    client.layout == @nodes.roster.layout
 
   request = client.request(hash, name, action)
   reply = @send(client, request)
@@ -483,7 +488,10 @@ fn Cluster.try_once(
     :redirect(map) => client.learn(map)
     :not_open => @fetch_handover(edit client, request.guess)
     :frozen => {
-      proof a_wait_is_for_the_latest_split(@nodes.spread(client.directory), hash, 0)
+      proof a_wait_is_for_the_latest_transfer(@nodes.spread(client.directory), hash, Place {
+        id: 0,
+        node: 0,
+      })
     }
     :previous(_) | :page(_) => {}
   }
@@ -491,27 +499,29 @@ fn Cluster.try_once(
   reply
 }
 
-// Has the client carry a late handover from the parent's node to the new partition's. If the parent
-// has none, the client heard of that split in another cluster, so it starts again with no map.
-fn Cluster.fetch_handover(edit self, edit client: Client, id: PartitionId) {
-  proved require client.layout == @nodes.layout
+// Has the client carry a late handover from the node that sent a partition to the one that has it.
+// If there's none, the client heard of that place in another cluster, so it starts again with no
+// map.
+fn Cluster.fetch_handover(edit self, edit client: Client, guess: Place) {
+  proved require client.layout == @nodes.roster.layout
+  proved require not @nodes.spread(client.directory).is_past_arrival(guess)
   claim @nodes.follows(old @nodes), @has_names_of(old self)
-  claim if (old @nodes).spread(client.directory).is_made(id) {
-    @nodes.spread(client.directory).is_open(id) and identical(client, old client)
+  claim if (old @nodes).spread(client.directory).leads_on(guess) {
+    @nodes.spread(client.directory).is_past_arrival(guess) and identical(client, old client)
   } else {
     @is_true_map(client)
   }
 
-  if @nodes.handover(client.directory, client.home, id) is some(message) {
+  if @nodes.handover(client.directory, guess) is some(message) {
     @nodes.receive(message, edit @in_flight)
   } else {
-    client.map = SplitMap.new()
+    client.map = PlaceMap.new(client.layout, client.directory)
   }
 }
 
 // A request takes one tick, so splits go on between calls, and between the tries of one call.
 fn Cluster.send(edit self, client: Client, request: Request) -> Reply {
-  require client.layout == @nodes.layout
+  require client.layout == @nodes.roster.layout
   proved require request.directory == client.directory
   proved require request.action == :list or request.hash == client.hash(request.name)
   claim @has_answered(old self, request.directory, request.full_name(), request.action, result)
@@ -523,7 +533,7 @@ fn Cluster.send(edit self, client: Client, request: Request) -> Reply {
   }
 
   if not @is_quiet() and not @is_paused { @tick() }
-  @nodes.answer(client.node_of(request.guess), request, edit @in_flight)
+  @nodes.answer(request, edit @in_flight)
 }
 
 fn Cluster.is_quiet(self) -> Bool { @in_flight.is_empty() and not @is_timeout_due }
@@ -539,15 +549,13 @@ fn Cluster.tick(edit self) {
 
 fn Client.hash(self, name: [u8]) -> u64 { @layout.hash(@directory, name) }
 
-fn Client.node_of(self, id: PartitionId) -> Size { node_of(id, @home, @layout.node_count) }
-
 fn Client.request(self, hash: u64, name: [u8], action: Action) -> Request {
   from name
 
   Request { directory: @directory, hash, name, action, guess: @map.route(hash) }
 }
 
-fn Client.learn(edit self, map: SplitMap) {
+fn Client.learn(edit self, map: PlaceMap) {
   @map.add_all(map)
   @redirects += 1
 }
@@ -556,31 +564,30 @@ fn Client.learn(edit self, map: SplitMap) {
 
 // A name's value, going by the records in the blocks of the one partition that has it.
 pub spec fn Cluster.value_of(self, directory: DirectoryId, name: [u8]) -> u64? {
-  @nodes.spread(directory).value_of(Name { hash: @nodes.layout.hash(directory, name), bytes: name })
+  @nodes.spread(directory)
+    .value_of(Name { hash: @nodes.roster.layout.hash(directory, name), bytes: name })
 }
 
 // No name in any directory has been added, lost or given another value.
 pub spec fn Cluster.has_names_of(self, was: Cluster) -> Bool {
-  @nodes.layout == was.nodes.layout and @nodes.has_names_of(was.nodes)
+  @nodes.roster.layout == was.nodes.roster.layout and @nodes.has_names_of(was.nodes)
 }
 
-// The client is for the same directory, and has forgotten no split, unless its map was false.
+// The client is for the same directory, and has forgotten nothing, unless its map was false.
 spec fn Cluster.keeps_client(self, was: Cluster, before: Client, client: Client) -> Bool {
   opaque
 
   client.directory == before.directory
     and (not was.is_true_map(before)
       or (@is_true_map(client)
-        and every id: PartitionId { client.map.knows(id) or not before.map.knows(id) }))
+        and every id: PartitionId { before.map.last_node(id) <= client.map.last_node(id) }))
 }
 
-// Whether this hash is in the half that some split is sending, in its second round.
+// Whether this hash is in the range that some transfer is sending, in its second round.
 spec fn Cluster.is_moving(self, directory: DirectoryId, hash: u64) -> Bool {
   opaque
 
-  any child: PartitionId {
-    starts_with(child, hash) and is_in_second_round(@nodes.spread(directory), child)
-  }
+  any target: Place { holds_up(@nodes.spread(directory), target, hash) }
 }
 
 spec fn Cluster.can_refuse(self, directory: DirectoryId, name: [u8], refusal: Refusal) -> Bool {
@@ -638,8 +645,8 @@ spec fn Cluster.lets_the_first_win(
 spec fn Cluster.is_settled(self, directory: DirectoryId, id: PartitionId) -> Bool {
   partition = @nodes.spread(directory).partition(id) else return true
   not partition.is_splitting()
-    and (partition.name_count() <= @nodes.layout.size_limit
-      or partition.range.depth >= @nodes.layout.max_depth)
+    and (partition.name_count() <= @nodes.roster.layout.size_limit
+      or partition.range.depth >= @nodes.roster.layout.max_depth)
 }
 
 // This name now has this value, and every other is as it was.

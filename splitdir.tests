@@ -286,10 +286,10 @@ test "three clients race to create the same names during splits, and each name h
       :redirect(map) => {
         owner = try cluster.partitions(1)
           .first_where(info => hash % (u64(1) << info.depth) == u64(info.id))
-        expect owner.id != request.guess
+        expect owner.id != request.guess.id
         known_before = client.known_splits()
         client.learn(map)
-        expect client.known_splits() > known_before and client.map.route(hash) > request.guess
+        expect client.known_splits() > known_before and client.map.route(hash).id > request.guess.id
       }
       :frozen => {}
       :not_open => panic("a handover that isn't delayed arrives before any request")

@@ -37,7 +37,7 @@ proof fn only_that_name_changed(
   require now.has_answered(
     was,
     directory,
-    Name { hash: was.nodes.layout.hash(directory, name), bytes: name },
+    Name { hash: was.nodes.roster.layout.hash(directory, name), bytes: name },
     action,
     reply,
   )
@@ -55,16 +55,9 @@ spec fn Cluster.has_listed(self, directory: DirectoryId, hash: u64, reply: Reply
   is_true_page(@nodes.spread(directory), hash.reverse_bits(), page)
 }
 
-// Every split that the client knows of has happened in this cluster.
+// Every place that the client knows of leads to its partition in this cluster.
 spec fn Cluster.is_true_map(self, client: Client) -> Bool {
-  every id: PartitionId {
-    @nodes.spread(client.directory).is_made(id) or not client.map.knows(id)
-  }
-}
-
-spec fn Cluster.can_wait_for(self, directory: DirectoryId, hash: u64, child: PartitionId) -> Bool {
-  spread = @nodes.spread(directory)
-  starts_with(child, hash) and (spread.is_made(child) or is_in_second_round(spread, child))
+  @nodes.spread(client.directory).is_true_map(client.map)
 }
 
 spec fn Cluster.gets_further(
@@ -72,13 +65,13 @@ spec fn Cluster.gets_further(
   was: Cluster,
   before: Client,
   client: Client,
-  guess: PartitionId,
+  guess: Place,
   reply: Reply,
 ) -> Bool {
   if was.is_true_map(before) and not @is_true_map(client) { return false }
   match reply {
-    :not_open => not was.nodes.spread(client.directory).is_open(guess)
-      and ((identical(client, before) and @nodes.spread(client.directory).is_open(guess))
+    :not_open => not was.nodes.spread(client.directory).is_past_arrival(guess)
+      and ((identical(client, before) and @nodes.spread(client.directory).is_past_arrival(guess))
         or (@is_true_map(client) and not was.is_true_map(before)))
     :frozen => identical(client, before)
       and (@is_paused or @nodes.shortens_every_wait(was.nodes, was.in_flight, @in_flight))
@@ -93,26 +86,26 @@ proof fn a_try_gets_nearer(
   client: Client,
   hash: u64,
   reply: Reply,
-  child: PartitionId,
+  target: Place,
 ) {
-  spec guess = before.map.route(hash)
-  spec was_open = was.nodes.spread(client.directory).is_open(guess)
-  spec is_open = now.nodes.spread(client.directory).is_open(guess)
+  spec guess = before.map.guess(hash)
+  spec was_open = was.nodes.spread(client.directory).is_past_arrival(guess)
+  spec is_open = now.nodes.spread(client.directory).is_past_arrival(guess)
 
   require now.nodes.follows(was.nodes), now.gets_further(was, before, client, guess, reply)
-  require was.can_wait_for(client.directory, hash, child)
+  require could_await(was.nodes.spread(client.directory), hash, target)
 
   claim now.is_true_map(client) or not was.is_true_map(before), is_open or not was_open
-  claim if reply is :frozen { client.map.route(hash) == guess }
+  claim if reply is :frozen { client.map.guess(hash) == guess }
   claim if reply is :not_open and now.is_true_map(client) == was.is_true_map(before) {
-    client.map.route(hash) == guess and is_open and not was_open
+    client.map.guess(hash) == guess and is_open and not was_open
   }
 
   claim if reply is :frozen
       and not now.is_paused
-      and is_in_second_round(now.nodes.spread(client.directory), child) {
-    ticks_left(now.nodes.spread(client.directory), now.in_flight, child)
-      < ticks_left(was.nodes.spread(client.directory), was.in_flight, child)
+      and is_in_second_round(now.nodes.spread(client.directory), target) {
+    ticks_left(now.nodes.spread(client.directory), now.in_flight, target)
+      < ticks_left(was.nodes.spread(client.directory), was.in_flight, target)
   }
 }
 
@@ -124,7 +117,7 @@ proof fn a_page_has_what_lookups_find(
 ) {
   require is_true_page(cluster.nodes.spread(directory), cursor, page)
 
-  spec shared = cluster.nodes.layout
+  spec shared = cluster.nodes.roster.layout
   claim every name: List<u8> {
     page.value_of(name)
       == if page.spans(cursor, shared.hash(directory, name)) {

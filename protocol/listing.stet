@@ -1,10 +1,11 @@
 // Proves that a page from one node says the truth about the whole directory.
 import ../routing/hash_range { a_range_is_a_run, position_of }
+import ../routing/layout { Place }
 import ../storage/block { Name }
 import ./messages { Request }
 import ./pages { Page, has_true_hash, is_page_of }
-import ./spread { Spread, a_name_has_one_partition, basics }
-import ./steps { all_basics, answering_is_safe, differs_at, has_same_names }
+import ./spread { Spread, a_name_has_one_partition, place_basics }
+import ./steps { answering_is_safe, differs_at, has_same_names }
 
 // A page has just the directory's names from its cursor up to the next, which is a later one.
 pub spec fn is_true_page(spread: Spread, cursor: u64, page: Page) -> Bool {
@@ -14,7 +15,7 @@ pub spec fn is_true_page(spread: Spread, cursor: u64, page: Page) -> Bool {
   (if page.next is some(end) { cursor < end } else { true })
     and page.has_no_name_twice()
     and every name: Name {
-      if has_true_hash(name, spread.layout, spread.directory) {
+      if has_true_hash(name, spread.roster.layout, spread.directory) {
         page.value_of(name.bytes)
           == if page.spans(cursor, name.hash) { spread.value_of(name) } else { none }
       }
@@ -26,7 +27,7 @@ proof fn the_owners_page_is_true(spread: Spread, hash: u64, page: Page) {
 
   require spread.is_sound()
   require spread.partition(spread.owner(hash)) is some(found)
-    and is_page_of(page, found, cursor, spread.layout, spread.directory)
+    and is_page_of(page, found, cursor, spread.roster.layout, spread.directory)
 
   claim is_true_page(spread, cursor, page)
 
@@ -50,26 +51,23 @@ proof fn the_owners_page_is_true(spread: Spread, hash: u64, page: Page) {
 }
 
 pub proof fn a_node_sends_a_true_page(was: Spread, now: Spread, request: Request, page: Page) {
-  require was.is_sound(), differs_at(was, now, was.node_for(request.guess))
-  require now.share_for(request.guess)
-    .has_answered(was.share_for(request.guess), request, :page(page))
+  spec number = request.guess.node
+
+  require was.is_sound(), differs_at(was, now, number)
+  require now.shares[number].has_answered(was.shares[number], request, :page(page))
 
   claim is_true_page(now, request.cursor(), page)
 
-  all_basics(was)
-  basics(was, request.guess)
-  a_name_has_one_partition(
-    was,
-    request.full_name(),
-    was.share_for(request.guess).map.route(request.hash),
-  )
+  id = was.shares[number].map.guess(request.hash).id
+  place_basics(was, Place { id, node: number })
+  a_name_has_one_partition(was, request.full_name(), id)
   the_owners_page_is_true(was, request.hash, page)
   prove has_same_names(was, now) by { answering_is_safe(was, now, request, :page(page)) }
   a_page_stays_true(was, now, request.cursor(), page)
 }
 
 proof fn a_page_stays_true(was: Spread, now: Spread, cursor: u64, page: Page) {
-  require was.layout == now.layout, was.directory == now.directory, has_same_names(was, now)
+  require was.roster == now.roster, was.directory == now.directory, has_same_names(was, now)
   require is_true_page(was, cursor, page)
 
   claim is_true_page(now, cursor, page)

@@ -1,9 +1,8 @@
 // What clients and nodes say to each other.
-import ../routing/hash_range { PartitionId }
-import ../routing/layout { DirectoryId }
-import ../routing/split_map { SplitMap }
+import ../routing/layout { DirectoryId, Place }
+import ../routing/place_map { PlaceMap }
 import ../storage/block { Name }
-import ../storage/partition { Receipt, Shipment }
+import ../storage/partition { Shipment }
 import ./pages { Page }
 
 // `list` asks for a page from whichever partition has the request's hash.
@@ -20,14 +19,8 @@ pub spec fn Action.applied_to(self, previous: u64?) -> u64? {
   }
 }
 
-// `guess` is the partition that the client's map gives for the hash.
-pub data Request {
-  directory: DirectoryId,
-  hash: u64,
-  name: [u8],
-  action: Action,
-  guess: PartitionId,
-}
+// `guess` is the partition and the node that the client's map gives for the hash.
+pub data Request { directory: DirectoryId, hash: u64, name: [u8], action: Action, guess: Place }
 
 // A listing's request has its cursor in place of a hash, with the bits reversed.
 pub fn Request.cursor(self) -> u64 { @hash.reverse_bits() }
@@ -36,9 +29,16 @@ pub spec fn Request.full_name(self) -> Name { Name { hash: @hash, bytes: @name }
 
 // `previous` is the value that the name had before the request. `redirect` has the node's own map.
 // `not_open` means that the node has had no handover of the guessed partition.
-pub type Reply = previous(u64?) | page(Page) | redirect(SplitMap) | frozen | not_open
+pub type Reply = previous(u64?) | page(Page) | redirect(PlaceMap) | frozen | not_open
 
-// One node's message to another, about a split. It may be delayed, repeated or lost.
-pub data Message { node: Size, directory: DirectoryId, body: Body }
+// One node's message to another, about the names that `source` is sending to `target`. It may be
+// delayed, repeated or lost. No two transfers have the same target.
+pub data Message { directory: DirectoryId, source: Place, target: Place, body: Body }
 
-pub type Body = shipment(Shipment) | receipt(Receipt) | handed_over(PartitionId)
+// A receipt says how many blocks the target now has.
+pub type Body = shipment(Shipment) | receipt(Size) | handed_over
+
+// Returns the node that it goes to.
+pub fn Message.node(self) -> Size {
+  if @body is :receipt(_) { @source.node } else { @target.node }
+}

@@ -1,8 +1,9 @@
 // A simulated storage node, with its share of each directory that has reached it.
 import ../routing/hash_range { PartitionId }
-import ../routing/layout { DirectoryId, Layout }
+import ../routing/layout { DirectoryId, Layout, Place }
+import ../routing/roster { Roster }
 import ./messages { Message, Reply, Request }
-import ./share { Share }
+import ./share { Share, what_was_told_stays }
 
 pub type Node { layout: Layout, number: Size, pub readonly shares: Map<DirectoryId, Share> }
 
@@ -20,9 +21,7 @@ pub spec fn Node.changes_only(self, was: Node, changed: DirectoryId) -> Bool {
 }
 
 spec fn Node.is_sound(self) -> Bool {
-  every directory: DirectoryId {
-    @share_of(directory).is_sound() and @share_of(directory).directory == directory
-  }
+  every directory: DirectoryId { @share_of(directory).directory == directory }
 }
 
 pub spec fn Node.has_sent(self, before: [Message], outbox: [Message]) -> Bool {
@@ -39,65 +38,81 @@ pub fn Node.new(layout: Layout, number: Size) -> Node {
   Node { layout, number, shares: Map() }
 }
 
-pub fn Node.answer(edit self, request: Request, edit outbox: List<Message>) -> Reply {
+pub fn Node.answer(
+  edit self,
+  request: Request,
+  nodes: Roster,
+  edit outbox: List<Message>,
+) -> Reply {
   spec was = (old self).share_of(request.directory)
   claim @changes_only(old self, request.directory)
-  claim if was.is_sound() {
-    @share_of(request.directory).follows(was, old outbox, outbox)
+  claim if was.is_sound(nodes) {
+    @share_of(request.directory).follows(was, nodes, old outbox, outbox)
   }
 
-  claim if was.is_sound() {
+  claim if was.is_sound(nodes) {
     @share_of(request.directory).has_answered(was, request, result)
   }
 
   if edit @shares.get(request.directory) is some(share) {
-    return share.answer(request, edit outbox)
+    return share.answer(request, nodes, edit outbox)
   }
 
   // A directory takes no room until a name is created in its first partition.
-  if request.action is :create(_) and request.guess == 0 {
-    @share(request.directory).answer(request, edit outbox)
-  } else {
-    Share.new(@layout, request.directory, @number).answer(request, edit outbox)
-  }
+  var unused = Share.new(@layout, request.directory, @number)
+  reply = unused.answer(request, nodes, edit outbox)
+  if request.action is :create(_) and reply is :previous(_) { @shares[request.directory] = unused }
+  reply
 }
 
-pub fn Node.receive(edit self, take message: Message, edit outbox: List<Message>) {
+pub fn Node.receive(edit self, take message: Message, nodes: Roster, edit outbox: List<Message>) {
   spec was = (old self).share_of(old message.directory)
   claim @changes_only(old self, message.directory)
-  claim if was.is_sound() and was.is_ready_for(message.body) {
+  claim if was.is_ready_for(message, nodes) {
     now = @share_of(message.directory)
-    now.follows(was, old outbox, outbox) and now.has_received(was, message.body, outbox)
+    now.follows(was, nodes, old outbox, outbox) and now.has_received(was, message, outbox)
   }
 
-  @share(message.directory).receive(take message.body, edit outbox)
+  directory = message.directory
+  @share(directory).receive(message, nodes, edit outbox)
 }
 
 pub fn Node.resend(self, edit outbox: List<Message>) {
   claim if @is_sound() { @has_sent(old outbox, outbox) }
   claim every directory: DirectoryId {
-    every child: PartitionId {
-      if @is_sound() { @share_of(directory).has_resent(outbox, child) }
+    every id: PartitionId {
+      if @is_sound() { @share_of(directory).has_resent(outbox, id) }
     }
   }
 
   for _directory, share in @shares {
     invariant if @is_sound() { @has_sent(old outbox, outbox) }
     invariant every done: DirectoryId {
-      every child: PartitionId {
-        if @is_sound() and not _rest.has(done) { @share_of(done).has_resent(outbox, child) }
+      every id: PartitionId {
+        if @is_sound() and not _rest.has(done) { @share_of(done).has_resent(outbox, id) }
       }
     }
 
     prove identical(share, @share_of(_directory))
+    spec before = outbox
     share.resend(edit outbox)
+    prove every done: DirectoryId { @share_of(done).has_kept(before, outbox) } by {
+      what_was_told_stays(@share_of(done), before, outbox)
+    }
   }
 }
 
-pub fn Node.handover(self, directory: DirectoryId, id: PartitionId) -> Message? {
-  claim id == 0 or identical(result, @share_of(directory).handover(id))
+pub fn Node.source_of(self, directory: DirectoryId, id: PartitionId) -> Place? {
+  claim result == @share_of(directory).source_of(id)
 
-  (try @shares.get(directory)).handover(id)
+  (try @shares.get(directory)).source_of(id)
+}
+
+pub fn Node.handover(self, directory: DirectoryId, source: Place, target: Place) -> Message? {
+  claim identical(result, @share_of(directory).handover(source, target))
+
+  share = @shares.get(directory) else panic("a node keeps its share of what it has sent")
+  share.handover(source, target)
 }
 
 fn Node.share(edit self, directory: DirectoryId) -> edit Share {

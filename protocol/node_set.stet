@@ -1,46 +1,41 @@
 // All of a cluster's nodes. This only passes each request or message to the one that it's for, and
 // it's where the claims about single nodes add up to claims about whole directories.
-import ../routing/hash_range { PartitionId, parent_of }
-import ../routing/layout { DirectoryId, Layout, node_of }
+import ../routing/hash_range { PartitionId }
+import ../routing/layout { DirectoryId, Layout, Place }
+import ../routing/roster { Roster }
 import ../storage/block { Name }
 import ./listing { a_node_sends_a_true_page, is_true_page }
 import ./messages { Message, Reply, Request }
 import ./node { Node }
 import ./progress {
-  is_driven, is_in_second_round, is_on_course, is_progress, new_splits_are_driven,
-  progress_stays_on_course, receiving_is_progress, resending_drives_every_split, ticks_left,
+  is_driven, is_in_second_round, is_on_course, is_progress, new_transfers_are_driven,
+  progress_stays_on_course, receiving_is_progress, resending_drives_every_transfer, ticks_left,
 }
-import ./spread { Spread, an_unused_directory_is_sound, basics }
+import ./share { Share, what_was_told_stays }
+import ./spread { Spread, an_unused_directory_is_sound, place_basics, transfer_basics }
 import ./steps {
   a_node_is_ready_for_what_is_allowed, a_node_sends_what_is_allowed, all_basics, answering_is_safe,
   has_applied, has_same_names, is_safe_step, is_true_reply, receiving_is_safe,
 }
 
-pub type NodeSet { pub readonly layout: Layout, pub readonly members: List<Node> }
-  claim @members.size == @layout.node_count
-  claim every directory: DirectoryId { spread_of(@layout, @members, directory).is_sound() }
+pub type NodeSet { pub readonly roster: Roster, pub readonly members: List<Node> }
+  claim @members.size == @roster.node_count()
+  claim every directory: DirectoryId { spread_of(@roster, @members, directory).is_sound() }
 
-spec fn spread_of(layout: Layout, members: [Node], directory: DirectoryId) -> Spread {
+spec fn spread_of(nodes: Roster, members: [Node], directory: DirectoryId) -> Spread {
   opaque
 
-  require members.size == layout.node_count
-  claim result.layout == layout,
-    result.directory == directory,
-    result.home == layout.home_of(directory)
+  require members.size == nodes.node_count()
+  claim result.roster == nodes, result.directory == directory
   claim every number in 0..members.size {
     identical(result.shares[number], members[number].share_of(directory))
   }
 
-  Spread {
-    layout,
-    directory,
-    home: layout.home_of(directory),
-    shares: members.map(member => member.share_of(directory)),
-  }
+  Spread { roster: nodes, directory, shares: members.map(member => member.share_of(directory)) }
 }
 
 pub spec fn NodeSet.spread(self, directory: DirectoryId) -> Spread {
-  spread_of(@layout, @members, directory)
+  spread_of(@roster, @members, directory)
 }
 
 pub spec fn NodeSet.allows(self, message: Message) -> Bool {
@@ -49,7 +44,7 @@ pub spec fn NodeSet.allows(self, message: Message) -> Bool {
 
 // Each directory has only taken safe steps, and the outbox has only gained harmless messages.
 pub spec fn NodeSet.follows(self, was: NodeSet) -> Bool {
-  @layout == was.layout
+  @roster == was.roster
     and every directory: DirectoryId { is_safe_step(was.spread(directory), @spread(directory)) }
 }
 
@@ -69,10 +64,10 @@ pub spec fn NodeSet.changes_only(self, was: NodeSet, changed: DirectoryId) -> Bo
   }
 }
 
-// Every split that's under way has a message among these that will take it further.
+// Every transfer that's under way has a message among these that will take it further.
 pub spec fn NodeSet.is_driven_by(self, messages: [Message]) -> Bool {
   every directory: DirectoryId {
-    every child: PartitionId { is_driven(@spread(directory), messages, child) }
+    every target: Place { is_driven(@spread(directory), messages, target) }
   }
 }
 
@@ -84,43 +79,37 @@ pub spec fn NodeSet.shortens_every_wait(
   in_flight: [Message],
 ) -> Bool {
   every directory: DirectoryId {
-    every child: PartitionId {
+    every target: Place {
       earlier = was.spread(directory)
       later = @spread(directory)
-      if is_in_second_round(earlier, child) {
-        (later.is_made(child) or is_in_second_round(later, child))
-          and ticks_left(later, in_flight, child) < ticks_left(earlier, before, child)
+      if is_in_second_round(earlier, target) {
+        (later.has_reached(target) or is_in_second_round(later, target))
+          and ticks_left(later, in_flight, target) < ticks_left(earlier, before, target)
       }
     }
   }
 }
 
 pub fn NodeSet.new(layout: Layout) -> NodeSet {
-  claim result.layout == layout
+  claim result.roster.layout == layout, result.members.size == layout.node_count
   claim every directory: DirectoryId {
     every name: Name { result.spread(directory).value_of(name) is none }
   }
 
+  nodes = Roster.new(layout)
   members = List.filled_by(layout.node_count, number => Node.new(layout, number))
   prove every directory: DirectoryId {
-    unused = spread_of(layout, members, directory)
+    unused = spread_of(nodes, members, directory)
     unused.is_sound() and every name: Name { unused.value_of(name) is none }
   } by {
-    an_unused_directory_is_sound(spread_of(layout, members, directory))
+    an_unused_directory_is_sound(spread_of(nodes, members, directory))
   }
 
-  NodeSet { layout, members }
+  NodeSet { roster: nodes, members }
 }
 
-// `number` is the node of the partition that the request guesses.
-pub fn NodeSet.answer(
-  edit self,
-  number: Size,
-  request: Request,
-  edit outbox: List<Message>,
-) -> Reply {
+pub fn NodeSet.answer(edit self, request: Request, edit outbox: List<Message>) -> Reply {
   spec was = (old self).spread(request.directory)
-  proved require number == was.node_for(request.guess)
   claim @follows(old self),
     @has_sent(old outbox, outbox),
     @changes_only(old self, request.directory)
@@ -133,15 +122,19 @@ pub fn NodeSet.answer(
   claim result is :previous(_) | :page(_) or identical(@spread(request.directory), was)
   claim if (old self).is_driven_by(old outbox) { @is_driven_by(outbox) }
 
+  // A client may have heard of this node in a copy of the cluster that has more.
+  number = request.guess.node
+  if number >= @members.size { return :not_open }
+
   proof all_basics(was)
-  reply = @members[number].answer(request, edit outbox)
+  reply = @members[number].answer(request, @roster, edit outbox)
   proof {
-    now = spread_of(@layout, @members, request.directory)
+    now = spread_of(@roster, @members, request.directory)
     answering_is_safe(was, now, request, reply)
     if reply is :page(page) { a_node_sends_a_true_page(was, now, request, page) }
-    new_splits_are_driven(was, now, number, 0, old outbox, outbox)
+    new_transfers_are_driven(was, now, number, old outbox, outbox)
     a_node_sends_what_is_allowed(now, number)
-    other_directories_are_unchanged(@layout, old @members, @members, request.directory)
+    other_directories_are_unchanged(@roster, old @members, @members, request.directory)
   }
 
   reply
@@ -151,24 +144,26 @@ pub fn NodeSet.receive(edit self, take message: Message, edit outbox: List<Messa
   spec was = (old self).spread(old message.directory)
   proved require @allows(message)
   claim @follows(old self), @has_sent(old outbox, outbox), @has_names_of(old self)
-  claim if message.body is :handed_over(id) { @spread(message.directory).is_open(id) }
+  claim if message.body is :handed_over and was.held_at(message.target) is not none {
+    @spread(message.directory).is_past_arrival(message.target)
+  }
+
   claim every directory: DirectoryId {
-    every child: PartitionId {
-      is_progress((old self).spread(directory), @spread(directory), message, outbox, child)
+    every target: Place {
+      is_progress((old self).spread(directory), @spread(directory), message, outbox, target)
     }
   }
 
   spec received = message
   spec before = was
-  proof all_basics(was)
   proof a_node_is_ready_for_what_is_allowed(was, message)
-  @members[message.node].receive(message, edit outbox)
+  @members[message.node()].receive(message, @roster, edit outbox)
   proof {
-    now = spread_of(@layout, @members, received.directory)
+    now = spread_of(@roster, @members, received.directory)
     receiving_is_safe(before, now, received, outbox)
     receiving_is_progress(before, now, received, old outbox, outbox)
-    a_node_sends_what_is_allowed(now, received.node)
-    other_directories_are_unchanged(@layout, old @members, @members, received.directory)
+    a_node_sends_what_is_allowed(now, received.node())
+    other_directories_are_unchanged(@roster, old @members, @members, received.directory)
   }
 }
 
@@ -184,14 +179,14 @@ pub fn NodeSet.receive_all(edit self, take arriving: List<Message>) -> List<Mess
     invariant @follows(old self), @has_names_of(old self)
     invariant every sent in outbox { @allows(sent) }
     invariant every directory: DirectoryId {
-      every child: PartitionId {
+      every target: Place {
         is_on_course(
           (old self).spread(directory),
           @spread(directory),
           old arriving,
           _done,
           outbox,
-          child,
+          target,
         )
       }
     }
@@ -200,14 +195,14 @@ pub fn NodeSet.receive_all(edit self, take arriving: List<Message>) -> List<Mess
     spec sent_before = outbox
     @receive(message, edit outbox)
     prove every directory: DirectoryId {
-      every child: PartitionId {
+      every target: Place {
         is_on_course(
           (old self).spread(directory),
           @spread(directory),
           old arriving,
           _done + 1,
           outbox,
-          child,
+          target,
         )
       }
     } by {
@@ -219,7 +214,7 @@ pub fn NodeSet.receive_all(edit self, take arriving: List<Message>) -> List<Mess
         _done,
         sent_before,
         outbox,
-        child,
+        target,
       )
     }
   }
@@ -233,35 +228,43 @@ pub fn NodeSet.resend(self, edit outbox: List<Message>) {
   for number, member in @members {
     invariant every done in 0..number {
       every directory: DirectoryId {
-        every child: PartitionId { @members[done].share_of(directory).has_resent(outbox, child) }
+        every id: PartitionId { @members[done].share_of(directory).has_resent(outbox, id) }
       }
     }
 
     proof a_member_is_sound(self, number)
+    spec before = outbox
     member.resend(edit outbox)
+    prove every sender: Share { sender.has_kept(before, outbox) } by {
+      what_was_told_stays(sender, before, outbox)
+    }
   }
 
   prove every directory: DirectoryId {
-    every child: PartitionId { is_driven(@spread(directory), outbox, child) }
+    every target: Place { is_driven(@spread(directory), outbox, target) }
   } by {
-    resending_drives_every_split(@spread(directory), outbox, child)
+    resending_drives_every_transfer(@spread(directory), outbox, target)
   }
 }
 
-// Asks a partition's parent for the message that opens it. `home` is the directory's first node.
-pub fn NodeSet.handover(self, directory: DirectoryId, home: Size, id: PartitionId) -> Message? {
-  proved require home == @spread(directory).home
-  claim (result is not none) == @spread(directory).is_made(id)
+// Asks a node where an arriving copy is from, and that node for the message that opens it.
+pub fn NodeSet.handover(self, directory: DirectoryId, target: Place) -> Message? {
+  claim (result is not none)
+    == (@spread(directory).leads_on(target) and not @spread(directory).is_past_arrival(target))
   claim if result is some(message) {
     @allows(message)
       and message.directory == directory
-      and message.body is :handed_over(child)
-      and child == id
+      and message.target == target
+      and @spread(directory).held_at(target) is not none
+      and message.body is :handed_over
   }
 
-  parent_node = node_of(parent_of(id), home, @layout.node_count)
-  proof basics(@spread(directory), id)
-  @members[parent_node].handover(directory, id)
+  proof place_basics(@spread(directory), target)
+  proof unfold @spread(directory).leads_on(target)
+  source = try (try @members.get(target.node)).source_of(directory, target.id)
+  proof transfer_basics(@spread(directory), source, target)
+  proof all_basics(@spread(directory))
+  @members[source.node].handover(directory, source, target)
 }
 
 proof fn a_member_is_sound(nodes: NodeSet, number: Size) {
@@ -282,16 +285,16 @@ proof fn a_member_is_sound(nodes: NodeSet, number: Size) {
 }
 
 proof fn other_directories_are_unchanged(
-  layout: Layout,
+  nodes: Roster,
   was: [Node],
   now: [Node],
   changed: DirectoryId,
 ) {
-  require was.size == layout.node_count, now.size == was.size
+  require was.size == nodes.node_count(), now.size == was.size
   require every number in 0..was.size { now[number].changes_only(was[number], changed) }
 
   claim every directory: DirectoryId {
     directory == changed
-      or identical(spread_of(layout, now, directory), spread_of(layout, was, directory))
+      or identical(spread_of(nodes, now, directory), spread_of(nodes, was, directory))
   }
 }

@@ -1,98 +1,108 @@
-// Proves that no split is left waiting for a message that nobody will send.
+// Proves that no transfer is left waiting for a message that nobody will send.
 import ../routing/family {
-  a_hash_passes_from_parent_to_child, a_range_has_what_no_child_took, a_split_makes_one_child,
-  parent_id, starts_with,
+  a_hash_passes_from_parent_to_child, a_range_has_what_no_child_took, starts_with,
 }
-import ../routing/hash_range { PartitionId, deepest }
+import ../routing/hash_range { PartitionId }
+import ../routing/layout { Place }
+import ../storage/partition { the_halves_divide }
 import ./messages { Message }
-import ./share { Share, child_in }
-import ./spread { Spread, a_name_has_one_partition, basics }
+import ./spread { Spread, a_name_has_one_partition, basics, place_basics, transfer_basics }
 import ./steps {
-  a_made_partition_is_not_sent, a_node_is_ready_for_what_is_allowed, all_basics, differs_at,
-  is_delivery, moves_only, receiving_is_safe, stage,
+  a_node_is_ready_for_what_is_allowed, a_sender_sets_the_stage, all_basics, differs_at, is_delivery,
+  receiving_is_safe, stage, stays_or_begins,
 }
 
-// Whether this message is the next step of the split that makes `child`, or leads to it.
-pub spec fn drives(spread: Spread, message: Message, child: PartitionId) -> Bool {
-  if message.directory != spread.directory or child_in(message.body) != child { return false }
-  match stage(spread, child) {
+// Whether this message is the next step of the transfer to `target`, or leads to it.
+pub spec fn drives(spread: Spread, message: Message, target: Place) -> Bool {
+  if message.directory != spread.directory or message.target != target { return false }
+  match stage(spread, target) {
     :sending(round) => match message.body {
       :shipment(shipment) => shipment.start == round.confirmed and shipment.end() == round.sent
-      :receipt(receipt) => receipt.end == round.sent
-      :handed_over(_) => false
+      :receipt(end) => end == round.sent
+      :handed_over => false
     }
-    :made => true
-    :not_begun | :open => false
+    :handed_over => true
+    :idle => false
   }
 }
 
-// If that split is under way, one of these messages drives it.
-pub spec fn is_driven(spread: Spread, messages: [Message], child: PartitionId) -> Bool {
-  stage(spread, child) is :not_begun | :open
-    or any message in messages { drives(spread, message, child) }
+// If that transfer is under way, one of these messages drives it.
+pub spec fn is_driven(spread: Spread, messages: [Message], target: Place) -> Bool {
+  stage(spread, target) is :idle or any message in messages { drives(spread, message, target) }
 }
 
-pub spec fn has_receipt(spread: Spread, messages: [Message], child: PartitionId) -> Bool {
+pub spec fn has_receipt(spread: Spread, messages: [Message], target: Place) -> Bool {
   any message in messages {
-    drives(spread, message, child) and message.body is :receipt(_)
+    drives(spread, message, target) and message.body is :receipt(_)
   }
 }
 
-pub spec fn is_in_second_round(spread: Spread, child: PartitionId) -> Bool {
-  stage(spread, child) is :sending(round) and round.is_second
+pub spec fn is_in_second_round(spread: Spread, target: Place) -> Bool {
+  stage(spread, target) is :sending(round) and round.is_second
 }
 
-// A message that drives a split leads to another that does. In the second round, a shipment leads
-// to a receipt, and a receipt ends the round.
+// A message that drives a transfer leads to another that does. In the second round, a shipment
+// leads to a receipt, and a receipt ends the round.
 pub spec fn is_progress(
   was: Spread,
   now: Spread,
   message: Message,
   outbox: [Message],
-  child: PartitionId,
+  target: Place,
 ) -> Bool {
-  is_unmoved = stage(now, child) == stage(was, child)
-  if is_unmoved and not drives(was, message, child) { return true }
-  is_driven(now, outbox, child)
-    and (not is_in_second_round(was, child)
-      or now.is_made(child)
-      or (is_unmoved and message.body is :shipment(_) and has_receipt(now, outbox, child)))
+  is_unmoved = stage(now, target) == stage(was, target)
+  if is_unmoved and not drives(was, message, target) { return true }
+  is_driven(now, outbox, target)
+    and (not is_in_second_round(was, target)
+      or now.has_reached(target)
+      or (is_unmoved and message.body is :shipment(_) and has_receipt(now, outbox, target)))
 }
 
-proof fn what_a_node_tells_drives(
-  spread: Spread,
-  number: Size,
-  outbox: [Message],
-  child: PartitionId,
-) {
+proof fn what_a_node_tells_drives(spread: Spread, number: Size, outbox: [Message], target: Place) {
   require spread.is_sound(), number < spread.shares.size
 
   spec sender = spread.shares[number]
-  claim if sender.has_told(outbox, :shipment, child) { is_driven(spread, outbox, child) }
-  claim if sender.has_told(outbox, :handover, child) { is_driven(spread, outbox, child) }
-  claim if sender.has_told(outbox, :receipt, child)
-      and (spread.is_made(child)
-        or (stage(spread, child) is :sending(round)
-          and round.sent == sender.blocks_of(child).size)) {
-    spread.is_open(child) or has_receipt(spread, outbox, child)
+  claim if sender.has_told(outbox, :shipment, target) { is_driven(spread, outbox, target) }
+  claim if sender.has_told(outbox, :handover, target) { is_driven(spread, outbox, target) }
+  claim if sender.has_told(outbox, :receipt, target)
+      and (stage(spread, target) is :handed_over
+        or (stage(spread, target) is :sending(round)
+          and round.sent == sender.blocks_of(target.id).size)) {
+    has_receipt(spread, outbox, target)
   }
 
-  all_basics(spread)
+  prove sender.node == number and sender.directory == spread.directory by { all_basics(spread) }
+  prove if spread.has_reached(target) { stage(spread, target) is not :sending(_) } by {
+    transfer_basics(spread, spread.source_of(target.id), target)
+  }
+
+  prove every message: Message {
+    if sender.could_send(message) and message.body is :shipment(_) {
+      drives(spread, message, message.target)
+    }
+  } by {
+    a_sender_sets_the_stage(spread, message.source, message.target)
+  }
 }
 
-pub proof fn new_splits_are_driven(
+pub proof fn new_transfers_are_driven(
   was: Spread,
   now: Spread,
   number: Size,
-  moved: PartitionId,
   before: [Message],
   outbox: [Message],
 ) {
-  require now.is_sound(), differs_at(was, now, number), moves_only(was, now, moved)
-  require now.shares[number].follows(was.shares[number], before, outbox)
+  require now.is_sound(), differs_at(was, now, number)
+  require now.shares[number].follows(was.shares[number], was.roster, before, outbox)
 
-  claim every child: PartitionId {
-    child == moved or stage(now, child) == stage(was, child) or is_driven(now, outbox, child)
+  claim every target: Place {
+    if stays_or_begins(was, now, number, target) {
+      stage(now, target) == stage(was, target)
+        or (stage(was, target) is :idle and is_driven(now, outbox, target))
+    }
+  } by {
+    what_a_node_tells_drives(now, number, outbox, target)
+    unfold stays_or_begins(was, now, number, target)
   }
 }
 
@@ -104,103 +114,156 @@ pub proof fn receiving_is_progress(
   outbox: [Message],
 ) {
   require is_delivery(was, now, message, outbox)
-  require now.shares[message.node].follows(was.shares[message.node], before, outbox)
+  require now.shares[message.node()].follows(was.shares[message.node()], was.roster, before, outbox)
 
-  claim every child: PartitionId { is_progress(was, now, message, outbox, child) }
+  claim every target: Place { is_progress(was, now, message, outbox, target) }
 
   receiving_is_safe(was, now, message, outbox)
-  new_splits_are_driven(was, now, message.node, child_in(message.body), before, outbox)
-  its_own_split_progresses(was, now, message, outbox)
+  new_transfers_are_driven(was, now, message.node(), before, outbox)
+  its_own_transfer_progresses(was, now, message, outbox)
 }
 
-proof fn its_own_split_progresses(was: Spread, now: Spread, message: Message, outbox: [Message]) {
+proof fn its_own_transfer_progresses(
+  was: Spread,
+  now: Spread,
+  message: Message,
+  outbox: [Message],
+) {
   require is_delivery(was, now, message, outbox)
 
-  spec child = child_in(message.body)
-  claim is_progress(was, now, message, outbox, child)
+  spec target = message.target
+  claim is_progress(was, now, message, outbox, target)
 
+  number = message.node()
   receiving_is_safe(was, now, message, outbox)
-  a_node_is_ready_for_what_is_allowed(was, message)
-  basics(was, child)
-  basics(now, child)
-  what_a_node_tells_drives(now, message.node, outbox, child)
-  if identical(now.shares[message.node], was.shares[message.node]) { prove identical(now, was) }
+  what_a_node_tells_drives(now, number, outbox, target)
+  prove was.shares[number].node == number by { all_basics(was) }
+  transfer_basics(was, was.source_of(target.id), target)
+  transfer_basics(was, message.source, target)
+  unfold stage(was, target)
+  unfold was.allows(message)
+  if identical(now.shares[number], was.shares[number]) {
+    prove identical(now, was)
+    prove is_progress(was, now, message, outbox, target)
+  } else if message.body is :shipment(_) {
+    prove stage(now, target) == stage(was, target)
+    prove is_progress(was, now, message, outbox, target)
+  } else if message.body is :handed_over {
+    transfer_basics(now, now.source_of(target.id), target)
+    prove stage(now, target) is :idle
+  } else {
+    prove is_driven(now, outbox, target)
+  }
 }
 
-pub proof fn resending_drives_every_split(spread: Spread, outbox: [Message], child: PartitionId) {
-  require spread.is_sound(), every member in spread.shares { member.has_resent(outbox, child) }
+pub proof fn resending_drives_every_transfer(spread: Spread, outbox: [Message], target: Place) {
+  require spread.is_sound()
+  require every member in spread.shares {
+    every id: PartitionId { member.has_resent(outbox, id) }
+  }
 
-  claim is_driven(spread, outbox, child)
+  claim is_driven(spread, outbox, target)
 
-  basics(spread, child)
-  what_a_node_tells_drives(spread, spread.node_for(child), outbox, child)
+  source = spread.source_of(target.id)
+  unfold stage(spread, target)
+  if stage(spread, target) is :handed_over {
+    place_basics(spread, target)
+    prove spread.shares[target.node].node == target.node by { all_basics(spread) }
+    prove spread.shares[target.node].has_resent(outbox, target.id)
+    what_a_node_tells_drives(spread, target.node, outbox, target)
+  } else if stage(spread, target) is :sending(_) {
+    transfer_basics(spread, source, target)
+    prove spread.shares[source.node].has_resent(outbox, source.id)
+    what_a_node_tells_drives(spread, source.node, outbox, target)
+  }
 }
 
-// With no split under way, every partition is within the limit or as deep as it can go.
+// With no transfer under way, every partition is within the limit or as deep as it can go.
 pub proof fn nothing_is_due_when_all_is_quiet(spread: Spread, id: PartitionId) {
-  require spread.is_sound(), every child: PartitionId { is_driven(spread, [], child) }
+  require spread.is_sound(), every target: Place { is_driven(spread, [], target) }
 
   claim if spread.partition(id) is some(found) {
-    spread.is_open(id) and not found.is_splitting() and not found.is_due(spread.layout)
+    found.is_open() and not found.is_sending() and not found.is_due(spread.roster.layout)
   }
 
-  if spread.partition(id) is some(found) and found.is_splitting() {
-    child = found.range.upper_half().id
-    basics(spread, child)
-  }
+  place = spread.place_of(id)
+  found = spread.partition(id) else return
+  prove stage(spread, place) is :idle
+  prove spread.shares[place.node].can_hold(id, found, spread.roster) by { all_basics(spread) }
+  if found.destination() is some(target) { a_sender_sets_the_stage(spread, place, target) }
 }
 
-// The new partition that a change to a frozen hash is waiting for.
-pub spec fn awaited(spread: Spread, hash: u64) -> PartitionId {
+// Whether the transfer to this place is in its second round, and has this hash.
+pub spec fn holds_up(spread: Spread, target: Place, hash: u64) -> Bool {
+  stage(spread, target) is :sending(round) and round.is_second and round.range.covers(hash)
+}
+
+// The target of the transfer that a change to a frozen hash is waiting for.
+pub spec fn awaited(spread: Spread, hash: u64) -> Place {
   opaque
 
-  if spread.partition(spread.owner(hash)) is some(found) and found.range.depth < deepest {
-    found.range.upper_half().id
-  } else {
-    0
-  }
+  spread.partition(spread.owner(hash))?.destination() else Place { id: 0, node: 0 }
 }
 
-pub proof fn a_wait_is_for_the_latest_split(spread: Spread, hash: u64, earlier: PartitionId) {
-  require spread.is_sound(),
-    spread.partition(spread.owner(hash)) is some(found) and found.is_frozen(hash)
-  require starts_with(earlier, hash), spread.is_made(earlier) or is_in_second_round(spread, earlier)
+// Whether a change to this hash could have been waiting for this place.
+pub spec fn could_await(spread: Spread, hash: u64, target: Place) -> Bool {
+  starts_with(target.id, hash)
+    and (spread.has_reached(target) or is_in_second_round(spread, target))
+}
 
-  spec child = awaited(spread, hash)
-  claim earlier <= child, starts_with(child, hash), is_in_second_round(spread, child)
+pub proof fn a_wait_is_for_the_latest_transfer(spread: Spread, hash: u64, earlier: Place) {
+  require spread.is_sound(), could_await(spread, hash, earlier)
+  require spread.partition(spread.owner(hash)) is some(found) and found.is_frozen(hash)
 
-  basics(spread, spread.owner(hash))
-  basics(spread, child)
-  basics(spread, parent_id(earlier))
-  if spread.partition(spread.owner(hash)) is some(found) { a_split_makes_one_child(found.range) }
-  if child < earlier { a_hash_passes_from_parent_to_child(child, earlier, hash) }
+  spec target = awaited(spread, hash)
+  claim not target.is_before(earlier), starts_with(target.id, hash), holds_up(spread, target, hash)
+
+  source = spread.place_of(spread.owner(hash))
+  found = spread.partition(source.id) else return
+  prove found.is_sending_to(target)
+  a_sender_sets_the_stage(spread, source, target)
+  a_range_has_what_no_child_took(found.leaving_range(), hash)
+  prove source.is_before(target) by { place_basics(spread, source) }
+  if spread.has_reached(earlier) { return }
+  transfer_basics(spread, source, target)
+  transfer_basics(spread, spread.source_of(earlier.id), earlier)
+  unfold stage(spread, earlier)
+  if source.id < earlier.id {
+    a_hash_passes_from_parent_to_child(source.id, earlier.id, hash)
+  }
 }
 
 // The most ticks that a second round can still take.
-pub spec fn ticks_left(spread: Spread, in_flight: [Message], child: PartitionId) -> Int {
-  if spread.is_made(child) { 0 } else if has_receipt(spread, in_flight, child) { 1 } else { 2 }
+pub spec fn ticks_left(spread: Spread, in_flight: [Message], target: Place) -> Int {
+  if spread.has_reached(target) {
+    0
+  } else if has_receipt(spread, in_flight, target) {
+    1
+  } else {
+    2
+  }
 }
 
-// How a split stands partway through a tick, when the first `done` messages have been delivered.
+// How a transfer stands partway through a tick, when the first `done` messages have been delivered.
 pub spec fn is_on_course(
   start: Spread,
   now: Spread,
   arriving: [Message],
   done: Int,
   outbox: [Message],
-  child: PartitionId,
+  target: Place,
 ) -> Bool {
   opaque
 
   require 0 <= done <= arriving.size
 
-  has_one_to_come = any i in done..arriving.size { drives(now, arriving[i], child) }
-  if not has_one_to_come and not is_driven(now, outbox, child) { return false }
-  if not is_in_second_round(start, child) or now.is_made(child) { return true }
-  stage(now, child) == stage(start, child)
-    and (has_one_to_come or has_receipt(now, outbox, child))
+  has_one_to_come = any i in done..arriving.size { drives(now, arriving[i], target) }
+  if not has_one_to_come and not is_driven(now, outbox, target) { return false }
+  if not is_in_second_round(start, target) or now.has_reached(target) { return true }
+  stage(now, target) == stage(start, target)
+    and (has_one_to_come or has_receipt(now, outbox, target))
     and every i in 0..done {
-      not drives(start, arriving[i], child) or arriving[i].body is :shipment(_)
+      not drives(start, arriving[i], target) or arriving[i].body is :shipment(_)
     }
 }
 
@@ -212,13 +275,13 @@ pub proof fn progress_stays_on_course(
   done: Size,
   before: [Message],
   outbox: [Message],
-  child: PartitionId,
+  target: Place,
 ) {
-  require done < arriving.size, is_on_course(start, was, arriving, done, before, child)
+  require done < arriving.size, is_on_course(start, was, arriving, done, before, target)
   require start.directory == was.directory, was.directory == now.directory
-  require is_progress(was, now, arriving[done], outbox, child),
-    now.is_made(child) or not was.is_made(child)
+  require is_progress(was, now, arriving[done], outbox, target),
+    now.has_reached(target) or not was.has_reached(target)
   require before.size <= outbox.size, every i in 0..before.size { identical(outbox[i], before[i]) }
 
-  claim is_on_course(start, now, arriving, done + 1, outbox, child)
+  claim is_on_course(start, now, arriving, done + 1, outbox, target)
 }

@@ -1,26 +1,26 @@
-// One node's share of one directory. It decides everything from what it holds itself.
+// One node's share of one directory. It decides everything from what it holds itself, and from the
+// roster of nodes.
 part proofs/share
 
-import ../routing/family { a_split_makes_one_child, first_depth, has_made, heir, parent_id }
-import ../routing/hash_range { PartitionId, deepest, first_range, parent_of }
-import ../routing/layout { DirectoryId, Layout, NodeCount, node_of }
-import ../routing/roster { placed }
-import ../routing/split_map { SplitMap }
+import ../routing/family { a_split_makes_one_child, has_made, heir, parent_id }
+import ../routing/hash_range { PartitionId, first_range }
+import ../routing/layout { DirectoryId, Layout, Place }
+import ../routing/place_map { PlaceMap }
+import ../routing/roster { Roster, first_node }
 import ../storage/block { Block, Name, Record }
-import ../storage/partition { Partition, Receipt, Shipment }
+import ../storage/partition { Partition, Shipment }
 import ../storage/table { Table }
 import ./messages { Body, Message, Reply, Request }
 import ./pages { is_page_of, page_of }
 
-// A partition is open once it's in `map`. Until then it's only a copy that's arriving, and nothing
-// is routed to it. `map` has every split of this node's own partitions too, so if it routes a hash
-// to one of them, that's where the hash belongs.
+// `partitions` also has the copies that are arriving, from which nothing is answered. `map` has
+// every split of this node's own partitions, so if it routes a hash to an open one, that's where
+// the hash belongs.
 pub type Share {
   pub readonly layout: Layout,
   pub readonly directory: DirectoryId,
-  pub readonly home: Size,
-  pub readonly node: ProofOnly<Size>,
-  pub readonly map: SplitMap = SplitMap.new(),
+  pub readonly node: Size,
+  pub readonly map: PlaceMap,
   pub readonly partitions: Map<PartitionId, Partition> = Map(),
 }
   // Only a partition that's over the limit begins a split.
@@ -28,30 +28,35 @@ pub type Share {
 
 pub fn Share.new(layout: Layout, directory: DirectoryId, node: Size) -> Share {
   claim result.layout == layout, result.directory == directory, result.node == node
-  claim result.home == layout.home_of(directory)
-  claim result.is_sound(), result.is_unused()
+  claim result.is_unused()
 
-  var share = Share { layout, directory, home: layout.home_of(directory), node: proof_only(node) }
-  if node == share.home { share.partitions[0] = Partition.new(first_range(0)) }
+  var share = Share { layout, directory, node, map: PlaceMap.new(layout, directory) }
+  if node == share.map.place_of(0).node { share.partitions[0] = Partition.new(first_range(0)) }
   share
 }
 
-pub fn Share.answer(edit self, request: Request, edit outbox: List<Message>) -> Reply {
-  // A node that has the guessed partition only redirects to a different one.
-  claim if result is :redirect(map) and (old @partitions).has(request.guess) {
-    map.knows(request.guess) and map.route(request.hash) != request.guess
+pub fn Share.answer(
+  edit self,
+  request: Request,
+  nodes: Roster,
+  edit outbox: List<Message>,
+) -> Reply {
+  // A node that has the guessed partition open only redirects to a different one.
+  claim if result is :redirect(map) and (old self).is_open(request.guess.id) {
+    map.splits.knows(request.guess.id) and map.guess(request.hash).id != request.guess.id
   }
 
-  claim if (old self).is_sound() { @follows(old self, old outbox, outbox) }
-  claim if (old self).is_sound() { @has_answered(old self, request, result) }
+  claim if (old self).is_sound(nodes) { @follows(old self, nodes, old outbox, outbox) }
+  claim if (old self).is_sound(nodes) { @has_answered(old self, request, result) }
   claim request.action is :create(_) or identical(outbox, old outbox)
 
   // A client's word doesn't open a partition, since its map may be from a copy of the cluster.
-  if not @map.knows(request.guess) { return :not_open }
+  if not @map.splits.knows(request.guess.id) { return :not_open }
 
-  id = @map.route(request.hash)
-  proof if @is_sound() { a_node_knows_its_own(self, request.hash) }
-  edit partition = @partitions.get(id) else return :redirect(@map)
+  id = @map.splits.route(request.hash)
+  proof if @is_sound(nodes) { a_node_knows_its_own(self, nodes, request.hash) }
+  edit partition = @partitions.get(id) else return @turn_away(request.guess.id)
+  if not partition.is_open() { return @turn_away(request.guess.id) }
   if request.action.is_change() and partition.is_frozen(request.hash) { return :frozen }
   match request.action {
     :lookup => :previous(partition.get(request.hash, request.name))
@@ -59,7 +64,7 @@ pub fn Share.answer(edit self, request: Request, edit outbox: List<Message>) -> 
     :remove => :previous(partition.remove(request.hash, request.name))
     :create(value) => {
       previous = partition.insert(Record { hash: request.hash, name: request.name, value })
-      if partition.split_if_too_large(@layout) { @ship(id, edit outbox) }
+      if partition.is_due_to_split(@layout) and @start_if_due(id, nodes) { @ship(id, edit outbox) }
       :previous(previous)
     }
   }
@@ -70,170 +75,192 @@ pub fn Share.find_table(self, guess: PartitionId, hash: u64) -> read Table? {
   (try @partitions.get(guess)).find_table(hash)
 }
 
-pub fn Share.receive(edit self, take body: Body, edit outbox: List<Message>) {
-  claim if (old self).is_sound() and (old self).is_ready_for(body) {
-    @follows(old self, old outbox, outbox) and @has_received(old self, body, outbox)
+pub fn Share.receive(edit self, take message: Message, nodes: Roster, edit outbox: List<Message>) {
+  claim if (old self).is_ready_for(message, nodes) {
+    @follows(old self, nodes, old outbox, outbox) and @has_received(old self, message, outbox)
   }
 
+  Message { source, target, body, .. } = take message
   match take body {
-    :shipment(shipment) => @store(shipment, edit outbox)
-    :receipt(receipt) => @confirm(receipt, edit outbox)
-    :handed_over(id) => if not @map.knows(id) { @open(id, edit outbox) }
+    :shipment(shipment) => @store(source, shipment, edit outbox)
+    :receipt(end) => @confirm(source, target, end, nodes, edit outbox)
+    :handed_over => if @source_of(target.id) is not none {
+      @open(target.id, nodes)
+      @ship(target.id, edit outbox)
+    }
   }
 }
 
 // Repeats the shipments that haven't been confirmed, and the receipts that no handover has
 // followed.
 pub fn Share.resend(self, edit outbox: List<Message>) {
-  claim if @is_sound() { @has_sent(old outbox, outbox) }
-  claim if @is_sound() {
-    every child: PartitionId { @has_resent(outbox, child) }
-  }
+  claim @has_sent(old outbox, outbox)
+  claim every id: PartitionId { @has_resent(outbox, id) }
 
-  for id, _ in @partitions {
-    invariant if @is_sound() { @has_sent(old outbox, outbox) }
-    invariant every child: PartitionId {
-      if @is_sound() and @is_sending(child) and not _rest.has(parent_id(child)) {
-        @has_told(outbox, :shipment, child)
-      }
-    }
+  for id, held in @partitions {
+    invariant @has_sent(old outbox, outbox)
+    invariant every done: PartitionId { _rest.has(done) or @has_resent(outbox, done) }
 
-    invariant every child: PartitionId {
-      if @is_sound() and @partitions.has(child) and not @map.knows(child) and not _rest.has(child) {
-        @has_told(outbox, :receipt, child)
-      }
-    }
-
-    if @map.knows(id) { @ship(id, edit outbox) } else { @acknowledge(id, edit outbox) }
+    if held.is_open() { @ship(id, edit outbox) } else { @acknowledge(id, edit outbox) }
   }
 }
 
-// Returns the message that opens a partition, if this node knows that its split is over.
-pub fn Share.handover(self, id: PartitionId) -> Message? {
-  if @map.knows(id) { @message_to(id, :handed_over(id)) } else { none }
+// Returns the place that's sending this node a partition, if one is arriving.
+pub fn Share.source_of(self, id: PartitionId) -> Place? { (try @partitions.get(id)).source }
+
+// Returns the message that opens a partition, if this node knows that its transfer is over.
+pub fn Share.handover(self, source: Place, target: Place) -> Message? {
+  claim (result is not none) == @map.has_heard_of(target)
+
+  if @map.knows(target) { @message(source, target, :handed_over) } else { none }
 }
 
-fn Share.store(edit self, take shipment: Shipment, edit outbox: List<Message>) {
+// Returns true if the partition is open here, or has gone on to another node.
+fn Share.has_opened(self, id: PartitionId) -> Bool {
+  claim result == @is_past_arrival(id)
+
+  (@partitions.get(id)?.is_open() else false)
+    or (@map.splits.knows(id) and @map.place_of(id).node > @node)
+}
+
+// Replies to a request that no open partition here can answer.
+fn Share.turn_away(self, guess: PartitionId) -> Reply {
+  if @has_opened(guess) { :redirect(@map) } else { :not_open }
+}
+
+fn Share.store(edit self, source: Place, take shipment: Shipment, edit outbox: List<Message>) {
+  spec arriving = old shipment.range.id
   claim @splits_only_what_is_large(old self)
-  claim if (old self).is_sound() and (old self).is_ready_for(:shipment(shipment)) {
-    @follows(old self, old outbox, outbox) and @has_received(old self, :shipment(shipment), outbox)
+  claim @is_same_share(old self), @has_sent(old outbox, outbox)
+  claim if (old self).is_past_arrival(arriving) {
+    identical(self, old self)
+  } else {
+    @has_stored(old self, source, shipment) and @has_acknowledged(outbox, arriving)
   }
 
-  id = shipment.to
-  if @map.knows(id) { return }
-  @partitions.get_or_insert_by(id, () => Partition.new(first_range(id))).receive(shipment)
+  id = shipment.range.id
+  if @has_opened(id) { return }
+  @partitions.get_or_insert_by(id, () => Partition.new(shipment.range, source)).receive(shipment)
   @acknowledge(id, edit outbox)
 }
 
-fn Share.confirm(edit self, receipt: Receipt, edit outbox: List<Message>) {
+fn Share.confirm(
+  edit self,
+  source: Place,
+  target: Place,
+  end: Size,
+  nodes: Roster,
+  edit outbox: List<Message>,
+) {
   claim @splits_only_what_is_large(old self)
-  claim if (old self).is_sound() and (old self).is_ready_for(:receipt(receipt)) {
-    @follows(old self, old outbox, outbox) and @has_received(old self, :receipt(receipt), outbox)
+  claim if (old self).is_sound(nodes) and (old self).can_confirm(source, target, end) {
+    @follows(old self, nodes, old outbox, outbox)
+      and @has_confirmed(old self, source, target, end, outbox)
   }
 
-  child = receipt.from
+  // The transfer is over, so its handover may have been lost.
+  if @handover(source, target) is some(message) { return @post(message, edit outbox) }
 
-  // The split is over, so its handover may have been lost.
-  if @handover(child) is some(message) {
-    outbox.push(message)
-    return
-  }
-
-  parent = parent_of(child)
-  match @partition(parent).confirm(receipt) {
+  match @partition(source.id).confirm(target, end) {
     :unchanged => {}
-    :needs_second_round => @ship(parent, edit outbox)
+    :needs_second_round => @ship(source.id, edit outbox)
     :finished => {
-      proof a_split_makes_one_child((old self).partition(parent).range)
-      spec confirmed = self
-      @hand_over(child, edit outbox)
-      proof if (old self).is_sound() and (old self).is_ready_for(:receipt(receipt)) {
-        prove confirmed.can_hand_over(child)
-        prove @has_finished(old self, child)
-        prove @is_sound()
-      }
+      proof a_split_makes_one_child((old self).partition(source.id).range)
+      @finish_split(source, target, nodes, edit outbox)
     }
   }
 }
 
 // This is the moment when the names change hands. A lone node hands them to itself.
-fn Share.hand_over(edit self, child: PartitionId, edit outbox: List<Message>) {
-  spec parent = parent_id(child)
+fn Share.finish_split(
+  edit self,
+  parent: Place,
+  child: Place,
+  nodes: Roster,
+  edit outbox: List<Message>,
+) {
+  spec is_own = child.node == old @node
   claim @splits_only_what_is_large(old self)
-  claim @is_same_share(old self), @has_learned(old self, child)
-  claim every id: PartitionId { id == parent or id == child or @leaves_alone(old self, id) }
-  claim (old @partitions).has(child) or @leaves_alone(old self, child)
-  claim if (old self).can_hand_over(child) {
-    @has_sent(old outbox, outbox)
+  claim @is_same_share(old self), @has_sent(old outbox, outbox)
+  claim every id: PartitionId {
+    id == parent.id or (is_own and id == child.id) or @leaves_alone(old self, id)
+  }
+
+  claim if (old self).can_finish(parent, child, nodes) {
+    @map.has_gained(old @map, child)
       and @has_told(outbox, :handover, child)
-      and @has_woken(old self, parent, outbox)
-      and (not (old @partitions).has(child) or @has_woken(old self, child, outbox))
+      and @has_woken(old self, parent.id, nodes)
+      and @has_shipped(outbox, parent.id)
+      and (not is_own or (@has_woken(old self, child.id, nodes) and @has_shipped(outbox, child.id)))
   }
 
-  if @partitions.has(child) { @open(child, edit outbox) } else { @map.add(child) }
-  spec position = outbox.size
-  outbox.push(@message_to(child, :handed_over(child)))
-  spec sent = outbox
-  @split_if_too_large(parent_of(child), edit outbox)
-  proof if (old self).can_hand_over(child) {
-    prove @has_sent(old outbox, outbox)
-    prove identical(outbox[position], sent[position])
-    if @partitions.get(parent) is some(held) and held.is_splitting() {
-      a_shipment_tells(self, parent, outbox, position + 1)
-    }
-
-    if @partitions.get(child) is some(held) and held.is_splitting() {
-      prove identical(outbox[position - 1], sent[position - 1])
-      a_shipment_tells(self, child, outbox, position - 1)
-    }
+  @map.add(child)
+  _ = @start_if_due(parent.id, nodes)
+  if child.node == @node {
+    @open(child.id, nodes)
+    @ship(child.id, edit outbox)
   }
+
+  @post(@message(parent, child, :handed_over), edit outbox)
+  @ship(parent.id, edit outbox)
 }
 
-fn Share.open(edit self, id: PartitionId, edit outbox: List<Message>) {
+fn Share.open(edit self, id: PartitionId, nodes: Roster) {
   claim @splits_only_what_is_large(old self)
-  claim @is_same_share(old self), @has_learned(old self, id)
-  claim every other: PartitionId { other == id or @leaves_alone(old self, other) }
-  claim @has_split_if_due(old self, id, old outbox, outbox)
+  claim @is_same_share(old self), @changes_only(old self, id)
+  claim if (old self).is_whole(id, nodes) {
+    @map.has_gained(old @map, @here(id)) and @has_woken(old self, id, nodes)
+  }
 
-  @map.add(id)
-
-  // It arrived with the records of any names that were removed on the way.
-  @partition(id).reclaim_space()
-  @split_if_too_large(id, edit outbox)
+  @map.add(@here(id))
+  @partition(id).open()
+  _ = @start_if_due(id, nodes)
 }
 
-fn Share.split_if_too_large(edit self, id: PartitionId, edit outbox: List<Message>) {
+// Starts a split if one is due, and returns true if it did. The caller then has to ship it.
+fn Share.start_if_due(edit self, id: PartitionId, nodes: Roster) -> Bool {
   claim @splits_only_what_is_large(old self)
-  claim @is_same_share(old self), identical(@map, old @map)
-  claim every other: PartitionId { other == id or @leaves_alone(old self, other) }
-  claim @has_split_if_due(old self, id, old outbox, outbox)
+  claim @is_same_share(old self), identical(@map, old @map), @changes_only(old self, id)
+  claim result or identical(self, old self)
+  claim if (old self).is_whole(id, nodes) and (old self).is_open(id) {
+    @has_woken(old self, id, nodes)
+  }
 
-  if @partition(id).split_if_too_large(@layout) { @ship(id, edit outbox) }
+  edit partition = @partitions.get(id) else panic("a node only starts what it holds")
+  if not partition.is_due_to_split(@layout) { return false }
+  partition.start_split(nodes.node_for(@directory, partition.range.upper_half().id))
+  true
 }
 
-// Sends whatever the partition's split is waiting to have confirmed, if it's splitting.
+// Sends whatever the partition's transfer is waiting to have confirmed, if it has one.
 fn Share.ship(self, id: PartitionId, edit outbox: List<Message>) {
-  claim if @partitions.get(id) is some(held) and held.range.id == id {
-    if held.is_splitting() {
-      @has_shipped(id, old outbox, outbox)
-    } else {
-      identical(outbox, old outbox)
-    }
-  }
+  claim @has_sent(old outbox, outbox), @has_shipped(outbox, id)
 
-  shipment = @partition(id).shipment() else return
-  proof a_split_makes_one_child(@partition(id).range)
-  outbox.push(@message_to(shipment.to, :shipment(shipment)))
+  (target, shipment) = @partition(id).shipment() else return
+  @post(@message(@here(id), target, :shipment(shipment)), edit outbox)
 }
 
-// Tells a new partition's parent how much of it has arrived.
+// Tells an arriving copy's source how much of it has arrived.
 fn Share.acknowledge(self, id: PartitionId, edit outbox: List<Message>) {
-  outbox.push(@message_to(parent_of(id), :receipt(@partition(id).receipt())))
+  claim @has_sent(old outbox, outbox), @has_acknowledged(outbox, id)
+
+  arriving = @partition(id)
+  source = arriving.source else panic("only a copy that's arriving is acknowledged")
+  @post(@message(source, @here(id), :receipt(arriving.receipt())), edit outbox)
 }
 
-fn Share.message_to(self, id: PartitionId, take body: Body) -> Message {
-  Message { node: node_of(id, @home, @layout.node_count), directory: @directory, body }
+fn Share.post(self, take message: Message, edit outbox: List<Message>) {
+  proved require @could_send(message)
+  claim @has_sent(old outbox, outbox), @has_told(outbox, kind_of(message.body), message.target)
+
+  outbox.push(message)
 }
+
+fn Share.message(self, source: Place, target: Place, take body: Body) -> Message {
+  Message { directory: @directory, source, target, body }
+}
+
+pub fn Share.here(self, id: PartitionId) -> Place { Place { id, node: @node } }
 
 pub fn Share.partition(self, id: PartitionId) -> edit Partition {
   @partitions.get(id) else panic("a node is only asked about partitions that were sent to it")

@@ -2,12 +2,13 @@ import ./messages { Action }
 
 // Two nodes' shares of one directory, and the messages between them. A number stands for a name,
 // its hash and its value.
-type Pair { shares: List<Share>, home: Size, in_flight: List<Message> = [] }
+type Pair { nodes: Roster, shares: List<Share>, home: Size, in_flight: List<Message> = [] }
 
 // The directory is one name over its limit, so its odd names are on their way to partition 1.
 fn splitting_pair() -> Pair {
   small = Layout { key: [0; 16], node_count: 2, size_limit: 4, max_depth: 8 }
   var pair = Pair {
+    nodes: Roster.new(small),
     shares: List.filled_by(2, node => Share.new(small, 7, node)),
     home: small.home_of(7),
   }
@@ -20,15 +21,19 @@ fn splitting_pair() -> Pair {
   pair
 }
 
-fn Pair.ask(edit self, guess: PartitionId, action: Action, n: u64) -> Reply {
-  request = Request { directory: 7, hash: n, name: "{n}", action, guess }
-  @shares[node_of(guess, @home, 2)].answer(request, edit @in_flight)
+fn Pair.place_of(self, id: PartitionId) -> Place { Place { id, node: @nodes.node_for(7, id) } }
+
+fn Pair.ask(edit self, id: PartitionId, action: Action, n: u64) -> Reply {
+  request = Request { directory: 7, hash: n, name: "{n}", action, guess: @place_of(id) }
+  @shares[request.guess.node].answer(request, @nodes, edit @in_flight)
 }
+
+fn Pair.handover(self) -> Message? { @shares[@home].handover(@place_of(0), @place_of(1)) }
 
 fn Pair.deliver(edit self, count: Int) {
   for _ in 0..count {
     message = @in_flight.remove(0)
-    @shares[message.node].receive(message.body, edit @in_flight)
+    @shares[message.node()].receive(message, @nodes, edit @in_flight)
   }
 }
 
@@ -37,19 +42,19 @@ test "the parent answers until the receipt arrives, and then redirects" {
   pair.deliver(1)
   expect pair.ask(0, :lookup, 3) is :previous(some(3))
   pair.deliver(1)
-  expect pair.ask(0, :lookup, 3) is :redirect(map) and map.route(3) == 1
+  expect pair.ask(0, :lookup, 3) is :redirect(map) and map.route(3).id == 1
   expect pair.ask(0, :lookup, 2) is :previous(some(2))
 }
 
 test "a partition is opened by its parent's handover, and not by a request" {
   var pair = splitting_pair()
   for _ in 0..2 {
-    expect pair.ask(1, :lookup, 3) is :not_open and pair.shares[pair.home].handover(1) is none
+    expect pair.ask(1, :lookup, 3) is :not_open and pair.handover() is none
     pair.deliver(1)
   }
 
   expect pair.ask(1, :lookup, 3) is :not_open
-  pair.in_flight = [try pair.shares[pair.home].handover(1)]
+  pair.in_flight = [try pair.handover()]
   pair.deliver(1)
   expect pair.ask(1, :lookup, 3) is :previous(some(3))
 }
@@ -61,7 +66,7 @@ test "a lost handover is asked for again, until it arrives" {
     pair.in_flight.clear()
     for share in pair.shares { share.resend(edit pair.in_flight) }
     pair.deliver(1)
-    expect pair.in_flight is [message] and message.body is :handed_over(1)
+    expect pair.in_flight is [message] and message.body is :handed_over and message.target.id == 1
   }
 
   pair.deliver(1)
@@ -103,5 +108,5 @@ test "a half that arrives over the limit splits again" {
   var pair = splitting_pair()
   for n in [u64(7), 9] { _ = pair.ask(0, :create(n), n) }
   pair.deliver(5)
-  expect pair.in_flight is [message] and message.body is :shipment(shipment) and shipment.to == 3
+  expect pair.in_flight is [message] and message.body is :shipment(_) and message.target.id == 3
 }

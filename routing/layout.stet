@@ -15,6 +15,11 @@ pub data Layout { key: [u8; 16], node_count: NodeCount, size_limit: SizeLimit, m
 // A partition on a node.
 pub data Place { id: PartitionId, node: Size }
 
+// A name only ever goes to a higher partition, or with its partition to a higher node.
+pub spec fn Place.is_before(self, later: Place) -> Bool {
+  @id < later.id or (@id == later.id and @node < later.node)
+}
+
 // The hash is keyed because users choose the names, and could otherwise aim them at one partition.
 pub fn Layout.hash(self, directory: DirectoryId, name: [u8]) -> u64 {
   siphash.siphash13(@key, directory, name)

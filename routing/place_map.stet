@@ -44,8 +44,15 @@ pub fn PlaceMap.place_of(self, id: PartitionId) -> Place {
   Place { id, node: max(node_of(id, @home, @node_count), @moves.get(id)) }
 }
 
+// Returns true if the partition is known to have reached this node, or a later one.
+pub fn PlaceMap.knows(self, place: Place) -> Bool {
+  claim result == @has_heard_of(place)
+
+  @splits.knows(place.id) and @place_of(place.id).node >= place.node
+}
+
 pub fn PlaceMap.add(edit self, place: Place) {
-  claim @has_origin_of(old self)
+  claim @has_origin_of(old self), @has_heard_of(place)
   claim if place.node >= @first_node(place.id) { @has_gained(old self, place) }
 
   if place.id > 0 { @splits.add(place.id) }
@@ -93,7 +100,6 @@ pub spec fn PlaceMap.last_node(self, id: PartitionId) -> Int {
   if @splits.knows(id) { max(@first_node(id), @moves.number_of(id)) } else { -1 }
 }
 
-// The partition is known to have reached this node, or a later one.
 pub spec fn PlaceMap.has_heard_of(self, place: Place) -> Bool { @last_node(place.id) >= place.node }
 
 pub spec fn PlaceMap.guess(self, hash: u64) -> Place {

@@ -12,44 +12,72 @@ part proofs/partition
 import ../routing/hash_range {
   HashRange, PartitionId, deepest, halves_divide_the_range, position_of,
 }
-import ../routing/layout { Layout }
+import ../routing/layout { Layout, Place }
 import ./block { Block, Name, Record }
 import ./contents { are_distinct, has_no_name_twice, value_among, value_in }
 import ./table { Table }
 
-pub type Partition { pub readonly range: HashRange, table: Table, split: Split? = none }
+// A copy that's still arriving has a `source`, which is the partition that's sending it.
+pub type Partition {
+  pub readonly range: HashRange,
+  pub readonly source: Place?,
+  table: Table,
+  transfer: Transfer? = none,
+}
 
-// The receiver has the first `confirmed` blocks of `leaving`, and has been sent the first `sent`.
-type Split { leaving: Table, confirmed: Size = 0, sent: Size, is_frozen: Bool = false }
+// The names in `range` are on their way to `node`. It has the first `confirmed` blocks of
+// `leaving`, and has been sent the first `sent`.
+type Transfer {
+  range: HashRange,
+  node: Size,
+  leaving: Table,
+  confirmed: Size = 0,
+  sent: Size,
+  is_frozen: Bool = false,
+}
 
-// Blocks for a new partition, which go after the first `start` blocks of its table.
-pub data Shipment { to: PartitionId, start: Size, blocks: List<Block> }
+// Blocks for a copy of a range, which go after the first `start` blocks of its table.
+pub data Shipment { range: HashRange, start: Size, blocks: List<Block> }
 
-// What the receiver of a shipment sends back: how many blocks it now has.
-pub data Receipt { from: PartitionId, end: Size }
-
-// What a receipt did to a split.
+// What a receipt did to a transfer.
 pub type Progress = unchanged | needs_second_round | finished
 
-pub fn Partition.new(range: HashRange) -> Partition {
-  claim result.range == range, result.is_sound(), not result.is_splitting()
+pub fn Partition.new(range: HashRange, source: Place? = none) -> Partition {
+  claim result.range == range, result.source == source, result.is_sound(), not result.is_sending()
   claim result.kept().is_empty(), result.size() == 0
   claim every name: Name { result.value_of(name) is none }
 
-  Partition { range, table: Table.new() }
+  Partition { range, source, table: Table.new() }
 }
 
-pub fn Partition.size(self) -> Int { @table.size() + (@split?.leaving.size() else 0) }
+pub fn Partition.size(self) -> Int { @table.size() + (@transfer?.leaving.size() else 0) }
 
 pub fn Partition.block_count(self) -> Int {
-  @table.block_count() + (@split?.leaving.block_count() else 0)
+  @table.block_count() + (@transfer?.leaving.block_count() else 0)
 }
 
-pub fn Partition.is_splitting(self) -> Bool { @split is not none }
+pub fn Partition.is_open(self) -> Bool { @source is none }
+pub fn Partition.is_sending(self) -> Bool { @transfer is not none }
 
-// Returns true if a change to this hash's name has to wait for a split to finish.
+pub fn Partition.is_splitting(self) -> Bool {
+  @transfer is some(transfer) and transfer.range.id != @range.id
+}
+
+// Returns where it's sending names, if it is.
+pub fn Partition.destination(self) -> Place? {
+  transfer = try @transfer
+  Place { id: transfer.range.id, node: transfer.node }
+}
+
+pub fn Partition.is_due_to_split(self, layout: Layout) -> Bool {
+  claim result == @is_due(layout)
+
+  not @is_sending() and @size() > layout.size_limit and @range.depth < layout.max_depth
+}
+
+// Returns true if a change to this hash's name has to wait for a transfer to finish.
 pub fn Partition.is_frozen(self, hash: u64) -> Bool {
-  @split is some(split) and split.is_frozen and @range.upper_half().covers(hash)
+  @transfer is some(transfer) and transfer.is_frozen and transfer.range.covers(hash)
 }
 
 pub fn Partition.get(self, hash: u64, name: [u8]) -> u64? {
@@ -75,7 +103,7 @@ pub fn Partition.insert(edit self, record: Record) -> u64? {
       }
   }
 
-  claim @is_splitting() == (old self).is_splitting()
+  claim @destination() == (old self).destination()
 
   proof the_halves_divide(@range)
   @table_for(record.hash).insert(record)
@@ -91,7 +119,7 @@ pub fn Partition.remove(edit self, hash: u64, name: [u8]) -> u64? {
     }
   }
 
-  claim @is_splitting() == (old self).is_splitting(), @name_count() <= (old self).name_count()
+  claim @destination() == (old self).destination(), @name_count() <= (old self).name_count()
 
   proof the_halves_divide(@range)
   removed = @table_for(hash).remove(hash, name)
@@ -106,7 +134,7 @@ pub fn Partition.remove(edit self, hash: u64, name: [u8]) -> u64? {
 // A table that's leaving is never rewritten, since the receiver has its first blocks.
 pub fn Partition.reclaim_space(edit self) {
   claim if (old self).is_sound() { @carries_on(old self) and @has_names_of(old self) }
-  claim @is_splitting() == (old self).is_splitting(), @name_count() <= (old self).name_count()
+  claim @destination() == (old self).destination(), @name_count() <= (old self).name_count()
 
   @table.reclaim_space()
 }
@@ -122,7 +150,7 @@ pub fn Partition.records_from(self, cursor: u64) -> List<Record> {
 
   proof the_halves_divide(@range)
   var records = @table.records_from(cursor)
-  if @split is some(split) { records.append(split.leaving.records_from(cursor)) }
+  if @transfer is some(transfer) { records.append(transfer.leaving.records_from(cursor)) }
   records
 }
 
@@ -134,34 +162,19 @@ pub fn Partition.find_table(self, hash: u64) -> read Table? {
 inline fn Partition.table_for(self, hash: u64) -> edit Table {
   require @range.covers(hash)
 
-  if edit @split is some(split) and @range.upper_half().covers(hash) {
-    split.leaving
+  if edit @transfer is some(transfer) and transfer.range.covers(hash) {
+    transfer.leaving
   } else {
     @table
   }
 }
 
-// Starts a split if one is due, and returns true if it did.
-pub fn Partition.split_if_too_large(edit self, layout: Layout) -> Bool {
-  claim result
-    == (not (old self).is_splitting()
-      and (old self).size() > layout.size_limit
-      and old @range.depth < layout.max_depth)
-  claim if result { @is_splitting() and @range == old @range } else { identical(self, old self) }
-  claim if (old self).is_sound() { @carries_on(old self) and @has_names_of(old self) }
-  claim result == (old self).is_due(layout), @name_count() == (old self).name_count()
+// Starts to send the upper half to a node.
+pub fn Partition.start_split(edit self, node: Size) {
+  require not @is_sending(), @range.depth < deepest
 
-  if @is_splitting() or @size() <= layout.size_limit or @range.depth >= layout.max_depth {
-    return false
-  }
-
-  @start_split()
-  true
-}
-
-fn Partition.start_split(edit self) {
-  proved require not @is_splitting()
-  claim @is_splitting(), @range == old @range, @name_count() == (old self).name_count()
+  claim @destination() == Place { id: @range.upper_half().id, node }
+  claim @range == old @range, @name_count() == (old self).name_count()
   claim if (old self).is_sound() { @carries_on(old self) and @has_names_of(old self) }
 
   proof the_halves_divide(@range)
@@ -171,27 +184,25 @@ fn Partition.start_split(edit self) {
   @table.divide(@range.upper_half(), edit leaving, edit staying)
   @table = staying
   sent = leaving.close_block()
-  @split = Split { leaving, sent }
+  @transfer = Transfer { range: @range.upper_half(), node, leaving, sent }
 }
 
-// Returns the blocks that a split is waiting to have confirmed.
-pub fn Partition.shipment(self) -> Shipment? {
-  claim (result is not none) == @is_splitting()
-  claim if result is some(shipment) { @is_waiting_on(shipment) }
+// Returns the blocks that a transfer is waiting to have confirmed, and where they go.
+pub fn Partition.shipment(self) -> (Place, Shipment)? {
+  claim (result is not none) == @is_sending()
+  claim if result is some((target, shipment)) { @is_waiting_on(target, shipment) }
 
-  split = try @split
-  Shipment {
-    to: @range.upper_half().id,
-    start: split.confirmed,
-    blocks: copy split.leaving.log.blocks[split.confirmed..split.sent],
-  }
+  transfer = try @transfer
+  blocks = copy transfer.leaving.log.blocks[transfer.confirmed..transfer.sent]
+  (try @destination(), Shipment { range: transfer.range, start: transfer.confirmed, blocks })
 }
 
-// Takes a receipt, which may be a repeat, or be from an earlier round or an earlier split.
-pub fn Partition.confirm(edit self, receipt: Receipt) -> Progress {
+// Takes a receipt for the first `end` blocks. It may be a repeat, or be from an earlier round or an
+// earlier transfer.
+pub fn Partition.confirm(edit self, target: Place, end: Size) -> Progress {
   claim @range == if result == :finished { (old @range).lower_half() } else { old @range }
-  claim (result != :unchanged) == (old self).is_confirmed_by(receipt)
-  claim @is_splitting() == ((old self).is_splitting() and result != :finished)
+  claim (result != :unchanged) == (old self).is_confirmed_by(target, end), @source == old @source
+  claim @destination() == if result == :finished { none } else { (old self).destination() }
   claim if result == :unchanged { identical(self, old self) }
   claim if result == :needs_second_round and (old self).is_sound() {
     @is_second_round_of(old self) and @has_names_of(old self)
@@ -199,27 +210,39 @@ pub fn Partition.confirm(edit self, receipt: Receipt) -> Progress {
 
   claim if result == :finished and (old self).is_sound() { @is_what_remains_of(old self) }
 
-  edit split = @split else return :unchanged
-  if receipt.from != @range.upper_half().id or receipt.end != split.sent { return :unchanged }
-  if split.leaving.block_count() > split.sent {
-    split.confirmed = split.sent
-    split.sent = split.leaving.close_block()
-    split.is_frozen = true
+  if @destination() != target { return :unchanged }
+  edit transfer = @transfer else return :unchanged
+  if end != transfer.sent { return :unchanged }
+  if transfer.leaving.block_count() > transfer.sent {
+    transfer.confirmed = transfer.sent
+    transfer.sent = transfer.leaving.close_block()
+    transfer.is_frozen = true
     return :needs_second_round
   }
 
-  @split = none
+  @transfer = none
   @range = @range.lower_half()
   :finished
 }
 
-// Stores a shipment in a new partition that nobody has used yet, unless it's a repeat.
+// Stores a shipment in a copy that nobody has used yet, unless it's a repeat.
 pub fn Partition.receive(edit self, take shipment: Shipment) {
   claim identical(@kept(), shipment.added_to((old self).kept()))
-  claim @range == old @range, @is_splitting() == (old self).is_splitting()
+  claim @range == old @range, @source == old @source, @destination() == (old self).destination()
 
   if shipment.start != @table.block_count() { return }
   @table.replay(take shipment.blocks)
 }
 
-pub fn Partition.receipt(self) -> Receipt { Receipt { from: @range.id, end: @table.block_count() } }
+// Returns how many blocks have arrived.
+pub fn Partition.receipt(self) -> Size { @table.block_count() }
+
+// Makes a copy the partition itself, once its source has given the names up.
+pub fn Partition.open(edit self) {
+  claim if (old self).is_sound() { @carries_on(old self) and @has_names_of(old self) }
+  claim @is_open(), @destination() == (old self).destination(), @range == old @range
+
+  // It arrived with the records of any names that were removed on the way.
+  @reclaim_space()
+  @source = none
+}

@@ -19,10 +19,20 @@ fn partition_of(numbers: [u64], depth: Int = 0) -> Partition {
   partition
 }
 
+// Where the first split's upper half goes.
+const new_place = Place { id: 1, node: 1 }
+
 fn ship(edit parent: Partition, edit child: Partition) -> Progress {
-  shipment = parent.shipment() else panic("it's splitting")
+  (target, shipment) = parent.shipment() else panic("it's sending")
   child.receive(shipment)
-  parent.confirm(child.receipt())
+  parent.confirm(target, child.receipt())
+}
+
+// Starts a split if one is due, as a node does, and returns true if it did.
+fn Partition.split_if_too_large(edit self, layout: Layout) -> Bool {
+  if not @is_due_to_split(layout) { return false }
+  @start_split(new_place.node)
+  true
 }
 
 test "a partition splits only when it's over the limit" {
@@ -60,10 +70,10 @@ test "changes during the first round are sent in a second, which freezes only th
 test "a repeat of the first round doesn't end the second or undo it" {
   var parent = partition_of([1, 2, 3, 4, 5]), child = Partition.new(first_range(1))
   expect parent.split_if_too_large(small)
-  first = try parent.shipment()
+  (_, first) = try parent.shipment()
   expect parent.remove(3, "3") == 3
   expect ship(edit parent, edit child) == :needs_second_round
-  expect parent.confirm(child.receipt()) == :unchanged
+  expect parent.confirm(new_place, child.receipt()) == :unchanged
   expect ship(edit parent, edit child) == :finished
   child.receive(first)
   expect child.numbers() == [1, 5]
@@ -73,7 +83,8 @@ test "a receipt from an earlier split doesn't end a later one" {
   var parent = partition_of([0, 1, 2, 4, 6, 8]), child = Partition.new(first_range(1))
   expect parent.split_if_too_large(small)
   expect ship(edit parent, edit child) == :finished and parent.split_if_too_large(small)
-  expect parent.confirm(child.receipt()) == :unchanged and parent.numbers() == [0, 2, 4, 6, 8]
+  expect parent.confirm(new_place, child.receipt()) == :unchanged
+    and parent.numbers() == [0, 2, 4, 6, 8]
 }
 
 test "a half that starts out empty still gets its later names" {

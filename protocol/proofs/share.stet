@@ -2,40 +2,67 @@
 // ../steps.stet proves from that what all of them do together.
 part of share
 
-pub spec fn Share.node_for(self, id: PartitionId) -> Size { placed(id, @home, @layout.node_count) }
-
 pub spec fn Share.is_same_share(self, other: Share) -> Bool {
   @layout == other.layout
     and @directory == other.directory
-    and @home == other.home
     and @node == other.node
+    and @map.has_origin_of(other.map)
 }
 
-// What a node can tell is right by itself. No open partition puts off a split that's due.
-pub spec fn Share.is_sound(self) -> Bool {
-  (every id: PartitionId {
-    if @partitions.get(id) is some(held) {
-      @node_for(id) == @node
-        and held.range.id == id
-        and if @map.knows(id) {
-          held.is_sound() and not held.is_due(@layout)
-        } else {
-          held.range.depth == first_depth(id) and not held.is_splitting()
-        }
+pub spec fn Share.is_open(self, id: PartitionId) -> Bool {
+  @partitions.get(id) is some(held) and held.is_open()
+}
+
+// This node can tell that the partition has nothing more to arrive.
+pub spec fn Share.is_past_arrival(self, id: PartitionId) -> Bool {
+  @is_open(id) or @map.last_node(id) > @node
+}
+
+// What a node can tell is right by itself.
+pub spec fn Share.is_sound(self, nodes: Roster) -> Bool {
+  nodes.layout == @layout and @map.is_for(@layout, @directory) and every id: PartitionId {
+    if @partitions.get(id) is some(held) { @can_hold(id, held, nodes) }
+  }
+}
+
+// The node knows the partition's children. No open partition puts off a split that's due.
+pub spec fn Share.can_hold(self, id: PartitionId, held: Partition, nodes: Roster) -> Bool {
+  @is_on_its_way(id, held, nodes)
+    and (every child: PartitionId {
+      not has_made(held.range, child) or @map.last_node(child) >= 0
+    })
+    and if held.is_open() {
+      @map.last_node(id) >= @node and held.is_sound() and not held.is_due(@layout)
     } else {
-      @node_for(id) != @node or not @map.knows(id)
+      not held.is_sending()
     }
-  }) and every child: PartitionId { @map.knows(child) or not @has_handed_over(child) }
 }
 
-pub spec fn Share.has_handed_over(self, child: PartitionId) -> Bool {
-  @partitions.get(parent_id(child)) is some(parent) and has_made(parent.range, child)
+// Neither the partition nor what it's sending is past the node that it belongs on.
+spec fn Share.is_on_its_way(self, id: PartitionId, held: Partition, nodes: Roster) -> Bool {
+  held.range.id == id
+    and nodes.permits(@directory, @here(id))
+    and if held.destination() is some(target) {
+      nodes.permits(@directory, target) and @here(id).is_before(target)
+    } else {
+      true
+    }
 }
 
 pub spec fn Share.is_unused(self) -> Bool {
-  (every id: PartitionId { id == 0 or not (@map.knows(id) or @partitions.has(id)) })
+  home = first_node(@layout, @directory, 0)
+  @map.is_for(@layout, @directory)
+    and (every id: PartitionId {
+      @map.last_node(id) == if id == 0 { home } else { -1 }
+    })
+    and (every id: PartitionId { @partitions.has(id) == (id == 0 and @node == home) })
     and (if @partitions.get(0) is some(first) {
-      first.range.depth == 0 and not first.is_splitting()
+      first.range.id == 0
+        and first.range.depth == 0
+        and first.is_open()
+        and first.is_sound()
+        and first.name_count() == 0
+        and not first.is_sending()
     } else {
       true
     })
@@ -46,50 +73,36 @@ pub spec fn Share.value_of(self, id: PartitionId, name: Name) -> u64? {
   (try @partitions.get(id)).value_of(name)
 }
 
-// The new partition that a message is about.
-pub spec fn child_in(body: Body) -> PartitionId {
-  match body {
-    :shipment(shipment) => shipment.to
-    :receipt(receipt) => receipt.from
-    :handed_over(id) => id
-  }
-}
-
-// The partition whose node it goes to.
-pub spec fn addressee(body: Body) -> PartitionId {
-  if body is :receipt(_) { parent_id(child_in(body)) } else { child_in(body) }
-}
-
 // Whether a message says just how things stand on this node.
-pub spec fn Share.stands_by(self, body: Body) -> Bool {
-  child_in(body) > 0 and match body {
-    :shipment(shipment) =>
-      @partitions.get(parent_id(shipment.to)) is some(parent) and parent.is_waiting_on(shipment)
-    :receipt(receipt) =>
-      @partitions.get(receipt.from) is some(child) and receipt.end == child.kept().size
-    :handed_over(id) => @map.knows(id)
+pub spec fn Share.could_send(self, message: Message) -> Bool {
+  opaque
+
+  message.directory == @directory and match message.body {
+    :shipment(shipment) => message.source.node == @node
+      and @partitions.get(message.source.id) is some(sender)
+      and sender.is_waiting_on(message.target, shipment)
+    :receipt(end) => message.target.node == @node
+      and @partitions.get(message.target.id) is some(arriving)
+      and arriving.source == message.source
+      and end == arriving.kept().size
+    :handed_over => @map.has_heard_of(message.target)
   }
 }
 
-pub spec fn Share.could_send(self, message: Message) -> Bool {
-  message.directory == @directory
-    and message.node == @node_for(addressee(message.body))
-    and @stands_by(message.body)
-}
-
-// It has only added to the outbox, and only messages that it stands by.
+// It has only added to the outbox, and only messages that it could send.
 pub spec fn Share.has_sent(self, before: [Message], outbox: [Message]) -> Bool {
   before.size <= outbox.size
     and (every i in 0..before.size { identical(outbox[i], before[i]) })
-    and every i in before.size..outbox.size { @could_send(outbox[i]) }
+    and (every i in before.size..outbox.size { @could_send(outbox[i]) })
+    and @has_kept(before, outbox)
 }
 
-// It has added just the shipment that this partition is waiting on.
-spec fn Share.has_shipped(self, id: PartitionId, before: [Message], outbox: [Message]) -> Bool {
-  outbox.size == before.size + 1
-    and @has_sent(before, outbox)
-    and outbox[before.size].body is :shipment(shipment)
-    and parent_id(shipment.to) == id
+pub spec fn Share.has_kept(self, before: [Message], outbox: [Message]) -> Bool {
+  every kind: Kind {
+    every target: Place {
+      @has_told(outbox, kind, target) or not @has_told(before, kind, target)
+    }
+  }
 }
 
 pub spec type Kind = shipment | receipt | handover
@@ -98,24 +111,36 @@ pub spec fn kind_of(body: Body) -> Kind {
   match body {
     :shipment(_) => :shipment
     :receipt(_) => :receipt
-    :handed_over(_) => :handover
+    :handed_over => :handover
   }
 }
 
-pub spec fn Share.has_told(self, outbox: [Message], kind: Kind, child: PartitionId) -> Bool {
+pub spec fn Share.has_told(self, outbox: [Message], kind: Kind, target: Place) -> Bool {
+  opaque
+
   any message in outbox {
-    @could_send(message) and kind_of(message.body) == kind and child_in(message.body) == child
+    @could_send(message) and kind_of(message.body) == kind and message.target == target
   }
 }
 
-pub spec fn Share.is_sending(self, child: PartitionId) -> Bool {
-  @partitions.get(parent_id(child)) is some(parent) and parent.is_splitting_to(child)
+// If this partition is sending, its shipment is on the way.
+pub spec fn Share.has_shipped(self, outbox: [Message], id: PartitionId) -> Bool {
+  target = @destination(id) else return true
+  @has_told(outbox, :shipment, target)
 }
 
-// It has repeated its side of this split, if it's waiting for the other.
-pub spec fn Share.has_resent(self, outbox: [Message], child: PartitionId) -> Bool {
-  (not @is_sending(child) or @has_told(outbox, :shipment, child))
-    and (@map.knows(child) or not @partitions.has(child) or @has_told(outbox, :receipt, child))
+pub spec fn Share.has_acknowledged(self, outbox: [Message], id: PartitionId) -> Bool {
+  @has_told(outbox, :receipt, @here(id))
+}
+
+pub spec fn Share.destination(self, id: PartitionId) -> Place? {
+  (try @partitions.get(id)).destination()
+}
+
+// It has repeated this partition's side of a transfer, if it's waiting for the other.
+pub spec fn Share.has_resent(self, outbox: [Message], id: PartitionId) -> Bool {
+  held = @partitions.get(id) else return true
+  if held.is_open() { @has_shipped(outbox, id) } else { @has_acknowledged(outbox, id) }
 }
 
 spec fn Share.splits_only_what_is_large(self, was: Share) -> Bool {
@@ -129,25 +154,32 @@ spec fn Share.splits_only_what_is_large(self, was: Share) -> Bool {
   }
 }
 
-// What's true after any step. Each split that it began has its shipment on the way.
-pub spec fn Share.follows(self, was: Share, before: [Message], outbox: [Message]) -> Bool {
-  @is_sound() and @is_same_share(was) and @has_sent(before, outbox) and every child: PartitionId {
-    if @is_sending(child) and not was.is_sending(child) { @has_told(outbox, :shipment, child) }
+// What's true after any step. Each transfer that it began has its shipment on the way.
+pub spec fn Share.follows(
+  self,
+  was: Share,
+  nodes: Roster,
+  before: [Message],
+  outbox: [Message],
+) -> Bool {
+  @is_sound(nodes) and @is_same_share(was) and @has_sent(before, outbox) and every id: PartitionId {
+    @destination(id) == was.destination(id) or @has_shipped(outbox, id)
   }
-}
-
-// The map has gained this partition and no other. Pass 0 for none.
-pub spec fn Share.has_learned(self, was: Share, learned: PartitionId) -> Bool {
-  every id: PartitionId { @map.knows(id) == (was.map.knows(id) or id == learned) }
 }
 
 pub spec fn Share.leaves_alone(self, was: Share, id: PartitionId) -> Bool {
   identical(@partitions.get(id), was.partitions.get(id))
 }
 
+pub spec fn Share.changes_only(self, was: Share, changed: PartitionId) -> Bool {
+  every id: PartitionId { id == changed or @leaves_alone(was, id) }
+}
+
+// The partition is open, and may have begun a transfer.
 pub spec fn Share.carries_on(self, was: Share, id: PartitionId) -> Bool {
   was.partitions.get(id) is some(earlier)
     and @partitions.get(id) is some(now)
+    and now.is_open()
     and now.carries_on(earlier)
 }
 
@@ -155,134 +187,147 @@ pub spec fn Share.keeps_names(self, was: Share, id: PartitionId) -> Bool {
   every name: Name { @value_of(id, name) == was.value_of(id, name) }
 }
 
-// A partition is open, and may have begun a split. Nothing else has changed, but for its names.
+// One partition carries on. Nothing else has changed, but for its names.
 pub spec fn Share.has_used(self, was: Share, used: PartitionId) -> Bool {
-  @has_learned(was, used)
-    and @carries_on(was, used)
-    and every id: PartitionId { id == used or @leaves_alone(was, id) }
+  @map.has_gained(was.map, @here(used)) and @carries_on(was, used) and @changes_only(was, used)
 }
 
-spec fn Share.has_split_if_due(
-  self,
-  was: Share,
-  id: PartitionId,
-  before: [Message],
-  outbox: [Message],
-) -> Bool {
-  earlier = was.partitions.get(id) else return true
-  if not earlier.is_sound() or earlier.range.id != id { return true }
-  @carries_on(was, id)
-    and @keeps_names(was, id)
-    and @partitions.get(id) is some(now)
-    and not now.is_due(@layout)
-    and if now.is_splitting() == earlier.is_splitting() {
-      identical(outbox, before)
-    } else {
-      @has_shipped(id, before, outbox)
-    }
-}
-
-spec fn Share.is_idle(self, id: PartitionId) -> Bool {
-  @partitions.get(id) is some(held)
+// This node has all of a partition, which may be due to start a transfer.
+spec fn Share.is_whole(self, id: PartitionId, nodes: Roster) -> Bool {
+  nodes.layout == @layout
+    and @map.is_for(@layout, @directory)
+    and @partitions.get(id) is some(held)
     and held.is_sound()
-    and held.range.id == id
-    and not held.is_splitting()
+    and @is_on_its_way(id, held, nodes)
 }
 
-spec fn Share.can_hand_over(self, child: PartitionId) -> Bool {
-  @is_idle(parent_id(child)) and (@is_idle(child) or not @partitions.has(child))
+spec fn Share.can_finish(self, parent: Place, child: Place, nodes: Roster) -> Bool {
+  parent.id != child.id
+    and nodes.permits(@directory, child)
+    and @is_open(parent.id)
+    and @is_whole(parent.id, nodes)
+    and (child.node != @node or @is_whole(child.id, nodes))
 }
 
-// An idle partition has begun a split if one was due, and its shipment is on the way.
-spec fn Share.has_woken(self, was: Share, id: PartitionId, outbox: [Message]) -> Bool {
+// A partition has begun a transfer if one was due.
+spec fn Share.has_woken(self, was: Share, id: PartitionId, nodes: Roster) -> Bool {
   @carries_on(was, id)
     and @keeps_names(was, id)
     and @partitions.get(id) is some(now)
+    and @is_on_its_way(id, now, nodes)
     and not now.is_due(@layout)
-    and every child: PartitionId {
-      not now.is_splitting_to(child) or @has_told(outbox, :shipment, child)
-    }
 }
 
-pub spec fn Share.has_stored(self, was: Share, shipment: Shipment) -> Bool {
-  @has_learned(was, 0)
-    and @partitions.has(shipment.to)
-    and identical(@blocks_of(shipment.to), shipment.added_to(was.blocks_of(shipment.to)))
-    and every id: PartitionId { id == shipment.to or @leaves_alone(was, id) }
+pub spec fn Share.has_stored(self, was: Share, source: Place, shipment: Shipment) -> Bool {
+  id = shipment.range.id
+  identical(@map, was.map)
+    and @changes_only(was, id)
+    and @partitions.get(id) is some(now)
+    and identical(now.kept(), shipment.added_to(was.blocks_of(id)))
+    and now.destination() == was.destination(id)
+    and if was.partitions.get(id) is some(earlier) {
+      now.range == earlier.range and now.source == earlier.source
+    } else {
+      now.range == shipment.range and now.source == source
+    }
 }
 
 pub spec fn Share.blocks_of(self, id: PartitionId) -> [Block] {
   if @partitions.get(id) is some(held) { held.kept() } else { [] }
 }
 
-pub spec fn Share.is_confirmed_by(self, receipt: Receipt) -> Bool {
-  @partitions.get(parent_id(receipt.from)) is some(parent) and parent.is_confirmed_by(receipt)
+pub spec fn Share.is_confirmed_by(self, source: Place, target: Place, end: Size) -> Bool {
+  @partitions.get(source.id) is some(sender) and sender.is_confirmed_by(target, end)
 }
 
-pub spec fn Share.has_begun_second_round(self, was: Share, parent: PartitionId) -> Bool {
-  @has_learned(was, 0)
+pub spec fn Share.has_begun_second_round(self, was: Share, id: PartitionId) -> Bool {
+  identical(@map, was.map)
+    and was.partitions.get(id) is some(earlier)
+    and @partitions.get(id) is some(now)
+    and now.is_open()
+    and now.is_second_round_of(earlier)
+    and @keeps_names(was, id)
+    and @changes_only(was, id)
+}
+
+pub spec fn Share.has_split(self, was: Share, parent: PartitionId, child: Place) -> Bool {
+  is_own = child.node == @node
+  @map.has_gained(was.map, child)
     and was.partitions.get(parent) is some(earlier)
     and @partitions.get(parent) is some(now)
-    and now.is_second_round_of(earlier)
-    and @keeps_names(was, parent)
-    and every id: PartitionId { id == parent or @leaves_alone(was, id) }
-}
-
-pub spec fn Share.has_finished(self, was: Share, child: PartitionId) -> Bool {
-  @has_learned(was, child)
-    and was.partitions.get(parent_id(child)) is some(earlier)
-    and @partitions.get(parent_id(child)) is some(now)
+    and now.is_open()
     and now.is_what_remains_of(earlier)
-    and (if was.partitions.has(child) {
-      @carries_on(was, child)
-    } else {
-      not @partitions.has(child)
-    })
-    and @keeps_names(was, child)
+    and (not is_own or (@carries_on(was, child.id) and @keeps_names(was, child.id)))
     and every id: PartitionId {
-      id == parent_id(child) or id == child or @leaves_alone(was, id)
+      id == parent or (is_own and id == child.id) or @leaves_alone(was, id)
     }
 }
 
-// Whether this node has all of a partition that a message would have it open.
-pub spec fn Share.is_ready_for(self, body: Body) -> Bool {
-  child = child_in(body)
-  would_open = not @map.knows(child) and match body {
-    :shipment(_) => false
-    :receipt(receipt) => @is_confirmed_by(receipt)
-      and @node_for(child) == @node
-      and @partitions.get(parent_id(child))?.leaving().size == some(receipt.end)
-    :handed_over(_) => true
-  }
-
-  child > 0
-    and @node_for(addressee(body)) == @node
-    and (not would_open or (@partitions.get(child) is some(held) and held.is_sound()))
+// Whether this node has all of any partition that a receipt would have it open.
+spec fn Share.can_confirm(self, source: Place, target: Place, end: Size) -> Bool {
+  would_open = not @map.has_heard_of(target)
+    and @is_confirmed_by(source, target, end)
+    and target.node == @node
+    and @partitions.get(source.id)?.leaving().size == some(end)
+  not would_open or (@partitions.get(target.id) is some(held) and held.is_sound())
 }
 
-pub spec fn Share.has_received(self, was: Share, body: Body, outbox: [Message]) -> Bool {
-  child = child_in(body)
-  if was.map.knows(child) {
-    return identical(self, was) and (body is not :receipt(_) or @has_told(outbox, :handover, child))
+// Whether a message is for this node, which has all of any partition that it would open.
+pub spec fn Share.is_ready_for(self, message: Message, nodes: Roster) -> Bool {
+  target = message.target
+  @is_sound(nodes) and message.node() == @node and match message.body {
+    :shipment(shipment) => shipment.range.id == target.id
+      and nodes.permits(@directory, target)
+      and every child: PartitionId { not has_made(shipment.range, child) }
+    :receipt(end) => @can_confirm(message.source, target, end)
+    :handed_over => @source_of(target.id) is none
+      or (@partitions.get(target.id) is some(held) and held.is_sound())
   }
+}
 
-  match body {
-    :shipment(shipment) => @has_stored(was, shipment) and @has_told(outbox, :receipt, child)
-    :receipt(receipt) => if was.is_confirmed_by(receipt) {
-      (@has_begun_second_round(was, parent_id(child)) and @has_told(outbox, :shipment, child))
-        or (@has_finished(was, child) and @has_told(outbox, :handover, child))
-    } else {
-      identical(self, was)
-    }
-    :handed_over(_) => @has_used(was, child) and @keeps_names(was, child)
+pub spec fn Share.has_confirmed(
+  self,
+  was: Share,
+  source: Place,
+  target: Place,
+  end: Size,
+  outbox: [Message],
+) -> Bool {
+  if was.map.has_heard_of(target) {
+    identical(self, was) and @has_told(outbox, :handover, target)
+  } else if not was.is_confirmed_by(source, target, end) {
+    identical(self, was)
+  } else if @map.has_heard_of(target) {
+    @has_split(was, source.id, target) and @has_told(outbox, :handover, target)
+  } else {
+    @has_begun_second_round(was, source.id) and @has_told(outbox, :shipment, target)
+  }
+}
+
+pub spec fn Share.has_received(self, was: Share, message: Message, outbox: [Message]) -> Bool {
+  id = message.target.id
+  match message.body {
+    :receipt(end) => @has_confirmed(was, message.source, message.target, end, outbox)
+    :shipment(_) if was.is_past_arrival(id) => identical(self, was)
+    :shipment(shipment) =>
+      @has_stored(was, message.source, shipment) and @has_acknowledged(outbox, id)
+    :handed_over if was.source_of(id) is none => identical(self, was)
+    :handed_over => @has_used(was, id) and @keeps_names(was, id)
   }
 }
 
 pub spec fn Share.has_answered(self, was: Share, request: Request, reply: Reply) -> Bool {
-  id = was.map.route(request.hash)
-  if not was.map.knows(request.guess) { return reply is :not_open and identical(self, was) }
-  owner = was.partitions.get(id)
-    else return reply is :redirect(map) and identical(map, was.map) and identical(self, was)
+  id = was.map.guess(request.hash).id
+  if was.map.last_node(request.guess.id) < 0 or not was.is_open(id) {
+    return identical(self, was)
+      and if was.is_past_arrival(request.guess.id) {
+        reply is :redirect(map) and identical(map, was.map)
+      } else {
+        reply is :not_open
+      }
+  }
+
+  owner = was.partitions.get(id) else return false
   if not owner.range.covers(request.hash) { return false }
   if request.action.is_change() and owner.is_frozen(request.hash) {
     return reply is :frozen and identical(self, was)
@@ -306,23 +351,19 @@ pub spec fn Share.has_answered(self, was: Share, request: Request, reply: Reply)
 }
 
 // If a node routes a hash to a partition of its own, that partition has the hash.
-proof fn a_node_knows_its_own(holder: Share, hash: u64) {
-  require holder.is_sound()
+proof fn a_node_knows_its_own(holder: Share, nodes: Roster, hash: u64) {
+  require holder.is_sound(nodes)
 
-  claim if holder.partitions.get(holder.map.route(hash)) is some(found) { found.range.covers(hash) }
+  spec id = holder.map.guess(hash).id
+  claim if holder.partitions.get(id) is some(found) { found.range.covers(hash) }
 
-  if holder.partitions.get(holder.map.route(hash)) is some(found) and not found.range.covers(hash) {
-    prove holder.has_handed_over(heir(found.range, hash))
+  if holder.partitions.get(id) is some(found) and not found.range.covers(hash) {
+    prove holder.map.last_node(heir(found.range, hash)) >= 0
   }
 }
 
-proof fn a_shipment_tells(sender: Share, id: PartitionId, outbox: [Message], at: Int) {
-  require 0 <= at < outbox.size, sender.could_send(outbox[at])
-  require outbox[at].body is :shipment(shipment) and parent_id(shipment.to) == id
+pub proof fn what_was_told_stays(sender: Share, before: [Message], outbox: [Message]) {
+  require before.size <= outbox.size, every i in 0..before.size { identical(outbox[i], before[i]) }
 
-  claim every child: PartitionId {
-    if sender.partitions.get(id) is some(held) and held.is_splitting_to(child) {
-      sender.has_told(outbox, :shipment, child)
-    }
-  }
+  claim sender.has_kept(before, outbox)
 }

@@ -1,26 +1,27 @@
-// The words that claims about a partition and its split use.
+// The words that claims about a partition and its transfers use.
 part of partition
 
 pub spec fn Partition.kept(self) -> [Block] { @table.log.blocks }
 
 pub spec fn Partition.leaving(self) -> [Block] {
-  if @split is some(split) { split.leaving.log.blocks } else { [] }
+  if @transfer is some(transfer) { transfer.leaving.log.blocks } else { [] }
 }
 
-pub spec fn Partition.sent(self) -> Int { @split?.sent else 0 }
-pub spec fn Partition.confirmed(self) -> Int { @split?.confirmed else 0 }
-pub spec fn Partition.is_in_second_round(self) -> Bool { @split?.is_frozen else false }
-pub spec fn Partition.name_count(self) -> Int { @table.size() + (@split?.leaving.size() else 0) }
+pub spec fn Partition.leaving_range(self) -> HashRange { @transfer?.range else @range }
+pub spec fn Partition.sent(self) -> Int { @transfer?.sent else 0 }
+pub spec fn Partition.confirmed(self) -> Int { @transfer?.confirmed else 0 }
+pub spec fn Partition.is_in_second_round(self) -> Bool { @transfer?.is_frozen else false }
+pub spec fn Partition.name_count(self) -> Int { @table.size() + (@transfer?.leaving.size() else 0) }
 
 pub spec fn Partition.is_due(self, layout: Layout) -> Bool {
-  not @is_splitting() and @name_count() > layout.size_limit and @range.depth < layout.max_depth
+  not @is_sending() and @name_count() > layout.size_limit and @range.depth < layout.max_depth
 }
 
 // A name's value, going by the records in either of the partition's tables.
 pub spec fn Partition.value_of(self, name: Name) -> u64? {
   opaque
 
-  if @is_splitting() {
+  if @is_sending() {
     value_in(@kept(), name) else value_in(@leaving(), name)
   } else {
     value_in(@kept(), name)
@@ -37,28 +38,28 @@ pub spec fn fits(blocks: [Block], range: HashRange) -> Bool {
 
 // This is true of every partition but a copy that's still arriving.
 pub spec fn Partition.is_sound(self) -> Bool {
-  split = @split else return fits(@kept(), @range)
+  transfer = @transfer else return fits(@kept(), @range)
   @range.depth < deepest
+    and transfer.range == @range.upper_half()
     and fits(@kept(), @range.lower_half())
-    and fits(@leaving(), @range.upper_half())
-    and split.confirmed <= split.sent <= split.leaving.log.closed_count()
-    and (not split.is_frozen or split.sent == @leaving().size)
+    and fits(@leaving(), transfer.range)
+    and transfer.confirmed <= transfer.sent <= transfer.leaving.log.closed_count()
+    and (not transfer.is_frozen or transfer.sent == @leaving().size)
 }
 
-pub spec fn Partition.is_splitting_to(self, child: PartitionId) -> Bool {
-  @is_splitting() and @range.depth < deepest and @range.upper_half().id == child
-}
+pub spec fn Partition.is_sending_to(self, target: Place) -> Bool { @destination() == target }
 
 // Whether this is the shipment of the round that's under way.
-pub spec fn Partition.is_waiting_on(self, shipment: Shipment) -> Bool {
-  @is_splitting_to(shipment.to)
+pub spec fn Partition.is_waiting_on(self, target: Place, shipment: Shipment) -> Bool {
+  @is_sending_to(target)
+    and shipment.range == @leaving_range()
     and shipment.start == @confirmed()
     and shipment.end() == @sent()
     and is_copy(shipment.blocks, @leaving(), shipment.start)
 }
 
-pub spec fn Partition.is_confirmed_by(self, receipt: Receipt) -> Bool {
-  @is_splitting_to(receipt.from) and receipt.end == @sent()
+pub spec fn Partition.is_confirmed_by(self, target: Place, end: Size) -> Bool {
+  @is_sending_to(target) and end == @sent()
 }
 
 pub spec fn Shipment.end(self) -> Int { @start + @blocks.size }
@@ -81,31 +82,35 @@ spec fn Partition.keeps_what_was_sent(self, was: Partition) -> Bool {
     and identical(@leaving()[..was.sent()], was.leaving()[..was.sent()])
 }
 
-// The next three are the ways that an open partition can change. Here a split may have begun, but
-// none has got further.
+// The next three are the ways that an open partition can change. Here a transfer may have begun,
+// but none has got further.
 pub spec fn Partition.carries_on(self, was: Partition) -> Bool {
   @is_sound()
     and @range == was.range
     and @confirmed() == was.confirmed()
     and @is_in_second_round() == was.is_in_second_round()
-    and (not was.is_splitting()
-      or (@is_splitting() and @sent() == was.sent() and @keeps_what_was_sent(was)))
+    and (not was.is_sending()
+      or (@destination() == was.destination()
+        and @sent() == was.sent()
+        and @keeps_what_was_sent(was)))
 }
 
 pub spec fn Partition.is_second_round_of(self, was: Partition) -> Bool {
   @is_sound()
     and @range == was.range
+    and @destination() == was.destination()
     and @is_in_second_round()
     and not was.is_in_second_round()
     and @confirmed() == was.sent()
     and @keeps_what_was_sent(was)
 }
 
-// The split had nothing left to send, and this is its lower half, which may be splitting again.
+// The split had nothing left to send, and this is its lower half, which may be sending again.
 pub spec fn Partition.is_what_remains_of(self, was: Partition) -> Bool {
   @is_sound()
     and was.sent() == was.leaving().size
     and was.range.depth < deepest
+    and was.leaving_range() == was.range.upper_half()
     and @range == was.range.lower_half()
     and @confirmed() == 0
     and every name: Name {
@@ -113,15 +118,18 @@ pub spec fn Partition.is_what_remains_of(self, was: Partition) -> Bool {
     }
 }
 
-// A copy of all the blocks that are leaving has just the names of the upper half.
-pub proof fn a_full_copy_has_the_upper_half(parent: Partition, child: Partition) {
-  require parent.is_sound(), parent.is_splitting(), not child.is_splitting()
-  require child.range == parent.range.upper_half(), identical(child.kept(), parent.leaving())
+// A copy of all the blocks that are leaving has just the names of the range that's leaving.
+pub proof fn a_full_copy_has_what_is_leaving(sender: Partition, arrived: Partition) {
+  require sender.is_sound(), sender.is_sending(), not arrived.is_sending()
+  require arrived.range == sender.leaving_range(), identical(arrived.kept(), sender.leaving())
 
-  claim child.is_sound()
+  claim arrived.is_sound()
   claim every name: Name {
-    child.value_of(name) == if child.range.covers(name.hash) { parent.value_of(name) } else { none }
+    arrived.value_of(name)
+      == if arrived.range.covers(name.hash) { sender.value_of(name) } else { none }
   }
+
+  the_halves_divide(sender.range)
 }
 
 pub proof fn names_stay_in_range(holder: Partition, name: Name) {
