@@ -35,8 +35,9 @@ pub type Reply = previous(u64?) | page(Page) | redirect(PlaceMap) | frozen | not
 // delayed, repeated or lost. No two transfers have the same target.
 pub data Message { directory: DirectoryId, source: Place, target: Place, body: Body }
 
-// A receipt says how many blocks the target now has.
-pub type Body = shipment(Shipment) | receipt(Size) | handed_over
+// A shipment comes with the places of its range's children, so that its new node can redirect to
+// them. A receipt says how many blocks the target now has.
+pub type Body = shipment(Shipment, List<Place>) | receipt(Size) | handed_over
 
 // Returns the node that it goes to.
 pub fn Message.node(self) -> Size {

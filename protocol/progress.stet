@@ -17,7 +17,7 @@ pub spec fn drives(spread: Spread, message: Message, target: Place) -> Bool {
   if message.directory != spread.directory or message.target != target { return false }
   match stage(spread, target) {
     :sending(round) => match message.body {
-      :shipment(shipment) => shipment.start == round.confirmed and shipment.end() == round.sent
+      :shipment(shipment, _) => shipment.start == round.confirmed and shipment.end() == round.sent
       :receipt(end) => end == round.sent
       :handed_over => false
     }
@@ -55,7 +55,7 @@ pub spec fn is_progress(
   is_driven(now, outbox, target)
     and (not is_in_second_round(was, target)
       or now.has_reached(target)
-      or (is_unmoved and message.body is :shipment(_) and has_receipt(now, outbox, target)))
+      or (is_unmoved and message.body is :shipment(_, _) and has_receipt(now, outbox, target)))
 }
 
 proof fn what_a_node_tells_drives(spread: Spread, number: Size, outbox: [Message], target: Place) {
@@ -77,7 +77,7 @@ proof fn what_a_node_tells_drives(spread: Spread, number: Size, outbox: [Message
   }
 
   prove every message: Message {
-    if sender.could_send(message) and message.body is :shipment(_) {
+    if sender.could_send(message) and message.body is :shipment(_, _) {
       drives(spread, message, message.target)
     }
   } by {
@@ -145,7 +145,7 @@ proof fn its_own_transfer_progresses(
   if identical(now.shares[number], was.shares[number]) {
     prove identical(now, was)
     prove is_progress(was, now, message, outbox, target)
-  } else if message.body is :shipment(_) {
+  } else if message.body is :shipment(_, _) {
     prove stage(now, target) == stage(was, target)
     prove is_progress(was, now, message, outbox, target)
   } else if message.body is :handed_over {
@@ -263,7 +263,7 @@ pub spec fn is_on_course(
   stage(now, target) == stage(start, target)
     and (has_one_to_come or has_receipt(now, outbox, target))
     and every i in 0..done {
-      not drives(start, arriving[i], target) or arriving[i].body is :shipment(_)
+      not drives(start, arriving[i], target) or arriving[i].body is :shipment(_, _)
     }
 }
 

@@ -5,7 +5,7 @@ part proofs/share
 import ../routing/family { a_split_makes_one_child, has_made, heir, parent_id }
 import ../routing/hash_range { PartitionId, first_range }
 import ../routing/layout { DirectoryId, Layout, Place }
-import ../routing/place_map { PlaceMap }
+import ../routing/place_map { PlaceMap, are_children }
 import ../routing/roster { Roster, first_node }
 import ../storage/block { Block, Name, Record }
 import ../storage/partition { Partition, Shipment }
@@ -64,7 +64,10 @@ pub fn Share.answer(
     :remove => :previous(partition.remove(request.hash, request.name))
     :create(value) => {
       previous = partition.insert(Record { hash: request.hash, name: request.name, value })
-      if partition.is_due_to_split(@layout) and @start_if_due(id, nodes) { @ship(id, edit outbox) }
+
+      // An addition can't move a directory that's unused, so its first name starts any move.
+      may_be_due = partition.size() == 1 or partition.is_due_to_split(@layout)
+      if may_be_due and @start_if_due(id, nodes) { @ship(id, edit outbox) }
       :previous(previous)
     }
   }
@@ -82,12 +85,29 @@ pub fn Share.receive(edit self, take message: Message, nodes: Roster, edit outbo
 
   Message { source, target, body, .. } = take message
   match take body {
-    :shipment(shipment) => @store(source, shipment, edit outbox)
+    :shipment(shipment, children) => @store(source, shipment, children, edit outbox)
     :receipt(end) => @confirm(source, target, end, nodes, edit outbox)
     :handed_over => if @source_of(target.id) is not none {
       @open(target.id, nodes)
       @ship(target.id, edit outbox)
     }
+  }
+}
+
+// Starts to move each open partition that now belongs on another node. One that's arriving or
+// sending is looked at when it has finished.
+pub fn Share.start_moves(edit self, nodes: Roster, edit outbox: List<Message>) {
+  claim if (old self).is_sound(nodes) {
+    @follows(old self, nodes, old outbox, outbox) and @has_only_begun_moves(old self)
+  }
+
+  for id in @partitions.keys() {
+    invariant @splits_only_what_is_large(old self)
+    invariant if (old self).is_sound(nodes) {
+      @follows(old self, nodes, old outbox, outbox) and @has_only_begun_moves(old self)
+    }
+
+    if @partition(id).is_open() and @start_if_due(id, nodes) { @ship(id, edit outbox) }
   }
 }
 
@@ -128,18 +148,25 @@ fn Share.turn_away(self, guess: PartitionId) -> Reply {
   if @has_opened(guess) { :redirect(@map) } else { :not_open }
 }
 
-fn Share.store(edit self, source: Place, take shipment: Shipment, edit outbox: List<Message>) {
+fn Share.store(
+  edit self,
+  source: Place,
+  take shipment: Shipment,
+  children: [Place],
+  edit outbox: List<Message>,
+) {
   spec arriving = old shipment.range.id
   claim @splits_only_what_is_large(old self)
   claim @is_same_share(old self), @has_sent(old outbox, outbox)
   claim if (old self).is_past_arrival(arriving) {
     identical(self, old self)
   } else {
-    @has_stored(old self, source, shipment) and @has_acknowledged(outbox, arriving)
+    @has_stored(old self, source, shipment, children) and @has_acknowledged(outbox, arriving)
   }
 
   id = shipment.range.id
   if @has_opened(id) { return }
+  @map.extend(children)
   @partitions.get_or_insert_by(id, () => Partition.new(shipment.range, source)).receive(shipment)
   @acknowledge(id, edit outbox)
 }
@@ -164,7 +191,8 @@ fn Share.confirm(
   match @partition(source.id).confirm(target, end) {
     :unchanged => {}
     :needs_second_round => @ship(source.id, edit outbox)
-    :finished => {
+    :moved => @finish_move(source, target, edit outbox)
+    :split => {
       proof a_split_makes_one_child((old self).partition(source.id).range)
       @finish_split(source, target, nodes, edit outbox)
     }
@@ -205,6 +233,19 @@ fn Share.finish_split(
   @ship(parent.id, edit outbox)
 }
 
+// The same for a move. All that stays here is the new place, in the map.
+fn Share.finish_move(edit self, source: Place, target: Place, edit outbox: List<Message>) {
+  claim @is_same_share(old self),
+    @has_sent(old outbox, outbox),
+    @has_told(outbox, :handover, target)
+  claim @changes_only(old self, source.id), not @partitions.has(source.id)
+  claim if target.node >= @map.first_node(target.id) { @map.has_gained(old @map, target) }
+
+  @map.add(target)
+  @partitions.swap_remove(source.id)
+  @post(@message(source, target, :handed_over), edit outbox)
+}
+
 fn Share.open(edit self, id: PartitionId, nodes: Roster) {
   claim @splits_only_what_is_large(old self)
   claim @is_same_share(old self), @changes_only(old self, id)
@@ -217,7 +258,8 @@ fn Share.open(edit self, id: PartitionId, nodes: Roster) {
   _ = @start_if_due(id, nodes)
 }
 
-// Starts a split if one is due, and returns true if it did. The caller then has to ship it.
+// Starts a move or a split if one is due, and returns true if it did. The caller then has to ship
+// it.
 fn Share.start_if_due(edit self, id: PartitionId, nodes: Roster) -> Bool {
   claim @splits_only_what_is_large(old self)
   claim @is_same_share(old self), identical(@map, old @map), @changes_only(old self, id)
@@ -227,9 +269,17 @@ fn Share.start_if_due(edit self, id: PartitionId, nodes: Roster) -> Bool {
   }
 
   edit partition = @partitions.get(id) else panic("a node only starts what it holds")
-  if not partition.is_due_to_split(@layout) { return false }
-  partition.start_split(nodes.node_for(@directory, partition.range.upper_half().id))
-  true
+  if partition.is_sending() { return false }
+
+  // Moving comes first, since the upper half may belong on the node that this one is leaving.
+  target = nodes.node_for(@directory, id)
+  if target != @node {
+    partition.start_move(target)
+  } else if partition.is_due_to_split(@layout) {
+    partition.start_split(nodes.node_for(@directory, partition.range.upper_half().id))
+  }
+
+  partition.is_sending()
 }
 
 // Sends whatever the partition's transfer is waiting to have confirmed, if it has one.
@@ -237,7 +287,8 @@ fn Share.ship(self, id: PartitionId, edit outbox: List<Message>) {
   claim @has_sent(old outbox, outbox), @has_shipped(outbox, id)
 
   (target, shipment) = @partition(id).shipment() else return
-  @post(@message(@here(id), target, :shipment(shipment)), edit outbox)
+  children = @map.children_of(shipment.range)
+  @post(@message(@here(id), target, :shipment(shipment, children)), edit outbox)
 }
 
 // Tells an arriving copy's source how much of it has arrived.

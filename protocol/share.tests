@@ -24,8 +24,12 @@ fn splitting_pair() -> Pair {
 fn Pair.place_of(self, id: PartitionId) -> Place { Place { id, node: @nodes.node_for(7, id) } }
 
 fn Pair.ask(edit self, id: PartitionId, action: Action, n: u64) -> Reply {
-  request = Request { directory: 7, hash: n, name: "{n}", action, guess: @place_of(id) }
-  @shares[request.guess.node].answer(request, @nodes, edit @in_flight)
+  @ask_at(@place_of(id), action, n)
+}
+
+fn Pair.ask_at(edit self, guess: Place, action: Action, n: u64) -> Reply {
+  request = Request { directory: 7, hash: n, name: "{n}", action, guess }
+  @shares[guess.node].answer(request, @nodes, edit @in_flight)
 }
 
 fn Pair.handover(self) -> Message? { @shares[@home].handover(@place_of(0), @place_of(1)) }
@@ -108,5 +112,40 @@ test "a half that arrives over the limit splits again" {
   var pair = splitting_pair()
   for n in [u64(7), 9] { _ = pair.ask(0, :create(n), n) }
   pair.deliver(5)
-  expect pair.in_flight is [message] and message.body is :shipment(_) and message.target.id == 3
+  expect pair.in_flight is [message] and message.body is :shipment(_, _) and message.target.id == 3
+}
+
+// The split is over, and enough nodes have been added that partition 0 is on its way to one.
+fn moving_pair() -> Pair {
+  var pair = splitting_pair()
+  pair.deliver(3)
+  while pair.place_of(0).node == pair.home {
+    pair.nodes.add_nodes(1)
+    pair.shares.push(Share.new(pair.nodes.layout, 7, pair.shares.size))
+  }
+
+  pair.shares[pair.home].start_moves(pair.nodes, edit pair.in_flight)
+  pair
+}
+
+test "a moving partition answers on its old node, and opens on its new one by the handover" {
+  var pair = moving_pair()
+  before = Place { id: 0, node: pair.home }
+  for _ in 0..2 {
+    expect pair.ask_at(before, :lookup, 2) is :previous(some(2))
+    expect pair.ask(0, :lookup, 2) is :not_open
+    pair.deliver(1)
+  }
+
+  expect pair.ask_at(before, :lookup, 2) is :redirect(map) and map.route(2) == pair.place_of(0)
+  expect pair.ask(0, :lookup, 2) is :not_open and pair.shares[pair.home].partitions.is_empty()
+  pair.deliver(1)
+  expect pair.ask(0, :lookup, 2) is :previous(some(2))
+}
+
+test "a partition's new node redirects to the children that it made before it moved" {
+  var pair = moving_pair()
+  pair.deliver(3)
+  expect pair.ask(0, :lookup, 3) is :redirect(map)
+    and map.route(3) == Place { id: 1, node: 1 - pair.home }
 }

@@ -6,7 +6,7 @@ import ../routing/family {
 }
 import ../routing/hash_range { Depth, PartitionId, deepest, id_at, ids_grow_with_depth }
 import ../routing/layout { DirectoryId, Place }
-import ../routing/place_map { PlaceMap }
+import ../routing/place_map { PlaceMap, are_children }
 import ../routing/roster { Roster, first_node }
 import ../storage/block { Name }
 import ../storage/partition { Partition, is_copy, names_stay_in_range }
@@ -152,9 +152,10 @@ pub spec fn Spread.allows(self, message: Message) -> Bool {
   source = message.source
   target = message.target
   match message.body {
-    :shipment(shipment) => shipment.range.id == target.id
+    :shipment(shipment, children) => shipment.range.id == target.id
       and @roster.permits(@directory, target)
-      and (every child: PartitionId { not has_made(shipment.range, child) })
+      and are_children(children, shipment.range)
+      and (every child in children { @leads_on(child) })
       and (@is_past_arrival(target)
         or @has_arrived(target, shipment.end())
         or (@held_at(source) is some(sender) and sender.is_waiting_on(target, shipment)))

@@ -269,12 +269,23 @@ proof fn carrying_on_is_safe(was: Spread, now: Spread, number: Size) {
   }
 }
 
-proof fn storing_is_safe(was: Spread, now: Spread, message: Message, shipment: Shipment) {
+proof fn storing_is_safe(
+  was: Spread,
+  now: Spread,
+  message: Message,
+  shipment: Shipment,
+  children: List<Place>,
+) {
   spec target = message.target
 
   require was.is_sound(), differs_at(was, now, target.node), not was.is_past_arrival(target)
-  require was.allows(message), identical(message.body, :shipment(shipment))
-  require now.shares[target.node].has_stored(was.shares[target.node], message.source, shipment)
+  require was.allows(message), identical(message.body, :shipment(shipment, children))
+  require now.shares[target.node].has_stored(
+    was.shares[target.node],
+    message.source,
+    shipment,
+    children,
+  )
 
   claim is_safe_step(was, now), has_same_names(was, now)
   claim every other: Place { stage(now, other) == stage(was, other) }
@@ -454,6 +465,36 @@ proof fn splitting_is_safe(was: Spread, now: Spread, parent: Place, child: Place
   }
 }
 
+proof fn moving_is_safe(was: Spread, now: Spread, source: Place, target: Place) {
+  require was.is_sound(), differs_at(was, now, source.node), has_caught_up(was, source, target)
+  require target.id == source.id, now.shares[source.node].has_moved(was.shares[source.node], target)
+
+  claim is_safe_step(was, now),
+    has_same_names(was, now),
+    advances_only(was, now, source.node, target)
+
+  // A move changes no partition's range.
+  claim every id: PartitionId { now.partition(id)?.range == was.partition(id)?.range }
+
+  giving_up_moves_one(was, now, source, target)
+  transfer_basics(was, source, target)
+  a_copy_is_ready(was, source, target)
+  prove every place: Place {
+    place == source or identical(now.held_at(place), was.held_at(place))
+  }
+
+  prove was.shares[source.node].node == source.node by { all_basics(was) }
+  prove every id: PartitionId {
+    id == source.id or identical(now.partition(id), was.partition(id))
+  }
+
+  prove identical(now.partition(source.id), was.held_at(target))
+  prove every id: PartitionId { now.agrees_with_parent(id) } by { basics(was, id) }
+  prove now.is_in_step(source), now.is_in_step(target)
+  handing_over_is_safe(was, now, source, target)
+  prove every hash: u64 { now.owner(hash) == was.owner(hash) }
+}
+
 pub proof fn a_node_sends_what_is_allowed(spread: Spread, number: Size) {
   require spread.is_sound(), number < spread.shares.size
 
@@ -511,20 +552,24 @@ pub proof fn receiving_is_safe(was: Spread, now: Spread, message: Message, outbo
   claim is_safe_step(was, now),
     has_same_names(was, now),
     advances_only(was, now, number, message.target)
-  claim if message.body is :shipment(_) { stage(now, message.target) == stage(was, message.target) }
+  claim if message.body is :shipment(_, _) {
+    stage(now, message.target) == stage(was, message.target)
+  }
 
   a_node_is_ready_for_what_is_allowed(was, message)
   if identical(now.shares[number], was.shares[number]) {
     // The message changed nothing, as when it's a repeat.
     prove identical(now, was)
-  } else if message.body is :shipment(shipment) {
-    storing_is_safe(was, now, message, shipment)
+  } else if message.body is :shipment(shipment, children) {
+    storing_is_safe(was, now, message, shipment, children)
   } else if message.body is :handed_over {
     using_is_safe(was, now, message.target)
-  } else if now.shares[number].map.has_heard_of(message.target) {
-    splitting_is_safe(was, now, message.source, message.target)
-  } else {
+  } else if not now.shares[number].map.has_heard_of(message.target) {
     a_second_round_is_safe(was, now, message.source, message.target)
+  } else if message.target.id == message.source.id {
+    moving_is_safe(was, now, message.source, message.target)
+  } else {
+    splitting_is_safe(was, now, message.source, message.target)
   }
 }
 

@@ -10,6 +10,7 @@
 //     depth 3   0  4  2  6  1  5  3  7
 //
 // So an id says which split made it, and nobody has to hand ids out.
+import ./family { a_split_makes_one_child, has_made }
 
 // A name's hash has 64 bits, and the index inside a partition needs the upper ones for itself.
 pub const deepest = 32
@@ -50,6 +51,24 @@ pub fn HashRange.upper_half(self) -> HashRange {
   require @depth < deepest
 
   HashRange { id: @id + (1 << @depth), depth: @depth + 1 }
+}
+
+// Returns the partitions that this one has made, in shrinking to this range.
+pub fn HashRange.children(self) -> List<PartitionId> {
+  claim every child: PartitionId { result.has(child) == has_made(self, child) }
+
+  var children = List<PartitionId>(), earlier = first_range(@id)
+  while earlier.depth < @depth {
+    invariant earlier.id == @id, earlier.depth <= @depth
+    invariant every child: PartitionId { children.has(child) == has_made(earlier, child) }
+    decreases @depth - earlier.depth
+
+    proof a_split_makes_one_child(earlier)
+    children.push(earlier.upper_half().id)
+    earlier = earlier.lower_half()
+  }
+
+  children
 }
 
 // Returns where a hash comes in a listing. Its bits are reversed, so that a range is a run of

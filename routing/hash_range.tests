@@ -4,6 +4,7 @@ test "partition 1 splits into 1 and 3, and then 3 into 3 and 7" {
   expect one.upper_half() == HashRange { id: 3, depth: 2 }
   expect one.upper_half().upper_half() == HashRange { id: 7, depth: 3 }
   expect parent_of(7) == 3 and parent_of(3) == 1 and parent_of(1) == 0
+  expect one.children().is_empty() and HashRange { id: 1, depth: 4 }.children() == [3, 5, 9]
 }
 
 test "a directory's first partition has every hash" (hash: u64) {

@@ -3,8 +3,8 @@
 //
 // A partition only ever moves to a higher node. So of two reports the higher is the later, and a
 // map needs no history of additions.
-import ./family { starts_with }
-import ./hash_range { PartitionId }
+import ./family { has_made, starts_with }
+import ./hash_range { HashRange, PartitionId }
 import ./layout { DirectoryId, Layout, NodeCount, Place, node_of }
 import ./node_table { NodeTable }
 import ./roster { first_node, placed }
@@ -59,6 +59,16 @@ pub fn PlaceMap.add(edit self, place: Place) {
   if place.node > node_of(place.id, @home, @node_count) { @moves.raise(place.id, place.node) }
 }
 
+pub fn PlaceMap.extend(edit self, places: [Place]) {
+  claim @has_origin_of(old self), @has_gained_all(old self, places)
+
+  for _done, place in places {
+    invariant @has_origin_of(old self), @has_gained_all(old self, places[.._done])
+
+    @add(place)
+  }
+}
+
 pub fn PlaceMap.add_all(edit self, other: PlaceMap) {
   claim @has_origin_of(old self)
   claim every id: PartitionId {
@@ -86,6 +96,16 @@ pub fn PlaceMap.add_all(edit self, other: PlaceMap) {
 
 // Returns the last known place of each partition that it knows, in the order of their ids.
 pub fn PlaceMap.places(self) -> List<Place> { @splits.partitions().map(id => @place_of(id)) }
+
+// Returns the last known places of the partitions that this range has made.
+pub fn PlaceMap.children_of(self, range: HashRange) -> List<Place> {
+  claim are_children(result, range)
+  claim every place in result {
+    @last_node(place.id) == place.node or @last_node(place.id) < 0
+  }
+
+  range.children().map(child => @place_of(child))
+}
 
 pub fn PlaceMap.size_in_bytes(self) -> Int { @splits.size_in_bytes() + @moves.size_in_bytes() }
 
@@ -119,6 +139,23 @@ pub spec fn PlaceMap.has_gained(self, was: PlaceMap, place: Place) -> Bool {
   every id: PartitionId {
     @last_node(id)
       == if id == place.id { max(was.last_node(id), place.node) } else { was.last_node(id) }
+  }
+}
+
+pub spec fn PlaceMap.has_gained_all(self, was: PlaceMap, places: [Place]) -> Bool {
+  if any place in places { place.node < was.first_node(place.id) } { return true }
+  (every place in places { @has_heard_of(place) }) and every id: PartitionId {
+    @last_node(id) == was.last_node(id)
+      or (@last_node(id) > was.last_node(id) and places.has(Place { id, node: @last_node(id) }))
+  }
+}
+
+// Whether these are places of just the partitions that this range has made.
+pub spec fn are_children(places: [Place], range: HashRange) -> Bool {
+  opaque
+
+  (every place in places { has_made(range, place.id) }) and every child: PartitionId {
+    not has_made(range, child) or any place in places { place.id == child }
   }
 }
 

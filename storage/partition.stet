@@ -1,12 +1,13 @@
-// One range of a directory's names, and the sending side of its split.
+// One range of a directory's names, and the transfers that take them to another node. A split sends
+// the upper half of the range, and a move sends all of it.
 //
-// A split has up to two rounds, and this partition answers for all of its names until both are
+// A transfer has up to two rounds, and this partition answers for all of its names until both are
 // over.
-// 1. The names in the upper half go into a table of their own, whose blocks are sent to the new
-//    partition. They can still be changed, which adds blocks to that table.
-// 2. If any were, those blocks are sent too. Now changes to the upper half have to wait, or a busy
-//    folder's split would never catch up. Lookups go on.
-// Once the receiver has confirmed every block, one step gives the upper half up.
+// 1. The names that are leaving go into a table of their own, whose blocks are sent to the other
+//    node. They can still be changed, which adds blocks to that table.
+// 2. If any were, those blocks are sent too. Now changes to those names have to wait, or a busy
+//    folder's transfer would never catch up. Lookups go on.
+// Once the receiver has confirmed every block, one step gives the names up.
 part proofs/partition
 
 import ../routing/hash_range {
@@ -40,7 +41,7 @@ type Transfer {
 pub data Shipment { range: HashRange, start: Size, blocks: List<Block> }
 
 // What a receipt did to a transfer.
-pub type Progress = unchanged | needs_second_round | finished
+pub type Progress = unchanged | needs_second_round | split | moved
 
 pub fn Partition.new(range: HashRange, source: Place? = none) -> Partition {
   claim result.range == range, result.source == source, result.is_sound(), not result.is_sending()
@@ -62,6 +63,8 @@ pub fn Partition.is_sending(self) -> Bool { @transfer is not none }
 pub fn Partition.is_splitting(self) -> Bool {
   @transfer is some(transfer) and transfer.range.id != @range.id
 }
+
+pub fn Partition.is_moving(self) -> Bool { @is_sending() and not @is_splitting() }
 
 // Returns where it's sending names, if it is.
 pub fn Partition.destination(self) -> Place? {
@@ -187,6 +190,19 @@ pub fn Partition.start_split(edit self, node: Size) {
   @transfer = Transfer { range: @range.upper_half(), node, leaving, sent }
 }
 
+// Starts to send the whole partition to a node.
+pub fn Partition.start_move(edit self, node: Size) {
+  require not @is_sending()
+
+  claim @destination() == Place { id: @range.id, node }
+  claim @range == old @range, @name_count() == (old self).name_count()
+  claim if (old self).is_sound() { @carries_on(old self) and @has_names_of(old self) }
+
+  var leaving = replace(edit @table, Table.new())
+  sent = leaving.close_block()
+  @transfer = Transfer { range: @range, node, leaving, sent }
+}
+
 // Returns the blocks that a transfer is waiting to have confirmed, and where they go.
 pub fn Partition.shipment(self) -> (Place, Shipment)? {
   claim (result is not none) == @is_sending()
@@ -198,17 +214,18 @@ pub fn Partition.shipment(self) -> (Place, Shipment)? {
 }
 
 // Takes a receipt for the first `end` blocks. It may be a repeat, or be from an earlier round or an
-// earlier transfer.
+// earlier transfer. After `:moved`, the caller drops the partition.
 pub fn Partition.confirm(edit self, target: Place, end: Size) -> Progress {
-  claim @range == if result == :finished { (old @range).lower_half() } else { old @range }
+  claim @range == if result == :split { (old @range).lower_half() } else { old @range }
   claim (result != :unchanged) == (old self).is_confirmed_by(target, end), @source == old @source
-  claim @destination() == if result == :finished { none } else { (old self).destination() }
-  claim if result == :unchanged { identical(self, old self) }
+  claim @destination() == if result == :split { none } else { (old self).destination() }
+  claim if result is :unchanged | :moved { identical(self, old self) }
+  claim if result == :moved { @is_moving() and @leaving().size <= @sent() }
   claim if result == :needs_second_round and (old self).is_sound() {
     @is_second_round_of(old self) and @has_names_of(old self)
   }
 
-  claim if result == :finished and (old self).is_sound() { @is_what_remains_of(old self) }
+  claim if result == :split and (old self).is_sound() { @is_what_remains_of(old self) }
 
   if @destination() != target { return :unchanged }
   edit transfer = @transfer else return :unchanged
@@ -220,9 +237,10 @@ pub fn Partition.confirm(edit self, target: Place, end: Size) -> Progress {
     return :needs_second_round
   }
 
+  if @is_moving() { return :moved }
   @transfer = none
   @range = @range.lower_half()
-  :finished
+  :split
 }
 
 // Stores a shipment in a copy that nobody has used yet, unless it's a repeat.
@@ -242,7 +260,8 @@ pub fn Partition.open(edit self) {
   claim if (old self).is_sound() { @carries_on(old self) and @has_names_of(old self) }
   claim @is_open(), @destination() == (old self).destination(), @range == old @range
 
-  // It arrived with the records of any names that were removed on the way.
-  @reclaim_space()
+  // It arrived with the records of any names that were removed on the way. Each round also
+  // leaves a block part full, and those would add up over a partition's moves.
+  if @source?.id == @range.id { @table.rewrite() } else { @table.reclaim_space() }
   @source = none
 }

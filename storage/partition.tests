@@ -51,7 +51,7 @@ test "a partition at the greatest depth just grows" {
 test "a quiet split takes one round, and the parent has every name until it ends" {
   var parent = partition_of([1, 2, 3, 4, 5]), child = Partition.new(first_range(1))
   expect parent.split_if_too_large(small) and parent.numbers() == [1, 2, 3, 4, 5]
-  expect ship(edit parent, edit child) == :finished
+  expect ship(edit parent, edit child) == :split
   expect parent.numbers() == [2, 4] and child.numbers() == [1, 3, 5]
 }
 
@@ -63,7 +63,7 @@ test "changes during the first round are sent in a second, which freezes only th
   expect ship(edit parent, edit child) == :needs_second_round
   expect parent.is_frozen(7) and parent.numbers() == [1, 2, 4, 5, 7]
   parent.insert_number(6)
-  expect ship(edit parent, edit child) == :finished
+  expect ship(edit parent, edit child) == :split
   expect parent.numbers() == [2, 4, 6] and child.numbers() == [1, 5, 7]
 }
 
@@ -74,7 +74,7 @@ test "a repeat of the first round doesn't end the second or undo it" {
   expect parent.remove(3, "3") == 3
   expect ship(edit parent, edit child) == :needs_second_round
   expect parent.confirm(new_place, child.receipt()) == :unchanged
-  expect ship(edit parent, edit child) == :finished
+  expect ship(edit parent, edit child) == :split
   child.receive(first)
   expect child.numbers() == [1, 5]
 }
@@ -82,7 +82,7 @@ test "a repeat of the first round doesn't end the second or undo it" {
 test "a receipt from an earlier split doesn't end a later one" {
   var parent = partition_of([0, 1, 2, 4, 6, 8]), child = Partition.new(first_range(1))
   expect parent.split_if_too_large(small)
-  expect ship(edit parent, edit child) == :finished and parent.split_if_too_large(small)
+  expect ship(edit parent, edit child) == :split and parent.split_if_too_large(small)
   expect parent.confirm(new_place, child.receipt()) == :unchanged
     and parent.numbers() == [0, 2, 4, 6, 8]
 }
@@ -92,7 +92,7 @@ test "a half that starts out empty still gets its later names" {
   expect parent.split_if_too_large(small)
   parent.insert_number(1)
   expect ship(edit parent, edit child) == :needs_second_round
-  expect ship(edit parent, edit child) == :finished and child.numbers() == [1]
+  expect ship(edit parent, edit child) == :split and child.numbers() == [1]
 }
 
 test "a split of many blocks keeps removals from any of them" {
@@ -101,7 +101,30 @@ test "a split of many blocks keeps removals from any of them" {
   expect parent.split_if_too_large(small)
   for n in 0..1900 { expect parent.remove(u64(n), "{n}") == u64(n) }
   expect ship(edit parent, edit child) == :needs_second_round
-  expect ship(edit parent, edit child) == :finished
+  expect ship(edit parent, edit child) == :split
   expect parent.numbers() == List.filled_by(50, n => u64(1900 + 2 * n))
   expect child.numbers() == List.filled_by(50, n => u64(1901 + 2 * n))
+}
+
+test "a move sends every name, freezes them only in its second round, and keeps the range" {
+  var leaving = partition_of([0, 2, 4], depth: 1)
+  var arriving = Partition.new(leaving.range, Place { id: 0, node: 0 })
+  leaving.start_move(1)
+  expect leaving.is_moving() and not leaving.is_splitting() and not leaving.is_frozen(6)
+  leaving.insert_number(6)
+  expect leaving.remove(2, "2") == 2
+  expect ship(edit leaving, edit arriving) == :needs_second_round
+  expect leaving.is_frozen(4) and leaving.is_frozen(6) and leaving.numbers() == [0, 4, 6]
+  expect ship(edit leaving, edit arriving) == :moved
+
+  arriving.open()
+  expect arriving.numbers() == [0, 4, 6] and arriving.range == leaving.range
+  expect arriving.block_count() == 1
+}
+
+test "a moving partition doesn't split" {
+  var partition = partition_of([1, 2, 3, 4])
+  partition.start_move(1)
+  partition.insert_number(5)
+  expect not partition.is_due_to_split(small)
 }

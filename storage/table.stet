@@ -211,7 +211,19 @@ pub fn Table.reclaim_space(edit self) {
 
   claim @size() <= (old self).size()
 
-  if @usage.dead_bytes <= max(@usage.live_bytes, block_size / 2) { return }
+  if @usage.dead_bytes > max(@usage.live_bytes, block_size / 2) { @rewrite() }
+}
+
+// Packs the names into new blocks.
+pub fn Table.rewrite(edit self) {
+  claim if (old self).is_sound() {
+    @is_sound() and every name: Name {
+      value_in(@log.blocks, name) == value_in(old @log.blocks, name)
+    }
+  }
+
+  claim @size() <= (old self).size()
+
   var compact = Table.new(@size()), no_others = Table.new()
   @divide(first_range(0), edit compact, edit no_others)
   self = compact

@@ -78,9 +78,13 @@ pub spec fn Share.could_send(self, message: Message) -> Bool {
   opaque
 
   message.directory == @directory and match message.body {
-    :shipment(shipment) => message.source.node == @node
+    :shipment(shipment, children) => message.source.node == @node
       and @partitions.get(message.source.id) is some(sender)
       and sender.is_waiting_on(message.target, shipment)
+      and are_children(children, shipment.range)
+      and every child in children {
+        @map.last_node(child.id) == child.node or @map.last_node(child.id) < 0
+      }
     :receipt(end) => message.target.node == @node
       and @partitions.get(message.target.id) is some(arriving)
       and arriving.source == message.source
@@ -109,7 +113,7 @@ pub spec type Kind = shipment | receipt | handover
 
 pub spec fn kind_of(body: Body) -> Kind {
   match body {
-    :shipment(_) => :shipment
+    :shipment(_, _) => :shipment
     :receipt(_) => :receipt
     :handed_over => :handover
   }
@@ -218,9 +222,15 @@ spec fn Share.has_woken(self, was: Share, id: PartitionId, nodes: Roster) -> Boo
     and not now.is_due(@layout)
 }
 
-pub spec fn Share.has_stored(self, was: Share, source: Place, shipment: Shipment) -> Bool {
+pub spec fn Share.has_stored(
+  self,
+  was: Share,
+  source: Place,
+  shipment: Shipment,
+  children: [Place],
+) -> Bool {
   id = shipment.range.id
-  identical(@map, was.map)
+  @map.has_gained_all(was.map, children)
     and @changes_only(was, id)
     and @partitions.get(id) is some(now)
     and identical(now.kept(), shipment.added_to(was.blocks_of(id)))
@@ -263,6 +273,29 @@ pub spec fn Share.has_split(self, was: Share, parent: PartitionId, child: Place)
     }
 }
 
+// The move had nothing left to send, and this node has none of the partition's blocks.
+pub spec fn Share.has_moved(self, was: Share, target: Place) -> Bool {
+  @map.has_gained(was.map, target)
+    and was.partitions.get(target.id) is some(earlier)
+    and earlier.sent() == earlier.leaving().size
+    and not @partitions.has(target.id)
+    and @changes_only(was, target.id)
+}
+
+// No partition has changed, except by beginning a move.
+pub spec fn Share.has_only_begun_moves(self, was: Share) -> Bool {
+  identical(@map, was.map)
+    and every id: PartitionId { @leaves_alone(was, id) or @has_begun_move(was, id) }
+}
+
+spec fn Share.has_begun_move(self, was: Share, id: PartitionId) -> Bool {
+  was.is_open(id)
+    and was.destination(id) is none
+    and @destination(id)?.id == id
+    and @carries_on(was, id)
+    and @keeps_names(was, id)
+}
+
 // Whether this node has all of any partition that a receipt would have it open.
 spec fn Share.can_confirm(self, source: Place, target: Place, end: Size) -> Bool {
   would_open = not @map.has_heard_of(target)
@@ -276,9 +309,10 @@ spec fn Share.can_confirm(self, source: Place, target: Place, end: Size) -> Bool
 pub spec fn Share.is_ready_for(self, message: Message, nodes: Roster) -> Bool {
   target = message.target
   @is_sound(nodes) and message.node() == @node and match message.body {
-    :shipment(shipment) => shipment.range.id == target.id
+    :shipment(shipment, children) => shipment.range.id == target.id
       and nodes.permits(@directory, target)
-      and every child: PartitionId { not has_made(shipment.range, child) }
+      and are_children(children, shipment.range)
+      and every child in children { child.node >= @map.first_node(child.id) }
     :receipt(end) => @can_confirm(message.source, target, end)
     :handed_over => @source_of(target.id) is none
       or (@partitions.get(target.id) is some(held) and held.is_sound())
@@ -298,7 +332,11 @@ pub spec fn Share.has_confirmed(
   } else if not was.is_confirmed_by(source, target, end) {
     identical(self, was)
   } else if @map.has_heard_of(target) {
-    @has_split(was, source.id, target) and @has_told(outbox, :handover, target)
+    (if target.id == source.id {
+      @has_moved(was, target)
+    } else {
+      @has_split(was, source.id, target)
+    }) and @has_told(outbox, :handover, target)
   } else {
     @has_begun_second_round(was, source.id) and @has_told(outbox, :shipment, target)
   }
@@ -308,9 +346,9 @@ pub spec fn Share.has_received(self, was: Share, message: Message, outbox: [Mess
   id = message.target.id
   match message.body {
     :receipt(end) => @has_confirmed(was, message.source, message.target, end, outbox)
-    :shipment(_) if was.is_past_arrival(id) => identical(self, was)
-    :shipment(shipment) =>
-      @has_stored(was, message.source, shipment) and @has_acknowledged(outbox, id)
+    :shipment(_, _) if was.is_past_arrival(id) => identical(self, was)
+    :shipment(shipment, children) =>
+      @has_stored(was, message.source, shipment, children) and @has_acknowledged(outbox, id)
     :handed_over if was.source_of(id) is none => identical(self, was)
     :handed_over => @has_used(was, id) and @keeps_names(was, id)
   }

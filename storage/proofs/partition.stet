@@ -39,9 +39,15 @@ pub spec fn fits(blocks: [Block], range: HashRange) -> Bool {
 // This is true of every partition but a copy that's still arriving.
 pub spec fn Partition.is_sound(self) -> Bool {
   transfer = @transfer else return fits(@kept(), @range)
-  @range.depth < deepest
-    and transfer.range == @range.upper_half()
-    and fits(@kept(), @range.lower_half())
+  keeps_the_rest = if transfer.range == @range {
+    has_no_name_twice(@kept()) and every name: Name { value_in(@kept(), name) is none }
+  } else {
+    @range.depth < deepest
+      and transfer.range == @range.upper_half()
+      and fits(@kept(), @range.lower_half())
+  }
+
+  keeps_the_rest
     and fits(@leaving(), transfer.range)
     and transfer.confirmed <= transfer.sent <= transfer.leaving.log.closed_count()
     and (not transfer.is_frozen or transfer.sent == @leaving().size)
