@@ -5,8 +5,8 @@
 //     cluster.create(edit client, "cat.png", 1001)
 //     attachment = cluster.lookup(edit client, "cat.png")
 //
-// There's no coordinator. Each node splits its own partitions, and each client finds them by its
-// own map, which nodes correct when it guesses wrong. A Cluster only carries their messages.
+// There's no coordinator. Each node splits and moves its own partitions, and each client finds them
+// by its own map, which nodes correct when it guesses wrong. A Cluster only carries their messages.
 
 pub module
 
@@ -79,7 +79,8 @@ pub type Cluster {
   claim every pub method { @nodes.roster.layout == old @nodes.roster.layout }
   claim every pub method except [pause_network, resume_network] { @is_paused == old @is_paused }
 
-// One user's view of one directory. It works with any cluster that has the same key and settings.
+// One user's view of one directory. It works with any cluster that was made with the same key and
+// settings.
 pub type Client {
   layout: Layout,
   directory: DirectoryId,
@@ -88,7 +89,8 @@ pub type Client {
 }
   claim @map.is_for(@layout, @directory)
 
-// What `Cluster.partitions` says about each. It has 1 in 2^depth of the directory's hashes.
+// What `Cluster.partitions` says about each. It has 1 in 2^depth of the directory's hashes, and
+// `node` is the one that answers for it now.
 pub data PartitionInfo {
   id: Int,
   depth: Int,
@@ -96,6 +98,7 @@ pub data PartitionInfo {
   names: Int,
   blocks: Int,
   is_splitting: Bool,
+  is_moving: Bool,
 }
 
 // `key` is 16 bytes that decide where names go. If users choose the names, keep it secret.
@@ -261,7 +264,13 @@ pub fn Cluster.list(edit self, edit client: Client, cursor: u64 = 0) -> Page {
   page
 }
 
-// Lets time pass until every split that's due has finished, even if the network is paused.
+// Adds empty nodes, numbered on from the last, and starts to move their share of each directory to
+// them. Like splits, the moves advance with each request. Clients learn of them by redirects.
+pub fn Cluster.add_nodes(edit self, count: Size) {
+  if count > 0 { @nodes.add_nodes(count, edit @in_flight) }
+}
+
+// Lets time pass until every split or move that's due has finished, even if the network is paused.
 pub fn Cluster.settle(edit self) {
   claim every directory: DirectoryId {
     every id: PartitionId { @is_settled(directory, id) }
@@ -275,8 +284,8 @@ pub fn Cluster.settle(edit self) {
   }
 }
 
-// Holds the messages between nodes, so that splits only advance by `deliver` or `settle`. Clients
-// still reach the nodes.
+// Holds the messages between nodes, so that splits and moves only advance by `deliver` or `settle`.
+// Clients still reach the nodes.
 pub fn Cluster.pause_network(edit self) { @is_paused = true }
 
 pub fn Cluster.resume_network(edit self) {
@@ -339,6 +348,7 @@ pub fn Cluster.partitions(self, directory: DirectoryId) -> List<PartitionInfo> {
       names: partition.size(),
       blocks: partition.block_count(),
       is_splitting: partition.is_splitting(),
+      is_moving: partition.is_moving(),
     }
   })
 }
@@ -346,7 +356,7 @@ pub fn Cluster.partitions(self, directory: DirectoryId) -> List<PartitionInfo> {
 // Returns how many splits this client has heard of.
 pub fn Client.known_splits(self) -> Int { @map.splits.partitions().size - 1 }
 
-// Returns how many bytes this client's bitmap takes.
+// Returns how many bytes this client's map takes.
 pub fn Client.map_size(self) -> Int { @map.size_in_bytes() }
 
 fn Cluster.try_create(
@@ -404,7 +414,8 @@ fn value_in(reply: Reply) -> u64? {
   value
 }
 
-// Follows redirects until a node answers. It waits out a split's second round if the network runs.
+// Follows redirects until a node answers. It waits out a transfer's second round if the network
+// runs.
 fn Cluster.ask(edit self, edit client: Client, hash: u64, name: [u8], action: Action) -> Reply {
   proved require action == :list or hash == client.hash(name)
   claim @has_answered(old self, client.directory, Name { hash, bytes: name }, action, result)
@@ -519,7 +530,7 @@ fn Cluster.fetch_handover(edit self, edit client: Client, guess: Place) {
   }
 }
 
-// A request takes one tick, so splits go on between calls, and between the tries of one call.
+// A request takes one tick, so transfers go on between calls, and between the tries of one call.
 fn Cluster.send(edit self, client: Client, request: Request) -> Reply {
   require client.layout == @nodes.roster.layout
   proved require request.directory == client.directory
@@ -644,7 +655,7 @@ spec fn Cluster.lets_the_first_win(
 
 spec fn Cluster.is_settled(self, directory: DirectoryId, id: PartitionId) -> Bool {
   partition = @nodes.spread(directory).partition(id) else return true
-  not partition.is_splitting()
+  not partition.is_sending()
     and (partition.name_count() <= @nodes.roster.layout.size_limit
       or partition.range.depth >= @nodes.roster.layout.max_depth)
 }

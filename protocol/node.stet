@@ -77,6 +77,22 @@ pub fn Node.receive(edit self, take message: Message, nodes: Roster, edit outbox
   @share(directory).receive(message, nodes, edit outbox)
 }
 
+pub fn Node.start_moves(
+  edit self,
+  directory: DirectoryId,
+  nodes: Roster,
+  edit outbox: List<Message>,
+) {
+  spec was = (old self).share_of(directory)
+  claim @changes_only(old self, directory)
+  claim if was.is_sound(nodes) {
+    now = @share_of(directory)
+    now.follows(was, nodes, old outbox, outbox) and now.has_only_begun_moves(was)
+  }
+
+  @share(directory).start_moves(nodes, edit outbox)
+}
+
 pub fn Node.resend(self, edit outbox: List<Message>) {
   claim if @is_sound() { @has_sent(old outbox, outbox) }
   claim every directory: DirectoryId {

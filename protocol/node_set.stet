@@ -1,7 +1,7 @@
 // All of a cluster's nodes. This only passes each request or message to the one that it's for, and
 // it's where the claims about single nodes add up to claims about whole directories.
 import ../routing/hash_range { PartitionId }
-import ../routing/layout { DirectoryId, Layout, Place }
+import ../routing/layout { DirectoryId, Layout, NodeCount, Place }
 import ../routing/roster { Roster }
 import ../storage/block { Name }
 import ./listing { a_node_sends_a_true_page, is_true_page }
@@ -106,6 +106,23 @@ pub fn NodeSet.new(layout: Layout) -> NodeSet {
   }
 
   NodeSet { roster: nodes, members }
+}
+
+// Adds empty nodes and tells the others, each of which starts its own moves.
+pub fn NodeSet.add_nodes(edit self, count: NodeCount, edit outbox: List<Message>) {
+  old_count = @members.size
+  @grow(count)
+  for number in 0..old_count {
+    for directory in @members[number].shares.keys() {
+      @members[number].start_moves(directory, @roster, edit outbox)
+    }
+  }
+}
+
+fn NodeSet.grow(edit self, count: NodeCount) {
+  first = @members.size
+  @roster.add_nodes(count)
+  @members.append(List.filled_by(count, i => Node.new(@roster.layout, first + i)))
 }
 
 pub fn NodeSet.answer(edit self, request: Request, edit outbox: List<Message>) -> Reply {
