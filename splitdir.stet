@@ -101,6 +101,10 @@ pub data PartitionInfo {
   is_moving: Bool,
 }
 
+// What `Cluster.node_loads` says about a node, over all directories. `names` counts those that it
+// answers for, and `blocks` all that it holds, including copies that are still arriving.
+pub data NodeLoad { names: Int, blocks: Int }
+
 // `key` is 16 bytes that decide where names go. If users choose the names, keep it secret.
 //
 // A partition splits when it has more than `size_limit` names. One that has been halved `max_depth`
@@ -350,6 +354,26 @@ pub fn Cluster.partitions(self, directory: DirectoryId) -> List<PartitionInfo> {
       is_splitting: partition.is_splitting(),
       is_moving: partition.is_moving(),
     }
+  })
+}
+
+// Describes each node, in the order of their numbers. Like `partitions`, it's for reports and
+// tests.
+pub fn Cluster.node_loads(self) -> List<NodeLoad> {
+  @nodes.members.map(member => {
+    var load = NodeLoad { names: 0, blocks: 0 }
+    for directory, share in member.shares {
+      for id, partition in share.partitions {
+        load.blocks += partition.block_count()
+
+        // The names are this node's once they're given up, even if the handover is late.
+        if partition.is_open() or @nodes.handover(directory, share.here(id)) is not none {
+          load.names += partition.size()
+        }
+      }
+    }
+
+    load
   })
 }
 

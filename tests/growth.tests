@@ -1,6 +1,6 @@
 // Adds nodes to a cluster that's in use. test/growth.stet has the cases that need built code.
 import random
-import splitdir { Client, Cluster, PartitionInfo }
+import splitdir { Client, Cluster, NodeLoad, PartitionInfo }
 
 const key = "0123456789abcdef"
 
@@ -29,9 +29,8 @@ fn finds_shots(edit cluster: Cluster, edit client: Client, start: Int, end: Int)
 
 fn is_idle(partition: PartitionInfo) -> Bool { not (partition.is_splitting or partition.is_moving) }
 
-fn nodes_with_names(cluster: Cluster) -> Int {
-  Set.of(cluster.partitions(1).filter(each => each.names > 0).map(each => each.node)).size
-}
+fn nodes_with_names(cluster: Cluster) -> Int { cluster.node_loads().count(load => load.names > 0) }
+fn name_count(cluster: Cluster) -> Int { cluster.node_loads().sum(load => load.names) }
 
 test "nodes can be added during a split, though every message is then lost" {
   var cluster = Cluster.new(key, nodes: 2, size_limit: 100), client = cluster.open(1)
@@ -133,4 +132,71 @@ test "requests alone finish the moves" {
   cluster.add_nodes(2)
   expect finds_shots(edit cluster, edit client, 0, 3)
   expect cluster.message_count() == 0 and nodes_with_names(cluster) == 4
+}
+
+test "a moving partition's blocks count on both nodes, and its names on just one" {
+  var cluster = settled_cluster(nodes: 1, shots: 3)
+  cluster.pause_network()
+  cluster.add_nodes(99)
+  var finished = copy cluster
+  finished.settle()
+  target = finished.partitions(1)[0].node
+
+  all = NodeLoad { names: 3, blocks: 1 }
+  nothing = NodeLoad { names: 0, blocks: 0 }
+  for expected in [(all, nothing), (all, NodeLoad { names: 0, blocks: 1 }), (nothing, all)] {
+    loads = cluster.node_loads()
+    expect loads.size == 100 and (loads[0], loads[target]) == expected
+    expect loads[cluster.partitions(1)[0].node] == all
+    cluster.deliver(0)
+  }
+
+  expect cluster.node_loads() == finished.node_loads()
+}
+
+test "names that are removed as they move stay removed, whatever happens to the messages" {
+  set_time_limit(120s)
+  var cluster = settled_cluster(nodes: 2, shots: 5000), client = cluster.open(1)
+  before = cluster.partitions(1).map(partition => (partition.id, partition.node))
+  cluster.pause_network()
+  cluster.add_nodes(2)
+  expect cluster.partitions(1).map(partition => (partition.id, partition.node)) == before
+  expect cluster.node_loads()[2..].all(load => load.names == 0)
+  for n in 0..1000 { expect cluster.remove(edit client, shot(n)) == u64(n) }
+
+  names = List.filled_by(5000, n => shot(n))
+  expected = List.filled_by(5000, n => if n < 1000 { none } else { some(u64(n)) })
+  var rng = random.new(each(1, 2))
+  for _ in 0..400 {
+    if cluster.message_count() == 0 { cluster.time_out() }
+    if cluster.message_count() == 0 { break }
+    position = rng.below(cluster.message_count())
+    match rng.below(6) {
+      0 => cluster.duplicate(position)
+      1 => cluster.lose(position)
+      else => cluster.deliver(position)
+    }
+
+    expect name_count(cluster) == 4000
+    expect cluster.lookup_all(edit client, names.map(name => name.bytes)) == expected
+  }
+
+  cluster.settle()
+  expect cluster.partitions(1).all(is_idle) and nodes_with_names(cluster) == 4
+}
+
+test "clients from before and after an addition start an unused folder in the same place" {
+  var cluster = Cluster.new(key, nodes: 1)
+  older = List.filled_by(100, folder => cluster.open(u64(folder)))
+  cluster.pause_network()
+  cluster.add_nodes(3)
+  newer = List.filled_by(100, folder => cluster.open(u64(folder)))
+  for folder in 0..100 {
+    var clients = [older[folder], newer[folder]]
+    cluster.create(edit clients[folder % 2], "a", 1)
+    expect cluster.create(edit clients[1 - folder % 2], "a", 2) fails :exists(1)
+  }
+
+  cluster.settle()
+  expect name_count(cluster) == 100 and nodes_with_names(cluster) == 4
 }
