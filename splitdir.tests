@@ -269,10 +269,13 @@ test "three clients race to create the same names during splits, and each name h
   var rng = random.new(seed), cluster = Cluster.new(key, nodes: 3, size_limit: 2)
   var clients = List.filled(3, cluster.open(1)), next = [0; 3], winners = Map<Int, u64>()
 
-  // A turn is one try, so other clients and splits get in between a redirect and its retry.
+  can_grow = each(false, true)
+
+  // A turn is one try, so other clients, splits and moves get in between a redirect and its retry.
   while next.any(n => n < 30) {
     who = rng.below(3)
     if next[who] == 30 { continue }
+    if can_grow and rng.below(16) == 0 { cluster.add_nodes(1) }
     edit client = clients[who]
     name = name_of(next[who])
     hash = client.hash(name)
@@ -286,10 +289,13 @@ test "three clients race to create the same names during splits, and each name h
       :redirect(map) => {
         owner = try cluster.partitions(1)
           .first_where(info => hash % (u64(1) << info.depth) == u64(info.id))
-        expect owner.id != request.guess.id
-        known_before = client.known_splits()
+        expect Place { id: owner.id, node: owner.node } != request.guess
+        known_before = client.map
         client.learn(map)
-        expect client.known_splits() > known_before and client.map.route(hash).id > request.guess.id
+        next_guess = client.map.route(hash)
+        expect not known_before.knows(next_guess)
+        expect (next_guess.id, next_guess.node) > (request.guess.id, request.guess.node)
+        expect can_grow or (owner.id != request.guess.id and next_guess.id > request.guess.id)
       }
       :frozen => {}
       :not_open => panic("a handover that isn't delayed arrives before any request")
@@ -334,11 +340,18 @@ test "calls on many names give what calls on one at a time do" (
   expect values == names.map(name => apart.lookup(edit other, name))
 }
 
+fn grown_to_two_nodes() -> Cluster {
+  var cluster = Cluster.new(key, nodes: 1)
+  cluster.add_nodes(1)
+  cluster
+}
+
 test "a client from a cluster with another key or other settings is stopped" {
   sim.allow_panics(1)
   other = each(
     Cluster.new("fedcba9876543210", nodes: 2),
     Cluster.new(key, nodes: 400),
+    grown_to_two_nodes(),
     Cluster.new(key, nodes: 2, size_limit: 1),
     Cluster.new(key, nodes: 2, max_depth: 1),
   )

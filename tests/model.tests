@@ -1,6 +1,6 @@
 // Compares a cluster with a plain Map for each directory, through the package's public calls, while
-// its network delays, reorders, repeats and loses messages. The rules of NOTES.md are checked after
-// every step.
+// it grows and its network delays, reorders, repeats and loses messages. The rules of NOTES.md are
+// checked after every step.
 import random
 import splitdir { Client, Cluster, Page, PartitionInfo, Refusal }
 
@@ -12,10 +12,11 @@ const max_depth = 5
 type Name = Int where 0 <= it < name_count
 type Who = Int where 0 <= it < client_count
 type Small = Int where 1 <= it <= 4
+type Added = Int where 0 <= it <= 3
 type Nodes = Int where 1 <= it <= 17
 
 // A message's number picks one of those in flight. `roll_back` returns the cluster to its saved
-// copy, and leaves the clients with maps and cursors from splits that haven't happened.
+// copy, and leaves the clients with maps and cursors from splits and moves that haven't happened.
 type Step =
   | create(Who, Name)
   | lookup(Who, Name)
@@ -24,6 +25,7 @@ type Step =
   | lookup_all(Who, List<Name>)
   | list_page(Who)
   | forget_map(Who)
+  | add_nodes(Added)
   | deliver(u8)
   | duplicate(u8)
   | lose(u8)
@@ -47,6 +49,7 @@ type World {
   size_limit: Int,
   models: List<Model> = List.filled(directory_count, Model()),
   is_paused: Bool = true,
+  has_grown: Bool = false,
   listings: Map<Who, Listing> = Map(),
   saved: Saved? = none,
   maps_from_elsewhere: Set<Who> = Set(),
@@ -77,17 +80,22 @@ fn World.take_step(edit self, step: Step) {
     if step == :roll_back { continue }
     check_only_large_ranges_split(was, now, @size_limit)
 
-    // Unless time passes, a step takes each split at most one stage further.
+    // Unless time passes, a step takes each split or move at most one stage further.
     time_passed = step == :settle or not @is_paused
-    if not time_passed { check_splits(was, now, @size_limit) }
+    if not time_passed {
+      check_splits(was, now, @size_limit)
+      check_moves(was, now)
+    }
+
     for who, client in @clients {
       if directory_of(who) != u64(directory) or step == :forget_map(who) { continue }
       if @maps_from_elsewhere.has(who) { continue }
-      check_redirects(clients_before[who], client, if time_passed { now } else { was })
+      @check_redirects(clients_before[who], client, if time_passed { now } else { was })
     }
   }
 
-  @check_splits_can_finish()
+  @check_loads()
+  @check_transfers_can_finish()
 }
 
 fn World.apply(edit self, step: Step) {
@@ -97,6 +105,7 @@ fn World.apply(edit self, step: Step) {
     :lookup(who, name) => {
       found = @cluster.lookup(edit @clients[who], text_of(name))
       expect found == @model_of(who).get(text_of(name))
+      @check_repeat(who, text_of(name))
     }
     :remove(who, name) => @remove(who, text_of(name))
     :create_all(who, names) => @create_all(who, names.map(name => text_of(name)))
@@ -110,6 +119,7 @@ fn World.apply(edit self, step: Step) {
       @clients[who] = @cluster.open(directory_of(who))
       @maps_from_elsewhere.swap_remove(who)
     }
+    :add_nodes(added) => @add_nodes(added)
     :deliver(pick) => if count > 0 { @cluster.deliver(Int(pick) % count) }
     :duplicate(pick) => if count > 0 { @cluster.duplicate(Int(pick) % count) }
     :lose(pick) => if count > 0 { @cluster.lose(Int(pick) % count) }
@@ -158,7 +168,40 @@ fn World.remove(edit self, who: Who, name: Str) {
 
 fn World.check_busy(self, who: Who) {
   expect @is_paused
-  expect @cluster.partitions(directory_of(who)).any(partition => partition.is_splitting)
+  expect @cluster.partitions(directory_of(who)).any(is_sending)
+}
+
+fn is_sending(partition: PartitionInfo) -> Bool { partition.is_splitting or partition.is_moving }
+
+// While nothing changes, asking again isn't redirected.
+fn World.check_repeat(self, who: Who, name: Str) {
+  var cluster = copy @cluster, client = copy @clients[who]
+  cluster.pause_network()
+  _ = cluster.lookup(edit client, name)
+  expect client.redirects == @clients[who].redirects
+}
+
+// All that an addition changes, in the end, is that some partitions are on the new nodes.
+fn World.add_nodes(edit self, added: Added) {
+  var smaller = copy @cluster
+  @cluster.add_nodes(added)
+  if added > 0 { @has_grown = true }
+  var larger = copy @cluster
+  smaller.settle()
+  larger.settle()
+
+  old_count = smaller.node_loads().size
+  expect larger.node_loads().size == old_count + added
+  for directory in 0..directory_count {
+    expected = smaller.partitions(u64(directory))
+    partitions = larger.partitions(u64(directory))
+    expect partitions.size == expected.size
+    for i, now in partitions {
+      was = expected[i]
+      expect (now.id, now.depth, now.names) == (was.id, was.depth, was.names)
+      expect now.node == was.node or now.node >= old_count
+    }
+  }
 }
 
 fn World.list_page(edit self, who: Who) {
@@ -199,14 +242,14 @@ fn World.roll_back(edit self) {
   for who in 0..client_count { @maps_from_elsewhere.add(who) }
 }
 
-// Whatever was lost, every split that's due starts and ends once the network runs.
+// Whatever was lost, every split or move that's due starts and ends once the network runs.
 fn World.settle(edit self) {
   @cluster.settle()
   check_settled(@cluster, @size_limit)
 }
 
-// The same, on a copy. It counts the messages, so a split that never ends fails and doesn't hang.
-fn World.check_splits_can_finish(self) {
+// The same, on a copy. It counts the messages, so one that never ends fails and doesn't hang.
+fn World.check_transfers_can_finish(self) {
   var cluster = copy @cluster
   cluster.time_out()
   for _ in 0..10_000 {
@@ -219,15 +262,29 @@ fn World.check_splits_can_finish(self) {
 
 fn check_settled(cluster: Cluster, size_limit: Int) {
   expect cluster.message_count() == 0
+  expect cluster.node_loads().sum(load => load.blocks)
+    == all_partitions(cluster).sum(partition => partition.blocks)
   for directory in 0..directory_count {
     for partition in cluster.partitions(u64(directory)) {
-      expect not partition.is_splitting and not is_due(partition, size_limit)
+      expect not is_sending(partition) and not is_due(partition, size_limit)
     }
   }
 }
 
 fn is_due(partition: PartitionInfo, size_limit: Int) -> Bool {
-  partition.names > size_limit and partition.depth < max_depth and not partition.is_splitting
+  partition.names > size_limit and partition.depth < max_depth and not is_sending(partition)
+}
+
+fn all_partitions(cluster: Cluster) -> List<PartitionInfo> {
+  List.filled_by(directory_count, n => u64(n)).flat_map(directory => cluster.partitions(directory))
+}
+
+// The two reports agree on which node answers for each name.
+fn World.check_loads(self) {
+  loads = @cluster.node_loads()
+  var expected = List.filled(loads.size, 0)
+  for partition in all_partitions(@cluster) { expected[partition.node] += partition.names }
+  expect loads.map(load => load.names) == expected
 }
 
 // Each name is in exactly one partition, where a client with no map finds it at once.
@@ -293,17 +350,36 @@ fn check_splits(before: [PartitionInfo], after: [PartitionInfo], size_limit: Int
   }
 }
 
-fn check_redirects(before: Client, after: Client, partitions: [PartitionInfo]) {
+// A partition changes node only at the end of a move, which keeps its range and its names.
+fn check_moves(before: [PartitionInfo], after: [PartitionInfo]) {
+  for was in before {
+    now = after.first_where(partition => partition.id == was.id)
+      else panic("partitions never merge")
+    if now.node != was.node {
+      expect was.is_moving and was.node < now.node
+      expect (now.depth, now.names) == (was.depth, was.names)
+    }
+  }
+}
+
+fn World.check_redirects(self, before: Client, after: Client, partitions: [PartitionInfo]) {
   redirects = after.redirects - before.redirects
   learned = after.known_splits() - before.known_splits()
-  expect learned >= redirects and (learned == 0) == (redirects == 0)
+  expect learned == 0 or (learned > 0 and redirects > 0)
+
+  // A redirect may teach a move instead, which only the race in splitdir.tests can see.
+  expect learned >= redirects or @has_grown
   expect after.known_splits() < max(partitions.size, 1)
 }
 
 test "a cluster agrees with a Map" (seed: u32, nodes: Nodes, size_limit: Small, steps: List<Step>) {
   set_time_limit(120s)
   var world = World.new(seed, nodes, size_limit)
-  for step in steps { world.take_step(step) }
+  can_grow = each(false, true)
+  for step in steps {
+    if can_grow or step is not :add_nodes(_) { world.take_step(step) }
+  }
+
   world.take_step(:settle)
 }
 
@@ -348,6 +424,19 @@ test "it still does over a long run" (seed: u32, nodes: Nodes, size_limit: Small
   var world = World.new(seed, nodes, size_limit), rng = random.stream(seed, 1)
   for _ in 0..400 {
     step = random_step(edit rng)
+    if can_time_pass or step is not (:resume | :settle) { world.take_step(step) }
+  }
+
+  world.take_step(:settle)
+}
+
+// With few nodes, each addition moves many partitions. They also pile up if no time passes.
+test "it still does over a long run of additions" (seed: u32, nodes: Small, size_limit: Small) {
+  set_time_limit(120s)
+  can_time_pass = each(false, true)
+  var world = World.new(seed, nodes, size_limit), rng = random.stream(seed, 1)
+  for _ in 0..400 {
+    step = if rng.below(40) == 0 { Step.add_nodes(rng.below(4)) } else { random_step(edit rng) }
     if can_time_pass or step is not (:resume | :settle) { world.take_step(step) }
   }
 

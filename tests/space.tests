@@ -13,7 +13,7 @@ type Nodes = Int where 1 <= it <= 4
 type Limit = Int where 1 <= it <= 100
 
 // The first two act on all the names below their number. A message's picks one of those in flight.
-type Step = create(u8) | remove(u8) | deliver(u8) | lose(u8) | settle
+type Step = create(u8) | remove(u8) | deliver(u8) | lose(u8) | add_node | settle
 
 fn name_of(n: u8) -> Text { "{n}".pad_end(name_size) }
 
@@ -36,6 +36,7 @@ test "a settled partition has at most about twice the blocks that its names need
       }
       :deliver(pick) => if count > 0 { cluster.deliver(Int(pick) % count) }
       :lose(pick) => if count > 0 { cluster.lose(Int(pick) % count) }
+      :add_node => cluster.add_nodes(1)
       :settle => {
         cluster.settle()
         for partition in cluster.partitions(1) {
