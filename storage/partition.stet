@@ -18,12 +18,13 @@ import ./block { Block, Name, Record }
 import ./contents { are_distinct, has_no_name_twice, value_among, value_in }
 import ./table { Table }
 
-// A copy that's still arriving has a `source`, which is the partition that's sending it.
+// A copy that's still arriving has a `source`, which is the partition that's sending it. The
+// transfer is boxed because most partitions have none, and each small folder is a partition.
 pub type Partition {
   pub readonly range: HashRange,
   pub readonly source: Place?,
   table: Table,
-  transfer: Transfer? = none,
+  transfer: Box<Transfer>? = none,
 }
 
 // The names in `range` are on their way to `node`. It has the first `confirmed` blocks of
@@ -187,7 +188,7 @@ pub fn Partition.start_split(edit self, node: Size) {
   @table.divide(@range.upper_half(), edit leaving, edit staying)
   @table = staying
   sent = leaving.close_block()
-  @transfer = Transfer { range: @range.upper_half(), node, leaving, sent }
+  @transfer = Box.of(Transfer { range: @range.upper_half(), node, leaving, sent })
 }
 
 // Starts to send the whole partition to a node.
@@ -200,7 +201,7 @@ pub fn Partition.start_move(edit self, node: Size) {
 
   var leaving = replace(edit @table, Table.new())
   sent = leaving.close_block()
-  @transfer = Transfer { range: @range, node, leaving, sent }
+  @transfer = Box.of(Transfer { range: @range, node, leaving, sent })
 }
 
 // Returns the blocks that a transfer is waiting to have confirmed, and where they go.
