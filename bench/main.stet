@@ -1,9 +1,11 @@
-// Times one folder of millions of names, and then many small folders. It fails on a wrong answer.
+// Times one folder of millions of names, then many small folders, and adding nodes to each. It
+// fails on a wrong answer.
 //
 //     bench [NAMES [SIZE_LIMIT]]
 import splitdir { Cluster }
 
 const node_count = 8
+const added_nodes = 4
 const small_folder_size = 10
 const batch_size = 256
 
@@ -111,6 +113,8 @@ fn time_batches(count: Count, size_limit: Count) {
 
     true
   })
+
+  time_addition("add nodes", edit cluster, count)
 }
 
 fn time_small_folders(count: Count) {
@@ -123,6 +127,17 @@ fn time_small_folders(count: Count) {
     }
 
     cluster.message_count() == 0
+  })
+
+  time_addition("add nodes to small folders", edit cluster, folders * small_folder_size)
+}
+
+// The time is for each name in the cluster, of which about a third move.
+fn time_addition(phase: Str, edit cluster: Cluster, count: Int) {
+  timed(phase, count, () => {
+    cluster.add_nodes(added_nodes)
+    cluster.settle()
+    cluster.node_loads().sum(load => load.names) == count
   })
 }
 
