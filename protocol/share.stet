@@ -243,6 +243,9 @@ fn Share.finish_move(edit self, source: Place, target: Place, edit outbox: List<
 
   @map.add(target)
   @partitions.swap_remove(source.id)
+
+  // An emptied Map keeps its memory, which is a large part of a small folder's.
+  if @partitions.is_empty() { @partitions = Map() }
   @post(@message(source, target, :handed_over), edit outbox)
 }
 

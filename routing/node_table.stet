@@ -3,24 +3,26 @@
 import bitset { BitSet }
 import ./hash_range { PartitionId }
 
-// There's a bitmap for each binary digit, the lowest first.
-pub type NodeTable { digits: List<BitSet> }
+// There's a bitmap for each binary digit, the lowest first. Partition 0's number is kept apart, so
+// that a small folder needs no bitmaps wherever it moves.
+pub type NodeTable { first: Size, digits: List<BitSet> }
 
 pub fn NodeTable.new() -> NodeTable {
   claim every id: PartitionId { result.number_of(id) == 0 }
 
-  NodeTable { digits: [] }
+  NodeTable { first: 0, digits: [] }
 }
 
 pub fn NodeTable.is_empty(self) -> Bool {
   claim every id: PartitionId { not result or @number_of(id) == 0 }
 
-  @digits.is_empty()
+  @first == 0 and @digits.is_empty()
 }
 
 pub fn NodeTable.get(self, id: PartitionId) -> Size {
   claim result == @number_of(id)
 
+  if id == 0 { return @first }
   var node: Size = 0
   for _at, digit in reverse @digits {
     invariant node == number_from(@digits, _at, id)
@@ -37,7 +39,8 @@ pub fn NodeTable.raise(edit self, id: PartitionId, node: Size) {
     @number_of(other) == max((old self).number_of(other), if other == id { node } else { 0 })
   }
 
-  if node > @get(id) { write(edit @digits, 0, id, node) }
+  if node <= @get(id) { return }
+  if id == 0 { @first = node } else { write(edit @digits, 0, id, node) }
 }
 
 pub fn NodeTable.size_in_bytes(self) -> Int { @digits.sum(digit => digit.key().size * 8) }
@@ -74,7 +77,7 @@ pub spec fn NodeTable.number_of(self, id: PartitionId) -> Int {
 
   claim result >= 0
 
-  number_from(@digits, 0, id)
+  if id == 0 { @first } else { number_from(@digits, 0, id) }
 }
 
 spec fn number_from(digits: [BitSet], at: Int, id: PartitionId) -> Int {

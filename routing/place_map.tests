@@ -26,3 +26,7 @@ test "a partition takes a bit, and after moves one more for each digit of a node
   expect map_of(List.filled_by(256, id => (u8(id), u32(0)))).size_in_bytes() == 32
   expect map_of(List.filled_by(256, id => (u8(id), u32(id % 24)))).size_in_bytes() == 32 * 6
 }
+
+test "a small folder's map takes no memory, even after a move" {
+  expect map_of([(0, 99)]).size_in_bytes() == 0 and map_of([(0, 99)]).route(5).node == 99
+}
