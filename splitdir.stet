@@ -12,6 +12,7 @@ pub module
 
 part proofs/splitdir
 
+import ./protocol/growth { is_only_sent_on }
 import ./protocol/listing { is_true_page }
 import ./protocol/messages { Action, Message, Reply, Request }
 import ./protocol/node_set { NodeSet }
@@ -71,9 +72,10 @@ pub type Cluster {
   claim every message in @in_flight { @nodes.allows(message) }
   // No name is stored under the wrong hash, where a listing would show it and a lookup wouldn't.
   claim every directory: DirectoryId { @nodes.spread(directory).has_true_hashes() }
-  // No split is forgotten.
+  // No split or move is forgotten.
+  claim @nodes.is_placed()
   claim @is_timeout_due or @nodes.is_driven_by(@in_flight)
-  // No split, and no fault of the network, changes any name.
+  // No split, move or addition, and no fault of the network, changes any name.
   claim every pub method except [create, create_all, remove] { @has_names_of(old self) }
   // The other claims read the settings and the pause, so only the caller may choose those.
   claim every pub method { @nodes.roster.layout == old @nodes.roster.layout }
@@ -120,7 +122,7 @@ pub fn Cluster.new(
   claim result.nodes.roster.layout.key == key, result.nodes.roster.layout.node_count == nodes
   claim result.nodes.roster.layout.size_limit == size_limit,
     result.nodes.roster.layout.max_depth == max_depth
-  claim not result.is_paused
+  claim not result.is_paused, result.nodes.members.size == nodes
   claim every directory: DirectoryId {
     every name: List<u8> { result.value_of(directory, name) is none }
   }
@@ -271,6 +273,15 @@ pub fn Cluster.list(edit self, edit client: Client, cursor: u64 = 0) -> Page {
 // Adds empty nodes, numbered on from the last, and starts to move their share of each directory to
 // them. Like splits, the moves advance with each request. Clients learn of them by redirects.
 pub fn Cluster.add_nodes(edit self, count: Size) {
+  claim @nodes.members.size == old @nodes.members.size + count
+  claim count > 0 or identical(self, old self)
+
+  // Each partition belongs where it did or on a new node, and all that begins is a move to one.
+  claim @nodes.roster.grew_from(old @nodes.roster)
+  claim every directory: DirectoryId {
+    is_only_sent_on((old @nodes).spread(directory), @nodes.spread(directory))
+  }
+
   if count > 0 { @nodes.add_nodes(count, edit @in_flight) }
 }
 
@@ -680,6 +691,8 @@ spec fn Cluster.lets_the_first_win(
 spec fn Cluster.is_settled(self, directory: DirectoryId, id: PartitionId) -> Bool {
   partition = @nodes.spread(directory).partition(id) else return true
   not partition.is_sending()
+    and (partition.name_count() == 0
+      or @nodes.spread(directory).holder(id) == @nodes.roster.target(directory, id))
     and (partition.name_count() <= @nodes.roster.layout.size_limit
       or partition.range.depth >= @nodes.roster.layout.max_depth)
 }

@@ -43,3 +43,7 @@ pub type Body = shipment(Shipment, List<Place>) | receipt(Size) | handed_over
 pub fn Message.node(self) -> Size {
   if @body is :receipt(_) { @source.node } else { @target.node }
 }
+
+pub spec fn Message.is_handover(self, directory: DirectoryId, target: Place) -> Bool {
+  @directory == directory and @target == target and @body is :handed_over
+}

@@ -77,6 +77,13 @@ pub fn Node.receive(edit self, take message: Message, nodes: Roster, edit outbox
   @share(directory).receive(message, nodes, edit outbox)
 }
 
+// Returns the directories that have reached this node.
+pub fn Node.directories(self) -> List<DirectoryId> {
+  claim every directory: DirectoryId { result.has(directory) or @share_of(directory).is_unused() }
+
+  @shares.keys()
+}
+
 pub fn Node.start_moves(
   edit self,
   directory: DirectoryId,
@@ -87,7 +94,9 @@ pub fn Node.start_moves(
   claim @changes_only(old self, directory)
   claim if was.is_sound(nodes) {
     now = @share_of(directory)
-    now.follows(was, nodes, old outbox, outbox) and now.has_only_begun_moves(was)
+    now.follows(was, nodes, old outbox, outbox)
+      and now.has_only_begun_moves(was, nodes)
+      and now.is_all_placed(nodes)
   }
 
   @share(directory).start_moves(nodes, edit outbox)
@@ -125,7 +134,8 @@ pub fn Node.source_of(self, directory: DirectoryId, id: PartitionId) -> Place? {
 }
 
 pub fn Node.handover(self, directory: DirectoryId, source: Place, target: Place) -> Message? {
-  claim identical(result, @share_of(directory).handover(source, target))
+  claim (result is not none) == @share_of(directory).map.has_heard_of(target)
+  claim if result is some(message) { message.is_handover(@share_of(directory).directory, target) }
 
   share = @shares.get(directory) else panic("a node keeps its share of what it has sent")
   share.handover(source, target)

@@ -4,6 +4,9 @@ import ../routing/hash_range { PartitionId }
 import ../routing/layout { DirectoryId, Layout, NodeCount, Place }
 import ../routing/roster { Roster }
 import ../storage/block { Name }
+import ./growth {
+  an_addition_only_sends_on, beginning_moves_is_safe, growing_is_safe, has_grown, is_only_sent_on,
+}
 import ./listing { a_node_sends_a_true_page, is_true_page }
 import ./messages { Message, Reply, Request }
 import ./node { Node }
@@ -11,11 +14,11 @@ import ./progress {
   is_driven, is_in_second_round, is_on_course, is_progress, new_transfers_are_driven,
   progress_stays_on_course, receiving_is_progress, resending_drives_every_transfer, ticks_left,
 }
-import ./share { Share, what_was_told_stays }
+import ./share { Share, moves_add_up, what_was_told_stays }
 import ./spread { Spread, an_unused_directory_is_sound, place_basics, transfer_basics }
 import ./steps {
   a_node_is_ready_for_what_is_allowed, a_node_sends_what_is_allowed, all_basics, answering_is_safe,
-  has_applied, has_same_names, is_safe_step, is_true_reply, receiving_is_safe,
+  has_applied, has_same_names, is_safe_step, is_true_reply, receiving_is_safe, stage,
 }
 
 pub type NodeSet { pub readonly roster: Roster, pub readonly members: List<Node> }
@@ -45,7 +48,41 @@ pub spec fn NodeSet.allows(self, message: Message) -> Bool {
 // Each directory has only taken safe steps, and the outbox has only gained harmless messages.
 pub spec fn NodeSet.follows(self, was: NodeSet) -> Bool {
   @roster == was.roster
+    and (@is_placed() or not was.is_placed())
     and every directory: DirectoryId { is_safe_step(was.spread(directory), @spread(directory)) }
+}
+
+pub spec fn NodeSet.is_placed(self) -> Bool {
+  opaque
+
+  every directory: DirectoryId { @spread(directory).is_placed() }
+}
+
+// The first `count` nodes are putting off no move.
+spec fn NodeSet.has_started(self, count: Size) -> Bool {
+  count <= @members.size and every number in 0..count {
+    every directory: DirectoryId { @members[number].share_of(directory).is_all_placed(@roster) }
+  }
+}
+
+spec fn NodeSet.has_only_begun_moves(self, was: NodeSet) -> Bool {
+  @roster == was.roster and every number in 0..@members.size {
+    every directory: DirectoryId {
+      @members[number].share_of(directory)
+        .has_only_begun_moves(was.members[number].share_of(directory), @roster)
+    }
+  }
+}
+
+// What holds from any point of an addition to any later one, once the new nodes are there.
+spec fn NodeSet.has_gone_on(self, was: NodeSet, before: [Message], outbox: [Message]) -> Bool {
+  opaque
+
+  @follows(was)
+    and @has_names_of(was)
+    and @has_only_begun_moves(was)
+    and @has_sent(before, outbox)
+    and (@is_driven_by(outbox) or not was.is_driven_by(before))
 }
 
 pub spec fn NodeSet.has_sent(self, before: [Message], outbox: [Message]) -> Bool {
@@ -92,6 +129,7 @@ pub spec fn NodeSet.shortens_every_wait(
 
 pub fn NodeSet.new(layout: Layout) -> NodeSet {
   claim result.roster.layout == layout, result.members.size == layout.node_count
+  claim result.is_placed(), result.is_driven_by([])
   claim every directory: DirectoryId {
     every name: Name { result.spread(directory).value_of(name) is none }
   }
@@ -105,24 +143,106 @@ pub fn NodeSet.new(layout: Layout) -> NodeSet {
     an_unused_directory_is_sound(spread_of(nodes, members, directory))
   }
 
+  prove every directory: DirectoryId {
+    every target: Place { stage(spread_of(nodes, members, directory), target) is :idle }
+  } by {
+    an_unused_directory_is_sound(spread_of(nodes, members, directory))
+    place_basics(spread_of(nodes, members, directory), target)
+  }
+
   NodeSet { roster: nodes, members }
 }
 
 // Adds empty nodes and tells the others, each of which starts its own moves.
 pub fn NodeSet.add_nodes(edit self, count: NodeCount, edit outbox: List<Message>) {
-  old_count = @members.size
-  @grow(count)
-  for number in 0..old_count {
-    for directory in @members[number].shares.keys() {
-      @members[number].start_moves(directory, @roster, edit outbox)
+  claim @members.size == old @members.size + count, @roster.grew_from(old @roster), @is_placed()
+  claim @has_names_of(old self), @has_sent(old outbox, outbox)
+  claim every message: Message { @allows(message) or not (old self).allows(message) }
+  claim if (old self).is_driven_by(old outbox) { @is_driven_by(outbox) }
+  claim if (old self).is_placed() {
+    every directory: DirectoryId {
+      is_only_sent_on((old self).spread(directory), @spread(directory))
     }
+  }
+
+  @grow(count)
+  spec grown = self
+  @start_all_moves(edit outbox)
+  proof unfold @has_gone_on(grown, old outbox, outbox)
+  prove every directory: DirectoryId {
+    if (old self).spread(directory).is_placed() {
+      is_only_sent_on((old self).spread(directory), @spread(directory))
+    }
+  } by {
+    an_addition_only_sends_on(
+      (old self).spread(directory),
+      grown.spread(directory),
+      @spread(directory),
+    )
   }
 }
 
 fn NodeSet.grow(edit self, count: NodeCount) {
+  claim @members.size == old @members.size + count, @roster.grew_from(old @roster)
+  claim every directory: DirectoryId { has_grown((old self).spread(directory), @spread(directory)) }
+
   first = @members.size
+  added = List.filled_by(count, i => Node.new(@roster.layout, first + i))
+  @members.append(added)
   @roster.add_nodes(count)
-  @members.append(List.filled_by(count, i => Node.new(@roster.layout, first + i)))
+  prove every directory: DirectoryId {
+    now = spread_of(@roster, @members, directory)
+    now.is_sound() and has_grown((old self).spread(directory), now)
+  } by {
+    growing_is_safe((old self).spread(directory), spread_of(@roster, @members, directory))
+  }
+}
+
+fn NodeSet.start_all_moves(edit self, edit outbox: List<Message>) {
+  claim @has_gone_on(old self, old outbox, outbox), @is_placed()
+
+  for number in 0..@members.size {
+    invariant @roster == old @roster,
+      @has_gone_on(old self, old outbox, outbox),
+      @has_started(number)
+
+    directories = @members[number].directories()
+    for _done, directory in directories {
+      invariant @roster == old @roster,
+        @has_gone_on(old self, old outbox, outbox),
+        @has_started(number)
+      invariant every other: DirectoryId {
+        @members[number].share_of(other).is_all_placed(@roster) or directories[_done..].has(other)
+      }
+
+      spec earlier = self
+      spec sent = outbox
+      @start_moves(number, directory, edit outbox)
+      proof going_on_adds_up(old self, earlier, self, old outbox, sent, outbox)
+    }
+  }
+}
+
+fn NodeSet.start_moves(
+  edit self,
+  number: Size,
+  directory: DirectoryId,
+  edit outbox: List<Message>,
+) {
+  proved require number < @members.size
+  claim @roster == old @roster, @has_gone_on(old self, old outbox, outbox)
+  claim @members[number].share_of(directory).is_all_placed(@roster)
+
+  spec was = @spread(directory)
+  proof all_basics(was)
+  @members[number].start_moves(directory, @roster, edit outbox)
+  proof {
+    now = spread_of(@roster, @members, directory)
+    beginning_moves_is_safe(was, now, number)
+    new_transfers_are_driven(was, now, number, old outbox, outbox)
+    a_node_sends_what_is_allowed(now, number)
+    other_directories_are_unchanged(@roster, old @members, @members, directory)
+  }
 }
 
 pub fn NodeSet.answer(edit self, request: Request, edit outbox: List<Message>) -> Reply {
@@ -270,10 +390,8 @@ pub fn NodeSet.handover(self, directory: DirectoryId, target: Place) -> Message?
     == (@spread(directory).leads_on(target) and not @spread(directory).is_past_arrival(target))
   claim if result is some(message) {
     @allows(message)
-      and message.directory == directory
-      and message.target == target
+      and message.is_handover(directory, target)
       and @spread(directory).held_at(target) is not none
-      and message.body is :handed_over
   }
 
   proof place_basics(@spread(directory), target)
@@ -282,6 +400,43 @@ pub fn NodeSet.handover(self, directory: DirectoryId, target: Place) -> Message?
   proof transfer_basics(@spread(directory), source, target)
   proof all_basics(@spread(directory))
   @members[source.node].handover(directory, source, target)
+}
+
+proof fn going_on_adds_up(
+  first: NodeSet,
+  middle: NodeSet,
+  last: NodeSet,
+  before: [Message],
+  between: [Message],
+  outbox: [Message],
+) {
+  require middle.has_gone_on(first, before, between), last.has_gone_on(middle, between, outbox)
+
+  claim last.has_gone_on(first, before, outbox), last.members.size == middle.members.size
+  claim every number in 0..last.members.size {
+    every directory: DirectoryId {
+      last.members[number].share_of(directory).is_all_placed(last.roster)
+        or not middle.members[number].share_of(directory).is_all_placed(last.roster)
+    }
+  }
+
+  unfold middle.has_gone_on(first, before, between)
+  unfold last.has_gone_on(middle, between, outbox)
+  prove every number in 0..last.members.size {
+    every directory: DirectoryId {
+      share = last.members[number].share_of(directory)
+      share.has_only_begun_moves(first.members[number].share_of(directory), last.roster)
+        and (share.is_all_placed(last.roster)
+          or not middle.members[number].share_of(directory).is_all_placed(last.roster))
+    }
+  } by {
+    moves_add_up(
+      first.members[number].share_of(directory),
+      middle.members[number].share_of(directory),
+      last.members[number].share_of(directory),
+      last.roster,
+    )
+  }
 }
 
 proof fn a_member_is_sound(nodes: NodeSet, number: Size) {

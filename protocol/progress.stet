@@ -178,12 +178,17 @@ pub proof fn resending_drives_every_transfer(spread: Spread, outbox: [Message], 
   }
 }
 
-// With no transfer under way, every partition is within the limit or as deep as it can go.
+// With no transfer under way, every partition is within the limit or as deep as it can go, and one
+// with names is on the node that it belongs on.
 pub proof fn nothing_is_due_when_all_is_quiet(spread: Spread, id: PartitionId) {
   require spread.is_sound(), every target: Place { is_driven(spread, [], target) }
 
   claim if spread.partition(id) is some(found) {
     found.is_open() and not found.is_sending() and not found.is_due(spread.roster.layout)
+  }
+
+  claim if spread.is_placed() and spread.partition(id) is some(found) and found.name_count() > 0 {
+    spread.holder(id) == spread.roster.target(spread.directory, id)
   }
 
   place = spread.place_of(id)

@@ -6,7 +6,7 @@ import ../routing/family { a_split_makes_one_child, has_made, heir, parent_id }
 import ../routing/hash_range { PartitionId, first_range }
 import ../routing/layout { DirectoryId, Layout, Place }
 import ../routing/place_map { PlaceMap, are_children }
-import ../routing/roster { Roster, first_node }
+import ../routing/roster { Roster, first_node, halves_belong_apart }
 import ../storage/block { Block, Name, Record }
 import ../storage/partition { Partition, Shipment }
 import ../storage/table { Table }
@@ -31,7 +31,7 @@ pub fn Share.new(layout: Layout, directory: DirectoryId, node: Size) -> Share {
   claim result.is_unused()
 
   var share = Share { layout, directory, node, map: PlaceMap.new(layout, directory) }
-  if node == share.map.place_of(0).node { share.partitions[0] = Partition.new(first_range(0)) }
+  if node == share.map.home { share.partitions[0] = Partition.new(first_range(0)) }
   share
 }
 
@@ -98,17 +98,41 @@ pub fn Share.receive(edit self, take message: Message, nodes: Roster, edit outbo
 // sending is looked at when it has finished.
 pub fn Share.start_moves(edit self, nodes: Roster, edit outbox: List<Message>) {
   claim if (old self).is_sound(nodes) {
-    @follows(old self, nodes, old outbox, outbox) and @has_only_begun_moves(old self)
+    @follows(old self, nodes, old outbox, outbox) and @has_only_begun_moves(old self, nodes)
   }
 
-  for id in @partitions.keys() {
+  claim if (old self).is_sound(nodes) { @is_all_placed(nodes) }
+
+  ids = @partitions.keys()
+  for _done, id in ids {
     invariant @splits_only_what_is_large(old self)
     invariant if (old self).is_sound(nodes) {
-      @follows(old self, nodes, old outbox, outbox) and @has_only_begun_moves(old self)
+      @follows(old self, nodes, old outbox, outbox) and @has_only_begun_moves(old self, nodes)
     }
 
-    if @partition(id).is_open() and @start_if_due(id, nodes) { @ship(id, edit outbox) }
+    invariant if (old self).is_sound(nodes) {
+      every i in 0.._done { @is_placed(ids[i], nodes) }
+    }
+
+    spec earlier = self
+    spec sent = outbox
+    @start_move(id, nodes, edit outbox)
+    proof if (old self).is_sound(nodes) {
+      moves_add_up(old self, earlier, self, nodes)
+      shipments_add_up(old self, earlier, self, nodes, old outbox, sent, outbox)
+    }
   }
+}
+
+fn Share.start_move(edit self, id: PartitionId, nodes: Roster, edit outbox: List<Message>) {
+  claim @splits_only_what_is_large(old self)
+  claim if (old self).is_sound(nodes) {
+    @follows(old self, nodes, old outbox, outbox)
+      and @has_only_begun_moves(old self, nodes)
+      and @is_placed(id, nodes)
+  }
+
+  if @partition(id).is_open() and @start_if_due(id, nodes) { @ship(id, edit outbox) }
 }
 
 // Repeats the shipments that haven't been confirmed, and the receipts that no handover has
@@ -131,6 +155,7 @@ pub fn Share.source_of(self, id: PartitionId) -> Place? { (try @partitions.get(i
 // Returns the message that opens a partition, if this node knows that its transfer is over.
 pub fn Share.handover(self, source: Place, target: Place) -> Message? {
   claim (result is not none) == @map.has_heard_of(target)
+  claim if result is some(message) { message.is_handover(@directory, target) }
 
   if @map.knows(target) { @message(source, target, :handed_over) } else { none }
 }
@@ -199,7 +224,7 @@ fn Share.confirm(
   }
 }
 
-// This is the moment when the names change hands. A lone node hands them to itself.
+// Hands the upper half over, and ships whatever either half has then begun to send.
 fn Share.finish_split(
   edit self,
   parent: Place,
@@ -207,33 +232,27 @@ fn Share.finish_split(
   nodes: Roster,
   edit outbox: List<Message>,
 ) {
-  spec is_own = child.node == old @node
-  claim @splits_only_what_is_large(old self)
-  claim @is_same_share(old self), @has_sent(old outbox, outbox)
-  claim every id: PartitionId {
-    id == parent.id or (is_own and id == child.id) or @leaves_alone(old self, id)
-  }
+  claim @splits_only_what_is_large(old self), @is_same_share(old self)
+  claim @has_given_up(old self, parent.id, child, nodes)
+  claim @has_sent(old outbox, outbox), @has_told(outbox, :handover, child)
+  claim @has_shipped(outbox, parent.id), child.node != @node or @has_shipped(outbox, child.id)
 
-  claim if (old self).can_finish(parent, child, nodes) {
-    @map.has_gained(old @map, child)
-      and @has_told(outbox, :handover, child)
-      and @has_woken(old self, parent.id, nodes)
-      and @has_shipped(outbox, parent.id)
-      and (not is_own or (@has_woken(old self, child.id, nodes) and @has_shipped(outbox, child.id)))
-  }
-
-  @map.add(child)
-  _ = @start_if_due(parent.id, nodes)
-  if child.node == @node {
-    @open(child.id, nodes)
-    @ship(child.id, edit outbox)
-  }
-
+  @give_up_half(parent.id, child, nodes)
+  if child.node == @node { @ship(child.id, edit outbox) }
   @post(@message(parent, child, :handed_over), edit outbox)
   @ship(parent.id, edit outbox)
 }
 
-// The same for a move. All that stays here is the new place, in the map.
+// This is the moment when the names change hands. A lone node hands them to itself.
+fn Share.give_up_half(edit self, parent: PartitionId, child: Place, nodes: Roster) {
+  claim @splits_only_what_is_large(old self), @is_same_share(old self), @map.has_heard_of(child)
+  claim @has_given_up(old self, parent, child, nodes)
+
+  if child.node == @node { @open(child.id, nodes) } else { @map.add(child) }
+  _ = @start_if_due(parent, nodes)
+}
+
+// Gives the whole partition up. All that stays here is the new place, in the map.
 fn Share.finish_move(edit self, source: Place, target: Place, edit outbox: List<Message>) {
   claim @is_same_share(old self),
     @has_sent(old outbox, outbox),
@@ -251,7 +270,7 @@ fn Share.finish_move(edit self, source: Place, target: Place, edit outbox: List<
 
 fn Share.open(edit self, id: PartitionId, nodes: Roster) {
   claim @splits_only_what_is_large(old self)
-  claim @is_same_share(old self), @changes_only(old self, id)
+  claim @is_same_share(old self), @changes_only(old self, id), @map.has_heard_of(@here(id))
   claim if (old self).is_whole(id, nodes) {
     @map.has_gained(old @map, @here(id)) and @has_woken(old self, id, nodes)
   }
@@ -266,7 +285,11 @@ fn Share.open(edit self, id: PartitionId, nodes: Roster) {
 fn Share.start_if_due(edit self, id: PartitionId, nodes: Roster) -> Bool {
   claim @splits_only_what_is_large(old self)
   claim @is_same_share(old self), identical(@map, old @map), @changes_only(old self, id)
-  claim result or identical(self, old self)
+  claim if result { (old self).destination(id) is none } else { identical(self, old self) }
+  claim if result and (old @partitions).get(id) is some(held) and not held.is_due(@layout) {
+    @destination(id)?.id == held.range.id
+  }
+
   claim if (old self).is_whole(id, nodes) and (old self).is_open(id) {
     @has_woken(old self, id, nodes)
   }
@@ -279,6 +302,7 @@ fn Share.start_if_due(edit self, id: PartitionId, nodes: Roster) -> Bool {
   if target != @node {
     partition.start_move(target)
   } else if partition.is_due_to_split(@layout) {
+    proof halves_belong_apart(nodes, @directory, partition.range)
     partition.start_split(nodes.node_for(@directory, partition.range.upper_half().id))
   }
 

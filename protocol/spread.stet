@@ -145,6 +145,13 @@ pub spec fn keeps_up(arriving: Partition, sender: Partition) -> Bool {
     and (arriving.kept().size == sender.confirmed() or arriving.kept().size == sender.sent())
 }
 
+// No partition with names is putting off a move.
+pub spec fn Spread.is_placed(self) -> Bool {
+  opaque
+
+  every number in 0..@shares.size { @shares[number].is_all_placed(@roster) }
+}
+
 // Whether a message can arrive now, or at any later time, and do no harm.
 pub spec fn Spread.allows(self, message: Message) -> Bool {
   opaque
@@ -360,16 +367,23 @@ pub proof fn transfer_basics(spread: Spread, source: Place, target: Place) {
   }
 }
 
+// This node has had nothing to do with the directory.
+pub spec fn Spread.is_new(self, number: Size) -> Bool {
+  member = @shares.get(number) else return false
+  member.layout == @roster.layout
+    and member.directory == @directory
+    and member.node == number
+    and member.is_unused()
+}
+
 pub proof fn an_unused_directory_is_sound(spread: Spread) {
-  require every number, member in spread.shares {
-    member.layout == spread.roster.layout
-      and member.directory == spread.directory
-      and member.node == number
-      and member.is_unused()
-  }
+  require every number in 0..spread.shares.size { spread.is_new(number) }
 
   claim spread.is_sound()
   claim every name: Name { spread.value_of(name) is none }
+  claim every place: Place {
+    if spread.held_at(place) is some(held) { held.is_open() and not held.is_sending() }
+  }
 
   home = first_node(spread.roster.layout, spread.directory, 0)
   prove every id: PartitionId {

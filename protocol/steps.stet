@@ -15,8 +15,11 @@ pub spec data Round { range: HashRange, confirmed: Int, sent: Int, is_second: Bo
 pub spec fn stage(spread: Spread, target: Place) -> Stage {
   opaque
 
-  if spread.holder(target.id) == target.node and not spread.is_past_arrival(target) {
-    return :handed_over
+  claim if result is :sending(_) { not spread.has_reached(target) }
+
+  if spread.has_reached(target) {
+    is_waiting = spread.holder(target.id) == target.node and not spread.is_past_arrival(target)
+    return if is_waiting { :handed_over } else { :idle }
   }
 
   if spread.held_at(spread.source_of(target.id)) is some(sender) and sender.is_sending_to(target) {
@@ -76,7 +79,7 @@ pub proof fn all_basics(spread: Spread) {
 }
 
 // A node has only learned of places that partitions have been at.
-proof fn hearsay_moves_nothing(was: Spread, now: Spread, number: Size) {
+pub proof fn hearsay_moves_nothing(was: Spread, now: Spread, number: Size) {
   require was.is_sound(), differs_at(was, now, number)
   require every id: PartitionId {
     last = now.shares[number].map.last_node(id)
@@ -118,7 +121,7 @@ proof fn the_parts_are_sound(was: Spread, now: Spread, number: Size) {
 }
 
 // What's at this place is unchanged, or is the partition itself, which is open and carries on.
-spec fn is_steady(was: Spread, now: Spread, place: Place) -> Bool {
+pub spec fn is_steady(was: Spread, now: Spread, place: Place) -> Bool {
   is_holder = was.holder(place.id) == place.node
   is_holder == (now.holder(place.id) == place.node)
     and (identical(now.held_at(place), was.held_at(place))
@@ -131,13 +134,13 @@ spec fn is_steady(was: Spread, now: Spread, place: Place) -> Bool {
 
 spec fn forgets_nothing(was: Spread, now: Spread) -> Bool {
   was.shares.size <= now.shares.size and every number in 0..was.shares.size {
-    every id: PartitionId {
+    now.shares[number].node == was.shares[number].node and every id: PartitionId {
       was.shares[number].map.last_node(id) <= now.shares[number].map.last_node(id)
     }
   }
 }
 
-proof fn a_steady_place_stays_in_step(was: Spread, now: Spread, place: Place) {
+pub proof fn a_steady_place_stays_in_step(was: Spread, now: Spread, place: Place) {
   require was.is_sound(), forgets_nothing(was, now), is_steady(was, now, place)
   require if was.held_at(place)?.source is some(source) {
     not was.is_sending(source, place) or is_steady(was, now, source)
@@ -156,7 +159,7 @@ proof fn a_steady_place_stays_in_step(was: Spread, now: Spread, place: Place) {
 
 // A message stays harmless if its target is steady, and so is any source that's still sending
 // there.
-proof fn a_steady_message_stays_allowed(was: Spread, now: Spread, message: Message) {
+pub proof fn a_steady_message_stays_allowed(was: Spread, now: Spread, message: Message) {
   require was.is_sound(), forgets_nothing(was, now), was.allows(message)
   require now.roster.grew_from(was.roster), now.directory == was.directory
   require every place: Place { now.leads_on(place) or not was.leads_on(place) }
@@ -236,7 +239,7 @@ pub proof fn using_is_safe(was: Spread, now: Spread, used: Place) {
   carrying_on_is_safe(was, now, used.node)
 }
 
-proof fn carrying_on_is_safe(was: Spread, now: Spread, number: Size) {
+pub proof fn carrying_on_is_safe(was: Spread, now: Spread, number: Size) {
   require was.is_sound(), differs_at(was, now, number), forgets_nothing(was, now)
   require now.has_true_maps(), every id: PartitionId { now.holder(id) == was.holder(id) }
   require every place: Place { now.leads_on(place) or not was.leads_on(place) }

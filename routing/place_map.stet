@@ -13,7 +13,7 @@ import ./split_map { SplitMap }
 // `moves` has only the partitions that aren't where the cluster's first `node_count` nodes would
 // have them, so it's empty in a cluster that has never grown.
 pub type PlaceMap {
-  home: Size,
+  pub readonly home: Size,
   node_count: NodeCount,
   pub readonly splits: SplitMap = SplitMap.new(),
   moves: NodeTable = NodeTable.new(),

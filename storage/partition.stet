@@ -107,7 +107,7 @@ pub fn Partition.insert(edit self, record: Record) -> u64? {
       }
   }
 
-  claim @destination() == (old self).destination()
+  claim @destination() == (old self).destination(), @name_count() <= (old self).name_count() + 1
 
   proof the_halves_divide(@range)
   @table_for(record.hash).insert(record)

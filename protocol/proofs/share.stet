@@ -158,6 +158,38 @@ spec fn Share.splits_only_what_is_large(self, was: Share) -> Bool {
   }
 }
 
+// An idle partition is on the node that it belongs on, if it has any names.
+pub spec fn Share.is_placed(self, id: PartitionId, nodes: Roster) -> Bool {
+  held = @partitions.get(id) else return true
+  if held.is_sending() or not held.is_open() { return true }
+  held.name_count() == 0 or nodes.target(@directory, id) == @node
+}
+
+pub spec fn Share.is_all_placed(self, nodes: Roster) -> Bool {
+  opaque
+
+  every id: PartitionId { @is_placed(id, nodes) }
+}
+
+// A new transfer goes to the node that its names belong on. That's another, unless there's only
+// one.
+spec fn Share.aims_well(self, was: Share, id: PartitionId, nodes: Roster) -> Bool {
+  target = @destination(id) else return true
+  was.destination(id) == target
+    or (target.node == nodes.target(@directory, target.id)
+      and (target.node != @node or nodes.node_count() == 1))
+}
+
+spec fn Share.keeps_to(self, was: Share, nodes: Roster) -> Bool {
+  opaque
+
+  claim if result and was.is_all_placed(nodes) { @is_all_placed(nodes) }
+
+  every id: PartitionId {
+    @aims_well(was, id, nodes) and (@is_placed(id, nodes) or not was.is_placed(id, nodes))
+  }
+}
+
 // What's true after any step. Each transfer that it began has its shipment on the way.
 pub spec fn Share.follows(
   self,
@@ -166,9 +198,13 @@ pub spec fn Share.follows(
   before: [Message],
   outbox: [Message],
 ) -> Bool {
-  @is_sound(nodes) and @is_same_share(was) and @has_sent(before, outbox) and every id: PartitionId {
-    @destination(id) == was.destination(id) or @has_shipped(outbox, id)
-  }
+  @is_sound(nodes)
+    and @is_same_share(was)
+    and @keeps_to(was, nodes)
+    and @has_sent(before, outbox)
+    and every id: PartitionId {
+      @destination(id) == was.destination(id) or @has_shipped(outbox, id)
+    }
 }
 
 pub spec fn Share.leaves_alone(self, was: Share, id: PartitionId) -> Bool {
@@ -205,12 +241,27 @@ spec fn Share.is_whole(self, id: PartitionId, nodes: Roster) -> Bool {
     and @is_on_its_way(id, held, nodes)
 }
 
-spec fn Share.can_finish(self, parent: Place, child: Place, nodes: Roster) -> Bool {
-  parent.id != child.id
+// If this node's halves of a split were whole, it knows the child's place and they've woken.
+spec fn Share.has_given_up(
+  self,
+  was: Share,
+  parent: PartitionId,
+  child: Place,
+  nodes: Roster,
+) -> Bool {
+  is_own = child.node == @node
+  was_ready = parent != child.id
     and nodes.permits(@directory, child)
-    and @is_open(parent.id)
-    and @is_whole(parent.id, nodes)
-    and (child.node != @node or @is_whole(child.id, nodes))
+    and was.is_open(parent)
+    and was.is_whole(parent, nodes)
+    and (not is_own or was.is_whole(child.id, nodes))
+  if not was_ready { return true }
+  @map.has_gained(was.map, child)
+    and @has_woken(was, parent, nodes)
+    and (not is_own or @has_woken(was, child.id, nodes))
+    and every id: PartitionId {
+      id == parent or (is_own and id == child.id) or @leaves_alone(was, id)
+    }
 }
 
 // A partition has begun a transfer if one was due.
@@ -220,6 +271,8 @@ spec fn Share.has_woken(self, was: Share, id: PartitionId, nodes: Roster) -> Boo
     and @partitions.get(id) is some(now)
     and @is_on_its_way(id, now, nodes)
     and not now.is_due(@layout)
+    and @is_placed(id, nodes)
+    and @aims_well(was, id, nodes)
 }
 
 pub spec fn Share.has_stored(
@@ -283,15 +336,19 @@ pub spec fn Share.has_moved(self, was: Share, target: Place) -> Bool {
 }
 
 // No partition has changed, except by beginning a move.
-pub spec fn Share.has_only_begun_moves(self, was: Share) -> Bool {
-  identical(@map, was.map)
-    and every id: PartitionId { @leaves_alone(was, id) or @has_begun_move(was, id) }
+pub spec fn Share.has_only_begun_moves(self, was: Share, nodes: Roster) -> Bool {
+  opaque
+
+  @is_same_share(was)
+    and identical(@map, was.map)
+    and every id: PartitionId { @leaves_alone(was, id) or @has_begun_move(was, id, nodes) }
 }
 
-spec fn Share.has_begun_move(self, was: Share, id: PartitionId) -> Bool {
+spec fn Share.has_begun_move(self, was: Share, id: PartitionId, nodes: Roster) -> Bool {
   was.is_open(id)
     and was.destination(id) is none
-    and @destination(id)?.id == id
+    and nodes.target(@directory, id) != @node
+    and @destination(id) == Place { id, node: nodes.target(@directory, id) }
     and @carries_on(was, id)
     and @keeps_names(was, id)
 }
@@ -404,4 +461,34 @@ pub proof fn what_was_told_stays(sender: Share, before: [Message], outbox: [Mess
   require before.size <= outbox.size, every i in 0..before.size { identical(outbox[i], before[i]) }
 
   claim sender.has_kept(before, outbox)
+}
+
+pub proof fn moves_add_up(first: Share, middle: Share, last: Share, nodes: Roster) {
+  require middle.has_only_begun_moves(first, nodes), last.has_only_begun_moves(middle, nodes)
+
+  claim last.has_only_begun_moves(first, nodes), last.keeps_to(first, nodes)
+  claim last.is_all_placed(nodes) or not middle.is_all_placed(nodes)
+}
+
+proof fn shipments_add_up(
+  first: Share,
+  middle: Share,
+  last: Share,
+  nodes: Roster,
+  before: [Message],
+  between: [Message],
+  outbox: [Message],
+) {
+  require middle.follows(first, nodes, before, between),
+    last.follows(middle, nodes, between, outbox)
+  require last.has_only_begun_moves(middle, nodes), last.keeps_to(first, nodes)
+
+  claim last.follows(first, nodes, before, outbox)
+
+  prove every message: Message { last.could_send(message) or not middle.could_send(message) }
+  prove every target: Place {
+    last.has_told(between, :shipment, target) or not middle.has_told(between, :shipment, target)
+  }
+
+  what_was_told_stays(last, before, outbox)
 }

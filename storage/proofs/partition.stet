@@ -84,7 +84,9 @@ pub spec fn Partition.has_names_of(self, was: Partition) -> Bool {
 }
 
 spec fn Partition.keeps_what_was_sent(self, was: Partition) -> Bool {
-  was.sent() <= min(was.leaving().size, @leaving().size)
+  @destination() == was.destination()
+    and @leaving_range() == was.leaving_range()
+    and was.sent() <= min(was.leaving().size, @leaving().size)
     and identical(@leaving()[..was.sent()], was.leaving()[..was.sent()])
 }
 
@@ -95,16 +97,12 @@ pub spec fn Partition.carries_on(self, was: Partition) -> Bool {
     and @range == was.range
     and @confirmed() == was.confirmed()
     and @is_in_second_round() == was.is_in_second_round()
-    and (not was.is_sending()
-      or (@destination() == was.destination()
-        and @sent() == was.sent()
-        and @keeps_what_was_sent(was)))
+    and (not was.is_sending() or (@sent() == was.sent() and @keeps_what_was_sent(was)))
 }
 
 pub spec fn Partition.is_second_round_of(self, was: Partition) -> Bool {
   @is_sound()
     and @range == was.range
-    and @destination() == was.destination()
     and @is_in_second_round()
     and not was.is_in_second_round()
     and @confirmed() == was.sent()
