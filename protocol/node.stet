@@ -134,7 +134,7 @@ pub fn Node.source_of(self, directory: DirectoryId, id: PartitionId) -> Place? {
 }
 
 pub fn Node.handover(self, directory: DirectoryId, source: Place, target: Place) -> Message? {
-  claim (result is not none) == @share_of(directory).map.has_heard_of(target)
+  claim (result is not none) == @share_of(directory).map.points_to(target)
   claim if result is some(message) { message.is_handover(@share_of(directory).directory, target) }
 
   share = @shares.get(directory) else panic("a node keeps its share of what it has sent")

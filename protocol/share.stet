@@ -152,12 +152,13 @@ pub fn Share.resend(self, edit outbox: List<Message>) {
 // Returns the place that's sending this node a partition, if one is arriving.
 pub fn Share.source_of(self, id: PartitionId) -> Place? { (try @partitions.get(id)).source }
 
-// Returns the message that opens a partition, if this node knows that its transfer is over.
+// Returns the message that opens a partition, if the target is the last place that this node knows
+// it to have reached.
 pub fn Share.handover(self, source: Place, target: Place) -> Message? {
-  claim (result is not none) == @map.has_heard_of(target)
+  claim (result is not none) == @map.points_to(target)
   claim if result is some(message) { message.is_handover(@directory, target) }
 
-  if @map.knows(target) { @message(source, target, :handed_over) } else { none }
+  if @map.last_place(target.id) == target { @message(source, target, :handed_over) } else { none }
 }
 
 // Returns true if the partition is open here, or has gone on to another node.
@@ -165,7 +166,7 @@ fn Share.has_opened(self, id: PartitionId) -> Bool {
   claim result == @is_past_arrival(id)
 
   (@partitions.get(id)?.is_open() else false)
-    or (@map.splits.knows(id) and @map.place_of(id).node > @node)
+    or (@map.last_place(id) is some(last) and last.node > @node)
 }
 
 // Replies to a request that no open partition here can answer.
@@ -211,15 +212,26 @@ fn Share.confirm(
   }
 
   // The transfer is over, so its handover may have been lost.
-  if @handover(source, target) is some(message) { return @post(message, edit outbox) }
+  if @map.knows(target) { return @hand_over(source, target, edit outbox) }
 
+  spec was_ready = @is_sound(nodes) and @can_confirm(source, target, end)
   match @partition(source.id).confirm(target, end) {
     :unchanged => {}
-    :needs_second_round => @ship(source.id, edit outbox)
-    :moved => @finish_move(source, target, edit outbox)
+    :needs_second_round => {
+      @ship(source.id, edit outbox)
+      proof if was_ready { a_second_round_follows(old self, self, source.id, nodes) }
+    }
+    :moved => {
+      @finish_move(source, target, edit outbox)
+      proof if was_ready { a_move_follows(old self, self, target, nodes) }
+    }
     :split => {
       proof a_split_makes_one_child((old self).partition(source.id).range)
+      spec halved = self
       @finish_split(source, target, nodes, edit outbox)
+      proof if was_ready {
+        a_split_follows(old self, halved, self, source.id, target, nodes)
+      }
     }
   }
 }
@@ -234,18 +246,18 @@ fn Share.finish_split(
 ) {
   claim @splits_only_what_is_large(old self), @is_same_share(old self)
   claim @has_given_up(old self, parent.id, child, nodes)
-  claim @has_sent(old outbox, outbox), @has_told(outbox, :handover, child)
+  claim @has_sent(old outbox, outbox), @has_handed_over(outbox, child)
   claim @has_shipped(outbox, parent.id), child.node != @node or @has_shipped(outbox, child.id)
 
   @give_up_half(parent.id, child, nodes)
   if child.node == @node { @ship(child.id, edit outbox) }
-  @post(@message(parent, child, :handed_over), edit outbox)
+  @hand_over(parent, child, edit outbox)
   @ship(parent.id, edit outbox)
 }
 
 // This is the moment when the names change hands. A lone node hands them to itself.
 fn Share.give_up_half(edit self, parent: PartitionId, child: Place, nodes: Roster) {
-  claim @splits_only_what_is_large(old self), @is_same_share(old self), @map.has_heard_of(child)
+  claim @splits_only_what_is_large(old self), @is_same_share(old self)
   claim @has_given_up(old self, parent, child, nodes)
 
   if child.node == @node { @open(child.id, nodes) } else { @map.add(child) }
@@ -254,9 +266,7 @@ fn Share.give_up_half(edit self, parent: PartitionId, child: Place, nodes: Roste
 
 // Gives the whole partition up. All that stays here is the new place, in the map.
 fn Share.finish_move(edit self, source: Place, target: Place, edit outbox: List<Message>) {
-  claim @is_same_share(old self),
-    @has_sent(old outbox, outbox),
-    @has_told(outbox, :handover, target)
+  claim @is_same_share(old self), @has_sent(old outbox, outbox), @has_handed_over(outbox, target)
   claim @changes_only(old self, source.id), not @partitions.has(source.id)
   claim if target.node >= @map.first_node(target.id) { @map.has_gained(old @map, target) }
 
@@ -265,12 +275,12 @@ fn Share.finish_move(edit self, source: Place, target: Place, edit outbox: List<
 
   // An emptied Map keeps its memory, which is a large part of a small folder's.
   if @partitions.is_empty() { @partitions = Map() }
-  @post(@message(source, target, :handed_over), edit outbox)
+  @hand_over(source, target, edit outbox)
 }
 
 fn Share.open(edit self, id: PartitionId, nodes: Roster) {
   claim @splits_only_what_is_large(old self)
-  claim @is_same_share(old self), @changes_only(old self, id), @map.has_heard_of(@here(id))
+  claim @is_same_share(old self), @changes_only(old self, id)
   claim if (old self).is_whole(id, nodes) {
     @map.has_gained(old @map, @here(id)) and @has_woken(old self, id, nodes)
   }
@@ -325,6 +335,12 @@ fn Share.acknowledge(self, id: PartitionId, edit outbox: List<Message>) {
   arriving = @partition(id)
   source = arriving.source else panic("only a copy that's arriving is acknowledged")
   @post(@message(source, @here(id), :receipt(arriving.receipt())), edit outbox)
+}
+
+fn Share.hand_over(self, source: Place, target: Place, edit outbox: List<Message>) {
+  claim @has_sent(old outbox, outbox), @has_handed_over(outbox, target)
+
+  if @handover(source, target) is some(message) { @post(message, edit outbox) }
 }
 
 fn Share.post(self, take message: Message, edit outbox: List<Message>) {

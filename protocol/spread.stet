@@ -168,7 +168,7 @@ pub spec fn Spread.allows(self, message: Message) -> Bool {
         or (@held_at(source) is some(sender) and sender.is_waiting_on(target, shipment)))
     :receipt(end) => @is_known_to(source.node, target)
       or (@is_sending(source, target) and @has_arrived(target, end))
-    :handed_over => @has_reached(target)
+    :handed_over => @leads_on(target)
   }
 }
 

@@ -38,7 +38,14 @@ pub fn PlaceMap.route(self, hash: u64) -> Place {
   @place_of(@splits.route(hash))
 }
 
-pub fn PlaceMap.place_of(self, id: PartitionId) -> Place {
+// Returns the last place that a partition is known to have reached, if its split is known.
+pub fn PlaceMap.last_place(self, id: PartitionId) -> Place? {
+  claim if result is some(last) { last.id == id and @points_to(last) } else { @last_node(id) < 0 }
+
+  if @splits.knows(id) { @place_of(id) } else { none }
+}
+
+fn PlaceMap.place_of(self, id: PartitionId) -> Place {
   claim result.id == id, not @splits.knows(id) or result.node == @last_node(id)
 
   Place { id, node: max(node_of(id, @home, @node_count), @moves.get(id)) }
@@ -48,11 +55,11 @@ pub fn PlaceMap.place_of(self, id: PartitionId) -> Place {
 pub fn PlaceMap.knows(self, place: Place) -> Bool {
   claim result == @has_heard_of(place)
 
-  @splits.knows(place.id) and @place_of(place.id).node >= place.node
+  @last_place(place.id) is some(last) and last.node >= place.node
 }
 
 pub fn PlaceMap.add(edit self, place: Place) {
-  claim @has_origin_of(old self), @has_heard_of(place)
+  claim @has_origin_of(old self)
   claim if place.node >= @first_node(place.id) { @has_gained(old self, place) }
 
   if place.id > 0 { @splits.add(place.id) }
@@ -121,6 +128,7 @@ pub spec fn PlaceMap.last_node(self, id: PartitionId) -> Int {
 }
 
 pub spec fn PlaceMap.has_heard_of(self, place: Place) -> Bool { @last_node(place.id) >= place.node }
+pub spec fn PlaceMap.points_to(self, place: Place) -> Bool { @last_node(place.id) == place.node }
 
 pub spec fn PlaceMap.guess(self, hash: u64) -> Place {
   opaque

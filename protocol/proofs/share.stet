@@ -89,7 +89,7 @@ pub spec fn Share.could_send(self, message: Message) -> Bool {
       and @partitions.get(message.target.id) is some(arriving)
       and arriving.source == message.source
       and end == arriving.kept().size
-    :handed_over => @map.has_heard_of(message.target)
+    :handed_over => @map.points_to(message.target)
   }
 }
 
@@ -135,6 +135,10 @@ pub spec fn Share.has_shipped(self, outbox: [Message], id: PartitionId) -> Bool 
 
 pub spec fn Share.has_acknowledged(self, outbox: [Message], id: PartitionId) -> Bool {
   @has_told(outbox, :receipt, @here(id))
+}
+
+spec fn Share.has_handed_over(self, outbox: [Message], target: Place) -> Bool {
+  not @map.points_to(target) or @has_told(outbox, :handover, target)
 }
 
 pub spec fn Share.destination(self, id: PartitionId) -> Place? {
@@ -385,7 +389,7 @@ pub spec fn Share.has_confirmed(
   outbox: [Message],
 ) -> Bool {
   if was.map.has_heard_of(target) {
-    identical(self, was) and @has_told(outbox, :handover, target)
+    identical(self, was) and @has_handed_over(outbox, target)
   } else if not was.is_confirmed_by(source, target, end) {
     identical(self, was)
   } else if @map.has_heard_of(target) {
@@ -461,6 +465,47 @@ pub proof fn what_was_told_stays(sender: Share, before: [Message], outbox: [Mess
   require before.size <= outbox.size, every i in 0..before.size { identical(outbox[i], before[i]) }
 
   claim sender.has_kept(before, outbox)
+}
+
+// The next three are the ways that a receipt can change a share. Each keeps it sound.
+proof fn a_second_round_follows(was: Share, now: Share, id: PartitionId, nodes: Roster) {
+  require was.is_sound(nodes), now.is_same_share(was), was.destination(id) is not none
+  require now.has_begun_second_round(was, id)
+
+  claim now.is_sound(nodes), now.keeps_to(was, nodes)
+}
+
+proof fn a_move_follows(was: Share, now: Share, target: Place, nodes: Roster) {
+  require was.is_sound(nodes), now.is_same_share(was), now.has_moved(was, target)
+
+  claim now.is_sound(nodes), now.keeps_to(was, nodes)
+}
+
+proof fn a_split_follows(
+  was: Share,
+  halved: Share,
+  now: Share,
+  parent: PartitionId,
+  child: Place,
+  nodes: Roster,
+) {
+  require was.is_sound(nodes), halved.is_same_share(was), now.is_same_share(halved)
+  require identical(halved.map, was.map), halved.changes_only(was, parent)
+  require was.partitions.get(parent) is some(whole)
+    and whole.is_sending_to(child)
+    and halved.partitions.get(parent) is some(half)
+    and half.is_open()
+    and not half.is_sending()
+    and half.is_what_remains_of(whole)
+  require child.node != was.node or (was.partitions.get(child.id) is some(held) and held.is_sound())
+  require now.has_given_up(halved, parent, child, nodes)
+
+  claim now.has_split(was, parent, child), now.is_sound(nodes), now.keeps_to(was, nodes)
+
+  a_split_makes_one_child(was.partition(parent).range)
+  prove halved.is_whole(parent, nodes)
+  prove child.node != was.node or halved.is_whole(child.id, nodes)
+  prove now.has_woken(halved, parent, nodes)
 }
 
 pub proof fn moves_add_up(first: Share, middle: Share, last: Share, nodes: Roster) {
