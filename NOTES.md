@@ -2,6 +2,7 @@
 
 ## Open questions
 - **May a folder that's first used after an addition start on an old node?** Here every folder starts on the node that it would have had in the cluster as it was made, and begins any move at its first name. That way old and new clients can't start it in two places. The old node keeps a forwarding address for good, and redirects each new client of that folder once.
+- **May a repeated batch be redirected in a cluster that has never grown?** The ticket on adding nodes says that a repeated call isn't, and also that such a cluster stays as it was. Here it stays, so a lucky guess is answered, and a redirect later in the batch can spoil that guess. A repeated call on one name is never redirected.
 
 ## Rules that must always hold
 1. Every name belongs to exactly one partition, and exactly one node answers for it, at every step of a split or a move. No split or addition loses, doubles, changes or brings back a name, whatever happens to messages.
@@ -23,8 +24,8 @@
 - A split or a move that's under way when nodes are added keeps its destination. The partition then moves on if it has to, straight to its latest node.
 - A partition rewrites its blocks once most of what they hold has been removed. Names that are being sent are only rewritten when they open on their new node, and after a move they always are.
 - A cluster of one node still splits its partitions, and keeps both halves.
-- A client that guesses the wrong partition but the right node is answered, and not redirected, once that node knows that the partition is its own.
+- Until nodes are added, a client that guesses the wrong partition but the right node is answered, and not redirected, once that node knows that the partition is its own. After that it's redirected.
 - Only messages between nodes can be delayed or lost. Nodes don't crash and aren't removed, and a client's request always arrives, once.
 - If the message that ends a split or a move is lost, the partition opens after the next timeout, or at the first request for it. If it's due to move or to split, it begins then. The reports count it on its new node from when the old one gave it up.
-- A client from a copy of the cluster, or from one that was made with the same key and settings, gets right answers. If it guesses a partition that this cluster hasn't made, or a node that has never had it here, it drops its map, which doesn't count as a redirect.
+- A client from a copy of the cluster, or from one that was made with the same key and settings, gets right answers. If it guesses a partition that this cluster hasn't made, or a node that has never had it here, it drops its map, which doesn't count as a redirect. It may then be redirected for names that it had already found.
 - Any number is a cursor, and means the same in every copy of the cluster. One that falls inside a partition gives the rest of it.

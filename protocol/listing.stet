@@ -54,7 +54,7 @@ pub proof fn a_node_sends_a_true_page(was: Spread, now: Spread, request: Request
   spec number = request.guess.node
 
   require was.is_sound(), differs_at(was, now, number)
-  require now.shares[number].has_answered(was.shares[number], request, :page(page))
+  require now.shares[number].has_answered(was.shares[number], was.roster, request, :page(page))
 
   claim is_true_page(now, request.cursor(), page)
 

@@ -51,7 +51,7 @@ pub fn Node.answer(
   }
 
   claim if was.is_sound(nodes) {
-    @share_of(request.directory).has_answered(was, request, result)
+    @share_of(request.directory).has_answered(was, nodes, request, result)
   }
 
   if edit @shares.get(request.directory) is some(share) {

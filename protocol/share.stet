@@ -47,13 +47,18 @@ pub fn Share.answer(
   }
 
   claim if (old self).is_sound(nodes) { @follows(old self, nodes, old outbox, outbox) }
-  claim if (old self).is_sound(nodes) { @has_answered(old self, request, result) }
+  claim if (old self).is_sound(nodes) { @has_answered(old self, nodes, request, result) }
   claim request.action is :create(_) or identical(outbox, old outbox)
 
   // A client's word doesn't open a partition, since its map may be from a copy of the cluster.
   if not @map.splits.knows(request.guess.id) { return :not_open }
 
   id = @map.splits.route(request.hash)
+
+  // Answering a guess that has only the right node teaches the client nothing, so a repeated batch
+  // could still be redirected. Only a cluster that has never grown does that.
+  if id != request.guess.id and nodes.has_grown() { return @turn_away(request.guess.id) }
+
   proof if @is_sound(nodes) { a_node_knows_its_own(self, nodes, request.hash) }
   edit partition = @partitions.get(id) else return @turn_away(request.guess.id)
   if not partition.is_open() { return @turn_away(request.guess.id) }

@@ -616,7 +616,7 @@ pub proof fn answering_is_safe(was: Spread, now: Spread, request: Request, reply
   spec number = request.guess.node
 
   require was.is_sound(), differs_at(was, now, number)
-  require now.shares[number].has_answered(was.shares[number], request, reply)
+  require now.shares[number].has_answered(was.shares[number], was.roster, request, reply)
 
   claim is_safe_step(was, now), every target: Place { stays_or_begins(was, now, number, target) }
   claim is_true_reply(was, request, reply), reply is :previous(_) | :page(_) or identical(now, was)

@@ -24,6 +24,7 @@ pub fn Roster.new(layout: Layout) -> Roster {
 }
 
 pub fn Roster.node_count(self) -> NodeCount { @counts[@counts.size - 1] }
+pub fn Roster.has_grown(self) -> Bool { @counts.size > 1 }
 
 pub fn Roster.add_nodes(edit self, count: NodeCount) {
   claim @node_count() == (old self).node_count() + count, @grew_from(old self)

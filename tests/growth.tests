@@ -107,6 +107,22 @@ test "a second pass isn't redirected, however many of the moves have finished" (
   }
 }
 
+// With these keys, a guess has the wrong partition but the right node. If that were answered, a
+// later redirect would spoil the guess without correcting it.
+test "a repeated batch isn't redirected, though a guess was only right by luck" {
+  var rng = random.new(each(105, 1200, 1692))
+  var cluster = Cluster.new(rng.bytes(16), nodes: 5, size_limit: 2), client = cluster.open(1)
+  create_shots(edit cluster, 0, 100)
+  cluster.add_nodes(3)
+  cluster.settle()
+
+  names = List.filled_by(10, n => shot(n))
+  values = cluster.lookup_all(edit client, names.map(name => name.bytes))
+  redirects = client.redirects
+  expect cluster.lookup_all(edit client, names.map(name => name.bytes)) == values
+  expect client.redirects == redirects
+}
+
 test "only a move's second round refuses changes, and only while the network is paused" {
   var cluster = settled_cluster(nodes: 1, shots: 3), client = cluster.open(1)
   cluster.pause_network()

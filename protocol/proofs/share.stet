@@ -415,9 +415,17 @@ pub spec fn Share.has_received(self, was: Share, message: Message, outbox: [Mess
   }
 }
 
-pub spec fn Share.has_answered(self, was: Share, request: Request, reply: Reply) -> Bool {
+pub spec fn Share.has_answered(
+  self,
+  was: Share,
+  nodes: Roster,
+  request: Request,
+  reply: Reply,
+) -> Bool {
   id = was.map.guess(request.hash).id
-  if was.map.last_node(request.guess.id) < 0 or not was.is_open(id) {
+  is_close_enough =
+    id == request.guess.id or (was.map.last_node(request.guess.id) >= 0 and not nodes.has_grown())
+  if not (is_close_enough and was.is_open(id)) {
     return identical(self, was)
       and if was.is_past_arrival(request.guess.id) {
         reply is :redirect(map) and identical(map, was.map)
