@@ -149,7 +149,7 @@ pub fn Cluster.create(edit self, edit client: Client, name: [u8], value: u64) fa
   claim if fails :exists(existing) { previous == existing }
   claim (fails :name_too_long) == (name.size > 4078)
   claim if fails :busy {
-    @is_paused and @is_moving(client.directory, client.hash(name))
+    @is_paused and @is_held_up(client.directory, client.hash(name))
   }
 
   claim @keeps_client(old self, old client, client)
@@ -172,7 +172,7 @@ pub fn Cluster.remove(edit self, edit client: Client, name: [u8]) -> u64? fails 
   spec previous = (old self).value_of(old client.directory, name)
   claim @has_set(old self, client.directory, name, if succeeds { none } else { previous })
   claim if succeeds { result == previous } else { fails :busy and @is_paused }
-  claim if fails { @is_moving(client.directory, client.hash(name)) }
+  claim if fails { @is_held_up(client.directory, client.hash(name)) }
   claim @keeps_client(old self, old client, client)
   claim terminates
 
@@ -416,7 +416,7 @@ fn Cluster.try_create(
   }
 
   claim if name.size > 4078 { result is some(:name_too_long) }
-  claim if result is some(:busy) { @is_moving(client.directory, hash) }
+  claim if result is some(:busy) { @is_held_up(client.directory, hash) }
   claim @keeps_client(old self, old client, client)
 
   if name.size > max_name_size { return :name_too_long }
@@ -456,7 +456,7 @@ fn Cluster.ask(edit self, edit client: Client, hash: u64, name: [u8], action: Ac
   claim @has_answered(old self, client.directory, Name { hash, bytes: name }, action, result)
   claim @has_listed(client.directory, hash, result)
   claim result is :previous(_) | :page(_) or (result is :frozen and @is_paused)
-  claim if result is :frozen { @is_moving(client.directory, hash) }
+  claim if result is :frozen { @is_held_up(client.directory, hash) }
   claim client.layout == @nodes.roster.layout
   claim @keeps_client(old self, old client, client)
   claim terminates
@@ -524,7 +524,7 @@ fn Cluster.try_once(
   claim @keeps_client(old self, old client, client)
   claim @has_answered(old self, client.directory, Name { hash, bytes: name }, action, result)
   claim @has_listed(client.directory, hash, result)
-  claim if result is :frozen { @is_moving(client.directory, hash) }
+  claim if result is :frozen { @is_held_up(client.directory, hash) }
   claim @gets_further(old self, old client, client, guess, result),
     client.layout == @nodes.roster.layout
 
@@ -630,7 +630,7 @@ spec fn Cluster.keeps_client(self, was: Cluster, before: Client, client: Client)
 }
 
 // Whether this hash is in the range that some transfer is sending, in its second round.
-spec fn Cluster.is_moving(self, directory: DirectoryId, hash: u64) -> Bool {
+spec fn Cluster.is_held_up(self, directory: DirectoryId, hash: u64) -> Bool {
   opaque
 
   any target: Place { holds_up(@nodes.spread(directory), target, hash) }
