@@ -465,8 +465,10 @@ fn Cluster.ask(edit self, edit client: Client, hash: u64, name: [u8], action: Ac
   spec var waiting_for = nowhere
   loop {
     invariant @nodes.follows(old @nodes), @has_names_of(old self)
-    invariant @keeps_client(old self, old client, client)
-    invariant could_await(@nodes.spread(client.directory), hash, waiting_for)
+
+    // The client only learns, and what it last waited for is over or is still in its second round.
+    invariant @keeps_client(old self, old client, client),
+      could_await(@nodes.spread(client.directory), hash, waiting_for)
 
     // Each try drops a false map, moves the guess on, opens it, or gets further through a wait.
     decreases (

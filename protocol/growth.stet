@@ -58,8 +58,7 @@ pub proof fn growing_is_safe(was: Spread, now: Spread) {
   prove every place: Place { identical(now.held_at(place), was.held_at(place)) }
   prove every place: Place { now.is_past_arrival(place) == was.is_past_arrival(place) }
   prove every place: Place { now.leads_on(place) or not was.leads_on(place) }
-  prove now.has_true_maps()
-  prove every id: PartitionId { now.agrees_with_parent(id) } by { basics(was, id) }
+  prove every id: PartitionId { now.agrees_with_parent(id) }
   prove every place: Place { now.is_in_step(place) } by {
     a_steady_place_stays_in_step(was, now, place)
   }
@@ -106,9 +105,7 @@ pub proof fn an_addition_only_sends_on(was: Spread, grown: Spread, now: Spread) 
     basics(was, id)
     place_basics(was, place)
     prove was.shares[place.node].node == place.node
-        and was.shares[place.node].directory == was.directory by {
-      all_basics(was)
-    }
+      and was.shares[place.node].directory == was.directory
 
     prove was.shares[place.node].is_placed(id, was.roster)
     unfold now.shares[place.node].has_only_begun_moves(grown.shares[place.node], now.roster)

@@ -168,7 +168,6 @@ pub fn NodeSet.add_nodes(edit self, count: NodeCount, edit outbox: List<Message>
   @grow(count)
   spec grown = self
   @start_all_moves(edit outbox)
-  proof unfold @has_gone_on(grown, old outbox, outbox)
   prove every directory: DirectoryId {
     if (old self).spread(directory).is_placed() {
       is_only_sent_on((old self).spread(directory), @spread(directory))
@@ -202,6 +201,7 @@ fn NodeSet.start_all_moves(edit self, edit outbox: List<Message>) {
   claim @has_gone_on(old self, old outbox, outbox), @is_placed()
 
   for number in 0..@members.size {
+    // The nodes before this one have begun all of their moves.
     invariant @roster == old @roster,
       @has_gone_on(old self, old outbox, outbox),
       @has_started(number)
@@ -313,8 +313,8 @@ pub fn NodeSet.receive_all(edit self, take arriving: List<Message>) -> List<Mess
 
   var outbox = List<Message>()
   for _done, message in take arriving {
-    invariant @follows(old self), @has_names_of(old self)
-    invariant every sent in outbox { @allows(sent) }
+    // Each delivery is a safe step, and only leads to harmless messages.
+    invariant @follows(old self), @has_names_of(old self), every sent in outbox { @allows(sent) }
     invariant every directory: DirectoryId {
       every target: Place {
         is_on_course(
@@ -372,9 +372,7 @@ pub fn NodeSet.resend(self, edit outbox: List<Message>) {
     proof a_member_is_sound(self, number)
     spec before = outbox
     member.resend(edit outbox)
-    prove every sender: Share { sender.has_kept(before, outbox) } by {
-      what_was_told_stays(sender, before, outbox)
-    }
+    prove every sender: Share { sender.has_kept(before, outbox) }
   }
 
   prove every directory: DirectoryId {
@@ -395,7 +393,6 @@ pub fn NodeSet.handover(self, directory: DirectoryId, target: Place) -> Message?
   }
 
   proof place_basics(@spread(directory), target)
-  proof unfold @spread(directory).leads_on(target)
   source = try (try @members.get(target.node)).source_of(directory, target.id)
   proof transfer_basics(@spread(directory), source, target)
   proof all_basics(@spread(directory))
@@ -420,8 +417,6 @@ proof fn going_on_adds_up(
     }
   }
 
-  unfold middle.has_gone_on(first, before, between)
-  unfold last.has_gone_on(middle, between, outbox)
   prove every number in 0..last.members.size {
     every directory: DirectoryId {
       share = last.members[number].share_of(directory)

@@ -71,11 +71,6 @@ proof fn what_a_node_tells_drives(spread: Spread, number: Size, outbox: [Message
     has_receipt(spread, outbox, target)
   }
 
-  prove sender.node == number and sender.directory == spread.directory by { all_basics(spread) }
-  prove if spread.has_reached(target) { stage(spread, target) is not :sending(_) } by {
-    transfer_basics(spread, spread.source_of(target.id), target)
-  }
-
   prove every message: Message {
     if sender.could_send(message) and message.body is :shipment(_, _) {
       drives(spread, message, message.target)
@@ -137,21 +132,14 @@ proof fn its_own_transfer_progresses(
   number = message.node()
   receiving_is_safe(was, now, message, outbox)
   what_a_node_tells_drives(now, number, outbox, target)
-  prove was.shares[number].node == number by { all_basics(was) }
+  prove was.shares[number].node == number
   transfer_basics(was, was.source_of(target.id), target)
   transfer_basics(was, message.source, target)
-  unfold stage(was, target)
-  unfold was.allows(message)
   if identical(now.shares[number], was.shares[number]) {
     prove identical(now, was)
-    prove is_progress(was, now, message, outbox, target)
   } else if message.body is :shipment(_, _) {
     prove stage(now, target) == stage(was, target)
-    prove is_progress(was, now, message, outbox, target)
-  } else if message.body is :handed_over {
-    transfer_basics(now, now.source_of(target.id), target)
-    prove stage(now, target) is :idle
-  } else {
+  } else if message.body is :receipt(_) {
     prove is_driven(now, outbox, target)
   }
 }
@@ -167,12 +155,8 @@ pub proof fn resending_drives_every_transfer(spread: Spread, outbox: [Message], 
   source = spread.source_of(target.id)
   unfold stage(spread, target)
   if stage(spread, target) is :handed_over {
-    place_basics(spread, target)
-    prove spread.shares[target.node].node == target.node by { all_basics(spread) }
     prove spread.shares[target.node].has_resent(outbox, target.id)
-    what_a_node_tells_drives(spread, target.node, outbox, target)
   } else if stage(spread, target) is :sending(_) {
-    transfer_basics(spread, source, target)
     prove spread.shares[source.node].has_resent(outbox, source.id)
     what_a_node_tells_drives(spread, source.node, outbox, target)
   }
@@ -225,7 +209,6 @@ pub proof fn a_wait_is_for_the_latest_transfer(spread: Spread, hash: u64, earlie
 
   source = spread.place_of(spread.owner(hash))
   found = spread.partition(source.id) else return
-  prove found.is_sending_to(target)
   a_sender_sets_the_stage(spread, source, target)
   a_range_has_what_no_child_took(found.leaving_range(), hash)
   prove source.is_before(target) by { place_basics(spread, source) }

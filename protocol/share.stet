@@ -111,6 +111,8 @@ pub fn Share.start_moves(edit self, nodes: Roster, edit outbox: List<Message>) {
   ids = @partitions.keys()
   for _done, id in ids {
     invariant @splits_only_what_is_large(old self)
+
+    // The moves so far add up to one step.
     invariant if (old self).is_sound(nodes) {
       @follows(old self, nodes, old outbox, outbox) and @has_only_begun_moves(old self, nodes)
     }
@@ -147,7 +149,6 @@ pub fn Share.resend(self, edit outbox: List<Message>) {
   claim every id: PartitionId { @has_resent(outbox, id) }
 
   for id, held in @partitions {
-    invariant @has_sent(old outbox, outbox)
     invariant every done: PartitionId { _rest.has(done) or @has_resent(outbox, done) }
 
     if held.is_open() { @ship(id, edit outbox) } else { @acknowledge(id, edit outbox) }
@@ -231,7 +232,6 @@ fn Share.confirm(
       proof if was_ready { a_move_follows(old self, self, target, nodes) }
     }
     :split => {
-      proof a_split_makes_one_child((old self).partition(source.id).range)
       spec halved = self
       @finish_split(source, target, nodes, edit outbox)
       proof if was_ready {

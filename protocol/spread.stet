@@ -244,7 +244,6 @@ proof fn a_hash_has_one_owner(spread: Spread, hash: u64, id: PartitionId) {
       none_is_later(spread, id, spread.owner(hash), hash)
     } else if starts_with(id, hash) {
       basics(spread, heir(found.range, hash))
-      prove spread.is_made(heir(found.range, hash))
     }
   }
 }
@@ -258,7 +257,6 @@ proof fn none_is_later(spread: Spread, id: PartitionId, other: PartitionId, hash
 
   basics(spread, id)
   basics(spread, other)
-  basics(spread, parent_id(other))
   if id < other and spread.partition(id) is some(found) {
     a_range_has_what_no_child_took(found.range, hash)
     a_hash_passes_from_parent_to_child(id, other, hash)
@@ -277,8 +275,6 @@ pub proof fn basics(spread: Spread, id: PartitionId) {
   claim if spread.is_made(id) {
     spread.partition(id) is some(found) and found.range.id == id and found.is_sound()
   }
-
-  prove spread.agrees_with_parent(id)
 
   place_basics(spread, spread.place_of(id))
 }
@@ -313,11 +309,6 @@ pub proof fn place_basics(spread: Spread, place: Place) {
   }
 
   prove spread.is_in_step(place)
-  unfold spread.is_in_step(place)
-  if spread.held_at(place) is some(held) {
-    prove spread.fits(spread.shares[place.node], place.node)
-    prove spread.shares[place.node].can_hold(place.id, held, spread.roster)
-  }
 }
 
 // The only partition that can be sending this one's names: itself once it's made, or else its

@@ -90,8 +90,6 @@ pub proof fn hearsay_moves_nothing(was: Spread, now: Spread, number: Size) {
   claim every id: PartitionId { now.holder(id) == was.holder(id) }
   claim every place: Place { now.leads_on(place) or not was.leads_on(place) }
   claim now.has_true_maps()
-
-  prove was.has_true_maps()
 }
 
 // A node has given some names up, which takes their partition to this place.
@@ -116,8 +114,6 @@ proof fn the_parts_are_sound(was: Spread, now: Spread, number: Size) {
   require every place: Place { now.is_in_step(place) }
 
   claim now.is_sound()
-
-  all_basics(was)
 }
 
 // What's at this place is unchanged, or is the partition itself, which is open and carries on.
@@ -172,7 +168,6 @@ pub proof fn a_steady_message_stays_allowed(was: Spread, now: Spread, message: M
 
   transfer_basics(was, message.source, message.target)
   unfold was.allows(message)
-  unfold now.allows(message)
 }
 
 // A transfer is at a stage if any partition is sending to its target.
@@ -203,8 +198,6 @@ proof fn a_steady_transfer_stays(was: Spread, now: Spread, number: Size, target:
 
   a_sender_sets_the_stage(now, source, target)
   transfer_basics(was, now.source_of(target.id), target)
-  unfold stage(was, target)
-  unfold stage(now, target)
 }
 
 // A node opens a partition that has been handed over, or answers a request from one.
@@ -227,15 +220,11 @@ pub proof fn using_is_safe(was: Spread, now: Spread, used: Place) {
       }
   }
 
-  all_basics(was)
-  place_basics(was, used)
-  prove was.leads_on(used)
   hearsay_moves_nothing(was, now, used.node)
   prove every place: Place {
     place == used or identical(now.held_at(place), was.held_at(place))
   }
 
-  prove is_steady(was, now, used)
   carrying_on_is_safe(was, now, used.node)
 }
 
@@ -486,14 +475,13 @@ proof fn moving_is_safe(was: Spread, now: Spread, source: Place, target: Place) 
     place == source or identical(now.held_at(place), was.held_at(place))
   }
 
-  prove was.shares[source.node].node == source.node by { all_basics(was) }
+  prove was.shares[source.node].node == source.node
   prove every id: PartitionId {
     id == source.id or identical(now.partition(id), was.partition(id))
   }
 
   prove identical(now.partition(source.id), was.held_at(target))
-  prove every id: PartitionId { now.agrees_with_parent(id) } by { basics(was, id) }
-  prove now.is_in_step(source), now.is_in_step(target)
+  prove every id: PartitionId { now.agrees_with_parent(id) }
   handing_over_is_safe(was, now, source, target)
   prove every hash: u64 { now.owner(hash) == was.owner(hash) }
 }
@@ -624,7 +612,6 @@ pub proof fn answering_is_safe(was: Spread, now: Spread, request: Request, reply
 
   asked = was.shares[number]
   used = Place { id: asked.map.guess(request.hash).id, node: number }
-  prove was.fits(asked, number) and was.is_true_map(asked.map) by { all_basics(was) }
   place_basics(was, used)
   if asked.is_open(used.id) { a_name_has_one_partition(was, request.full_name(), used.id) }
   if reply is :previous(_) | :page(_) {

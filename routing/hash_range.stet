@@ -63,7 +63,6 @@ pub fn HashRange.children(self) -> List<PartitionId> {
     invariant every child: PartitionId { children.has(child) == has_made(earlier, child) }
     decreases @depth - earlier.depth
 
-    proof a_split_makes_one_child(earlier)
     children.push(earlier.upper_half().id)
     earlier = earlier.lower_half()
   }

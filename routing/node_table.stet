@@ -24,11 +24,7 @@ pub fn NodeTable.get(self, id: PartitionId) -> Size {
 
   if id == 0 { return @first }
   var node: Size = 0
-  for _at, digit in reverse @digits {
-    invariant node == number_from(@digits, _at, id)
-
-    node = 2 * node + Int(digit.has(id))
-  }
+  for digit in reverse @digits { node = 2 * node + Int(digit.has(id)) }
 
   node
 }
@@ -63,13 +59,7 @@ fn write(edit digits: List<BitSet>, at: Size, id: PartitionId, number: Size) {
 
   // allow(deep-input): a node number has at most 57 digits.
   write(edit digits, at + 1, id, number / 2)
-  spec written = digits
   if number % 2 == 1 { digits[at].add(id) } else { digits[at].remove(id) }
-  prove every other: PartitionId {
-    number_from(digits, at + 1, other) == number_from(written, at + 1, other)
-  } by {
-    lower_digits_are_ignored(written, digits, at + 1, other)
-  }
 }
 
 pub spec fn NodeTable.number_of(self, id: PartitionId) -> Int {
@@ -86,14 +76,4 @@ spec fn number_from(digits: [BitSet], at: Int, id: PartitionId) -> Int {
 
   if not 0 <= at < digits.size { return 0 }
   2 * number_from(digits, at + 1, id) + Int(digits[at].has(id))
-}
-
-proof fn lower_digits_are_ignored(was: [BitSet], now: [BitSet], at: Int, id: PartitionId) {
-  require was.size == now.size, 0 <= at <= now.size
-  require every upper in at..now.size { identical(now[upper], was[upper]) }
-  decreases now.size - at
-
-  claim number_from(now, at, id) == number_from(was, at, id)
-
-  if at < now.size { lower_digits_are_ignored(was, now, at + 1, id) }
 }

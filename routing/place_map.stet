@@ -69,11 +69,7 @@ pub fn PlaceMap.add(edit self, place: Place) {
 pub fn PlaceMap.extend(edit self, places: [Place]) {
   claim @has_origin_of(old self), @has_gained_all(old self, places)
 
-  for _done, place in places {
-    invariant @has_origin_of(old self), @has_gained_all(old self, places[.._done])
-
-    @add(place)
-  }
+  for place in places { @add(place) }
 }
 
 pub fn PlaceMap.add_all(edit self, other: PlaceMap) {

@@ -34,8 +34,6 @@ pub fn Roster.add_nodes(edit self, count: NodeCount) {
     every id: PartitionId {
       @target_after(@counts.size - 2, directory, id) == (old self).target(directory, id)
     }
-  } by {
-    earlier_draws_stand(old self, self, @counts.size - 2, directory, id)
   }
 }
 
@@ -144,21 +142,6 @@ spec fn drawn(seed: u64, id: PartitionId, node_count: NodeCount) -> Size {
   another_node(seed, id, drawn(seed, parent_id(id), node_count), node_count)
 }
 
-proof fn earlier_draws_stand(
-  was: Roster,
-  now: Roster,
-  addition: Int,
-  directory: DirectoryId,
-  id: PartitionId,
-) {
-  require was.layout == now.layout, was.counts.is_prefix_of(now.counts)
-  require 0 <= addition < was.counts.size
-
-  claim now.target_after(addition, directory, id) == was.target_after(addition, directory, id)
-
-  if addition > 0 { earlier_draws_stand(was, now, addition - 1, directory, id) }
-}
-
 // Unless there's only one node, the halves of a split belong on different ones.
 pub proof fn halves_belong_apart(nodes: Roster, directory: DirectoryId, range: HashRange) {
   require range.depth < deepest
@@ -176,7 +159,6 @@ proof fn halves_stay_apart(nodes: Roster, addition: Int, directory: DirectoryId,
     or nodes.target_after(addition, directory, range.upper_half().id)
       != nodes.target_after(addition, directory, range.id)
 
-  a_split_makes_one_child(range)
   if addition > 0 {
     halves_stay_apart(nodes, addition - 1, directory, range)
   } else if nodes.layout.node_count >= 2 {

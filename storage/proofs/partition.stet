@@ -132,8 +132,6 @@ pub proof fn a_full_copy_has_what_is_leaving(sender: Partition, arrived: Partiti
     arrived.value_of(name)
       == if arrived.range.covers(name.hash) { sender.value_of(name) } else { none }
   }
-
-  the_halves_divide(sender.range)
 }
 
 pub proof fn names_stay_in_range(holder: Partition, name: Name) {
