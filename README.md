@@ -1,7 +1,7 @@
 # splitdir
 A directory that spreads itself over simulated storage nodes as it grows, with no coordinator. It maps names (bytes) to 64-bit values, such as a channel's attachments to their file ids. The design follows GIGA+ (Patil and Gibson, 2011). Everything is in memory.
 
-A directory starts as one partition on one node. A partition that passes the size limit moves half of its hash range to another node, and keeps answering while it does. Each client has a bitmap of the splits that it knows of. When it guesses wrong, the node sends back its own bitmap, and the client tries again.
+A directory starts as one partition on one node. A partition that passes the size limit moves half of its hash range to another node, and keeps answering while it does. Each client has a bitmap of the splits that it knows of. When it guesses wrong, the node sends back its own bitmap, and the client tries again. Nodes can be added while it runs, and whole partitions then move to them.
 
 ## Using it
 Add the package with `stet add PATH_TO_THIS_FOLDER chat/splitdir`.
@@ -28,26 +28,45 @@ fn main() {
   }
 
   Console.print("{count} names in {cluster.partitions(channel_id).size} partitions")
+
+  // Four more nodes take their share while uploads go on, and the same clients keep working.
+  cluster.add_nodes(4)
+  cluster.create(edit uploader, "cat.png", 1001)
+  cluster.settle()
+  loads = cluster.node_loads()
+  Console.print("{loads.sum(load => load.names)} names on {loads.size} nodes")
 }
 ```
-It prints `file 7`, and then `100000 names in 16 partitions`.
+It prints `file 7`, `100000 names in 16 partitions` and `100001 names on 12 nodes`.
 
 | Call | What it does |
 |-|-|
 | `Cluster.new(key, nodes, size_limit = 8000, max_depth = 24)` | Makes the nodes. The limit is in names. A partition that has been halved `max_depth` times grows instead of splitting, which keeps a bitmap to 2^`max_depth` bits. |
-| `open(directory)` | Returns a client with an empty map. It and its cursors also work with a copy of the cluster, or another with the same key and settings. It holds the secret key. |
+| `open(directory)` | Returns a client with an empty map. It and its cursors also work with a copy of the cluster, or another that was made with the same key and settings, whatever nodes either has added. It holds the secret key. |
 | `create(edit client, name, value)` | Adds a name of up to 4,078 bytes, which is what fits in a block. It fails with `:exists(value)` or `:name_too_long`. |
 | `lookup(edit client, name)`, `remove(edit client, name)` | Return the name's value, or none. |
 | `create_all`, `lookup_all` | The same for many names, and faster in a large folder. |
 | `list(edit client, cursor)` | Returns one partition's names and the next cursor. A name that's there throughout is listed exactly once, whatever splits meanwhile. |
-| `settle()` | Lets every split that's due start and finish, so that no partition short of `max_depth` is left over the limit. Splits also advance a step with each request. |
-| `partitions(directory)` | Says where the names are. A client has `redirects`, `known_splits()` and `map_size()`. |
+| `add_nodes(count)` | Adds empty nodes, numbered on from the last, and starts the moves to them. It's allowed at any time. |
+| `settle()` | Lets every split or move that's due start and finish, so that no partition short of `max_depth` is left over the limit. They also advance a step with each request. |
+| `partitions(directory)` | Says which node answers for each partition, and whether it's splitting or moving. A client has `redirects`, `known_splits()` and `map_size()`. |
+| `node_loads()` | Gives the names that each node answers for and all the blocks that it holds, over all directories. |
 | `pause_network()`, `resume_network()` | Hold and release the messages between nodes. |
-| `message_count()`, `deliver(i)`, `duplicate(i)`, `lose(i)`, `time_out()` | Step through a split by hand, with faults. |
+| `message_count()`, `deliver(i)`, `duplicate(i)`, `lose(i)`, `time_out()` | Step through a split or a move by hand, with faults. |
 
-A split copies the moving names while they can still be changed, and then sends those changes in a second round. During that round, creating or removing a name in the moving half waits, or fails with `:busy` if the network is paused. Lookups and listings never wait.
+A split or a move copies the names that are leaving while they can still be changed, and then sends those changes in a second round. During that round, creating or removing one of them waits, or fails with `:busy` if the network is paused. Lookups and listings never wait.
 
 To watch a folder spread and a sleeping client catch up, build the demo with `stet build demo/main.stet -o tmp/demo`, and run `tmp/demo`.
+
+## What an addition costs
+Each partition draws one of all the nodes by a keyed hash, and moves only if that's a new one. It never draws the same node as its parent, so the halves of a split stay apart. One that's due both to move and to split moves first.
+
+- **Copying.** Adding k nodes to n moves about k in n + k of the partitions. They all start at once, so their blocks are held twice until they've moved, and the next few requests carry that work. Going from 8 nodes to 12 takes about 0.3 s for one folder of 5 million names, or 1.1 s for 500,000 folders of ten.
+- **Deciding.** The call visits every partition, and takes longer the more additions there have been. For 2,048 partitions, each of 1,000 separate additions took 18 ms on average.
+- **Evenness.** The draw is by chance, so it's only even where each node has many partitions. Those 5 million names end up at 375,000 to 485,000 a node.
+- **Maps.** A map gains a bit for each partition and each binary digit of a node's number. For 2,048 partitions it grows from 256 bytes to 1.5 KB on 24 nodes, or 2.8 KB on 1,000.
+- **Redirects.** While nothing changes, each node redirects a client at most once. A new client starts at the node where its folder began, so it's redirected once for each move that a small folder has made.
+- **Forwarding.** A node frees a partition's blocks when it leaves, but keeps its map of the directory, which for a small folder is about 450 bytes. That goes for a folder that's first used later too, since it starts on one of the first nodes and moves at its first name.
 
 ## Speed
 These are from bench/main.stet, with 5 million names in one folder on 8 nodes, on one core of an AMD EPYC. Single calls mostly wait for memory. The folder ends up with 1,024 partitions, a full map takes 128 bytes, and a new client is redirected about 7 times in all.
@@ -61,35 +80,38 @@ These are from bench/main.stet, with 5 million names in one folder on 8 nodes, o
 
 The large folder takes about 70 bytes for each 26-byte name, and a folder of ten names about 1 KB.
 
-A map has a bit for every id up to the deepest split's, so it's only small while partitions fill evenly. With a size limit of just a few names they don't: at a limit of 1, 50,000 names make a map of 2 MB, or 66 MB if `max_depth` is 32.
+A map has a bit for every id up to the deepest split's, so it's only small while partitions fill evenly. With a size limit of just a few names they don't: at a limit of 1, 50,000 names make a map of 2 MB, or 66 MB if `max_depth` is 32. Additions multiply that as above.
 
 ## What's proved
-These are proved of the real code, down to the bytes in the blocks. They hold however messages are delayed, reordered, repeated or lost, and whatever a client's map says.
+These are proved of the real code, down to the bytes in the blocks. They hold however messages are delayed, reordered, repeated or lost, whenever nodes are added, and whatever a client's map says.
 
-- **Each name is in exactly one partition,** once, at every step of a split. A copy that's still arriving doesn't count as a partition until its parent gives the names up, and nothing is answered from it before then.
-- **A split keeps the names.** Only `create`, `create_all` and `remove` change any name or value, and they change just the names that they're given, in that client's directory.
-- **Any client gets the right answer.** `lookup`, `lookup_all` and `remove` return the value that the name's one partition has. A change is refused only if the name is taken or too long, or as `:busy` while the network is paused, and then no name changes. `create` and `remove` are only `:busy` for the moving half in a split's second round. A batch creates no name twice, and calls one taken only if it was there before that entry.
+- **Each name is in exactly one partition, and one node answers for it,** at every step of a split or a move. A copy that's still arriving doesn't count until its sender gives the names up, and nothing is answered from it before then. In that same step, a moved partition's old node drops its blocks.
+- **Splits, moves and additions keep the names.** Only `create`, `create_all` and `remove` change any name or value, and they change just the names that they're given, in that client's directory.
+- **Any client gets the right answer.** `lookup`, `lookup_all` and `remove` return the value that the name's one partition has. A change is refused only if the name is taken or too long, or as `:busy` while the network is paused, and then no name changes. `create` and `remove` are only `:busy` for a name that's leaving in the second round of a split or a move. A batch creates no name twice, and calls one taken only if it was there before that entry.
 - **A page of a listing has just the names from its cursor up to the next,** each once, with the value that `lookup` gives. The next cursor is a later one, and a name's position depends only on its hash.
 - **Every call that a client makes ends,** through any redirects and waits.
-- **Only a wrong guess is redirected.** The client then knows a split that it didn't, which moves its guess nearer to the name's partition. It forgets nothing, unless its map has a split that this cluster hasn't made.
-- **Only a partition that's over the limit begins a split.** One that's over it and short of `max_depth` begins at once, or as soon as its own handover arrives. When `settle` returns, no partition is splitting, and none short of `max_depth` is over the limit.
-- **A split halves a range exactly,** and its messages go only to the nodes of the two halves. Those are different nodes, unless there's only one.
+- **Only a wrong guess is redirected.** The client then knows a split or a move that it didn't, which takes its guess nearer to the name's partition and node. It forgets nothing, unless its map has a partition or a node that leads nowhere in this cluster.
+- **Only a partition that's over the limit begins a split.** One that's over it and short of `max_depth` is always splitting, moving or waiting for its own handover. When `settle` returns, no partition is splitting or moving, and none short of `max_depth` is over the limit.
+- **A split halves a range exactly, and a move keeps it.** Their messages go only to the sending and the receiving node. Those are different nodes, unless there was only one when it began.
+- **An addition splits nothing, and only assigns partitions to the new nodes.** Every split or move that begins is sent to the assigned node. When `settle` returns, each partition that has names is on its assigned node, which isn't its parent's unless there's only one. Adding none changes nothing.
 
 The proofs are about calls that return, and a panic counts as ending. That a proper call doesn't panic is only tested.
 
 ## What's only tested
 - That `settle` ends.
-- That `create_all` gives `:busy` only for the moving half in a split's second round.
-- What `partitions`, `known_splits` and `map_size` report, that a small folder takes room on only one node, and that removals free their space.
-- That load spreads evenly. test/millions.stet runs three million names.
+- That `create_all` gives `:busy` only for a name that's leaving in a second round.
+- That a partition with no names also ends up on its assigned node.
+- That a repeated call isn't redirected while nothing changes. NOTES.md has the exceptions for a batch.
+- What `partitions`, `node_loads`, `known_splits` and `map_size` report, that a small folder has blocks on only one node, and that removals free their space.
+- That load spreads evenly, that an addition moves about as much as that needs, and that maps stay small. test/millions.stet runs three million names, and test/growth.stet adds nodes under 1.5 million names and under 24,000 small folders.
 
-tests/model.tests also compares a cluster of up to 17 nodes with a Map for each of two directories, after every step. Its steps include batches, single pages of a listing, message faults, pausing and resuming the network, and rolling the cluster back under its clients and their listings. Another test has three clients race for the same names, and tests/space.tests checks that a settled partition has at most about twice the blocks that its names need.
+tests/model.tests also compares a cluster that starts with up to 17 nodes with a Map for each of two directories, after every step. Its steps include batches, single pages of a listing, additions, message faults, pausing and resuming the network, and rolling the cluster back under its clients and their listings. Another test has three clients race for the same names, and tests/space.tests checks that a settled partition has at most about twice the blocks that its names need.
 
 ## What's checked at run time
-A key that isn't 16 bytes, a message position that's out of range, and a client from a cluster with another key or other settings each cause a panic.
+A key that isn't 16 bytes, a message position that's out of range, and a client from a cluster that was made with another key or other settings each cause a panic.
 
 ## Where things are
-splitdir.stet has the public calls and the simulated network. protocol/ has a node, its messages and its pages, storage/ has a partition and its blocks, and routing/ has hash ranges, the bitmap and placement. `stet doc FILE --code` prints a file without its proofs.
+splitdir.stet has the public calls and the simulated network. protocol/ has a node, its messages and its pages, storage/ has a partition and its blocks, and routing/ has hash ranges, maps and placement. `stet doc FILE --code` prints a file without its proofs.
 
 The proofs build up in this order. None of these files has code that runs.
 
@@ -101,7 +123,8 @@ The proofs build up in this order. None of these files has code that runs.
 | protocol/spread.stet | What's true of a directory across all the nodes, and why each name then has one partition |
 | protocol/steps.stet | That each step of a node keeps that true, and keeps the names |
 | protocol/listing.stet | That one node's page is true of the whole directory |
-| protocol/progress.stet | That each split has a message that takes it further |
+| protocol/progress.stet | That each split or move has a message that takes it further |
+| protocol/growth.stet | That adding nodes keeps all of that true, and only begins moves |
 
 The claims on `NodeSet` and `Cluster` tie those to the running code. Commit proofs/found/, where Stet keeps the proofs that took a long search.
 

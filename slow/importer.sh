@@ -13,5 +13,6 @@ stet add "$package" chat/splitdir
 rm -f src/main.tests
 sed -n '/^```stet/,/^```$/p' "$package/README.md" | grep -v '^```' > src/main.stet
 test "$(stet run src/main.stet)" = "file 7
-100000 names in 16 partitions"
+100000 names in 16 partitions
+100001 names on 12 nodes"
 stet prove
