@@ -1,8 +1,7 @@
 # Notes
 
 ## Open questions
-- **May a folder that's first used after an addition start on an old node?** Here every folder starts on the node that it would have had in the cluster as it was made, and begins any move at its first name. That way old and new clients can't start it in two places. The old node keeps a forwarding address for good, and redirects each new client of that folder once.
-- **May a repeated batch be redirected in a cluster that has never grown?** The ticket on adding nodes says that a repeated call isn't, and also that such a cluster stays as it was. Here it stays, so a lucky guess is answered, and a redirect later in the batch can spoil that guess. A repeated call on one name is never redirected.
+- **Is a rename `:busy` when it would change nothing?** A creation or a removal is `:busy` for any name that's leaving in a second round while the network is paused, even a taken or a missing one. The ticket says that the first of its five rules decides a rename's answer, so here the first four always answer, and only a rename that would go ahead can be `:busy`.
 
 ## Rules that must always hold
 1. Every name belongs to exactly one partition, and exactly one node answers for it, at every step of a split or a move. No split or addition loses, doubles, changes or brings back a name, whatever happens to messages.
@@ -14,10 +13,17 @@
 7. A partition opens on a node only on the word of the node that sent it, and never on a client's.
 8. A name that's there throughout a listing is in exactly one of its pages.
 9. An addition moves no partition between two nodes that were both there before it, and a move changes no range.
+10. A renamed attachment keeps its value, and is found by its new name and no longer by its old one. A rename that's refused changes no name.
+11. A rename never overwrites another attachment.
 
 ## Other rules
 - Every directory id exists and starts out empty. There's no call to make or delete a directory, and one that's been emptied keeps its partitions, which never merge.
 - A name is any bytes, even none, and names are compared exactly.
+- A rename's answer is the first of these that applies: `:name_too_long` for the new name, none if the old name is missing, the value if the two are the same, and `:exists` if the new name is taken, even with an equal value. Otherwise it goes ahead and returns the value.
+- A rename that would go ahead waits if either name is leaving in a second round, or is `:busy` if the network is paused.
+- A rename within a partition that's exactly at the limit doesn't split it.
+- To a listing that's under way, a rename is a removal and a creation, so it may show the attachment under either name, both or neither.
+- A folder that's first used after an addition starts on one of the first nodes, and begins any move at its first name.
 - A split halves the hash range, so it moves about half of the names, and not exactly half.
 - A partition can be over the limit while its split or its move is under way. Either one finishes once it has begun, even if names are removed meanwhile.
 - A partition that's due both to move and to split moves first.
@@ -25,6 +31,7 @@
 - A partition rewrites its blocks once most of what they hold has been removed. Names that are being sent are only rewritten when they open on their new node, and after a move they always are.
 - A cluster of one node still splits its partitions, and keeps both halves.
 - Until nodes are added, a client that guesses the wrong partition but the right node is answered, and not redirected, once that node knows that the partition is its own. After that it's redirected.
+- A repeated call on one name is never redirected. A repeated batch may be, in a cluster that has never grown, since a redirect for one name can spoil a lucky guess for another. The same goes for the two names of a rename.
 - Only messages between nodes can be delayed or lost. Nodes don't crash and aren't removed, and a client's request always arrives, once.
 - If the message that ends a split or a move is lost, the partition opens after the next timeout, or at the first request for it. If it's due to move or to split, it begins then. The reports count it on its new node from when the old one gave it up.
 - A client from a copy of the cluster, or from one that was made with the same key and settings, gets right answers. If it guesses a partition that this cluster hasn't made, or a node that has never had it here, it drops its map, which doesn't count as a redirect. It may then be redirected for names that it had already found.
