@@ -76,7 +76,7 @@ pub type Cluster {
   claim @nodes.is_placed()
   claim @is_timeout_due or @nodes.is_driven_by(@in_flight)
   // No split, move or addition, and no fault of the network, changes any name.
-  claim every pub method except [create, create_all, remove] { @has_names_of(old self) }
+  claim every pub method except [create, create_all, remove, rename] { @has_names_of(old self) }
   // The other claims read the settings and the pause, so only the caller may choose those.
   claim every pub method { @nodes.roster.layout == old @nodes.roster.layout }
   claim every pub method except [pause_network, resume_network] { @is_paused == old @is_paused }
@@ -182,6 +182,25 @@ pub fn Cluster.remove(edit self, edit client: Client, name: [u8]) -> u64? fails 
   proof only_that_name_changed(old self, self, client.directory, name, :remove, reply)
   if reply is :frozen { fail :busy }
   value_in(reply)
+}
+
+// Gives a name's value to a new name in its place, and returns the value, or none if the directory
+// doesn't have the old name. If the new name is taken, the failure has that name's value.
+pub fn Cluster.rename(edit self, edit client: Client, old_name: [u8], new_name: [u8]) -> u64?
+    fails Refusal {
+  if new_name.size > max_name_size { fail :name_too_long }
+  value = try @lookup(edit client, old_name)
+  if new_name == old_name { return value }
+  if @lookup(edit client, new_name) is some(existing) { fail :exists(existing) }
+
+  // The creation mustn't be busy once the old name is gone. Removing the absent new name changes
+  // nothing, and is busy just when the creation would be.
+  if @is_paused { _ = @remove(edit client, new_name) }
+
+  // Creating first would take a full partition over the limit, and split it.
+  _ = @remove(edit client, old_name)
+  @create(edit client, new_name, value)
+  value
 }
 
 // Creates names in order, and returns each one's refusal, or none if it was created. In a large

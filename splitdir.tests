@@ -188,6 +188,54 @@ test "while the network is paused, a split's second round refuses changes but no
   expect cluster.remove(edit client, name_of(moving)) == u64(moving)
 }
 
+// Returns the first name from `start` on that's in the half that a first split sends, or isn't.
+fn Client.name_in_half(self, is_leaving: Bool, start: Int) -> Text {
+  var n = start
+  while (@hash(name_of(n)) % 2 == 1) != is_leaving { n += 1 }
+  name_of(n)
+}
+
+test "a rename is busy if either name is in a paused second round, and waits if it runs" {
+  var cluster = cluster_in_second_round()
+  var client = cluster.open(1)
+  is_old_leaving = each(false, true)
+  is_new_leaving = each(false, true)
+  old_name = client.name_in_half(is_old_leaving, 0)
+  new_name = client.name_in_half(is_new_leaving, 20)
+  value = try cluster.lookup(edit client, old_name)
+
+  if is_old_leaving or is_new_leaving {
+    before = cluster.node_loads()
+    for _ in 0..500 {
+      expect cluster.rename(edit client, old_name, new_name) fails :busy
+    }
+
+    expect cluster.node_loads() == before
+    expect cluster.lookup_all(edit client, [old_name.bytes, new_name.bytes]) == [value, none]
+    cluster.lose(0)
+    cluster.resume_network()
+  }
+
+  expect cluster.rename(edit client, old_name, new_name) == value
+  cluster.settle()
+  expect cluster.lookup_all(edit client, [old_name.bytes, new_name.bytes]) == [none, value]
+}
+
+test "a rename that would change nothing is answered in a paused second round" {
+  var cluster = cluster_in_second_round()
+  var client = cluster.open(1)
+  present = client.name_in_half(true, 0)
+  missing = client.name_in_half(true, 20)
+  other = client.name_in_half(false, 0)
+  value = try cluster.lookup(edit client, present)
+  other_value = try cluster.lookup(edit client, other)
+  expect cluster.rename(edit client, present, "x".repeat(4079)) fails :name_too_long
+  expect cluster.rename(edit client, missing, present) is none
+  expect cluster.rename(edit client, present, present) == value
+  expect cluster.rename(edit client, present, other) fails Refusal.exists(other_value)
+  expect cluster.rename(edit client, other, present) fails Refusal.exists(value)
+}
+
 test "a half that arrives over the limit splits, even if its handover is lost" {
   var cluster = Cluster.new(key, nodes: 4, size_limit: 100)
   var client = cluster.open(1)
