@@ -3,6 +3,7 @@
 // checked after every step.
 import random
 import splitdir { Client, Cluster, Page, PartitionInfo, Refusal }
+import ../routing/layout { Layout }
 
 const name_count = 24
 const directory_count = 2
@@ -21,6 +22,7 @@ type Step =
   | create(Who, Name)
   | lookup(Who, Name)
   | remove(Who, Name)
+  | rename(Who, Name, Name)
   | create_all(Who, List<Name>)
   | lookup_all(Who, List<Name>)
   | list_page(Who)
@@ -43,8 +45,13 @@ type Listing { cursor: u64 = 0, owed: Set<Text>, seen: Set<Text> = Set() }
 
 type Saved { cluster: Cluster, models: List<Model>, is_paused: Bool }
 
+// The hashes of the two names of a rename that went ahead.
+type Renamed { old_hash: u64, new_hash: u64 }
+
+// `layout` is only for working out hashes.
 type World {
   cluster: Cluster,
+  layout: Layout,
   clients: List<Client>,
   size_limit: Int,
   models: List<Model> = List.filled(directory_count, Model()),
@@ -58,10 +65,17 @@ type World {
 
 fn World.new(seed: u32, nodes: Nodes, size_limit: Small) -> World {
   var rng = random.new(seed)
-  var cluster = Cluster.new(rng.bytes(16), nodes, size_limit, max_depth)
+  var key = [u8(0); 16]
+  key.copy_from(rng.bytes(16))
+  var cluster = Cluster.new(key, nodes, size_limit, max_depth)
   cluster.pause_network()
   clients = List.filled_by(client_count, who => cluster.open(directory_of(who)))
-  World { cluster, clients, size_limit }
+  World {
+    cluster,
+    layout: Layout { key, node_count: nodes, size_limit, max_depth },
+    clients,
+    size_limit,
+  }
 }
 
 fn directory_of(who: Who) -> u64 { u64(who % directory_count) }
@@ -72,13 +86,15 @@ fn text_of(name: Name) -> Text { "{name}" + "-".repeat(name % 4 * 400) }
 fn World.take_step(edit self, step: Step) {
   before = List.filled_by(directory_count, directory => @cluster.partitions(u64(directory)))
   clients_before = @clients
+  models_before = @models
   @apply(step)
 
   for directory, was in before {
     now = @cluster.partitions(u64(directory))
     @check_names(u64(directory), now)
     if step == :roll_back { continue }
-    check_only_large_ranges_split(was, now, @size_limit)
+    renamed = @renamed_by(step, directory, models_before[directory])
+    check_only_large_ranges_split(was, now, renamed, @size_limit)
 
     // Unless time passes, a step takes each split or move at most one stage further.
     time_passed = step == :settle or not @is_paused
@@ -108,6 +124,7 @@ fn World.apply(edit self, step: Step) {
       @check_repeat(who, text_of(name))
     }
     :remove(who, name) => @remove(who, text_of(name))
+    :rename(who, old_name, new_name) => @rename(who, text_of(old_name), text_of(new_name))
     :create_all(who, names) => @create_all(who, names.map(name => text_of(name)))
     :lookup_all(who, names) => {
       texts = names.map(name => text_of(name))
@@ -160,10 +177,61 @@ fn World.check_created(edit self, who: Who, name: Str, refusal: Refusal?) {
 
 fn World.remove(edit self, who: Who, name: Str) {
   removed = @cluster.remove(edit @clients[who], name) catch :busy { return @check_busy(who) }
-  expect removed == @model_of(who).swap_remove(name)
+  expect removed == @model_of(who).get(name)
+  @forget(who, name)
+}
+
+// Takes a name out of the model, so that no listing owes it.
+fn World.forget(edit self, who: Who, name: Str) {
+  @model_of(who).swap_remove(name)
   for lister, edit listing in @listings {
     if directory_of(lister) == directory_of(who) { listing.owed.swap_remove(name) }
   }
+}
+
+fn World.rename(edit self, who: Who, old_name: Str, new_name: Str) {
+  would_wait = @is_busy(who, old_name) or @is_busy(who, new_name)
+  var returned: u64? = none, refusal: Refusal? = none
+  {
+    returned = @cluster.rename(edit @clients[who], old_name, new_name)
+  } catch failure {
+    refusal = failure
+  }
+
+  value = @model_of(who).get(old_name)
+  if value is none or old_name == new_name {
+    expect refusal is none and returned == value
+  } else if @model_of(who).get(new_name) is some(existing) {
+    expect refusal == Refusal.exists(existing)
+  } else if would_wait {
+    expect refusal is some(:busy)
+    @check_busy(who)
+  } else {
+    expect refusal is none and returned == value
+    @forget(who, old_name)
+    @model_of(who)[new_name] = returned else panic("the old name has a value")
+  }
+}
+
+fn World.renamed_by(self, step: Step, directory: Int, model_before: Model) -> Renamed? {
+  :rename(_, old_name, new_name) = step else return none
+  if @models[directory] == model_before { return none }
+  Renamed {
+    old_hash: @layout.hash(u64(directory), text_of(old_name)),
+    new_hash: @layout.hash(u64(directory), text_of(new_name)),
+  }
+}
+
+// Whether it left this range with one name fewer.
+fn Renamed.has_left(self, id: Int, depth: Int) -> Bool {
+  @old_hash % (u64(1) << depth) == u64(id) and @new_hash % (u64(1) << depth) != u64(id)
+}
+
+// Returns true if another change to this name would be refused as busy.
+fn World.is_busy(self, who: Who, name: Str) -> Bool {
+  var cluster = copy @cluster, client = copy @clients[who]
+  _ = cluster.remove(edit client, name) catch :busy { return true }
+  false
 }
 
 fn World.check_busy(self, who: Who) {
@@ -319,14 +387,20 @@ fn World.check_names(self, directory: u64, partitions: [PartitionInfo]) {
 }
 
 // However many splits a step began, each was of a range with more names than the limit.
-fn check_only_large_ranges_split(before: [PartitionInfo], after: [PartitionInfo], size_limit: Int) {
+fn check_only_large_ranges_split(
+  before: [PartitionInfo],
+  after: [PartitionInfo],
+  renamed: Renamed?,
+  size_limit: Int,
+) {
   removed = max(before.sum(was => was.names) - after.sum(now => now.names), 0)
   for now in after {
     was = before.first_where(partition => partition.id == now.id)
     begun = was.map(earlier => earlier.depth + Int(earlier.is_splitting))
     for depth in (begun else u64(now.id).bit_width())..now.depth + Int(now.is_splitting) {
       names = after.sum(part => if part.id % (1 << depth) == now.id { part.names } else { 0 })
-      expect names + removed > size_limit
+      renamed_away = Int(renamed?.has_left(now.id, depth) else false)
+      expect names + removed + renamed_away > size_limit
     }
   }
 }
@@ -388,7 +462,7 @@ fn random_step(edit rng: random.Rng) -> Step {
   who = if rng.below(4) == 0 { rng.below(client_count) } else { rng.below(3) * directory_count }
   name = rng.below(name_count)
   pick = u8(rng.below(256))
-  match rng.below(25) {
+  match rng.below(28) {
     0..=4 => :create(who, name)
     5..=7 => :remove(who, name)
     8 => :lookup(who, name)
@@ -398,6 +472,7 @@ fn random_step(edit rng: random.Rng) -> Step {
     13 => :time_out
     14..=17 => :list_page(who)
     18 => rare_step(edit rng, who)
+    19..=21 => :rename(who, name, rng.below(name_count))
     else => :deliver(pick)
   }
 }

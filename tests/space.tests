@@ -12,8 +12,9 @@ const spare_blocks = 3
 type Nodes = Int where 1 <= it <= 4
 type Limit = Int where 1 <= it <= 100
 
-// The first two act on all the names below their number. A message's picks one of those in flight.
-type Step = create(u8) | remove(u8) | deliver(u8) | lose(u8) | add_node | settle
+// The first three act on all the names below their number, and a rename takes each to the one
+// before it. A message's number picks one of those in flight.
+type Step = create(u8) | remove(u8) | rename(u8) | deliver(u8) | lose(u8) | add_node | settle
 
 fn name_of(n: u8) -> Text { "{n}".pad_end(name_size) }
 
@@ -33,6 +34,9 @@ test "a settled partition has at most about twice the blocks that its names need
       }
       :remove(end) => for n in 0..end {
         _ = cluster.remove(edit client, name_of(n)) catch :busy {}
+      }
+      :rename(end) => for n in 0..end {
+        _ = cluster.rename(edit client, name_of(n), name_of(n -% 1)) catch :busy | :exists(_) {}
       }
       :deliver(pick) => if count > 0 { cluster.deliver(Int(pick) % count) }
       :lose(pick) => if count > 0 { cluster.lose(Int(pick) % count) }
