@@ -18,10 +18,11 @@ import ./protocol/messages { Action, Message, Reply, Request }
 import ./protocol/node_set { NodeSet }
 import ./protocol/pages
 import ./protocol/progress {
-  a_wait_is_for_the_latest_transfer, awaited, could_await, holds_up, is_in_second_round,
+  a_wait_is_for_the_latest_transfer, awaited, could_await, is_in_second_round,
   nothing_is_due_when_all_is_quiet, ticks_left,
 }
 import ./protocol/steps { has_applied, has_same_names, is_true_reply }
+import ./protocol/waits { has_same_waits, is_held_up }
 import ./routing/hash_range { PartitionId }
 import ./routing/layout { Layout, Place }
 import ./routing/place_map { PlaceMap }
@@ -152,6 +153,7 @@ pub fn Cluster.create(edit self, edit client: Client, name: [u8], value: u64) fa
     @is_paused and @is_held_up(client.directory, client.hash(name))
   }
 
+  claim @keeps_waits(old self, client.directory)
   claim @keeps_client(old self, old client, client)
   claim terminates
 
@@ -161,6 +163,7 @@ pub fn Cluster.create(edit self, edit client: Client, name: [u8], value: u64) fa
 // Returns a name's value, or none if the directory doesn't have it.
 pub fn Cluster.lookup(edit self, edit client: Client, name: [u8]) -> u64? {
   claim result == (old self).value_of(client.directory, name)
+  claim @keeps_waits(old self, client.directory)
   claim @keeps_client(old self, old client, client)
   claim terminates
 
@@ -172,7 +175,8 @@ pub fn Cluster.remove(edit self, edit client: Client, name: [u8]) -> u64? fails 
   spec previous = (old self).value_of(old client.directory, name)
   claim @has_set(old self, client.directory, name, if succeeds { none } else { previous })
   claim if succeeds { result == previous } else { fails :busy and @is_paused }
-  claim if fails { @is_held_up(client.directory, client.hash(name)) }
+  claim fails == (@is_paused and @is_held_up(client.directory, client.hash(name)))
+  claim @keeps_waits(old self, client.directory)
   claim @keeps_client(old self, old client, client)
   claim terminates
 
@@ -188,6 +192,34 @@ pub fn Cluster.remove(edit self, edit client: Client, name: [u8]) -> u64? fails 
 // doesn't have the old name. If the new name is taken, the failure has that name's value.
 pub fn Cluster.rename(edit self, edit client: Client, old_name: [u8], new_name: [u8]) -> u64?
     fails Refusal {
+  spec directory = old client.directory
+  spec moving = (old self).value_of(directory, old_name)
+  spec taken = (old self).value_of(directory, new_name)
+  spec is_a_change = new_name.size <= 4078 and moving is not none and new_name != old_name
+  spec has_to_wait = (old self).is_held_up(directory, (old client).hash(old_name))
+    or (old self).is_held_up(directory, (old client).hash(new_name))
+
+  claim (fails :name_too_long) == (new_name.size > 4078)
+  claim (fails :exists(_)) == (is_a_change and taken is not none)
+  claim if fails :exists(existing) { taken == existing }
+  claim (fails :busy) == (is_a_change and taken is none and @is_paused and has_to_wait)
+  claim if succeeds { result == moving }
+  claim if succeeds and is_a_change {
+    @has_renamed(old self, directory, old_name, new_name)
+  } else {
+    @has_set(old self, directory, old_name, moving)
+  }
+
+  // However it ends, the attachment has just one of the two names, and no other is overwritten.
+  claim if moving is not none and taken is none {
+    (@value_of(directory, old_name), @value_of(directory, new_name))
+      == if succeeds { (none, moving) } else { (moving, none) }
+  }
+
+  claim if taken is not none { @value_of(directory, new_name) == taken }
+  claim @keeps_client(old self, old client, client)
+  claim terminates
+
   if new_name.size > max_name_size { fail :name_too_long }
   value = try @lookup(edit client, old_name)
   if new_name == old_name { return value }
@@ -436,6 +468,7 @@ fn Cluster.try_create(
 
   claim if name.size > 4078 { result is some(:name_too_long) }
   claim if result is some(:busy) { @is_held_up(client.directory, hash) }
+  claim @keeps_waits(old self, client.directory)
   claim @keeps_client(old self, old client, client)
 
   if name.size > max_name_size { return :name_too_long }
@@ -476,6 +509,7 @@ fn Cluster.ask(edit self, edit client: Client, hash: u64, name: [u8], action: Ac
   claim @has_listed(client.directory, hash, result)
   claim result is :previous(_) | :page(_) or (result is :frozen and @is_paused)
   claim if result is :frozen { @is_held_up(client.directory, hash) }
+  claim @has_respected_waits(old self, client.directory, hash, action, result)
   claim client.layout == @nodes.roster.layout
   claim @keeps_client(old self, old client, client)
   claim terminates
@@ -484,6 +518,7 @@ fn Cluster.ask(edit self, edit client: Client, hash: u64, name: [u8], action: Ac
   spec var waiting_for = nowhere
   loop {
     invariant @nodes.follows(old @nodes), @has_names_of(old self)
+    invariant @keeps_waits(old self, client.directory)
 
     // The client only learns, and what it last waited for is over or is still in its second round.
     invariant @keeps_client(old self, old client, client),
@@ -546,6 +581,7 @@ fn Cluster.try_once(
   claim @has_answered(old self, client.directory, Name { hash, bytes: name }, action, result)
   claim @has_listed(client.directory, hash, result)
   claim if result is :frozen { @is_held_up(client.directory, hash) }
+  claim @has_respected_waits(old self, client.directory, hash, action, result)
   claim @gets_further(old self, old client, client, guess, result),
     client.layout == @nodes.roster.layout
 
@@ -572,7 +608,9 @@ fn Cluster.try_once(
 fn Cluster.fetch_handover(edit self, edit client: Client, guess: Place) {
   proved require client.layout == @nodes.roster.layout
   proved require not @nodes.spread(client.directory).is_past_arrival(guess)
-  claim @nodes.follows(old @nodes), @has_names_of(old self)
+  claim @nodes.follows(old @nodes),
+    @has_names_of(old self),
+    @keeps_waits(old self, client.directory)
   claim if (old @nodes).spread(client.directory).leads_on(guess) {
     @nodes.spread(client.directory).is_past_arrival(guess) and identical(client, old client)
   } else {
@@ -593,6 +631,7 @@ fn Cluster.send(edit self, client: Client, request: Request) -> Reply {
   proved require request.action == :list or request.hash == client.hash(request.name)
   claim @has_answered(old self, request.directory, request.full_name(), request.action, result)
   claim @has_listed(request.directory, request.hash, result)
+  claim @has_respected_waits(old self, request.directory, request.hash, request.action, result)
   claim result is :previous(_) | :page(_)
     or is_true_reply(@nodes.spread(request.directory), request, result)
   claim if result is :frozen and not @is_paused {
@@ -652,9 +691,12 @@ spec fn Cluster.keeps_client(self, was: Cluster, before: Client, client: Client)
 
 // Whether this hash is in the range that some transfer is sending, in its second round.
 spec fn Cluster.is_held_up(self, directory: DirectoryId, hash: u64) -> Bool {
-  opaque
+  is_held_up(@nodes.spread(directory), hash)
+}
 
-  any target: Place { holds_up(@nodes.spread(directory), target, hash) }
+// If the network is paused, the same names are held up as before.
+spec fn Cluster.keeps_waits(self, was: Cluster, directory: DirectoryId) -> Bool {
+  not was.is_paused or has_same_waits(was.nodes.spread(directory), @nodes.spread(directory))
 }
 
 spec fn Cluster.can_refuse(self, directory: DirectoryId, name: [u8], refusal: Refusal) -> Bool {
@@ -732,6 +774,30 @@ pub spec fn Cluster.has_set(
     every other: List<u8> {
       @value_of(folder, other)
         == if folder == directory and other == name { value } else { was.value_of(folder, other) }
+    }
+  }
+}
+
+// The new name now has the old name's value, the old name is gone, and every other is as it was.
+pub spec fn Cluster.has_renamed(
+  self,
+  was: Cluster,
+  directory: DirectoryId,
+  old_name: [u8],
+  new_name: [u8],
+) -> Bool {
+  opaque
+
+  every folder: DirectoryId {
+    every name: List<u8> {
+      @value_of(folder, name)
+        == if folder == directory and name == new_name {
+          was.value_of(directory, old_name)
+        } else if folder == directory and name == old_name {
+          none
+        } else {
+          was.value_of(folder, name)
+        }
     }
   }
 }

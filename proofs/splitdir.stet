@@ -23,6 +23,19 @@ spec fn Cluster.has_answered(
     }
 }
 
+// A request begins and ends no wait by itself, and changes no name that's held up.
+spec fn Cluster.has_respected_waits(
+  self,
+  was: Cluster,
+  directory: DirectoryId,
+  hash: u64,
+  action: Action,
+  reply: Reply,
+) -> Bool {
+  @keeps_waits(was, directory)
+    and (reply is not :previous(_) or not action.is_change() or not @is_held_up(directory, hash))
+}
+
 proof fn only_that_name_changed(
   was: Cluster,
   now: Cluster,

@@ -20,6 +20,7 @@ import ./steps {
   a_node_is_ready_for_what_is_allowed, a_node_sends_what_is_allowed, all_basics, answering_is_safe,
   has_applied, has_same_names, is_safe_step, is_true_reply, receiving_is_safe, stage,
 }
+import ./waits { a_handover_keeps_the_waits, answering_keeps_the_waits, has_same_waits, is_held_up }
 
 pub type NodeSet { pub readonly roster: Roster, pub readonly members: List<Node> }
   claim @members.size == @roster.node_count()
@@ -257,6 +258,11 @@ pub fn NodeSet.answer(edit self, request: Request, edit outbox: List<Message>) -
 
   claim has_applied(was, @spread(request.directory), request.full_name(), request.action, result)
   claim result is :previous(_) | :page(_) or identical(@spread(request.directory), was)
+  claim has_same_waits(was, @spread(request.directory))
+  claim if request.action.is_change() and result is :previous(_) {
+    not is_held_up(was, request.hash)
+  }
+
   claim if (old self).is_driven_by(old outbox) { @is_driven_by(outbox) }
 
   // A client may have heard of this node in a copy of the cluster that has more.
@@ -268,6 +274,7 @@ pub fn NodeSet.answer(edit self, request: Request, edit outbox: List<Message>) -
   proof {
     now = spread_of(@roster, @members, request.directory)
     answering_is_safe(was, now, request, reply)
+    answering_keeps_the_waits(was, now, request, reply)
     if reply is :page(page) { a_node_sends_a_true_page(was, now, request, page) }
     new_transfers_are_driven(was, now, number, old outbox, outbox)
     a_node_sends_what_is_allowed(now, number)
@@ -285,6 +292,7 @@ pub fn NodeSet.receive(edit self, take message: Message, edit outbox: List<Messa
     @spread(message.directory).is_past_arrival(message.target)
   }
 
+  claim if message.body is :handed_over { has_same_waits(was, @spread(message.directory)) }
   claim every directory: DirectoryId {
     every target: Place {
       is_progress((old self).spread(directory), @spread(directory), message, outbox, target)
@@ -299,6 +307,7 @@ pub fn NodeSet.receive(edit self, take message: Message, edit outbox: List<Messa
     now = spread_of(@roster, @members, received.directory)
     receiving_is_safe(before, now, received, outbox)
     receiving_is_progress(before, now, received, old outbox, outbox)
+    if received.body is :handed_over { a_handover_keeps_the_waits(before, now, received, outbox) }
     a_node_sends_what_is_allowed(now, received.node())
     other_directories_are_unchanged(@roster, old @members, @members, received.directory)
   }
