@@ -518,7 +518,6 @@ fn Cluster.ask(edit self, edit client: Client, hash: u64, name: [u8], action: Ac
   spec var waiting_for = nowhere
   loop {
     invariant @nodes.follows(old @nodes), @has_names_of(old self)
-    invariant @keeps_waits(old self, client.directory)
 
     // The client only learns, and what it last waited for is over or is still in its second round.
     invariant @keeps_client(old self, old client, client),

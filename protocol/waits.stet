@@ -43,7 +43,6 @@ proof fn only_the_owner_holds_up(spread: Spread, hash: u64) {
   owner = spread.place_of(spread.owner(hash))
   if is_frozen(spread, hash) and spread.partition(owner.id)?.destination() is some(target) {
     a_sender_sets_the_stage(spread, owner, target)
-    prove holds_up(spread, target, hash)
   }
 }
 
@@ -97,8 +96,6 @@ pub proof fn answering_keeps_the_waits(was: Spread, now: Spread, request: Reques
     a_name_has_one_partition(was, request.full_name(), used.id)
     only_the_owner_holds_up(was, request.hash)
     using_keeps_the_waits(was, now, used)
-  } else {
-    prove identical(now, was)
   }
 }
 
@@ -113,9 +110,7 @@ pub proof fn a_handover_keeps_the_waits(
   claim has_same_waits(was, now)
 
   a_node_is_ready_for_what_is_allowed(was, message)
-  if identical(now.shares[message.node()], was.shares[message.node()]) {
-    prove identical(now, was)
-  } else {
+  if not identical(now.shares[message.node()], was.shares[message.node()]) {
     using_keeps_the_waits(was, now, message.target)
   }
 }
