@@ -24,6 +24,7 @@ fn main() {
   size_limit = argument(1) else 8000
   time_large_folder(count, size_limit)
   time_batches(count, size_limit)
+  time_renames(count, size_limit)
   time_small_folders(count)
 }
 
@@ -115,6 +116,23 @@ fn time_batches(count: Count, size_limit: Count) {
   })
 
   time_addition("add nodes", edit cluster, count)
+}
+
+fn time_renames(count: Count, size_limit: Count) {
+  var cluster = Cluster.new(Random.bytes(16), node_count, size_limit)
+  var client = cluster.open(1), old_names = Names {}, new_names = Names {}
+  for n in 0..count { cluster.create(edit client, old_names.get(n), u64(n)) }
+  cluster.settle()
+
+  timed("rename", count, () => {
+    for i in 0..count {
+      n = i * scatter % count
+      value = cluster.rename(edit client, old_names.get(n), new_names.get(count + n))
+      if value != u64(n) { return false }
+    }
+
+    cluster.node_loads().sum(load => load.names) == count
+  })
 }
 
 fn time_small_folders(count: Count) {
