@@ -2,6 +2,7 @@
 
 ## Open questions
 - **Is a rename `:busy` when it would change nothing?** A creation or a removal is `:busy` for any name that's leaving in a second round while the network is paused, even a taken or a missing one. The ticket says that the first of its five rules decides a rename's answer, so here the first four always answer, and only a rename that would go ahead can be `:busy`.
+- **May a repeated rename be redirected in a cluster that has never grown?** It asks about two names, so here it's treated as a batch is. That happened in 11 of 20,000 small trials, and only costs the redirect.
 
 ## Rules that must always hold
 1. Every name belongs to exactly one partition, and exactly one node answers for it, at every step of a split or a move. No split or addition loses, doubles, changes or brings back a name, whatever happens to messages.

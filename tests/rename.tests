@@ -1,5 +1,6 @@
 // Renames attachments. splitdir.tests has renames in a second round, and test/renames.stet has a
 // large folder.
+import random
 import splitdir { Client, Cluster }
 
 const key = "0123456789abcdef"
@@ -84,4 +85,20 @@ test "a rename doesn't split a folder that's exactly at the limit" {
   expect cluster.message_count() == 0
   cluster.settle()
   expect cluster.partitions(1) is [only] and only.names == 8000
+}
+
+test "once a cluster has grown, a repeated rename isn't redirected" (seed: u32) {
+  var rng = random.new(seed), cluster = Cluster.new(rng.bytes(16), 2 + rng.below(7), size_limit: 2)
+  var writer = cluster.open(1)
+  for n in 0..60 { cluster.create(edit writer, "{n}", u64(n)) }
+  cluster.add_nodes(1)
+  cluster.settle()
+
+  for n in 1..60 {
+    var client = cluster.open(1)
+    expect cluster.rename(edit client, "{n}", "0") fails :exists(0)
+    redirects = client.redirects
+    expect cluster.rename(edit client, "{n}", "0") fails :exists(0)
+    expect client.redirects == redirects
+  }
 }
