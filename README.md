@@ -31,7 +31,8 @@ fn main() {
 
   // Four more nodes take their share while uploads go on, and the same clients keep working.
   cluster.add_nodes(4)
-  cluster.create(edit uploader, "cat.png", 1001)
+  cluster.create(edit uploader, "IMG_0042.png", 1001)
+  _ = cluster.rename(edit uploader, "IMG_0042.png", "whiteboard.png")
   cluster.settle()
   loads = cluster.node_loads()
   Console.print("{loads.sum(load => load.names)} names on {loads.size} nodes")
@@ -46,6 +47,7 @@ It prints `file 7`, `100000 names in 16 partitions` and `100001 names on 12 node
 | `create(edit client, name, value)` | Adds a name of up to 4,078 bytes, which is what fits in a block. It fails with `:exists(value)` or `:name_too_long`. |
 | `lookup(edit client, name)`, `remove(edit client, name)` | Return the name's value, or none. |
 | `create_all`, `lookup_all` | The same for many names, and faster in a large folder. |
+| `rename(edit client, old_name, new_name)` | Gives the old name's value to the new name in its place, and returns it, or none if the old name is missing. It fails with `:name_too_long`, or with `:exists(value)` if another attachment has the new name. A listing that's under way may show either name, both or neither. |
 | `list(edit client, cursor)` | Returns one partition's names and the next cursor. A name that's there throughout is listed exactly once, whatever splits meanwhile. |
 | `add_nodes(count)` | Adds empty nodes, numbered on from the last, and starts the moves to them. It's allowed at any time. |
 | `settle()` | Lets every split or move that's due start and finish, so that no partition short of `max_depth` is left over the limit. They also advance a step with each request. |
@@ -54,7 +56,7 @@ It prints `file 7`, `100000 names in 16 partitions` and `100001 names on 12 node
 | `pause_network()`, `resume_network()` | Hold and release the messages between nodes. |
 | `message_count()`, `deliver(i)`, `duplicate(i)`, `lose(i)`, `time_out()` | Step through a split or a move by hand, with faults. |
 
-A split or a move copies the names that are leaving while they can still be changed, and then sends those changes in a second round. During that round, creating or removing one of them waits, or fails with `:busy` if the network is paused. Lookups and listings never wait.
+A split or a move copies the names that are leaving while they can still be changed, and then sends those changes in a second round. During that round, creating or removing one of them waits, or fails with `:busy` if the network is paused. So does a rename from or to one of them, unless it would change nothing. Lookups and listings never wait.
 
 To watch a folder spread and a sleeping client catch up, build the demo with `stet build demo/main.stet -o tmp/demo`, and run `tmp/demo`.
 
@@ -76,6 +78,7 @@ These are from bench/main.stet, with 5 million names in one folder on 8 nodes, o
 | `create`, splits included | 370 ns, or 250 ns by `create_all` |
 | `lookup` | 570 ns, or 120 ns by `lookup_all` |
 | `remove` | 650 ns |
+| `rename` | 1.3 µs |
 | `list` | 22 ns |
 
 The large folder takes about 70 bytes for each 26-byte name, and a folder of ten names about 1 KB.
@@ -86,8 +89,9 @@ A map has a bit for every id up to the deepest split's, so it's only small while
 These are proved of the real code, down to the bytes in the blocks. They hold however messages are delayed, reordered, repeated or lost, whenever nodes are added, and whatever a client's map says.
 
 - **Each name is in exactly one partition, and one node answers for it,** at every step of a split or a move. A copy that's still arriving doesn't count until its sender gives the names up, and nothing is answered from it before then. In that same step, a moved partition's old node drops its blocks.
-- **Splits, moves and additions keep the names.** Only `create`, `create_all` and `remove` change any name or value, and they change just the names that they're given, in that client's directory.
+- **Splits, moves and additions keep the names.** Only `create`, `create_all`, `remove` and `rename` change any name or value, and they change just the names that they're given, in that client's directory.
 - **Any client gets the right answer.** `lookup`, `lookup_all` and `remove` return the value that the name's one partition has. A change is refused only if the name is taken or too long, or as `:busy` while the network is paused, and then no name changes. `create` and `remove` are only `:busy` for a name that's leaving in the second round of a split or a move. A batch creates no name twice, and calls one taken only if it was there before that entry.
+- **A renamed attachment keeps its value, and is found by its new name and no longer by its old one.** No other name changes, so a rename never overwrites another attachment, and one that's refused changes no name. Its answer is the first of these that applies: the new name is too long, the old one is missing, the two are the same, the new one is taken, or it goes ahead. The last is `:busy` instead exactly when the network is paused and either name is leaving in a second round.
 - **A page of a listing has just the names from its cursor up to the next,** each once, with the value that `lookup` gives. The next cursor is a later one, and a name's position depends only on its hash.
 - **Every call that a client makes ends,** through any redirects and waits.
 - **Only a wrong guess is redirected.** The client then knows a split or a move that it didn't, which takes its guess nearer to the name's partition and node. It forgets nothing, unless its map has a partition or a node that leads nowhere in this cluster.
@@ -100,12 +104,13 @@ The proofs are about calls that return, and a panic counts as ending. That a pro
 ## What's only tested
 - That `settle` ends.
 - That `create_all` gives `:busy` only for a name that's leaving in a second round.
+- That a rename doesn't split a partition that's exactly at the limit, and that a rename in an unused folder leaves it with no partitions.
 - That a partition with no names also ends up on its assigned node.
-- That a repeated call isn't redirected while nothing changes. NOTES.md has the exceptions for a batch.
-- What `partitions`, `node_loads`, `known_splits` and `map_size` report, that a small folder has blocks on only one node, and that removals free their space.
+- That a repeated call isn't redirected while nothing changes. NOTES.md has the exceptions for a batch and a rename.
+- What `partitions`, `node_loads`, `known_splits` and `map_size` report, that a small folder has blocks on only one node, and that removals and renames free their space.
 - That load spreads evenly, that an addition moves about as much as that needs, and that maps stay small. test/millions.stet runs three million names, and test/growth.stet adds nodes under 1.5 million names and under 24,000 small folders.
 
-tests/model.tests also compares a cluster that starts with up to 17 nodes with a Map for each of two directories, after every step. Its steps include batches, single pages of a listing, additions, message faults, pausing and resuming the network, and rolling the cluster back under its clients and their listings. Another test has three clients race for the same names, and tests/space.tests checks that a settled partition has at most about twice the blocks that its names need.
+tests/model.tests also compares a cluster that starts with up to 17 nodes with a Map for each of two directories, after every step. Its steps include renames, batches, single pages of a listing, additions, message faults, pausing and resuming the network, and rolling the cluster back under its clients and their listings. Another test has three clients race for the same names, and tests/space.tests checks that a settled partition has at most about twice the blocks that its names need.
 
 ## What's checked at run time
 A key that isn't 16 bytes, a message position that's out of range, and a client from a cluster that was made with another key or other settings each cause a panic.
@@ -124,6 +129,7 @@ The proofs build up in this order. None of these files has code that runs.
 | protocol/steps.stet | That each step of a node keeps that true, and keeps the names |
 | protocol/listing.stet | That one node's page is true of the whole directory |
 | protocol/progress.stet | That each split or move has a message that takes it further |
+| protocol/waits.stet | That a request or a handover begins and ends no name's wait, so a rename isn't stopped halfway |
 | protocol/growth.stet | That adding nodes keeps all of that true, and only begins moves |
 
 The claims on `NodeSet` and `Cluster` tie those to the running code. Commit proofs/found/, where Stet keeps the proofs that took a long search.
