@@ -86,28 +86,29 @@ The large folder takes about 70 bytes for each 26-byte name, and a folder of ten
 A map has a bit for every id up to the deepest split's, so it's only small while partitions fill evenly. With a size limit of just a few names they don't: at a limit of 1, 50,000 names make a map of 2 MB, or 66 MB if `max_depth` is 32. Additions multiply that as above.
 
 ## What's proved
-These are proved of the real code, down to the bytes in the blocks. They hold however messages are delayed, reordered, repeated or lost, whenever nodes are added, and whatever a client's map says.
+These are proved of the real code, down to the bytes in the blocks. They hold however messages are delayed, reordered, repeated or lost, whenever nodes are added, and whatever a client's map says. None of them rules out a panic.
 
 - **Each name is in exactly one partition, and one node answers for it,** at every step of a split or a move. A copy that's still arriving doesn't count until its sender gives the names up, and nothing is answered from it before then. In that same step, a moved partition's old node drops its blocks.
 - **Splits, moves and additions keep the names.** Only `create`, `create_all`, `remove` and `rename` change any name or value, and they change just the names that they're given, in that client's directory.
-- **Any client gets the right answer.** `lookup`, `lookup_all` and `remove` return the value that the name's one partition has. A change is refused only if the name is taken or too long, or as `:busy` while the network is paused, and then no name changes. `create` and `remove` are only `:busy` for a name that's leaving in the second round of a split or a move. A batch creates no name twice, and calls one taken only if it was there before that entry.
-- **A renamed attachment keeps its value, and is found by its new name and no longer by its old one.** No other name changes, so a rename never overwrites another attachment, and one that's refused changes no name. Its answer is the first of these that applies: the new name is too long, the old one is missing, the two are the same, the new one is taken, or it goes ahead. The last is `:busy` instead exactly when the network is paused and either name is leaving in a second round.
-- **A page of a listing has just the names from its cursor up to the next,** each once, with the value that `lookup` gives. The next cursor is a later one, and a name's position depends only on its hash.
+- **Any client gets the right answer.** A name that's created has the value it was given, and one that's removed is gone. `lookup`, `lookup_all` and `remove` return the name's current value.
+- **A change that's refused changes no name.** It's only refused if the name is taken or too long, or as `:busy` while the network is paused. `create` and `remove` are only `:busy` for a name that's leaving in the second round of a split or a move.
+- **Each entry of a batch is created or refused by itself.** No name is created twice, and one is only called taken if it was there before that entry.
+- **A renamed attachment keeps its value, and is found by its new name and no longer by its old one.** No other name changes, and a rename never overwrites another attachment. Its answer is the first of these that applies: the new name is too long, the old one is missing, the two are the same, the new one is taken, or it goes ahead. One that would go ahead is `:busy` exactly when the network is paused and either name is leaving in a second round.
+- **A page of a listing has just the names from its cursor up to the next,** each once, with the value that `lookup` gives. The next cursor is a later one, and a name's position in a listing never changes. A renamed attachment takes its new name's position, so a listing that's under way can miss it or show it twice.
 - **Every call that a client makes ends,** through any redirects and waits.
-- **Only a wrong guess is redirected.** The client then knows a split or a move that it didn't, which takes its guess nearer to the name's partition and node. It forgets nothing, unless its map has a partition or a node that leads nowhere in this cluster.
-- **Only a partition that's over the limit begins a split.** One that's over it and short of `max_depth` is always splitting, moving or waiting for its own handover. When `settle` returns, no partition is splitting or moving, and none short of `max_depth` is over the limit.
-- **A split halves a range exactly, and a move keeps it.** Their messages go only to the sending and the receiving node. Those are different nodes, unless there was only one when it began.
-- **An addition splits nothing, and only assigns partitions to the new nodes.** Every split or move that begins is sent to the assigned node. When `settle` returns, each partition that has names is on its assigned node, which isn't its parent's unless there's only one. Adding none changes nothing.
-
-The proofs are about calls that return, and a panic counts as ending. That a proper call doesn't panic is only tested.
+- **Only a wrong guess is redirected, and each redirect teaches the client a split or a move.** That takes its next guess in the same call nearer to the name's partition and node. A call never makes a client forget what it knew before, unless its map is from another copy of the cluster and leads nowhere in this one.
+- **Only a partition that's over the limit begins a split.** One that's over it and short of `max_depth` is always splitting, moving or waiting for the last message of the split or move that brought it. When `settle` returns, no partition is splitting or moving, and none short of `max_depth` is over the limit.
+- **A split halves a hash range exactly, and a move keeps it.** Their messages go only to the sending and the receiving node. Those are different nodes, unless the cluster had only one when the split began.
+- **An addition splits nothing, and each partition then belongs where it did or on a new node.** Every split or move that begins sends its names to the node where they belong. When `settle` returns, each partition that has names is where it belongs. The two halves of a split never belong on the same node, unless there's only one. Adding no nodes changes nothing.
 
 ## What's only tested
-- That `settle` ends.
+- That a proper call doesn't panic, and that `settle` ends.
+- That a client keeps what a redirect taught it for its later calls, so that a repeated call isn't redirected while nothing changes. NOTES.md has the exceptions for a batch and a rename.
+- That requests alone finish splits and moves, without `settle`.
 - That `create_all` gives `:busy` only for a name that's leaving in a second round.
-- That a rename doesn't split a partition that's exactly at the limit, and that a rename in an unused folder leaves it with no partitions.
-- That a partition with no names also ends up on its assigned node.
-- That a repeated call isn't redirected while nothing changes. NOTES.md has the exceptions for a batch and a rename.
-- What `partitions`, `node_loads`, `known_splits` and `map_size` report, that a small folder has blocks on only one node, and that removals and renames free their space.
+- That a rename within a partition that's exactly at the limit doesn't split it, and that a rename in an unused folder leaves it with no partitions.
+- That a partition with no names also ends up where it belongs.
+- What `partitions`, `node_loads`, `redirects`, `known_splits` and `map_size` report, that a small folder has blocks on only one node, and that removals and renames free their space.
 - That load spreads evenly, that an addition moves about as much as that needs, and that maps stay small. test/millions.stet runs three million names, and test/growth.stet adds nodes under 1.5 million names and under 24,000 small folders.
 
 tests/model.tests also compares a cluster that starts with up to 17 nodes with a Map for each of two directories, after every step. Its steps include renames, batches, single pages of a listing, additions, message faults, pausing and resuming the network, and rolling the cluster back under its clients and their listings. Another test has three clients race for the same names, and tests/space.tests checks that a settled partition has at most about twice the blocks that its names need.
