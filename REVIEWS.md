@@ -57,3 +57,43 @@ cluster.settle()
 
 ### What's called proved
 I read each sentence against its claims. Those on renaming hold as written. One on redirects said too much: that a client still has what a redirect taught it once the call returns is only tested. In a scratch copy, a `lookup` that put its client back as it was passed all 458 claims, and failed four tests.
+
+## 2027-01-08, at d5e4326 (a second look at the same code)
+I found no wrong answer, lost name or unexpected panic. There's one new bug, of speed, and unlike the two above it needs no simulated fault. Those two are still open.
+
+### Bug
+**Once nodes have been added, lookups by new clients take minutes in a large folder.** A service meets this if it opens a client for each request. The input has the usual settings and README.md's own size, in a program made by `stet build`.
+```stet
+var cluster = Cluster.new("0123456789abcdef", nodes: 8)
+var uploader = cluster.open(1)
+for n in 0..5_000_000 { cluster.create(edit uploader, "shot-{n}.png", u64(n)) }
+cluster.add_nodes(4)
+cluster.settle()
+
+for n in 0..5_000_000 {
+  var reader = cluster.open(1)
+  _ = cluster.lookup(edit reader, "shot-{n}.png")
+}
+```
+- *Right:* the last loop takes a few seconds. Without the addition it takes 3.3 s, with nearly as many redirects (14.9 million against 17.0 million), and on a cluster that was made with 12 nodes it takes 2.8 s. Every move has finished by then, and README.md's "What an addition costs" doesn't say that a redirect gets slower.
+- *Seen:* it took 71 s, with the right answers. Adding one node in place of four gave 61 s. Twice the names take about four times as long:
+
+| Names | Size limit | 8 nodes | 8 nodes, and 4 added |
+|-|-|-|-|
+| 2.5 million | 8,000 | not timed | 19 s |
+| 5 million | 8,000 | 3.3 s | 71 s |
+| 10 million | 8,000 | 8.1 s | 299 s |
+| 5 million | 1,000 | 5.4 s | 622 s |
+
+Clients that are kept suffer much less. One reader does the 5 million lookups in 1.6 s. 20,000 uploaders create 5 million names in 4.4 s on 8 nodes and 4 added, against 2.5 s on 12.
+
+### What else I tried
+- **Restoring a folder from its listing** into a new cluster with the same key, forward and backward, so that names arrive a partition at a time. 5 million names took 1 s and gave the same partitions on the same nodes. Removing them all left one block for each partition.
+- **The deepest ranges.** Two names whose hashes share their low 32 bits, at a limit of 1 and a `max_depth` of 24, 28 and 32, before and after an addition. Lookups, renames, listings and cursors at and just past their position were right. At 32 those two names took 3.5 GB, which adds to the third point for the owner above.
+- **Folders whose oldest names expire,** of 8,000 and a million names, through 5 million uploads and five additions. The one that's exactly at the limit never split.
+- **The longest names.** 300,000 names of 4,078 bytes, going from 8 nodes to 48, were all found.
+- **Many additions under 500,000 small folders.** Ten single ones took 3 s in all and fifty took 22 s, a cost that README.md warns of. The loads ended within 3% of even. A folder of ten names takes about 1 KB, as it says.
+- **Importing the package.** A new project that makes every public call passes `stet release` and `stet prove deps`, each in about two minutes.
+- **Misuse, from that project's built program.** A client with another key, in each call that takes one, a client with another limit, a key of 17 bytes, a bad message position, no nodes and a negative addition each panic. No message shows the key.
+
+I didn't go through what README.md calls proved, since the review above just did.
