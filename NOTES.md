@@ -1,8 +1,7 @@
 # Notes
 
 ## Open questions
-- **Is a rename `:busy` when it would change nothing?** A creation or a removal is `:busy` for any name that's leaving in a second round while the network is paused, even a taken or a missing one. The ticket says that the first of its five rules decides a rename's answer, so here the first four always answer, and only a rename that would go ahead can be `:busy`.
-- **May a repeated rename be redirected in a cluster that has never grown?** It asks about two names, so here it's treated as a batch is. That happened in 11 of 20,000 small trials, and only costs the redirect.
+There are none.
 
 ## Rules that must always hold
 1. Every name belongs to exactly one partition, and exactly one node answers for it, at every step of a split or a move. No split or addition loses, doubles, changes or brings back a name, whatever happens to messages.
@@ -21,7 +20,7 @@
 - Every directory id exists and starts out empty. There's no call to make or delete a directory, and one that's been emptied keeps its partitions, which never merge.
 - A name is any bytes, even none, and names are compared exactly.
 - A rename's answer is the first of these that applies: `:name_too_long` for the new name, none if the old name is missing, the value if the two are the same, and `:exists` if the new name is taken, even with an equal value. Otherwise it goes ahead and returns the value.
-- A rename that would go ahead waits if either name is leaving in a second round, or is `:busy` if the network is paused.
+- A rename that would go ahead waits if either name is leaving in a second round, or is `:busy` if the network is paused. No other rename is `:busy`.
 - A rename within a partition that's exactly at the limit doesn't split it.
 - To a listing that's under way, a rename is a removal and a creation, so it may show the attachment under either name, both or neither.
 - A folder that's first used after an addition starts on one of the first nodes, and begins any move at its first name.
@@ -32,7 +31,7 @@
 - A partition rewrites its blocks once most of what they hold has been removed. Names that are being sent are only rewritten when they open on their new node, and after a move they always are.
 - A cluster of one node still splits its partitions, and keeps both halves.
 - Until nodes are added, a client that guesses the wrong partition but the right node is answered, and not redirected, once that node knows that the partition is its own. After that it's redirected.
-- A repeated call on one name is never redirected. A repeated batch may be, in a cluster that has never grown, since a redirect for one name can spoil a lucky guess for another. The same goes for the two names of a rename.
+- While nothing changes, a repeated call on one name isn't redirected. A repeated batch may be, in a cluster that has never grown, since a redirect for one name can spoil a lucky guess for another. The same goes for the two names of a rename.
 - Only messages between nodes can be delayed or lost. Nodes don't crash and aren't removed, and a client's request always arrives, once.
 - If the message that ends a split or a move is lost, the partition opens after the next timeout, or at the first request for it. If it's due to move or to split, it begins then. The reports count it on its new node from when the old one gave it up.
 - A client from a copy of the cluster, or from one that was made with the same key and settings, gets right answers. If it guesses a partition that this cluster hasn't made, or a node that has never had it here, it drops its map, which doesn't count as a redirect. It may then be redirected for names that it had already found.

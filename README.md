@@ -48,7 +48,7 @@ It prints `file 7`, `100000 names in 16 partitions` and `100001 names on 12 node
 | `lookup(edit client, name)`, `remove(edit client, name)` | Return the name's value, or none. |
 | `create_all`, `lookup_all` | The same for many names, and faster in a large folder. |
 | `rename(edit client, old_name, new_name)` | Gives the old name's value to the new name in its place, and returns it, or none if the old name is missing. It fails with `:name_too_long`, or with `:exists(value)` if another attachment has the new name. A listing that's under way may show either name, both or neither. |
-| `list(edit client, cursor)` | Returns one partition's names and the next cursor. A name that's there throughout is listed exactly once, whatever splits meanwhile. |
+| `list(edit client, cursor)` | Returns one partition's names and the next cursor. A name that's there throughout is listed exactly once, whatever splits meanwhile. An attachment that's renamed meanwhile may be missed or repeated, so **if you list for a backup, hold renames until the listing ends.** |
 | `add_nodes(count)` | Adds empty nodes, numbered on from the last, and starts the moves to them. It's allowed at any time. |
 | `settle()` | Lets every split or move that's due start and finish, so that no partition short of `max_depth` is left over the limit. They also advance a step with each request. |
 | `partitions(directory)` | Says which node answers for each partition, and whether it's splitting or moving. A client has `redirects`, `known_splits()` and `map_size()`. |
@@ -58,6 +58,8 @@ It prints `file 7`, `100000 names in 16 partitions` and `100001 names on 12 node
 
 A split or a move copies the names that are leaving while they can still be changed, and then sends those changes in a second round. During that round, creating or removing one of them waits, or fails with `:busy` if the network is paused. So does a rename from or to one of them, unless it would change nothing. Lookups and listings never wait.
 
+The blocks that are being sent aren't rewritten, so a split or a move may keep the room of removed names for as long as the network is paused.
+
 To watch a folder spread and a sleeping client catch up, build the demo with `stet build demo/main.stet -o tmp/demo`, and run `tmp/demo`.
 
 ## What an addition costs
@@ -65,7 +67,7 @@ Each partition draws one of all the nodes by a keyed hash, and moves only if tha
 
 - **Copying.** Adding k nodes to n moves about k in n + k of the partitions. They all start at once, so their blocks are held twice until they've moved, and the next few requests carry that work. Going from 8 nodes to 12 takes about 0.3 s for one folder of 5 million names, or 1.1 s for 500,000 folders of ten.
 - **Deciding.** The call visits every partition, and takes longer the more additions there have been. For 2,048 partitions, each of 1,000 separate additions took 18 ms on average.
-- **Evenness.** The draw is by chance, so it's only even where each node has many partitions. Those 5 million names end up at 375,000 to 485,000 a node.
+- **Evenness.** The draw is by chance, so it's only even where each node has many partitions. Those 5 million names end up at 375,000 to 485,000 a node. Where nodes have few partitions, an addition can make the fullest one fuller. With one folder of 3 million names, going from 100 nodes to 150 took the fullest from 35,465 names to 52,862, and left 4 empty.
 - **Maps.** A map gains a bit for each partition and each binary digit of a node's number. For 2,048 partitions it grows from 256 bytes to 1.5 KB on 24 nodes, or 2.8 KB on 1,000.
 - **Redirects.** While nothing changes, each node redirects a client at most once. A new client starts at the node where its folder began, so it's redirected once for each move that a small folder has made.
 - **Forwarding.** A node frees a partition's blocks when it leaves, but keeps its map of the directory, which for a small folder is about 450 bytes. That goes for a folder that's first used later too, since it starts on one of the first nodes and moves at its first name.
@@ -83,7 +85,7 @@ These are from bench/main.stet, with 5 million names in one folder on 8 nodes, o
 
 The large folder takes about 70 bytes for each 26-byte name, and a folder of ten names about 1 KB.
 
-A map has a bit for every id up to the deepest split's, so it's only small while partitions fill evenly. With a size limit of just a few names they don't: at a limit of 1, 50,000 names make a map of 2 MB, or 66 MB if `max_depth` is 32. Additions multiply that as above.
+A map has a bit for every id up to the deepest split's, so it's only small while partitions fill evenly. With a size limit of just a few names they don't: at a limit of 1, 50,000 names make a map of 2 MB, or 66 MB if `max_depth` is 32. Additions multiply that as above. So a tiny limit is allowed, but it costs time as well as memory: at a limit of 1 and a `max_depth` of 32, 150,000 names took 47 s.
 
 ## What's proved
 These are proved of the real code, down to the bytes in the blocks. They hold however messages are delayed, reordered, repeated or lost, whenever nodes are added, and whatever a client's map says. None of them rules out a panic.
