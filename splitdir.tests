@@ -274,6 +274,66 @@ test "a client's request opens a partition whose handover was lost" {
   expect client.redirects == 1 and client.known_splits() == 1
 }
 
+// What tells one message from another: its directory, its target and the node that it goes to.
+type Label = (DirectoryId, Place, Size)
+
+fn Cluster.labels(self) -> List<Label> {
+  @in_flight.map(message => (message.directory, message.target, message.node()))
+}
+
+// What a timeout should send, found by looking at every partition.
+fn Cluster.unconfirmed(self) -> List<Label> {
+  var labels = List<Label>()
+  for member in @nodes.members {
+    for directory, share in member.shares {
+      for id, held in share.partitions {
+        if held.destination() is some(target) { labels.push((directory, target, target.node)) }
+        if held.source is some(source) { labels.push((directory, share.here(id), source.node)) }
+      }
+    }
+  }
+
+  labels
+}
+
+test "messages keep their order, and a timeout repeats each one that's unconfirmed" (seed: u32) {
+  var rng = random.new(seed), cluster = Cluster.new(key, nodes: each(1, 3), size_limit: 2)
+  cluster.pause_network()
+  for n in 0..200 {
+    var client = cluster.open(u64(rng.below(5)))
+    cluster.create(edit client, name_of(n), 0) catch :busy {}
+    if rng.below(50) == 0 { cluster.add_nodes(1) }
+    for _ in 0..3 { cluster.check_a_network_step(edit rng) }
+  }
+}
+
+fn Cluster.check_a_network_step(edit self, edit rng: random.Rng) {
+  var expected = @labels()
+  if expected.is_empty() or rng.below(40) == 0 {
+    expected.append(@unconfirmed())
+    @time_out()
+  } else {
+    position = rng.below(expected.size)
+    match rng.below(8) {
+      0 => {
+        expected.push(expected[position])
+        @duplicate(position)
+      }
+      1 => {
+        expected.remove(position)
+        @lose(position)
+      }
+      else => {
+        expected.remove(position)
+        @deliver(position)
+        expected.extend(@labels()[expected.size..])
+      }
+    }
+  }
+
+  expect @labels() == expected
+}
+
 test "a client from a copy or a twin that's further on can't open a partition early" {
   var cluster = cluster_in_second_round()
   var ahead = if each(true, false) { copy cluster } else { cluster_in_second_round() }

@@ -216,3 +216,17 @@ test "clients from before and after an addition start an unused folder in the sa
   cluster.settle()
   expect name_count(cluster) == 100 and nodes_with_names(cluster) == 4
 }
+
+test "a reader that hears a little of each addition ends up with a full map" {
+  var cluster = settled_cluster(3, 20_000), reader = cluster.open(1)
+  for added in [1, 4, 9] {
+    cluster.add_nodes(added)
+    cluster.settle()
+    expect finds_shots(edit cluster, edit reader, 0, 3)
+  }
+
+  for _ in 0..2 {
+    expect finds_shots(edit cluster, edit reader, 0, 20_000)
+    expect (reader.redirects, reader.known_splits(), reader.map_size()) == (11, 258, 352)
+  }
+}
