@@ -1,0 +1,46 @@
+// What the scripts that test speed share. They only compare one job's time with another's, so they
+// hold on any machine.
+import splitdir { Cluster }
+
+pub const key = "0123456789abcdef"
+
+data Broken { rule: Text }
+
+pub fn check(holds: Bool, rule: Str) {
+  if not holds { fail Broken { rule } }
+}
+
+// Runs two jobs by turns, so that a busy machine slows both, and gives each the round's number. In
+// most rounds, `hard` may take at most `factor` times as long as `plain`.
+pub fn check_pace<E>(
+  rule: Str,
+  factor: Int,
+  rounds: Int,
+  plain: fn(Int) fails E,
+  hard: fn(Int) fails E,
+) {
+  var ratios = List<F64>()
+  for round in 0..rounds {
+    plain_seconds = seconds_for(() => plain(round))
+    ratios.push(seconds_for(() => hard(round)) / plain_seconds)
+  }
+
+  median = ratios.sorted_by(ratio => ratio)[rounds / 2]
+  report = "{rule}: {median.to_fixed(1)} times as long, where {factor} is allowed"
+  Console.print(report)
+  check(median <= F64(factor), report)
+}
+
+fn seconds_for<E>(run: fn() fails E) -> F64 {
+  start = Clock.monotonic()
+  run()
+  (Clock.monotonic() - start).float_seconds()
+}
+
+pub fn shot(n: Int) -> Text { "shot-{n}.png" }
+
+// Creates shots in a folder, each with its number as its value.
+pub fn create_shots(edit cluster: Cluster, folder: Int, count: Int) {
+  var client = cluster.open(u64(folder))
+  for n in 0..count { cluster.create(edit client, shot(n), u64(n)) }
+}
