@@ -15,6 +15,7 @@ There are none.
 9. An addition moves no partition between two nodes that were both there before it, and a move changes no range.
 10. A renamed attachment keeps its value, and is found by its new name and no longer by its old one. A rename that's refused changes no name.
 11. A rename never overwrites another attachment.
+12. Adding nodes makes a redirect dearer only about as much as it makes a map larger.
 
 ## Other rules
 - Every directory id exists and starts out empty. There's no call to make or delete a directory, and one that's been emptied keeps its partitions, which never merge.

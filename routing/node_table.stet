@@ -3,6 +3,8 @@
 import bitset { BitSet }
 import ./hash_range { PartitionId }
 
+const no_ids = BitSet.new()
+
 // There's a bitmap for each binary digit, the lowest first. Partition 0's number is kept apart, so
 // that a small folder needs no bitmaps wherever it moves.
 pub type NodeTable { first: Size, digits: List<BitSet> }
@@ -11,12 +13,6 @@ pub fn NodeTable.new() -> NodeTable {
   claim every id: PartitionId { result.number_of(id) == 0 }
 
   NodeTable { first: 0, digits: [] }
-}
-
-pub fn NodeTable.is_empty(self) -> Bool {
-  claim every id: PartitionId { not result or @number_of(id) == 0 }
-
-  @first == 0 and @digits.is_empty()
 }
 
 pub fn NodeTable.get(self, id: PartitionId) -> Size {
@@ -39,7 +35,82 @@ pub fn NodeTable.raise(edit self, id: PartitionId, node: Size) {
   if id == 0 { @first = node } else { write(edit @digits, 0, id, node) }
 }
 
+// Raises each partition's number to the other table's. Every redirect does this, so it works on
+// whole bitmaps, and never on one partition at a time.
+pub fn NodeTable.raise_all(edit self, other: NodeTable) {
+  claim every id: PartitionId {
+    @number_of(id) == max((old self).number_of(id), other.number_of(id))
+  }
+
+  @first = max(@first, other.first)
+  if other.digits.is_empty() { return }
+  kept = higher_ids(@digits, other.digits)
+  @digits.grow_to(other.digits.size, no_ids)
+  for at in 0..@digits.size {
+    invariant @digits.size == max(old @digits.size, other.digits.size)
+    invariant every place in 0..@digits.size {
+      every id: PartitionId {
+        @digits[place].has(id)
+          == digit_at(if place >= at or kept.has(id) { old @digits } else { other.digits }, place)
+            .has(id)
+      }
+    }
+
+    copy_except(edit @digits[at], digit_at(other.digits, at), kept)
+  }
+
+  prove every id: PartitionId {
+    number_from(@digits, 0, id)
+      == max(number_from(old @digits, 0, id), number_from(other.digits, 0, id))
+  } by {
+    same_digits_spell_the_same(
+      @digits,
+      if kept.has(id) { old @digits } else { other.digits },
+      0,
+      id,
+    )
+  }
+}
+
 pub fn NodeTable.size_in_bytes(self) -> Int { @digits.sum(digit => digit.key().size * 8) }
+
+// Returns the partitions whose number is higher in `ours`. The last digit that differs decides.
+fn higher_ids(ours: [BitSet], theirs: [BitSet]) -> BitSet {
+  claim every id: PartitionId {
+    result.has(id) == (number_from(ours, 0, id) > number_from(theirs, 0, id))
+  }
+
+  var higher = BitSet.new()
+  for at in 0..max(ours.size, theirs.size) {
+    // The digits so far break a tie among the rest.
+    invariant every id: PartitionId {
+      (number_from(ours, 0, id) > number_from(theirs, 0, id))
+        == (number_from(ours, at, id) + Int(higher.has(id)) > number_from(theirs, at, id))
+    }
+
+    var differing = copy digit_at(ours, at)
+    differing.toggle_all(digit_at(theirs, at))
+    higher.add_all(differing)
+    differing.retain_all(digit_at(theirs, at))
+    higher.remove_all(differing)
+  }
+
+  higher
+}
+
+// Makes a bitmap the same as `source`, except for the partitions in `kept`.
+fn copy_except(edit bitmap: BitSet, source: BitSet, kept: BitSet) {
+  claim every id: Int {
+    bitmap.has(id) == if kept.has(id) { (old bitmap).has(id) } else { source.has(id) }
+  }
+
+  bitmap.toggle_all(source)
+  bitmap.retain_all(kept)
+  bitmap.toggle_all(source)
+}
+
+// The digits past the last are leading zeros.
+fn digit_at(digits: [BitSet], at: Int) -> read BitSet { digits.get(at) else no_ids }
 
 // Makes a partition's digits from `at` on spell this number.
 fn write(edit digits: List<BitSet>, at: Size, id: PartitionId, number: Size) {
@@ -76,4 +147,14 @@ spec fn number_from(digits: [BitSet], at: Int, id: PartitionId) -> Int {
 
   if not 0 <= at < digits.size { return 0 }
   2 * number_from(digits, at + 1, id) + Int(digits[at].has(id))
+}
+
+proof fn same_digits_spell_the_same(ours: [BitSet], theirs: [BitSet], at: Size, id: PartitionId) {
+  require theirs.size <= ours.size <= Size.max_items()
+  require every place in at..ours.size { ours[place].has(id) == digit_at(theirs, place).has(id) }
+  decreases ours.size - at
+
+  claim number_from(ours, at, id) == number_from(theirs, at, id)
+
+  if at < ours.size { same_digits_spell_the_same(ours, theirs, at + 1, id) }
 }

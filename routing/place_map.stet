@@ -81,20 +81,7 @@ pub fn PlaceMap.add_all(edit self, other: PlaceMap) {
   }
 
   @splits.add_all(other.splits)
-  if other.moves.is_empty() { return }
-  ids = other.splits.partitions()
-  for _done, id in ids {
-    invariant every each: PartitionId {
-      was = (old @moves).number_of(each)
-      was <= @moves.number_of(each) <= max(was, other.moves.number_of(each))
-    }
-
-    invariant every each: PartitionId {
-      if ids[.._done].has(each) { @moves.number_of(each) >= other.moves.number_of(each) }
-    }
-
-    @moves.raise(id, other.moves.get(id))
-  }
+  @moves.raise_all(other.moves)
 }
 
 // Returns the last known place of each partition that it knows, in the order of their ids.

@@ -20,6 +20,15 @@ test "merging keeps each partition's highest node" (
   map.add_all(map_of(theirs))
   for (id, node) in ours + theirs { expected[id] = max(expected.get(id) else 0, node) }
   expect Map.of(map.places(), place => (Int(place.id), Int(place.node))) == expected
+  expect map.size_in_bytes() == map_of(ours + theirs).size_in_bytes()
+}
+
+test "merging takes the higher node, whichever of their binary digits differ" {
+  ours = List.filled_by(256, id => (u8(id), u32(id % 16)))
+  theirs = List.filled_by(256, id => (u8(id), u32(id / 16)))
+  var map = map_of(ours)
+  map.add_all(map_of(theirs))
+  expect map.places().all(place => place.node == max(place.id % 16, place.id / 16))
 }
 
 test "a partition takes a bit, and after moves one more for each digit of a node's number" {
