@@ -44,3 +44,11 @@ pub fn create_shots(edit cluster: Cluster, folder: Int, count: Int) {
   var client = cluster.open(u64(folder))
   for n in 0..count { cluster.create(edit client, shot(n), u64(n)) }
 }
+
+// Checks where the names are, once 500,000 folders of ten have gone from 8 nodes to 12.
+pub fn check_small_folders(cluster: Cluster) {
+  names = cluster.node_loads().map(load => load.names)
+  check(names.sum() == 5_000_000, "one node answers for each name")
+  check(names[0] == 419_490 and names[1] == 413_550, "folders end up where they belong")
+  check(names.all(count => names[1] <= count <= names[0]), "no node has more or fewer than those")
+}
