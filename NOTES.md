@@ -16,6 +16,7 @@ There are none.
 10. A renamed attachment keeps its value, and is found by its new name and no longer by its old one. A rename that's refused changes no name.
 11. A rename never overwrites another attachment.
 12. Adding nodes makes a redirect dearer only about as much as it makes a map larger.
+13. Recovering from a lost message costs no more beside folders that have nothing under way.
 
 ## Other rules
 - Every directory id exists and starts out empty. There's no call to make or delete a directory, and one that's been emptied keeps its partitions, which never merge.
@@ -34,6 +35,7 @@ There are none.
 - Until nodes are added, a client that guesses the wrong partition but the right node is answered, and not redirected, once that node knows that the partition is its own. After that it's redirected.
 - While nothing changes, a repeated call on one name isn't redirected. A repeated batch may be, in a cluster that has never grown, since a redirect for one name can spoil a lucky guess for another. The same goes for the two names of a rename.
 - Only messages between nodes can be delayed or lost. Nodes don't crash and aren't removed, and a client's request always arrives, once.
+- A timeout repeats a message for every split and move that's under way, in any folder, and not just for the one whose message was lost.
 - If the message that ends a split or a move is lost, the partition opens after the next timeout, or at the first request for it. If it's due to move or to split, it begins then. The reports count it on its new node from when the old one gave it up.
 - A client from a copy of the cluster, or from one that was made with the same key and settings, gets right answers. If it guesses a partition that this cluster hasn't made, or a node that has never had it here, it drops its map, which doesn't count as a redirect. It may then be redirected for names that it had already found.
 - Any number is a cursor, and means the same in every copy of the cluster. One that falls inside a partition gives the rest of it.

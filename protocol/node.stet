@@ -5,7 +5,14 @@ import ../routing/roster { Roster }
 import ./messages { Message, Reply, Request }
 import ./share { Share, what_was_told_stays }
 
-pub type Node { layout: Layout, number: Size, pub readonly shares: Map<DirectoryId, Share> }
+// `waiting` has the partitions that are being sent or are arriving, so that a timeout needn't visit
+// any other.
+pub type Node {
+  layout: Layout,
+  number: Size,
+  pub readonly shares: Map<DirectoryId, Share>,
+  waiting: Set<(DirectoryId, PartitionId)> = Set(),
+}
 
 // A node that has no share of a directory acts as if it had a new one.
 pub spec fn Node.share_of(self, directory: DirectoryId) -> Share {
@@ -20,8 +27,19 @@ pub spec fn Node.changes_only(self, was: Node, changed: DirectoryId) -> Bool {
   }
 }
 
+pub spec fn Node.knows_what_waits(self) -> Bool {
+  opaque
+
+  every directory: DirectoryId {
+    every id: PartitionId {
+      @waiting.has((directory, id)) == @share_of(directory).is_waiting(id)
+    }
+  }
+}
+
 spec fn Node.is_sound(self) -> Bool {
-  every directory: DirectoryId { @share_of(directory).directory == directory }
+  @knows_what_waits()
+    and every directory: DirectoryId { @share_of(directory).directory == directory }
 }
 
 pub spec fn Node.has_sent(self, before: [Message], outbox: [Message]) -> Bool {
@@ -34,6 +52,8 @@ pub fn Node.new(layout: Layout, number: Size) -> Node {
   claim every directory: DirectoryId {
     identical(result.share_of(directory), Share.new(layout, directory, number))
   }
+
+  claim result.knows_what_waits()
 
   Node { layout, number, shares: Map() }
 }
@@ -54,11 +74,40 @@ pub fn Node.answer(
     @share_of(request.directory).has_answered(was, nodes, request, result)
   }
 
-  if edit @shares.get(request.directory) is some(share) {
-    return share.answer(request, nodes, edit outbox)
+  claim if was.is_sound(nodes) and (old self).knows_what_waits() { @knows_what_waits() }
+
+  sent = outbox.size
+  reply = if edit @shares.get(request.directory) is some(share) {
+    share.answer(request, nodes, edit outbox)
+  } else {
+    @answer_unused(request, nodes, edit outbox)
   }
 
-  // A directory takes no room until a name is created in its first partition.
+  spec now = @share_of(request.directory)
+  prove @changes_only(old self, request.directory)
+  prove if was.is_sound(nodes) {
+    now.follows(was, nodes, old outbox, outbox) and now.has_answered(was, nodes, request, reply)
+  }
+
+  prove if was.is_sound(nodes) {
+    every id: PartitionId {
+      now.is_waiting(id) == was.is_waiting(id)
+        or (outbox.size > sent and id == outbox[sent].source.id)
+    }
+  }
+
+  // A request only sends a message when it begins a transfer.
+  if outbox.get(sent) is some(shipped) { @track(request.directory, shipped.source.id) }
+  reply
+}
+
+// A directory takes no room until a name is created in its first partition.
+fn Node.answer_unused(
+  edit self,
+  request: Request,
+  nodes: Roster,
+  edit outbox: List<Message>,
+) -> Reply {
   var unused = Share.new(@layout, request.directory, @number)
   reply = unused.answer(request, nodes, edit outbox)
   if request.action is :create(_) and reply is :previous(_) { @shares[request.directory] = unused }
@@ -73,8 +122,22 @@ pub fn Node.receive(edit self, take message: Message, nodes: Roster, edit outbox
     now.follows(was, nodes, old outbox, outbox) and now.has_received(was, message, outbox)
   }
 
-  directory = message.directory
+  claim if was.is_ready_for(message, nodes) and (old self).knows_what_waits() {
+    @knows_what_waits()
+  }
+
+  Message { directory, source, target, .. } = message
   @share(directory).receive(message, nodes, edit outbox)
+  spec now = @share_of(directory)
+  prove @changes_only(old self, directory)
+  prove if was.is_ready_for(old message, nodes) {
+    every id: PartitionId {
+      id == source.id or id == target.id or now.is_waiting(id) == was.is_waiting(id)
+    }
+  }
+
+  @track(directory, target.id)
+  if source.id != target.id { @track(directory, source.id) }
 }
 
 // Returns the directories that have reached this node.
@@ -99,7 +162,21 @@ pub fn Node.start_moves(
       and now.is_all_placed(nodes)
   }
 
+  claim if was.is_sound(nodes) and (old self).knows_what_waits() { @knows_what_waits() }
+
   @share(directory).start_moves(nodes, edit outbox)
+  share = @shares[directory]
+  for id, _ in share.partitions {
+    invariant every folder: DirectoryId {
+      every each: PartitionId {
+        @waiting.has((folder, each))
+          == ((old @waiting).has((folder, each))
+            or (folder == directory and share.is_waiting(each) and not _rest.has(each)))
+      }
+    }
+
+    if share.is_waiting(id) { @waiting.add((directory, id)) }
+  }
 }
 
 pub fn Node.resend(self, edit outbox: List<Message>) {
@@ -110,17 +187,17 @@ pub fn Node.resend(self, edit outbox: List<Message>) {
     }
   }
 
-  for _directory, share in @shares {
+  waiting = @waiting_in_order()
+  for _done, (directory, id) in waiting {
     invariant if @is_sound() { @has_sent(old outbox, outbox) }
-    invariant every done: DirectoryId {
-      every id: PartitionId {
-        if @is_sound() and not _rest.has(done) { @share_of(done).has_resent(outbox, id) }
-      }
+    invariant every i in 0.._done {
+      if @is_sound() { @share_of(waiting[i].0).has_resent(outbox, waiting[i].1) }
     }
 
-    prove identical(share, @share_of(_directory))
+    share = @shares[directory]
+    prove identical(share, @share_of(directory))
     spec before = outbox
-    share.resend(edit outbox)
+    share.resend(id, edit outbox)
     prove every done: DirectoryId { @share_of(done).has_kept(before, outbox) } by {
       what_was_told_stays(@share_of(done), before, outbox)
     }
@@ -139,6 +216,42 @@ pub fn Node.handover(self, directory: DirectoryId, source: Place, target: Place)
 
   share = @shares.get(directory) else panic("a node keeps its share of what it has sent")
   share.handover(source, target)
+}
+
+// Notes whether a partition is waiting, after a step that may have changed that.
+fn Node.track(edit self, directory: DirectoryId, id: PartitionId) {
+  claim every folder: DirectoryId { identical(@share_of(folder), (old self).share_of(folder)) }
+  claim every each: (DirectoryId, PartitionId) {
+    @waiting.has(each)
+      == if each == (directory, id) {
+        @share_of(directory).is_waiting(id)
+      } else {
+        (old @waiting).has(each)
+      }
+  }
+
+  if @shares[directory].is_waiting(id) {
+    @waiting.add((directory, id))
+  } else {
+    @waiting.swap_remove((directory, id))
+  }
+}
+
+// Callers pick messages by position, so a timeout's come in the order that the partitions are kept
+// in, whenever each began to wait.
+fn Node.waiting_in_order(self) -> List<(DirectoryId, PartitionId)> {
+  claim every each in @waiting { result.has(each) }
+
+  @waiting.keys().sorted_by(
+    ((directory, id)) => (
+      position_in(@shares, directory),
+      position_in(@shares[directory].partitions, id),
+    )
+  )
+}
+
+fn position_in<K: Key, V>(held: Map<K, V>, key: K) -> Int {
+  held.position(key) else panic("a node holds what's waiting on it")
 }
 
 fn Node.share(edit self, directory: DirectoryId) -> edit Share {

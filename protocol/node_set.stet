@@ -25,6 +25,8 @@ import ./waits { a_handover_keeps_the_waits, answering_keeps_the_waits, has_same
 pub type NodeSet { pub readonly roster: Roster, pub readonly members: List<Node> }
   claim @members.size == @roster.node_count()
   claim every directory: DirectoryId { spread_of(@roster, @members, directory).is_sound() }
+  // A timeout visits each partition that has a transfer under way, and no other.
+  claim every member in @members { member.knows_what_waits() }
 
 spec fn spread_of(nodes: Roster, members: [Node], directory: DirectoryId) -> Spread {
   opaque

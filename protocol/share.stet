@@ -49,6 +49,11 @@ pub fn Share.answer(
   claim if (old self).is_sound(nodes) { @follows(old self, nodes, old outbox, outbox) }
   claim if (old self).is_sound(nodes) { @has_answered(old self, nodes, request, result) }
   claim request.action is :create(_) or identical(outbox, old outbox)
+  claim if (old self).is_sound(nodes) {
+    every id: PartitionId {
+      @is_waiting(id) == (old self).is_waiting(id) or outbox.get(old outbox.size)?.source.id == id
+    }
+  }
 
   // A client's word doesn't open a partition, since its map may be from a copy of the cluster.
   if not @map.splits.knows(request.guess.id) { return :not_open }
@@ -142,17 +147,17 @@ fn Share.start_move(edit self, id: PartitionId, nodes: Roster, edit outbox: List
   if @partition(id).is_open() and @start_if_due(id, nodes) { @ship(id, edit outbox) }
 }
 
-// Repeats the shipments that haven't been confirmed, and the receipts that no handover has
+// Returns true if a partition is here, and is waiting for a receipt or a handover.
+pub fn Share.is_waiting(self, id: PartitionId) -> Bool {
+  @partitions.get(id) is some(held) and (held.is_sending() or not held.is_open())
+}
+
+// Repeats a partition's shipment that hasn't been confirmed, or its receipt that no handover has
 // followed.
-pub fn Share.resend(self, edit outbox: List<Message>) {
-  claim @has_sent(old outbox, outbox)
-  claim every id: PartitionId { @has_resent(outbox, id) }
+pub fn Share.resend(self, id: PartitionId, edit outbox: List<Message>) {
+  claim @has_sent(old outbox, outbox), @has_resent(outbox, id)
 
-  for id, held in @partitions {
-    invariant every done: PartitionId { _rest.has(done) or @has_resent(outbox, done) }
-
-    if held.is_open() { @ship(id, edit outbox) } else { @acknowledge(id, edit outbox) }
-  }
+  if @partition(id).is_open() { @ship(id, edit outbox) } else { @acknowledge(id, edit outbox) }
 }
 
 // Returns the place that's sending this node a partition, if one is arriving.
@@ -327,6 +332,7 @@ fn Share.start_if_due(edit self, id: PartitionId, nodes: Roster) -> Bool {
 // Sends whatever the partition's transfer is waiting to have confirmed, if it has one.
 fn Share.ship(self, id: PartitionId, edit outbox: List<Message>) {
   claim @has_sent(old outbox, outbox), @has_shipped(outbox, id)
+  claim @destination(id) is none or outbox.get(old outbox.size)?.source.id == id
 
   (target, shipment) = @partition(id).shipment() else return
   children = @map.children_of(shipment.range)

@@ -41,6 +41,12 @@ fn Pair.deliver(edit self, count: Int) {
   }
 }
 
+fn Pair.time_out(edit self) {
+  for share in @shares {
+    for id, _ in share.partitions { share.resend(id, edit @in_flight) }
+  }
+}
+
 test "the parent answers until the receipt arrives, and then redirects" {
   var pair = splitting_pair()
   pair.deliver(1)
@@ -68,13 +74,13 @@ test "a lost handover is asked for again, until it arrives" {
   pair.deliver(2)
   for _ in 0..2 {
     pair.in_flight.clear()
-    for share in pair.shares { share.resend(edit pair.in_flight) }
+    pair.time_out()
     pair.deliver(1)
     expect pair.in_flight is [message] and message.body is :handed_over and message.target.id == 1
   }
 
   pair.deliver(1)
-  for share in pair.shares { share.resend(edit pair.in_flight) }
+  pair.time_out()
   expect pair.in_flight.is_empty()
 }
 
