@@ -12,14 +12,15 @@ pub module
 
 part proofs/splitdir
 
+import cost
 import ./protocol/growth { is_only_sent_on }
 import ./protocol/listing { is_true_page }
-import ./protocol/messages { Action, Message, Reply, Request }
+import ./protocol/messages { Action, Message, Messages, Reply, Request, keeps_the_others }
 import ./protocol/node_set { NodeSet }
 import ./protocol/pages
 import ./protocol/progress {
-  a_wait_is_for_the_latest_transfer, awaited, could_await, is_in_second_round,
-  nothing_is_due_when_all_is_quiet, ticks_left,
+  a_delivery_leaves_it_driven, a_wait_is_for_the_latest_transfer, awaited, could_await, is_driven,
+  is_in_second_round, nothing_is_due_when_all_is_quiet, ticks_left,
 }
 import ./protocol/steps { has_applied, has_same_names, is_true_reply }
 import ./protocol/waits { has_same_waits, is_held_up }
@@ -65,7 +66,7 @@ Refusal is Shown {
 // The nodes, and the messages that are on their way between them.
 pub type Cluster {
   nodes: NodeSet,
-  in_flight: List<Message> = [],
+  in_flight: Messages = Messages(),
   is_paused: Bool = false,
   is_timeout_due: Bool = false,
 }
@@ -366,20 +367,43 @@ pub fn Cluster.message_count(self) -> Size { @in_flight.size }
 pub fn Cluster.deliver(edit self, position: Size) {
   require position < @message_count()
 
+  claim keeps_the_others(old @in_flight, position, @in_flight)
+
   message = @in_flight.remove(position)
   @nodes.receive(message, edit @in_flight)
+  prove keeps_the_others(old @in_flight, position, @in_flight)
+  prove every directory: DirectoryId {
+    every target: Place {
+      is_driven(@nodes.spread(directory), @in_flight, target) or @is_timeout_due
+    }
+  } by {
+    a_delivery_leaves_it_driven(
+      (old @nodes).spread(directory),
+      @nodes.spread(directory),
+      old @in_flight,
+      position,
+      @in_flight,
+      target,
+    )
+  }
 }
 
 // Puts a second copy of a message in flight.
 pub fn Cluster.duplicate(edit self, position: Size) {
   require position < @message_count()
 
-  @in_flight.push(@in_flight[position])
+  claim identical(@in_flight.items(), old @in_flight.items() + [old @in_flight[position]])
+
+  @in_flight.push_back(@in_flight[position])
 }
 
 // Drops a message. The nodes time out as soon as the network runs.
 pub fn Cluster.lose(edit self, position: Size) {
   require position < @message_count()
+
+  claim @in_flight.size == old @in_flight.size - 1,
+    keeps_the_others(old @in_flight, position, @in_flight)
+  claim cost.steps() <= 4 * (1 + min(position, old @in_flight.size - position))
 
   @in_flight.remove(position)
   @is_timeout_due = true
@@ -649,7 +673,7 @@ fn Cluster.tick(edit self) {
   claim @nodes.shortens_every_wait(old @nodes, old @in_flight, @in_flight)
 
   if @is_timeout_due { @time_out() }
-  @in_flight = @nodes.receive_all(@in_flight.take())
+  @in_flight = @nodes.receive_all(replace(edit @in_flight, Messages()))
 }
 
 fn Client.hash(self, name: [u8]) -> u64 { @layout.hash(@directory, name) }

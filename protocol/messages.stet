@@ -39,6 +39,10 @@ pub data Message { directory: DirectoryId, source: Place, target: Place, body: B
 // them. A receipt says how many blocks the target now has.
 pub type Body = shipment(Shipment, List<Place>) | receipt(Size) | handed_over
 
+// Messages in flight, oldest first. Taking one out shifts those between it and the nearer end, and
+// they're boxed to keep that cheap.
+pub type Messages = Deque<Box<Message>>
+
 // Returns the node that it goes to.
 pub fn Message.node(self) -> Size {
   if @body is :receipt(_) { @source.node } else { @target.node }
@@ -46,4 +50,11 @@ pub fn Message.node(self) -> Size {
 
 pub spec fn Message.is_handover(self, directory: DirectoryId, target: Place) -> Bool {
   @directory == directory and @target == target and @body is :handed_over
+}
+
+// All the messages but the one at `position` are still in flight, in order, and before any new one.
+pub spec fn keeps_the_others(before: Messages, position: Size, after: Messages) -> Bool {
+  after.size >= before.size - 1 and every i in 0..before.size {
+    i == position or identical(after.get(i - Int(i > position)), some(before[i]))
+  }
 }

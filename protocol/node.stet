@@ -2,7 +2,7 @@
 import ../routing/hash_range { PartitionId }
 import ../routing/layout { DirectoryId, Layout, Place }
 import ../routing/roster { Roster }
-import ./messages { Message, Reply, Request }
+import ./messages { Message, Messages, Reply, Request }
 import ./share { Share, what_was_told_stays }
 
 // `waiting` has the partitions that are being sent or are arriving, so that a timeout needn't visit
@@ -42,7 +42,7 @@ spec fn Node.is_sound(self) -> Bool {
     and every directory: DirectoryId { @share_of(directory).directory == directory }
 }
 
-pub spec fn Node.has_sent(self, before: [Message], outbox: [Message]) -> Bool {
+pub spec fn Node.has_sent(self, before: Messages, outbox: Messages) -> Bool {
   before.size <= outbox.size
     and (every i in 0..before.size { identical(outbox[i], before[i]) })
     and every i in before.size..outbox.size { @share_of(outbox[i].directory).could_send(outbox[i]) }
@@ -58,12 +58,7 @@ pub fn Node.new(layout: Layout, number: Size) -> Node {
   Node { layout, number, shares: Map() }
 }
 
-pub fn Node.answer(
-  edit self,
-  request: Request,
-  nodes: Roster,
-  edit outbox: List<Message>,
-) -> Reply {
+pub fn Node.answer(edit self, request: Request, nodes: Roster, edit outbox: Messages) -> Reply {
   spec was = (old self).share_of(request.directory)
   claim @changes_only(old self, request.directory)
   claim if was.is_sound(nodes) {
@@ -102,19 +97,14 @@ pub fn Node.answer(
 }
 
 // A directory takes no room until a name is created in its first partition.
-fn Node.answer_unused(
-  edit self,
-  request: Request,
-  nodes: Roster,
-  edit outbox: List<Message>,
-) -> Reply {
+fn Node.answer_unused(edit self, request: Request, nodes: Roster, edit outbox: Messages) -> Reply {
   var unused = Share.new(@layout, request.directory, @number)
   reply = unused.answer(request, nodes, edit outbox)
   if request.action is :create(_) and reply is :previous(_) { @shares[request.directory] = unused }
   reply
 }
 
-pub fn Node.receive(edit self, take message: Message, nodes: Roster, edit outbox: List<Message>) {
+pub fn Node.receive(edit self, take message: Message, nodes: Roster, edit outbox: Messages) {
   spec was = (old self).share_of(old message.directory)
   claim @changes_only(old self, message.directory)
   claim if was.is_ready_for(message, nodes) {
@@ -147,12 +137,7 @@ pub fn Node.directories(self) -> List<DirectoryId> {
   @shares.keys()
 }
 
-pub fn Node.start_moves(
-  edit self,
-  directory: DirectoryId,
-  nodes: Roster,
-  edit outbox: List<Message>,
-) {
+pub fn Node.start_moves(edit self, directory: DirectoryId, nodes: Roster, edit outbox: Messages) {
   spec was = (old self).share_of(directory)
   claim @changes_only(old self, directory)
   claim if was.is_sound(nodes) {
@@ -179,7 +164,7 @@ pub fn Node.start_moves(
   }
 }
 
-pub fn Node.resend(self, edit outbox: List<Message>) {
+pub fn Node.resend(self, edit outbox: Messages) {
   claim if @is_sound() { @has_sent(old outbox, outbox) }
   claim every directory: DirectoryId {
     every id: PartitionId {

@@ -8,7 +8,7 @@ import ./growth {
   an_addition_only_sends_on, beginning_moves_is_safe, growing_is_safe, has_grown, is_only_sent_on,
 }
 import ./listing { a_node_sends_a_true_page, is_true_page }
-import ./messages { Message, Reply, Request }
+import ./messages { Message, Messages, Reply, Request }
 import ./node { Node }
 import ./progress {
   is_driven, is_in_second_round, is_on_course, is_progress, new_transfers_are_driven,
@@ -78,7 +78,7 @@ spec fn NodeSet.has_only_begun_moves(self, was: NodeSet) -> Bool {
 }
 
 // What holds from any point of an addition to any later one, once the new nodes are there.
-spec fn NodeSet.has_gone_on(self, was: NodeSet, before: [Message], outbox: [Message]) -> Bool {
+spec fn NodeSet.has_gone_on(self, was: NodeSet, before: Messages, outbox: Messages) -> Bool {
   opaque
 
   @follows(was)
@@ -88,7 +88,7 @@ spec fn NodeSet.has_gone_on(self, was: NodeSet, before: [Message], outbox: [Mess
     and (@is_driven_by(outbox) or not was.is_driven_by(before))
 }
 
-pub spec fn NodeSet.has_sent(self, before: [Message], outbox: [Message]) -> Bool {
+pub spec fn NodeSet.has_sent(self, before: Messages, outbox: Messages) -> Bool {
   before.size <= outbox.size
     and (every i in 0..before.size { identical(outbox[i], before[i]) })
     and every i in before.size..outbox.size { @allows(outbox[i]) }
@@ -105,7 +105,7 @@ pub spec fn NodeSet.changes_only(self, was: NodeSet, changed: DirectoryId) -> Bo
 }
 
 // Every transfer that's under way has a message among these that will take it further.
-pub spec fn NodeSet.is_driven_by(self, messages: [Message]) -> Bool {
+pub spec fn NodeSet.is_driven_by(self, messages: Messages) -> Bool {
   every directory: DirectoryId {
     every target: Place { is_driven(@spread(directory), messages, target) }
   }
@@ -115,8 +115,8 @@ pub spec fn NodeSet.is_driven_by(self, messages: [Message]) -> Bool {
 pub spec fn NodeSet.shortens_every_wait(
   self,
   was: NodeSet,
-  before: [Message],
-  in_flight: [Message],
+  before: Messages,
+  in_flight: Messages,
 ) -> Bool {
   every directory: DirectoryId {
     every target: Place {
@@ -132,7 +132,7 @@ pub spec fn NodeSet.shortens_every_wait(
 
 pub fn NodeSet.new(layout: Layout) -> NodeSet {
   claim result.roster.layout == layout, result.members.size == layout.node_count
-  claim result.is_placed(), result.is_driven_by([])
+  claim result.is_placed(), result.is_driven_by(Messages())
   claim every directory: DirectoryId {
     every name: Name { result.spread(directory).value_of(name) is none }
   }
@@ -157,7 +157,7 @@ pub fn NodeSet.new(layout: Layout) -> NodeSet {
 }
 
 // Adds empty nodes and tells the others, each of which starts its own moves.
-pub fn NodeSet.add_nodes(edit self, count: NodeCount, edit outbox: List<Message>) {
+pub fn NodeSet.add_nodes(edit self, count: NodeCount, edit outbox: Messages) {
   claim @members.size == old @members.size + count, @roster.grew_from(old @roster), @is_placed()
   claim @has_names_of(old self), @has_sent(old outbox, outbox)
   claim every message: Message { @allows(message) or not (old self).allows(message) }
@@ -200,7 +200,7 @@ fn NodeSet.grow(edit self, count: NodeCount) {
   }
 }
 
-fn NodeSet.start_all_moves(edit self, edit outbox: List<Message>) {
+fn NodeSet.start_all_moves(edit self, edit outbox: Messages) {
   claim @has_gone_on(old self, old outbox, outbox), @is_placed()
 
   for number in 0..@members.size {
@@ -226,12 +226,7 @@ fn NodeSet.start_all_moves(edit self, edit outbox: List<Message>) {
   }
 }
 
-fn NodeSet.start_moves(
-  edit self,
-  number: Size,
-  directory: DirectoryId,
-  edit outbox: List<Message>,
-) {
+fn NodeSet.start_moves(edit self, number: Size, directory: DirectoryId, edit outbox: Messages) {
   proved require number < @members.size
   claim @roster == old @roster, @has_gone_on(old self, old outbox, outbox)
   claim @members[number].share_of(directory).is_all_placed(@roster)
@@ -248,7 +243,7 @@ fn NodeSet.start_moves(
   }
 }
 
-pub fn NodeSet.answer(edit self, request: Request, edit outbox: List<Message>) -> Reply {
+pub fn NodeSet.answer(edit self, request: Request, edit outbox: Messages) -> Reply {
   spec was = (old self).spread(request.directory)
   claim @follows(old self),
     @has_sent(old outbox, outbox),
@@ -286,7 +281,7 @@ pub fn NodeSet.answer(edit self, request: Request, edit outbox: List<Message>) -
   reply
 }
 
-pub fn NodeSet.receive(edit self, take message: Message, edit outbox: List<Message>) {
+pub fn NodeSet.receive(edit self, take message: Message, edit outbox: Messages) {
   spec was = (old self).spread(old message.directory)
   proved require @allows(message)
   claim @follows(old self), @has_sent(old outbox, outbox), @has_names_of(old self)
@@ -316,13 +311,13 @@ pub fn NodeSet.receive(edit self, take message: Message, edit outbox: List<Messa
 }
 
 // Returns the messages that these lead to.
-pub fn NodeSet.receive_all(edit self, take arriving: List<Message>) -> List<Message> {
+pub fn NodeSet.receive_all(edit self, take arriving: Messages) -> Messages {
   proved require @is_driven_by(arriving), every message in arriving { @allows(message) }
   claim @follows(old self), @has_names_of(old self)
   claim @is_driven_by(result), every message in result { @allows(message) }
   claim @shortens_every_wait(old self, arriving, result)
 
-  var outbox = List<Message>()
+  var outbox = Messages()
   for _done, message in take arriving {
     // Each delivery is a safe step, and only leads to harmless messages.
     invariant @follows(old self), @has_names_of(old self), every sent in outbox { @allows(sent) }
@@ -370,7 +365,7 @@ pub fn NodeSet.receive_all(edit self, take arriving: List<Message>) -> List<Mess
   outbox
 }
 
-pub fn NodeSet.resend(self, edit outbox: List<Message>) {
+pub fn NodeSet.resend(self, edit outbox: Messages) {
   claim @has_sent(old outbox, outbox), @is_driven_by(outbox)
 
   for number, member in @members {
@@ -414,9 +409,9 @@ proof fn going_on_adds_up(
   first: NodeSet,
   middle: NodeSet,
   last: NodeSet,
-  before: [Message],
-  between: [Message],
-  outbox: [Message],
+  before: Messages,
+  between: Messages,
+  outbox: Messages,
 ) {
   require middle.has_gone_on(first, before, between), last.has_gone_on(middle, between, outbox)
 

@@ -5,7 +5,7 @@ import ../routing/family {
 import ../routing/hash_range { PartitionId }
 import ../routing/layout { Place }
 import ../storage/partition { the_halves_divide }
-import ./messages { Message }
+import ./messages { Message, Messages, keeps_the_others }
 import ./spread { Spread, a_name_has_one_partition, basics, place_basics, transfer_basics }
 import ./steps {
   a_node_is_ready_for_what_is_allowed, a_sender_sets_the_stage, all_basics, differs_at, is_delivery,
@@ -27,13 +27,14 @@ pub spec fn drives(spread: Spread, message: Message, target: Place) -> Bool {
 }
 
 // If that transfer is under way, one of these messages drives it.
-pub spec fn is_driven(spread: Spread, messages: [Message], target: Place) -> Bool {
-  stage(spread, target) is :idle or any message in messages { drives(spread, message, target) }
+pub spec fn is_driven(spread: Spread, messages: Messages, target: Place) -> Bool {
+  stage(spread, target) is :idle
+    or any i in 0..messages.size { drives(spread, messages[i], target) }
 }
 
-pub spec fn has_receipt(spread: Spread, messages: [Message], target: Place) -> Bool {
-  any message in messages {
-    drives(spread, message, target) and message.body is :receipt(_)
+pub spec fn has_receipt(spread: Spread, messages: Messages, target: Place) -> Bool {
+  any i in 0..messages.size {
+    drives(spread, messages[i], target) and messages[i].body is :receipt(_)
   }
 }
 
@@ -47,7 +48,7 @@ pub spec fn is_progress(
   was: Spread,
   now: Spread,
   message: Message,
-  outbox: [Message],
+  outbox: Messages,
   target: Place,
 ) -> Bool {
   is_unmoved = stage(now, target) == stage(was, target)
@@ -58,7 +59,7 @@ pub spec fn is_progress(
       or (is_unmoved and message.body is :shipment(_, _) and has_receipt(now, outbox, target)))
 }
 
-proof fn what_a_node_tells_drives(spread: Spread, number: Size, outbox: [Message], target: Place) {
+proof fn what_a_node_tells_drives(spread: Spread, number: Size, outbox: Messages, target: Place) {
   require spread.is_sound(), number < spread.shares.size
 
   spec sender = spread.shares[number]
@@ -84,8 +85,8 @@ pub proof fn new_transfers_are_driven(
   was: Spread,
   now: Spread,
   number: Size,
-  before: [Message],
-  outbox: [Message],
+  before: Messages,
+  outbox: Messages,
 ) {
   require now.is_sound(), differs_at(was, now, number)
   require now.shares[number].follows(was.shares[number], was.roster, before, outbox)
@@ -105,8 +106,8 @@ pub proof fn receiving_is_progress(
   was: Spread,
   now: Spread,
   message: Message,
-  before: [Message],
-  outbox: [Message],
+  before: Messages,
+  outbox: Messages,
 ) {
   require is_delivery(was, now, message, outbox)
   require now.shares[message.node()].follows(was.shares[message.node()], was.roster, before, outbox)
@@ -118,12 +119,7 @@ pub proof fn receiving_is_progress(
   its_own_transfer_progresses(was, now, message, outbox)
 }
 
-proof fn its_own_transfer_progresses(
-  was: Spread,
-  now: Spread,
-  message: Message,
-  outbox: [Message],
-) {
+proof fn its_own_transfer_progresses(was: Spread, now: Spread, message: Message, outbox: Messages) {
   require is_delivery(was, now, message, outbox)
 
   spec target = message.target
@@ -144,7 +140,21 @@ proof fn its_own_transfer_progresses(
   }
 }
 
-pub proof fn resending_drives_every_transfer(spread: Spread, outbox: [Message], target: Place) {
+pub proof fn a_delivery_leaves_it_driven(
+  was: Spread,
+  now: Spread,
+  before: Messages,
+  position: Size,
+  after: Messages,
+  target: Place,
+) {
+  require position < before.size, keeps_the_others(before, position, after)
+  require was.directory == now.directory, is_progress(was, now, before[position], after, target)
+
+  claim is_driven(now, after, target) or not is_driven(was, before, target)
+}
+
+pub proof fn resending_drives_every_transfer(spread: Spread, outbox: Messages, target: Place) {
   require spread.is_sound()
   require every member in spread.shares {
     every id: PartitionId { member.has_resent(outbox, id) }
@@ -165,7 +175,7 @@ pub proof fn resending_drives_every_transfer(spread: Spread, outbox: [Message], 
 // With no transfer under way, every partition is within the limit or as deep as it can go, and one
 // with names is on the node that it belongs on.
 pub proof fn nothing_is_due_when_all_is_quiet(spread: Spread, id: PartitionId) {
-  require spread.is_sound(), every target: Place { is_driven(spread, [], target) }
+  require spread.is_sound(), every target: Place { is_driven(spread, Messages(), target) }
 
   claim if spread.partition(id) is some(found) {
     found.is_open() and not found.is_sending() and not found.is_due(spread.roster.layout)
@@ -222,7 +232,7 @@ pub proof fn a_wait_is_for_the_latest_transfer(spread: Spread, hash: u64, earlie
 }
 
 // The most ticks that a second round can still take.
-pub spec fn ticks_left(spread: Spread, in_flight: [Message], target: Place) -> Int {
+pub spec fn ticks_left(spread: Spread, in_flight: Messages, target: Place) -> Int {
   if spread.has_reached(target) {
     0
   } else if has_receipt(spread, in_flight, target) {
@@ -236,9 +246,9 @@ pub spec fn ticks_left(spread: Spread, in_flight: [Message], target: Place) -> I
 pub spec fn is_on_course(
   start: Spread,
   now: Spread,
-  arriving: [Message],
+  arriving: Messages,
   done: Int,
-  outbox: [Message],
+  outbox: Messages,
   target: Place,
 ) -> Bool {
   opaque
@@ -259,10 +269,10 @@ pub proof fn progress_stays_on_course(
   start: Spread,
   was: Spread,
   now: Spread,
-  arriving: [Message],
+  arriving: Messages,
   done: Size,
-  before: [Message],
-  outbox: [Message],
+  before: Messages,
+  outbox: Messages,
   target: Place,
 ) {
   require done < arriving.size, is_on_course(start, was, arriving, done, before, target)

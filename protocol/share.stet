@@ -10,7 +10,7 @@ import ../routing/roster { Roster, first_node, halves_belong_apart }
 import ../storage/block { Block, Name, Record }
 import ../storage/partition { Partition, Shipment }
 import ../storage/table { Table }
-import ./messages { Body, Message, Reply, Request }
+import ./messages { Body, Message, Messages, Reply, Request }
 import ./pages { is_page_of, page_of }
 
 // `partitions` also has the copies that are arriving, from which nothing is answered. `map` has
@@ -35,12 +35,7 @@ pub fn Share.new(layout: Layout, directory: DirectoryId, node: Size) -> Share {
   share
 }
 
-pub fn Share.answer(
-  edit self,
-  request: Request,
-  nodes: Roster,
-  edit outbox: List<Message>,
-) -> Reply {
+pub fn Share.answer(edit self, request: Request, nodes: Roster, edit outbox: Messages) -> Reply {
   // A node that has the guessed partition open only redirects to a different one.
   claim if result is :redirect(map) and (old self).is_open(request.guess.id) {
     map.splits.knows(request.guess.id) and map.guess(request.hash).id != request.guess.id
@@ -88,7 +83,7 @@ pub fn Share.find_table(self, guess: PartitionId, hash: u64) -> read Table? {
   (try @partitions.get(guess)).find_table(hash)
 }
 
-pub fn Share.receive(edit self, take message: Message, nodes: Roster, edit outbox: List<Message>) {
+pub fn Share.receive(edit self, take message: Message, nodes: Roster, edit outbox: Messages) {
   claim if (old self).is_ready_for(message, nodes) {
     @follows(old self, nodes, old outbox, outbox) and @has_received(old self, message, outbox)
   }
@@ -106,7 +101,7 @@ pub fn Share.receive(edit self, take message: Message, nodes: Roster, edit outbo
 
 // Starts to move each open partition that now belongs on another node. One that's arriving or
 // sending is looked at when it has finished.
-pub fn Share.start_moves(edit self, nodes: Roster, edit outbox: List<Message>) {
+pub fn Share.start_moves(edit self, nodes: Roster, edit outbox: Messages) {
   claim if (old self).is_sound(nodes) {
     @follows(old self, nodes, old outbox, outbox) and @has_only_begun_moves(old self, nodes)
   }
@@ -136,7 +131,7 @@ pub fn Share.start_moves(edit self, nodes: Roster, edit outbox: List<Message>) {
   }
 }
 
-fn Share.start_move(edit self, id: PartitionId, nodes: Roster, edit outbox: List<Message>) {
+fn Share.start_move(edit self, id: PartitionId, nodes: Roster, edit outbox: Messages) {
   claim @splits_only_what_is_large(old self)
   claim if (old self).is_sound(nodes) {
     @follows(old self, nodes, old outbox, outbox)
@@ -154,7 +149,7 @@ pub fn Share.is_waiting(self, id: PartitionId) -> Bool {
 
 // Repeats a partition's shipment that hasn't been confirmed, or its receipt that no handover has
 // followed.
-pub fn Share.resend(self, id: PartitionId, edit outbox: List<Message>) {
+pub fn Share.resend(self, id: PartitionId, edit outbox: Messages) {
   claim @has_sent(old outbox, outbox), @has_resent(outbox, id)
 
   if @partition(id).is_open() { @ship(id, edit outbox) } else { @acknowledge(id, edit outbox) }
@@ -190,7 +185,7 @@ fn Share.store(
   source: Place,
   take shipment: Shipment,
   children: [Place],
-  edit outbox: List<Message>,
+  edit outbox: Messages,
 ) {
   spec arriving = old shipment.range.id
   claim @splits_only_what_is_large(old self)
@@ -214,7 +209,7 @@ fn Share.confirm(
   target: Place,
   end: Size,
   nodes: Roster,
-  edit outbox: List<Message>,
+  edit outbox: Messages,
 ) {
   claim @splits_only_what_is_large(old self)
   claim if (old self).is_sound(nodes) and (old self).can_confirm(source, target, end) {
@@ -252,7 +247,7 @@ fn Share.finish_split(
   parent: Place,
   child: Place,
   nodes: Roster,
-  edit outbox: List<Message>,
+  edit outbox: Messages,
 ) {
   claim @splits_only_what_is_large(old self), @is_same_share(old self)
   claim @has_given_up(old self, parent.id, child, nodes)
@@ -275,7 +270,7 @@ fn Share.give_up_half(edit self, parent: PartitionId, child: Place, nodes: Roste
 }
 
 // Gives the whole partition up. All that stays here is the new place, in the map.
-fn Share.finish_move(edit self, source: Place, target: Place, edit outbox: List<Message>) {
+fn Share.finish_move(edit self, source: Place, target: Place, edit outbox: Messages) {
   claim @is_same_share(old self), @has_sent(old outbox, outbox), @has_handed_over(outbox, target)
   claim @changes_only(old self, source.id), not @partitions.has(source.id)
   claim if target.node >= @map.first_node(target.id) { @map.has_gained(old @map, target) }
@@ -330,7 +325,7 @@ fn Share.start_if_due(edit self, id: PartitionId, nodes: Roster) -> Bool {
 }
 
 // Sends whatever the partition's transfer is waiting to have confirmed, if it has one.
-fn Share.ship(self, id: PartitionId, edit outbox: List<Message>) {
+fn Share.ship(self, id: PartitionId, edit outbox: Messages) {
   claim @has_sent(old outbox, outbox), @has_shipped(outbox, id)
   claim @destination(id) is none or outbox.get(old outbox.size)?.source.id == id
 
@@ -340,7 +335,7 @@ fn Share.ship(self, id: PartitionId, edit outbox: List<Message>) {
 }
 
 // Tells an arriving copy's source how much of it has arrived.
-fn Share.acknowledge(self, id: PartitionId, edit outbox: List<Message>) {
+fn Share.acknowledge(self, id: PartitionId, edit outbox: Messages) {
   claim @has_sent(old outbox, outbox), @has_acknowledged(outbox, id)
 
   arriving = @partition(id)
@@ -348,17 +343,17 @@ fn Share.acknowledge(self, id: PartitionId, edit outbox: List<Message>) {
   @post(@message(source, @here(id), :receipt(arriving.receipt())), edit outbox)
 }
 
-fn Share.hand_over(self, source: Place, target: Place, edit outbox: List<Message>) {
+fn Share.hand_over(self, source: Place, target: Place, edit outbox: Messages) {
   claim @has_sent(old outbox, outbox), @has_handed_over(outbox, target)
 
   if @handover(source, target) is some(message) { @post(message, edit outbox) }
 }
 
-fn Share.post(self, take message: Message, edit outbox: List<Message>) {
+fn Share.post(self, take message: Message, edit outbox: Messages) {
   proved require @could_send(message)
   claim @has_sent(old outbox, outbox), @has_told(outbox, kind_of(message.body), message.target)
 
-  outbox.push(message)
+  outbox.push_back(Box.of(message))
 }
 
 fn Share.message(self, source: Place, target: Place, take body: Body) -> Message {

@@ -2,7 +2,7 @@ import ./messages { Action }
 
 // Two nodes' shares of one directory, and the messages between them. A number stands for a name,
 // its hash and its value.
-type Pair { nodes: Roster, shares: List<Share>, home: Size, in_flight: List<Message> = [] }
+type Pair { nodes: Roster, shares: List<Share>, home: Size, in_flight: Messages = Messages() }
 
 // The directory is one name over its limit, so its odd names are on their way to partition 1.
 fn splitting_pair() -> Pair {
@@ -64,7 +64,7 @@ test "a partition is opened by its parent's handover, and not by a request" {
   }
 
   expect pair.ask(1, :lookup, 3) is :not_open
-  pair.in_flight = [try pair.handover()]
+  pair.in_flight = Deque.of([Box.of(try pair.handover())])
   pair.deliver(1)
   expect pair.ask(1, :lookup, 3) is :previous(some(3))
 }
@@ -76,7 +76,9 @@ test "a lost handover is asked for again, until it arrives" {
     pair.in_flight.clear()
     pair.time_out()
     pair.deliver(1)
-    expect pair.in_flight is [message] and message.body is :handed_over and message.target.id == 1
+    expect pair.in_flight.into_list() is [message]
+      and message.body is :handed_over
+      and message.target.id == 1
   }
 
   pair.deliver(1)
@@ -109,7 +111,7 @@ test "a late copy of a shipment doesn't bring back names that were removed since
   }
 
   expect pair.shares[1 - pair.home].partition(1).block_count() == 0
-  pair.in_flight.push(late)
+  pair.in_flight.push_back(late)
   pair.deliver(1)
   expect pair.ask(1, :lookup, 3) is :previous(none)
 }
@@ -118,7 +120,9 @@ test "a half that arrives over the limit splits again" {
   var pair = splitting_pair()
   for n in [u64(7), 9] { _ = pair.ask(0, :create(n), n) }
   pair.deliver(5)
-  expect pair.in_flight is [message] and message.body is :shipment(_, _) and message.target.id == 3
+  expect pair.in_flight.into_list() is [message]
+    and message.body is :shipment(_, _)
+    and message.target.id == 3
 }
 
 // The split is over, and enough nodes have been added that partition 0 is on its way to one.

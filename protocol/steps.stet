@@ -4,7 +4,7 @@ import ../routing/hash_range { HashRange, PartitionId }
 import ../routing/layout { Place }
 import ../storage/block { Name }
 import ../storage/partition { Shipment, a_full_copy_has_what_is_leaving, the_halves_divide }
-import ./messages { Action, Message, Reply, Request }
+import ./messages { Action, Message, Messages, Reply, Request }
 import ./spread { Spread, a_name_has_one_partition, basics, place_basics, transfer_basics }
 
 // How far the transfer to a place has got. It's idle before it begins, and once the copy has
@@ -529,14 +529,14 @@ pub proof fn a_node_is_ready_for_what_is_allowed(spread: Spread, message: Messag
 }
 
 // A node has received an allowed message, and done what `Share.receive` claims.
-pub spec fn is_delivery(was: Spread, now: Spread, message: Message, outbox: [Message]) -> Bool {
+pub spec fn is_delivery(was: Spread, now: Spread, message: Message, outbox: Messages) -> Bool {
   was.is_sound()
     and was.allows(message)
     and differs_at(was, now, message.node())
     and now.shares[message.node()].has_received(was.shares[message.node()], message, outbox)
 }
 
-pub proof fn receiving_is_safe(was: Spread, now: Spread, message: Message, outbox: [Message]) {
+pub proof fn receiving_is_safe(was: Spread, now: Spread, message: Message, outbox: Messages) {
   require is_delivery(was, now, message, outbox)
 
   spec number = message.node()

@@ -4,7 +4,7 @@ import ../routing/hash_range { PartitionId }
 import ../routing/layout { Place }
 import ../storage/block { Name }
 import ../storage/partition { the_halves_divide }
-import ./messages { Message, Reply, Request }
+import ./messages { Message, Messages, Reply, Request }
 import ./progress { holds_up }
 import ./spread { Spread, a_name_has_one_partition, place_basics, transfer_basics }
 import ./steps {
@@ -103,7 +103,7 @@ pub proof fn a_handover_keeps_the_waits(
   was: Spread,
   now: Spread,
   message: Message,
-  outbox: [Message],
+  outbox: Messages,
 ) {
   require is_delivery(was, now, message, outbox), message.body is :handed_over
 

@@ -94,14 +94,14 @@ pub spec fn Share.could_send(self, message: Message) -> Bool {
 }
 
 // It has only added to the outbox, and only messages that it could send.
-pub spec fn Share.has_sent(self, before: [Message], outbox: [Message]) -> Bool {
+pub spec fn Share.has_sent(self, before: Messages, outbox: Messages) -> Bool {
   before.size <= outbox.size
     and (every i in 0..before.size { identical(outbox[i], before[i]) })
     and (every i in before.size..outbox.size { @could_send(outbox[i]) })
     and @has_kept(before, outbox)
 }
 
-pub spec fn Share.has_kept(self, before: [Message], outbox: [Message]) -> Bool {
+pub spec fn Share.has_kept(self, before: Messages, outbox: Messages) -> Bool {
   every kind: Kind {
     every target: Place {
       @has_told(outbox, kind, target) or not @has_told(before, kind, target)
@@ -119,7 +119,7 @@ pub spec fn kind_of(body: Body) -> Kind {
   }
 }
 
-pub spec fn Share.has_told(self, outbox: [Message], kind: Kind, target: Place) -> Bool {
+pub spec fn Share.has_told(self, outbox: Messages, kind: Kind, target: Place) -> Bool {
   opaque
 
   any message in outbox {
@@ -128,16 +128,16 @@ pub spec fn Share.has_told(self, outbox: [Message], kind: Kind, target: Place) -
 }
 
 // If this partition is sending, its shipment is on the way.
-pub spec fn Share.has_shipped(self, outbox: [Message], id: PartitionId) -> Bool {
+pub spec fn Share.has_shipped(self, outbox: Messages, id: PartitionId) -> Bool {
   target = @destination(id) else return true
   @has_told(outbox, :shipment, target)
 }
 
-pub spec fn Share.has_acknowledged(self, outbox: [Message], id: PartitionId) -> Bool {
+pub spec fn Share.has_acknowledged(self, outbox: Messages, id: PartitionId) -> Bool {
   @has_told(outbox, :receipt, @here(id))
 }
 
-spec fn Share.has_handed_over(self, outbox: [Message], target: Place) -> Bool {
+spec fn Share.has_handed_over(self, outbox: Messages, target: Place) -> Bool {
   not @map.points_to(target) or @has_told(outbox, :handover, target)
 }
 
@@ -146,7 +146,7 @@ pub spec fn Share.destination(self, id: PartitionId) -> Place? {
 }
 
 // It has repeated this partition's side of a transfer, if it's waiting for the other.
-pub spec fn Share.has_resent(self, outbox: [Message], id: PartitionId) -> Bool {
+pub spec fn Share.has_resent(self, outbox: Messages, id: PartitionId) -> Bool {
   held = @partitions.get(id) else return true
   if held.is_open() { @has_shipped(outbox, id) } else { @has_acknowledged(outbox, id) }
 }
@@ -199,8 +199,8 @@ pub spec fn Share.follows(
   self,
   was: Share,
   nodes: Roster,
-  before: [Message],
-  outbox: [Message],
+  before: Messages,
+  outbox: Messages,
 ) -> Bool {
   @is_sound(nodes)
     and @is_same_share(was)
@@ -386,7 +386,7 @@ pub spec fn Share.has_confirmed(
   source: Place,
   target: Place,
   end: Size,
-  outbox: [Message],
+  outbox: Messages,
 ) -> Bool {
   if was.map.has_heard_of(target) {
     identical(self, was) and @has_handed_over(outbox, target)
@@ -403,7 +403,7 @@ pub spec fn Share.has_confirmed(
   }
 }
 
-pub spec fn Share.has_received(self, was: Share, message: Message, outbox: [Message]) -> Bool {
+pub spec fn Share.has_received(self, was: Share, message: Message, outbox: Messages) -> Bool {
   id = message.target.id
   match message.body {
     :receipt(end) => @has_confirmed(was, message.source, message.target, end, outbox)
@@ -469,7 +469,7 @@ proof fn a_node_knows_its_own(holder: Share, nodes: Roster, hash: u64) {
   }
 }
 
-pub proof fn what_was_told_stays(sender: Share, before: [Message], outbox: [Message]) {
+pub proof fn what_was_told_stays(sender: Share, before: Messages, outbox: Messages) {
   require before.size <= outbox.size, every i in 0..before.size { identical(outbox[i], before[i]) }
 
   claim sender.has_kept(before, outbox)
@@ -528,9 +528,9 @@ proof fn shipments_add_up(
   middle: Share,
   last: Share,
   nodes: Roster,
-  before: [Message],
-  between: [Message],
-  outbox: [Message],
+  before: Messages,
+  between: Messages,
+  outbox: Messages,
 ) {
   require middle.follows(first, nodes, before, between),
     last.follows(middle, nodes, between, outbox)
