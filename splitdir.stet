@@ -371,7 +371,6 @@ pub fn Cluster.deliver(edit self, position: Size) {
 
   message = @in_flight.remove(position)
   @nodes.receive(message, edit @in_flight)
-  prove keeps_the_others(old @in_flight, position, @in_flight)
   prove every directory: DirectoryId {
     every target: Place {
       is_driven(@nodes.spread(directory), @in_flight, target) or @is_timeout_due

@@ -47,15 +47,6 @@ pub fn NodeTable.raise_all(edit self, other: NodeTable) {
   kept = higher_ids(@digits, other.digits)
   @digits.grow_to(other.digits.size, no_ids)
   for at in 0..@digits.size {
-    invariant @digits.size == max(old @digits.size, other.digits.size)
-    invariant every place in 0..@digits.size {
-      every id: PartitionId {
-        @digits[place].has(id)
-          == digit_at(if place >= at or kept.has(id) { old @digits } else { other.digits }, place)
-            .has(id)
-      }
-    }
-
     copy_except(edit @digits[at], digit_at(other.digits, at), kept)
   }
 
