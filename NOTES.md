@@ -17,6 +17,7 @@ There are none.
 11. A rename never overwrites another attachment.
 12. Adding nodes makes a redirect dearer only about as much as it makes a map larger.
 13. Recovering from a lost message costs no more beside folders that have nothing under way.
+14. Delivering or losing the oldest or the newest message costs about the same, on average, however many are in flight.
 
 ## Other rules
 - Every directory id exists and starts out empty. There's no call to make or delete a directory, and one that's been emptied keeps its partitions, which never merge.

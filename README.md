@@ -54,7 +54,7 @@ It prints `file 7`, `100000 names in 16 partitions` and `100001 names on 12 node
 | `partitions(directory)` | Says which node answers for each partition, and whether it's splitting or moving. A client has `redirects`, `known_splits()` and `map_size()`. |
 | `node_loads()` | Gives the names that each node answers for and all the blocks that it holds, over all directories. |
 | `pause_network()`, `resume_network()` | Hold and release the messages between nodes. |
-| `message_count()`, `deliver(i)`, `duplicate(i)`, `lose(i)`, `time_out()` | Step through a split or a move by hand, with faults. |
+| `message_count()`, `deliver(i)`, `duplicate(i)`, `lose(i)`, `time_out()` | Step through a split or a move by hand, with faults. Positions count from the oldest message. |
 
 A split or a move copies the names that are leaving while they can still be changed, and then sends those changes in a second round. During that round, creating or removing one of them waits, or fails with `:busy` if the network is paused. So does a rename from or to one of them, unless it would change nothing. Lookups and listings never wait.
 
@@ -69,7 +69,7 @@ Each partition draws one of all the nodes by a keyed hash, and moves only if tha
 - **Deciding.** The call visits every partition, and takes longer the more additions there have been. For 2,048 partitions, each of 1,000 separate additions took 18 ms on average.
 - **Evenness.** The draw is by chance, so it's only even where each node has many partitions. Those 5 million names end up at 375,000 to 485,000 a node. Where nodes have few partitions, an addition can make the fullest one fuller. With one folder of 3 million names, going from 100 nodes to 150 took the fullest from 35,465 names to 52,862, and left 4 empty.
 - **Maps.** A map gains a bit for each partition and each binary digit of a node's number. For 2,048 partitions it grows from 256 bytes to 1.5 KB on 24 nodes, or 2.8 KB on 1,000.
-- **Redirects.** While nothing changes, each node redirects a client at most once. A new client starts at the node where its folder began, so it's redirected once for each move that a small folder has made.
+- **Redirects.** While nothing changes, each node redirects a client at most once. A new client starts at the node where its folder began, so it's redirected once for each move that a small folder has made. A redirect carries a map, so it gets dearer by at most about as much as the map grows. Going from 8 nodes to 12 makes a new client's lookup among 5 million names take two to three times as long.
 - **Forwarding.** A node frees a partition's blocks when it leaves, but keeps its map of the directory, which for a small folder is about 450 bytes. That goes for a folder that's first used later too, since it starts on one of the first nodes and moves at its first name.
 
 ## Speed
@@ -84,6 +84,8 @@ These are from bench/main.stet, with 5 million names in one folder on 8 nodes, o
 | `list` | 22 ns |
 
 The large folder takes about 70 bytes for each 26-byte name, and a folder of ten names about 1 KB.
+
+A timeout visits each node, but only the partitions that are splitting or moving, so idle folders don't slow the recovery from a lost message. Delivering or losing the oldest or the newest message costs about the same however many are in flight, and any other costs more the further it is from the nearer end.
 
 A map has a bit for every id up to the deepest split's, so it's only small while partitions fill evenly. With a size limit of just a few names they don't: at a limit of 1, 50,000 names make a map of 2 MB, or 66 MB if `max_depth` is 32. Additions multiply that as above. So a tiny limit is allowed, but it costs time as well as memory: at a limit of 1 and a `max_depth` of 32, 150,000 names took 47 s.
 
@@ -102,6 +104,7 @@ These are proved of the real code, down to the bytes in the blocks. They hold ho
 - **Only a partition that's over the limit begins a split.** One that's over it and short of `max_depth` is always splitting, moving or waiting for the last message of the split or move that brought it. When `settle` returns, no partition is splitting or moving, and none short of `max_depth` is over the limit.
 - **A split halves a hash range exactly, and a move keeps it.** Their messages go only to the sending and the receiving node. Those are different nodes, unless the cluster had only one when the split began.
 - **An addition splits nothing, and each partition then belongs where it did or on a new node.** Every split or move that begins sends its names to the node where they belong. When `settle` returns, each partition that has names is where it belongs. The two halves of a split never belong on the same node, unless there's only one. Adding no nodes changes nothing.
+- **When a message is delivered, repeated or lost, the others stay in flight and keep their order.** Any new message comes after them.
 
 ## What's only tested
 - That a proper call doesn't panic, and that `settle` ends.
@@ -112,6 +115,8 @@ These are proved of the real code, down to the bytes in the blocks. They hold ho
 - That a partition with no names also ends up where it belongs.
 - What `partitions`, `node_loads`, `redirects`, `known_splits` and `map_size` report, that a small folder has blocks on only one node, and that removals and renames free their space.
 - That load spreads evenly, that an addition moves about as much as that needs, and that maps stay small. test/millions.stet runs three million names, and test/growth.stet adds nodes under 1.5 million names and under 24,000 small folders.
+- The order of a timeout's messages.
+- What a redirect, a timeout and a delivery cost. Scripts in test/ time one job against another, both at the sizes above and in drawn cases.
 
 tests/model.tests also compares a cluster that starts with up to 17 nodes with a Map for each of two directories, after every step. Its steps include renames, batches, single pages of a listing, additions, message faults, pausing and resuming the network, and rolling the cluster back under its clients and their listings. Another test has three clients race for the same names, and tests/space.tests checks that a settled partition has at most about twice the blocks that its names need.
 

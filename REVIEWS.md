@@ -1,4 +1,5 @@
 # Reviews
+The three bugs in these two reviews have since been fixed. The owner settled the five points as the program stood, and README.md and NOTES.md now cover them.
 
 ## 2027-01-08, at 274102a (after renaming was added)
 I found no wrong answer, lost name or panic. There are two bugs, both of speed, and both in the calls that simulate the network. A caller that never uses `deliver` or `lose` meets neither.
