@@ -24,7 +24,7 @@ fn time_steps(steps: [Step], count: Int) {
   check_pace(
     "{steps} among {count} messages",
     factor: 4,
-    rounds: 15,
+    rounds: 100,
     plain: _ => take_steps(edit few, steps),
     hard: _ => take_steps(edit many, steps),
   )

@@ -5,7 +5,7 @@ import splitdir { Cluster }
 import ./support/timing { check, check_pace, create_shots, key, shot }
 
 const shot_count = 200_000
-const rounds = 15
+const rounds = 100
 const round_size = 200
 
 // In this order, each call finds the names that it needs.

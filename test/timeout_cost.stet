@@ -28,7 +28,7 @@ fn time_recovery(idle: Idle, nodes: Int, size_limit: Int) {
   check_pace(
     "a timeout beside {idle.name}, on {nodes} nodes at a limit of {size_limit}",
     factor: 3,
-    rounds: 15,
+    rounds: 100,
     plain: _ => lose_and_recover(edit alone),
     hard: _ => lose_and_recover(edit crowded),
   )

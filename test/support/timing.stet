@@ -1,6 +1,7 @@
 // What the scripts that test speed share. They only compare one job's time with another's, so they
 // hold on any machine.
 import splitdir { Cluster }
+import unix
 
 pub const key = "0123456789abcdef"
 
@@ -11,7 +12,7 @@ pub fn check(holds: Bool, rule: Str) {
 }
 
 // Runs two jobs by turns, so that a busy machine slows both, and gives each the round's number. In
-// most rounds, `hard` may take at most `factor` times as long as `plain`.
+// all, `hard` may take at most `factor` times as long as `plain`.
 pub fn check_pace<E>(
   rule: Str,
   factor: Int,
@@ -19,22 +20,23 @@ pub fn check_pace<E>(
   plain: fn(Int) fails E,
   hard: fn(Int) fails E,
 ) {
-  var ratios = List<F64>()
+  var plain_time = 0, hard_time = 0
   for round in 0..rounds {
-    plain_seconds = seconds_for(() => plain(round))
-    ratios.push(seconds_for(() => hard(round)) / plain_seconds)
+    plain_time += nanoseconds_for(() => plain(round))
+    hard_time += nanoseconds_for(() => hard(round))
   }
 
-  median = ratios.sorted_by(ratio => ratio)[rounds / 2]
-  report = "{rule}: {median.to_fixed(1)} times as long, where {factor} is allowed"
+  ratio = F64(hard_time) / F64(plain_time)
+  report = "{rule}: {ratio.to_fixed(1)} times as long, where {factor} is allowed"
   Console.print(report)
-  check(median <= F64(factor), report)
+  check(hard_time <= factor * plain_time, report)
 }
 
-fn seconds_for<E>(run: fn() fails E) -> F64 {
-  start = Clock.monotonic()
+// This is processor time, since scripts run side by side and often wait for a core.
+fn nanoseconds_for<E>(run: fn() fails E) -> Int {
+  start = unix.Process.read_clock(:thread)
   run()
-  (Clock.monotonic() - start).float_seconds()
+  unix.Process.read_clock(:thread) - start
 }
 
 pub fn shot(n: Int) -> Text { "shot-{n}.png" }
