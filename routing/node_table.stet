@@ -44,6 +44,11 @@ pub fn NodeTable.raise_all(edit self, other: NodeTable) {
 
   @first = max(@first, other.first)
   if other.digits.is_empty() { return }
+  if @digits.is_empty() {
+    @digits = other.digits
+    return
+  }
+
   kept = higher_ids(@digits, other.digits)
   @digits.grow_to(other.digits.size, no_ids)
   for at in 0..@digits.size {
