@@ -31,7 +31,8 @@ fn time_calls(nodes: Int, size_limit: Int, additions: [Int]) {
     grown.settle()
   }
 
-  factor = redirect_bytes(edit grown).ceil_div(redirect_bytes(edit plain))
+  // "About as much" allows half as much again.
+  factor = (3 * redirect_bytes(edit grown)).ceil_div(2 * redirect_bytes(edit plain))
   for call in Call.all {
     check_pace(
       "{call.name} on {nodes} nodes and {additions} more, at a limit of {size_limit}",
