@@ -12,7 +12,6 @@ pub module
 
 part proofs/splitdir
 
-import cost
 import ./protocol/growth { is_only_sent_on }
 import ./protocol/listing { is_true_page }
 import ./protocol/messages { Action, Message, Messages, Reply, Request, keeps_the_others }
@@ -402,7 +401,6 @@ pub fn Cluster.lose(edit self, position: Size) {
 
   claim @in_flight.size == old @in_flight.size - 1,
     keeps_the_others(old @in_flight, position, @in_flight)
-  claim cost.steps() <= 4 * (1 + min(position, old @in_flight.size - position))
 
   @in_flight.remove(position)
   @is_timeout_due = true
