@@ -1,15 +1,8 @@
 import random
 import sim
 import tasks
-
-const key = "0123456789abcdef"
-
-fn name_of(n: Int) -> Text { "photo-{n}.jpg" }
-
-// Creates the names from `start` up to `end`, each with its number as its value.
-fn Cluster.fill(edit self, edit client: Client, start: Int, end: Int) {
-  for n in start..end { @create(edit client, name_of(n), u64(n)) }
-}
+import ./test/support/lister { Lister }
+import ./test/support/shots { create_shots, finds_shots, key, shot }
 
 test "a name can be created, found and removed" {
   var cluster = Cluster.new(key, nodes: 4)
@@ -46,13 +39,13 @@ test "a name can be empty, or as long as fits in a block" {
 test "a folder stays on one node until it's over the limit" {
   var cluster = Cluster.new(key, nodes: 8, size_limit: 100)
   var client = cluster.open(1)
-  cluster.fill(edit client, 0, 100)
-  expect cluster.create(edit client, name_of(0), 0) fails :exists(0)
+  create_shots(edit cluster, edit client, 0, 100)
+  expect cluster.create(edit client, shot(0), 0) fails :exists(0)
   cluster.settle()
   expect cluster.partitions(1).size == 1 and client.redirects == 0 and client.map_size() == 0
   expect cluster.nodes.members.count(each_node => not each_node.shares.is_empty()) == 1
 
-  cluster.fill(edit client, 100, 101)
+  create_shots(edit cluster, edit client, 100, 101)
   cluster.settle()
   expect cluster.partitions(1) is [first, second]
     and first.node != second.node
@@ -64,7 +57,7 @@ test "a large folder spreads evenly, and a client that slept through it finds ev
   node_count = each(1, 3, 8)
   var cluster = Cluster.new(key, nodes: node_count, size_limit: 50)
   var writer = cluster.open(1), sleeper = cluster.open(1)
-  cluster.fill(edit writer, 0, 4500)
+  create_shots(edit cluster, edit writer, 0, 4500)
   cluster.settle()
 
   partitions = cluster.partitions(1)
@@ -74,7 +67,7 @@ test "a large folder spreads evenly, and a client that slept through it finds ev
     expect 4000 < names * node_count < 5000
   }
 
-  for n in 0..4500 { expect cluster.lookup(edit sleeper, name_of(n)) == u64(n) }
+  expect finds_shots(edit cluster, edit sleeper, 4500)
 
   // A node that has redirected it once has nothing more to teach it.
   expect sleeper.redirects <= node_count and (sleeper.redirects == 0) == (node_count == 1)
@@ -84,10 +77,10 @@ test "a large folder spreads evenly, and a client that slept through it finds ev
 test "partitions at the greatest depth go on growing" {
   var cluster = Cluster.new(key, nodes: 3, size_limit: 1, max_depth: 2)
   var client = cluster.open(1)
-  cluster.fill(edit client, 0, 200)
+  create_shots(edit cluster, edit client, 0, 200)
   cluster.settle()
   expect cluster.partitions(1).map(partition => partition.id) == [0, 1, 2, 3]
-  for n in 0..200 { expect cluster.lookup(edit client, name_of(n)) == u64(n) }
+  expect finds_shots(edit cluster, edit client, 200)
 }
 
 test "an unused directory lists as one empty page" {
@@ -98,23 +91,19 @@ test "an unused directory lists as one empty page" {
 
 test "a listing has each name once, though the folder keeps splitting under it" {
   var cluster = Cluster.new(key, nodes: 4, size_limit: 8)
-  var writer = cluster.open(1), reader = cluster.open(1)
-  cluster.fill(edit writer, 0, 200)
+  var writer = cluster.open(1)
+  create_shots(edit cluster, edit writer, 0, 200)
   partitions_before = cluster.partitions(1).size
 
-  var listed = List<u64>(), cursor: u64? = 0, created = 200
-  while cursor is some(at) {
-    page = cluster.list(edit reader, at)
-    for entry in page.entries {
-      expect entry.name == name_of(Int(entry.value)).bytes
-      listed.push(entry.value)
-    }
-
-    cursor = page.next
-    cluster.fill(edit writer, created, created + 4)
+  var lister = Lister { client: cluster.open(1) }, created = 200
+  while lister.cursor is not none {
+    lister.read_page(edit cluster)
+    create_shots(edit cluster, edit writer, created, created + 4)
     created += 4
   }
 
+  listed = lister.sorted_values()
+  expect lister.entries.all(entry => entry.name == shot(Int(entry.value)).bytes)
   expect cluster.partitions(1).size > 2 * partitions_before
   expect Set.of(listed).size == listed.size and listed.count(value => value < 200) == 200
 }
@@ -123,7 +112,7 @@ test "a listing has each name once, if it goes on in a copy that has made fewer 
   var cluster = Cluster.new(key, nodes: 4, size_limit: 10)
   var client = cluster.open(1)
   cluster.pause_network()
-  cluster.fill(edit client, 0, 11)
+  create_shots(edit cluster, edit client, 0, 11)
   var behind = copy cluster
   cluster.settle()
 
@@ -134,15 +123,10 @@ test "a listing has each name once, if it goes on in a copy that has made fewer 
 }
 
 // Returns the values in the pages from this cursor to the end, sorted.
-fn Cluster.values_from(edit self, start: u64) -> List<u64> {
-  var client = @open(1), values = List<u64>(), cursor = some(start)
-  while cursor is some(at) {
-    page = @list(edit client, at)
-    values.extend(page.entries.map(entry => entry.value))
-    cursor = page.next
-  }
-
-  values.sorted()
+fn values_from(edit cluster: Cluster, cursor: u64) -> List<u64> {
+  var lister = Lister { client: cluster.open(1), cursor }
+  _ = lister.read_rest(edit cluster)
+  lister.sorted_values()
 }
 
 test "the names that follow a cursor don't depend on how far the folder has split" (
@@ -152,15 +136,15 @@ test "the names that follow a cursor don't depend on how far the folder has spli
   var rng = random.new(seed), cluster = Cluster.new(rng.bytes(16), nodes: 3, size_limit: 2)
   var client = cluster.open(1)
   cluster.pause_network()
-  cluster.fill(edit client, 0, 40)
+  create_shots(edit cluster, edit client, 0, 40)
   cursor = each(rng.next(), u64(rng.below(64)) << 58, u64.max_value())
-  expected = cluster.values_from(cursor)
+  expected = values_from(edit cluster, cursor)
 
   for _ in 0..deliveries {
     if cluster.message_count() > 0 { cluster.deliver(rng.below(cluster.message_count())) }
   }
 
-  expect cluster.values_from(cursor) == expected
+  expect values_from(edit cluster, cursor) == expected
 }
 
 // Returns a paused cluster whose first split is in its second round, with names 0 to 19.
@@ -168,7 +152,7 @@ fn cluster_in_second_round() -> Cluster {
   var cluster = Cluster.new(key, nodes: 2, size_limit: 10)
   var client = cluster.open(1)
   cluster.pause_network()
-  cluster.fill(edit client, 0, 20)
+  create_shots(edit cluster, edit client, 0, 20)
   cluster.deliver(0)
   cluster.deliver(0)
   cluster
@@ -177,22 +161,22 @@ fn cluster_in_second_round() -> Cluster {
 test "while the network is paused, a split's second round refuses changes but not lookups" {
   var cluster = cluster_in_second_round()
   var client = cluster.open(1)
-  moving = try List.filled_by(20, n => client.hash(name_of(n))).find_where(hash => hash % 2 == 1)
-  expect cluster.remove(edit client, name_of(moving)) fails :busy
-  expect cluster.create(edit client, name_of(moving), 0) fails :busy
-  for n in 0..20 { expect cluster.lookup(edit client, name_of(n)) == u64(n) }
+  moving = try List.filled_by(20, n => client.hash(shot(n))).find_where(hash => hash % 2 == 1)
+  expect cluster.remove(edit client, shot(moving)) fails :busy
+  expect cluster.create(edit client, shot(moving), 0) fails :busy
+  expect finds_shots(edit cluster, edit client, 20)
 
   // Once it runs, the change waits instead, even for a message that has to be sent again.
   cluster.lose(0)
   cluster.resume_network()
-  expect cluster.remove(edit client, name_of(moving)) == u64(moving)
+  expect cluster.remove(edit client, shot(moving)) == u64(moving)
 }
 
 // Returns the first name from `start` on that's in the half that a first split sends, or isn't.
 fn Client.name_in_half(self, is_leaving: Bool, start: Int) -> Text {
   var n = start
-  while (@hash(name_of(n)) % 2 == 1) != is_leaving { n += 1 }
-  name_of(n)
+  while (@hash(shot(n)) % 2 == 1) != is_leaving { n += 1 }
+  shot(n)
 }
 
 test "a rename is busy if either name is in a paused second round, and waits if it runs" {
@@ -240,7 +224,7 @@ test "a half that arrives over the limit splits, even if its handover is lost" {
   var cluster = Cluster.new(key, nodes: 4, size_limit: 100)
   var client = cluster.open(1)
   cluster.pause_network()
-  for n in 0..20_000 { cluster.create(edit client, "shot-{n}.png", u64(n)) }
+  create_shots(edit cluster, edit client, 0, 20_000)
   for _ in 0..4 { cluster.deliver(0) }
   cluster.lose(0)
   cluster.resume_network()
@@ -256,8 +240,8 @@ test "names that are removed while they move leave no blocks on their new node" 
   var cluster = Cluster.new(key, nodes: each(1, 4), size_limit: 100)
   var client = cluster.open(1)
   cluster.pause_network()
-  cluster.fill(edit client, 0, 5000)
-  for n in 0..5000 { expect cluster.remove(edit client, name_of(n)) == u64(n) }
+  create_shots(edit cluster, edit client, 0, 5000)
+  for n in 0..5000 { expect cluster.remove(edit client, shot(n)) == u64(n) }
   cluster.settle()
 
   moved = cluster.partitions(1)[1]
@@ -270,7 +254,7 @@ test "a client's request opens a partition whose handover was lost" {
   cluster.deliver(0)
   cluster.deliver(0)
   cluster.lose(0)
-  for n in 0..20 { expect cluster.lookup(edit client, name_of(n)) == u64(n) }
+  expect finds_shots(edit cluster, edit client, 20)
   expect client.redirects == 1 and client.known_splits() == 1
 }
 
@@ -301,7 +285,7 @@ test "messages keep their order, and a timeout repeats each one that's unconfirm
   cluster.pause_network()
   for n in 0..200 {
     var client = cluster.open(u64(rng.below(5)))
-    cluster.create(edit client, name_of(n), 0) catch :busy {}
+    cluster.create(edit client, shot(n), 0) catch :busy {}
     if rng.below(50) == 0 { cluster.add_nodes(1) }
     for _ in 0..3 { cluster.check_a_network_step(edit rng) }
   }
@@ -341,33 +325,33 @@ test "a client from a copy or a twin that's further on can't open a partition ea
 
   // It hears of the split that's under way here, and perhaps of ones that haven't begun.
   ahead.resume_network()
-  ahead.fill(edit stranger, 20, each(20, 200))
+  create_shots(edit ahead, edit stranger, 20, each(20, 200))
   ahead.settle()
-  for n in 0..20 { expect ahead.lookup(edit stranger, name_of(n)) == u64(n) }
+  expect finds_shots(edit ahead, edit stranger, 20)
   expect stranger.known_splits() > 0
 
   before = cluster.partitions(1)
   for n in 0..20 {
     var client = copy stranger
-    expect cluster.lookup(edit client, name_of(n)) == u64(n)
+    expect cluster.lookup(edit client, shot(n)) == u64(n)
     expect cluster.partitions(1) == before
   }
 
   cluster.settle()
-  for n in 0..20 { expect cluster.remove(edit stranger, name_of(n)) == u64(n) }
+  for n in 0..20 { expect cluster.remove(edit stranger, shot(n)) == u64(n) }
 }
 
 test "a twin's client leaves a small folder on one node, and drops its false map" {
   var cluster = Cluster.new(key, nodes: 8, size_limit: 10)
   var twin = copy cluster, stranger = twin.open(1)
-  twin.fill(edit stranger, 0, 200)
+  create_shots(edit twin, edit stranger, 0, 200)
   for n in 0..10 {
     var client = copy stranger
-    cluster.create(edit client, name_of(n), u64(n))
+    cluster.create(edit client, shot(n), u64(n))
   }
 
   expect cluster.nodes.members.count(each_node => not each_node.shares.is_empty()) == 1
-  for n in 0..10 { expect cluster.lookup(edit stranger, name_of(n)) == u64(n) }
+  expect finds_shots(edit cluster, edit stranger, 10)
   expect stranger.known_splits() == 0
 }
 
@@ -385,7 +369,7 @@ test "three clients race to create the same names during splits, and each name h
     if next[who] == 30 { continue }
     if can_grow and rng.below(16) == 0 { cluster.add_nodes(1) }
     edit client = clients[who]
-    name = name_of(next[who])
+    name = shot(next[who])
     hash = client.hash(name)
     request = client.request(hash, name, :create(u64(who)))
     match cluster.send(client, request) {
@@ -412,7 +396,7 @@ test "three clients race to create the same names during splits, and each name h
   }
 
   for n in 0..30 {
-    expect cluster.lookup(edit clients[0], name_of(n)) == winners.get(n)
+    expect cluster.lookup(edit clients[0], shot(n)) == winners.get(n)
   }
 }
 
@@ -425,8 +409,7 @@ test "calls on many names give what calls on one at a time do" (
   var apart = copy together, client = together.open(1), other = together.open(1)
 
   // These span several groups, and have repeats and a name that's too long.
-  names =
-    numbers.map(n => name_of(n)) + ["x".repeat(5000)] + List.filled_by(70, n => name_of(n % 60))
+  names = numbers.map(n => shot(n)) + ["x".repeat(5000)] + List.filled_by(70, n => shot(n % 60))
   refusals =
     together.create_all(edit client, List.filled_by(names.size, i => (names[i].bytes, u64(i))))
   expect refusals.size == names.size

@@ -1,19 +1,15 @@
 // Adds nodes to large clusters, in built code.
 import splitdir { Client, Cluster }
+import ./support/checks { Broken, check }
+import ./support/shots { create_shots, fill_folder, finds_shots, key }
 
-const key = "0123456789abcdef"
 const shot_count = 1_500_000
 const folder_count = 12_000
 
-data Broken { rule: Text }
-
-fn check(holds: Bool, rule: Str) {
-  if not holds { fail Broken { rule } }
-}
-
 fn main() {
   var cluster = Cluster.new(key, nodes: 8, size_limit: 1000), reader = cluster.open(1)
-  create_shots(edit cluster, 0, shot_count)
+  fill_folder(edit cluster, 1, shot_count)
+  cluster.settle()
   check(cluster.partitions(1).size == 2048, "the folder starts with 2,048 partitions")
   look_up_shots(edit cluster, edit reader)
 
@@ -23,16 +19,8 @@ fn main() {
   grow_a_lone_node()
 }
 
-fn create_shots(edit cluster: Cluster, start: Int, end: Int) {
-  var writer = cluster.open(1)
-  for n in start..end { cluster.create(edit writer, "shot-{n}.png", u64(n)) }
-  cluster.settle()
-}
-
 fn look_up_shots(edit cluster: Cluster, edit reader: Client) {
-  for n in 0..shot_count {
-    check(cluster.lookup(edit reader, "shot-{n}.png") == u64(n), "any client finds each name")
-  }
+  check(finds_shots(edit cluster, edit reader, shot_count), "any client finds each name")
 }
 
 fn add_four_at_once(take cluster: Cluster, take reader: Client) {
@@ -108,7 +96,8 @@ fn check_small_folders(cluster: Cluster, first: Int) {
 
 fn grow_a_lone_node() {
   var cluster = Cluster.new(key, nodes: 1, size_limit: 100)
-  create_shots(edit cluster, 0, 100_000)
+  fill_folder(edit cluster, 1, 100_000)
+  cluster.settle()
   before = cluster.partitions(1)
   loads = cluster.node_loads()
   check(before.size == 1413, "the folder starts with 1,413 partitions")
@@ -128,7 +117,9 @@ fn grow_a_lone_node() {
     "each node has about half",
   )
 
-  create_shots(edit cluster, 100_000, 200_000)
+  var writer = cluster.open(1)
+  create_shots(edit cluster, edit writer, 100_000, 200_000)
+  cluster.settle()
   nodes = Map.of(cluster.partitions(1), partition => (partition.id, partition.node))
   check(nodes.size > 1413, "the folder goes on splitting")
   for id, node in nodes {

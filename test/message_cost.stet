@@ -2,7 +2,8 @@
 // costs about the same however many are in flight.
 import random
 import splitdir { Cluster }
-import ./support/timing { check_pace, create_shots, key }
+import ./support/shots { fill_folder, key }
+import ./support/timing { check_pace }
 
 const round_size = 10_000
 
@@ -33,7 +34,7 @@ fn time_steps(steps: [Step], count: Int) {
 // The messages are copies of a split's last, so delivering one leads to no other.
 fn cluster_with_messages(count: Int) -> Cluster {
   var cluster = Cluster.new(key, nodes: 2, size_limit: 100)
-  create_shots(edit cluster, 1, 101)
+  fill_folder(edit cluster, 1, 101)
   for _ in 0..2 { cluster.deliver(0) }
   while cluster.message_count() < count { cluster.duplicate(0) }
   cluster

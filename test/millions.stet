@@ -1,17 +1,13 @@
 // Runs a folder of three million names through built code, with the default size limit.
 import splitdir { Cluster }
+import ./support/checks { check }
+import ./support/shots { key }
 
 const count = 3_000_000
 const node_count = 8
 
-data Broken { rule: Text }
-
-fn check(holds: Bool, rule: Str) {
-  if not holds { fail Broken { rule } }
-}
-
 fn main() {
-  var cluster = Cluster.new("0123456789abcdef", node_count)
+  var cluster = Cluster.new(key, node_count)
   var writers = List.filled(4, cluster.open(1)), sleeper = cluster.open(1)
   for n in 0..count {
     cluster.create(edit writers[n % 4], "file-{n}", u64(n))

@@ -1,6 +1,8 @@
 // Times a service that opens a client for each request, with and without added nodes.
 import splitdir { Cluster }
-import ./support/timing { check, check_pace, create_shots, key, shot }
+import ./support/checks { check }
+import ./support/shots { fill_folder, key, shot }
+import ./support/timing { check_pace }
 
 const shot_count = 5_000_000
 const round_size = 20_000
@@ -13,7 +15,7 @@ fn main() {
 // Returns how many redirects there were without the addition, and with it.
 fn time_lookups(size_limit: Int, count: Int) -> (Int, Int) {
   var plain = Cluster.new(key, nodes: 8, size_limit: size_limit)
-  create_shots(edit plain, 1, shot_count)
+  fill_folder(edit plain, 1, shot_count)
   var grown = copy plain
   grown.add_nodes(4)
   plain.settle()

@@ -1,6 +1,9 @@
 // Times stepping through an addition under many small folders, oldest message first.
 import splitdir { Cluster }
-import ./support/timing { check, check_pace, check_small_folders, create_shots, key }
+import ./support/checks { check }
+import ./support/shots { fill_folder, key }
+import ./support/small_folders { check_small_folder_loads, small_folder_count }
+import ./support/timing { check_pace }
 
 const move_count = 166_244
 const delivery_count = 498_732
@@ -8,7 +11,7 @@ const round_size = move_count / 4
 
 fn main() {
   var cluster = Cluster.new(key, nodes: 8)
-  for folder in 0..500_000 { create_shots(edit cluster, folder, 10) }
+  for folder in 0..small_folder_count { fill_folder(edit cluster, folder, 10) }
   cluster.pause_network()
   cluster.add_nodes(4)
   check(cluster.message_count() == move_count, "each move has a message")
@@ -31,7 +34,7 @@ fn deliver_all(take newest_first: Cluster, take oldest_first: Cluster) {
   )
 
   check(oldest_first.message_count() == 0, "each move takes three deliveries")
-  check_small_folders(oldest_first)
+  check_small_folder_loads(oldest_first)
 }
 
 fn lose_all(take delivering: Cluster, take losing: Cluster) {
@@ -49,5 +52,5 @@ fn lose_all(take delivering: Cluster, take losing: Cluster) {
 
   check(losing.message_count() == 0, "every message is lost")
   losing.settle()
-  check_small_folders(losing)
+  check_small_folder_loads(losing)
 }

@@ -2,7 +2,9 @@
 // redirect dearer only about as much as it makes a map larger.
 import random
 import splitdir { Cluster }
-import ./support/timing { check, check_pace, create_shots, key, shot }
+import ./support/checks { check }
+import ./support/shots { fill_folder, key, shot }
+import ./support/timing { check_pace }
 
 const shot_count = 200_000
 const rounds = 100
@@ -23,7 +25,7 @@ fn main() {
 
 fn time_calls(nodes: Int, size_limit: Int, additions: [Int]) {
   var plain = Cluster.new(key, nodes, size_limit)
-  create_shots(edit plain, 1, shot_count)
+  fill_folder(edit plain, 1, shot_count)
   plain.settle()
   var grown = copy plain
   for added in additions {

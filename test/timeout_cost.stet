@@ -2,7 +2,9 @@
 // recover from a lost message.
 import random
 import splitdir { Cluster }
-import ./support/timing { check, check_pace, create_shots, key, shot }
+import ./support/checks { check }
+import ./support/shots { fill_folder, key, shot }
+import ./support/timing { check_pace }
 
 const idle_names = 100_000
 const round_size = 2000
@@ -44,12 +46,12 @@ fn time_recovery(idle: Idle, nodes: Int, size_limit: Int) {
 fn add_idle(edit cluster: Cluster, idle: Idle, nodes: Int) {
   match idle {
     :small_folders | :moved_folders | :folders_that_lost_messages => {
-      for folder in 2..2 + idle_names / 10 { create_shots(edit cluster, folder, 10) }
+      for folder in 2..2 + idle_names / 10 { fill_folder(edit cluster, folder, 10) }
       if idle != :small_folders { cluster.add_nodes(nodes) }
       while idle == :folders_that_lost_messages and cluster.message_count() > 0 { cluster.lose(0) }
     }
-    :large_folder => create_shots(edit cluster, 2, idle_names)
-    :same_folder => create_shots(edit cluster, 1, idle_names)
+    :large_folder => fill_folder(edit cluster, 2, idle_names)
+    :same_folder => fill_folder(edit cluster, 1, idle_names)
   }
 
   cluster.settle()

@@ -1,31 +1,8 @@
 // Adds nodes to a cluster that's in use. test/growth.stet has the cases that need built code.
 import random
-import splitdir { Client, Cluster, NodeLoad, PartitionInfo }
-
-const key = "0123456789abcdef"
-
-fn shot(n: Int) -> Text { "shot-{n}.png" }
-
-// Creates shots in folder 1, each with its number as its value.
-fn create_shots(edit cluster: Cluster, start: Int, end: Int) {
-  var client = cluster.open(1)
-  for n in start..end { cluster.create(edit client, shot(n), u64(n)) }
-}
-
-fn settled_cluster(nodes: Int, shots: Int) -> Cluster {
-  var cluster = Cluster.new(key, nodes, size_limit: 100)
-  create_shots(edit cluster, 0, shots)
-  cluster.settle()
-  cluster
-}
-
-fn finds_shots(edit cluster: Cluster, edit client: Client, start: Int, end: Int) -> Bool {
-  for n in start..end {
-    if cluster.lookup(edit client, shot(n)) != u64(n) { return false }
-  }
-
-  true
-}
+import splitdir { Cluster, NodeLoad, PartitionInfo }
+import ../test/support/lister { Lister }
+import ../test/support/shots { create_shots, fill_folder, finds_shots, key, settled_cluster, shot }
 
 fn is_idle(partition: PartitionInfo) -> Bool { not (partition.is_splitting or partition.is_moving) }
 
@@ -35,7 +12,7 @@ fn name_count(cluster: Cluster) -> Int { cluster.node_loads().sum(load => load.n
 test "nodes can be added during a split, though every message is then lost" {
   var cluster = Cluster.new(key, nodes: 2, size_limit: 100), client = cluster.open(1)
   cluster.pause_network()
-  create_shots(edit cluster, 0, 5000)
+  fill_folder(edit cluster, 1, 5000)
   for _ in 0..2 { cluster.deliver(0) }
   expect cluster.partitions(1)[0].is_splitting
 
@@ -46,29 +23,21 @@ test "nodes can be added during a split, though every message is then lost" {
   cluster.settle()
 
   expect cluster.partitions(1).all(partition => partition.names <= 100 and is_idle(partition))
-  expect finds_shots(edit cluster, edit client, 0, 5000) and nodes_with_names(cluster) == 4
-}
-
-type Listing { client: Client, cursor: u64? = 0, values: List<u64> = [] }
-
-fn Listing.read_page(edit self, edit cluster: Cluster) {
-  page = cluster.list(edit @client, @cursor else panic("there's another page"))
-  @values.extend(page.entries.map(entry => entry.value))
-  @cursor = page.next
+  expect finds_shots(edit cluster, edit client, 5000) and nodes_with_names(cluster) == 4
 }
 
 test "a listing goes on through an addition, and then in a copy that never had it" {
   var cluster = settled_cluster(nodes: 4, shots: 5000), smaller = copy cluster
-  var listing = Listing { client: cluster.open(1) }
-  for _ in 0..10 { listing.read_page(edit cluster) }
+  var lister = Lister { client: cluster.open(1) }
+  for _ in 0..10 { lister.read_page(edit cluster) }
   cluster.add_nodes(4)
   cluster.settle()
-  expect finds_shots(edit cluster, edit listing.client, 0, 5000)
-  for _ in 0..10 { listing.read_page(edit cluster) }
-  while listing.cursor is not none { listing.read_page(edit smaller) }
+  expect finds_shots(edit cluster, edit lister.client, 5000)
+  for _ in 0..10 { lister.read_page(edit cluster) }
+  _ = lister.read_rest(edit smaller)
 
-  expect listing.values.sorted() == List.filled_by(5000, n => u64(n))
-  expect finds_shots(edit smaller, edit listing.client, 0, 5000)
+  expect lister.sorted_values() == List.filled_by(5000, n => u64(n))
+  expect finds_shots(edit smaller, edit lister.client, 5000)
 }
 
 test "a client works with a copy that has had more, fewer or different additions" {
@@ -76,7 +45,7 @@ test "a client works with a copy that has had more, fewer or different additions
   var client = other.open(1)
   other.add_nodes(3)
   other.settle()
-  expect finds_shots(edit other, edit client, 0, 1000)
+  expect finds_shots(edit other, edit client, 1000)
 
   additions: List<Int> = each([], [1], [3], [1, 2], [3, 4])
   for count in additions { cluster.add_nodes(count) }
@@ -93,7 +62,7 @@ test "a second pass isn't redirected, however many of the moves have finished" (
 ) {
   var rng = random.new(seed), cluster = Cluster.new(rng.bytes(16), nodes: 2, size_limit: 4)
   var client = cluster.open(1)
-  create_shots(edit cluster, 0, 60)
+  fill_folder(edit cluster, 1, 60)
   cluster.pause_network()
   for _ in 0..3 {
     cluster.add_nodes(2)
@@ -101,9 +70,9 @@ test "a second pass isn't redirected, however many of the moves have finished" (
       if cluster.message_count() > 0 { cluster.deliver(rng.below(cluster.message_count())) }
     }
 
-    expect finds_shots(edit cluster, edit client, 0, 60)
+    expect finds_shots(edit cluster, edit client, 60)
     redirects = client.redirects
-    expect finds_shots(edit cluster, edit client, 0, 60) and client.redirects == redirects
+    expect finds_shots(edit cluster, edit client, 60) and client.redirects == redirects
   }
 }
 
@@ -112,7 +81,7 @@ test "a second pass isn't redirected, however many of the moves have finished" (
 test "a repeated batch isn't redirected, though a guess was only right by luck" {
   var rng = random.new(each(105, 1200, 1692))
   var cluster = Cluster.new(rng.bytes(16), nodes: 5, size_limit: 2), client = cluster.open(1)
-  create_shots(edit cluster, 0, 100)
+  fill_folder(edit cluster, 1, 100)
   cluster.add_nodes(3)
   cluster.settle()
 
@@ -128,13 +97,14 @@ test "only a move's second round refuses changes, and only while the network is 
   cluster.pause_network()
   cluster.add_nodes(99)
   cluster.deliver(0)
-  create_shots(edit cluster, 3, 4)
+  var writer = cluster.open(1)
+  create_shots(edit cluster, edit writer, 3, 4)
   cluster.deliver(0)
 
   expect cluster.partitions(1) is [moving] and moving.is_moving and moving.node == 0
   expect cluster.create(edit client, shot(4), 4) fails :busy
   expect cluster.remove(edit client, shot(0)) fails :busy
-  expect finds_shots(edit cluster, edit client, 0, 4)
+  expect finds_shots(edit cluster, edit client, 4)
   expect cluster.list(edit client).entries.size == 4
 
   cluster.lose(0)
@@ -146,7 +116,7 @@ test "only a move's second round refuses changes, and only while the network is 
 test "requests alone finish the moves" {
   var cluster = settled_cluster(nodes: 2, shots: 1000), client = cluster.open(1)
   cluster.add_nodes(2)
-  expect finds_shots(edit cluster, edit client, 0, 3)
+  expect finds_shots(edit cluster, edit client, 3)
   expect cluster.message_count() == 0 and nodes_with_names(cluster) == 4
 }
 
@@ -222,11 +192,11 @@ test "a reader that hears a little of each addition ends up with a full map" {
   for added in [1, 4, 9] {
     cluster.add_nodes(added)
     cluster.settle()
-    expect finds_shots(edit cluster, edit reader, 0, 3)
+    expect finds_shots(edit cluster, edit reader, 3)
   }
 
   for _ in 0..2 {
-    expect finds_shots(edit cluster, edit reader, 0, 20_000)
+    expect finds_shots(edit cluster, edit reader, 20_000)
     expect (reader.redirects, reader.known_splits(), reader.map_size()) == (11, 258, 352)
   }
 }

@@ -1,17 +1,15 @@
 // Steps through splits by hand.
 import splitdir { Cluster }
+import ../test/support/shots { fill_folder, finds_shots, key }
 
 fn partition_counts(cluster: Cluster) -> List<Int> {
   [u64(1), 2, 3].map(folder => Int(cluster.partitions(folder).size))
 }
 
 test "positions count from the oldest, and requests to one folder recover another's lost message" {
-  var cluster = Cluster.new("0123456789abcdef", nodes: 8)
+  var cluster = Cluster.new(key, nodes: 8)
   cluster.pause_network()
-  for folder in [u64(1), 2, 3] {
-    var client = cluster.open(folder)
-    for n in 0..8001 { cluster.create(edit client, "shot-{n}.png", u64(n)) }
-  }
+  for folder in 1..=3 { fill_folder(edit cluster, folder, 8001) }
 
   expect cluster.message_count() == 3
   for position in [1, 2, 2] { cluster.deliver(position) }
@@ -23,6 +21,6 @@ test "positions count from the oldest, and requests to one folder recover anothe
 
   cluster.resume_network()
   var reader = cluster.open(2)
-  for n in 0..10 { expect cluster.lookup(edit reader, "shot-{n}.png") == u64(n) }
+  expect finds_shots(edit cluster, edit reader, 10)
   expect partition_counts(cluster) == [2, 2, 2]
 }

@@ -2,8 +2,8 @@
 // large folder.
 import random
 import splitdir { Client, Cluster }
-
-const key = "0123456789abcdef"
+import ../test/support/lister { Lister }
+import ../test/support/shots { create_shots, key }
 
 // Returns a new cluster with these names in folder 1, and that folder's client.
 fn folder_with(entries: [(Str, u64)]) -> (Cluster, Client) {
@@ -13,22 +13,17 @@ fn folder_with(entries: [(Str, u64)]) -> (Cluster, Client) {
 }
 
 // Returns a whole listing, sorted.
-fn listing(edit cluster: Cluster, folder: u64 = 1) -> List<(Text, u64)> {
-  var client = cluster.open(folder), entries = List<(Text, u64)>(), cursor: u64? = 0
-  while cursor is some(at) {
-    page = cluster.list(edit client, at)
-    for entry in page.entries { entries.push((entry.name.utf8_lossy(), entry.value)) }
-    cursor = page.next
-  }
-
-  entries.sorted()
+fn contents(edit cluster: Cluster, folder: u64 = 1) -> List<(Text, u64)> {
+  var lister = Lister { client: cluster.open(folder) }
+  _ = lister.read_rest(edit cluster)
+  lister.entries.map(entry => (entry.name.utf8_lossy(), entry.value)).sorted()
 }
 
 test "a renamed attachment has only its new name, and the old one can be used again" {
   var (cluster, client) = folder_with([("IMG_0042.png", 1001)])
   expect cluster.rename(edit client, "IMG_0042.png", "whiteboard.png") == 1001
   expect cluster.lookup(edit client, "IMG_0042.png") is none
-  expect listing(edit cluster) == [("whiteboard.png", 1001)]
+  expect contents(edit cluster) == [("whiteboard.png", 1001)]
 
   expect cluster.rename(edit client, "IMG_0042.png", "whiteboard.png") is none
   cluster.create(edit client, "IMG_0042.png", 1002)
@@ -42,7 +37,7 @@ test "a taken name, a missing name and the same name each change nothing" {
   expect cluster.rename(edit client, "missing", "b") is none
   expect cluster.rename(edit client, "missing", "missing") is none
   expect cluster.rename(edit client, "a", "a") == 1
-  expect listing(edit cluster) == [("a", 1), ("b", 2), ("c", 1)]
+  expect contents(edit cluster) == [("a", 1), ("b", 2), ("c", 1)]
 }
 
 test "a new name that's too long is refused before anything else" {
@@ -55,14 +50,14 @@ test "a new name that's too long is refused before anything else" {
   expect cluster.rename(edit client, too_long, too_long) fails :name_too_long
   expect cluster.rename(edit client, too_long, "b") is none
   expect cluster.rename(edit client, "a", longest) == 7
-  expect listing(edit cluster) == [(longest, 7)]
+  expect contents(edit cluster) == [(longest, 7)]
 }
 
 test "a change of case is a rename, and either name may be empty" {
   var (cluster, client) = folder_with([("cat.png", 0)])
   for (old_name, new_name) in [("cat.png", "Cat.png"), ("Cat.png", ""), ("", "cat.png")] {
     expect cluster.rename(edit client, old_name, new_name) == 0
-    expect listing(edit cluster) == [(new_name, 0)]
+    expect contents(edit cluster) == [(new_name, 0)]
   }
 }
 
@@ -72,14 +67,14 @@ test "a rename leaves other folders alone, and an unused one unused" {
   cluster.create(edit second, "a", 2)
   cluster.create(edit second, "b", 3)
   expect cluster.rename(edit client, "a", "b") == 1
-  expect listing(edit cluster, 2) == [("a", 2), ("b", 3)]
+  expect contents(edit cluster, 2) == [("a", 2), ("b", 3)]
   expect cluster.rename(edit third, "a", "b") is none
   expect cluster.partitions(3).is_empty()
 }
 
 test "a rename doesn't split a folder that's exactly at the limit" {
   var (cluster, client) = folder_with([])
-  for n in 0..8000 { cluster.create(edit client, "shot-{n}.png", u64(n)) }
+  create_shots(edit cluster, edit client, 0, 8000)
   if each(false, true) { cluster.pause_network() }
   expect cluster.rename(edit client, "shot-7.png", "whiteboard.png") == 7
   expect cluster.message_count() == 0

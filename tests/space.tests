@@ -1,6 +1,7 @@
 // Checks that the room a directory takes depends on the names that it has, and not on how it came
 // to have them.
 import splitdir { Cluster }
+import ../test/support/shots { key }
 
 // With its header, each name takes an eighth of a block.
 const name_size = 494
@@ -23,7 +24,7 @@ test "a settled partition has at most about twice the blocks that its names need
   size_limit: Limit,
   steps: List<Step>,
 ) {
-  var cluster = Cluster.new("0123456789abcdef", nodes, size_limit, max_depth: 6)
+  var cluster = Cluster.new(key, nodes, size_limit, max_depth: 6)
   var client = cluster.open(1)
   cluster.pause_network()
   for step in steps + [:settle] {
