@@ -114,7 +114,7 @@ These are proved of the real code, down to the bytes in the blocks. They hold ho
 - That a rename within a partition that's exactly at the limit doesn't split it, and that a rename in an unused folder leaves it with no partitions.
 - That a partition with no names also ends up where it belongs.
 - What `partitions`, `node_loads`, `redirects`, `known_splits` and `map_size` report, that a small folder has blocks on only one node, and that removals and renames free their space.
-- That load spreads evenly, that an addition moves about as much as that needs, and that maps stay small. test/millions.stet runs three million names, and test/growth.stet adds nodes under 1.5 million names and under 24,000 small folders.
+- That load spreads evenly, that an addition moves about as much as that needs, and that maps stay small. test/splitting.stet runs three million names, and test/growth.stet adds nodes under 1.5 million names and under 24,000 small folders.
 - The order of a timeout's messages.
 - What a redirect, a timeout and a delivery cost. Scripts in test/ time one job against another, both at the sizes above and in drawn cases.
 

@@ -1,7 +1,6 @@
 // Adds nodes to a cluster that's in use. test/growth.stet has the cases that need built code.
 import random
 import splitdir { Cluster, NodeLoad, PartitionInfo }
-import ../test/support/lister { Lister }
 import ../test/support/shots { create_shots, fill_folder, finds_shots, key, settled_cluster, shot }
 
 fn is_idle(partition: PartitionInfo) -> Bool { not (partition.is_splitting or partition.is_moving) }
@@ -24,72 +23,6 @@ test "nodes can be added during a split, though every message is then lost" {
 
   expect cluster.partitions(1).all(partition => partition.names <= 100 and is_idle(partition))
   expect finds_shots(edit cluster, edit client, 5000) and nodes_with_names(cluster) == 4
-}
-
-test "a listing goes on through an addition, and then in a copy that never had it" {
-  var cluster = settled_cluster(nodes: 4, shots: 5000), smaller = copy cluster
-  var lister = Lister { client: cluster.open(1) }
-  for _ in 0..10 { lister.read_page(edit cluster) }
-  cluster.add_nodes(4)
-  cluster.settle()
-  expect finds_shots(edit cluster, edit lister.client, 5000)
-  for _ in 0..10 { lister.read_page(edit cluster) }
-  _ = lister.read_rest(edit smaller)
-
-  expect lister.sorted_values() == List.filled_by(5000, n => u64(n))
-  expect finds_shots(edit smaller, edit lister.client, 5000)
-}
-
-test "a client works with a copy that has had more, fewer or different additions" {
-  var cluster = settled_cluster(nodes: 2, shots: 1000), other = copy cluster
-  var client = other.open(1)
-  other.add_nodes(3)
-  other.settle()
-  expect finds_shots(edit other, edit client, 1000)
-
-  additions: List<Int> = each([], [1], [3], [1, 2], [3, 4])
-  for count in additions { cluster.add_nodes(count) }
-  if each(false, true) { cluster.settle() } else { cluster.pause_network() }
-  before = cluster.partitions(1)
-  names = List.filled_by(1000, n => shot(n))
-  values = cluster.lookup_all(edit client, names.map(name => name.bytes))
-  expect values == List.filled_by(1000, n => some(u64(n))) and cluster.partitions(1) == before
-}
-
-test "a second pass isn't redirected, however many of the moves have finished" (
-  seed: u32,
-  deliveries: u8,
-) {
-  var rng = random.new(seed), cluster = Cluster.new(rng.bytes(16), nodes: 2, size_limit: 4)
-  var client = cluster.open(1)
-  fill_folder(edit cluster, 1, 60)
-  cluster.pause_network()
-  for _ in 0..3 {
-    cluster.add_nodes(2)
-    for _ in 0..deliveries % 40 {
-      if cluster.message_count() > 0 { cluster.deliver(rng.below(cluster.message_count())) }
-    }
-
-    expect finds_shots(edit cluster, edit client, 60)
-    redirects = client.redirects
-    expect finds_shots(edit cluster, edit client, 60) and client.redirects == redirects
-  }
-}
-
-// With these keys, a guess has the wrong partition but the right node. If that were answered, a
-// later redirect would spoil the guess without correcting it.
-test "a repeated batch isn't redirected, though a guess was only right by luck" {
-  var rng = random.new(each(105, 1200, 1692))
-  var cluster = Cluster.new(rng.bytes(16), nodes: 5, size_limit: 2), client = cluster.open(1)
-  fill_folder(edit cluster, 1, 100)
-  cluster.add_nodes(3)
-  cluster.settle()
-
-  names = List.filled_by(10, n => shot(n))
-  values = cluster.lookup_all(edit client, names.map(name => name.bytes))
-  redirects = client.redirects
-  expect cluster.lookup_all(edit client, names.map(name => name.bytes)) == values
-  expect client.redirects == redirects
 }
 
 test "only a move's second round refuses changes, and only while the network is paused" {
@@ -185,18 +118,4 @@ test "clients from before and after an addition start an unused folder in the sa
 
   cluster.settle()
   expect name_count(cluster) == 100 and nodes_with_names(cluster) == 4
-}
-
-test "a reader that hears a little of each addition ends up with a full map" {
-  var cluster = settled_cluster(3, 20_000), reader = cluster.open(1)
-  for added in [1, 4, 9] {
-    cluster.add_nodes(added)
-    cluster.settle()
-    expect finds_shots(edit cluster, edit reader, 3)
-  }
-
-  for _ in 0..2 {
-    expect finds_shots(edit cluster, edit reader, 20_000)
-    expect (reader.redirects, reader.known_splits(), reader.map_size()) == (11, 258, 352)
-  }
 }

@@ -1,6 +1,7 @@
-// Steps through splits by hand.
-import splitdir { Cluster }
-import ../test/support/shots { fill_folder, finds_shots, key }
+// Steps through splits and moves by hand, and checks the order of their messages.
+import random
+import splitdir { Cluster, messages_in_flight, unconfirmed_messages }
+import ../test/support/shots { fill_folder, finds_shots, key, shot }
 
 fn partition_counts(cluster: Cluster) -> List<Int> {
   [u64(1), 2, 3].map(folder => Int(cluster.partitions(folder).size))
@@ -23,4 +24,42 @@ test "positions count from the oldest, and requests to one folder recover anothe
   var reader = cluster.open(2)
   expect finds_shots(edit cluster, edit reader, 10)
   expect partition_counts(cluster) == [2, 2, 2]
+}
+
+test "messages keep their order, and a timeout repeats each one that's unconfirmed" (seed: u32) {
+  var rng = random.new(seed), cluster = Cluster.new(key, nodes: each(1, 3), size_limit: 2)
+  cluster.pause_network()
+  for n in 0..200 {
+    var client = cluster.open(u64(rng.below(5)))
+    cluster.create(edit client, shot(n), 0) catch :busy {}
+    if rng.below(50) == 0 { cluster.add_nodes(1) }
+    for _ in 0..3 { check_a_step(edit cluster, edit rng) }
+  }
+}
+
+fn check_a_step(edit cluster: Cluster, edit rng: random.Rng) {
+  var expected = messages_in_flight(cluster)
+  if expected.is_empty() or rng.below(40) == 0 {
+    expected.append(unconfirmed_messages(cluster))
+    cluster.time_out()
+  } else {
+    position = rng.below(expected.size)
+    match rng.below(8) {
+      0 => {
+        expected.push(expected[position])
+        cluster.duplicate(position)
+      }
+      1 => {
+        expected.remove(position)
+        cluster.lose(position)
+      }
+      else => {
+        expected.remove(position)
+        cluster.deliver(position)
+        expected.extend(messages_in_flight(cluster)[expected.size..])
+      }
+    }
+  }
+
+  expect messages_in_flight(cluster) == expected
 }

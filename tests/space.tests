@@ -1,7 +1,7 @@
 // Checks that the room a directory takes depends on the names that it has, and not on how it came
 // to have them.
 import splitdir { Cluster }
-import ../test/support/shots { key }
+import ../test/support/shots { create_shots, key, shot }
 
 // With its header, each name takes an eighth of a block.
 const name_size = 494
@@ -50,4 +50,16 @@ test "a settled partition has at most about twice the blocks that its names need
       }
     }
   }
+}
+
+test "names that are removed while they move leave no blocks on their new node" {
+  var cluster = Cluster.new(key, nodes: each(1, 4), size_limit: 100)
+  var client = cluster.open(1)
+  cluster.pause_network()
+  create_shots(edit cluster, edit client, 0, 5000)
+  for n in 0..5000 { expect cluster.remove(edit client, shot(n)) == u64(n) }
+  cluster.settle()
+
+  moved = cluster.partitions(1)[1]
+  expect moved.names == 0 and moved.blocks == 0
 }

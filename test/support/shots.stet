@@ -32,3 +32,13 @@ pub fn settled_cluster(nodes: Int, shots: Int) -> Cluster {
   cluster.settle()
   cluster
 }
+
+// Returns a paused cluster whose first split is in its second round, with shots 0 to 19.
+pub fn cluster_in_second_round() -> Cluster {
+  var cluster = Cluster.new(key, nodes: 2, size_limit: 10)
+  cluster.pause_network()
+  fill_folder(edit cluster, 1, 20)
+  cluster.deliver(0)
+  cluster.deliver(0)
+  cluster
+}

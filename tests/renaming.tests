@@ -1,9 +1,8 @@
-// Renames attachments. splitdir.tests has renames in a second round, and test/renames.stet has a
-// large folder.
+// Renames attachments. test/renaming.stet renames all of a large folder.
 import random
-import splitdir { Client, Cluster }
+import splitdir { Client, Cluster, Refusal, shot_in_half }
 import ../test/support/lister { Lister }
-import ../test/support/shots { create_shots, key }
+import ../test/support/shots { cluster_in_second_round, create_shots, key, shot }
 
 // Returns a new cluster with these names in folder 1, and that folder's client.
 fn folder_with(entries: [(Str, u64)]) -> (Cluster, Client) {
@@ -96,4 +95,45 @@ test "once a cluster has grown, a repeated rename isn't redirected" (seed: u32) 
     expect cluster.rename(edit client, "{n}", "0") fails :exists(0)
     expect client.redirects == redirects
   }
+}
+
+test "a rename is busy if either name is in a paused second round, and waits if it runs" {
+  var cluster = cluster_in_second_round()
+  var client = cluster.open(1)
+  is_old_leaving = each(false, true)
+  is_new_leaving = each(false, true)
+  old_name = shot(shot_in_half(client, is_old_leaving, 0))
+  new_name = shot(shot_in_half(client, is_new_leaving, 20))
+  value = try cluster.lookup(edit client, old_name)
+
+  if is_old_leaving or is_new_leaving {
+    before = cluster.node_loads()
+    for _ in 0..500 {
+      expect cluster.rename(edit client, old_name, new_name) fails :busy
+    }
+
+    expect cluster.node_loads() == before
+    expect cluster.lookup_all(edit client, [old_name.bytes, new_name.bytes]) == [value, none]
+    cluster.lose(0)
+    cluster.resume_network()
+  }
+
+  expect cluster.rename(edit client, old_name, new_name) == value
+  cluster.settle()
+  expect cluster.lookup_all(edit client, [old_name.bytes, new_name.bytes]) == [none, value]
+}
+
+test "a rename that would change nothing is answered in a paused second round" {
+  var cluster = cluster_in_second_round()
+  var client = cluster.open(1)
+  present = shot(shot_in_half(client, true, 0))
+  missing = shot(shot_in_half(client, true, 20))
+  other = shot(shot_in_half(client, false, 0))
+  value = try cluster.lookup(edit client, present)
+  other_value = try cluster.lookup(edit client, other)
+  expect cluster.rename(edit client, present, "x".repeat(4079)) fails :name_too_long
+  expect cluster.rename(edit client, missing, present) is none
+  expect cluster.rename(edit client, present, present) == value
+  expect cluster.rename(edit client, present, other) fails Refusal.exists(other_value)
+  expect cluster.rename(edit client, other, present) fails Refusal.exists(value)
 }
