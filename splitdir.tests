@@ -34,6 +34,22 @@ test "a name can be empty, or as long as fits in a block" {
   expect cluster.lookup(edit client, longest + "x") is none
 }
 
+test "a directory, a value and a cursor can be the largest number" {
+  largest = u64.max_value()
+  too_long = "x".repeat(4079)
+  var cluster = Cluster.new(key, nodes: 8), client = cluster.open(largest)
+  expect cluster.create_all(edit client, [(too_long.bytes, u64(1))]) is [some(:name_too_long)]
+  expect cluster.lookup(edit client, too_long) is none
+  expect cluster.remove(edit client, too_long) is none
+  expect cluster.partitions(largest).is_empty()
+  expect cluster.node_loads().all(load => load.blocks == 0)
+
+  cluster.create(edit client, "a", largest)
+  expect cluster.lookup(edit client, "a") == largest
+  expect cluster.list(edit client, largest) == Page { entries: [], next: none }
+  expect cluster.list(edit client, 0).entries is [only] and only.name == "a".bytes
+}
+
 test "calls on many names give what calls on one at a time do" (
   numbers: List<u8>,
   is_paused: Bool,
@@ -120,6 +136,13 @@ test "three clients race to create the same names during splits, and each name h
 
 pub fn nodes_with_a_share(cluster: Cluster) -> Int {
   cluster.nodes.members.count(member => not member.shares.is_empty())
+}
+
+// Returns the id of the partition whose range has a name.
+pub fn partition_of(cluster: Cluster, client: Client, name: [u8]) -> Int? {
+  hash = client.hash(name)
+  cluster.partitions(client.directory)
+    .first_where(info => hash % (u64(1) << info.depth) == u64(info.id))?.id
 }
 
 // Returns the number of the first shot from `start` on that's in the half that a first split sends,

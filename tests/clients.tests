@@ -1,7 +1,7 @@
 // Checks what redirects teach a client, and what becomes of one from another cluster.
 import random
 import sim
-import splitdir { Cluster, nodes_with_a_share }
+import splitdir { Cluster, nodes_with_a_share, partition_of }
 import tasks
 import ../test/support/shots {
   cluster_in_second_round, create_shots, fill_folder, finds_shots, key, settled_cluster, shot,
@@ -25,6 +25,20 @@ test "a second pass isn't redirected, however many of the moves have finished" (
     redirects = client.redirects
     expect finds_shots(edit cluster, edit client, 60) and client.redirects == redirects
   }
+}
+
+test "a guess that has only the right node is answered until nodes are added" {
+  var cluster = settled_cluster(nodes: 3, shots: 2000), early = cluster.open(1)
+  expect cluster.partitions(1).size == 32 and partition_of(cluster, early, shot(0)) == 12
+  expect [0, 12].all(id => cluster.partitions(1)[id].node == 2)
+  expect cluster.lookup(edit early, shot(0)) == 0
+  expect early.redirects == 0 and early.known_splits() == 0
+
+  cluster.add_nodes(1)
+  cluster.settle()
+  var late = cluster.open(1)
+  expect [0, 12].all(id => cluster.partitions(1)[id].node == 2)
+  expect cluster.lookup(edit late, shot(0)) == 0 and late.redirects == 1
 }
 
 // With these keys, a guess has the wrong partition but the right node. If that were answered, a

@@ -1,6 +1,7 @@
 // Adds nodes to a cluster that's in use. test/growth.stet has the cases that need built code.
 import random
 import splitdir { Cluster, NodeLoad, PartitionInfo }
+import ../test/support/lister { Lister }
 import ../test/support/shots { create_shots, fill_folder, finds_shots, key, settled_cluster, shot }
 
 fn is_idle(partition: PartitionInfo) -> Bool { not (partition.is_splitting or partition.is_moving) }
@@ -118,4 +119,31 @@ test "clients from before and after an addition start an unused folder in the sa
 
   cluster.settle()
   expect name_count(cluster) == 100 and nodes_with_names(cluster) == 4
+}
+
+test "a folder that may not split moves whole, and its map stays empty" {
+  var cluster = Cluster.new(key, nodes: 1, size_limit: 1, max_depth: 0)
+  fill_folder(edit cluster, 1, 500)
+  cluster.settle()
+  expect cluster.partitions(1) is [only] and only.node == 0
+
+  cluster.add_nodes(7)
+  cluster.settle()
+  expect cluster.partitions(1) is [moved] and moved.node == 2 and moved.names == 500
+  var client = cluster.open(1)
+  expect finds_shots(edit cluster, edit client, 500)
+  expect client.redirects == 1 and client.map_size() == 0
+}
+
+test "an emptied folder keeps its partitions, and they move too" {
+  var cluster = settled_cluster(nodes: 2, shots: 1000), client = cluster.open(1)
+  for n in 0..1000 { expect cluster.remove(edit client, shot(n)) == u64(n) }
+  cluster.add_nodes(2)
+  cluster.settle()
+
+  partitions = cluster.partitions(1)
+  expect partitions.size == 16
+  expect [0, 1, 2, 3].map(node => partitions.count(held => held.node == node)) == [3, 7, 2, 4]
+  var lister = Lister { client }
+  expect lister.read_rest(edit cluster) == 16 and lister.entries.is_empty()
 }

@@ -1,7 +1,7 @@
 // Steps through splits and moves by hand, and checks the order of their messages.
 import random
 import splitdir { Cluster, messages_in_flight, unconfirmed_messages }
-import ../test/support/shots { fill_folder, finds_shots, key, shot }
+import ../test/support/shots { create_shots, fill_folder, finds_shots, key, shot }
 
 fn partition_counts(cluster: Cluster) -> List<Int> {
   [u64(1), 2, 3].map(folder => Int(cluster.partitions(folder).size))
@@ -24,6 +24,38 @@ test "positions count from the oldest, and requests to one folder recover anothe
   var reader = cluster.open(2)
   expect finds_shots(edit cluster, edit reader, 10)
   expect partition_counts(cluster) == [2, 2, 2]
+}
+
+test "settling finishes the splits that are due, and leaves the network paused" {
+  var cluster = Cluster.new(key, nodes: 8, size_limit: 100), client = cluster.open(1)
+  cluster.pause_network()
+  create_shots(edit cluster, edit client, 0, 101)
+  cluster.settle()
+  expect cluster.partitions(1).size == 2
+
+  create_shots(edit cluster, edit client, 101, 1000)
+  expect cluster.partitions(1).map(half => (Int(half.names), half.is_splitting))
+    == [(499, true), (501, true)]
+  expect cluster.message_count() == 2
+  cluster.settle()
+  expect cluster.partitions(1).size == 16
+}
+
+test "a timeout goes by the order that folders reached a node, and not that of their splits" {
+  var cluster = Cluster.new(key, nodes: 1, size_limit: 10), client = cluster.open(3)
+  cluster.pause_network()
+  create_shots(edit cluster, edit client, 0, 10)
+  for folder in 1..=2 { fill_folder(edit cluster, folder, 11) }
+  create_shots(edit cluster, edit client, 10, 11)
+  for _ in 0..3 { cluster.lose(0) }
+  expect cluster.message_count() == 0
+  cluster.time_out()
+  expect cluster.message_count() == 3
+
+  for expected in [[1, 1, 1], [1, 1, 1], [1, 1, 1], [1, 1, 2], [2, 1, 2], [2, 2, 2]] {
+    cluster.deliver(0)
+    expect partition_counts(cluster) == expected
+  }
 }
 
 test "messages keep their order, and a timeout repeats each one that's unconfirmed" (seed: u32) {

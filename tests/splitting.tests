@@ -88,3 +88,17 @@ test "a client's request opens a partition whose handover was lost" {
   expect finds_shots(edit cluster, edit client, 20)
   expect client.redirects == 1 and client.known_splits() == 1
 }
+
+test "each request takes a split a step further, and an empty batch doesn't" {
+  var cluster = Cluster.new(key, nodes: 8), client = cluster.open(1)
+  create_shots(edit cluster, edit client, 0, 8001)
+  expect cluster.message_count() == 1
+  expect cluster.create_all(edit client, []).is_empty()
+  expect cluster.lookup_all(edit client, []).is_empty()
+  expect cluster.partitions(1).size == 1 and cluster.message_count() == 1
+
+  for (partitions, messages) in [(1, 1), (2, 1), (2, 0)] {
+    expect cluster.lookup(edit client, shot(0)) == 0
+    expect cluster.partitions(1).size == partitions and cluster.message_count() == messages
+  }
+}
