@@ -64,22 +64,22 @@ Refusal is Shown {
 
 // The nodes, and the messages that are on their way between them.
 pub type Cluster {
-  nodes: NodeSet,
+  node_set: NodeSet,
   in_flight: Messages = Messages(),
   is_paused: Bool = false,
   is_timeout_due: Bool = false,
 }
   // No message can do harm, however late or often it arrives.
-  claim every message in @in_flight { @nodes.allows(message) }
+  claim every message in @in_flight { @node_set.allows(message) }
   // No name is stored under the wrong hash, where a listing would show it and a lookup wouldn't.
-  claim every directory: DirectoryId { @nodes.spread(directory).has_true_hashes() }
+  claim every directory: DirectoryId { @node_set.spread(directory).has_true_hashes() }
   // No split or move is forgotten.
-  claim @nodes.is_placed()
-  claim @is_timeout_due or @nodes.is_driven_by(@in_flight)
+  claim @node_set.is_placed()
+  claim @is_timeout_due or @node_set.is_driven_by(@in_flight)
   // No split, move or addition, and no fault of the network, changes any name.
   claim every pub method except [create, create_all, remove, rename] { @has_names_of(old self) }
   // The other claims read the settings and the pause, so only the caller may choose those.
-  claim every pub method { @nodes.roster.layout == old @nodes.roster.layout }
+  claim every pub method { @node_set.roster.layout == old @node_set.roster.layout }
   claim every pub method except [pause_network, resume_network] { @is_paused == old @is_paused }
 
 // One user's view of one directory. It works with any cluster that was made with the same key and
@@ -120,26 +120,28 @@ pub fn Cluster.new(
 ) -> Cluster {
   require key.size == 16
 
-  claim result.nodes.roster.layout.key == key, result.nodes.roster.layout.node_count == nodes
-  claim result.nodes.roster.layout.size_limit == size_limit,
-    result.nodes.roster.layout.max_depth == max_depth
-  claim not result.is_paused, result.nodes.members.size == nodes
+  claim result.node_set.roster.layout.key == key, result.node_set.roster.layout.node_count == nodes
+  claim result.node_set.roster.layout.size_limit == size_limit,
+    result.node_set.roster.layout.max_depth == max_depth
+  claim not result.is_paused, result.node_set.members.size == nodes
   claim every directory: DirectoryId {
     every name: List<u8> { result.value_of(directory, name) is none }
   }
 
   var key_array = [u8(0); 16]
   key_array.copy_from(key)
-  shared = Layout { key: key_array, node_count: nodes, size_limit, max_depth }
-  Cluster { nodes: NodeSet.new(shared) }
+  layout = Layout { key: key_array, node_count: nodes, size_limit, max_depth }
+  Cluster { node_set: NodeSet.new(layout) }
 }
 
 // Returns a client that knows of no splits. Every directory exists, and starts out empty.
 pub fn Cluster.open(self, directory: DirectoryId) -> Client {
-  claim result.directory == directory, result.layout == @nodes.roster.layout, @is_true_map(result)
+  claim result.directory == directory,
+    result.layout == @node_set.roster.layout,
+    @is_true_map(result)
 
-  shared = @nodes.roster.layout
-  Client { layout: shared, directory, map: PlaceMap.new(shared, directory) }
+  layout = @node_set.roster.layout
+  Client { layout, directory, map: PlaceMap.new(layout, directory) }
 }
 
 // Adds a name with a value, such as a file's id. If the name is taken, the failure has its value.
@@ -324,16 +326,16 @@ pub fn Cluster.list(edit self, edit client: Client, cursor: u64 = 0) -> Page {
 // Adds empty nodes, numbered on from the last, and starts to move their share of each directory to
 // them. Like splits, the moves advance with each request. Clients learn of them by redirects.
 pub fn Cluster.add_nodes(edit self, count: Size) {
-  claim @nodes.members.size == old @nodes.members.size + count
+  claim @node_set.members.size == old @node_set.members.size + count
   claim count > 0 or identical(self, old self)
 
   // Each partition belongs where it did or on a new node, and all that begins is a move to one.
-  claim @nodes.roster.grew_from(old @nodes.roster)
+  claim @node_set.roster.grew_from(old @node_set.roster)
   claim every directory: DirectoryId {
-    is_only_sent_on((old @nodes).spread(directory), @nodes.spread(directory))
+    is_only_sent_on((old @node_set).spread(directory), @node_set.spread(directory))
   }
 
-  if count > 0 { @nodes.add_nodes(count, edit @in_flight) }
+  if count > 0 { @node_set.add_nodes(count, edit @in_flight) }
 }
 
 // Lets time pass until every split or move that's due has finished, even if the network is paused.
@@ -346,7 +348,7 @@ pub fn Cluster.settle(edit self) {
   prove every directory: DirectoryId {
     every id: PartitionId { @is_settled(directory, id) }
   } by {
-    nothing_is_due_when_all_is_quiet(@nodes.spread(directory), id)
+    nothing_is_due_when_all_is_quiet(@node_set.spread(directory), id)
   }
 }
 
@@ -369,15 +371,15 @@ pub fn Cluster.deliver(edit self, position: Size) {
   claim keeps_the_others(old @in_flight, position, @in_flight)
 
   message = @in_flight.remove(position)
-  @nodes.receive(message, edit @in_flight)
+  @node_set.receive(message, edit @in_flight)
   prove every directory: DirectoryId {
     every target: Place {
-      is_driven(@nodes.spread(directory), @in_flight, target) or @is_timeout_due
+      is_driven(@node_set.spread(directory), @in_flight, target) or @is_timeout_due
     }
   } by {
     a_delivery_leaves_it_driven(
-      (old @nodes).spread(directory),
-      @nodes.spread(directory),
+      (old @node_set).spread(directory),
+      @node_set.spread(directory),
       old @in_flight,
       position,
       @in_flight,
@@ -408,7 +410,7 @@ pub fn Cluster.lose(edit self, position: Size) {
 
 // Has each node repeat whatever it's waiting to have confirmed.
 pub fn Cluster.time_out(edit self) {
-  @nodes.resend(edit @in_flight)
+  @node_set.resend(edit @in_flight)
   @is_timeout_due = false
 }
 
@@ -416,16 +418,16 @@ pub fn Cluster.time_out(edit self) {
 // ids. It looks inside all the nodes at once, as only a simulation can, so it's for reports and
 // tests. A directory that has never had a name has none.
 pub fn Cluster.partitions(self, directory: DirectoryId) -> List<PartitionInfo> {
-  home = @nodes.roster.layout.home_of(directory)
-  if not @nodes.members[home].shares.has(directory) { return [] }
+  home = @node_set.roster.layout.home_of(directory)
+  if not @node_set.members[home].shares.has(directory) { return [] }
 
-  var map = PlaceMap.new(@nodes.roster.layout, directory)
-  for each_node in @nodes.members {
+  var map = PlaceMap.new(@node_set.roster.layout, directory)
+  for each_node in @node_set.members {
     if each_node.shares.get(directory) is some(share) { map.add_all(share.map) }
   }
 
   map.places().map(place => {
-    share = @nodes.members[place.node].shares.get(directory)
+    share = @node_set.members[place.node].shares.get(directory)
       else panic("a transfer only ends once its target has the names")
     partition = share.partition(place.id)
     PartitionInfo {
@@ -443,14 +445,14 @@ pub fn Cluster.partitions(self, directory: DirectoryId) -> List<PartitionInfo> {
 // Describes each node, in the order of their numbers. Like `partitions`, it's for reports and
 // tests.
 pub fn Cluster.node_loads(self) -> List<NodeLoad> {
-  @nodes.members.map(member => {
+  @node_set.members.map(member => {
     var load = NodeLoad { names: 0, blocks: 0 }
     for directory, share in member.shares {
       for id, partition in share.partitions {
         load.blocks += partition.block_count()
 
         // The names are this node's once they're given up, even if the handover is late.
-        if partition.is_open() or @nodes.handover(directory, share.here(id)) is not none {
+        if partition.is_open() or @node_set.handover(directory, share.here(id)) is not none {
           load.names += partition.size()
         }
       }
@@ -501,13 +503,13 @@ fn Cluster.try_create(
 // Has the nodes that the client is about to ask start loading what they'll need. It changes
 // nothing.
 fn Cluster.prefetch(self, client: Client, hashes: [u64]) {
-  require client.layout == @nodes.roster.layout
+  require client.layout == @node_set.roster.layout
 
   var wanted = List<(read Table, u64)>()
   wanted.reserve(hashes.size)
   for hash in hashes {
     guess = client.map.route(hash)
-    member = @nodes.members.get(guess.node) else continue
+    member = @node_set.members.get(guess.node) else continue
     share = member.shares.get(client.directory) else continue
     found = share.find_table(guess.id, hash) else continue
     found.prefetch_slot(hash)
@@ -531,28 +533,28 @@ fn Cluster.ask(edit self, edit client: Client, hash: u64, name: [u8], action: Ac
   claim result is :previous(_) | :page(_) or (result is :frozen and @is_paused)
   claim if result is :frozen { @is_held_up(client.directory, hash) }
   claim @has_respected_waits(old self, client.directory, hash, action, result)
-  claim client.layout == @nodes.roster.layout
+  claim client.layout == @node_set.roster.layout
   claim @keeps_client(old self, old client, client)
   claim terminates
 
   spec nowhere = Place { id: 0, node: 0 }
   spec var waiting_for = nowhere
   loop {
-    invariant @nodes.follows(old @nodes), @has_names_of(old self)
+    invariant @node_set.follows(old @node_set), @has_names_of(old self)
 
     // The client only learns, and what it last waited for is over or is still in its second round.
     invariant @keeps_client(old self, old client, client),
-      could_await(@nodes.spread(client.directory), hash, waiting_for)
+      could_await(@node_set.spread(client.directory), hash, waiting_for)
 
     // Each try drops a false map, moves the guess on, opens it, or gets further through a wait.
     decreases (
       Int(not @is_true_map(client)),
       (1 << 32) - client.map.guess(hash).id,
       Size.largest() - client.map.guess(hash).node,
-      Int(not @nodes.spread(client.directory).is_past_arrival(client.map.guess(hash))),
+      Int(not @node_set.spread(client.directory).is_past_arrival(client.map.guess(hash))),
       (1 << 32) - waiting_for.id,
       Size.largest() - waiting_for.node,
-      ticks_left(@nodes.spread(client.directory), @in_flight, waiting_for),
+      ticks_left(@node_set.spread(client.directory), @in_flight, waiting_for),
     )
 
     spec before = self
@@ -568,8 +570,12 @@ fn Cluster.ask(edit self, edit client: Client, hash: u64, name: [u8], action: Ac
       }
       :frozen => {
         if @is_paused { return reply }
-        proof a_wait_is_for_the_latest_transfer(@nodes.spread(client.directory), hash, waiting_for)
-        spec waiting_for = awaited(@nodes.spread(client.directory), hash)
+        proof a_wait_is_for_the_latest_transfer(
+          @node_set.spread(client.directory),
+          hash,
+          waiting_for,
+        )
+        spec waiting_for = awaited(@node_set.spread(client.directory), hash)
       }
     }
   }
@@ -590,7 +596,7 @@ fn Cluster.try_once(
   // its guess nearer to the owner.
   claim client.redirects == old client.redirects + Int(result is :redirect(_))
   claim if result is :redirect(_) {
-    spread = @nodes.spread(client.directory)
+    spread = @node_set.spread(client.directory)
     next_guess = client.map.guess(hash)
     not (old client.map).has_heard_of(next_guess)
       and guess.is_before(next_guess)
@@ -603,7 +609,7 @@ fn Cluster.try_once(
   claim if result is :frozen { @is_held_up(client.directory, hash) }
   claim @has_respected_waits(old self, client.directory, hash, action, result)
   claim @gets_further(old self, old client, client, guess, result),
-    client.layout == @nodes.roster.layout
+    client.layout == @node_set.roster.layout
 
   request = client.request(hash, name, action)
   reply = @send(client, request)
@@ -611,7 +617,7 @@ fn Cluster.try_once(
     :redirect(map) => client.learn(map)
     :not_open => @fetch_handover(edit client, request.guess)
     :frozen => {
-      proof a_wait_is_for_the_latest_transfer(@nodes.spread(client.directory), hash, Place {
+      proof a_wait_is_for_the_latest_transfer(@node_set.spread(client.directory), hash, Place {
         id: 0,
         node: 0,
       })
@@ -626,19 +632,19 @@ fn Cluster.try_once(
 // If there's none, the client heard of that place in another cluster, so it starts again with no
 // map.
 fn Cluster.fetch_handover(edit self, edit client: Client, guess: Place) {
-  proved require client.layout == @nodes.roster.layout
-  proved require not @nodes.spread(client.directory).is_past_arrival(guess)
-  claim @nodes.follows(old @nodes),
+  proved require client.layout == @node_set.roster.layout
+  proved require not @node_set.spread(client.directory).is_past_arrival(guess)
+  claim @node_set.follows(old @node_set),
     @has_names_of(old self),
     @keeps_waits(old self, client.directory)
-  claim if (old @nodes).spread(client.directory).leads_on(guess) {
-    @nodes.spread(client.directory).is_past_arrival(guess) and identical(client, old client)
+  claim if (old @node_set).spread(client.directory).leads_on(guess) {
+    @node_set.spread(client.directory).is_past_arrival(guess) and identical(client, old client)
   } else {
     @is_true_map(client)
   }
 
-  if @nodes.handover(client.directory, guess) is some(message) {
-    @nodes.receive(message, edit @in_flight)
+  if @node_set.handover(client.directory, guess) is some(message) {
+    @node_set.receive(message, edit @in_flight)
   } else {
     client.map = PlaceMap.new(client.layout, client.directory)
   }
@@ -646,31 +652,31 @@ fn Cluster.fetch_handover(edit self, edit client: Client, guess: Place) {
 
 // A request takes one tick, so transfers go on between calls, and between the tries of one call.
 fn Cluster.send(edit self, client: Client, request: Request) -> Reply {
-  require client.layout == @nodes.roster.layout
+  require client.layout == @node_set.roster.layout
   proved require request.directory == client.directory
   proved require request.action == :list or request.hash == client.hash(request.name)
   claim @has_answered(old self, request.directory, request.full_name(), request.action, result)
   claim @has_listed(request.directory, request.hash, result)
   claim @has_respected_waits(old self, request.directory, request.hash, request.action, result)
   claim result is :previous(_) | :page(_)
-    or is_true_reply(@nodes.spread(request.directory), request, result)
+    or is_true_reply(@node_set.spread(request.directory), request, result)
   claim if result is :frozen and not @is_paused {
-    @nodes.shortens_every_wait(old @nodes, old @in_flight, @in_flight)
+    @node_set.shortens_every_wait(old @node_set, old @in_flight, @in_flight)
   }
 
   if not @is_quiet() and not @is_paused { @tick() }
-  @nodes.answer(request, edit @in_flight)
+  @node_set.answer(request, edit @in_flight)
 }
 
 fn Cluster.is_quiet(self) -> Bool { @in_flight.is_empty() and not @is_timeout_due }
 
 // Delivers the messages that are in flight. Any that they lead to wait for the next tick.
 fn Cluster.tick(edit self) {
-  claim @nodes.follows(old @nodes), @has_names_of(old self)
-  claim @nodes.shortens_every_wait(old @nodes, old @in_flight, @in_flight)
+  claim @node_set.follows(old @node_set), @has_names_of(old self)
+  claim @node_set.shortens_every_wait(old @node_set, old @in_flight, @in_flight)
 
   if @is_timeout_due { @time_out() }
-  @in_flight = @nodes.receive_all(replace(edit @in_flight, Messages()))
+  @in_flight = @node_set.receive_all(replace(edit @in_flight, Messages()))
 }
 
 fn Client.hash(self, name: [u8]) -> u64 { @layout.hash(@directory, name) }
@@ -690,13 +696,13 @@ fn Client.learn(edit self, map: PlaceMap) {
 
 // A name's value, going by the records in the blocks of the one partition that has it.
 pub spec fn Cluster.value_of(self, directory: DirectoryId, name: [u8]) -> u64? {
-  @nodes.spread(directory)
-    .value_of(Name { hash: @nodes.roster.layout.hash(directory, name), bytes: name })
+  @node_set.spread(directory)
+    .value_of(Name { hash: @node_set.roster.layout.hash(directory, name), bytes: name })
 }
 
 // No name in any directory has been added, lost or given another value.
 pub spec fn Cluster.has_names_of(self, was: Cluster) -> Bool {
-  @nodes.roster.layout == was.nodes.roster.layout and @nodes.has_names_of(was.nodes)
+  @node_set.roster.layout == was.node_set.roster.layout and @node_set.has_names_of(was.node_set)
 }
 
 // The client is for the same directory, and has forgotten nothing, unless its map was false.
@@ -711,12 +717,12 @@ spec fn Cluster.keeps_client(self, was: Cluster, before: Client, client: Client)
 
 // Whether this hash is in the range that some transfer is sending, in its second round.
 spec fn Cluster.is_held_up(self, directory: DirectoryId, hash: u64) -> Bool {
-  is_held_up(@nodes.spread(directory), hash)
+  is_held_up(@node_set.spread(directory), hash)
 }
 
 // If the network is paused, the same names are held up as before.
 spec fn Cluster.keeps_waits(self, was: Cluster, directory: DirectoryId) -> Bool {
-  not was.is_paused or has_same_waits(was.nodes.spread(directory), @nodes.spread(directory))
+  not was.is_paused or has_same_waits(was.node_set.spread(directory), @node_set.spread(directory))
 }
 
 spec fn Cluster.can_refuse(self, directory: DirectoryId, name: [u8], refusal: Refusal) -> Bool {
@@ -772,12 +778,12 @@ spec fn Cluster.lets_the_first_win(
 }
 
 spec fn Cluster.is_settled(self, directory: DirectoryId, id: PartitionId) -> Bool {
-  partition = @nodes.spread(directory).partition(id) else return true
+  partition = @node_set.spread(directory).partition(id) else return true
   not partition.is_sending()
     and (partition.name_count() == 0
-      or @nodes.spread(directory).holder(id) == @nodes.roster.target(directory, id))
-    and (partition.name_count() <= @nodes.roster.layout.size_limit
-      or partition.range.depth >= @nodes.roster.layout.max_depth)
+      or @node_set.spread(directory).holder(id) == @node_set.roster.target(directory, id))
+    and (partition.name_count() <= @node_set.roster.layout.size_limit
+      or partition.range.depth >= @node_set.roster.layout.max_depth)
 }
 
 // This name now has this value, and every other is as it was.

@@ -135,7 +135,7 @@ test "three clients race to create the same names during splits, and each name h
 // The rest of this file lets those in tests/ see what no public call shows.
 
 pub fn nodes_with_a_share(cluster: Cluster) -> Int {
-  cluster.nodes.members.count(member => not member.shares.is_empty())
+  cluster.node_set.members.count(member => not member.shares.is_empty())
 }
 
 // Returns the id of the partition whose range has a name.
@@ -163,7 +163,7 @@ pub fn messages_in_flight(cluster: Cluster) -> List<Label> {
 // What a timeout should send, found by looking at every partition.
 pub fn unconfirmed_messages(cluster: Cluster) -> List<Label> {
   var labels = List<Label>()
-  for member in cluster.nodes.members {
+  for member in cluster.node_set.members {
     for directory, share in member.shares {
       for id, held in share.partitions {
         if held.destination() is some(target) { labels.push((directory, target, target.node)) }

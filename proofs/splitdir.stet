@@ -9,17 +9,23 @@ spec fn Cluster.has_answered(
   action: Action,
   reply: Reply,
 ) -> Bool {
-  @nodes.follows(was.nodes)
+  @node_set.follows(was.node_set)
     and @is_paused == was.is_paused
-    and has_applied(was.nodes.spread(directory), @nodes.spread(directory), name, action, reply)
+    and has_applied(
+      was.node_set.spread(directory),
+      @node_set.spread(directory),
+      name,
+      action,
+      reply,
+    )
     and (if reply is :previous(value) {
-      value == was.nodes.spread(directory).value_of(name)
+      value == was.node_set.spread(directory).value_of(name)
     } else {
       true
     })
     and (reply is not :frozen or action.is_change())
     and every other: DirectoryId {
-      other == directory or has_same_names(was.nodes.spread(other), @nodes.spread(other))
+      other == directory or has_same_names(was.node_set.spread(other), @node_set.spread(other))
     }
 }
 
@@ -50,7 +56,7 @@ proof fn only_that_name_changed(
   require now.has_answered(
     was,
     directory,
-    Name { hash: was.nodes.roster.layout.hash(directory, name), bytes: name },
+    Name { hash: was.node_set.roster.layout.hash(directory, name), bytes: name },
     action,
     reply,
   )
@@ -65,12 +71,12 @@ proof fn only_that_name_changed(
 
 spec fn Cluster.has_listed(self, directory: DirectoryId, hash: u64, reply: Reply) -> Bool {
   :page(page) = reply else return true
-  is_true_page(@nodes.spread(directory), hash.reverse_bits(), page)
+  is_true_page(@node_set.spread(directory), hash.reverse_bits(), page)
 }
 
 // Every place that the client knows of leads to its partition in this cluster.
 spec fn Cluster.is_true_map(self, client: Client) -> Bool {
-  @nodes.spread(client.directory).is_true_map(client.map)
+  @node_set.spread(client.directory).is_true_map(client.map)
 }
 
 spec fn Cluster.gets_further(
@@ -83,11 +89,11 @@ spec fn Cluster.gets_further(
 ) -> Bool {
   if was.is_true_map(before) and not @is_true_map(client) { return false }
   match reply {
-    :not_open => not was.nodes.spread(client.directory).is_past_arrival(guess)
-      and ((identical(client, before) and @nodes.spread(client.directory).is_past_arrival(guess))
+    :not_open => not was.node_set.spread(client.directory).is_past_arrival(guess)
+      and ((identical(client, before) and @node_set.spread(client.directory).is_past_arrival(guess))
         or (@is_true_map(client) and not was.is_true_map(before)))
     :frozen => identical(client, before)
-      and (@is_paused or @nodes.shortens_every_wait(was.nodes, was.in_flight, @in_flight))
+      and (@is_paused or @node_set.shortens_every_wait(was.node_set, was.in_flight, @in_flight))
     :previous(_) | :page(_) | :redirect(_) => true
   }
 }
@@ -102,11 +108,11 @@ proof fn a_try_gets_nearer(
   target: Place,
 ) {
   spec guess = before.map.guess(hash)
-  spec was_open = was.nodes.spread(client.directory).is_past_arrival(guess)
-  spec is_open = now.nodes.spread(client.directory).is_past_arrival(guess)
+  spec was_open = was.node_set.spread(client.directory).is_past_arrival(guess)
+  spec is_open = now.node_set.spread(client.directory).is_past_arrival(guess)
 
-  require now.nodes.follows(was.nodes), now.gets_further(was, before, client, guess, reply)
-  require could_await(was.nodes.spread(client.directory), hash, target)
+  require now.node_set.follows(was.node_set), now.gets_further(was, before, client, guess, reply)
+  require could_await(was.node_set.spread(client.directory), hash, target)
 
   claim now.is_true_map(client) or not was.is_true_map(before), is_open or not was_open
   claim if reply is :frozen { client.map.guess(hash) == guess }
@@ -116,9 +122,9 @@ proof fn a_try_gets_nearer(
 
   claim if reply is :frozen
       and not now.is_paused
-      and is_in_second_round(now.nodes.spread(client.directory), target) {
-    ticks_left(now.nodes.spread(client.directory), now.in_flight, target)
-      < ticks_left(was.nodes.spread(client.directory), was.in_flight, target)
+      and is_in_second_round(now.node_set.spread(client.directory), target) {
+    ticks_left(now.node_set.spread(client.directory), now.in_flight, target)
+      < ticks_left(was.node_set.spread(client.directory), was.in_flight, target)
   }
 }
 
@@ -128,12 +134,12 @@ proof fn a_page_has_what_lookups_find(
   cursor: u64,
   page: Page,
 ) {
-  require is_true_page(cluster.nodes.spread(directory), cursor, page)
+  require is_true_page(cluster.node_set.spread(directory), cursor, page)
 
-  spec shared = cluster.nodes.roster.layout
+  spec layout = cluster.node_set.roster.layout
   claim every name: List<u8> {
     page.value_of(name)
-      == if page.spans(cursor, shared.hash(directory, name)) {
+      == if page.spans(cursor, layout.hash(directory, name)) {
         cluster.value_of(directory, name)
       } else {
         none

@@ -34,7 +34,7 @@ spec fn is_sent_on(was: Spread, now: Spread, id: PartitionId) -> Bool {
 }
 
 // There are more nodes, and nothing else has happened.
-pub spec fn has_grown(was: Spread, now: Spread) -> Bool {
+pub spec fn has_only_added_nodes(was: Spread, now: Spread) -> Bool {
   now.roster.grew_from(was.roster)
     and now.directory == was.directory
     and is_safe_step(was, now)
@@ -49,7 +49,7 @@ pub proof fn growing_is_safe(was: Spread, now: Spread) {
   require every number in 0..was.shares.size { identical(now.shares[number], was.shares[number]) }
   require every number in was.shares.size..now.shares.size { now.is_new(number) }
 
-  claim has_grown(was, now)
+  claim has_only_added_nodes(was, now)
 
   all_basics(was)
   prove was.roster.target(was.directory, 0) < was.shares.size
@@ -88,7 +88,10 @@ pub proof fn beginning_moves_is_safe(was: Spread, now: Spread, number: Size) {
 }
 
 pub proof fn an_addition_only_sends_on(was: Spread, grown: Spread, now: Spread) {
-  require was.is_sound(), was.is_placed(), has_grown(was, grown), now.roster == grown.roster
+  require was.is_sound(),
+    was.is_placed(),
+    has_only_added_nodes(was, grown),
+    now.roster == grown.roster
   require every number in 0..now.shares.size {
     now.shares[number].has_only_begun_moves(grown.shares[number], now.roster)
   }

@@ -58,33 +58,33 @@ pub fn Node.new(layout: Layout, number: Size) -> Node {
   Node { layout, number, shares: Map() }
 }
 
-pub fn Node.answer(edit self, request: Request, nodes: Roster, edit outbox: Messages) -> Reply {
+pub fn Node.answer(edit self, request: Request, roster: Roster, edit outbox: Messages) -> Reply {
   spec was = (old self).share_of(request.directory)
   claim @changes_only(old self, request.directory)
-  claim if was.is_sound(nodes) {
-    @share_of(request.directory).follows(was, nodes, old outbox, outbox)
+  claim if was.is_sound(roster) {
+    @share_of(request.directory).follows(was, roster, old outbox, outbox)
   }
 
-  claim if was.is_sound(nodes) {
-    @share_of(request.directory).has_answered(was, nodes, request, result)
+  claim if was.is_sound(roster) {
+    @share_of(request.directory).has_answered(was, roster, request, result)
   }
 
-  claim if was.is_sound(nodes) and (old self).knows_what_waits() { @knows_what_waits() }
+  claim if was.is_sound(roster) and (old self).knows_what_waits() { @knows_what_waits() }
 
   sent = outbox.size
   reply = if edit @shares.get(request.directory) is some(share) {
-    share.answer(request, nodes, edit outbox)
+    share.answer(request, roster, edit outbox)
   } else {
-    @answer_unused(request, nodes, edit outbox)
+    @answer_unused(request, roster, edit outbox)
   }
 
   spec now = @share_of(request.directory)
   prove @changes_only(old self, request.directory)
-  prove if was.is_sound(nodes) {
-    now.follows(was, nodes, old outbox, outbox) and now.has_answered(was, nodes, request, reply)
+  prove if was.is_sound(roster) {
+    now.follows(was, roster, old outbox, outbox) and now.has_answered(was, roster, request, reply)
   }
 
-  prove if was.is_sound(nodes) {
+  prove if was.is_sound(roster) {
     every id: PartitionId {
       now.is_waiting(id) == was.is_waiting(id)
         or (outbox.size > sent and id == outbox[sent].source.id)
@@ -97,30 +97,30 @@ pub fn Node.answer(edit self, request: Request, nodes: Roster, edit outbox: Mess
 }
 
 // A directory takes no room until a name is created in its first partition.
-fn Node.answer_unused(edit self, request: Request, nodes: Roster, edit outbox: Messages) -> Reply {
+fn Node.answer_unused(edit self, request: Request, roster: Roster, edit outbox: Messages) -> Reply {
   var unused = Share.new(@layout, request.directory, @number)
-  reply = unused.answer(request, nodes, edit outbox)
+  reply = unused.answer(request, roster, edit outbox)
   if request.action is :create(_) and reply is :previous(_) { @shares[request.directory] = unused }
   reply
 }
 
-pub fn Node.receive(edit self, take message: Message, nodes: Roster, edit outbox: Messages) {
+pub fn Node.receive(edit self, take message: Message, roster: Roster, edit outbox: Messages) {
   spec was = (old self).share_of(old message.directory)
   claim @changes_only(old self, message.directory)
-  claim if was.is_ready_for(message, nodes) {
+  claim if was.is_ready_for(message, roster) {
     now = @share_of(message.directory)
-    now.follows(was, nodes, old outbox, outbox) and now.has_received(was, message, outbox)
+    now.follows(was, roster, old outbox, outbox) and now.has_received(was, message, outbox)
   }
 
-  claim if was.is_ready_for(message, nodes) and (old self).knows_what_waits() {
+  claim if was.is_ready_for(message, roster) and (old self).knows_what_waits() {
     @knows_what_waits()
   }
 
   Message { directory, source, target, .. } = message
-  @share(directory).receive(message, nodes, edit outbox)
+  @share(directory).receive(message, roster, edit outbox)
   spec now = @share_of(directory)
   prove @changes_only(old self, directory)
-  prove if was.is_ready_for(old message, nodes) {
+  prove if was.is_ready_for(old message, roster) {
     every id: PartitionId {
       id == source.id or id == target.id or now.is_waiting(id) == was.is_waiting(id)
     }
@@ -137,19 +137,19 @@ pub fn Node.directories(self) -> List<DirectoryId> {
   @shares.keys()
 }
 
-pub fn Node.start_moves(edit self, directory: DirectoryId, nodes: Roster, edit outbox: Messages) {
+pub fn Node.start_moves(edit self, directory: DirectoryId, roster: Roster, edit outbox: Messages) {
   spec was = (old self).share_of(directory)
   claim @changes_only(old self, directory)
-  claim if was.is_sound(nodes) {
+  claim if was.is_sound(roster) {
     now = @share_of(directory)
-    now.follows(was, nodes, old outbox, outbox)
-      and now.has_only_begun_moves(was, nodes)
-      and now.is_all_placed(nodes)
+    now.follows(was, roster, old outbox, outbox)
+      and now.has_only_begun_moves(was, roster)
+      and now.is_all_placed(roster)
   }
 
-  claim if was.is_sound(nodes) and (old self).knows_what_waits() { @knows_what_waits() }
+  claim if was.is_sound(roster) and (old self).knows_what_waits() { @knows_what_waits() }
 
-  @share(directory).start_moves(nodes, edit outbox)
+  @share(directory).start_moves(roster, edit outbox)
   share = @shares[directory]
   for id, _ in share.partitions {
     invariant every folder: DirectoryId {

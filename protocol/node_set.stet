@@ -5,7 +5,8 @@ import ../routing/layout { DirectoryId, Layout, NodeCount, Place }
 import ../routing/roster { Roster }
 import ../storage/block { Name }
 import ./growth {
-  an_addition_only_sends_on, beginning_moves_is_safe, growing_is_safe, has_grown, is_only_sent_on,
+  an_addition_only_sends_on, beginning_moves_is_safe, growing_is_safe, has_only_added_nodes,
+  is_only_sent_on,
 }
 import ./listing { a_node_sends_a_true_page, is_true_page }
 import ./messages { Message, Messages, Reply, Request }
@@ -28,16 +29,16 @@ pub type NodeSet { pub readonly roster: Roster, pub readonly members: List<Node>
   // A timeout visits each partition that has a transfer under way, and no other.
   claim every member in @members { member.knows_what_waits() }
 
-spec fn spread_of(nodes: Roster, members: [Node], directory: DirectoryId) -> Spread {
+spec fn spread_of(roster: Roster, members: [Node], directory: DirectoryId) -> Spread {
   opaque
 
-  require members.size == nodes.node_count()
-  claim result.roster == nodes, result.directory == directory
+  require members.size == roster.node_count()
+  claim result.roster == roster, result.directory == directory
   claim every number in 0..members.size {
     identical(result.shares[number], members[number].share_of(directory))
   }
 
-  Spread { roster: nodes, directory, shares: members.map(member => member.share_of(directory)) }
+  Spread { roster, directory, shares: members.map(member => member.share_of(directory)) }
 }
 
 pub spec fn NodeSet.spread(self, directory: DirectoryId) -> Spread {
@@ -137,23 +138,25 @@ pub fn NodeSet.new(layout: Layout) -> NodeSet {
     every name: Name { result.spread(directory).value_of(name) is none }
   }
 
-  nodes = Roster.new(layout)
+  roster = Roster.new(layout)
   members = List.filled_by(layout.node_count, number => Node.new(layout, number))
   prove every directory: DirectoryId {
-    unused = spread_of(nodes, members, directory)
+    unused = spread_of(roster, members, directory)
     unused.is_sound() and every name: Name { unused.value_of(name) is none }
   } by {
-    an_unused_directory_is_sound(spread_of(nodes, members, directory))
+    an_unused_directory_is_sound(spread_of(roster, members, directory))
   }
 
   prove every directory: DirectoryId {
-    every target: Place { stage(spread_of(nodes, members, directory), target) is :idle }
+    every target: Place {
+      stage(spread_of(roster, members, directory), target) is :idle
+    }
   } by {
-    an_unused_directory_is_sound(spread_of(nodes, members, directory))
-    place_basics(spread_of(nodes, members, directory), target)
+    an_unused_directory_is_sound(spread_of(roster, members, directory))
+    place_basics(spread_of(roster, members, directory), target)
   }
 
-  NodeSet { roster: nodes, members }
+  NodeSet { roster, members }
 }
 
 // Adds empty nodes and tells the others, each of which starts its own moves.
@@ -186,7 +189,9 @@ pub fn NodeSet.add_nodes(edit self, count: NodeCount, edit outbox: Messages) {
 
 fn NodeSet.grow(edit self, count: NodeCount) {
   claim @members.size == old @members.size + count, @roster.grew_from(old @roster)
-  claim every directory: DirectoryId { has_grown((old self).spread(directory), @spread(directory)) }
+  claim every directory: DirectoryId {
+    has_only_added_nodes((old self).spread(directory), @spread(directory))
+  }
 
   first = @members.size
   added = List.filled_by(count, i => Node.new(@roster.layout, first + i))
@@ -194,7 +199,7 @@ fn NodeSet.grow(edit self, count: NodeCount) {
   @roster.add_nodes(count)
   prove every directory: DirectoryId {
     now = spread_of(@roster, @members, directory)
-    now.is_sound() and has_grown((old self).spread(directory), now)
+    now.is_sound() and has_only_added_nodes((old self).spread(directory), now)
   } by {
     growing_is_safe((old self).spread(directory), spread_of(@roster, @members, directory))
   }
@@ -440,34 +445,34 @@ proof fn going_on_adds_up(
   }
 }
 
-proof fn a_member_is_sound(nodes: NodeSet, number: Size) {
-  require number < nodes.members.size
+proof fn a_member_is_sound(node_set: NodeSet, number: Size) {
+  require number < node_set.members.size
 
   claim every directory: DirectoryId {
-    nodes.spread(directory).fits(nodes.members[number].share_of(directory), number)
+    node_set.spread(directory).fits(node_set.members[number].share_of(directory), number)
   }
 
   claim every message: Message {
-    if nodes.members[number].share_of(message.directory).could_send(message) {
-      nodes.allows(message)
+    if node_set.members[number].share_of(message.directory).could_send(message) {
+      node_set.allows(message)
     }
   } by {
     // What a node says of itself is true of the whole directory.
-    a_node_sends_what_is_allowed(nodes.spread(message.directory), number)
+    a_node_sends_what_is_allowed(node_set.spread(message.directory), number)
   }
 }
 
 proof fn other_directories_are_unchanged(
-  nodes: Roster,
+  roster: Roster,
   was: [Node],
   now: [Node],
   changed: DirectoryId,
 ) {
-  require was.size == nodes.node_count(), now.size == was.size
+  require was.size == roster.node_count(), now.size == was.size
   require every number in 0..was.size { now[number].changes_only(was[number], changed) }
 
   claim every directory: DirectoryId {
     directory == changed
-      or identical(spread_of(nodes, now, directory), spread_of(nodes, was, directory))
+      or identical(spread_of(roster, now, directory), spread_of(roster, was, directory))
   }
 }

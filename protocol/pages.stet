@@ -13,17 +13,17 @@ pub data Page { entries: List<Entry>, next: u64? }
 
 // A cursor is inside the range if it's from a copy of the cluster that has made more splits.
 pub fn page_of(holder: Partition, cursor: u64) -> Page {
-  claim every shared: Layout {
-    every directory: DirectoryId { is_page_of(result, holder, cursor, shared, directory) }
+  claim every layout: Layout {
+    every directory: DirectoryId { is_page_of(result, holder, cursor, layout, directory) }
   }
 
   records = holder.records_from(cursor)
   entries = records.map(record => Entry { name: record.name, value: record.value })
   page = Page { entries, next: holder.range.end() }
-  prove every shared: Layout {
-    every directory: DirectoryId { is_page_of(page, holder, cursor, shared, directory) }
+  prove every layout: Layout {
+    every directory: DirectoryId { is_page_of(page, holder, cursor, layout, directory) }
   } by {
-    hashes_can_be_left_out(page, records, shared, directory)
+    hashes_can_be_left_out(page, records, layout, directory)
   }
 
   page
@@ -52,10 +52,10 @@ pub spec fn Page.spans(self, cursor: u64, hash: u64) -> Bool {
   cursor <= position_of(hash) and if @next is some(end) { position_of(hash) < end } else { true }
 }
 
-pub spec fn has_true_hash(name: Name, shared: Layout, directory: DirectoryId) -> Bool {
+pub spec fn has_true_hash(name: Name, layout: Layout, directory: DirectoryId) -> Bool {
   opaque
 
-  name.bytes.size <= Size.max_items() and name.hash == shared.hash(directory, name.bytes)
+  name.bytes.size <= Size.max_items() and name.hash == layout.hash(directory, name.bytes)
 }
 
 // Whether a page has just this partition's names, from the cursor on. An entry has no hash, so that
@@ -64,18 +64,18 @@ pub spec fn is_page_of(
   page: Page,
   holder: Partition,
   cursor: u64,
-  shared: Layout,
+  layout: Layout,
   directory: DirectoryId,
 ) -> Bool {
   opaque
 
   has_true_hashes = every name: Name {
-    holder.value_of(name) is none or has_true_hash(name, shared, directory)
+    holder.value_of(name) is none or has_true_hash(name, layout, directory)
   }
 
   if not (holder.is_sound() and has_true_hashes) { return true }
   page.next == holder.range.end() and page.has_no_name_twice() and every name: Name {
-    if has_true_hash(name, shared, directory) {
+    if has_true_hash(name, layout, directory) {
       page.value_of(name.bytes)
         == if position_of(name.hash) >= cursor { holder.value_of(name) } else { none }
     }
@@ -85,7 +85,7 @@ pub spec fn is_page_of(
 proof fn hashes_can_be_left_out(
   page: Page,
   records: [Record],
-  shared: Layout,
+  layout: Layout,
   directory: DirectoryId,
 ) {
   require page.entries.size == records.size
@@ -94,9 +94,9 @@ proof fn hashes_can_be_left_out(
   }
 
   claim if are_distinct(records)
-      and every record in records { has_true_hash(record.full_name(), shared, directory) } {
+      and every record in records { has_true_hash(record.full_name(), layout, directory) } {
     page.has_no_name_twice() and every name: Name {
-      if has_true_hash(name, shared, directory) {
+      if has_true_hash(name, layout, directory) {
         page.value_of(name.bytes) == value_among(records, name)
       }
     }

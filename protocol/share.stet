@@ -35,16 +35,16 @@ pub fn Share.new(layout: Layout, directory: DirectoryId, node: Size) -> Share {
   share
 }
 
-pub fn Share.answer(edit self, request: Request, nodes: Roster, edit outbox: Messages) -> Reply {
+pub fn Share.answer(edit self, request: Request, roster: Roster, edit outbox: Messages) -> Reply {
   // A node that has the guessed partition open only redirects to a different one.
   claim if result is :redirect(map) and (old self).is_open(request.guess.id) {
     map.splits.knows(request.guess.id) and map.guess(request.hash).id != request.guess.id
   }
 
-  claim if (old self).is_sound(nodes) { @follows(old self, nodes, old outbox, outbox) }
-  claim if (old self).is_sound(nodes) { @has_answered(old self, nodes, request, result) }
+  claim if (old self).is_sound(roster) { @follows(old self, roster, old outbox, outbox) }
+  claim if (old self).is_sound(roster) { @has_answered(old self, roster, request, result) }
   claim request.action is :create(_) or identical(outbox, old outbox)
-  claim if (old self).is_sound(nodes) {
+  claim if (old self).is_sound(roster) {
     every id: PartitionId {
       @is_waiting(id) == (old self).is_waiting(id) or outbox.get(old outbox.size)?.source.id == id
     }
@@ -57,9 +57,9 @@ pub fn Share.answer(edit self, request: Request, nodes: Roster, edit outbox: Mes
 
   // Answering a guess that has only the right node teaches the client nothing, so a repeated batch
   // could still be redirected. Only a cluster that has never grown does that.
-  if id != request.guess.id and nodes.has_grown() { return @turn_away(request.guess.id) }
+  if id != request.guess.id and roster.has_grown() { return @turn_away(request.guess.id) }
 
-  proof if @is_sound(nodes) { a_node_knows_its_own(self, nodes, request.hash) }
+  proof if @is_sound(roster) { a_node_knows_its_own(self, roster, request.hash) }
   edit partition = @partitions.get(id) else return @turn_away(request.guess.id)
   if not partition.is_open() { return @turn_away(request.guess.id) }
   if request.action.is_change() and partition.is_frozen(request.hash) { return :frozen }
@@ -72,7 +72,7 @@ pub fn Share.answer(edit self, request: Request, nodes: Roster, edit outbox: Mes
 
       // An addition can't move a directory that's unused, so its first name starts any move.
       may_be_due = partition.size() == 1 or partition.is_due_to_split(@layout)
-      if may_be_due and @start_if_due(id, nodes) { @ship(id, edit outbox) }
+      if may_be_due and @start_if_due(id, roster) { @ship(id, edit outbox) }
       :previous(previous)
     }
   }
@@ -83,17 +83,17 @@ pub fn Share.find_table(self, guess: PartitionId, hash: u64) -> read Table? {
   (try @partitions.get(guess)).find_table(hash)
 }
 
-pub fn Share.receive(edit self, take message: Message, nodes: Roster, edit outbox: Messages) {
-  claim if (old self).is_ready_for(message, nodes) {
-    @follows(old self, nodes, old outbox, outbox) and @has_received(old self, message, outbox)
+pub fn Share.receive(edit self, take message: Message, roster: Roster, edit outbox: Messages) {
+  claim if (old self).is_ready_for(message, roster) {
+    @follows(old self, roster, old outbox, outbox) and @has_received(old self, message, outbox)
   }
 
   Message { source, target, body, .. } = take message
   match take body {
     :shipment(shipment, children) => @store(source, shipment, children, edit outbox)
-    :receipt(end) => @confirm(source, target, end, nodes, edit outbox)
+    :receipt(end) => @confirm(source, target, end, roster, edit outbox)
     :handed_over => if @source_of(target.id) is not none {
-      @open(target.id, nodes)
+      @open(target.id, roster)
       @ship(target.id, edit outbox)
     }
   }
@@ -101,45 +101,45 @@ pub fn Share.receive(edit self, take message: Message, nodes: Roster, edit outbo
 
 // Starts to move each open partition that now belongs on another node. One that's arriving or
 // sending is looked at when it has finished.
-pub fn Share.start_moves(edit self, nodes: Roster, edit outbox: Messages) {
-  claim if (old self).is_sound(nodes) {
-    @follows(old self, nodes, old outbox, outbox) and @has_only_begun_moves(old self, nodes)
+pub fn Share.start_moves(edit self, roster: Roster, edit outbox: Messages) {
+  claim if (old self).is_sound(roster) {
+    @follows(old self, roster, old outbox, outbox) and @has_only_begun_moves(old self, roster)
   }
 
-  claim if (old self).is_sound(nodes) { @is_all_placed(nodes) }
+  claim if (old self).is_sound(roster) { @is_all_placed(roster) }
 
   ids = @partitions.keys()
   for _done, id in ids {
     invariant @splits_only_what_is_large(old self)
 
     // The moves so far add up to one step.
-    invariant if (old self).is_sound(nodes) {
-      @follows(old self, nodes, old outbox, outbox) and @has_only_begun_moves(old self, nodes)
+    invariant if (old self).is_sound(roster) {
+      @follows(old self, roster, old outbox, outbox) and @has_only_begun_moves(old self, roster)
     }
 
-    invariant if (old self).is_sound(nodes) {
-      every i in 0.._done { @is_placed(ids[i], nodes) }
+    invariant if (old self).is_sound(roster) {
+      every i in 0.._done { @is_placed(ids[i], roster) }
     }
 
     spec earlier = self
     spec sent = outbox
-    @start_move(id, nodes, edit outbox)
-    proof if (old self).is_sound(nodes) {
-      moves_add_up(old self, earlier, self, nodes)
-      shipments_add_up(old self, earlier, self, nodes, old outbox, sent, outbox)
+    @start_move(id, roster, edit outbox)
+    proof if (old self).is_sound(roster) {
+      moves_add_up(old self, earlier, self, roster)
+      shipments_add_up(old self, earlier, self, roster, old outbox, sent, outbox)
     }
   }
 }
 
-fn Share.start_move(edit self, id: PartitionId, nodes: Roster, edit outbox: Messages) {
+fn Share.start_move(edit self, id: PartitionId, roster: Roster, edit outbox: Messages) {
   claim @splits_only_what_is_large(old self)
-  claim if (old self).is_sound(nodes) {
-    @follows(old self, nodes, old outbox, outbox)
-      and @has_only_begun_moves(old self, nodes)
-      and @is_placed(id, nodes)
+  claim if (old self).is_sound(roster) {
+    @follows(old self, roster, old outbox, outbox)
+      and @has_only_begun_moves(old self, roster)
+      and @is_placed(id, roster)
   }
 
-  if @partition(id).is_open() and @start_if_due(id, nodes) { @ship(id, edit outbox) }
+  if @partition(id).is_open() and @start_if_due(id, roster) { @ship(id, edit outbox) }
 }
 
 // Returns true if a partition is here, and is waiting for a receipt or a handover.
@@ -208,34 +208,34 @@ fn Share.confirm(
   source: Place,
   target: Place,
   end: Size,
-  nodes: Roster,
+  roster: Roster,
   edit outbox: Messages,
 ) {
   claim @splits_only_what_is_large(old self)
-  claim if (old self).is_sound(nodes) and (old self).can_confirm(source, target, end) {
-    @follows(old self, nodes, old outbox, outbox)
+  claim if (old self).is_sound(roster) and (old self).can_confirm(source, target, end) {
+    @follows(old self, roster, old outbox, outbox)
       and @has_confirmed(old self, source, target, end, outbox)
   }
 
   // The transfer is over, so its handover may have been lost.
   if @map.knows(target) { return @hand_over(source, target, edit outbox) }
 
-  spec was_ready = @is_sound(nodes) and @can_confirm(source, target, end)
+  spec was_ready = @is_sound(roster) and @can_confirm(source, target, end)
   match @partition(source.id).confirm(target, end) {
     :unchanged => {}
     :needs_second_round => {
       @ship(source.id, edit outbox)
-      proof if was_ready { a_second_round_follows(old self, self, source.id, nodes) }
+      proof if was_ready { a_second_round_follows(old self, self, source.id, roster) }
     }
     :moved => {
       @finish_move(source, target, edit outbox)
-      proof if was_ready { a_move_follows(old self, self, target, nodes) }
+      proof if was_ready { a_move_follows(old self, self, target, roster) }
     }
     :split => {
       spec halved = self
-      @finish_split(source, target, nodes, edit outbox)
+      @finish_split(source, target, roster, edit outbox)
       proof if was_ready {
-        a_split_follows(old self, halved, self, source.id, target, nodes)
+        a_split_follows(old self, halved, self, source.id, target, roster)
       }
     }
   }
@@ -246,27 +246,27 @@ fn Share.finish_split(
   edit self,
   parent: Place,
   child: Place,
-  nodes: Roster,
+  roster: Roster,
   edit outbox: Messages,
 ) {
   claim @splits_only_what_is_large(old self), @is_same_share(old self)
-  claim @has_given_up(old self, parent.id, child, nodes)
+  claim @has_given_up(old self, parent.id, child, roster)
   claim @has_sent(old outbox, outbox), @has_handed_over(outbox, child)
   claim @has_shipped(outbox, parent.id), child.node != @node or @has_shipped(outbox, child.id)
 
-  @give_up_half(parent.id, child, nodes)
+  @give_up_half(parent.id, child, roster)
   if child.node == @node { @ship(child.id, edit outbox) }
   @hand_over(parent, child, edit outbox)
   @ship(parent.id, edit outbox)
 }
 
 // This is the moment when the names change hands. A lone node hands them to itself.
-fn Share.give_up_half(edit self, parent: PartitionId, child: Place, nodes: Roster) {
+fn Share.give_up_half(edit self, parent: PartitionId, child: Place, roster: Roster) {
   claim @splits_only_what_is_large(old self), @is_same_share(old self)
-  claim @has_given_up(old self, parent, child, nodes)
+  claim @has_given_up(old self, parent, child, roster)
 
-  if child.node == @node { @open(child.id, nodes) } else { @map.add(child) }
-  _ = @start_if_due(parent, nodes)
+  if child.node == @node { @open(child.id, roster) } else { @map.add(child) }
+  _ = @start_if_due(parent, roster)
 }
 
 // Gives the whole partition up. All that stays here is the new place, in the map.
@@ -283,21 +283,21 @@ fn Share.finish_move(edit self, source: Place, target: Place, edit outbox: Messa
   @hand_over(source, target, edit outbox)
 }
 
-fn Share.open(edit self, id: PartitionId, nodes: Roster) {
+fn Share.open(edit self, id: PartitionId, roster: Roster) {
   claim @splits_only_what_is_large(old self)
   claim @is_same_share(old self), @changes_only(old self, id)
-  claim if (old self).is_whole(id, nodes) {
-    @map.has_gained(old @map, @here(id)) and @has_woken(old self, id, nodes)
+  claim if (old self).is_whole(id, roster) {
+    @map.has_gained(old @map, @here(id)) and @has_woken(old self, id, roster)
   }
 
   @map.add(@here(id))
   @partition(id).open()
-  _ = @start_if_due(id, nodes)
+  _ = @start_if_due(id, roster)
 }
 
 // Starts a move or a split if one is due, and returns true if it did. The caller then has to ship
 // it.
-fn Share.start_if_due(edit self, id: PartitionId, nodes: Roster) -> Bool {
+fn Share.start_if_due(edit self, id: PartitionId, roster: Roster) -> Bool {
   claim @splits_only_what_is_large(old self)
   claim @is_same_share(old self), identical(@map, old @map), @changes_only(old self, id)
   claim if result { (old self).destination(id) is none } else { identical(self, old self) }
@@ -305,20 +305,20 @@ fn Share.start_if_due(edit self, id: PartitionId, nodes: Roster) -> Bool {
     @destination(id)?.id == held.range.id
   }
 
-  claim if (old self).is_whole(id, nodes) and (old self).is_open(id) {
-    @has_woken(old self, id, nodes)
+  claim if (old self).is_whole(id, roster) and (old self).is_open(id) {
+    @has_woken(old self, id, roster)
   }
 
   edit partition = @partitions.get(id) else panic("a node only starts what it holds")
   if partition.is_sending() { return false }
 
   // Moving comes first, since the upper half may belong on the node that this one is leaving.
-  target = nodes.node_for(@directory, id)
+  target = roster.node_for(@directory, id)
   if target != @node {
     partition.start_move(target)
   } else if partition.is_due_to_split(@layout) {
-    proof halves_belong_apart(nodes, @directory, partition.range)
-    partition.start_split(nodes.node_for(@directory, partition.range.upper_half().id))
+    proof halves_belong_apart(roster, @directory, partition.range)
+    partition.start_split(roster.node_for(@directory, partition.range.upper_half().id))
   }
 
   partition.is_sending()

@@ -2,13 +2,13 @@ import ./messages { Action }
 
 // Two nodes' shares of one directory, and the messages between them. A number stands for a name,
 // its hash and its value.
-type Pair { nodes: Roster, shares: List<Share>, home: Size, in_flight: Messages = Messages() }
+type Pair { roster: Roster, shares: List<Share>, home: Size, in_flight: Messages = Messages() }
 
 // The directory is one name over its limit, so its odd names are on their way to partition 1.
 fn splitting_pair() -> Pair {
   small = Layout { key: [0; 16], node_count: 2, size_limit: 4, max_depth: 8 }
   var pair = Pair {
-    nodes: Roster.new(small),
+    roster: Roster.new(small),
     shares: List.filled_by(2, node => Share.new(small, 7, node)),
     home: small.home_of(7),
   }
@@ -21,7 +21,7 @@ fn splitting_pair() -> Pair {
   pair
 }
 
-fn Pair.place_of(self, id: PartitionId) -> Place { Place { id, node: @nodes.node_for(7, id) } }
+fn Pair.place_of(self, id: PartitionId) -> Place { Place { id, node: @roster.node_for(7, id) } }
 
 fn Pair.ask(edit self, id: PartitionId, action: Action, n: u64) -> Reply {
   @ask_at(@place_of(id), action, n)
@@ -29,7 +29,7 @@ fn Pair.ask(edit self, id: PartitionId, action: Action, n: u64) -> Reply {
 
 fn Pair.ask_at(edit self, guess: Place, action: Action, n: u64) -> Reply {
   request = Request { directory: 7, hash: n, name: "{n}", action, guess }
-  @shares[guess.node].answer(request, @nodes, edit @in_flight)
+  @shares[guess.node].answer(request, @roster, edit @in_flight)
 }
 
 fn Pair.handover(self) -> Message? { @shares[@home].handover(@place_of(0), @place_of(1)) }
@@ -37,7 +37,7 @@ fn Pair.handover(self) -> Message? { @shares[@home].handover(@place_of(0), @plac
 fn Pair.deliver(edit self, count: Int) {
   for _ in 0..count {
     message = @in_flight.remove(0)
-    @shares[message.node()].receive(message, @nodes, edit @in_flight)
+    @shares[message.node()].receive(message, @roster, edit @in_flight)
   }
 }
 
@@ -130,11 +130,11 @@ fn moving_pair() -> Pair {
   var pair = splitting_pair()
   pair.deliver(3)
   while pair.place_of(0).node == pair.home {
-    pair.nodes.add_nodes(1)
-    pair.shares.push(Share.new(pair.nodes.layout, 7, pair.shares.size))
+    pair.roster.add_nodes(1)
+    pair.shares.push(Share.new(pair.roster.layout, 7, pair.shares.size))
   }
 
-  pair.shares[pair.home].start_moves(pair.nodes, edit pair.in_flight)
+  pair.shares[pair.home].start_moves(pair.roster, edit pair.in_flight)
   pair
 }
 

@@ -22,13 +22,13 @@ pub type PlaceMap {
     @moves.number_of(id) <= if @splits.knows(id) { Size.largest() } else { 0 }
   }
 
-pub fn PlaceMap.new(shared: Layout, directory: DirectoryId) -> PlaceMap {
-  claim result.is_for(shared, directory)
+pub fn PlaceMap.new(layout: Layout, directory: DirectoryId) -> PlaceMap {
+  claim result.is_for(layout, directory)
   claim every id: PartitionId {
-    result.last_node(id) == if id == 0 { first_node(shared, directory, 0) } else { -1 }
+    result.last_node(id) == if id == 0 { first_node(layout, directory, 0) } else { -1 }
   }
 
-  PlaceMap { home: shared.home_of(directory), node_count: shared.node_count }
+  PlaceMap { home: layout.home_of(directory), node_count: layout.node_count }
 }
 
 // Returns the last place that this map knows a hash to have reached.
@@ -152,8 +152,8 @@ pub spec fn are_children(places: [Place], range: HashRange) -> Bool {
 
 pub spec fn PlaceMap.first_node(self, id: PartitionId) -> Size { placed(id, @home, @node_count) }
 
-pub spec fn PlaceMap.is_for(self, shared: Layout, directory: DirectoryId) -> Bool {
-  @home == shared.home_of(directory) and @node_count == shared.node_count
+pub spec fn PlaceMap.is_for(self, layout: Layout, directory: DirectoryId) -> Bool {
+  @home == layout.home_of(directory) and @node_count == layout.node_count
 }
 
 pub spec fn PlaceMap.has_origin_of(self, other: PlaceMap) -> Bool {

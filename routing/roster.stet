@@ -88,8 +88,8 @@ fn scramble(bits: u64) -> u64 {
 // The rest of this file is for proofs.
 
 // The node that a partition belongs on in a cluster that has never grown.
-pub spec fn first_node(shared: Layout, directory: DirectoryId, id: PartitionId) -> Size {
-  placed(id, shared.home_of(directory), shared.node_count)
+pub spec fn first_node(layout: Layout, directory: DirectoryId, id: PartitionId) -> Size {
+  placed(id, layout.home_of(directory), layout.node_count)
 }
 
 pub spec fn placed(id: PartitionId, home: Size, node_count: NodeCount) -> Size {
@@ -143,25 +143,30 @@ spec fn drawn(seed: u64, id: PartitionId, node_count: NodeCount) -> Size {
 }
 
 // Unless there's only one node, the halves of a split belong on different ones.
-pub proof fn halves_belong_apart(nodes: Roster, directory: DirectoryId, range: HashRange) {
+pub proof fn halves_belong_apart(roster: Roster, directory: DirectoryId, range: HashRange) {
   require range.depth < deepest
 
-  claim nodes.node_count() == 1
-    or nodes.target(directory, range.upper_half().id) != nodes.target(directory, range.id)
+  claim roster.node_count() == 1
+    or roster.target(directory, range.upper_half().id) != roster.target(directory, range.id)
 
-  halves_stay_apart(nodes, nodes.counts.size - 1, directory, range)
+  halves_stay_apart(roster, roster.counts.size - 1, directory, range)
 }
 
-proof fn halves_stay_apart(nodes: Roster, addition: Int, directory: DirectoryId, range: HashRange) {
-  require range.depth < deepest, 0 <= addition < nodes.counts.size
+proof fn halves_stay_apart(
+  roster: Roster,
+  addition: Int,
+  directory: DirectoryId,
+  range: HashRange,
+) {
+  require range.depth < deepest, 0 <= addition < roster.counts.size
 
-  claim nodes.counts[addition] == 1
-    or nodes.target_after(addition, directory, range.upper_half().id)
-      != nodes.target_after(addition, directory, range.id)
+  claim roster.counts[addition] == 1
+    or roster.target_after(addition, directory, range.upper_half().id)
+      != roster.target_after(addition, directory, range.id)
 
   if addition > 0 {
-    halves_stay_apart(nodes, addition - 1, directory, range)
-  } else if nodes.layout.node_count >= 2 {
-    a_split_changes_node(range, nodes.layout.home_of(directory), nodes.layout.node_count)
+    halves_stay_apart(roster, addition - 1, directory, range)
+  } else if roster.layout.node_count >= 2 {
+    a_split_changes_node(range, roster.layout.home_of(directory), roster.layout.node_count)
   }
 }

@@ -120,11 +120,11 @@ fn grow_a_lone_node() {
   var writer = cluster.open(1)
   create_shots(edit cluster, edit writer, 100_000, 200_000)
   cluster.settle()
-  nodes = Map.of(cluster.partitions(1), partition => (partition.id, partition.node))
-  check(nodes.size > 1413, "the folder goes on splitting")
-  for id, node in nodes {
+  node_by_id = Map.of(cluster.partitions(1), partition => (partition.id, partition.node))
+  check(node_by_id.size > 1413, "the folder goes on splitting")
+  for id, node in node_by_id {
     if id == 0 { continue }
     parent = id - (1 << (u64(id).bit_width() - 1))
-    check(nodes.get(parent) != node, "a partition is on another node than its parent")
+    check(node_by_id.get(parent) != node, "a partition is on another node than its parent")
   }
 }

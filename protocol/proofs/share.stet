@@ -19,15 +19,15 @@ pub spec fn Share.is_past_arrival(self, id: PartitionId) -> Bool {
 }
 
 // What a node can tell is right by itself.
-pub spec fn Share.is_sound(self, nodes: Roster) -> Bool {
-  nodes.layout == @layout and @map.is_for(@layout, @directory) and every id: PartitionId {
-    if @partitions.get(id) is some(held) { @can_hold(id, held, nodes) }
+pub spec fn Share.is_sound(self, roster: Roster) -> Bool {
+  roster.layout == @layout and @map.is_for(@layout, @directory) and every id: PartitionId {
+    if @partitions.get(id) is some(held) { @can_hold(id, held, roster) }
   }
 }
 
 // The node knows the partition's children. No open partition puts off a split that's due.
-pub spec fn Share.can_hold(self, id: PartitionId, held: Partition, nodes: Roster) -> Bool {
-  @is_on_its_way(id, held, nodes)
+pub spec fn Share.can_hold(self, id: PartitionId, held: Partition, roster: Roster) -> Bool {
+  @is_on_its_way(id, held, roster)
     and (every child: PartitionId {
       not has_made(held.range, child) or @map.last_node(child) >= 0
     })
@@ -39,11 +39,11 @@ pub spec fn Share.can_hold(self, id: PartitionId, held: Partition, nodes: Roster
 }
 
 // Neither the partition nor what it's sending is past the node that it belongs on.
-spec fn Share.is_on_its_way(self, id: PartitionId, held: Partition, nodes: Roster) -> Bool {
+spec fn Share.is_on_its_way(self, id: PartitionId, held: Partition, roster: Roster) -> Bool {
   held.range.id == id
-    and nodes.permits(@directory, @here(id))
+    and roster.permits(@directory, @here(id))
     and if held.destination() is some(target) {
-      nodes.permits(@directory, target) and @here(id).is_before(target)
+      roster.permits(@directory, target) and @here(id).is_before(target)
     } else {
       true
     }
@@ -163,34 +163,34 @@ spec fn Share.splits_only_what_is_large(self, was: Share) -> Bool {
 }
 
 // An idle partition is on the node that it belongs on, if it has any names.
-pub spec fn Share.is_placed(self, id: PartitionId, nodes: Roster) -> Bool {
+pub spec fn Share.is_placed(self, id: PartitionId, roster: Roster) -> Bool {
   held = @partitions.get(id) else return true
   if held.is_sending() or not held.is_open() { return true }
-  held.name_count() == 0 or nodes.target(@directory, id) == @node
+  held.name_count() == 0 or roster.target(@directory, id) == @node
 }
 
-pub spec fn Share.is_all_placed(self, nodes: Roster) -> Bool {
+pub spec fn Share.is_all_placed(self, roster: Roster) -> Bool {
   opaque
 
-  every id: PartitionId { @is_placed(id, nodes) }
+  every id: PartitionId { @is_placed(id, roster) }
 }
 
 // A new transfer goes to the node that its names belong on. That's another, unless there's only
 // one.
-spec fn Share.aims_well(self, was: Share, id: PartitionId, nodes: Roster) -> Bool {
+spec fn Share.aims_well(self, was: Share, id: PartitionId, roster: Roster) -> Bool {
   target = @destination(id) else return true
   was.destination(id) == target
-    or (target.node == nodes.target(@directory, target.id)
-      and (target.node != @node or nodes.node_count() == 1))
+    or (target.node == roster.target(@directory, target.id)
+      and (target.node != @node or roster.node_count() == 1))
 }
 
-spec fn Share.keeps_to(self, was: Share, nodes: Roster) -> Bool {
+spec fn Share.keeps_to(self, was: Share, roster: Roster) -> Bool {
   opaque
 
-  claim if result and was.is_all_placed(nodes) { @is_all_placed(nodes) }
+  claim if result and was.is_all_placed(roster) { @is_all_placed(roster) }
 
   every id: PartitionId {
-    @aims_well(was, id, nodes) and (@is_placed(id, nodes) or not was.is_placed(id, nodes))
+    @aims_well(was, id, roster) and (@is_placed(id, roster) or not was.is_placed(id, roster))
   }
 }
 
@@ -198,13 +198,13 @@ spec fn Share.keeps_to(self, was: Share, nodes: Roster) -> Bool {
 pub spec fn Share.follows(
   self,
   was: Share,
-  nodes: Roster,
+  roster: Roster,
   before: Messages,
   outbox: Messages,
 ) -> Bool {
-  @is_sound(nodes)
+  @is_sound(roster)
     and @is_same_share(was)
-    and @keeps_to(was, nodes)
+    and @keeps_to(was, roster)
     and @has_sent(before, outbox)
     and every id: PartitionId {
       @destination(id) == was.destination(id) or @has_shipped(outbox, id)
@@ -237,12 +237,12 @@ pub spec fn Share.has_used(self, was: Share, used: PartitionId) -> Bool {
 }
 
 // This node has all of a partition, which may be due to start a transfer.
-spec fn Share.is_whole(self, id: PartitionId, nodes: Roster) -> Bool {
-  nodes.layout == @layout
+spec fn Share.is_whole(self, id: PartitionId, roster: Roster) -> Bool {
+  roster.layout == @layout
     and @map.is_for(@layout, @directory)
     and @partitions.get(id) is some(held)
     and held.is_sound()
-    and @is_on_its_way(id, held, nodes)
+    and @is_on_its_way(id, held, roster)
 }
 
 // If this node's halves of a split were whole, it knows the child's place and they've woken.
@@ -251,32 +251,32 @@ spec fn Share.has_given_up(
   was: Share,
   parent: PartitionId,
   child: Place,
-  nodes: Roster,
+  roster: Roster,
 ) -> Bool {
   is_own = child.node == @node
   was_ready = parent != child.id
-    and nodes.permits(@directory, child)
+    and roster.permits(@directory, child)
     and was.is_open(parent)
-    and was.is_whole(parent, nodes)
-    and (not is_own or was.is_whole(child.id, nodes))
+    and was.is_whole(parent, roster)
+    and (not is_own or was.is_whole(child.id, roster))
   if not was_ready { return true }
   @map.has_gained(was.map, child)
-    and @has_woken(was, parent, nodes)
-    and (not is_own or @has_woken(was, child.id, nodes))
+    and @has_woken(was, parent, roster)
+    and (not is_own or @has_woken(was, child.id, roster))
     and every id: PartitionId {
       id == parent or (is_own and id == child.id) or @leaves_alone(was, id)
     }
 }
 
 // A partition has begun a transfer if one was due.
-spec fn Share.has_woken(self, was: Share, id: PartitionId, nodes: Roster) -> Bool {
+spec fn Share.has_woken(self, was: Share, id: PartitionId, roster: Roster) -> Bool {
   @carries_on(was, id)
     and @keeps_names(was, id)
     and @partitions.get(id) is some(now)
-    and @is_on_its_way(id, now, nodes)
+    and @is_on_its_way(id, now, roster)
     and not now.is_due(@layout)
-    and @is_placed(id, nodes)
-    and @aims_well(was, id, nodes)
+    and @is_placed(id, roster)
+    and @aims_well(was, id, roster)
 }
 
 pub spec fn Share.has_stored(
@@ -340,19 +340,19 @@ pub spec fn Share.has_moved(self, was: Share, target: Place) -> Bool {
 }
 
 // No partition has changed, except by beginning a move.
-pub spec fn Share.has_only_begun_moves(self, was: Share, nodes: Roster) -> Bool {
+pub spec fn Share.has_only_begun_moves(self, was: Share, roster: Roster) -> Bool {
   opaque
 
   @is_same_share(was)
     and identical(@map, was.map)
-    and every id: PartitionId { @leaves_alone(was, id) or @has_begun_move(was, id, nodes) }
+    and every id: PartitionId { @leaves_alone(was, id) or @has_begun_move(was, id, roster) }
 }
 
-spec fn Share.has_begun_move(self, was: Share, id: PartitionId, nodes: Roster) -> Bool {
+spec fn Share.has_begun_move(self, was: Share, id: PartitionId, roster: Roster) -> Bool {
   was.is_open(id)
     and was.destination(id) is none
-    and nodes.target(@directory, id) != @node
-    and @destination(id) == Place { id, node: nodes.target(@directory, id) }
+    and roster.target(@directory, id) != @node
+    and @destination(id) == Place { id, node: roster.target(@directory, id) }
     and @carries_on(was, id)
     and @keeps_names(was, id)
 }
@@ -367,11 +367,11 @@ spec fn Share.can_confirm(self, source: Place, target: Place, end: Size) -> Bool
 }
 
 // Whether a message is for this node, which has all of any partition that it would open.
-pub spec fn Share.is_ready_for(self, message: Message, nodes: Roster) -> Bool {
+pub spec fn Share.is_ready_for(self, message: Message, roster: Roster) -> Bool {
   target = message.target
-  @is_sound(nodes) and message.node() == @node and match message.body {
+  @is_sound(roster) and message.node() == @node and match message.body {
     :shipment(shipment, children) => shipment.range.id == target.id
-      and nodes.permits(@directory, target)
+      and roster.permits(@directory, target)
       and are_children(children, shipment.range)
       and every child in children { child.node >= @map.first_node(child.id) }
     :receipt(end) => @can_confirm(message.source, target, end)
@@ -418,13 +418,13 @@ pub spec fn Share.has_received(self, was: Share, message: Message, outbox: Messa
 pub spec fn Share.has_answered(
   self,
   was: Share,
-  nodes: Roster,
+  roster: Roster,
   request: Request,
   reply: Reply,
 ) -> Bool {
   id = was.map.guess(request.hash).id
   is_close_enough =
-    id == request.guess.id or (was.map.last_node(request.guess.id) >= 0 and not nodes.has_grown())
+    id == request.guess.id or (was.map.last_node(request.guess.id) >= 0 and not roster.has_grown())
   if not (is_close_enough and was.is_open(id)) {
     return identical(self, was)
       and if was.is_past_arrival(request.guess.id) {
@@ -458,8 +458,8 @@ pub spec fn Share.has_answered(
 }
 
 // If a node routes a hash to a partition of its own, that partition has the hash.
-proof fn a_node_knows_its_own(holder: Share, nodes: Roster, hash: u64) {
-  require holder.is_sound(nodes)
+proof fn a_node_knows_its_own(holder: Share, roster: Roster, hash: u64) {
+  require holder.is_sound(roster)
 
   spec id = holder.map.guess(hash).id
   claim if holder.partitions.get(id) is some(found) { found.range.covers(hash) }
@@ -476,17 +476,17 @@ pub proof fn what_was_told_stays(sender: Share, before: Messages, outbox: Messag
 }
 
 // The next three are the ways that a receipt can change a share. Each keeps it sound.
-proof fn a_second_round_follows(was: Share, now: Share, id: PartitionId, nodes: Roster) {
-  require was.is_sound(nodes), now.is_same_share(was), was.destination(id) is not none
+proof fn a_second_round_follows(was: Share, now: Share, id: PartitionId, roster: Roster) {
+  require was.is_sound(roster), now.is_same_share(was), was.destination(id) is not none
   require now.has_begun_second_round(was, id)
 
-  claim now.is_sound(nodes), now.keeps_to(was, nodes)
+  claim now.is_sound(roster), now.keeps_to(was, roster)
 }
 
-proof fn a_move_follows(was: Share, now: Share, target: Place, nodes: Roster) {
-  require was.is_sound(nodes), now.is_same_share(was), now.has_moved(was, target)
+proof fn a_move_follows(was: Share, now: Share, target: Place, roster: Roster) {
+  require was.is_sound(roster), now.is_same_share(was), now.has_moved(was, target)
 
-  claim now.is_sound(nodes), now.keeps_to(was, nodes)
+  claim now.is_sound(roster), now.keeps_to(was, roster)
 }
 
 proof fn a_split_follows(
@@ -495,9 +495,9 @@ proof fn a_split_follows(
   now: Share,
   parent: PartitionId,
   child: Place,
-  nodes: Roster,
+  roster: Roster,
 ) {
-  require was.is_sound(nodes), halved.is_same_share(was), now.is_same_share(halved)
+  require was.is_sound(roster), halved.is_same_share(was), now.is_same_share(halved)
   require identical(halved.map, was.map), halved.changes_only(was, parent)
   require was.partitions.get(parent) is some(whole)
     and whole.is_sending_to(child)
@@ -506,37 +506,37 @@ proof fn a_split_follows(
     and not half.is_sending()
     and half.is_what_remains_of(whole)
   require child.node != was.node or (was.partitions.get(child.id) is some(held) and held.is_sound())
-  require now.has_given_up(halved, parent, child, nodes)
+  require now.has_given_up(halved, parent, child, roster)
 
-  claim now.has_split(was, parent, child), now.is_sound(nodes), now.keeps_to(was, nodes)
+  claim now.has_split(was, parent, child), now.is_sound(roster), now.keeps_to(was, roster)
 
   a_split_makes_one_child(was.partition(parent).range)
-  prove halved.is_whole(parent, nodes)
-  prove child.node != was.node or halved.is_whole(child.id, nodes)
-  prove now.has_woken(halved, parent, nodes)
+  prove halved.is_whole(parent, roster)
+  prove child.node != was.node or halved.is_whole(child.id, roster)
+  prove now.has_woken(halved, parent, roster)
 }
 
-pub proof fn moves_add_up(first: Share, middle: Share, last: Share, nodes: Roster) {
-  require middle.has_only_begun_moves(first, nodes), last.has_only_begun_moves(middle, nodes)
+pub proof fn moves_add_up(first: Share, middle: Share, last: Share, roster: Roster) {
+  require middle.has_only_begun_moves(first, roster), last.has_only_begun_moves(middle, roster)
 
-  claim last.has_only_begun_moves(first, nodes), last.keeps_to(first, nodes)
-  claim last.is_all_placed(nodes) or not middle.is_all_placed(nodes)
+  claim last.has_only_begun_moves(first, roster), last.keeps_to(first, roster)
+  claim last.is_all_placed(roster) or not middle.is_all_placed(roster)
 }
 
 proof fn shipments_add_up(
   first: Share,
   middle: Share,
   last: Share,
-  nodes: Roster,
+  roster: Roster,
   before: Messages,
   between: Messages,
   outbox: Messages,
 ) {
-  require middle.follows(first, nodes, before, between),
-    last.follows(middle, nodes, between, outbox)
-  require last.has_only_begun_moves(middle, nodes), last.keeps_to(first, nodes)
+  require middle.follows(first, roster, before, between),
+    last.follows(middle, roster, between, outbox)
+  require last.has_only_begun_moves(middle, roster), last.keeps_to(first, roster)
 
-  claim last.follows(first, nodes, before, outbox)
+  claim last.follows(first, roster, before, outbox)
 
   prove every message: Message { last.could_send(message) or not middle.could_send(message) }
   prove every target: Place {
