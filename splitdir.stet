@@ -7,10 +7,13 @@
 //
 // There's no coordinator. Each node splits and moves its own partitions, and each client finds them
 // by its own map, which nodes correct when it guesses wrong. A Cluster only carries their messages.
+//
+// This file has the calls on names and nodes. cluster/reports.stet has those that say where names
+// are, and cluster/network.stet those that pause the network and step through its messages.
 
 pub module
 
-part proofs/splitdir
+part cluster/network, cluster/reports, cluster/requests, proofs/splitdir
 
 import ./protocol/growth { is_only_sent_on }
 import ./protocol/listing { is_true_page }
@@ -91,22 +94,6 @@ pub type Client {
   pub readonly redirects: Int = 0,
 }
   claim @map.is_for(@layout, @directory)
-
-// What `Cluster.partitions` says about each. It has 1 in 2^depth of the directory's hashes, and
-// `node` is the one that answers for it now.
-pub data PartitionInfo {
-  id: Int,
-  depth: Int,
-  node: Int,
-  names: Int,
-  blocks: Int,
-  is_splitting: Bool,
-  is_moving: Bool,
-}
-
-// What `Cluster.node_loads` says about a node, over all directories. `names` counts those that it
-// answers for, and `blocks` all that it holds, including copies that are still arriving.
-pub data NodeLoad { names: Int, blocks: Int }
 
 // `key` is 16 bytes that decide where names go. If users choose the names, keep it secret.
 //
@@ -349,481 +336,5 @@ pub fn Cluster.settle(edit self) {
     every id: PartitionId { @is_settled(directory, id) }
   } by {
     nothing_is_due_when_all_is_quiet(@node_set.spread(directory), id)
-  }
-}
-
-// Holds the messages between nodes, so that splits and moves only advance by `deliver` or `settle`.
-// Clients still reach the nodes.
-pub fn Cluster.pause_network(edit self) { @is_paused = true }
-
-pub fn Cluster.resume_network(edit self) {
-  claim not @is_paused
-
-  @is_paused = false
-}
-
-// Returns how many messages are in flight. The calls below pick one by its position, oldest first.
-pub fn Cluster.message_count(self) -> Size { @in_flight.size }
-
-pub fn Cluster.deliver(edit self, position: Size) {
-  require position < @message_count()
-
-  claim keeps_the_others(old @in_flight, position, @in_flight)
-
-  message = @in_flight.remove(position)
-  @node_set.receive(message, edit @in_flight)
-  prove every directory: DirectoryId {
-    every target: Place {
-      is_driven(@node_set.spread(directory), @in_flight, target) or @is_timeout_due
-    }
-  } by {
-    a_delivery_leaves_it_driven(
-      (old @node_set).spread(directory),
-      @node_set.spread(directory),
-      old @in_flight,
-      position,
-      @in_flight,
-      target,
-    )
-  }
-}
-
-// Puts a second copy of a message in flight.
-pub fn Cluster.duplicate(edit self, position: Size) {
-  require position < @message_count()
-
-  claim identical(@in_flight.items(), old @in_flight.items() + [old @in_flight[position]])
-
-  @in_flight.push_back(@in_flight[position])
-}
-
-// Drops a message. The nodes time out as soon as the network runs.
-pub fn Cluster.lose(edit self, position: Size) {
-  require position < @message_count()
-
-  claim @in_flight.size == old @in_flight.size - 1,
-    keeps_the_others(old @in_flight, position, @in_flight)
-
-  @in_flight.remove(position)
-  @is_timeout_due = true
-}
-
-// Has each node repeat whatever it's waiting to have confirmed.
-pub fn Cluster.time_out(edit self) {
-  @node_set.resend(edit @in_flight)
-  @is_timeout_due = false
-}
-
-// Describes the partitions that answer for a directory's names right now, in the order of their
-// ids. It looks inside all the nodes at once, as only a simulation can, so it's for reports and
-// tests. A directory that has never had a name has none.
-pub fn Cluster.partitions(self, directory: DirectoryId) -> List<PartitionInfo> {
-  home = @node_set.roster.layout.home_of(directory)
-  if not @node_set.members[home].shares.has(directory) { return [] }
-
-  var map = PlaceMap.new(@node_set.roster.layout, directory)
-  for each_node in @node_set.members {
-    if each_node.shares.get(directory) is some(share) { map.add_all(share.map) }
-  }
-
-  map.places().map(place => {
-    share = @node_set.members[place.node].shares.get(directory)
-      else panic("a transfer only ends once its target has the names")
-    partition = share.partition(place.id)
-    PartitionInfo {
-      id: place.id,
-      depth: partition.range.depth,
-      node: place.node,
-      names: partition.size(),
-      blocks: partition.block_count(),
-      is_splitting: partition.is_splitting(),
-      is_moving: partition.is_moving(),
-    }
-  })
-}
-
-// Describes each node, in the order of their numbers. Like `partitions`, it's for reports and
-// tests.
-pub fn Cluster.node_loads(self) -> List<NodeLoad> {
-  @node_set.members.map(member => {
-    var load = NodeLoad { names: 0, blocks: 0 }
-    for directory, share in member.shares {
-      for id, partition in share.partitions {
-        load.blocks += partition.block_count()
-
-        // The names are this node's once they're given up, even if the handover is late.
-        if partition.is_open() or @node_set.handover(directory, share.here(id)) is not none {
-          load.names += partition.size()
-        }
-      }
-    }
-
-    load
-  })
-}
-
-// Returns how many splits this client has heard of.
-pub fn Client.known_splits(self) -> Int { @map.splits.partitions().size - 1 }
-
-// Returns how many bytes this client's map takes.
-pub fn Client.map_size(self) -> Int { @map.size_in_bytes() }
-
-fn Cluster.try_create(
-  edit self,
-  edit client: Client,
-  hash: u64,
-  name: [u8],
-  value: u64,
-) -> Refusal? {
-  spec previous = (old self).value_of(old client.directory, name)
-  proved require hash == client.hash(name)
-  claim @has_set(
-    old self,
-    client.directory,
-    name,
-    if result is none { some(value) } else { previous },
-  )
-  claim if result is some(refusal) {
-    @can_refuse(client.directory, name, refusal)
-  } else {
-    previous is none
-  }
-
-  claim if name.size > 4078 { result is some(:name_too_long) }
-  claim if result is some(:busy) { @is_held_up(client.directory, hash) }
-  claim @keeps_waits(old self, client.directory)
-  claim @keeps_client(old self, old client, client)
-
-  if name.size > max_name_size { return :name_too_long }
-  reply = @ask(edit client, hash, name, :create(value))
-  if reply is :frozen { return :busy }
-  value_in(reply).map(existing => Refusal.exists(existing))
-}
-
-// Has the nodes that the client is about to ask start loading what they'll need. It changes
-// nothing.
-fn Cluster.prefetch(self, client: Client, hashes: [u64]) {
-  require client.layout == @node_set.roster.layout
-
-  var wanted = List<(read Table, u64)>()
-  wanted.reserve(hashes.size)
-  for hash in hashes {
-    guess = client.map.route(hash)
-    member = @node_set.members.get(guess.node) else continue
-    share = member.shares.get(client.directory) else continue
-    found = share.find_table(guess.id, hash) else continue
-    found.prefetch_slot(hash)
-    wanted.push((found, hash))
-  }
-
-  for (found, hash) in wanted { found.prefetch_record(hash) }
-}
-
-fn value_in(reply: Reply) -> u64? {
-  :previous(value) = reply else panic("a request about a name is answered with its value")
-  value
-}
-
-// Follows redirects until a node answers. It waits out a transfer's second round if the network
-// runs.
-fn Cluster.ask(edit self, edit client: Client, hash: u64, name: [u8], action: Action) -> Reply {
-  proved require action == :list or hash == client.hash(name)
-  claim @has_answered(old self, client.directory, Name { hash, bytes: name }, action, result)
-  claim @has_listed(client.directory, hash, result)
-  claim result is :previous(_) | :page(_) or (result is :frozen and @is_paused)
-  claim if result is :frozen { @is_held_up(client.directory, hash) }
-  claim @has_respected_waits(old self, client.directory, hash, action, result)
-  claim client.layout == @node_set.roster.layout
-  claim @keeps_client(old self, old client, client)
-  claim terminates
-
-  spec nowhere = Place { id: 0, node: 0 }
-  spec var waiting_for = nowhere
-  loop {
-    invariant @node_set.follows(old @node_set), @has_names_of(old self)
-
-    // The client only learns, and what it last waited for is over or is still in its second round.
-    invariant @keeps_client(old self, old client, client),
-      could_await(@node_set.spread(client.directory), hash, waiting_for)
-
-    // Each try drops a false map, moves the guess on, opens it, or gets further through a wait.
-    decreases (
-      Int(not @is_true_map(client)),
-      (1 << 32) - client.map.guess(hash).id,
-      Size.largest() - client.map.guess(hash).node,
-      Int(not @node_set.spread(client.directory).is_past_arrival(client.map.guess(hash))),
-      (1 << 32) - waiting_for.id,
-      Size.largest() - waiting_for.node,
-      ticks_left(@node_set.spread(client.directory), @in_flight, waiting_for),
-    )
-
-    spec before = self
-    spec asker = client
-    reply = @try_once(edit client, hash, name, action)
-
-    // Without this step, the proof that the loop ends is too long for a search.
-    proof a_try_gets_nearer(before, self, asker, client, hash, reply, waiting_for)
-    match reply {
-      :previous(_) | :page(_) => return reply
-      :redirect(_) | :not_open => {
-        spec waiting_for = nowhere
-      }
-      :frozen => {
-        if @is_paused { return reply }
-        proof a_wait_is_for_the_latest_transfer(
-          @node_set.spread(client.directory),
-          hash,
-          waiting_for,
-        )
-        spec waiting_for = awaited(@node_set.spread(client.directory), hash)
-      }
-    }
-  }
-}
-
-// Sends a request to the partition that the client guesses, and has it act on what it's told.
-fn Cluster.try_once(
-  edit self,
-  edit client: Client,
-  hash: u64,
-  name: [u8],
-  action: Action,
-) -> Reply {
-  spec guess = (old client.map).guess(hash)
-  proved require action == :list or hash == client.hash(name)
-
-  // Only a wrong guess is redirected. The client then knows of a place that it didn't, which takes
-  // its guess nearer to the owner.
-  claim client.redirects == old client.redirects + Int(result is :redirect(_))
-  claim if result is :redirect(_) {
-    spread = @node_set.spread(client.directory)
-    next_guess = client.map.guess(hash)
-    not (old client.map).has_heard_of(next_guess)
-      and guess.is_before(next_guess)
-      and not spread.place_of(spread.owner(hash)).is_before(next_guess)
-  }
-
-  claim @keeps_client(old self, old client, client)
-  claim @has_answered(old self, client.directory, Name { hash, bytes: name }, action, result)
-  claim @has_listed(client.directory, hash, result)
-  claim if result is :frozen { @is_held_up(client.directory, hash) }
-  claim @has_respected_waits(old self, client.directory, hash, action, result)
-  claim @gets_further(old self, old client, client, guess, result),
-    client.layout == @node_set.roster.layout
-
-  request = client.request(hash, name, action)
-  reply = @send(client, request)
-  match reply {
-    :redirect(map) => client.learn(map)
-    :not_open => @fetch_handover(edit client, request.guess)
-    :frozen => {
-      proof a_wait_is_for_the_latest_transfer(@node_set.spread(client.directory), hash, Place {
-        id: 0,
-        node: 0,
-      })
-    }
-    :previous(_) | :page(_) => {}
-  }
-
-  reply
-}
-
-// Has the client carry a late handover from the node that sent a partition to the one that has it.
-// If there's none, the client heard of that place in another cluster, so it starts again with no
-// map.
-fn Cluster.fetch_handover(edit self, edit client: Client, guess: Place) {
-  proved require client.layout == @node_set.roster.layout
-  proved require not @node_set.spread(client.directory).is_past_arrival(guess)
-  claim @node_set.follows(old @node_set),
-    @has_names_of(old self),
-    @keeps_waits(old self, client.directory)
-  claim if (old @node_set).spread(client.directory).leads_on(guess) {
-    @node_set.spread(client.directory).is_past_arrival(guess) and identical(client, old client)
-  } else {
-    @is_true_map(client)
-  }
-
-  if @node_set.handover(client.directory, guess) is some(message) {
-    @node_set.receive(message, edit @in_flight)
-  } else {
-    client.map = PlaceMap.new(client.layout, client.directory)
-  }
-}
-
-// A request takes one tick, so transfers go on between calls, and between the tries of one call.
-fn Cluster.send(edit self, client: Client, request: Request) -> Reply {
-  require client.layout == @node_set.roster.layout
-  proved require request.directory == client.directory
-  proved require request.action == :list or request.hash == client.hash(request.name)
-  claim @has_answered(old self, request.directory, request.full_name(), request.action, result)
-  claim @has_listed(request.directory, request.hash, result)
-  claim @has_respected_waits(old self, request.directory, request.hash, request.action, result)
-  claim result is :previous(_) | :page(_)
-    or is_true_reply(@node_set.spread(request.directory), request, result)
-  claim if result is :frozen and not @is_paused {
-    @node_set.shortens_every_wait(old @node_set, old @in_flight, @in_flight)
-  }
-
-  if not @is_quiet() and not @is_paused { @tick() }
-  @node_set.answer(request, edit @in_flight)
-}
-
-fn Cluster.is_quiet(self) -> Bool { @in_flight.is_empty() and not @is_timeout_due }
-
-// Delivers the messages that are in flight. Any that they lead to wait for the next tick.
-fn Cluster.tick(edit self) {
-  claim @node_set.follows(old @node_set), @has_names_of(old self)
-  claim @node_set.shortens_every_wait(old @node_set, old @in_flight, @in_flight)
-
-  if @is_timeout_due { @time_out() }
-  @in_flight = @node_set.receive_all(replace(edit @in_flight, Messages()))
-}
-
-fn Client.hash(self, name: [u8]) -> u64 { @layout.hash(@directory, name) }
-
-fn Client.request(self, hash: u64, name: [u8], action: Action) -> Request {
-  from name
-
-  Request { directory: @directory, hash, name, action, guess: @map.route(hash) }
-}
-
-fn Client.learn(edit self, map: PlaceMap) {
-  @map.add_all(map)
-  @redirects += 1
-}
-
-// The rest of this file defines the words that the public claims use.
-
-// A name's value, going by the records in the blocks of the one partition that has it.
-pub spec fn Cluster.value_of(self, directory: DirectoryId, name: [u8]) -> u64? {
-  @node_set.spread(directory)
-    .value_of(Name { hash: @node_set.roster.layout.hash(directory, name), bytes: name })
-}
-
-// No name in any directory has been added, lost or given another value.
-pub spec fn Cluster.has_names_of(self, was: Cluster) -> Bool {
-  @node_set.roster.layout == was.node_set.roster.layout and @node_set.has_names_of(was.node_set)
-}
-
-// The client is for the same directory, and has forgotten nothing, unless its map was false.
-spec fn Cluster.keeps_client(self, was: Cluster, before: Client, client: Client) -> Bool {
-  opaque
-
-  client.directory == before.directory
-    and (not was.is_true_map(before)
-      or (@is_true_map(client)
-        and every id: PartitionId { before.map.last_node(id) <= client.map.last_node(id) }))
-}
-
-// Whether this hash is in the range that some transfer is sending, in its second round.
-spec fn Cluster.is_held_up(self, directory: DirectoryId, hash: u64) -> Bool {
-  is_held_up(@node_set.spread(directory), hash)
-}
-
-// If the network is paused, the same names are held up as before.
-spec fn Cluster.keeps_waits(self, was: Cluster, directory: DirectoryId) -> Bool {
-  not was.is_paused or has_same_waits(was.node_set.spread(directory), @node_set.spread(directory))
-}
-
-spec fn Cluster.can_refuse(self, directory: DirectoryId, name: [u8], refusal: Refusal) -> Bool {
-  match refusal {
-    :exists(value) => @value_of(directory, name) == value
-    :name_too_long => name.size > 4078
-    :busy => @is_paused
-  }
-}
-
-// Each of the first entries was created or rightly refused, and nothing else has changed.
-spec fn Cluster.has_created(
-  self,
-  was: Cluster,
-  directory: DirectoryId,
-  entries: [([u8], u64)],
-  refusals: [Refusal?],
-) -> Bool {
-  refusals.size <= entries.size
-    and (every i, refusal in refusals {
-      (name, value) = entries[i]
-      if refusal is some(reason) {
-        @can_refuse(directory, name, reason)
-      } else {
-        was.value_of(directory, name) is none and @value_of(directory, name) == value
-      }
-    })
-    and every folder: DirectoryId {
-      every name: List<u8> {
-        @value_of(folder, name) == was.value_of(folder, name)
-          or (folder == directory
-            and any i in 0..refusals.size { refusals[i] is none and entries[i].0 == name })
-      }
-    }
-}
-
-// A batch creates no name twice, and only calls one taken if it was there before that entry.
-spec fn Cluster.lets_the_first_win(
-  self,
-  directory: DirectoryId,
-  entries: [([u8], u64)],
-  refusals: [Refusal?],
-) -> Bool {
-  refusals.size <= entries.size and every i, refusal in refusals {
-    name = entries[i].0
-    is_repeat = any earlier in 0..i { refusals[earlier] is none and entries[earlier].0 == name }
-    match refusal {
-      none => not is_repeat
-      some(:exists(_)) => is_repeat or @value_of(directory, name) is not none
-      some(:name_too_long | :busy) => true
-    }
-  }
-}
-
-spec fn Cluster.is_settled(self, directory: DirectoryId, id: PartitionId) -> Bool {
-  partition = @node_set.spread(directory).partition(id) else return true
-  not partition.is_sending()
-    and (partition.name_count() == 0
-      or @node_set.spread(directory).holder(id) == @node_set.roster.target(directory, id))
-    and (partition.name_count() <= @node_set.roster.layout.size_limit
-      or partition.range.depth >= @node_set.roster.layout.max_depth)
-}
-
-// This name now has this value, and every other is as it was.
-pub spec fn Cluster.has_set(
-  self,
-  was: Cluster,
-  directory: DirectoryId,
-  name: [u8],
-  value: u64?,
-) -> Bool {
-  opaque
-
-  every folder: DirectoryId {
-    every other: List<u8> {
-      @value_of(folder, other)
-        == if folder == directory and other == name { value } else { was.value_of(folder, other) }
-    }
-  }
-}
-
-// The new name now has the old name's value, the old name is gone, and every other is as it was.
-pub spec fn Cluster.has_renamed(
-  self,
-  was: Cluster,
-  directory: DirectoryId,
-  old_name: [u8],
-  new_name: [u8],
-) -> Bool {
-  opaque
-
-  every folder: DirectoryId {
-    every name: List<u8> {
-      @value_of(folder, name)
-        == if folder == directory and name == new_name {
-          was.value_of(directory, old_name)
-        } else if folder == directory and name == old_name {
-          none
-        } else {
-          was.value_of(folder, name)
-        }
-    }
   }
 }

@@ -1,5 +1,187 @@
-// The words and lemmas for the claims of a cluster's private functions.
+// The words that a cluster's claims use, and their lemmas. Those of the public calls come first.
 part of splitdir
+
+// A name's value, going by the records in the blocks of the one partition that has it.
+pub spec fn Cluster.value_of(self, directory: DirectoryId, name: [u8]) -> u64? {
+  @node_set.spread(directory)
+    .value_of(Name { hash: @node_set.roster.layout.hash(directory, name), bytes: name })
+}
+
+// No name in any directory has been added, lost or given another value.
+pub spec fn Cluster.has_names_of(self, was: Cluster) -> Bool {
+  @node_set.roster.layout == was.node_set.roster.layout and @node_set.has_names_of(was.node_set)
+}
+
+// The client is for the same directory, and has forgotten nothing, unless its map was false.
+spec fn Cluster.keeps_client(self, was: Cluster, before: Client, client: Client) -> Bool {
+  opaque
+
+  client.directory == before.directory
+    and (not was.is_true_map(before)
+      or (@is_true_map(client)
+        and every id: PartitionId { before.map.last_node(id) <= client.map.last_node(id) }))
+}
+
+// Whether this hash is in the range that some transfer is sending, in its second round.
+spec fn Cluster.is_held_up(self, directory: DirectoryId, hash: u64) -> Bool {
+  is_held_up(@node_set.spread(directory), hash)
+}
+
+// If the network is paused, the same names are held up as before.
+spec fn Cluster.keeps_waits(self, was: Cluster, directory: DirectoryId) -> Bool {
+  not was.is_paused or has_same_waits(was.node_set.spread(directory), @node_set.spread(directory))
+}
+
+spec fn Cluster.can_refuse(self, directory: DirectoryId, name: [u8], refusal: Refusal) -> Bool {
+  match refusal {
+    :exists(value) => @value_of(directory, name) == value
+    :name_too_long => name.size > 4078
+    :busy => @is_paused
+  }
+}
+
+// Each of the first entries was created or rightly refused, and nothing else has changed.
+spec fn Cluster.has_created(
+  self,
+  was: Cluster,
+  directory: DirectoryId,
+  entries: [([u8], u64)],
+  refusals: [Refusal?],
+) -> Bool {
+  refusals.size <= entries.size
+    and (every i, refusal in refusals {
+      (name, value) = entries[i]
+      if refusal is some(reason) {
+        @can_refuse(directory, name, reason)
+      } else {
+        was.value_of(directory, name) is none and @value_of(directory, name) == value
+      }
+    })
+    and every folder: DirectoryId {
+      every name: List<u8> {
+        @value_of(folder, name) == was.value_of(folder, name)
+          or (folder == directory
+            and any i in 0..refusals.size { refusals[i] is none and entries[i].0 == name })
+      }
+    }
+}
+
+// A batch creates no name twice, and only calls one taken if it was there before that entry.
+spec fn Cluster.lets_the_first_win(
+  self,
+  directory: DirectoryId,
+  entries: [([u8], u64)],
+  refusals: [Refusal?],
+) -> Bool {
+  refusals.size <= entries.size and every i, refusal in refusals {
+    name = entries[i].0
+    is_repeat = any earlier in 0..i { refusals[earlier] is none and entries[earlier].0 == name }
+    match refusal {
+      none => not is_repeat
+      some(:exists(_)) => is_repeat or @value_of(directory, name) is not none
+      some(:name_too_long | :busy) => true
+    }
+  }
+}
+
+spec fn Cluster.is_settled(self, directory: DirectoryId, id: PartitionId) -> Bool {
+  partition = @node_set.spread(directory).partition(id) else return true
+  not partition.is_sending()
+    and (partition.name_count() == 0
+      or @node_set.spread(directory).holder(id) == @node_set.roster.target(directory, id))
+    and (partition.name_count() <= @node_set.roster.layout.size_limit
+      or partition.range.depth >= @node_set.roster.layout.max_depth)
+}
+
+// This name now has this value, and every other is as it was.
+pub spec fn Cluster.has_set(
+  self,
+  was: Cluster,
+  directory: DirectoryId,
+  name: [u8],
+  value: u64?,
+) -> Bool {
+  opaque
+
+  every folder: DirectoryId {
+    every other: List<u8> {
+      @value_of(folder, other)
+        == if folder == directory and other == name { value } else { was.value_of(folder, other) }
+    }
+  }
+}
+
+// The new name now has the old name's value, the old name is gone, and every other is as it was.
+pub spec fn Cluster.has_renamed(
+  self,
+  was: Cluster,
+  directory: DirectoryId,
+  old_name: [u8],
+  new_name: [u8],
+) -> Bool {
+  opaque
+
+  every folder: DirectoryId {
+    every name: List<u8> {
+      @value_of(folder, name)
+        == if folder == directory and name == new_name {
+          was.value_of(directory, old_name)
+        } else if folder == directory and name == old_name {
+          none
+        } else {
+          was.value_of(folder, name)
+        }
+    }
+  }
+}
+
+proof fn only_that_name_changed(
+  was: Cluster,
+  now: Cluster,
+  directory: DirectoryId,
+  name: [u8],
+  action: Action,
+  reply: Reply,
+) {
+  spec previous = was.value_of(directory, name)
+
+  require name.size <= Size.max_items()
+  require now.has_answered(
+    was,
+    directory,
+    Name { hash: was.node_set.roster.layout.hash(directory, name), bytes: name },
+    action,
+    reply,
+  )
+
+  claim now.has_set(
+    was,
+    directory,
+    name,
+    if reply is :previous(_) { action.applied_to(previous) } else { previous },
+  )
+}
+
+proof fn a_page_has_what_lookups_find(
+  cluster: Cluster,
+  directory: DirectoryId,
+  cursor: u64,
+  page: Page,
+) {
+  require is_true_page(cluster.node_set.spread(directory), cursor, page)
+
+  spec layout = cluster.node_set.roster.layout
+  claim every name: List<u8> {
+    page.value_of(name)
+      == if page.spans(cursor, layout.hash(directory, name)) {
+        cluster.value_of(directory, name)
+      } else {
+        none
+      }
+  }
+}
+
+// The rest of this file is for the private functions in ../cluster/requests.stet.
 
 spec fn Cluster.has_answered(
   self,
@@ -40,33 +222,6 @@ spec fn Cluster.has_respected_waits(
 ) -> Bool {
   @keeps_waits(was, directory)
     and (reply is not :previous(_) or not action.is_change() or not @is_held_up(directory, hash))
-}
-
-proof fn only_that_name_changed(
-  was: Cluster,
-  now: Cluster,
-  directory: DirectoryId,
-  name: [u8],
-  action: Action,
-  reply: Reply,
-) {
-  spec previous = was.value_of(directory, name)
-
-  require name.size <= Size.max_items()
-  require now.has_answered(
-    was,
-    directory,
-    Name { hash: was.node_set.roster.layout.hash(directory, name), bytes: name },
-    action,
-    reply,
-  )
-
-  claim now.has_set(
-    was,
-    directory,
-    name,
-    if reply is :previous(_) { action.applied_to(previous) } else { previous },
-  )
 }
 
 spec fn Cluster.has_listed(self, directory: DirectoryId, hash: u64, reply: Reply) -> Bool {
@@ -125,24 +280,5 @@ proof fn a_try_gets_nearer(
       and is_in_second_round(now.node_set.spread(client.directory), target) {
     ticks_left(now.node_set.spread(client.directory), now.in_flight, target)
       < ticks_left(was.node_set.spread(client.directory), was.in_flight, target)
-  }
-}
-
-proof fn a_page_has_what_lookups_find(
-  cluster: Cluster,
-  directory: DirectoryId,
-  cursor: u64,
-  page: Page,
-) {
-  require is_true_page(cluster.node_set.spread(directory), cursor, page)
-
-  spec layout = cluster.node_set.roster.layout
-  claim every name: List<u8> {
-    page.value_of(name)
-      == if page.spans(cursor, layout.hash(directory, name)) {
-        cluster.value_of(directory, name)
-      } else {
-        none
-      }
   }
 }
