@@ -214,9 +214,8 @@ pub fn Cluster.rename(edit self, edit client: Client, old_name: [u8], new_name: 
   if new_name == old_name { return value }
   if @lookup(edit client, new_name) is some(existing) { fail :exists(existing) }
 
-  // The creation mustn't be busy once the old name is gone. Removing the absent new name changes
-  // nothing, and is busy just when the creation would be.
-  if @is_paused { _ = @remove(edit client, new_name) }
+  // The creation mustn't be busy once the old name is gone.
+  if @is_paused and @is_busy(edit client, new_name) { fail :busy }
 
   // Creating first would take a full partition over the limit, and split it.
   _ = @remove(edit client, old_name)

@@ -33,6 +33,15 @@ fn Cluster.try_create(
   value_in(reply).map(existing => Refusal.exists(existing))
 }
 
+// Asks whether a change to this name would be refused as busy. It changes no name.
+fn Cluster.is_busy(edit self, edit client: Client, name: [u8]) -> Bool {
+  claim result == (@is_paused and @is_held_up(client.directory, client.hash(name)))
+  claim @has_names_of(old self), @keeps_waits(old self, client.directory)
+  claim @keeps_client(old self, old client, client)
+
+  @ask(edit client, client.hash(name), name, :probe) is :frozen
+}
+
 // Has the nodes that the client is about to ask start loading what they'll need. It changes
 // nothing.
 fn Cluster.prefetch(self, client: Client, hashes: [u64]) {

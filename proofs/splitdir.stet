@@ -205,7 +205,7 @@ spec fn Cluster.has_answered(
     } else {
       true
     })
-    and (reply is not :frozen or action.is_change())
+    and (reply is not :frozen or action.can_be_held_up())
     and every other: DirectoryId {
       other == directory or has_same_names(was.node_set.spread(other), @node_set.spread(other))
     }
@@ -221,7 +221,9 @@ spec fn Cluster.has_respected_waits(
   reply: Reply,
 ) -> Bool {
   @keeps_waits(was, directory)
-    and (reply is not :previous(_) or not action.is_change() or not @is_held_up(directory, hash))
+    and (reply is not :previous(_)
+      or not action.can_be_held_up()
+      or not @is_held_up(directory, hash))
 }
 
 spec fn Cluster.has_listed(self, directory: DirectoryId, hash: u64, reply: Reply) -> Bool {

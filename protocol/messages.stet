@@ -5,17 +5,19 @@ import ../storage/block { Name }
 import ../storage/partition { Shipment }
 import ./pages { Page }
 
-// `list` asks for a page from whichever partition has the request's hash.
-pub type Action = create(u64) | lookup | remove | list
+// `probe` is a lookup that's held up whenever a change would be. `list` asks for a page from
+// whichever partition has the request's hash.
+pub type Action = create(u64) | lookup | probe | remove | list
 
-pub fn Action.is_change(self) -> Bool { self is :create(_) | :remove }
+// Returns true if it has to wait for a name that's leaving in a transfer's second round.
+pub fn Action.can_be_held_up(self) -> Bool { self is :create(_) | :probe | :remove }
 
 // A name's value after the action.
 pub spec fn Action.applied_to(self, previous: u64?) -> u64? {
   match self {
     :create(value) => previous else value
     :remove => none
-    :lookup | :list => previous
+    :lookup | :probe | :list => previous
   }
 }
 

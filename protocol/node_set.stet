@@ -261,7 +261,7 @@ pub fn NodeSet.answer(edit self, request: Request, edit outbox: Messages) -> Rep
   claim has_applied(was, @spread(request.directory), request.full_name(), request.action, result)
   claim result is :previous(_) | :page(_) or identical(@spread(request.directory), was)
   claim has_same_waits(was, @spread(request.directory))
-  claim if request.action.is_change() and result is :previous(_) {
+  claim if request.action.can_be_held_up() and result is :previous(_) {
     not is_held_up(was, request.hash)
   }
 

@@ -62,9 +62,9 @@ pub fn Share.answer(edit self, request: Request, roster: Roster, edit outbox: Me
   proof if @is_sound(roster) { a_node_knows_its_own(self, roster, request.hash) }
   edit partition = @partitions.get(id) else return @turn_away(request.guess.id)
   if not partition.is_open() { return @turn_away(request.guess.id) }
-  if request.action.is_change() and partition.is_frozen(request.hash) { return :frozen }
+  if request.action.can_be_held_up() and partition.is_frozen(request.hash) { return :frozen }
   match request.action {
-    :lookup => :previous(partition.get(request.hash, request.name))
+    :lookup | :probe => :previous(partition.get(request.hash, request.name))
     :list => :page(page_of(partition, request.cursor()))
     :remove => :previous(partition.remove(request.hash, request.name))
     :create(value) => {

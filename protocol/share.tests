@@ -92,6 +92,7 @@ test "in the second round, changes to the moving half wait and lookups don't" {
   pair.deliver(2)
   expect pair.ask(0, :create(9), 9) is :frozen and pair.ask(0, :remove, 7) is :frozen
   expect pair.ask(0, :lookup, 7) is :previous(some(7))
+  expect pair.ask(0, :probe, 9) is :frozen and pair.ask(0, :probe, 2) is :previous(some(2))
   expect pair.ask(0, :remove, 2) is :previous(some(2))
   pair.deliver(3)
   expect pair.in_flight.is_empty() and pair.ask(1, :lookup, 7) is :previous(some(7))

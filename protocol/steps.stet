@@ -575,7 +575,7 @@ pub spec fn is_true_reply(spread: Spread, request: Request, reply: Reply) -> Boo
       and spread.is_true_map(map)
       and map.has_heard_of(request.guess)
       and map.guess(request.hash) != request.guess
-    :frozen => request.action.is_change()
+    :frozen => request.action.can_be_held_up()
       and spread.partition(owner) is some(found)
       and found.is_frozen(request.hash)
     :not_open => not spread.is_past_arrival(request.guess)

@@ -85,7 +85,7 @@ pub proof fn answering_keeps_the_waits(was: Spread, now: Spread, request: Reques
   require now.shares[number].has_answered(was.shares[number], was.roster, request, reply)
 
   claim has_same_waits(was, now)
-  claim if request.action.is_change() and reply is :previous(_) {
+  claim if request.action.can_be_held_up() and reply is :previous(_) {
     not is_held_up(was, request.hash)
   }
 

@@ -436,7 +436,7 @@ pub spec fn Share.has_answered(
 
   owner = was.partitions.get(id) else return false
   if not owner.range.covers(request.hash) { return false }
-  if request.action.is_change() and owner.is_frozen(request.hash) {
+  if request.action.can_be_held_up() and owner.is_frozen(request.hash) {
     return reply is :frozen and identical(self, was)
   }
 
