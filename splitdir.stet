@@ -21,8 +21,8 @@ import ./protocol/messages { Action, Message, Messages, Reply, Request, keeps_th
 import ./protocol/node_set { NodeSet }
 import ./protocol/pages
 import ./protocol/progress {
-  a_delivery_leaves_it_driven, a_wait_is_for_the_latest_transfer, awaited, could_await, is_driven,
-  is_in_second_round, nothing_is_due_when_all_is_quiet, ticks_left,
+  a_delivery_leaves_it_driven, a_frozen_hash_awaits_a_transfer, a_wait_is_for_the_latest_transfer,
+  awaited, could_await, is_driven, is_in_second_round, nothing_is_due_when_all_is_quiet, ticks_left,
 }
 import ./protocol/steps { has_applied, has_same_names, is_true_reply }
 import ./protocol/waits { has_same_waits, is_held_up }

@@ -79,14 +79,15 @@ fn Cluster.ask(edit self, edit client: Client, hash: u64, name: [u8], action: Ac
   claim @keeps_client(old self, old client, client)
   claim terminates
 
-  spec nowhere = Place { id: 0, node: 0 }
-  spec var waiting_for = nowhere
+  spec var waiting_for: Place? = none
   loop {
     invariant @node_set.follows(old @node_set), @has_names_of(old self)
 
     // The client only learns, and what it last waited for is over or is still in its second round.
-    invariant @keeps_client(old self, old client, client),
-      could_await(@node_set.spread(client.directory), hash, waiting_for)
+    invariant @keeps_client(old self, old client, client)
+    invariant if waiting_for is some(target) {
+      could_await(@node_set.spread(client.directory), hash, target)
+    }
 
     // Each try drops a false map, moves the guess on, opens it, or gets further through a wait.
     decreases (
@@ -94,9 +95,14 @@ fn Cluster.ask(edit self, edit client: Client, hash: u64, name: [u8], action: Ac
       (1 << 32) - client.map.guess(hash).id,
       Size.largest() - client.map.guess(hash).node,
       Int(not @node_set.spread(client.directory).is_past_arrival(client.map.guess(hash))),
-      (1 << 32) - waiting_for.id,
-      Size.largest() - waiting_for.node,
-      ticks_left(@node_set.spread(client.directory), @in_flight, waiting_for),
+      Int(waiting_for is none),
+      (1 << 32) - (waiting_for?.id else 0),
+      Size.largest() - (waiting_for?.node else 0),
+      if waiting_for is some(target) {
+        ticks_left(@node_set.spread(client.directory), @in_flight, target)
+      } else {
+        0
+      },
     )
 
     spec before = self
@@ -108,16 +114,17 @@ fn Cluster.ask(edit self, edit client: Client, hash: u64, name: [u8], action: Ac
     match reply {
       :previous(_) | :page(_) => return reply
       :redirect(_) | :not_open => {
-        spec waiting_for = nowhere
+        spec waiting_for = none
       }
       :frozen => {
         if @is_paused { return reply }
-        proof a_wait_is_for_the_latest_transfer(
-          @node_set.spread(client.directory),
-          hash,
-          waiting_for,
-        )
-        spec waiting_for = awaited(@node_set.spread(client.directory), hash)
+        spec spread = @node_set.spread(client.directory)
+        proof a_frozen_hash_awaits_a_transfer(spread, hash)
+        proof if waiting_for is some(earlier) {
+          a_wait_is_for_the_latest_transfer(spread, hash, earlier)
+        }
+
+        spec waiting_for = awaited(spread, hash)
       }
     }
   }
@@ -159,10 +166,7 @@ fn Cluster.try_once(
     :redirect(map) => client.learn(map)
     :not_open => @fetch_handover(edit client, request.guess)
     :frozen => {
-      proof a_wait_is_for_the_latest_transfer(@node_set.spread(client.directory), hash, Place {
-        id: 0,
-        node: 0,
-      })
+      proof a_frozen_hash_awaits_a_transfer(@node_set.spread(client.directory), hash)
     }
     :previous(_) | :page(_) => {}
   }

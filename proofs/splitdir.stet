@@ -262,14 +262,16 @@ proof fn a_try_gets_nearer(
   client: Client,
   hash: u64,
   reply: Reply,
-  target: Place,
+  waiting_for: Place?,
 ) {
   spec guess = before.map.guess(hash)
   spec was_open = was.node_set.spread(client.directory).is_past_arrival(guess)
   spec is_open = now.node_set.spread(client.directory).is_past_arrival(guess)
 
   require now.node_set.follows(was.node_set), now.gets_further(was, before, client, guess, reply)
-  require could_await(was.node_set.spread(client.directory), hash, target)
+  require if waiting_for is some(target) {
+    could_await(was.node_set.spread(client.directory), hash, target)
+  }
 
   claim now.is_true_map(client) or not was.is_true_map(before), is_open or not was_open
   claim if reply is :frozen { client.map.guess(hash) == guess }
@@ -279,6 +281,7 @@ proof fn a_try_gets_nearer(
 
   claim if reply is :frozen
       and not now.is_paused
+      and waiting_for is some(target)
       and is_in_second_round(now.node_set.spread(client.directory), target) {
     ticks_left(now.node_set.spread(client.directory), now.in_flight, target)
       < ticks_left(was.node_set.spread(client.directory), was.in_flight, target)

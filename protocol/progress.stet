@@ -197,11 +197,15 @@ pub spec fn holds_up(spread: Spread, target: Place, hash: u64) -> Bool {
   stage(spread, target) is :sending(round) and round.is_second and round.range.covers(hash)
 }
 
+pub spec fn is_frozen(spread: Spread, hash: u64) -> Bool {
+  spread.partition(spread.owner(hash)) is some(found) and found.is_frozen(hash)
+}
+
 // The target of the transfer that a change to a frozen hash is waiting for.
-pub spec fn awaited(spread: Spread, hash: u64) -> Place {
+pub spec fn awaited(spread: Spread, hash: u64) -> Place? {
   opaque
 
-  spread.partition(spread.owner(hash))?.destination() else Place { id: 0, node: 0 }
+  spread.partition(spread.owner(hash))?.destination()
 }
 
 // Whether a change to this hash could have been waiting for this place.
@@ -210,17 +214,28 @@ pub spec fn could_await(spread: Spread, hash: u64, target: Place) -> Bool {
     and (spread.has_reached(target) or is_in_second_round(spread, target))
 }
 
-pub proof fn a_wait_is_for_the_latest_transfer(spread: Spread, hash: u64, earlier: Place) {
-  require spread.is_sound(), could_await(spread, hash, earlier)
-  require spread.partition(spread.owner(hash)) is some(found) and found.is_frozen(hash)
+pub proof fn a_frozen_hash_awaits_a_transfer(spread: Spread, hash: u64) {
+  require spread.is_sound(), is_frozen(spread, hash)
 
-  spec target = awaited(spread, hash)
-  claim not target.is_before(earlier), starts_with(target.id, hash), holds_up(spread, target, hash)
+  claim awaited(spread, hash) is some(target)
+    and starts_with(target.id, hash)
+    and holds_up(spread, target, hash)
 
   source = spread.place_of(spread.owner(hash))
   found = spread.partition(source.id) else return
+  target = found.destination() else return
   a_sender_sets_the_stage(spread, source, target)
   a_range_has_what_no_child_took(found.leaving_range(), hash)
+}
+
+pub proof fn a_wait_is_for_the_latest_transfer(spread: Spread, hash: u64, earlier: Place) {
+  require spread.is_sound(), is_frozen(spread, hash), could_await(spread, hash, earlier)
+
+  claim awaited(spread, hash) is some(target) and not target.is_before(earlier)
+
+  a_frozen_hash_awaits_a_transfer(spread, hash)
+  source = spread.place_of(spread.owner(hash))
+  target = awaited(spread, hash) else return
   prove source.is_before(target) by { place_basics(spread, source) }
   if spread.has_reached(earlier) { return }
   transfer_basics(spread, source, target)

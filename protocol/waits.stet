@@ -5,7 +5,7 @@ import ../routing/layout { Place }
 import ../storage/block { Name }
 import ../storage/partition { the_halves_divide }
 import ./messages { Message, Messages, Reply, Request }
-import ./progress { holds_up }
+import ./progress { holds_up, is_frozen }
 import ./spread { Spread, a_name_has_one_partition, place_basics, transfer_basics }
 import ./steps {
   a_node_is_ready_for_what_is_allowed, a_sender_sets_the_stage, differs_at, hearsay_moves_nothing,
@@ -23,10 +23,6 @@ pub spec fn has_same_waits(was: Spread, now: Spread) -> Bool {
   opaque
 
   every hash: u64 { is_held_up(now, hash) == is_held_up(was, hash) }
-}
-
-spec fn is_frozen(spread: Spread, hash: u64) -> Bool {
-  spread.partition(spread.owner(hash)) is some(found) and found.is_frozen(hash)
 }
 
 proof fn only_the_owner_holds_up(spread: Spread, hash: u64) {
