@@ -54,6 +54,11 @@ pub spec fn Message.is_handover(self, directory: DirectoryId, target: Place) -> 
   @directory == directory and @target == target and @body is :handed_over
 }
 
+// The outbox has only been added to.
+pub spec fn only_adds_to(before: Messages, outbox: Messages) -> Bool {
+  before.size <= outbox.size and every i in 0..before.size { identical(outbox[i], before[i]) }
+}
+
 // All the messages but the one at `position` are still in flight, in order, and before any new one.
 pub spec fn keeps_the_others(before: Messages, position: Size, after: Messages) -> Bool {
   after.size >= before.size - 1 and every i in 0..before.size {

@@ -2,7 +2,7 @@
 import ../routing/hash_range { PartitionId }
 import ../routing/layout { DirectoryId, Layout, Place }
 import ../routing/roster { Roster }
-import ./messages { Message, Messages, Reply, Request }
+import ./messages { Message, Messages, Reply, Request, only_adds_to }
 import ./share { Share, what_was_told_stays }
 
 // `waiting` has the partitions that are being sent or are arriving, so that a timeout needn't visit
@@ -43,8 +43,7 @@ spec fn Node.is_sound(self) -> Bool {
 }
 
 pub spec fn Node.has_sent(self, before: Messages, outbox: Messages) -> Bool {
-  before.size <= outbox.size
-    and (every i in 0..before.size { identical(outbox[i], before[i]) })
+  only_adds_to(before, outbox)
     and every i in before.size..outbox.size { @share_of(outbox[i].directory).could_send(outbox[i]) }
 }
 

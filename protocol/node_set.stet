@@ -9,7 +9,7 @@ import ./growth {
   is_only_sent_on,
 }
 import ./listing { a_node_sends_a_true_page, is_true_page }
-import ./messages { Message, Messages, Reply, Request }
+import ./messages { Message, Messages, Reply, Request, only_adds_to }
 import ./node { Node }
 import ./progress {
   is_driven, is_in_second_round, is_on_course, is_progress, new_transfers_are_driven,
@@ -90,9 +90,7 @@ spec fn NodeSet.has_gone_on(self, was: NodeSet, before: Messages, outbox: Messag
 }
 
 pub spec fn NodeSet.has_sent(self, before: Messages, outbox: Messages) -> Bool {
-  before.size <= outbox.size
-    and (every i in 0..before.size { identical(outbox[i], before[i]) })
-    and every i in before.size..outbox.size { @allows(outbox[i]) }
+  only_adds_to(before, outbox) and every i in before.size..outbox.size { @allows(outbox[i]) }
 }
 
 pub spec fn NodeSet.has_names_of(self, was: NodeSet) -> Bool {

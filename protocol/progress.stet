@@ -5,7 +5,7 @@ import ../routing/family {
 import ../routing/hash_range { PartitionId }
 import ../routing/layout { Place }
 import ../storage/partition { the_halves_divide }
-import ./messages { Message, Messages, keeps_the_others }
+import ./messages { Message, Messages, keeps_the_others, only_adds_to }
 import ./spread { Spread, a_name_has_one_partition, basics, place_basics, transfer_basics }
 import ./steps {
   a_node_is_ready_for_what_is_allowed, a_sender_sets_the_stage, all_basics, differs_at, is_delivery,
@@ -294,7 +294,7 @@ pub proof fn progress_stays_on_course(
   require start.directory == was.directory, was.directory == now.directory
   require is_progress(was, now, arriving[done], outbox, target),
     now.has_reached(target) or not was.has_reached(target)
-  require before.size <= outbox.size, every i in 0..before.size { identical(outbox[i], before[i]) }
+  require only_adds_to(before, outbox)
 
   claim is_on_course(start, now, arriving, done + 1, outbox, target)
 }

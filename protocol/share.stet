@@ -10,7 +10,7 @@ import ../routing/roster { Roster, first_node, halves_belong_apart }
 import ../storage/block { Block, Name, Record }
 import ../storage/partition { Partition, Shipment }
 import ../storage/table { Table }
-import ./messages { Body, Message, Messages, Reply, Request }
+import ./messages { Body, Message, Messages, Reply, Request, only_adds_to }
 import ./pages { is_page_of, page_of }
 
 // `partitions` also has the copies that are arriving, from which nothing is answered. `map` has

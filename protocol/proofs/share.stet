@@ -95,8 +95,7 @@ pub spec fn Share.could_send(self, message: Message) -> Bool {
 
 // It has only added to the outbox, and only messages that it could send.
 pub spec fn Share.has_sent(self, before: Messages, outbox: Messages) -> Bool {
-  before.size <= outbox.size
-    and (every i in 0..before.size { identical(outbox[i], before[i]) })
+  only_adds_to(before, outbox)
     and (every i in before.size..outbox.size { @could_send(outbox[i]) })
     and @has_kept(before, outbox)
 }
@@ -470,7 +469,7 @@ proof fn a_node_knows_its_own(holder: Share, roster: Roster, hash: u64) {
 }
 
 pub proof fn what_was_told_stays(sender: Share, before: Messages, outbox: Messages) {
-  require before.size <= outbox.size, every i in 0..before.size { identical(outbox[i], before[i]) }
+  require only_adds_to(before, outbox)
 
   claim sender.has_kept(before, outbox)
 }
