@@ -4,7 +4,6 @@ import ../routing/family {
 }
 import ../routing/hash_range { PartitionId }
 import ../routing/layout { Place }
-import ../storage/partition { the_halves_divide }
 import ./messages { Message, Messages, keeps_the_others, only_adds_to }
 import ./spread { Spread, a_name_has_one_partition, basics, place_basics, transfer_basics }
 import ./steps {

@@ -1,9 +1,9 @@
 // Proves that each step that a node can take keeps its directory sound and keeps its names.
 import ../routing/family { a_split_makes_one_child, parent_id }
-import ../routing/hash_range { HashRange, PartitionId }
+import ../routing/hash_range { HashRange, PartitionId, the_halves_divide }
 import ../routing/layout { Place }
 import ../storage/block { Name }
-import ../storage/partition { Shipment, a_full_copy_has_what_is_leaving, the_halves_divide }
+import ../storage/partition { Shipment, a_full_copy_has_what_is_leaving }
 import ./messages { Action, Message, Messages, Reply, Request }
 import ./spread { Spread, a_name_has_one_partition, basics, place_basics, transfer_basics }
 

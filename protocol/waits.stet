@@ -1,9 +1,8 @@
 // Proves that a request or a handover neither begins nor ends any name's wait. Nothing else reaches
 // a node while the network is paused, so a name that can be changed then stays that way.
-import ../routing/hash_range { PartitionId }
+import ../routing/hash_range { PartitionId, the_halves_divide }
 import ../routing/layout { Place }
 import ../storage/block { Name }
-import ../storage/partition { the_halves_divide }
 import ./messages { Message, Messages, Reply, Request }
 import ./progress { holds_up, is_frozen }
 import ./spread { Spread, a_name_has_one_partition, place_basics, transfer_basics }

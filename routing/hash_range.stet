@@ -106,20 +106,13 @@ proof fn low_bits_become_high_bits(id: u64, depth: Depth, hash: u64) {
 }
 
 // A split leaves each of a range's hashes in exactly one half, and takes in no others.
-pub proof fn halves_divide_the_range(range: HashRange, hash: u64) {
-  require range.depth < deepest
-
-  claim range.covers(hash) == (range.lower_half().covers(hash) or range.upper_half().covers(hash))
-  claim not (range.lower_half().covers(hash) and range.upper_half().covers(hash))
-}
-
-// A new partition's id is enough to tell its range and its parent, so no two splits make the same
-// id.
-pub proof fn an_id_names_its_split(range: HashRange) {
-  require range.depth < deepest
-
-  claim first_range(range.upper_half().id) == range.upper_half()
-  claim parent_of(range.upper_half().id) == range.id
+pub proof fn the_halves_divide(range: HashRange) {
+  claim every hash: u64 {
+    if range.depth < deepest {
+      Int(range.covers(hash))
+        == Int(range.lower_half().covers(hash)) + Int(range.upper_half().covers(hash))
+    }
+  }
 }
 
 // As its partition splits, a hash either stays or moves to an id that no shallower partition has.

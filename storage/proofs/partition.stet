@@ -141,12 +141,3 @@ pub proof fn names_stay_in_range(holder: Partition, name: Name) {
 
   the_halves_divide(holder.range)
 }
-
-pub proof fn the_halves_divide(range: HashRange) {
-  claim every hash: u64 {
-    if range.depth < deepest {
-      Int(range.covers(hash))
-        == Int(range.lower_half().covers(hash)) + Int(range.upper_half().covers(hash))
-    }
-  }
-}
