@@ -17,7 +17,7 @@ part cluster/network, cluster/reports, cluster/requests, proofs/splitdir
 
 import ./protocol/growth { is_only_sent_on }
 import ./protocol/listing { is_true_page }
-import ./protocol/messages { Action, Message, Messages, Reply, Request, keeps_the_others }
+import ./protocol/messages { Action, Messages, Reply, Request, keeps_the_others }
 import ./protocol/node_set { NodeSet }
 import ./protocol/pages
 import ./protocol/progress {

@@ -15,7 +15,7 @@ import ./progress {
   is_driven, is_in_second_round, is_on_course, is_progress, new_transfers_are_driven,
   progress_stays_on_course, receiving_is_progress, resending_drives_every_transfer, ticks_left,
 }
-import ./share { Share, moves_add_up, what_was_told_stays }
+import ./share { Share, moves_add_up }
 import ./spread { Spread, an_unused_directory_is_sound, place_basics, transfer_basics }
 import ./steps {
   a_node_is_ready_for_what_is_allowed, a_node_sends_what_is_allowed, all_basics, answering_is_safe,

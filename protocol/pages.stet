@@ -1,5 +1,5 @@
 // A page of a listing, and how a partition fills one.
-import ../routing/hash_range { a_range_is_a_run, position_of }
+import ../routing/hash_range { position_of }
 import ../routing/layout { DirectoryId, Layout }
 import ../storage/block { Name, Record }
 import ../storage/contents { are_distinct, value_among }

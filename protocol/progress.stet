@@ -5,10 +5,10 @@ import ../routing/family {
 import ../routing/hash_range { PartitionId }
 import ../routing/layout { Place }
 import ./messages { Message, Messages, keeps_the_others, only_adds_to }
-import ./spread { Spread, a_name_has_one_partition, basics, place_basics, transfer_basics }
+import ./spread { Spread, place_basics, transfer_basics }
 import ./steps {
-  a_node_is_ready_for_what_is_allowed, a_sender_sets_the_stage, all_basics, differs_at, is_delivery,
-  receiving_is_safe, stage, stays_or_begins,
+  a_sender_sets_the_stage, all_basics, differs_at, is_delivery, receiving_is_safe, stage,
+  stays_or_begins,
 }
 
 // Whether this message is the next step of the transfer to `target`, or leads to it.

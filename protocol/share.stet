@@ -2,7 +2,7 @@
 // roster of nodes.
 part proofs/share
 
-import ../routing/family { a_split_makes_one_child, has_made, heir, parent_id }
+import ../routing/family { a_split_makes_one_child, has_made, heir }
 import ../routing/hash_range { PartitionId, first_range }
 import ../routing/layout { DirectoryId, Layout, Place }
 import ../routing/place_map { PlaceMap, are_children }

@@ -1,6 +1,6 @@
 // Proves that a request or a handover neither begins nor ends any name's wait. Nothing else reaches
 // a node while the network is paused, so a name that can be changed then stays that way.
-import ../routing/hash_range { PartitionId, the_halves_divide }
+import ../routing/hash_range { the_halves_divide }
 import ../routing/layout { Place }
 import ../storage/block { Name }
 import ./messages { Message, Messages, Reply, Request }

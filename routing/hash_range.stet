@@ -10,7 +10,7 @@
 //     depth 3   0  4  2  6  1  5  3  7
 //
 // So an id says which split made it, and nobody has to hand ids out.
-import ./family { a_split_makes_one_child, has_made }
+import ./family { has_made }
 
 // A name's hash has 64 bits, and the index inside a partition needs the upper ones for itself.
 pub const deepest = 32

@@ -3,7 +3,7 @@
 //
 // At each addition, each partition draws one of all the nodes. It belongs there if that's a new
 // one, and otherwise stays. So the new nodes get an even share, and the old ones trade nothing.
-import ./family { a_split_makes_one_child, parent_id }
+import ./family { parent_id }
 import ./hash_range { HashRange, PartitionId, deepest, parent_of }
 import ./layout { DirectoryId, Layout, NodeCount, Place, a_split_changes_node, node_of }
 

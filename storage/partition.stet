@@ -10,7 +10,7 @@
 // Once the receiver has confirmed every block, one step gives the names up.
 part proofs/partition
 
-import ../routing/hash_range { HashRange, PartitionId, deepest, position_of, the_halves_divide }
+import ../routing/hash_range { HashRange, deepest, position_of, the_halves_divide }
 import ../routing/layout { Layout, Place }
 import ./block { Block, Name, Record }
 import ./contents { are_distinct, has_no_name_twice, value_among, value_in }
