@@ -10,7 +10,7 @@ import ../routing/roster { Roster, first_node, halves_belong_apart }
 import ../storage/block { Block, Name, Record }
 import ../storage/partition { Partition, Shipment }
 import ../storage/table { Table }
-import ./messages { Body, Message, Messages, Reply, Request, only_adds_to }
+import ./messages { Action, Body, Message, Messages, Reply, Request, only_adds_to }
 import ./pages { is_page_of, page_of }
 
 // `partitions` also has the copies that are arriving, from which nothing is answered. `map` has
@@ -50,32 +50,60 @@ pub fn Share.answer(edit self, request: Request, roster: Roster, edit outbox: Me
     }
   }
 
-  // A client's word doesn't open a partition, since its map may be from a copy of the cluster.
-  if not @map.splits.knows(request.guess.id) { return :not_open }
-
   id = @map.splits.route(request.hash)
-
-  // Answering a guess that has only the right node teaches the client nothing, so a repeated batch
-  // could still be redirected. Only a cluster that has never grown does that.
-  if id != request.guess.id and roster.has_grown() { return @turn_away(request.guess.id) }
-
   proof if @is_sound(roster) { a_node_knows_its_own(self, roster, request.hash) }
-  edit partition = @partitions.get(id) else return @turn_away(request.guess.id)
-  if not partition.is_open() { return @turn_away(request.guess.id) }
+  edit partition =
+    @answering_partition(id, request.guess.id, roster) else return @turn_away(request.guess.id)
+
+  reply = carry_out(edit partition, request)
+  if may_have_made_due(request.action, partition, @layout) and @start_if_due(id, roster) {
+    @ship(id, edit outbox)
+  }
+
+  reply
+}
+
+// Returns the partition that a request's hash leads to, unless the request is to be turned away.
+inline fn Share.answering_partition(
+  self,
+  id: PartitionId,
+  guess: PartitionId,
+  roster: Roster,
+) -> edit Partition? {
+  if id != guess and not @accepts_lucky_guess(guess, roster) { return none }
+  edit partition = try @partitions.get(id)
+  if partition.is_open() { partition } else { none }
+}
+
+// A lucky guess has the wrong partition but the right node. Answering it saves the client a round
+// trip, and means that a lone node never redirects, so a cluster does that until it grows. The
+// price is that the client learns nothing, and may be redirected when it repeats a batch. A cluster
+// that has grown promises that this won't happen, so it redirects the guess instead.
+fn Share.accepts_lucky_guess(self, guess: PartitionId, roster: Roster) -> Bool {
+  not roster.has_grown() and @map.splits.knows(guess)
+}
+
+// Replies to a request that no partition here answers. A client's word doesn't open a partition,
+// since its map may be from a copy of the cluster.
+fn Share.turn_away(self, guess: PartitionId) -> Reply {
+  if @map.splits.knows(guess) and @has_opened(guess) { :redirect(@map) } else { :not_open }
+}
+
+inline fn carry_out(edit partition: Partition, request: Request) -> Reply {
   if request.action.can_be_held_up() and partition.is_frozen(request.hash) { return :frozen }
   match request.action {
     :lookup | :probe => :previous(partition.get(request.hash, request.name))
     :list => :page(page_of(partition, request.cursor()))
     :remove => :previous(partition.remove(request.hash, request.name))
-    :create(value) => {
-      previous = partition.insert(Record { hash: request.hash, name: request.name, value })
-
-      // An addition can't move a directory that's unused, so its first name starts any move.
-      may_be_due = partition.size() == 1 or partition.is_due_to_split(@layout)
-      if may_be_due and @start_if_due(id, roster) { @ship(id, edit outbox) }
-      :previous(previous)
-    }
+    :create(value) =>
+      :previous(partition.insert(Record { hash: request.hash, name: request.name, value }))
   }
+}
+
+// Returns true if a request may have left a partition due to split or to move. An addition can't
+// move a directory that's unused, so its first name starts any move.
+fn may_have_made_due(action: Action, partition: Partition, layout: Layout) -> Bool {
+  action is :create(_) and (partition.size() == 1 or partition.is_due_to_split(layout))
 }
 
 // Returns the table that a request would read, if its guess is right.
@@ -173,11 +201,6 @@ fn Share.has_opened(self, id: PartitionId) -> Bool {
 
   (@partitions.get(id)?.is_open() else false)
     or (@map.last_place(id) is some(last) and last.node > @node)
-}
-
-// Replies to a request that no open partition here can answer.
-fn Share.turn_away(self, guess: PartitionId) -> Reply {
-  if @has_opened(guess) { :redirect(@map) } else { :not_open }
 }
 
 fn Share.store(

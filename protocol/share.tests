@@ -1,5 +1,3 @@
-import ./messages { Action }
-
 // Two nodes' shares of one directory, and the messages between them. A number stands for a name,
 // its hash and its value.
 type Pair { roster: Roster, shares: List<Share>, home: Size, in_flight: Messages = Messages() }
