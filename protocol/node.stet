@@ -5,13 +5,13 @@ import ../routing/roster { Roster }
 import ./messages { Message, Messages, Reply, Request, only_adds_to }
 import ./share { Share, what_was_told_stays }
 
-// `waiting` has the partitions that are being sent or are arriving, so that a timeout needn't visit
-// any other.
+// `in_transfer` has the partitions that are being sent or are arriving, so that a timeout needn't
+// visit any other.
 pub type Node {
   layout: Layout,
   number: Size,
   pub readonly shares: Map<DirectoryId, Share>,
-  waiting: Set<(DirectoryId, PartitionId)> = Set(),
+  in_transfer: Set<(DirectoryId, PartitionId)> = Set(),
 }
 
 // A node that has no share of a directory acts as if it had a new one.
@@ -27,18 +27,18 @@ pub spec fn Node.changes_only(self, was: Node, changed: DirectoryId) -> Bool {
   }
 }
 
-pub spec fn Node.knows_what_waits(self) -> Bool {
+pub spec fn Node.tracks_its_transfers(self) -> Bool {
   opaque
 
   every directory: DirectoryId {
     every id: PartitionId {
-      @waiting.has((directory, id)) == @share_of(directory).is_waiting(id)
+      @in_transfer.has((directory, id)) == @share_of(directory).is_in_transfer(id)
     }
   }
 }
 
 spec fn Node.is_sound(self) -> Bool {
-  @knows_what_waits()
+  @tracks_its_transfers()
     and every directory: DirectoryId { @share_of(directory).directory == directory }
 }
 
@@ -52,7 +52,7 @@ pub fn Node.new(layout: Layout, number: Size) -> Node {
     identical(result.share_of(directory), Share.new(layout, directory, number))
   }
 
-  claim result.knows_what_waits()
+  claim result.tracks_its_transfers()
 
   Node { layout, number, shares: Map() }
 }
@@ -68,7 +68,7 @@ pub fn Node.answer(edit self, request: Request, roster: Roster, edit outbox: Mes
     @share_of(request.directory).has_answered(was, roster, request, result)
   }
 
-  claim if was.is_sound(roster) and (old self).knows_what_waits() { @knows_what_waits() }
+  claim if was.is_sound(roster) and (old self).tracks_its_transfers() { @tracks_its_transfers() }
 
   sent = outbox.size
   reply = if edit @shares.get(request.directory) is some(share) {
@@ -85,7 +85,7 @@ pub fn Node.answer(edit self, request: Request, roster: Roster, edit outbox: Mes
 
   prove if was.is_sound(roster) {
     every id: PartitionId {
-      now.is_waiting(id) == was.is_waiting(id)
+      now.is_in_transfer(id) == was.is_in_transfer(id)
         or (outbox.size > sent and id == outbox[sent].source.id)
     }
   }
@@ -111,8 +111,8 @@ pub fn Node.receive(edit self, take message: Message, roster: Roster, edit outbo
     now.follows(was, roster, old outbox, outbox) and now.has_received(was, message, outbox)
   }
 
-  claim if was.is_ready_for(message, roster) and (old self).knows_what_waits() {
-    @knows_what_waits()
+  claim if was.is_ready_for(message, roster) and (old self).tracks_its_transfers() {
+    @tracks_its_transfers()
   }
 
   Message { directory, source, target, .. } = message
@@ -121,7 +121,7 @@ pub fn Node.receive(edit self, take message: Message, roster: Roster, edit outbo
   prove @changes_only(old self, directory)
   prove if was.is_ready_for(old message, roster) {
     every id: PartitionId {
-      id == source.id or id == target.id or now.is_waiting(id) == was.is_waiting(id)
+      id == source.id or id == target.id or now.is_in_transfer(id) == was.is_in_transfer(id)
     }
   }
 
@@ -146,20 +146,20 @@ pub fn Node.start_moves(edit self, directory: DirectoryId, roster: Roster, edit 
       and now.is_all_placed(roster)
   }
 
-  claim if was.is_sound(roster) and (old self).knows_what_waits() { @knows_what_waits() }
+  claim if was.is_sound(roster) and (old self).tracks_its_transfers() { @tracks_its_transfers() }
 
   @share(directory).start_moves(roster, edit outbox)
   share = @shares[directory]
   for id, _ in share.partitions {
     invariant every folder: DirectoryId {
       every each: PartitionId {
-        @waiting.has((folder, each))
-          == ((old @waiting).has((folder, each))
-            or (folder == directory and share.is_waiting(each) and not _rest.has(each)))
+        @in_transfer.has((folder, each))
+          == ((old @in_transfer).has((folder, each))
+            or (folder == directory and share.is_in_transfer(each) and not _rest.has(each)))
       }
     }
 
-    if share.is_waiting(id) { @waiting.add((directory, id)) }
+    if share.is_in_transfer(id) { @in_transfer.add((directory, id)) }
   }
 }
 
@@ -171,11 +171,11 @@ pub fn Node.resend(self, edit outbox: Messages) {
     }
   }
 
-  waiting = @waiting_in_order()
-  for _done, (directory, id) in waiting {
+  transfers = @transfers_in_order()
+  for _done, (directory, id) in transfers {
     invariant if @is_sound() { @has_sent(old outbox, outbox) }
     invariant every i in 0.._done {
-      if @is_sound() { @share_of(waiting[i].0).has_resent(outbox, waiting[i].1) }
+      if @is_sound() { @share_of(transfers[i].0).has_resent(outbox, transfers[i].1) }
     }
 
     share = @shares[directory]
@@ -202,31 +202,31 @@ pub fn Node.handover(self, directory: DirectoryId, source: Place, target: Place)
   share.handover(source, target)
 }
 
-// Notes whether a partition is waiting, after a step that may have changed that.
+// Notes whether a partition is in transfer, after a step that may have changed that.
 fn Node.track(edit self, directory: DirectoryId, id: PartitionId) {
   claim every folder: DirectoryId { identical(@share_of(folder), (old self).share_of(folder)) }
   claim every each: (DirectoryId, PartitionId) {
-    @waiting.has(each)
+    @in_transfer.has(each)
       == if each == (directory, id) {
-        @share_of(directory).is_waiting(id)
+        @share_of(directory).is_in_transfer(id)
       } else {
-        (old @waiting).has(each)
+        (old @in_transfer).has(each)
       }
   }
 
-  if @shares[directory].is_waiting(id) {
-    @waiting.add((directory, id))
+  if @shares[directory].is_in_transfer(id) {
+    @in_transfer.add((directory, id))
   } else {
-    @waiting.swap_remove((directory, id))
+    @in_transfer.swap_remove((directory, id))
   }
 }
 
 // Callers pick messages by position, so a timeout's come in the order that the partitions are kept
-// in, whenever each began to wait.
-fn Node.waiting_in_order(self) -> List<(DirectoryId, PartitionId)> {
-  claim every each in @waiting { result.has(each) }
+// in, whenever each transfer began.
+fn Node.transfers_in_order(self) -> List<(DirectoryId, PartitionId)> {
+  claim every each in @in_transfer { result.has(each) }
 
-  @waiting.keys().sorted_by(
+  @in_transfer.keys().sorted_by(
     ((directory, id)) => (
       position_in(@shares, directory),
       position_in(@shares[directory].partitions, id),
@@ -235,7 +235,7 @@ fn Node.waiting_in_order(self) -> List<(DirectoryId, PartitionId)> {
 }
 
 fn position_in<K: Key, V>(held: Map<K, V>, key: K) -> Int {
-  held.position(key) else panic("a node holds what's waiting on it")
+  held.position(key) else panic("a node holds what it has in transfer")
 }
 
 fn Node.share(edit self, directory: DirectoryId) -> edit Share {

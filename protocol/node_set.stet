@@ -27,7 +27,7 @@ pub type NodeSet { pub readonly roster: Roster, pub readonly members: List<Node>
   claim @members.size == @roster.node_count()
   claim every directory: DirectoryId { spread_of(@roster, @members, directory).is_sound() }
   // A timeout visits each partition that has a transfer under way, and no other.
-  claim every member in @members { member.knows_what_waits() }
+  claim every member in @members { member.tracks_its_transfers() }
 
 spec fn spread_of(roster: Roster, members: [Node], directory: DirectoryId) -> Spread {
   opaque

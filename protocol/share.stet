@@ -46,7 +46,8 @@ pub fn Share.answer(edit self, request: Request, roster: Roster, edit outbox: Me
   claim request.action is :create(_) or identical(outbox, old outbox)
   claim if (old self).is_sound(roster) {
     every id: PartitionId {
-      @is_waiting(id) == (old self).is_waiting(id) or outbox.get(old outbox.size)?.source.id == id
+      @is_in_transfer(id) == (old self).is_in_transfer(id)
+        or outbox.get(old outbox.size)?.source.id == id
     }
   }
 
@@ -170,8 +171,8 @@ fn Share.start_move(edit self, id: PartitionId, roster: Roster, edit outbox: Mes
   if @partition(id).is_open() and @start_if_due(id, roster) { @ship(id, edit outbox) }
 }
 
-// Returns true if a partition is here, and is waiting for a receipt or a handover.
-pub fn Share.is_waiting(self, id: PartitionId) -> Bool {
+// Returns true if a partition is being sent from here, or is arriving here.
+pub fn Share.is_in_transfer(self, id: PartitionId) -> Bool {
   @partitions.get(id) is some(held) and (held.is_sending() or not held.is_open())
 }
 

@@ -165,7 +165,7 @@ pub spec fn Spread.allows(self, message: Message) -> Bool {
       and (every child in children { @leads_on(child) })
       and (@is_past_arrival(target)
         or @has_arrived(target, shipment.end())
-        or (@held_at(source) is some(sender) and sender.is_waiting_on(target, shipment)))
+        or (@held_at(source) is some(sender) and sender.is_shipping(target, shipment)))
     :receipt(end) => @is_known_to(source.node, target)
       or (@is_sending(source, target) and @has_arrived(target, end))
     :handed_over => @leads_on(target)

@@ -18,8 +18,8 @@ pub spec fn stage(spread: Spread, target: Place) -> Stage {
   claim if result is :sending(_) { not spread.has_reached(target) }
 
   if spread.has_reached(target) {
-    is_waiting = spread.holder(target.id) == target.node and not spread.is_past_arrival(target)
-    return if is_waiting { :handed_over } else { :idle }
+    is_unopened = spread.holder(target.id) == target.node and not spread.is_past_arrival(target)
+    return if is_unopened { :handed_over } else { :idle }
   }
 
   if spread.held_at(spread.source_of(target.id)) is some(sender) and sender.is_sending_to(target) {

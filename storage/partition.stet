@@ -205,7 +205,7 @@ pub fn Partition.start_move(edit self, node: Size) {
 // Returns the blocks that a transfer is waiting to have confirmed, and where they go.
 pub fn Partition.shipment(self) -> (Place, Shipment)? {
   claim (result is not none) == @is_sending()
-  claim if result is some((target, shipment)) { @is_waiting_on(target, shipment) }
+  claim if result is some((target, shipment)) { @is_shipping(target, shipment) }
 
   transfer = try @transfer
   blocks = copy transfer.leaving.log.blocks[transfer.confirmed..transfer.sent]

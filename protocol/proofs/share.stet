@@ -80,7 +80,7 @@ pub spec fn Share.could_send(self, message: Message) -> Bool {
   message.directory == @directory and match message.body {
     :shipment(shipment, children) => message.source.node == @node
       and @partitions.get(message.source.id) is some(sender)
-      and sender.is_waiting_on(message.target, shipment)
+      and sender.is_shipping(message.target, shipment)
       and are_children(children, shipment.range)
       and every child in children {
         @map.last_node(child.id) == child.node or @map.last_node(child.id) < 0

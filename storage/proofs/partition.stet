@@ -56,7 +56,7 @@ pub spec fn Partition.is_sound(self) -> Bool {
 pub spec fn Partition.is_sending_to(self, target: Place) -> Bool { @destination() == target }
 
 // Whether this is the shipment of the round that's under way.
-pub spec fn Partition.is_waiting_on(self, target: Place, shipment: Shipment) -> Bool {
+pub spec fn Partition.is_shipping(self, target: Place, shipment: Shipment) -> Bool {
   @is_sending_to(target)
     and shipment.range == @leaving_range()
     and shipment.start == @confirmed()
