@@ -3,15 +3,14 @@ import ../routing/hash_range { PartitionId }
 import ../routing/layout { DirectoryId, Layout, Place }
 import ../routing/roster { Roster }
 import ./messages { Message, Messages, Reply, Request, only_adds_to }
-import ./share { Share, what_was_told_stays }
+import ./share { InTransfer, Share, what_was_told_stays }
 
-// `in_transfer` has the partitions that are being sent or are arriving, so that a timeout needn't
-// visit any other.
+// The shares keep `in_transfer` up to date, so that a timeout needn't visit any other partition.
 pub type Node {
   layout: Layout,
   number: Size,
   pub readonly shares: Map<DirectoryId, Share>,
-  in_transfer: Set<(DirectoryId, PartitionId)> = Set(),
+  in_transfer: InTransfer = Set(),
 }
 
 // A node that has no share of a directory acts as if it had a new one.
@@ -31,15 +30,8 @@ pub spec fn Node.tracks_its_transfers(self) -> Bool {
   opaque
 
   every directory: DirectoryId {
-    every id: PartitionId {
-      @in_transfer.has((directory, id)) == @share_of(directory).is_in_transfer(id)
-    }
+    @share_of(directory).directory == directory and @share_of(directory).is_tracked_by(@in_transfer)
   }
-}
-
-spec fn Node.is_sound(self) -> Bool {
-  @tracks_its_transfers()
-    and every directory: DirectoryId { @share_of(directory).directory == directory }
 }
 
 pub spec fn Node.has_sent(self, before: Messages, outbox: Messages) -> Bool {
@@ -70,35 +62,17 @@ pub fn Node.answer(edit self, request: Request, roster: Roster, edit outbox: Mes
 
   claim if was.is_sound(roster) and (old self).tracks_its_transfers() { @tracks_its_transfers() }
 
-  sent = outbox.size
-  reply = if edit @shares.get(request.directory) is some(share) {
-    share.answer(request, roster, edit outbox)
+  if edit @shares.get(request.directory) is some(share) {
+    share.answer(request, roster, edit outbox, edit @in_transfer)
   } else {
     @answer_unused(request, roster, edit outbox)
   }
-
-  spec now = @share_of(request.directory)
-  prove @changes_only(old self, request.directory)
-  prove if was.is_sound(roster) {
-    now.follows(was, roster, old outbox, outbox) and now.has_answered(was, roster, request, reply)
-  }
-
-  prove if was.is_sound(roster) {
-    every id: PartitionId {
-      now.is_in_transfer(id) == was.is_in_transfer(id)
-        or (outbox.size > sent and id == outbox[sent].source.id)
-    }
-  }
-
-  // A request only sends a message when it begins a transfer.
-  if outbox.get(sent) is some(shipped) { @track(request.directory, shipped.source.id) }
-  reply
 }
 
 // A directory takes no room until a name is created in its first partition.
 fn Node.answer_unused(edit self, request: Request, roster: Roster, edit outbox: Messages) -> Reply {
   var unused = Share.new(@layout, request.directory, @number)
-  reply = unused.answer(request, roster, edit outbox)
+  reply = unused.answer(request, roster, edit outbox, edit @in_transfer)
   if request.action is :create(_) and reply is :previous(_) { @shares[request.directory] = unused }
   reply
 }
@@ -115,18 +89,8 @@ pub fn Node.receive(edit self, take message: Message, roster: Roster, edit outbo
     @tracks_its_transfers()
   }
 
-  Message { directory, source, target, .. } = message
-  @share(directory).receive(message, roster, edit outbox)
-  spec now = @share_of(directory)
-  prove @changes_only(old self, directory)
-  prove if was.is_ready_for(old message, roster) {
-    every id: PartitionId {
-      id == source.id or id == target.id or now.is_in_transfer(id) == was.is_in_transfer(id)
-    }
-  }
-
-  @track(directory, target.id)
-  if source.id != target.id { @track(directory, source.id) }
+  directory = message.directory
+  @share(directory).receive(message, roster, edit outbox, edit @in_transfer)
 }
 
 // Returns the directories that have reached this node.
@@ -148,34 +112,22 @@ pub fn Node.start_moves(edit self, directory: DirectoryId, roster: Roster, edit 
 
   claim if was.is_sound(roster) and (old self).tracks_its_transfers() { @tracks_its_transfers() }
 
-  @share(directory).start_moves(roster, edit outbox)
-  share = @shares[directory]
-  for id, _ in share.partitions {
-    invariant every folder: DirectoryId {
-      every each: PartitionId {
-        @in_transfer.has((folder, each))
-          == ((old @in_transfer).has((folder, each))
-            or (folder == directory and share.is_in_transfer(each) and not _rest.has(each)))
-      }
-    }
-
-    if share.is_in_transfer(id) { @in_transfer.add((directory, id)) }
-  }
+  @share(directory).start_moves(roster, edit outbox, edit @in_transfer)
 }
 
 pub fn Node.resend(self, edit outbox: Messages) {
-  claim if @is_sound() { @has_sent(old outbox, outbox) }
+  claim if @tracks_its_transfers() { @has_sent(old outbox, outbox) }
   claim every directory: DirectoryId {
     every id: PartitionId {
-      if @is_sound() { @share_of(directory).has_resent(outbox, id) }
+      if @tracks_its_transfers() { @share_of(directory).has_resent(outbox, id) }
     }
   }
 
   transfers = @transfers_in_order()
   for _done, (directory, id) in transfers {
-    invariant if @is_sound() { @has_sent(old outbox, outbox) }
+    invariant if @tracks_its_transfers() { @has_sent(old outbox, outbox) }
     invariant every i in 0.._done {
-      if @is_sound() { @share_of(transfers[i].0).has_resent(outbox, transfers[i].1) }
+      if @tracks_its_transfers() { @share_of(transfers[i].0).has_resent(outbox, transfers[i].1) }
     }
 
     share = @shares[directory]
@@ -200,25 +152,6 @@ pub fn Node.handover(self, directory: DirectoryId, source: Place, target: Place)
 
   share = @shares.get(directory) else panic("a node keeps its share of what it has sent")
   share.handover(source, target)
-}
-
-// Notes whether a partition is in transfer, after a step that may have changed that.
-fn Node.track(edit self, directory: DirectoryId, id: PartitionId) {
-  claim every folder: DirectoryId { identical(@share_of(folder), (old self).share_of(folder)) }
-  claim every each: (DirectoryId, PartitionId) {
-    @in_transfer.has(each)
-      == if each == (directory, id) {
-        @share_of(directory).is_in_transfer(id)
-      } else {
-        (old @in_transfer).has(each)
-      }
-  }
-
-  if @shares[directory].is_in_transfer(id) {
-    @in_transfer.add((directory, id))
-  } else {
-    @in_transfer.swap_remove((directory, id))
-  }
 }
 
 // Callers pick messages by position, so a timeout's come in the order that the partitions are kept

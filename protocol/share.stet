@@ -26,6 +26,11 @@ pub type Share {
   // Only a partition that's over the limit begins a split.
   claim every pub method except [partition] { @splits_only_what_is_large(old self) }
 
+// A node's partitions that are being sent or are arriving, in all of its directories. Each step of
+// a share is lent this, and calls `track` on any partition whose transfer it may have begun or
+// ended.
+pub type InTransfer = Set<(DirectoryId, PartitionId)>
+
 pub fn Share.new(layout: Layout, directory: DirectoryId, node: Size) -> Share {
   claim result.layout == layout, result.directory == directory, result.node == node
   claim result.is_unused()
@@ -35,7 +40,13 @@ pub fn Share.new(layout: Layout, directory: DirectoryId, node: Size) -> Share {
   share
 }
 
-pub fn Share.answer(edit self, request: Request, roster: Roster, edit outbox: Messages) -> Reply {
+pub fn Share.answer(
+  edit self,
+  request: Request,
+  roster: Roster,
+  edit outbox: Messages,
+  edit in_transfer: InTransfer,
+) -> Reply {
   // A node that has the guessed partition open only redirects to a different one.
   claim if result is :redirect(map) and (old self).is_open(request.guess.id) {
     map.splits.knows(request.guess.id) and map.guess(request.hash).id != request.guess.id
@@ -44,12 +55,7 @@ pub fn Share.answer(edit self, request: Request, roster: Roster, edit outbox: Me
   claim if (old self).is_sound(roster) { @follows(old self, roster, old outbox, outbox) }
   claim if (old self).is_sound(roster) { @has_answered(old self, roster, request, result) }
   claim request.action is :create(_) or identical(outbox, old outbox)
-  claim if (old self).is_sound(roster) {
-    every id: PartitionId {
-      @is_in_transfer(id) == (old self).is_in_transfer(id)
-        or outbox.get(old outbox.size)?.source.id == id
-    }
-  }
+  claim if (old self).is_sound(roster) { @keeps_track(old self, old in_transfer, in_transfer) }
 
   id = @map.splits.route(request.hash)
   proof if @is_sound(roster) { a_node_knows_its_own(self, roster, request.hash) }
@@ -59,6 +65,7 @@ pub fn Share.answer(edit self, request: Request, roster: Roster, edit outbox: Me
   reply = carry_out(edit partition, request)
   if may_have_made_due(request.action, partition, @layout) and @start_if_due(id, roster) {
     @ship(id, edit outbox)
+    @track(id, edit in_transfer)
   }
 
   reply
@@ -112,9 +119,19 @@ pub fn Share.find_table(self, guess: PartitionId, hash: u64) -> read Table? {
   (try @partitions.get(guess)).find_table(hash)
 }
 
-pub fn Share.receive(edit self, take message: Message, roster: Roster, edit outbox: Messages) {
+pub fn Share.receive(
+  edit self,
+  take message: Message,
+  roster: Roster,
+  edit outbox: Messages,
+  edit in_transfer: InTransfer,
+) {
   claim if (old self).is_ready_for(message, roster) {
     @follows(old self, roster, old outbox, outbox) and @has_received(old self, message, outbox)
+  }
+
+  claim if (old self).is_ready_for(message, roster) {
+    @keeps_track(old self, old in_transfer, in_transfer)
   }
 
   Message { source, target, body, .. } = take message
@@ -126,16 +143,25 @@ pub fn Share.receive(edit self, take message: Message, roster: Roster, edit outb
       @ship(target.id, edit outbox)
     }
   }
+
+  @track(target.id, edit in_transfer)
+  if source.id != target.id { @track(source.id, edit in_transfer) }
 }
 
 // Starts to move each open partition that now belongs on another node. One that's arriving or
 // sending is looked at when it has finished.
-pub fn Share.start_moves(edit self, roster: Roster, edit outbox: Messages) {
+pub fn Share.start_moves(
+  edit self,
+  roster: Roster,
+  edit outbox: Messages,
+  edit in_transfer: InTransfer,
+) {
   claim if (old self).is_sound(roster) {
     @follows(old self, roster, old outbox, outbox) and @has_only_begun_moves(old self, roster)
   }
 
   claim if (old self).is_sound(roster) { @is_all_placed(roster) }
+  claim if (old self).is_sound(roster) { @keeps_track(old self, old in_transfer, in_transfer) }
 
   ids = @partitions.keys()
   for _done, id in ids {
@@ -147,12 +173,16 @@ pub fn Share.start_moves(edit self, roster: Roster, edit outbox: Messages) {
     }
 
     invariant if (old self).is_sound(roster) {
+      @keeps_track(old self, old in_transfer, in_transfer)
+    }
+
+    invariant if (old self).is_sound(roster) {
       every i in 0.._done { @is_placed(ids[i], roster) }
     }
 
     spec earlier = self
     spec sent = outbox
-    @start_move(id, roster, edit outbox)
+    @start_move(id, roster, edit outbox, edit in_transfer)
     proof if (old self).is_sound(roster) {
       moves_add_up(old self, earlier, self, roster)
       shipments_add_up(old self, earlier, self, roster, old outbox, sent, outbox)
@@ -160,7 +190,13 @@ pub fn Share.start_moves(edit self, roster: Roster, edit outbox: Messages) {
   }
 }
 
-fn Share.start_move(edit self, id: PartitionId, roster: Roster, edit outbox: Messages) {
+fn Share.start_move(
+  edit self,
+  id: PartitionId,
+  roster: Roster,
+  edit outbox: Messages,
+  edit in_transfer: InTransfer,
+) {
   claim @splits_only_what_is_large(old self)
   claim if (old self).is_sound(roster) {
     @follows(old self, roster, old outbox, outbox)
@@ -168,11 +204,29 @@ fn Share.start_move(edit self, id: PartitionId, roster: Roster, edit outbox: Mes
       and @is_placed(id, roster)
   }
 
-  if @partition(id).is_open() and @start_if_due(id, roster) { @ship(id, edit outbox) }
+  claim if (old self).is_sound(roster) { @keeps_track(old self, old in_transfer, in_transfer) }
+
+  if @partition(id).is_open() and @start_if_due(id, roster) {
+    @ship(id, edit outbox)
+    @track(id, edit in_transfer)
+  }
+}
+
+fn Share.track(self, id: PartitionId, edit in_transfer: InTransfer) {
+  claim every each: (DirectoryId, PartitionId) {
+    in_transfer.has(each)
+      == if each == (@directory, id) { @is_in_transfer(id) } else { (old in_transfer).has(each) }
+  }
+
+  if @is_in_transfer(id) {
+    in_transfer.add((@directory, id))
+  } else {
+    in_transfer.swap_remove((@directory, id))
+  }
 }
 
 // Returns true if a partition is being sent from here, or is arriving here.
-pub fn Share.is_in_transfer(self, id: PartitionId) -> Bool {
+fn Share.is_in_transfer(self, id: PartitionId) -> Bool {
   @partitions.get(id) is some(held) and (held.is_sending() or not held.is_open())
 }
 
@@ -351,7 +405,6 @@ fn Share.start_if_due(edit self, id: PartitionId, roster: Roster) -> Bool {
 // Sends whatever the partition's transfer is waiting to have confirmed, if it has one.
 fn Share.ship(self, id: PartitionId, edit outbox: Messages) {
   claim @has_sent(old outbox, outbox), @has_shipped(outbox, id)
-  claim @destination(id) is none or outbox.get(old outbox.size)?.source.id == id
 
   (target, shipment) = @partition(id).shipment() else return
   children = @map.children_of(shipment.range)

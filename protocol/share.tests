@@ -1,6 +1,12 @@
 // Two nodes' shares of one directory, and the messages between them. A number stands for a name,
 // its hash and its value.
-type Pair { roster: Roster, shares: List<Share>, home: Size, in_flight: Messages = Messages() }
+type Pair {
+  roster: Roster,
+  shares: List<Share>,
+  in_transfer: List<InTransfer>,
+  home: Size,
+  in_flight: Messages = Messages(),
+}
 
 // The directory is one name over its limit, so its odd names are on their way to partition 1.
 fn splitting_pair() -> Pair {
@@ -8,6 +14,7 @@ fn splitting_pair() -> Pair {
   var pair = Pair {
     roster: Roster.new(small),
     shares: List.filled_by(2, node => Share.new(small, 7, node)),
+    in_transfer: List.filled(2, InTransfer()),
     home: small.home_of(7),
   }
 
@@ -27,7 +34,7 @@ fn Pair.ask(edit self, id: PartitionId, action: Action, n: u64) -> Reply {
 
 fn Pair.ask_at(edit self, guess: Place, action: Action, n: u64) -> Reply {
   request = Request { directory: 7, hash: n, name: "{n}", action, guess }
-  @shares[guess.node].answer(request, @roster, edit @in_flight)
+  @shares[guess.node].answer(request, @roster, edit @in_flight, edit @in_transfer[guess.node])
 }
 
 fn Pair.handover(self) -> Message? { @shares[@home].handover(@place_of(0), @place_of(1)) }
@@ -35,7 +42,8 @@ fn Pair.handover(self) -> Message? { @shares[@home].handover(@place_of(0), @plac
 fn Pair.deliver(edit self, count: Int) {
   for _ in 0..count {
     message = @in_flight.remove(0)
-    @shares[message.node()].receive(message, @roster, edit @in_flight)
+    node = message.node()
+    @shares[node].receive(message, @roster, edit @in_flight, edit @in_transfer[node])
   }
 }
 
@@ -131,9 +139,14 @@ fn moving_pair() -> Pair {
   while pair.place_of(0).node == pair.home {
     pair.roster.add_nodes(1)
     pair.shares.push(Share.new(pair.roster.layout, 7, pair.shares.size))
+    pair.in_transfer.push(InTransfer())
   }
 
-  pair.shares[pair.home].start_moves(pair.roster, edit pair.in_flight)
+  pair.shares[pair.home].start_moves(
+    pair.roster,
+    edit pair.in_flight,
+    edit pair.in_transfer[pair.home],
+  )
   pair
 }
 

@@ -218,6 +218,25 @@ pub spec fn Share.changes_only(self, was: Share, changed: PartitionId) -> Bool {
   every id: PartitionId { id == changed or @leaves_alone(was, id) }
 }
 
+// For this directory, the set has just the partitions that are in transfer.
+pub spec fn Share.is_tracked_by(self, in_transfer: InTransfer) -> Bool {
+  every id: PartitionId { in_transfer.has((@directory, id)) == @is_in_transfer(id) }
+}
+
+// A step has kept that true, and has left the entries of other directories alone.
+pub spec fn Share.keeps_track(
+  self,
+  was: Share,
+  before: InTransfer,
+  in_transfer: InTransfer,
+) -> Bool {
+  (@is_tracked_by(in_transfer) or not was.is_tracked_by(before)) and every other: DirectoryId {
+    every id: PartitionId {
+      other == @directory or in_transfer.has((other, id)) == before.has((other, id))
+    }
+  }
+}
+
 // The partition is open, and may have begun a transfer.
 pub spec fn Share.carries_on(self, was: Share, id: PartitionId) -> Bool {
   was.partitions.get(id) is some(earlier)
