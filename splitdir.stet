@@ -217,6 +217,9 @@ pub fn Cluster.rename(edit self, edit client: Client, old_name: [u8], new_name: 
   // The creation mustn't be busy once the old name is gone.
   if @is_paused and @is_busy(edit client, new_name) { fail :busy }
 
+  // Without this step, the proof is slow.
+  prove @has_set(old self, directory, old_name, moving)
+
   // Creating first would take a full partition over the limit, and split it.
   _ = @remove(edit client, old_name)
   @create(edit client, new_name, value)

@@ -35,8 +35,10 @@ fn Cluster.try_create(
 
 // Asks whether a change to this name would be refused as busy. It changes no name.
 fn Cluster.is_busy(edit self, edit client: Client, name: [u8]) -> Bool {
+  spec previous = (old self).value_of(old client.directory, name)
   claim result == (@is_paused and @is_held_up(client.directory, client.hash(name)))
-  claim @has_names_of(old self), @keeps_waits(old self, client.directory)
+  claim @has_set(old self, client.directory, name, previous)
+  claim @keeps_waits(old self, client.directory)
   claim @keeps_client(old self, old client, client)
 
   @ask(edit client, client.hash(name), name, :probe) is :frozen
