@@ -64,6 +64,8 @@ pub proof fn growing_is_safe(was: Spread, now: Spread) {
   }
 
   prove now.is_sound()
+
+  // No place has changed, so each message is as harmless as it was.
   prove every message: Message { now.allows(message) or not was.allows(message) } by {
     a_steady_message_stays_allowed(was, now, message)
   }

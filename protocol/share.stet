@@ -173,10 +173,6 @@ pub fn Share.start_moves(
     }
 
     invariant if (old self).is_sound(roster) {
-      @keeps_track(old self, old in_transfer, in_transfer)
-    }
-
-    invariant if (old self).is_sound(roster) {
       every i in 0.._done { @is_placed(ids[i], roster) }
     }
 

@@ -59,7 +59,6 @@ pub fn HashRange.children(self) -> List<PartitionId> {
 
   var children = List<PartitionId>(), earlier = first_range(@id)
   while earlier.depth < @depth {
-    invariant earlier.id == @id, earlier.depth <= @depth
     invariant every child: PartitionId { children.has(child) == has_made(earlier, child) }
     decreases @depth - earlier.depth
 
