@@ -41,7 +41,11 @@ fn Cluster.is_busy(edit self, edit client: Client, name: [u8]) -> Bool {
   claim @keeps_waits(old self, client.directory)
   claim @keeps_client(old self, old client, client)
 
-  @ask(edit client, client.hash(name), name, :probe) is :frozen
+  reply = @ask(edit client, client.hash(name), name, :probe)
+
+  // Without this step, the proof is slow.
+  proof only_that_name_changed(old self, self, client.directory, name, :probe, reply)
+  reply is :frozen
 }
 
 // Has the nodes that the client is about to ask start loading what they'll need. It changes
